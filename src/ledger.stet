@@ -1,0 +1,105 @@
+// Counts the slots. Every slot is either free or kept by exactly one account, and only this module
+// can move one.
+
+// The number of a branch. Later branches have higher numbers.
+pub type Id = Int
+
+pub type Count = Size where it >= 1
+
+// `size` slots were granted, and the ones that aren't `kept` are on loan to descendants.
+pub data Account { size: Count, kept: Size } where kept <= size
+
+pub fn Account.lent(self) -> Size { @size - @kept }
+
+pub type Ledger {
+  pub readonly capacity: Count,
+  pub readonly free: Size,
+  pub readonly accounts: Map<Id, Account> = Map(),
+}
+  // No slot is ever made up or lost.
+  claim @free + @accounts.values().sum(account => account.kept) == @capacity
+
+pub proof fn never_overdrawn(ledger: Ledger) {
+  claim ledger.accounts.values().sum(account => account.kept) <= ledger.capacity
+}
+
+pub fn Ledger.new(capacity: Count) -> Ledger {
+  claim result.capacity == capacity and result.free == capacity
+
+  Ledger { capacity, free: capacity }
+}
+
+// The slots that `id` has and hasn't lent. A branch with no account has none.
+pub fn Ledger.kept(self, id: Id) -> Size {
+  if @accounts.get(id) is some(account) { account.kept } else { 0 }
+}
+
+// Opens an account with all of its `size` slots, or changes nothing and returns false. It borrows
+// from `lenders` in order, and takes only the rest from the free slots.
+pub fn Ledger.grant(edit self, id: Id, size: Count, lenders: [Id]) -> Bool {
+  require not @accounts.has(id)
+  claim @capacity == old @capacity
+  claim if size <= old @free { result }
+  claim if result { @accounts.get(id) == Account { size, kept: size } }
+  claim if not result { identical(self, old self) }
+
+  // Nobody but a lender gives up a slot.
+  claim every other: Id {
+    other == id or lenders.has(other) or @accounts.get(other) == (old @accounts).get(other)
+  }
+
+  var accounts = copy @accounts, missing: Size = size
+  for lender in lenders {
+    invariant missing <= size and not accounts.has(id)
+    invariant @free + (size - missing) + accounts.values().sum(account => account.kept) == @capacity
+    invariant every other: Id {
+      lenders.has(other) or accounts.get(other) == @accounts.get(other)
+    }
+
+    edit account = accounts.get(lender) else continue
+    loan = min(missing, account.kept)
+    account.kept -= loan
+    missing -= loan
+  }
+
+  if missing > @free { return false }
+  accounts[id] = Account { size, kept: size }
+  self = Ledger { capacity: @capacity, free: @free - missing, accounts }
+  true
+}
+
+// Takes `count` slots from `id`. They repay what its `ancestors` have lent, in order, and the rest
+// become free.
+pub fn Ledger.give_up(edit self, id: Id, count: Size, ancestors: [Id]) {
+  require @accounts.has(id) and count <= @kept(id) and not ancestors.has(id)
+  claim @capacity == old @capacity
+  claim @accounts.has(id) and @kept(id) == (old self).kept(id) - count
+  claim every other: Id { other == id or @kept(other) >= (old self).kept(other) }
+
+  @accounts[id].kept -= count
+  var left = count
+  for ancestor in ancestors {
+    invariant @free + left + @accounts.values().sum(account => account.kept) == @capacity
+    invariant @accounts.has(id) and @accounts[id].kept == (old self).kept(id) - count
+    invariant every other, before in old @accounts {
+      other == id or (@accounts.has(other) and @accounts[other].kept >= before.kept)
+    }
+
+    edit account = @accounts.get(ancestor) else continue
+    repaid = min(left, account.lent())
+    account.kept += repaid
+    left -= repaid
+  }
+
+  @free += left
+}
+
+// Closes an account. The slots that it had lent stay with the descendants who have them.
+pub fn Ledger.close(edit self, id: Id, ancestors: [Id]) {
+  require @accounts.has(id) and not ancestors.has(id)
+  claim @capacity == old @capacity and not @accounts.has(id)
+  claim every other: Id { other == id or @kept(other) >= (old self).kept(other) }
+
+  @give_up(id, @kept(id), ancestors)
+  _ = @accounts.swap_remove(id)
+}
