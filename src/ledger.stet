@@ -71,9 +71,10 @@ pub fn Ledger.grant(edit self, id: Id, size: Count, lenders: [Id]) -> Bool {
 // Takes `count` slots from `id`. They repay what its `ancestors` have lent, in order, and the rest
 // become free.
 pub fn Ledger.give_up(edit self, id: Id, count: Size, ancestors: [Id]) {
-  require @accounts.has(id) and count <= @kept(id) and not ancestors.has(id)
+  require @accounts.has(id) and count <= @kept(id)
   claim @capacity == old @capacity
-  claim @accounts.has(id) and @kept(id) == (old self).kept(id) - count
+  claim @kept(id) == (old self).kept(id) - count
+  claim every other: Id { @accounts.has(other) == (old @accounts).has(other) }
   claim every other: Id { other == id or @kept(other) >= (old self).kept(other) }
 
   @accounts[id].kept -= count
@@ -85,6 +86,9 @@ pub fn Ledger.give_up(edit self, id: Id, count: Size, ancestors: [Id]) {
       other == id or (@accounts.has(other) and @accounts[other].kept >= before.kept)
     }
 
+    invariant every other: Id { @accounts.has(other) == (old @accounts).has(other) }
+
+    if ancestor == id { panic("a branch isn't its own ancestor") }
     edit account = @accounts.get(ancestor) else continue
     repaid = min(left, account.lent())
     account.kept += repaid
@@ -96,8 +100,12 @@ pub fn Ledger.give_up(edit self, id: Id, count: Size, ancestors: [Id]) {
 
 // Closes an account. The slots that it had lent stay with the descendants who have them.
 pub fn Ledger.close(edit self, id: Id, ancestors: [Id]) {
-  require @accounts.has(id) and not ancestors.has(id)
-  claim @capacity == old @capacity and not @accounts.has(id)
+  require @accounts.has(id)
+  claim @capacity == old @capacity
+  claim every other: Id {
+    @accounts.has(other) == (other != id and (old @accounts).has(other))
+  }
+
   claim every other: Id { other == id or @kept(other) >= (old self).kept(other) }
 
   @give_up(id, @kept(id), ancestors)

@@ -1,0 +1,130 @@
+// The tree of requests. A *branch* is one request for slots, with all the processes that its
+// command starts. Its *keeper* is the client process that asked, and a branch with no parent is a
+// *job*.
+import ./identity { Identity }
+import ./ledger { Count, Id, Ledger }
+
+pub data Request { keeper: Identity, size: Count, label: Text }
+
+// An ended branch has given up its slots, and stays only for its keeper or its children.
+pub type Phase = waiting | running | ended
+
+pub data Branch {
+  id: Id,
+  ancestors: List<Id>,  // the parent first, and the job last
+  request: Request,
+  phase: Phase = :waiting,
+  // Until its command has been seen, a branch with no processes may be about to start one.
+  has_started: Bool = false,
+}
+
+pub fn Branch.parent(self) -> Id? { @ancestors.first() }
+pub fn Branch.job(self) -> Id { @ancestors.last() else @id }
+pub fn Branch.depth(self) -> Size { @ancestors.size }
+pub fn Branch.is_within(self, id: Id) -> Bool { @id == id or @ancestors.has(id) }
+
+// The ids from the job down to this branch. Sorting by this lists a tree depth first.
+pub fn Branch.path(self) -> List<Id> { @ancestors.reversed() + [@id] }
+
+// Which branches a complete look at the machine found to be alive.
+pub data Presence {
+  with_keeper: Set<Id>,
+  with_processes: Set<Id>,  // not counting the keeper, or the processes of other branches
+}
+
+pub type Tree {
+  // In order of arrival, so a parent comes before its children.
+  pub readonly branches: Map<Id, Branch> = Map(),
+  pub readonly ledger: Ledger,
+  pub readonly last_id: Id = 0,
+}
+
+pub fn Tree.new(capacity: Count) -> Tree { Tree { ledger: Ledger.new(capacity) } }
+
+// Adds a waiting request.
+pub fn Tree.admit(edit self, parent: Id?, take request: Request) -> Id {
+  require request.size <= @ledger.capacity
+
+  @last_id += 1
+  @branches[@last_id] = Branch { id: @last_id, ancestors: @ancestors_under(parent), request }
+  @last_id
+}
+
+fn Tree.ancestors_under(self, parent: Id?) -> List<Id> {
+  id = parent else return []
+  [id] + @branches[id].ancestors
+}
+
+// The ancestors of `branch` that are waiting on their children, nearest first.
+pub fn Branch.lenders(self, idle: Set<Id>) -> List<Id> { @ancestors.filter(id => idle.has(id)) }
+
+// Gives a waiting branch its slots, or returns false if there aren't enough. `idle` has the
+// branches that aren't using their own.
+pub fn Tree.grant(edit self, id: Id, idle: Set<Id>) -> Bool {
+  require @branches.has(id) and @branches[id].phase is :waiting
+  claim if result { @ledger.kept(id) == @branches[id].request.size }
+
+  // A loan only ever comes from an idle ancestor.
+  claim every other: Id {
+    other == id
+      or @ledger.kept(other) == (old @ledger).kept(other)
+      or (idle.has(other) and @branches[id].ancestors.has(other))
+  }
+
+  edit branch = @branches[id]
+  if not @ledger.grant(id, branch.request.size, branch.lenders(idle)) { return false }
+  branch.phase = :running
+  true
+}
+
+// A child takes free slots if its parent is busy when it asks. Once the parent is idle, this turns
+// those into a loan, so that the job doesn't hold slots that it isn't using.
+pub fn Tree.settle_loans(edit self, idle: Set<Id>) {
+  var kept_below = Map<Id, Int>()
+  for id in reverse @branches.keys() {
+    branch = @branches[id]
+    below = kept_below.get(id) else 0
+    if idle.has(id) and @ledger.accounts.get(id) is some(account) {
+      @ledger.give_up(id, min(account.kept, below - account.lent()), branch.ancestors)
+    }
+
+    if branch.parent() is some(parent) {
+      kept_below.get_or_insert(parent, 0) += below + @ledger.kept(id)
+    }
+  }
+}
+
+// Takes the slots back from the branches that have no processes left, and forgets those that
+// nothing refers to any more.
+pub fn Tree.recover(edit self, presence: Presence) {
+  // Slots are never taken from under a process, whatever has become of its keeper or its parent.
+  claim every id in presence.with_processes {
+    if (old @ledger).accounts.has(id) { @ledger.accounts.has(id) }
+  }
+
+  var parents = Set<Id>(), forgotten = Set<Id>()
+  for id in reverse @branches.keys() {
+    invariant every other in presence.with_processes {
+      if (old @ledger).accounts.has(other) { @ledger.accounts.has(other) }
+    }
+
+    edit branch = @branches[id]
+    has_keeper = presence.with_keeper.has(id)
+    has_processes = presence.with_processes.has(id)
+    if branch.phase is :running {
+      if has_processes or parents.has(id) { branch.has_started = true }
+      if not has_processes and (branch.has_started or not has_keeper) {
+        @ledger.close(id, branch.ancestors)
+        branch.phase = :ended
+      }
+    }
+
+    if not (has_keeper or has_processes or parents.has(id)) {
+      forgotten.add(id)
+    } else if branch.parent() is some(parent) {
+      parents.add(parent)
+    }
+  }
+
+  @branches.retain((id, _) => not forgotten.has(id))
+}

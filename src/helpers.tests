@@ -1,0 +1,32 @@
+// Short ways to build a tree in a test.
+import ./branches { Presence, Request, Tree }
+import ./identity { Identity }
+import ./ledger { Count, Id }
+
+// The keeper of branch 1 is process 101, and so on.
+pub fn keeper_of(id: Id) -> Identity { Identity { pid: 100 + id, started: 1000 + id } }
+
+pub fn all_ids(tree: Tree) -> Set<Id> { Set.of(tree.branches.keys()) }
+
+pub fn ask(edit tree: Tree, parent: Id?, size: Count) -> Id {
+  tree.admit(parent, Request { keeper: keeper_of(tree.last_id + 1), size, label: "sim" })
+}
+
+// Adds a running branch, whose ancestors are all willing to lend.
+pub fn hold(edit tree: Tree, parent: Id?, size: Count) -> Id {
+  id = ask(edit tree, parent, size)
+  if not tree.grant(id, all_ids(tree)) { panic("there's no room for branch {id}") }
+  id
+}
+
+// Ends a branch's keeper and its processes, and leaves its children alive.
+pub fn finish(edit tree: Tree, id: Id) {
+  var presence = Presence { with_keeper: Set(), with_processes: Set() }
+  for other, branch in tree.branches {
+    if other == id or branch.phase is :ended { continue }
+    presence.with_keeper.add(other)
+    if branch.phase is :running { presence.with_processes.add(other) }
+  }
+
+  tree.recover(presence)
+}
