@@ -1,0 +1,119 @@
+// Decides whose request is granted next.
+//
+// Jobs are ranked, and not requests, so more descendants don't get a job more turns. A job with
+// nothing at work comes first, then the job that holds the fewest slots, and a tie goes to the one
+// that was served longest ago. Within a job, requests go depth first, so that a branch that has
+// begun can finish before another begins.
+import ./branches { Branch, Tree }
+import ./holdings { Holdings }
+import ./ledger { Id }
+
+pub type Verdict =
+  | go
+  | short(available: Int)
+  | behind(Id)  // It fits, but the slots are being saved for this request.
+
+pub type Turns {
+  count: Int = 0,
+  last_by_job: Map<Id, Int> = Map(),
+  // The jobs that haven't started share one turn. If each had its own, a queue of them would take
+  // every slot that the running jobs need in order to finish.
+  last_of_new_jobs: Int = 0,
+}
+
+pub fn Turns.new() -> Turns { Turns {} }
+
+// Grants every request whose turn it is, and returns them in order.
+pub fn Turns.grant_due(edit self, edit tree: Tree, idle: Set<Id>) -> List<Id> {
+  var granted = List<Id>()
+  while @review(tree, idle).first_where(((_, verdict)) => verdict is :go) is some((id, _)) {
+    if not tree.grant(id, idle) { panic("a request that's told to go fits") }
+    granted.push(id)
+    @count += 1
+    @last_by_job[tree.branches[id].job()] = @count
+    if tree.branches[id].parent() is none { @last_of_new_jobs = @count }
+  }
+
+  @last_by_job.retain((job, _) => tree.branches.has(job))
+  granted
+}
+
+// A request that doesn't fit yet holds back the later ones that are no deeper than `depth`.
+data Reservation { owner: Id, depth: Size }
+
+fn wider(current: Reservation?, other: Reservation) -> Reservation {
+  if current is some(held) and held.depth >= other.depth { held } else { other }
+}
+
+// Lists the waiting requests in the order that they're served, each with what stops it.
+pub fn Turns.review(self, tree: Tree, idle: Set<Id>) -> List<(Id, Verdict)> {
+  waits = tree.branches.values().filter(branch => branch.phase is :waiting)
+  waiting_parents = Set.of(waits.flat_map(wait => wait.ancestors))
+  at_work = tree.branches.values()
+    .filter(branch => branch.phase is :running and not waiting_parents.has(branch.id))
+  outlook = Outlook.new(tree, waiting_parents)
+
+  var verdicts = List<(Id, Verdict)>(), across_jobs: Reservation? = none
+  for requests in @in_order(tree, waits, at_work).chunks_by(wait => wait.job()) {
+    var within_job: Reservation? = none
+    for wait in requests {
+      lenders = wait.lenders(idle)
+      loans = lenders.sum(id => tree.ledger.kept(id))
+      size = wait.request.size
+      verdict: Verdict = if size > loans + tree.ledger.free {
+        depth = outlook.depth_to_hold_back(size, lenders)
+        within_job = wider(within_job, Reservation { owner: wait.id, depth })
+        :short(loans + tree.ledger.free)
+      } else if at_work.is_empty() {
+        :go  // No slots are on their way back, so saving these up would stall the machine.
+      } else if within_job is some(held) and wait.depth() <= held.depth {
+        :behind(held.owner)
+      } else if size > loans and across_jobs is some(held) and wait.depth() <= held.depth {
+        :behind(held.owner)
+      } else {
+        :go
+      }
+
+      verdicts.push((wait.id, verdict))
+    }
+
+    if within_job is some(held) { across_jobs = wider(across_jobs, held) }
+  }
+
+  verdicts
+}
+
+fn Turns.in_order(self, tree: Tree, waits: [Branch], at_work: [Branch]) -> List<Branch> {
+  var shares = Map.of(at_work, branch => (branch.job(), 0))
+  for id, account in tree.ledger.accounts {
+    if edit shares.get(tree.branches[id].job()) is some(share) { share += account.kept }
+  }
+
+  waits.sorted_by(wait => {
+    job = wait.job()
+    last_turn = if job == wait.id { @last_of_new_jobs } else { @last_by_job.get(job) else 0 }
+    (shares.get(job) else 0, last_turn, wait.path())
+  })
+}
+
+// A parent that's waiting for slots can't give its own back until it gets them. `by_depth[d]` is
+// what would be held if the only branches left were such parents at depths less than d.
+type Outlook { by_depth: List<Holdings> }
+
+fn Outlook.new(tree: Tree, waiting_parents: Set<Id>) -> Outlook {
+  var staying = Set<Id>(), by_depth = [Holdings.of(tree, staying)].list()
+  parents = waiting_parents.keys().sorted_by(id => tree.branches[id].depth())
+  for level in parents.chunks_by(id => tree.branches[id].depth()) {
+    staying.extend(level)
+    by_depth.push(Holdings.of(tree, staying))
+  }
+
+  Outlook { by_depth }
+}
+
+// A request holds back as much as it can without holding up the parents that have to finish first.
+// If it needs the slots of waiting ensembles, say, their solvers go on, but no new ensemble starts.
+fn Outlook.depth_to_hold_back(self, size: Size, lenders: [Id]) -> Size {
+  @by_depth.find_last_where(holdings => holdings.room(lenders) >= size)
+    else panic("no request is larger than the machine")
+}
