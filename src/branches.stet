@@ -41,6 +41,12 @@ pub type Tree {
 
 pub fn Tree.new(capacity: Count) -> Tree { Tree { ledger: Ledger.new(capacity) } }
 
+pub fn Tree.by_keeper(self) -> Map<Identity, Id> {
+  var ids = Map<Identity, Id>()
+  for id, branch in @branches { ids[branch.request.keeper] = id }
+  ids
+}
+
 // Adds a waiting request.
 pub fn Tree.admit(edit self, parent: Id?, take request: Request) -> Id {
   require request.size <= @ledger.capacity

@@ -8,3 +8,24 @@ pub type Ticks = Int where 0 <= it < 1 << 37
 
 // `started` counts from the machine's boot.
 pub data Identity { pid: Pid, started: Ticks }
+
+// A keeper stamps its command with a *mark*, which is its own identity as one number. Every
+// descendant inherits the mark, so an orphan still shows whose it is once its ancestry is gone.
+//
+// The mark is carried twice. A variable is lost to `env -i`, so it's also the soft limit on file
+// size, where at over two exabytes it restricts nothing.
+pub const mark_variable = "SLOTS_BRANCH"
+pub const lowest_mark = 1 << 61
+const pid_range = 1 << 23
+
+pub fn Identity.mark(self) -> Int {
+  claim Identity.from_mark(result) == self
+
+  lowest_mark + @started * pid_range + @pid
+}
+
+pub fn Identity.from_mark(mark: Int) -> Identity? {
+  if mark < lowest_mark { return none }
+  packed = mark - lowest_mark
+  Identity { pid: try Pid.of(packed % pid_range), started: try Ticks.of(packed / pid_range) }
+}

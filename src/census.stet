@@ -1,0 +1,112 @@
+// Works out which branch each of the machine's processes belongs to.
+import ./branches { Branch, Presence, Tree }
+import ./identity { Ticks }
+import ./ledger { Id }
+import ./procfs { ProcessStat, Snapshot }
+
+pub type Census {
+  pub readonly is_complete: Bool,
+  pub readonly keepers: Map<Id, ProcessStat> = Map(),
+  // A branch's own processes. They don't include its keeper, or anything of a nested branch's.
+  members: Map<Id, List<ProcessStat>> = Map(),
+  // The branch of each process that has been traced, or none if it's outside every job.
+  owners: Map<Int, Id?> = Map(),
+}
+
+// Reads the processes, with the marks that are needed to trace the orphans of dead keepers.
+pub fn survey(tree: Tree) -> Snapshot {
+  var since = earliest_lost_keeper(tree)
+  loop {
+    snapshot = procfs.snapshot(since)
+
+    // A keeper that died during the snapshot may be in it, with its children already gone from it.
+    since_now = earliest_lost_keeper(tree)
+    if since_now == since { return snapshot }
+    since = since_now
+  }
+}
+
+fn earliest_lost_keeper(tree: Tree) -> Ticks? {
+  var earliest: Ticks? = none
+  for _, branch in tree.branches {
+    keeper = branch.request.keeper
+    if branch.phase is :waiting or procfs.is_present(keeper) { continue }
+    earliest = min(earliest else keeper.started, keeper.started)
+  }
+
+  earliest
+}
+
+pub fn Census.of(tree: Tree, snapshot: Snapshot) -> Census {
+  var census = Census { is_complete: snapshot.is_complete }
+  by_keeper = tree.by_keeper()
+  for pid, _ in snapshot.processes {
+    for link in reverse census.untraced_line(snapshot, pid) {
+      marked = if snapshot.marks.get(link.identity.pid) is some(mark) {
+        by_keeper.get(mark)
+      } else {
+        none
+      }
+
+      census.trace(tree, link, by_keeper.get(link.identity), marked)
+    }
+  }
+
+  census
+}
+
+// The process and its ancestors, up to the first that has been traced.
+fn Census.untraced_line(self, snapshot: Snapshot, pid: Int) -> List<ProcessStat> {
+  var line = List<ProcessStat>(), next = pid
+  while not @owners.has(next) and snapshot.processes.get(next) is some(process) {
+    // A pid that was reused during the snapshot could make a loop.
+    if line.size == snapshot.processes.size { break }
+    line.push(process)
+    next = process.parent
+  }
+
+  line
+}
+
+// Places a process whose parent has been placed. It may be the keeper of the branch `keeps`, and
+// may carry the mark of the branch `marked`.
+fn Census.trace(edit self, tree: Tree, process: ProcessStat, keeps: Id?, marked: Id?) {
+  pid = process.identity.pid
+  if keeps is some(id) {
+    @keepers[id] = process
+    branch = tree.branches[id]
+    @owners[pid] = if branch.phase is :waiting { branch.parent() } else { id }
+    return
+  }
+
+  // Ancestry decides. A mark can only narrow it, as when an outer keeper has adopted an orphan.
+  var owner = @branch_of(process.parent)
+  if marked is some(id) and tree.branches[id].is_within(owner else id) { owner = id }
+  @owners[pid] = owner
+  if owner is some(id) { @members.get_or_insert(id, []).push(process) }
+}
+
+pub fn Census.branch_of(self, pid: Int) -> Id? { try @owners.get(pid) }
+
+pub fn Census.members_of(self, id: Id) -> [ProcessStat] { @members.get(id) else [] }
+
+pub fn Census.presence(self) -> Presence {
+  Presence { with_keeper: Set.of(@keepers.keys()), with_processes: Set.of(@members.keys()) }
+}
+
+// The processor time that each branch and everything below it has used, which is what stopping it
+// would throw away. Finished processes count, since their time passes to whoever waited for them.
+pub fn Census.work(self, tree: Tree) -> Map<Id, Duration> {
+  var work = Map<Id, Duration>()
+  for id in reverse tree.branches.keys() {
+    var ticks = @members_of(id).sum(process => process.own_ticks + process.reaped_ticks)
+    if @keepers.get(id) is some(keeper) { ticks += keeper.reaped_ticks }
+    work.get_or_insert(id, 0s) += 10ms * ticks
+    if tree.branches[id].parent() is some(parent) {
+      total = work[id]
+      work.get_or_insert(parent, 0s) += total
+    }
+  }
+
+  work
+}

@@ -1,0 +1,152 @@
+// Reads the machine's processes from /proc.
+import io
+import ./identity { Identity, Pid, Ticks }
+
+pub data ProcessStat {
+  identity: Identity,
+  parent: Int,  // 0 if it has none
+  name: Text,
+  state: u8,         // the letter that ps shows, for its main thread
+  is_exiting: Bool,  // A large process can take seconds to exit, and is a parent until it has.
+  threads: Int,
+  own_ticks: Ticks,
+  reaped_ticks: Ticks,  // the processor time of the children that it has waited for
+  caught_signals: u64,
+}
+
+// A process whose main thread has exited looks like a zombie, but its other threads run on.
+pub fn ProcessStat.is_alive(self) -> Bool { @state is not 'Z' | 'X' or @threads > 1 }
+
+pub data Unreadable { pid: Int }
+
+Unreadable is Shown {
+  fn text(self) -> LogLine {
+    "/proc describes process {@pid} in a format that isn't known"
+  }
+}
+
+const exiting_flag = 4  // PF_EXITING
+
+// Parses a line of /proc/PID/stat. A process chooses its own name, which may contain anything.
+fn parse_stat(line: [u8]) -> ProcessStat? {
+  (pid, some(rest)) = line.cut_bytes(" (") else return none
+  (name, some(tail)) = rest.cut_last(')') else return none
+  words = tail.words().list()
+  ProcessStat {
+    identity: Identity {
+      pid: try Pid.of(try pid.to_int()),
+      started: try Ticks.of(try field(words, 22)),
+    },
+    parent: try field(words, 4),
+    name: name.utf8_lossy(),
+    state: try (try words.first()).first(),
+    is_exiting: ((try field(words, 9)) & exiting_flag) != 0,
+    threads: try field(words, 20),
+    own_ticks: try ticks_in(words, 14),
+    reaped_ticks: try ticks_in(words, 16),
+    caught_signals: try u64.of(try field(words, 34)),
+  }
+}
+
+// Fields are numbered as in proc(5), where the one after the name is 3.
+fn field(words: [[u8]], number: Int) -> Int? { (try words.get(number - 3)).to_int() }
+
+// Adds a field of user time to the field of system time that follows it.
+fn ticks_in(words: [[u8]], number: Int) -> Ticks? {
+  Ticks.of(try (try field(words, number)).checked_add(try field(words, number + 1)))
+}
+
+// Returns none if the process is gone, or if the kernel keeps this file from us.
+pub fn read_entry(path: Path) -> List<u8>? {
+  // A process that's reaped between the open and the read gives another error, so look again.
+  read_if_there(path) catch _ { read_if_there(path) }
+}
+
+fn read_if_there(path: Path) -> List<u8>? {
+  io.read(path) catch io.Error { reason: :missing | :denied, .. } { return none }
+}
+
+pub fn stat(pid: Int) -> ProcessStat? {
+  line = try read_entry("/proc/{pid}/stat")
+  parse_stat(line) else fail Unreadable { pid }
+}
+
+// Whether this very process is there, and still has all its children.
+pub fn is_present(process: Identity) -> Bool {
+  stat(process.pid) is some(found) and found.identity == process and not found.is_exiting
+}
+
+fn mark_in_limits(limits: [u8]) -> Identity? {
+  (_, some(rest)) = limits.cut_bytes("\nMax file size") else return none
+  Identity.from_mark(try (try rest.words().first()).to_int())
+}
+
+fn mark_in_variables(variables: [u8]) -> Identity? {
+  for variable in variables.split(0) {
+    if variable.strip_prefix("{identity.mark_variable}=") is some(value) {
+      return Identity.from_mark(try value.to_int())
+    }
+  }
+
+  none
+}
+
+// The keeper whose mark the process carries.
+pub fn mark_of(pid: Int) -> Identity? {
+  mark_in_limits(try read_entry("/proc/{pid}/limits"))
+    else mark_in_variables(try read_entry("/proc/{pid}/environ"))
+}
+
+pub data Snapshot {
+  processes: Map<Int, ProcessStat> = Map(),
+  marks: Map<Int, Identity> = Map(),
+  // False if processes came and went so fast that one may have been missed.
+  is_complete: Bool = false,
+}
+
+const max_passes = 20
+
+// Lists the living processes, with the marks of those that started at `marks_since` or later.
+//
+// /proc can't be read at one instant. A process that's gone by the time it's read may have left a
+// child that the listing missed, so this lists again until a pass has had no such surprise.
+pub fn snapshot(marks_since: Ticks?) -> Snapshot {
+  var found = Snapshot {}, seen = Set<Int>()
+  for pass in 0..max_passes {
+    var is_steady = pass > 0
+    for name in io.list_names("/proc") {
+      pid = name.to_int() else continue
+      if seen.has(pid) and not found.has_lost_parent(pid) { continue }
+      seen.add(pid)
+      was_exiting = found.processes.get(pid) is some(process) and process.is_exiting
+      if not found.add(pid, marks_since) and not was_exiting { is_steady = false }
+    }
+
+    if is_steady { return Snapshot { ..found, is_complete: true } }
+  }
+
+  found
+}
+
+// If a parent exited during the pass, its child has a new one by now.
+fn Snapshot.has_lost_parent(self, pid: Int) -> Bool {
+  @processes.get(pid) is some(process)
+    and process.parent != 0
+    and not @processes.has(process.parent)
+}
+
+// Returns false if the process turned out to be gone, or on its way.
+fn Snapshot.add(edit self, pid: Int, marks_since: Ticks?) -> Bool {
+  _ = @processes.swap_remove(pid)
+  var process = stat(pid) else return false
+  if marks_since is some(since) and process.identity.started >= since {
+    if mark_of(pid) is some(keeper) {
+      @marks[pid] = keeper
+    } else {
+      process = stat(pid) else return false  // It may have no mark because it has just exited.
+    }
+  }
+
+  if process.is_alive() { @processes[pid] = process }
+  not process.is_exiting
+}
