@@ -11,6 +11,7 @@ pub type Census {
   members: Map<Id, List<ProcessStat>> = Map(),
   // The branch of each process that has been traced, or none if it's outside every job.
   owners: Map<Int, Id?> = Map(),
+  parents: Set<Int> = Set(),
 }
 
 // Reads the processes, with the marks that are needed to trace the orphans of dead keepers.
@@ -72,6 +73,7 @@ fn Census.untraced_line(self, snapshot: Snapshot, pid: Int) -> List<ProcessStat>
 // may carry the mark of the branch `marked`.
 fn Census.trace(edit self, tree: Tree, process: ProcessStat, keeps: Id?, marked: Id?) {
   pid = process.identity.pid
+  @parents.add(process.parent)
   if keeps is some(id) {
     @keepers[id] = process
     branch = tree.branches[id]
@@ -87,6 +89,8 @@ fn Census.trace(edit self, tree: Tree, process: ProcessStat, keeps: Id?, marked:
 }
 
 pub fn Census.branch_of(self, pid: Int) -> Id? { try @owners.get(pid) }
+
+pub fn Census.has_children(self, pid: Int) -> Bool { @parents.has(pid) }
 
 pub fn Census.members_of(self, id: Id) -> [ProcessStat] { @members.get(id) else [] }
 

@@ -10,6 +10,8 @@ pub data Fake {
   is_exiting: Bool = false,
   threads: Int = 1,
   ticks: Int = 0,
+  asleep_in: Text = "do_wait",
+  switches: Int = 0,
   caught_signals: Int = 0,
   limit_mark: Identity? = none,
   variable_mark: Identity? = none,
@@ -24,9 +26,28 @@ pub fn spawn(process: Fake) {
   limit = process.limit_mark.map(keeper => "{keeper.mark()}") else "unlimited"
   variable = process.variable_mark.map(keeper => "SLOTS_BRANCH={keeper.mark()}\0") else ""
 
-  io.make_folders("/proc/{pid}/task/{pid}")
+  io.make_folders("/proc/{pid}/fdinfo")
   io.save("/proc/{pid}/stat", stat)
-  io.save("/proc/{pid}/task/{pid}/stat", stat)
   io.save("/proc/{pid}/limits", "Limit  Soft  Hard\nMax file size  {limit}  unlimited  bytes\n")
   io.save("/proc/{pid}/environ", "HOME=/\0{variable}")
+  io.save("/proc/{pid}/mountinfo", "{disk_mount} 1 8:1 / / rw - ext4 /dev/sda1 rw\n")
+  add_thread(process, pid)
+}
+
+// The thread is in a system call on descriptor 3.
+pub fn add_thread(process: Fake, thread: Int) {
+  folder: Path = "/proc/{process.pid}/task/{thread}"
+  status = "Name:\tsim\nState:\t{process.state} (x)\nvoluntary_ctxt_switches:\t{process.switches}\n"
+    + "nonvoluntary_ctxt_switches:\t1\n"
+  io.make_folders(folder)
+  io.save("{folder}/status", status)
+  io.save("{folder}/wchan", process.asleep_in)
+  io.save("{folder}/syscall", "0 0x3 0x7ffddf5da060 0x80\n")
+}
+
+pub const disk_mount = 28
+pub const pipe_mount = 15
+
+pub fn open_pipe(pid: Int, mount: Int) {
+  io.save("/proc/{pid}/fdinfo/3", "pos:\t0\nflags:\t00\nmnt_id:\t{mount}\nino:\t777\n")
 }

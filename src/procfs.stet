@@ -1,5 +1,6 @@
 // Reads the machine's processes from /proc.
 import io
+import unix
 import ./identity { Identity, Pid, Ticks }
 
 pub data ProcessStat {
@@ -16,6 +17,10 @@ pub data ProcessStat {
 
 // A process whose main thread has exited looks like a zombie, but its other threads run on.
 pub fn ProcessStat.is_alive(self) -> Bool { @state is not 'Z' | 'X' or @threads > 1 }
+
+pub fn ProcessStat.catches(self, signal: unix.SignalKind) -> Bool {
+  ((@caught_signals >> (signal.number - 1)) & 1) == 1
+}
 
 pub data Unreadable { pid: Int }
 
@@ -149,4 +154,52 @@ fn Snapshot.add(edit self, pid: Int, marks_since: Ticks?) -> Bool {
 
   if process.is_alive() { @processes[pid] = process }
   not process.is_exiting
+}
+
+// Lists a process's threads or descriptors, or returns none as `read_entry` does.
+pub fn numbers_in(folder: Path) -> List<Int>? {
+  list_if_there(folder) catch _ { list_if_there(folder) }
+}
+
+fn list_if_there(folder: Path) -> List<Int>? {
+  names = io.list_names(folder) catch io.Error { reason: :missing | :denied, .. } { return none }
+  names.filter_map(name => name.to_int())
+}
+
+// The first word after `label`, in a file whose lines look like "label:  value".
+fn labeled(contents: [u8], label: Str) -> [u8]? {
+  (_, some(rest)) = contents.cut_bytes("\n{label}:") else return none
+  rest.words().first()
+}
+
+fn labeled_number(contents: [u8], label: Str) -> Int? { (try labeled(contents, label)).to_int() }
+
+pub data ThreadState { letter: u8, switches: Int }
+
+pub fn thread_state(pid: Int, thread: Int) -> ThreadState? {
+  status = try read_entry("/proc/{pid}/task/{thread}/status")
+  voluntary = try labeled_number(status, "voluntary_ctxt_switches")
+  ThreadState {
+    letter: try (try labeled(status, "State")).first(),
+    switches: try voluntary.checked_add(try labeled_number(status, "nonvoluntary_ctxt_switches")),
+  }
+}
+
+// The first argument of the system call that a thread is asleep in.
+pub fn first_argument(pid: Int, thread: Int) -> Int? {
+  call = try read_entry("/proc/{pid}/task/{thread}/syscall")
+  Int.of(try (try (try call.words().get(1)).strip_prefix("0x")).parse_digits(16))
+}
+
+pub data OpenFile { mount: Int, inode: Int }
+
+pub fn open_file(pid: Int, descriptor: Int) -> OpenFile? {
+  info = try read_entry("/proc/{pid}/fdinfo/{descriptor}")
+  OpenFile { mount: try labeled_number(info, "mnt_id"), inode: try labeled_number(info, "ino") }
+}
+
+// Unnamed pipes are on a file system that isn't mounted anywhere.
+pub fn is_unnamed(pid: Int, file: OpenFile) -> Bool {
+  mounts = read_entry("/proc/{pid}/mountinfo") else return false
+  not mounts.split('\n').any(line => line.starts_with("{file.mount} "))
 }

@@ -1,0 +1,130 @@
+// Asks the kernel what each parent is doing, to tell whether it can lend and whether it's stuck.
+//
+// Silence proves nothing. A branch is only *blocked* if every one of its threads is asleep in a
+// wait that nothing but its own descendants can end.
+import ./branches { Tree }
+import ./census { Census }
+import ./ledger { Id }
+import ./procfs { ProcessStat }
+
+pub type Activity =
+  | working  // It's using its slots.
+  | resting  // It can lend them, but may wake by itself.
+  | blocked
+
+// How long a parent has to stay in the very same waits before it counts as blocked.
+const patience = 500ms
+
+// A parent that wakes now and then can lend if it used at most a fifth of a processor in this long.
+const meter_period = 200ms
+
+// A thread that has run since an earlier look has a higher count of context switches.
+data Sleeper { thread: Int, switches: Int }
+
+type Watch {
+  sleepers: List<Sleeper>? = none,  // all of its threads, if all were waiting on descendants
+  asleep_since: MonotonicTime,
+  ticks: Int,
+  metered_at: MonotonicTime,
+  is_frugal: Bool = false,
+}
+
+pub type Observer { watches: Map<Id, Watch> = Map() }
+
+pub fn Observer.new() -> Observer { Observer {} }
+
+// Returns the activity of each branch that has children.
+pub fn Observer.observe(edit self, tree: Tree, census: Census) -> Map<Id, Activity> {
+  parents = Set.of(tree.branches.values().filter_map(branch => branch.parent()))
+  @watches.retain((id, _) => parents.has(id))
+
+  var activities = Map<Id, Activity>()
+  now = Clock.monotonic()
+  for id in parents {
+    members = census.members_of(id)
+    ticks = members.sum(process => process.own_ticks)
+    edit watch = @watches.get_or_insert(id, Watch { asleep_since: now, ticks, metered_at: now })
+    watch.meter(ticks, now)
+    activities[id] = watch.update(look(census, id), now)
+  }
+
+  activities
+}
+
+fn Watch.meter(edit self, ticks: Int, now: MonotonicTime) {
+  if now - @metered_at < meter_period { return }
+  @is_frugal = 10ms * (ticks - @ticks) <= (now - @metered_at) / 5
+  @ticks = ticks
+  @metered_at = now
+}
+
+// What a branch's threads were doing at one look.
+type Sight = running | napping | waiting_on_descendants(List<Sleeper>)
+
+// Threads are read one after another, so one look can't show that all were asleep together. Two
+// looks with the same counts of switches do.
+fn Watch.update(edit self, sight: Sight, now: MonotonicTime) -> Activity {
+  claim if result is :blocked {
+    sight is :waiting_on_descendants(sleepers) and old @sleepers == sleepers
+  }
+
+  if sight is :waiting_on_descendants(sleepers) and @sleepers == sleepers {
+    return if now - @asleep_since >= patience { :blocked } else { :resting }
+  }
+
+  @sleepers = if sight is :waiting_on_descendants(sleepers) { sleepers } else { none }
+  @asleep_since = now
+  if sight is not :running and @is_frugal { :resting } else { :working }
+}
+
+fn look(census: Census, id: Id) -> Sight {
+  var sleepers = List<Sleeper>(), may_wake = not census.is_complete
+  for process in census.members_of(id) {
+    pid = process.identity.pid
+    threads = procfs.numbers_in("/proc/{pid}/task") else return :running
+    for thread in threads {
+      state = procfs.thread_state(pid, thread) else return :running
+      if state.letter is 'R' | 'D' { return :running }
+      may_wake =
+        may_wake or state.letter != 'S' or not waits_on_descendants(census, id, process, thread)
+      sleepers.push(Sleeper { thread, switches: state.switches })
+    }
+  }
+
+  if may_wake {
+    :napping
+  } else {
+    :waiting_on_descendants(sleepers.sorted_by(each => each.thread))
+  }
+}
+
+fn waits_on_descendants(census: Census, id: Id, process: ProcessStat, thread: Int) -> Bool {
+  // A handler for this one signal means that the wait may have a time limit. A shell that catches
+  // every signal, to run its exit trap, catches the virtual timer's too.
+  if process.catches(:alrm) and not process.catches(:vtalrm) { return false }
+
+  pid = process.identity.pid
+  function = procfs.read_entry("/proc/{pid}/task/{thread}/wchan") else return false
+  if function == "do_wait" { return true }
+
+  // This is how some shells wait for a child.
+  if function.contains("sigsuspend") {
+    return census.has_children(pid) and process.catches(:chld) and not process.catches(:alrm)
+  }
+
+  keeper = census.keepers.get(id) else return false
+  ["pipe_read", "pipe_write", "pipe_wait"].any(name => function.contains(name))
+    and is_on_inner_pipe(pid, thread, keeper.identity.pid)
+}
+
+// Whether a thread is waiting on a pipe that was made inside its branch. Anyone could open a named
+// pipe, and one that the keeper has open too was inherited from outside.
+fn is_on_inner_pipe(pid: Int, thread: Int, keeper: Int) -> Bool {
+  descriptor = procfs.first_argument(pid, thread) else return false
+  pipe = procfs.open_file(pid, descriptor) else return false
+  keeper_descriptors = procfs.numbers_in("/proc/{keeper}/fdinfo") else return false
+  procfs.is_unnamed(pid, pipe)
+    and keeper_descriptors.all(
+      each => procfs.open_file(keeper, each) is some(file) and file != pipe
+    )
+}

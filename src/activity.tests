@@ -1,0 +1,87 @@
+import system { FakeDisk }
+import tasks
+import ./fake_proc { Fake, add_thread, disk_mount, open_pipe, pipe_mount, spawn }
+import ./helpers { ask, hold }
+
+with Fs, Disk, FileInfo, FileControl = FakeDisk.new()
+
+// The job's own process. It has started keeper 102, which is waiting for slots.
+const parent = Fake { pid: 110, parent: 101 }
+
+// Watches the job for a simulated hour, calling `change` before each look.
+fn watch_job<E>(change: fn(Int) fails E) -> List<Activity> {
+  var tree = Tree.new(2), observer = Observer.new(), seen = List<Activity>()
+  job = hold(edit tree, none, 1)
+  _ = ask(edit tree, job, 2)
+  spawn(Fake { pid: 101 })
+  spawn(Fake { pid: 102, parent: 110 })
+  for round, pause in [0s, 10ms, 1s, 1h] {
+    _ = tasks.sleep(pause)
+    change(round)
+    seen.push(observer.observe(tree, Census.of(tree, census.survey(tree)))[job])
+  }
+
+  seen
+}
+
+const blocks: List<Activity> = [:working, :resting, :blocked, :blocked]
+const only_rests: List<Activity> = [:working, :working, :resting, :resting]
+const works: List<Activity> = [:working, :working, :working, :working]
+
+test "a parent that waits for a child lends at the second look, and is blocked soon after" {
+  expect watch_job(_ => spawn(parent)) == blocks
+}
+
+test "a parent that computes or waits for the disk keeps its slots" {
+  state = each("R", "D")
+  expect watch_job(_ => spawn(Fake { ..parent, state })) == works
+}
+
+test "a parent that computes between looks keeps its slots" {
+  ticks = [0, 1, 90, 300_000]
+  expect watch_job(round => spawn(Fake { ..parent, ticks: ticks[round], switches: round })) == works
+}
+
+test "a quiet parent lends, but is never blocked" {
+  asleep_in = each("hrtimer_nanosleep", "do_poll", "futex_do_wait", "wait_woken", "0")
+  expect watch_job(_ => spawn(Fake { ..parent, asleep_in })) == only_rests
+}
+
+test "a suspended parent isn't blocked" {
+  expect watch_job(_ => spawn(Fake { ..parent, state: "T" })) == only_rests
+}
+
+test "a parent that has woken between looks isn't blocked" {
+  expect watch_job(round => spawn(Fake { ..parent, switches: round })) == only_rests
+}
+
+test "one quiet thread or helper is enough to keep a branch from being blocked" {
+  sleeper = Fake { pid: 111, parent: 110, asleep_in: "hrtimer_nanosleep" }
+  is_thread = each(true, false)
+  expect only_rests == watch_job(_ => {
+    spawn(parent)
+    if is_thread { add_thread(Fake { ..sleeper, pid: 110 }, 111) } else { spawn(sleeper) }
+  })
+}
+
+test "a shell's wait blocks, but a wait with a time limit doesn't" {
+  shell = Fake { ..parent, asleep_in: "sigsuspend", caught_signals: 0x10002 }
+  expect watch_job(_ => spawn(shell)) == blocks
+  expect watch_job(_ => spawn(Fake { ..shell, caught_signals: 0x16007 })) == only_rests
+  expect watch_job(_ => spawn(Fake { ..parent, caught_signals: 0x2002 })) == only_rests
+  expect watch_job(_ => spawn(Fake { ..parent, caught_signals: 0x4b81_3efb })) == blocks
+}
+
+fn watch_reader(mount: Int, is_inherited: Bool) -> List<Activity> {
+  watch_job(_ => {
+    spawn(Fake { ..parent, asleep_in: "pipe_read" })
+    open_pipe(110, mount)
+    if is_inherited { open_pipe(101, mount) }
+  })
+}
+
+test "reading a pipe blocks only if nobody outside the branch can write to it" {
+  expect watch_reader(pipe_mount, is_inherited: false) == blocks
+  expect watch_reader(disk_mount, is_inherited: false) == only_rests
+  expect watch_reader(pipe_mount, is_inherited: true) == only_rests
+}
