@@ -35,23 +35,19 @@ pub data Presence {
 pub type Tree {
   // In order of arrival, so a parent comes before its children.
   pub readonly branches: Map<Id, Branch> = Map(),
+  pub readonly by_keeper: Map<Identity, Id> = Map(),
   pub readonly ledger: Ledger,
   pub readonly last_id: Id = 0,
 }
 
 pub fn Tree.new(capacity: Count) -> Tree { Tree { ledger: Ledger.new(capacity) } }
 
-pub fn Tree.by_keeper(self) -> Map<Identity, Id> {
-  var ids = Map<Identity, Id>()
-  for id, branch in @branches { ids[branch.request.keeper] = id }
-  ids
-}
-
 // Adds a waiting request.
 pub fn Tree.admit(edit self, parent: Id?, take request: Request) -> Id {
   require request.size <= @ledger.capacity
 
   @last_id += 1
+  @by_keeper[request.keeper] = @last_id
   @branches[@last_id] = Branch { id: @last_id, ancestors: @ancestors_under(parent), request }
   @last_id
 }
@@ -133,4 +129,5 @@ pub fn Tree.recover(edit self, presence: Presence) {
   }
 
   @branches.retain((id, _) => not forgotten.has(id))
+  @by_keeper.retain((_, id) => not forgotten.has(id))
 }

@@ -40,16 +40,15 @@ fn earliest_lost_keeper(tree: Tree) -> Ticks? {
 
 pub fn Census.of(tree: Tree, snapshot: Snapshot) -> Census {
   var census = Census { is_complete: snapshot.is_complete }
-  by_keeper = tree.by_keeper()
   for pid, _ in snapshot.processes {
     for link in reverse census.untraced_line(snapshot, pid) {
       marked = if snapshot.marks.get(link.identity.pid) is some(mark) {
-        by_keeper.get(mark)
+        tree.by_keeper.get(mark)
       } else {
         none
       }
 
-      census.trace(tree, link, by_keeper.get(link.identity), marked)
+      census.trace(tree, link, tree.by_keeper.get(link.identity), marked)
     }
   }
 

@@ -1,0 +1,64 @@
+import io
+import system { FakeDisk }
+import ./fake_proc { Fake, spawn }
+import ./identity { Identity, Pid }
+import ./ledger { Count }
+
+with Fs, Disk, FileInfo, FileControl = FakeDisk.new()
+
+fn request(pid: Pid, size: Count) -> Request {
+  Request { keeper: Identity { pid, started: pid + 900 }, size, label: "sim" }
+}
+
+fn Broker.call(edit self, caller: Int, message: Message) -> Reply? {
+  tickets = @run_round([Call { caller, message }])
+  @reply_to(tickets[0])
+}
+
+// A broker with two slots, and a job that holds one. Its keeper is 101, and its command is 110.
+fn broker_with_job() -> Broker {
+  var broker = Broker.new(Tree.new(2))
+  spawn(Fake { pid: 101 })
+  _ = broker.call(101, :start(request(101, 1)))
+  spawn(Fake { pid: 110, parent: 101, limit_mark: request(101, 1).keeper })
+  broker
+}
+
+test "a job that starts another job only gets a branch of itself" {
+  var broker = broker_with_job()
+  spawn(Fake { pid: 102, parent: 110 })
+  expect broker.call(102, :start(request(102, 1))) == :granted
+  expect broker.tree.branches[2].job() == 1
+}
+
+test "a stranger, an impostor and an impossible request are refused" {
+  var broker = broker_with_job()
+  spawn(Fake { pid: 102 })
+  expect broker.call(102, :run(request(102, 1))) is some(:refused(_))
+  expect broker.call(102, :start(request(110, 1))) is some(:refused(_))
+  expect broker.call(102, :start(request(102, 3))) is some(:refused(_))
+  expect broker.call(999, :start(request(999, 1))) is some(:refused(_))
+  expect broker.tree.branches.size == 1
+}
+
+test "a request that's sent again is granted once" {
+  var broker = broker_with_job()
+  expect broker.call(101, :start(request(101, 1))) == :granted
+  expect broker.tree.ledger.free == 1
+}
+
+test "a keeper can't give its slots back while its command is running" {
+  var broker = broker_with_job()
+  expect broker.call(101, :finish) == :finished and broker.tree.ledger.free == 1
+  io.remove_tree("/proc/110")
+  expect broker.call(101, :finish) == :finished and broker.tree.ledger.free == 2
+}
+
+test "callers who ask at once don't get the same slot" {
+  var broker = broker_with_job()
+  pids: List<Pid> = [102, 103, 104]
+  for pid in pids { spawn(Fake { pid }) }
+  tickets =
+    broker.run_round(pids.map(pid => Call { caller: pid, message: :start(request(pid, 1)) }))
+  expect tickets.map(ticket => broker.reply_to(ticket)) == [:granted, none, none]
+}

@@ -1,0 +1,18 @@
+// What goes over the socket. A client connects, sends one line of JSON, and gets one line back.
+//
+// A connection holds nothing. The broker knows a branch by its keeper's process, so a client that's
+// cut off can send the same message again.
+import json { Json }
+import ./branches { Request }
+
+pub type Message =
+  | start(Request)  // Like `run`, but from outside every job it starts a new one.
+  | run(Request)    // The reply comes once the slots are granted.
+  | finish          // The keeper's command has ended, along with all that it started.
+
+pub type Reply = granted | refused(Text) | finished
+
+pub Message is Json
+pub Reply is Json
+
+pub const max_message_bytes = 64 << 10
