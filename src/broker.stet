@@ -27,18 +27,14 @@ pub fn Broker.new(take tree: Tree) -> Broker { Broker { tree } }
 pub fn Broker.run_round(edit self, calls: [Call]) -> List<Ticket> {
   snapshot = census.survey(@tree)
   before = Census.of(@tree, snapshot)
-  var tickets = List<Ticket>(), finished = List<Id>()
-  for call in calls {
-    tickets.push(@receive(call, snapshot, before, edit finished))
-  }
+  if before.is_complete { @recover(before, calls) }
 
+  var tickets = List<Ticket>()
+  for call in calls { tickets.push(@receive(call, snapshot, before)) }
+
+  // This finds the new keepers. One that has just finished is now an ordinary process of its parent
+  // branch, which therefore isn't taken for blocked in the moment before it wakes.
   traced = Census.of(@tree, snapshot)
-  if traced.is_complete {
-    var presence = traced.presence()
-    for id in finished { _ = presence.with_keeper.swap_remove(id) }
-    @tree.recover(presence)
-  }
-
   @activities = @observer.observe(@tree, traced)
   idle = @idle()
   @tree.settle_loans(idle)
@@ -46,24 +42,29 @@ pub fn Broker.run_round(edit self, calls: [Call]) -> List<Ticket> {
   tickets
 }
 
+// A keeper that says it has finished counts as gone. Its slots still wait for its processes.
+fn Broker.recover(edit self, traced: Census, calls: [Call]) {
+  var presence = traced.presence()
+  for call in calls {
+    if call.message is :finish and traced.branch_kept_by(call.caller) is some(id) {
+      _ = presence.with_keeper.swap_remove(id)
+    }
+  }
+
+  @tree.recover(presence)
+}
+
 fn Broker.idle(self) -> Set<Id> {
   Set.of(@activities.keys().filter(id => @activities[id] is not :working))
 }
 
-fn Broker.receive(
-  edit self,
-  call: Call,
-  snapshot: Snapshot,
-  traced: Census,
-  edit finished: List<Id>,
-) -> Ticket {
+fn Broker.receive(edit self, call: Call, snapshot: Snapshot, traced: Census) -> Ticket {
   caller = snapshot.processes.get(call.caller) else return refusal("your process can't be seen")
-  known = @tree.by_keeper.get(caller.identity)
   match call.message {
     :start(request) | :run(request) => {
       // This catches a pid that was reused after the call, and a client in another namespace.
       if request.keeper != caller.identity { return refusal("you aren't the process that you say") }
-      if known is some(id) { return :grant_of(id) }
+      if @tree.by_keeper.get(caller.identity) is some(id) { return :grant_of(id) }
 
       parent = traced.branch_of(call.caller)
       if parent is none and call.message is :run(_) {
@@ -72,10 +73,7 @@ fn Broker.receive(
 
       @admit(parent, request)
     }
-    :finish => {
-      if known is some(id) { finished.push(id) }
-      :ready(:finished)
-    }
+    :finish => :ready(:finished)
   }
 }
 

@@ -1,5 +1,6 @@
 import io
 import system { FakeDisk }
+import tasks
 import ./fake_proc { Fake, spawn }
 import ./identity { Identity, Pid }
 import ./ledger { Count }
@@ -61,4 +62,19 @@ test "callers who ask at once don't get the same slot" {
   tickets =
     broker.run_round(pids.map(pid => Call { caller: pid, message: :start(request(pid, 1)) }))
   expect tickets.map(ticket => broker.reply_to(ticket)) == [:granted, none, none]
+}
+
+test "a parent isn't blocked at the moment that one of its children finishes" {
+  var broker = broker_with_job()
+  pids: List<Pid> = [102, 103]
+  for pid in pids {
+    spawn(Fake { pid, parent: 110, asleep_in: "do_poll" })
+    _ = broker.call(pid, :run(request(pid, 1)))
+  }
+
+  _ = tasks.sleep(1s)
+  _ = broker.run_round([])
+  expect broker.activities[1] is :blocked
+  _ = broker.call(102, :finish)
+  expect broker.activities[1] is :resting
 }

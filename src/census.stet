@@ -89,6 +89,11 @@ fn Census.trace(edit self, tree: Tree, process: ProcessStat, keeps: Id?, marked:
 
 pub fn Census.branch_of(self, pid: Int) -> Id? { try @owners.get(pid) }
 
+pub fn Census.branch_kept_by(self, pid: Int) -> Id? {
+  id = try @branch_of(pid)
+  if (try @keepers.get(id)).identity.pid == pid { id } else { none }
+}
+
 pub fn Census.has_children(self, pid: Int) -> Bool { @parents.has(pid) }
 
 pub fn Census.members_of(self, id: Id) -> [ProcessStat] { @members.get(id) else [] }
