@@ -1,0 +1,127 @@
+// The broker's event loop, which carries calls from the socket to its rounds, and replies back.
+import conns { Conns }
+import json
+import net
+import system
+import tasks
+import ./branches { Tree }
+import ./broker { Broker, Call, Ticket }
+import ./home
+import ./ledger { Count }
+import ./protocol { Message, Reply }
+
+// Nothing announces that a parent has begun to wait or that an orphan has exited, so the broker
+// looks. It looks soon after a call, and less and less often while nothing happens.
+const shortest_pause = 10ms
+const longest_pause = 250ms
+
+type Key = Int
+
+// A connection whose line hasn't all arrived.
+data Caller { pid: Int, received: List<u8> = [] }
+
+type Daemon {
+  broker: Broker,
+  connections: Conns<Key>,
+  last_key: Key = 0,
+  callers: Map<Key, Caller> = Map(),
+  tickets: Map<Key, Ticket> = Map(),
+}
+
+// Serves until the program is killed, which is safe at any moment.
+pub fn serve(folder: Path, capacity: Count) {
+  _lock = home.claim_folder(folder)
+  limits = conns.Limits {
+    max_unsent_bytes: 0,  // The one reply on each connection is let through whatever its size.
+    max_connections: 1 << 20,
+    idle_timeout: forever,
+    write_timeout: 30s,
+  }
+
+  var daemon = Daemon {
+    broker: Broker.new(Tree.new(capacity)),
+    connections: Conns<Key>.new(limits),
+  }
+
+  listener = net.listen_at(home.socket(folder))
+  Log.line("sharing {capacity} slots through {folder.display()}")
+
+  var pause = shortest_pause
+  while not tasks.is_canceled() {
+    calls = daemon.wait_for_calls(listener, pause)
+    began = Clock.monotonic()
+    daemon.run_round(calls)
+
+    // On a crowded machine, looking mustn't take more than a tenth of a processor.
+    cost = Clock.monotonic() - began
+    pause =
+      max(if calls.is_empty() { min(pause * 2, longest_pause) } else { shortest_pause }, cost * 10)
+  }
+}
+
+// Returns the calls that have arrived, or none at all after `pause`.
+fn Daemon.wait_for_calls(edit self, listener: net.Conn, pause: Duration) -> List<(Key, Call)> {
+  deadline = Clock.monotonic() + pause
+  var calls = List<(Key, Call)>()
+  while calls.is_empty() and Clock.monotonic() < deadline {
+    tasks.limit_waits(deadline - Clock.monotonic(), () => {
+      @connections.wait_and_accept([listener.id()])
+    })
+
+    while @connections.next() is some(event) {
+      match take event {
+        :accepted(connection, _) => @accept(connection)
+        :data(key, bytes) => if @read(key, bytes) is some(call) { calls.push((key, call)) }
+        :read_closed(key) => @connections.close(key)
+        :closed(key, _) => {
+          _ = @callers.swap_remove(key)
+          _ = @tickets.swap_remove(key)
+        }
+        :writable(_) => {}
+      }
+    }
+  }
+
+  calls
+}
+
+fn Daemon.accept(edit self, take connection: net.Conn) {
+  pid = home.peer(connection) else return
+  @last_key += 1
+  if @connections.add(@last_key, connection) { @callers[@last_key] = Caller { pid } }
+}
+
+// Returns a connection's call, once the whole line is there.
+fn Daemon.read(edit self, key: Key, bytes: [u8]) -> Call? {
+  var caller = try @callers.swap_remove(key)
+  caller.received.extend(bytes)
+  (line, rest) = caller.received.cut('\n')
+  if rest is none and line.size <= protocol.max_message_bytes {
+    @callers[key] = caller
+    return none
+  }
+
+  message = json.decode<Message>(line) catch e {
+    @reply(key, :refused("the message isn't valid: {e}"))
+    return none
+  }
+
+  Call { caller: caller.pid, message }
+}
+
+fn Daemon.run_round(edit self, calls: [(Key, Call)]) {
+  tickets = @broker.run_round(calls.map(((_, call)) => call))
+  for at, ticket in tickets { @tickets[calls[at].0] = ticket }
+
+  for key in @tickets.keys() {
+    reply = @broker.reply_to(@tickets[key]) else continue
+    _ = @tickets.swap_remove(key)
+    @reply(key, reply)
+  }
+}
+
+fn Daemon.reply(edit self, key: Key, reply: Reply) {
+  // If the caller has gone, it will either ask again or be found dead.
+  _ = @connections.send(key, "{json.encode(reply)}\n")
+  @connections.close(key)
+}

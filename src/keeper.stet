@@ -1,0 +1,131 @@
+// `slots start` and `slots run`. This process asks for the slots, runs the command, and then stays
+// above everything that the command starts, which is how the broker traces it.
+import error
+import exec
+import io
+import sockets
+import system
+import tasks
+import unix
+import ./branches { Request }
+import ./client
+import ./identity { Identity }
+import ./ledger { Count }
+import ./procfs
+import ./protocol { Message }
+
+// The exit code when the command wasn't run, as with env and timeout.
+pub const own_failure: u8 = 125
+
+pub data Task { program: Text, arguments: List<Text>, size: Count, label: Text, is_job: Bool }
+
+pub fn run(folder: Path, task: Task) -> u8 {
+  me = procfs.stat(Process.pid()) else fail error.other("/proc can't be read")
+  if Exec.adopt_orphans() is :failed(e) { fail error.other("can't adopt orphans: {e}") }
+
+  request = Request { keeper: me.identity, size: task.size, label: task.label }
+  match client.call(folder, if task.is_job { :start(request) } else { :run(request) }) {
+    :granted => {}
+    :refused(reason) => return io.report(own_failure, "slots: {system.unquoted_line(reason)}")
+    :finished => fail error.other("the broker's reply makes no sense")
+  }
+
+  code = supervise(task.program, task.arguments, marked_start(folder, me.identity, task.size))
+
+  // This only hurries things along, since the broker also notices that a keeper has gone.
+  _ = tasks.limit_waits(5s, () => client.call(folder, :finish)) catch _ { return code }
+  code
+}
+
+// The command shares this process's streams and its process group, as if it weren't wrapped.
+const shared_start = exec.Start {
+  input: :inherit,
+  output: :inherit,
+  error: :inherit,
+  group: :inherit,
+  passes_inherited_fds: true,
+}
+
+fn marked_start(folder: Path, keeper: Identity, size: Count) -> exec.Start {
+  :ok(absolute_folder) = Disk.real_path(folder) else fail io.error(folder, :missing)
+  var start = shared_start
+  start.env = [
+    exec.Variable { name: "SLOTS_DIR", value: absolute_folder },
+    exec.Variable { name: "SLOTS_COUNT", value: "{size}" },
+    exec.Variable { name: "SLOTS_BRANCH", value: "{keeper.mark()}" },
+  ]
+
+  // A real limit on file size is left as it is.
+  if Process.resource_limit(:file_size) is :ok(soft, hard)
+      and soft >= identity.lowest_mark
+      and hard >= keeper.mark() {
+    start.limits = [exec.ResourceLimit { resource: :file_size, soft: keeper.mark(), hard }]
+  }
+
+  start
+}
+
+// Runs a command until it and all its descendants have ended, and returns a shell's code for it.
+fn supervise(program: Str, arguments: [Text], start: exec.Start) -> u8 {
+  sockets.receive_signals([:chld, :term, :hup, :int, :quit], signals => {
+    child = match exec.start(exec.any_program(program, arguments), start) {
+      :started(started) => started
+      :not_runnable => return io.report(126, "slots: {program} isn't a program")
+      :failed(:missing) => return io.report(127, "slots: {program} wasn't found")
+      :failed(e) => return io.report(126, "slots: can't run {program}: {e}")
+    }
+
+    while not Exec.has_ended(child) {
+      if next_to_pass_on(signals) is some(signal) { _ = Exec.signal(child, signal, false) }
+    }
+
+    ending = exec.wait_for_end(child)
+    while has_descendants() {
+      signal = next_to_pass_on(signals) else continue
+      for orphan in adopted() { _ = Exec.signal_adopted(orphan, signal) }
+    }
+
+    exit_code(ending)
+  })
+}
+
+// Waits for a signal, and returns it if the command should get it too. Ctrl-C and Ctrl-\ reach the
+// whole process group without help.
+fn next_to_pass_on(signals: sockets.SignalQueue) -> unix.SignalKind? {
+  signal = signals.next()
+  reap_orphans()
+  if signal is some(:term | :hup) { signal } else { none }
+}
+
+fn reap_orphans() {
+  while Exec.reap() is :exited(_, _) | :killed(_, _) {}
+}
+
+fn adopted() -> List<Int> {
+  match Exec.adopted() {
+    :ok(pids) => pids
+    :failed(e) => fail error.other("can't list this process's children: {e}")
+  }
+}
+
+fn has_descendants() -> Bool {
+  loop {
+    reap_orphans()
+    if not adopted().is_empty() { return true }
+
+    // An orphan that exited just now may have left orphans of its own.
+    if Exec.unreaped() is not :ok([_, ..]) { return false }
+  }
+}
+
+fn exit_code(ending: exec.StopResult) -> u8 {
+  match ending {
+    :exited(code) => u8(code)
+    :killed(number) => {
+      // A shell only abandons its script at Ctrl-C if the command died of it.
+      if number == unix.SignalKind.int.number { Signals.exit_with_signal(:int) }
+      u8(128 + number)
+    }
+    :gone | :timed_out => panic("the command has ended, and is waited for once")
+  }
+}

@@ -1,0 +1,53 @@
+#!/bin/sh
+# A wrapped command behaves like the bare one, and only runs when it has its slots.
+set -eu
+. "$(dirname "$0")/helpers"
+
+exits_with 125 slots start true
+start_broker 2
+exits_with 125 slots serve
+
+test "$(echo in | slots start -n 2 sh -c 'cat; echo $SLOTS_COUNT "$@"' - -n 'a b')" = "in
+2 -n a b"
+test "$(slots start sh -c 'echo extra >&5' 5>&1)" = extra
+exits_with 7 slots start slots run sh -c 'exit 7'
+exits_with 137 slots start sh -c 'kill -KILL $$'
+exits_with 127 slots start no-such-program
+exits_with 125 slots start -n 3 true
+exits_with 125 slots run true
+
+# SIGTERM is passed on.
+in_background slots start sh -c 'trap "exit 9" TERM; touch trapped; while :; do sleep 0.05; done'
+eventually test -e trapped
+kill $!
+exits_with 9 wait $!
+
+# A third job waits for one of the two slots.
+in_background slots start work a
+in_background slots start work b
+eventually has_started a
+eventually has_started b
+in_background slots start work c
+stays_waiting c
+release a
+eventually has_started c
+release b c
+
+# A parent that holds every slot lends them down through two levels, whichever way it waits.
+slots start -n 2 sh -c 'slots run sh -c "slots run -n 2 true; true"; true'
+slots start -n 2 sh -c 'slots run true & slots run true & wait'
+slots start -n 2 sh -c 'x=$(slots run -n 2 echo hi | cat)'
+slots start -n 2 sh -c 'slots run -n 2 touch polled & until [ -e polled ]; do sleep 0.1; done'
+
+# A parent that's computing doesn't lend.
+in_background slots start -n 2 sh -c '
+  slots run work child &
+  touch computing
+  while [ -e computing ] && [ -e running ]; do :; done
+  wait'
+eventually test -e computing
+stays_waiting child
+rm computing
+eventually has_started child
+release child
+wait $!
