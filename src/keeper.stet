@@ -23,6 +23,13 @@ pub fn run(folder: Path, task: Task) -> u8 {
   me = procfs.stat(Process.pid()) else fail error.other("/proc can't be read")
   if Exec.adopt_orphans() is :failed(e) { fail error.other("can't adopt orphans: {e}") }
 
+  // After `helper & exec slots run …`, the helper is our child, and would be taken for part of the
+  // new branch. So a fresh copy of this program, which has no children, does the keeping.
+  if not adopted().is_empty() {
+    own_arguments = Env.args().map(argument => "{argument}")
+    return supervise("/proc/self/exe", own_arguments, shared_start, waits_for_orphans: false)
+  }
+
   request = Request { keeper: me.identity, size: task.size, label: task.label }
   match client.call(folder, if task.is_job { :start(request) } else { :run(request) }) {
     :granted => {}
@@ -30,7 +37,12 @@ pub fn run(folder: Path, task: Task) -> u8 {
     :finished => fail error.other("the broker's reply makes no sense")
   }
 
-  code = supervise(task.program, task.arguments, marked_start(folder, me.identity, task.size))
+  code = supervise(
+    task.program,
+    task.arguments,
+    marked_start(folder, me.identity, task.size),
+    waits_for_orphans: true,
+  )
 
   // This only hurries things along, since the broker also notices that a keeper has gone.
   _ = tasks.limit_waits(5s, () => client.call(folder, :finish)) catch _ { return code }
@@ -65,8 +77,8 @@ fn marked_start(folder: Path, keeper: Identity, size: Count) -> exec.Start {
   start
 }
 
-// Runs a command until it and all its descendants have ended, and returns a shell's code for it.
-fn supervise(program: Str, arguments: [Text], start: exec.Start) -> u8 {
+// Runs a command to its end, and returns a shell's code for it.
+fn supervise(program: Str, arguments: [Text], start: exec.Start, waits_for_orphans: Bool) -> u8 {
   sockets.receive_signals([:chld, :term, :hup, :int, :quit], signals => {
     child = match exec.start(exec.any_program(program, arguments), start) {
       :started(started) => started
@@ -80,7 +92,7 @@ fn supervise(program: Str, arguments: [Text], start: exec.Start) -> u8 {
     }
 
     ending = exec.wait_for_end(child)
-    while has_descendants() {
+    while waits_for_orphans and has_descendants() {
       signal = next_to_pass_on(signals) else continue
       for orphan in adopted() { _ = Exec.signal_adopted(orphan, signal) }
     }
