@@ -1,8 +1,9 @@
 // The tree of requests. A *branch* is one request for slots, with all the processes that its
 // command starts. Its *keeper* is the client process that asked, and a branch with no parent is a
 // *job*.
+import json { Json }
 import ./identity { Identity }
-import ./ledger { Count, Id, Ledger }
+import ./ledger { Account, Count, Id, Ledger }
 
 pub data Request { keeper: Identity, size: Count, label: Text }
 
@@ -37,7 +38,7 @@ pub type Tree {
   pub readonly branches: Map<Id, Branch> = Map(),
   pub readonly by_keeper: Map<Identity, Id> = Map(),
   pub readonly ledger: Ledger,
-  pub readonly last_id: Id = 0,
+  pub readonly last_id: Size = 0,
 }
 
 pub fn Tree.new(capacity: Count) -> Tree { Tree { ledger: Ledger.new(capacity) } }
@@ -130,4 +131,62 @@ pub fn Tree.recover(edit self, presence: Presence) {
 
   @branches.retain((id, _) => not forgotten.has(id))
   @by_keeper.retain((_, id) => not forgotten.has(id))
+}
+
+pub fn Tree.resize(edit self, capacity: Count) -> Bool { @ledger.resize(capacity) }
+
+// What a restart needs. Waiting requests are left out, since their keepers ask again.
+pub data Saved { capacity: Count, last_id: Size, branches: List<SavedBranch> }
+
+pub data SavedBranch {
+  id: Id,
+  parent: Id?,
+  request: Request,
+  has_started: Bool,
+  kept: Size?,  // none once it has ended
+}
+
+pub Saved is Json { is_saved = true }
+
+pub fn Tree.saved(self) -> Saved {
+  var saved = Saved { capacity: @ledger.capacity, last_id: @last_id, branches: [] }
+  for id, branch in @branches {
+    if branch.phase is :waiting { continue }
+    saved.branches.push(SavedBranch {
+      id,
+      parent: branch.parent(),
+      request: branch.request,
+      has_started: branch.has_started,
+      kept: @ledger.accounts.get(id)?.kept,
+    })
+  }
+
+  saved
+}
+
+// Returns none if `saved` doesn't describe a tree that could have existed.
+pub fn Tree.restore(saved: Saved) -> Tree? {
+  var tree = Tree { ledger: Ledger.new(saved.capacity), last_id: saved.last_id }
+  for each_branch in saved.branches {
+    SavedBranch { id, parent, request, has_started, kept } = each_branch
+    if id > saved.last_id or tree.branches.has(id) { return none }
+    if parent is some(above) and not tree.branches.has(above) { return none }
+    if kept is some(count) {
+      if count > request.size { return none }
+      if not tree.ledger.reopen(id, Account { size: request.size, kept: count }) { return none }
+    }
+
+    phase: Phase = if kept is none { :ended } else { :running }
+    tree.branches[id] = Branch {
+      id,
+      ancestors: tree.ancestors_under(parent),
+      request,
+      phase,
+      has_started,
+    }
+
+    tree.by_keeper[request.keeper] = id
+  }
+
+  tree
 }

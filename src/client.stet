@@ -4,12 +4,44 @@ import json
 import net
 import streams
 import system
+import tasks
 import ./home
 import ./protocol { Message, Reply }
 
 // Fails with an `error.Error` if the broker isn't there, or hangs up before it replies.
 pub fn call(folder: Path, message: Message) -> Reply {
-  connection = net.connect_at(home.socket(folder))
+  exchange(net.connect_at(home.socket(folder)), message)
+}
+
+// Asks until there's a reply, through any number of restarts. Unless `expects_broker`, it fails if
+// there's no broker to begin with.
+pub fn call_patiently(folder: Path, message: Message, expects_broker: Bool) -> Reply {
+  var has_broker_been_seen = expects_broker, has_warned = false, pause = 50ms
+  loop {
+    if connect(folder, is_optional: has_broker_been_seen) is some(connection) {
+      has_broker_been_seen = true
+      if try_exchange(connection, message) is some(reply) { return reply }
+    } else if not has_warned {
+      Log.line("slots: waiting for the broker at {folder.display()} to come back")
+      has_warned = true
+    }
+
+    _ = tasks.sleep(pause)
+    pause = min(pause * 2, 1s)
+  }
+}
+
+fn connect(folder: Path, is_optional: Bool) -> net.Conn? {
+  net.connect_at(home.socket(folder)) catch e {
+    if is_optional { none } else { fail e }
+  }
+}
+
+fn try_exchange(connection: net.Conn, message: Message) -> Reply? {
+  exchange(connection, message) catch _ { none }
+}
+
+fn exchange(connection: net.Conn, message: Message) -> Reply {
   if home.peer(connection) is none { return :refused("the broker is another user's") }
 
   connection.add("{json.encode(message)}\n")

@@ -4,11 +4,11 @@ import json
 import net
 import system
 import tasks
-import ./branches { Tree }
 import ./broker { Broker, Call, Ticket }
 import ./home
 import ./ledger { Count }
 import ./protocol { Message, Reply }
+import ./records { Records }
 
 // Nothing announces that a parent has begun to wait or that an orphan has exited, so the broker
 // looks. It looks soon after a call, and less and less often while nothing happens.
@@ -22,6 +22,7 @@ data Caller { pid: Int, received: List<u8> = [] }
 
 type Daemon {
   broker: Broker,
+  records: Records,
   connections: Conns<Key>,
   last_key: Key = 0,
   callers: Map<Key, Caller> = Map(),
@@ -38,8 +39,10 @@ pub fn serve(folder: Path, capacity: Count) {
     write_timeout: 30s,
   }
 
+  file = Records.open(folder)
   var daemon = Daemon {
-    broker: Broker.new(Tree.new(capacity)),
+    broker: Broker.new(file.load(capacity)),
+    records: file,
     connections: Conns<Key>.new(limits),
   }
 
@@ -110,7 +113,12 @@ fn Daemon.read(edit self, key: Key, bytes: [u8]) -> Call? {
 }
 
 fn Daemon.run_round(edit self, calls: [(Key, Call)]) {
+  // Nobody hears of a grant that a restart would forget. If the save fails, the broker exits.
+  claim before Broker.run_round(_, _) { Records.save never called }
+  claim before Daemon.reply(_, _, _) { Records.save returned _ }
+
   tickets = @broker.run_round(calls.map(((_, call)) => call))
+  @records.save(@broker.tree)
   for at, ticket in tickets { @tickets[calls[at].0] = ticket }
 
   for key in @tickets.keys() {

@@ -31,7 +31,9 @@ pub fn run(folder: Path, task: Task) -> u8 {
   }
 
   request = Request { keeper: me.identity, size: task.size, label: task.label }
-  match client.call(folder, if task.is_job { :start(request) } else { :run(request) }) {
+  message: Message = if task.is_job { :start(request) } else { :run(request) }
+  is_nested = procfs.mark_of(me.identity.pid) is not none
+  match client.call_patiently(folder, message, expects_broker: is_nested) {
     :granted => {}
     :refused(reason) => return io.report(own_failure, "slots: {system.unquoted_line(reason)}")
     :finished => fail error.other("the broker's reply makes no sense")

@@ -111,3 +111,28 @@ pub fn Ledger.close(edit self, id: Id, ancestors: [Id]) {
   @give_up(id, @kept(id), ancestors)
   _ = @accounts.swap_remove(id)
 }
+
+// Opens an account as it was before a restart, or returns false if that would overdraw the slots.
+pub fn Ledger.reopen(edit self, id: Id, account: Account) -> Bool {
+  claim result == (not (old @accounts).has(id) and account.kept <= old @free)
+  claim if result { @accounts.get(id) == account } else { identical(self, old self) }
+
+  if @accounts.has(id) or account.kept > @free { return false }
+  @accounts[id] = account
+  @free -= account.kept
+  true
+}
+
+pub fn Ledger.held(self) -> Size { @capacity - @free }
+
+// Changes how many slots exist, or returns false if more than that are held.
+pub fn Ledger.resize(edit self, capacity: Count) -> Bool {
+  claim result == (old @capacity - old @free <= capacity)
+  claim @capacity == if result { capacity } else { old @capacity }
+  claim identical(@accounts, old @accounts)
+
+  held = @held()
+  if held > capacity { return false }
+  self = Ledger { capacity, free: capacity - held, accounts: @accounts }
+  true
+}

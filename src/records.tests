@@ -1,0 +1,69 @@
+import system { FakeDisk }
+import ./fake_proc { Fake, spawn }
+import ./helpers { ask, hold, keeper_of }
+
+with Fs, Disk, FileInfo, FileControl = FakeDisk.new()
+
+fn boot(name: Str) -> Records {
+  io.make_folders("/proc/sys/kernel/random")
+  io.make_folders("broker")
+  io.save("/proc/sys/kernel/random/boot_id", "{name}\n")
+  Records.open("broker")
+}
+
+// Saves a job that holds three of four slots, and has lent one of them.
+fn save_job() -> Tree {
+  var tree = Tree.new(4), records = boot("first")
+  job = hold(edit tree, none, 3)
+  _ = hold(edit tree, job, 1)
+  _ = ask(edit tree, job, 4)
+  records.save(tree)
+  tree
+}
+
+fn spawn_job() {
+  spawn(Fake { pid: 101 })
+  spawn(Fake { pid: 110, parent: 101 })
+  spawn(Fake { pid: 102, parent: 110 })
+}
+
+test "a restart keeps every grant and loan" {
+  tree = save_job()
+  spawn_job()
+  loaded = boot("first").load(4)
+  expect loaded.ledger.accounts == tree.ledger.accounts and loaded.ledger.free == 1
+  expect loaded.branches.keys() == [1, 2] and loaded.branches[2].ancestors == [1]
+  expect loaded.last_id == 3
+}
+
+test "a restart frees the slots of what has died meanwhile, but not an orphan's" {
+  _ = save_job()
+  spawn(Fake { pid: 120, limit_mark: keeper_of(2) })
+  expect boot("first").load(4).ledger.free == 3
+}
+
+test "a restart can't have fewer slots than are held" {
+  _ = save_job()
+  spawn_job()
+  expect boot("first").load(3).ledger.free == 0
+  expect boot("first").load(2) fails error.Error { .. }
+}
+
+test "a reboot starts afresh" {
+  _ = save_job()
+  spawn_job()
+  expect boot("second").load(4).ledger.free == 4 and io.list_names("broker").is_empty()
+}
+
+test "a damaged file is refused" {
+  _ = save_job()
+  good = io.read_text("broker/state-first.json")
+  damaged = [
+    good[..20],
+    good.replace(`"capacity":4`, `"capacity":2`),
+    good.replace(`"parent":1`, `"parent":2`),
+    good.replace(`"kept":1`, `"kept":2`),
+  ]
+  io.save("broker/state-first.json", damaged[each(0..4)])
+  expect boot("first").load(4) fails error.Error { .. }
+}
