@@ -1,0 +1,130 @@
+import ./fairness { Turns }
+import ./helpers { all_ids, ask, finish, hold }
+import ./ledger { Count }
+
+// Each branch has done the given seconds of work, or else none.
+fn victim(tree: Tree, blocked: Set<Id>, seconds: [(Id, Int)] = []) -> Id? {
+  var work = Map.of(tree.branches.keys(), id => (id, 0s))
+  for (id, count) in seconds { work[id] = 1s * count }
+  find(tree, blocked, work)?.victim
+}
+
+// Adds a branch that holds some slots and waits for more.
+fn hoard(edit tree: Tree, parent: Id?, holds: Count, wants: Count) -> Id {
+  id = hold(edit tree, parent, holds)
+  _ = ask(edit tree, id, wants)
+  id
+}
+
+test "of two that wait for each other, the one with less work is stopped, or else the younger" {
+  var tree = Tree.new(4)
+  a = hoard(edit tree, none, 2, 3)
+  b = hoard(edit tree, none, 2, 3)
+  expect victim(tree, all_ids(tree), [(a, 1), (b, 2)]) == a
+  expect victim(tree, all_ids(tree), [(a, 2), (b, 1)]) == b
+  expect victim(tree, all_ids(tree)) == b
+}
+
+test "there's no deadlock while one of them may wake by itself" {
+  var tree = Tree.new(4)
+  a = hoard(edit tree, none, 2, 3)
+  _ = hoard(edit tree, none, 2, 3)
+  expect victim(tree, Set.of([a])) is none
+}
+
+test "there's no deadlock while one of them has a child at work" {
+  var tree = Tree.new(4)
+  a = hoard(edit tree, none, 2, 3)
+  b = hoard(edit tree, none, 2, 3)
+  _ = hold(edit tree, b, 1)
+  expect victim(tree, Set.of([a, b])) is none
+}
+
+test "waiting for a slow job isn't a deadlock, but a slow job doesn't hide one" {
+  var tree = Tree.new(5)
+  _ = hold(edit tree, none, 1)
+  a = hoard(edit tree, none, 2, 5)
+  b = hoard(edit tree, none, 2, 3)
+  expect victim(tree, Set.of([a, b])) is none
+
+  finish(edit tree, b + 1)
+  _ = ask(edit tree, b, 4)
+  expect victim(tree, Set.of([a, b])) == b
+}
+
+test "ensembles that deadlock over their sweep's slots don't take the sweep with them" {
+  var tree = Tree.new(4)
+  sweep = hold(edit tree, none, 4)
+  first = hoard(edit tree, sweep, 2, 3)
+  second = hoard(edit tree, sweep, 2, 3)
+  expect victim(tree, all_ids(tree), [(sweep, 9), (first, 3), (second, 4)]) == first
+}
+
+test "a branch isn't stopped for slots that would only go back to its stuck parent" {
+  var tree = Tree.new(4)
+  sweep = hold(edit tree, none, 2)
+  _ = hoard(edit tree, sweep, 1, 4)
+  other = hoard(edit tree, none, 2, 4)
+  expect victim(tree, all_ids(tree), [(sweep, 9), (other, 5)]) == other
+}
+
+test "a cheap branch is spared if a dearer one would have to go anyway" {
+  var tree = Tree.new(5)
+  a = hoard(edit tree, none, 2, 4)
+  b = hoard(edit tree, none, 2, 4)
+  small = hoard(edit tree, none, 1, 3)
+  expect victim(tree, all_ids(tree), [(a, 9), (b, 5), (small, 1)]) == b
+}
+
+test "two cheap branches are stopped in place of a dear one, cheapest first" {
+  var tree = Tree.new(6)
+  dear = hoard(edit tree, none, 4, 6)
+  b = hoard(edit tree, none, 1, 5)
+  c = hoard(edit tree, none, 1, 5)
+  expect victim(tree, all_ids(tree), [(dear, 99), (b, 2), (c, 1)]) == c
+}
+
+// Runs the real scheduler, with each branch finishing once it has no children, until nothing moves.
+fn play_out(take tree: Tree) -> Tree {
+  var turns = Turns.new()
+  loop {
+    idle = all_ids(tree)
+    tree.settle_loans(idle)
+    _ = turns.grant_due(edit tree, idle)
+    leaf = tree.branches.values().first_where(branch => {
+      branch.phase is :running and not parents_in(tree).has(branch.id)
+    }) else return tree
+
+    finish(edit tree, leaf.id)
+  }
+}
+
+fn parents_in(tree: Tree) -> Set<Id> {
+  Set.of(tree.branches.values().filter_map(branch => branch.parent()))
+}
+
+// Checks every tree that up to `asks` more requests can make, and counts the deadlocked ones.
+fn check_all(tree: Tree, asks: Int) -> Int {
+  found = victim(tree, parents_in(tree))
+  rest = play_out(tree)
+  if found is some(id) { expect rest.branches.has(id) }
+  expect rest.branches.is_empty() == (victim(rest, parents_in(rest)) is none)
+
+  var deadlocks = if found is none { 0 } else { 1 }
+  if asks == 0 { return deadlocks }
+  running = tree.ledger.accounts.keys()
+  for pick in 0..=running.size {
+    for size in 1..=3 {
+      var next = tree
+      _ = next.grant(ask(edit next, running.get(pick), size), all_ids(tree))
+      deadlocks += check_all(next, asks - 1)
+    }
+  }
+
+  deadlocks
+}
+
+test "a deadlock is only found if the jobs would hang, and every hang is found" {
+  set_time_limit(120s)
+  expect check_all(Tree.new(each(3, 4)), 6) > 100
+}
