@@ -1,0 +1,56 @@
+// Puts branches and deadlocks into words.
+import printf
+import ./branches { Branch, Tree }
+import ./deadlock { Deadlock }
+import ./holdings { Holdings }
+import ./ledger { Id }
+
+// A job chooses its own label, so it mustn't be able to control a terminal or forge a line.
+pub fn title(branch: Branch) -> Text {
+  label = printf.replace_control_chars(branch.request.label.words().list().join(" "))
+  "#{branch.id} {label} (pid {branch.request.keeper.pid})"
+}
+
+pub fn slots(count: Int) -> Text { count.with_noun("slot", "slots") }
+
+pub fn seconds(time: Duration) -> Text { "{time.float_seconds().to_fixed(2)}s" }
+
+pub fn numbers(ids: [Id]) -> Text { ids.map(id => "#{id}").join(", ") }
+
+// Says which branch is being stopped, and lists the waits that justify it.
+pub fn stop_report(tree: Tree, found: Deadlock, work: Map<Id, Duration>) -> Text {
+  var report = "stopped {title(tree.branches[found.victim])} to break a deadlock. "
+  spared = found.holders[..found.holders.find(found.victim) else panic("the victim is a holder")]
+  report.add("It had the least work to lose")
+  if not spared.is_empty() {
+    report.add(", apart from {numbers(spared)}, whose end wouldn't help")
+  }
+
+  report.add(".")
+
+  holdings = Holdings.of(tree, found.stuck)
+  for id in found.stuck.keys().sorted_by(id => tree.branches[id].path()) {
+    branch = tree.branches[id]
+    depth = branch.ancestors.count(ancestor => found.stuck.has(ancestor))
+
+    // It's only queued behind the deadlock.
+    if branch.phase is :waiting and depth == 0 { continue }
+
+    report.add("\n  {"  ".repeat(depth)}{title(branch)} ")
+    if branch.phase is :waiting {
+      report.add(describe_wait(tree, holdings, branch))
+    } else {
+      held = if branch.phase is :running { branch.request.size } else { 0 }
+      report.add("holds {slots(held)}, has done {seconds(work[id])} of work, and is blocked on:")
+    }
+  }
+
+  report
+}
+
+fn describe_wait(tree: Tree, holdings: Holdings, wait: Branch) -> Text {
+  blockers = holdings.kept.keys().filter(id => holdings.kept[id] > 0 and not wait.ancestors.has(id))
+  capacity = tree.ledger.capacity
+  held = capacity - holdings.room(wait.ancestors)
+  "waits for {slots(wait.request.size)}, but {held} of the {capacity} are with {numbers(blockers.sorted())}"
+}
