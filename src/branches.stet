@@ -17,11 +17,13 @@ pub data Branch {
   phase: Phase = :waiting,
   // Until its command has been seen, a branch with no processes may be about to start one.
   has_started: Bool = false,
+  stopped_with: Id? = none,  // the victim of a deadlock, if that's this branch or an ancestor
 }
 
 pub fn Branch.parent(self) -> Id? { @ancestors.first() }
 pub fn Branch.job(self) -> Id { @ancestors.last() else @id }
 pub fn Branch.depth(self) -> Size { @ancestors.size }
+pub fn Branch.wants_slots(self) -> Bool { @phase is :waiting and @stopped_with is none }
 pub fn Branch.is_within(self, id: Id) -> Bool { @id == id or @ancestors.has(id) }
 
 // The ids from the job down to this branch. Sorting by this lists a tree depth first.
@@ -33,23 +35,36 @@ pub data Presence {
   with_processes: Set<Id>,  // not counting the keeper, or the processes of other branches
 }
 
+pub data Stop { victim: Id, report: Text }
+
+// How many stops are remembered after their victims have gone.
+const recent_stops = 3
+
 pub type Tree {
   // In order of arrival, so a parent comes before its children.
   pub readonly branches: Map<Id, Branch> = Map(),
   pub readonly by_keeper: Map<Identity, Id> = Map(),
   pub readonly ledger: Ledger,
   pub readonly last_id: Size = 0,
+  pub readonly stops: List<Stop> = [],
 }
 
 pub fn Tree.new(capacity: Count) -> Tree { Tree { ledger: Ledger.new(capacity) } }
 
-// Adds a waiting request.
+// Adds a waiting request. Under a branch that's being stopped, it's stopped too.
 pub fn Tree.admit(edit self, parent: Id?, take request: Request) -> Id {
   require request.size <= @ledger.capacity
 
+  stopped_with = if parent is some(id) { @branches[id].stopped_with } else { none }
   @last_id += 1
   @by_keeper[request.keeper] = @last_id
-  @branches[@last_id] = Branch { id: @last_id, ancestors: @ancestors_under(parent), request }
+  @branches[@last_id] = Branch {
+    id: @last_id,
+    ancestors: @ancestors_under(parent),
+    request,
+    stopped_with,
+  }
+
   @last_id
 }
 
@@ -133,23 +148,37 @@ pub fn Tree.recover(edit self, presence: Presence) {
   @by_keeper.retain((_, id) => not forgotten.has(id))
 }
 
+// Marks a branch and all below it as stopped. They hold their slots until their processes are gone.
+pub fn Tree.stop(edit self, victim: Id, report: Str) {
+  claim identical(@ledger, old @ledger)
+
+  for id in @branches.keys() {
+    if @branches[id].is_within(victim) { @branches[id].stopped_with = victim }
+  }
+
+  @stops.push(Stop { victim, report })
+  recent = @stops.last_items(recent_stops).map(stop => stop.victim)
+  @stops.retain(stop => recent.has(stop.victim) or @branches.has(stop.victim))
+}
+
 pub fn Tree.resize(edit self, capacity: Count) -> Bool { @ledger.resize(capacity) }
 
 // What a restart needs. Waiting requests are left out, since their keepers ask again.
-pub data Saved { capacity: Count, last_id: Size, branches: List<SavedBranch> }
+pub data Saved { capacity: Count, last_id: Size, branches: List<SavedBranch>, stops: List<Stop> }
 
 pub data SavedBranch {
   id: Id,
   parent: Id?,
   request: Request,
   has_started: Bool,
+  stopped_with: Id?,
   kept: Size?,  // none once it has ended
 }
 
 pub Saved is Json { is_saved = true }
 
 pub fn Tree.saved(self) -> Saved {
-  var saved = Saved { capacity: @ledger.capacity, last_id: @last_id, branches: [] }
+  var saved = Saved { capacity: @ledger.capacity, last_id: @last_id, branches: [], stops: @stops }
   for id, branch in @branches {
     if branch.phase is :waiting { continue }
     saved.branches.push(SavedBranch {
@@ -157,6 +186,7 @@ pub fn Tree.saved(self) -> Saved {
       parent: branch.parent(),
       request: branch.request,
       has_started: branch.has_started,
+      stopped_with: branch.stopped_with,
       kept: @ledger.accounts.get(id)?.kept,
     })
   }
@@ -166,9 +196,9 @@ pub fn Tree.saved(self) -> Saved {
 
 // Returns none if `saved` doesn't describe a tree that could have existed.
 pub fn Tree.restore(saved: Saved) -> Tree? {
-  var tree = Tree { ledger: Ledger.new(saved.capacity), last_id: saved.last_id }
+  var tree = Tree { ledger: Ledger.new(saved.capacity), last_id: saved.last_id, stops: saved.stops }
   for each_branch in saved.branches {
-    SavedBranch { id, parent, request, has_started, kept } = each_branch
+    SavedBranch { id, parent, request, has_started, stopped_with, kept } = each_branch
     if id > saved.last_id or tree.branches.has(id) { return none }
     if parent is some(above) and not tree.branches.has(above) { return none }
     if kept is some(count) {
@@ -183,6 +213,7 @@ pub fn Tree.restore(saved: Saved) -> Tree? {
       request,
       phase,
       has_started,
+      stopped_with,
     }
 
     tree.by_keeper[request.keeper] = id

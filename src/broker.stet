@@ -1,12 +1,16 @@
 // The broker's state, and one round of its work. Every decision starts from a fresh look at /proc,
 // so nothing depends on what a client says about itself, or on a message that might not come.
+import unix
 import ./activity { Activity, Observer }
-import ./branches { Request, Tree }
+import ./branches { Branch, Request, Tree }
 import ./census { Census }
+import ./deadlock
 import ./fairness { Turns }
+import ./identity { Identity }
 import ./ledger { Id }
-import ./procfs { Snapshot }
+import ./procfs
 import ./protocol { Message, Reply }
+import ./wording
 
 // `caller` is a pid that came from the kernel.
 pub data Call { caller: Int, message: Message }
@@ -14,23 +18,41 @@ pub data Call { caller: Int, message: Message }
 // What a caller is waiting to hear.
 pub type Ticket = ready(Reply) | grant_of(Id)
 
+// What the daemon has to do once it has saved the round's decisions.
+pub data Outcome {
+  tickets: List<Ticket>,  // one for each call
+  reports: List<Text>,    // one for each new stop
+  signals: List<(Identity, unix.SignalKind)>,
+}
+
+// How long a stopped branch has to clean up, between SIGTERM and SIGKILL.
+const grace = 3s
+
 pub type Broker {
   pub readonly tree: Tree,
   turns: Turns = Turns.new(),
   observer: Observer = Observer.new(),
   activities: Map<Id, Activity> = Map(),
+  terminated_at: Map<Id, MonotonicTime> = Map(),
 }
 
 pub fn Broker.new(take tree: Tree) -> Broker { Broker { tree } }
 
-// Takes in `calls`, recovers slots and grants what's due. Returns a ticket for each call.
-pub fn Broker.run_round(edit self, calls: [Call]) -> List<Ticket> {
+// Takes in `calls`, recovers slots, breaks deadlocks and grants what's due.
+pub fn Broker.run_round(edit self, calls: [Call]) -> Outcome {
   snapshot = census.survey(@tree)
   before = Census.of(@tree, snapshot)
+  farewells = calls.map(call => @farewell(before.branch_kept_by(call.caller)))
   if before.is_complete { @recover(before, calls) }
 
   var tickets = List<Ticket>()
-  for call in calls { tickets.push(@receive(call, snapshot, before)) }
+  for at, call in calls {
+    tickets.push(match call.message {
+      :start(request) => @receive(call.caller, request, before, may_be_job: true)
+      :run(request) => @receive(call.caller, request, before, may_be_job: false)
+      :finish => :ready(farewells[at])
+    })
+  }
 
   // This finds the new keepers. One that has just finished is now an ordinary process of its parent
   // branch, which therefore isn't taken for blocked in the moment before it wakes.
@@ -38,8 +60,42 @@ pub fn Broker.run_round(edit self, calls: [Call]) -> List<Ticket> {
   @activities = @observer.observe(@tree, traced)
   idle = @idle()
   @tree.settle_loans(idle)
+  reports = @break_deadlocks(traced)
   _ = @turns.grant_due(edit @tree, idle)
-  tickets
+  Outcome { tickets, reports, signals: @due_signals(traced) }
+}
+
+fn Broker.break_deadlocks(edit self, traced: Census) -> List<Text> {
+  blocked = Set.of(@activities.keys().filter(id => @activities[id] is :blocked))
+  work = traced.work(@tree)
+  var reports = List<Text>()
+  while deadlock.find(@tree, blocked, work) is some(found) {
+    report = "{Clock.now()}: {wording.stop_report(@tree, found, work)}"
+    @tree.stop(found.victim, report)
+    @turns.note_stop(@tree.branches[found.victim].job())
+    reports.push(report)
+  }
+
+  reports
+}
+
+// Keepers aren't signaled, since they have to stay above their processes and pass on the report.
+fn Broker.due_signals(edit self, traced: Census) -> List<(Identity, unix.SignalKind)> {
+  @terminated_at.retain((id, _) => @tree.branches.has(id))
+  var signals = List<(Identity, unix.SignalKind)>()
+  now = Clock.monotonic()
+  for id, branch in @tree.branches {
+    if branch.stopped_with is none { continue }
+    is_new = not @terminated_at.has(id)
+    if not is_new and now - @terminated_at[id] < grace { continue }
+    if is_new { @terminated_at[id] = now }
+    for process in traced.members_of(id) {
+      signals.push((process.identity, if is_new { :term } else { :kill }))
+    }
+  }
+
+  // Parents go first, so that a script doesn't run on to its next line when its child dies.
+  signals.sorted_by(((process, _)) => (process.started, process.pid))
 }
 
 // A keeper that says it has finished counts as gone. Its slots still wait for its processes.
@@ -58,26 +114,25 @@ fn Broker.idle(self) -> Set<Id> {
   Set.of(@activities.keys().filter(id => @activities[id] is not :working))
 }
 
-fn Broker.receive(edit self, call: Call, snapshot: Snapshot, traced: Census) -> Ticket {
-  caller = snapshot.processes.get(call.caller) else return refusal("your process can't be seen")
-  match call.message {
-    :start(request) | :run(request) => {
-      // This catches a pid that was reused after the call, and a client in another namespace.
-      if request.keeper != caller.identity { return refusal("you aren't the process that you say") }
-      if @tree.by_keeper.get(caller.identity) is some(id) { return :grant_of(id) }
-
-      parent = traced.branch_of(call.caller)
-      if parent is none and call.message is :run(_) {
-        return refusal("this process isn't part of a job. Begin one with `slots start`")
-      }
-
-      @admit(parent, request)
-    }
-    :finish => :ready(:finished)
+fn Broker.receive(
+  edit self,
+  pid: Int,
+  request: Request,
+  traced: Census,
+  may_be_job: Bool,
+) -> Ticket {
+  // This catches a pid that was reused after the call, and a client in another namespace.
+  if request.keeper.pid != pid or not procfs.is_present(request.keeper) {
+    return refusal("you aren't the process that you say")
   }
-}
 
-fn Broker.admit(edit self, parent: Id?, request: Request) -> Ticket {
+  if @tree.by_keeper.get(request.keeper) is some(id) { return :grant_of(id) }
+
+  parent = traced.branch_of(pid)
+  if parent is none and not may_be_job {
+    return refusal("this process isn't part of a job. Begin one with `slots start`")
+  }
+
   capacity = @tree.ledger.capacity
   if request.size > capacity {
     return refusal("{request.size} slots were asked for, of {capacity}")
@@ -92,10 +147,28 @@ fn refusal(reason: Str) -> Ticket { :ready(:refused(reason)) }
 pub fn Broker.reply_to(self, ticket: Ticket) -> Reply? {
   match ticket {
     :ready(reply) => reply
-    :grant_of(id) => match @tree.branches.get(id)?.phase else :ended {
-      :waiting => none
-      :running => :granted
-      :ended => :refused("this request has ended")
+    :grant_of(id) => {
+      branch = @tree.branches.get(id) else return :refused("this request was withdrawn")
+      @stop_notice(branch) else match branch.phase {
+        :waiting => none
+        :running => :granted
+        :ended => :refused("this request has ended")
+      }
     }
   }
+}
+
+fn Broker.farewell(self, kept: Id?) -> Reply {
+  id = kept else return :finished
+  @stop_notice(@tree.branches[id]) else :finished
+}
+
+// The victim's keeper gets the whole report, and each keeper below it gets one line.
+fn Broker.stop_notice(self, branch: Branch) -> Reply? {
+  victim = try branch.stopped_with
+  if victim == branch.id and @tree.stops.last_where(stop => stop.victim == victim) is some(stop) {
+    return :stopped(stop.report)
+  }
+
+  :stopped("{wording.title(branch)} was stopped along with #{victim}, to break a deadlock")
 }

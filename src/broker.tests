@@ -12,8 +12,7 @@ fn request(pid: Pid, size: Count) -> Request {
 }
 
 fn Broker.call(edit self, caller: Int, message: Message) -> Reply? {
-  tickets = @run_round([Call { caller, message }])
-  @reply_to(tickets[0])
+  @reply_to(@run_round([Call { caller, message }]).tickets[0])
 }
 
 // A broker with two slots, and a job that holds one. Its keeper is 101, and its command is 110.
@@ -59,9 +58,9 @@ test "callers who ask at once don't get the same slot" {
   var broker = broker_with_job()
   pids: List<Pid> = [102, 103, 104]
   for pid in pids { spawn(Fake { pid }) }
-  tickets =
+  outcome =
     broker.run_round(pids.map(pid => Call { caller: pid, message: :start(request(pid, 1)) }))
-  expect tickets.map(ticket => broker.reply_to(ticket)) == [:granted, none, none]
+  expect outcome.tickets.map(ticket => broker.reply_to(ticket)) == [:granted, none, none]
 }
 
 test "a parent isn't blocked at the moment that one of its children finishes" {
@@ -77,4 +76,54 @@ test "a parent isn't blocked at the moment that one of its children finishes" {
   expect broker.activities[1] is :blocked
   _ = broker.call(102, :finish)
   expect broker.activities[1] is :resting
+}
+
+// Two jobs each hold one slot and wait for both. The second, whose command is 120, has less work.
+fn deadlocked_broker() -> Broker {
+  var broker = broker_with_job()
+  spawn(Fake { pid: 110, parent: 101, ticks: 50 })
+  spawn(Fake { pid: 102 })
+  _ = broker.call(102, :start(request(102, 1)))
+  spawn(Fake { pid: 120, parent: 102, ticks: 5 })
+  spawn(Fake { pid: 111, parent: 110 })
+  spawn(Fake { pid: 121, parent: 120 })
+  _ = broker.call(111, :run(request(111, 2)))
+  _ = broker.call(121, :run(request(121, 2)))
+  broker
+}
+
+fn Broker.signals_after(edit self, pause: Duration) -> List<(Int, unix.SignalKind)> {
+  _ = tasks.sleep(pause)
+  @run_round([]).signals.map(((process, signal)) => (Int(process.pid), signal))
+}
+
+test "a victim is asked to stop, then killed, and holds its slot until it's gone" {
+  var broker = deadlocked_broker()
+  expect broker.signals_after(1s) == [(120, :term)]
+  expect broker.signals_after(1s) == []
+  expect broker.signals_after(2s) == [(120, :kill)]
+  expect broker.reply_to(:grant_of(3)) is none
+    and broker.reply_to(:grant_of(4)) is some(:stopped(_))
+
+  for pid in [120, 121] { io.remove_tree("/proc/{pid}") }
+  expect broker.call(102, :finish) is some(:stopped(report)) and report.contains("#3 sim (pid 111)")
+  expect broker.reply_to(:grant_of(3)) == :granted and broker.tree.stops.size == 1
+}
+
+test "the freed slot goes to the survivor, and not to a job that was queued behind the deadlock" {
+  var broker = deadlocked_broker()
+  spawn(Fake { pid: 103 })
+  _ = broker.call(103, :start(request(103, 1)))
+  _ = broker.signals_after(1s)
+  for pid in [102, 120, 121] { io.remove_tree("/proc/{pid}") }
+  _ = broker.signals_after(10ms)
+  expect broker.reply_to(:grant_of(3)) == :granted and broker.reply_to(:grant_of(5)) is none
+}
+
+test "a stop is carried through after a restart, and covers later requests" {
+  var first = deadlocked_broker()
+  _ = first.signals_after(1s)
+  var broker = Broker.new(Tree.restore(first.tree.saved()) else panic("it was just saved"))
+  expect broker.call(121, :run(request(121, 2))) is some(:stopped(_))
+  expect broker.signals_after(3s) == [(120, :kill)]
 }

@@ -1,9 +1,11 @@
 // The broker's event loop, which carries calls from the socket to its rounds, and replies back.
 import conns { Conns }
+import io
 import json
 import net
 import system
 import tasks
+import unix
 import ./broker { Broker, Call, Ticket }
 import ./home
 import ./ledger { Count }
@@ -23,6 +25,7 @@ data Caller { pid: Int, received: List<u8> = [] }
 type Daemon {
   broker: Broker,
   records: Records,
+  stop_log: Path,
   connections: Conns<Key>,
   last_key: Key = 0,
   callers: Map<Key, Caller> = Map(),
@@ -43,6 +46,7 @@ pub fn serve(folder: Path, capacity: Count) {
   var daemon = Daemon {
     broker: Broker.new(file.load(capacity)),
     records: file,
+    stop_log: "{folder}/stops.log",
     connections: Conns<Key>.new(limits),
   }
 
@@ -113,19 +117,32 @@ fn Daemon.read(edit self, key: Key, bytes: [u8]) -> Call? {
 }
 
 fn Daemon.run_round(edit self, calls: [(Key, Call)]) {
-  // Nobody hears of a grant that a restart would forget. If the save fails, the broker exits.
+  // Nobody hears of a grant or a stop that a restart would forget. If the save fails, the broker
+  // exits.
   claim before Broker.run_round(_, _) { Records.save never called }
   claim before Daemon.reply(_, _, _) { Records.save returned _ }
+  claim before ProcessControl.signal_exact(_, _, _) { Records.save returned _ }
 
-  tickets = @broker.run_round(calls.map(((_, call)) => call))
+  outcome = @broker.run_round(calls.map(((_, call)) => call))
   @records.save(@broker.tree)
-  for at, ticket in tickets { @tickets[calls[at].0] = ticket }
+  for report in outcome.reports { @log_stop(report) }
+  for (process, signal) in outcome.signals {
+    result = ProcessControl.signal_exact(process.pid, process.started, signal)
+    if result is :failed(e) and e is not :missing { Log.line("can't signal {process.pid}: {e}") }
+  }
+
+  for at, ticket in outcome.tickets { @tickets[calls[at].0] = ticket }
 
   for key in @tickets.keys() {
     reply = @broker.reply_to(@tickets[key]) else continue
     _ = @tickets.swap_remove(key)
     @reply(key, reply)
   }
+}
+
+fn Daemon.log_stop(self, report: Str) {
+  io.print_error(report)
+  io.append_lines(@stop_log, "{report}\n") catch e { Log.line("can't log the stop: {e}") }
 }
 
 fn Daemon.reply(edit self, key: Key, reply: Reply) {

@@ -50,7 +50,7 @@ fn suspects(tree: Tree, blocked: Set<Id>) -> Set<Id> {
     if result.has(id) { branch.phase is :waiting or blocked.has(id) }
   }
 
-  waits = tree.branches.keys().filter(id => tree.branches[id].phase is :waiting)
+  waits = tree.branches.keys().filter(id => tree.branches[id].wants_slots())
   above = waits.flat_map(id => tree.branches[id].ancestors)
   Set.of(waits + above.filter(id => blocked.has(id)))
 }

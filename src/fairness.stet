@@ -38,6 +38,14 @@ pub fn Turns.grant_due(edit self, edit tree: Tree, idle: Set<Id>) -> List<Id> {
   granted
 }
 
+// Sends a stopped job and the new jobs to the back, so that the freed slots go to the jobs that
+// were deadlocked over them.
+pub fn Turns.note_stop(edit self, job: Id) {
+  @count += 1
+  @last_by_job[job] = @count
+  @last_of_new_jobs = @count
+}
+
 // A request that doesn't fit yet holds back the later ones that are no deeper than `depth`.
 data Reservation { owner: Id, depth: Size }
 
@@ -47,7 +55,7 @@ fn wider(current: Reservation?, other: Reservation) -> Reservation {
 
 // Lists the waiting requests in the order that they're served, each with what stops it.
 pub fn Turns.review(self, tree: Tree, idle: Set<Id>) -> List<(Id, Verdict)> {
-  waits = tree.branches.values().filter(branch => branch.phase is :waiting)
+  waits = tree.branches.values().filter(branch => branch.wants_slots())
   waiting_parents = Set.of(waits.flat_map(wait => wait.ancestors))
   at_work = tree.branches.values()
     .filter(branch => branch.phase is :running and not waiting_parents.has(branch.id))

@@ -17,6 +17,9 @@ import ./protocol { Message }
 // The exit code when the command wasn't run, as with env and timeout.
 pub const own_failure: u8 = 125
 
+// The exit code of a branch that was stopped, which sysexits.h calls a temporary failure.
+const deadlocked: u8 = 75
+
 pub data Task { program: Text, arguments: List<Text>, size: Count, label: Text, is_job: Bool }
 
 pub fn run(folder: Path, task: Task) -> u8 {
@@ -36,6 +39,7 @@ pub fn run(folder: Path, task: Task) -> u8 {
   match client.call_patiently(folder, message, expects_broker: is_nested) {
     :granted => {}
     :refused(reason) => return io.report(own_failure, "slots: {system.unquoted_line(reason)}")
+    :stopped(report) => return report_stop(report)
     :finished => fail error.other("the broker's reply makes no sense")
   }
 
@@ -46,9 +50,14 @@ pub fn run(folder: Path, task: Task) -> u8 {
     waits_for_orphans: true,
   )
 
-  // This only hurries things along, since the broker also notices that a keeper has gone.
-  _ = tasks.limit_waits(5s, () => client.call(folder, :finish)) catch _ { return code }
-  code
+  // If this doesn't get through, the broker still notices that the keeper has gone.
+  farewell = tasks.limit_waits(5s, () => client.call(folder, :finish)) catch _ { return code }
+  if farewell is :stopped(report) { report_stop(report) } else { code }
+}
+
+fn report_stop(report: Str) -> u8 {
+  io.print_error("slots: {report}")
+  deadlocked
 }
 
 // The command shares this process's streams and its process group, as if it weren't wrapped.

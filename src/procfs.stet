@@ -63,12 +63,18 @@ fn ticks_in(words: [[u8]], number: Int) -> Ticks? {
 
 // Returns none if the process is gone, or if the kernel keeps this file from us.
 pub fn read_entry(path: Path) -> List<u8>? {
-  // A process that's reaped between the open and the read gives another error, so look again.
-  read_if_there(path) catch _ { read_if_there(path) }
+  FileInfo.forget_causes()
+  io.read(path) catch e {
+    if is_absent(e) { none } else { fail e }
+  }
 }
 
-fn read_if_there(path: Path) -> List<u8>? {
-  io.read(path) catch io.Error { reason: :missing | :denied, .. } { return none }
+// ESRCH, which comes from a process that was reaped after the open, and from the variables of a
+// zombie or a kernel thread.
+const no_such_process = 3
+
+fn is_absent(e: io.Error) -> Bool {
+  e.reason is :missing | :denied or FileInfo.take_cause(e.reason)?.number == no_such_process
 }
 
 pub fn stat(pid: Int) -> ProcessStat? {
@@ -158,11 +164,11 @@ fn Snapshot.add(edit self, pid: Int, marks_since: Ticks?) -> Bool {
 
 // Lists a process's threads or descriptors, or returns none as `read_entry` does.
 pub fn numbers_in(folder: Path) -> List<Int>? {
-  list_if_there(folder) catch _ { list_if_there(folder) }
-}
+  FileInfo.forget_causes()
+  names = io.list_names(folder) catch e {
+    if is_absent(e) { return none } else { fail e }
+  }
 
-fn list_if_there(folder: Path) -> List<Int>? {
-  names = io.list_names(folder) catch io.Error { reason: :missing | :denied, .. } { return none }
   names.filter_map(name => name.to_int())
 }
 

@@ -10,7 +10,11 @@ pub type Message =
   | run(Request)    // The reply comes once the slots are granted.
   | finish          // The keeper's command has ended, along with all that it started.
 
-pub type Reply = granted | refused(Text) | finished
+pub type Reply =
+  | granted
+  | refused(Text)
+  | stopped(Text)  // The branch was stopped to break a deadlock, and this says why.
+  | finished
 
 pub Message is Json
 pub Reply is Json

@@ -32,6 +32,14 @@ eventually has_started unlimited
 kill -KILL $!
 is_held_by unlimited
 
+# The search for marks passes a zombie, whose variables can't be read.
+in_background slots start sh -c 'work haunted & wait'
+eventually has_started haunted
+keeper=$!
+in_background sh -c 'true & exec sleep 3'
+kill -KILL $keeper
+is_held_by haunted
+
 # The orphan keeps changing its pid.
 cat > hop <<'END'
 touch hopper.pid
