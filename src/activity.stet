@@ -2,7 +2,7 @@
 //
 // Silence proves nothing. A branch is only *blocked* if every one of its threads is asleep in a
 // wait that nothing but its own descendants can end.
-import ./branches { Tree }
+import ./branches { Branch, Tree }
 import ./census { Census }
 import ./ledger { Id }
 import ./procfs { ProcessStat }
@@ -38,6 +38,7 @@ pub fn Observer.observe(edit self, tree: Tree, census: Census) -> Map<Id, Activi
   parents = Set.of(tree.branches.values().filter_map(branch => branch.parent()))
   @watches.retain((id, _) => parents.has(id))
 
+  committed = Set.of(tree.branches.values().filter_map(branch => committed_caller(census, branch)))
   var activities = Map<Id, Activity>()
   now = Clock.monotonic()
   for id in parents {
@@ -45,10 +46,15 @@ pub fn Observer.observe(edit self, tree: Tree, census: Census) -> Map<Id, Activi
     ticks = members.sum(process => process.own_ticks)
     edit watch = @watches.get_or_insert(id, Watch { asleep_since: now, ticks, metered_at: now })
     watch.meter(ticks, now)
-    activities[id] = watch.update(look(census, id), now)
+    activities[id] = watch.update(look(census, id, committed), now)
   }
 
   activities
+}
+
+// The kernel doesn't show what an event loop or a thread pool is waiting for, so it has to say.
+fn committed_caller(census: Census, branch: Branch) -> Int? {
+  if branch.request.caller_waits { census.keepers.get(branch.id)?.parent } else { none }
 }
 
 fn Watch.meter(edit self, ticks: Int, now: MonotonicTime) {
@@ -77,7 +83,7 @@ fn Watch.update(edit self, sight: Sight, now: MonotonicTime) -> Activity {
   if sight is not :running and @is_frugal { :resting } else { :working }
 }
 
-fn look(census: Census, id: Id) -> Sight {
+fn look(census: Census, id: Id, committed: Set<Int>) -> Sight {
   var sleepers = List<Sleeper>(), may_wake = not census.is_complete
   for process in census.members_of(id) {
     pid = process.identity.pid
@@ -85,8 +91,9 @@ fn look(census: Census, id: Id) -> Sight {
     for thread in threads {
       state = procfs.thread_state(pid, thread) else return :running
       if state.letter is 'R' | 'D' { return :running }
-      may_wake =
-        may_wake or state.letter != 'S' or not waits_on_descendants(census, id, process, thread)
+      may_wake = may_wake
+        or state.letter != 'S'
+        or not (committed.has(pid) or waits_on_descendants(census, id, process, thread))
       sleepers.push(Sleeper { thread, switches: state.switches })
     }
   }

@@ -1,7 +1,8 @@
 import system { FakeDisk }
 import tasks
+import ./branches { Request }
 import ./fake_proc { Fake, add_thread, disk_mount, open_pipe, pipe_mount, spawn }
-import ./helpers { ask, hold }
+import ./helpers { hold, keeper_of }
 
 with Fs, Disk, FileInfo, FileControl = FakeDisk.new()
 
@@ -9,10 +10,10 @@ with Fs, Disk, FileInfo, FileControl = FakeDisk.new()
 const parent = Fake { pid: 110, parent: 101 }
 
 // Watches the job for a simulated hour, calling `change` before each look.
-fn watch_job<E>(change: fn(Int) fails E) -> List<Activity> {
+fn watch_job<E>(change: fn(Int) fails E, caller_waits: Bool = false) -> List<Activity> {
   var tree = Tree.new(2), observer = Observer.new(), seen = List<Activity>()
   job = hold(edit tree, none, 1)
-  _ = ask(edit tree, job, 2)
+  _ = tree.admit(job, Request { keeper: keeper_of(2), size: 2, label: "sim", caller_waits })
   spawn(Fake { pid: 101 })
   spawn(Fake { pid: 102, parent: 110 })
   for round, pause in [0s, 10ms, 1s, 1h] {
@@ -45,6 +46,12 @@ test "a parent that computes between looks keeps its slots" {
 test "a quiet parent lends, but is never blocked" {
   asleep_in = each("hrtimer_nanosleep", "do_poll", "futex_do_wait", "wait_woken", "0")
   expect watch_job(_ => spawn(Fake { ..parent, asleep_in })) == only_rests
+}
+
+test "an event loop is blocked if it has said that it only waits, and is in fact asleep" {
+  event_loop = Fake { ..parent, asleep_in: "ep_poll" }
+  expect watch_job(_ => spawn(event_loop), caller_waits: true) == blocks
+  expect watch_job(_ => spawn(Fake { ..event_loop, state: "R" }), caller_waits: true) == works
 }
 
 test "a suspended parent isn't blocked" {

@@ -5,7 +5,12 @@ import json { Json }
 import ./identity { Identity }
 import ./ledger { Account, Count, Id, Ledger }
 
-pub data Request { keeper: Identity, size: Count, label: Text }
+pub data Request {
+  keeper: Identity,
+  size: Count,
+  label: Text,
+  caller_waits: Bool = false,  // The keeper's parent promises to do nothing until the keeper exits.
+}
 
 // An ended branch has given up its slots, and stays only for its keeper or its children.
 pub type Phase = waiting | running | ended

@@ -20,7 +20,28 @@ pub const own_failure: u8 = 125
 // The exit code of a branch that was stopped, which sysexits.h calls a temporary failure.
 const deadlocked: u8 = 75
 
-pub data Task { program: Text, arguments: List<Text>, size: Count, label: Text, is_job: Bool }
+pub data Task {
+  program: Text,
+  arguments: List<Text>,
+  size: Count,
+  label: Text,
+  is_job: Bool,
+  caller_waits: Bool,
+}
+
+// The command line for another copy of this program, which this one will only wait for.
+fn Task.relayed(self, folder: Path) -> List<Text> {
+  options: List<Text> = [
+    "--dir={folder.display()}",
+    if @is_job { "start" } else { "run" },
+    "--slots={@size}",
+    "--name={@label}",
+    "--caller-waits",
+    "--",
+    @program,
+  ]
+  options + @arguments
+}
 
 pub fn run(folder: Path, task: Task) -> u8 {
   me = procfs.stat(Process.pid()) else fail error.other("/proc can't be read")
@@ -29,11 +50,17 @@ pub fn run(folder: Path, task: Task) -> u8 {
   // After `helper & exec slots run …`, the helper is our child, and would be taken for part of the
   // new branch. So a fresh copy of this program, which has no children, does the keeping.
   if not adopted().is_empty() {
-    own_arguments = Env.args().map(argument => "{argument}")
-    return supervise("/proc/self/exe", own_arguments, shared_start, waits_for_orphans: false)
+    arguments = task.relayed(folder)
+    return supervise("/proc/self/exe", arguments, shared_start, waits_for_orphans: false)
   }
 
-  request = Request { keeper: me.identity, size: task.size, label: task.label }
+  request = Request {
+    keeper: me.identity,
+    size: task.size,
+    label: task.label,
+    caller_waits: task.caller_waits,
+  }
+
   message: Message = if task.is_job { :start(request) } else { :run(request) }
   is_nested = procfs.mark_of(me.identity.pid) is not none
   match client.call_patiently(folder, message, expects_broker: is_nested) {

@@ -23,8 +23,9 @@ data Serve {
 }
 
 data Ask {
-  slots: Count = 1,  // how many slots the command needs
-  name: Text?,       // what to call it in the tree (default: its command line)
+  slots: Count = 1,    // how many slots the command needs
+  name: Text?,         // what to call it in the tree (default: its command line)
+  caller_waits: Bool,  // promise that the calling process does nothing else until this ends
 }
 
 Slots is cli.Cli { dir as "--dir FOLDER", command as "COMMAND" }
@@ -42,6 +43,7 @@ fn Ask.task(self, program: Str, args: cli.Rest, is_job: Bool) -> keeper.Task {
     size: @slots,
     label: label.first_bytes(max_label_bytes),
     is_job,
+    caller_waits: @caller_waits,
   }
 }
 

@@ -19,10 +19,10 @@ stop_count() { grep -c 'stopped #' broker.log || true; }
 round=0
 loses() {
   round=$((round + 1))
-  if [ $((round % 2)) = 0 ]; then hoard dear$round 200000 'slots run -n 3 true; true'; dear=$!; fi
+  if [ $((round % 2)) = 0 ]; then hoard dear$round 500000 'slots run -n 3 true; true'; dear=$!; fi
   hoard cheap$round 0 "$1; touch carried-on"
   cheap=$!
-  if [ $((round % 2)) = 1 ]; then hoard dear$round 200000 'slots run -n 3 true; true'; dear=$!; fi
+  if [ $((round % 2)) = 1 ]; then hoard dear$round 500000 'slots run -n 3 true; true'; dear=$!; fi
   release cheap$round dear$round
   eventually grep -q "stopped #[0-9]* cheap$round " broker/stops.log 2> /dev/null
   exits_with 75 wait $cheap
@@ -35,6 +35,12 @@ loses 'slots run -n 3 true'
 loses 'slots run -n 3 true & wait'
 loses 'x=$(slots run -n 3 true | cat)'
 loses 'bash -c "trap true EXIT; slots run -n 3 true; true"'
+loses 'sh -c "slots run -n 1 true & exec slots run -n 3 true"'
+if command -v python3 > /dev/null; then
+  loses 'python3 -c "import subprocess as s; s.run(\"slots run -n 3 true\".split())"'
+  loses 'python3 -c "import subprocess as s
+s.run(\"slots run --caller-waits -n 3 true\".split(), capture_output=True)"'
+fi
 test ! -e carried-on
 loses 'trap "" TERM; slots run -n 3 true; work stubborn'
 
