@@ -12,6 +12,11 @@ pub type Activity =
   | resting  // It can lend them, but may wake by itself.
   | blocked
 
+// The branches that can lend.
+pub fn idle(activities: Map<Id, Activity>) -> Set<Id> {
+  Set.of(activities.keys().filter(id => activities[id] is not :working))
+}
+
 // How long a parent has to stay in the very same waits before it counts as blocked.
 const patience = 500ms
 

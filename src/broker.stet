@@ -10,13 +10,14 @@ import ./identity { Identity }
 import ./ledger { Id }
 import ./procfs
 import ./protocol { Message, Reply }
+import ./view
 import ./wording
 
 // `caller` is a pid that came from the kernel.
 pub data Call { caller: Int, message: Message }
 
 // What a caller is waiting to hear.
-pub type Ticket = ready(Reply) | grant_of(Id)
+pub type Ticket = ready(Reply) | grant_of(Id) | drawing
 
 // What the daemon has to do once it has saved the round's decisions.
 pub data Outcome {
@@ -33,6 +34,7 @@ pub type Broker {
   turns: Turns = Turns.new(),
   observer: Observer = Observer.new(),
   activities: Map<Id, Activity> = Map(),
+  drawing: Text = "",  // the tree, as of the last round in which someone asked for it
   terminated_at: Map<Id, MonotonicTime> = Map(),
 }
 
@@ -51,6 +53,7 @@ pub fn Broker.run_round(edit self, calls: [Call]) -> Outcome {
       :start(request) => @receive(call.caller, request, before, may_be_job: true)
       :run(request) => @receive(call.caller, request, before, may_be_job: false)
       :finish => :ready(farewells[at])
+      :tree => :drawing
     })
   }
 
@@ -58,10 +61,11 @@ pub fn Broker.run_round(edit self, calls: [Call]) -> Outcome {
   // branch, which therefore isn't taken for blocked in the moment before it wakes.
   traced = Census.of(@tree, snapshot)
   @activities = @observer.observe(@tree, traced)
-  idle = @idle()
+  idle = activity.idle(@activities)
   @tree.settle_loans(idle)
   reports = @break_deadlocks(traced)
   _ = @turns.grant_due(edit @tree, idle)
+  if calls.any(call => call.message is :tree) { @drawing = @draw(traced) }
   Outcome { tickets, reports, signals: @due_signals(traced) }
 }
 
@@ -110,8 +114,9 @@ fn Broker.recover(edit self, traced: Census, calls: [Call]) {
   @tree.recover(presence)
 }
 
-fn Broker.idle(self) -> Set<Id> {
-  Set.of(@activities.keys().filter(id => @activities[id] is not :working))
+fn Broker.draw(self, traced: Census) -> Text {
+  verdicts = Map.of_pairs(@turns.review(@tree, activity.idle(@activities)))
+  view.Scene { tree: @tree, census: traced, activities: @activities, verdicts }.text()
 }
 
 fn Broker.receive(
@@ -147,6 +152,7 @@ fn refusal(reason: Str) -> Ticket { :ready(:refused(reason)) }
 pub fn Broker.reply_to(self, ticket: Ticket) -> Reply? {
   match ticket {
     :ready(reply) => reply
+    :drawing => :tree(@drawing)
     :grant_of(id) => {
       branch = @tree.branches.get(id) else return :refused("this request was withdrawn")
       @stop_notice(branch) else match branch.phase {

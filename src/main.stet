@@ -6,6 +6,7 @@ import unix
 import ./daemon
 import ./keeper
 import ./ledger { Count }
+import ./viewer
 
 // Shares this machine's processor slots among simulations that launch more simulations.
 data Slots {
@@ -17,6 +18,11 @@ type Command =
   | serve(Serve)                               // run the broker
   | start(program: Text, args: cli.Rest, Ask)  // run a top job, once it has its slots
   | run(program: Text, args: cli.Rest, Ask)    // run a command inside a job, once it has its slots
+  | tree(Show)                                 // show who holds what, and why others wait
+
+data Show {
+  watch: Bool,  // keep it up to date
+}
 
 data Serve {
   slots: Count?,  // how many slots exist (default: one for each processor)
@@ -29,6 +35,7 @@ data Ask {
 }
 
 Slots is cli.Cli { dir as "--dir FOLDER", command as "COMMAND" }
+Show is cli.Cli { watch as "-w --watch" }
 Serve is cli.Cli { slots as "-n --slots N" }
 Ask is cli.Cli { slots as "-n --slots N", name as "--name NAME" }
 
@@ -55,6 +62,7 @@ fn perform(options: Slots) -> u8 {
     :serve(serve) => daemon.serve(folder, serve.slots else Process.cpu_count())
     :start(program, args, ask) => return keeper.run(folder, ask.task(program, args, is_job: true))
     :run(program, args, ask) => return keeper.run(folder, ask.task(program, args, is_job: false))
+    :tree(show) => if show.watch { viewer.watch(folder) } else { viewer.print(folder) }
   }
 
   0

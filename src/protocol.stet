@@ -9,12 +9,14 @@ pub type Message =
   | start(Request)  // Like `run`, but from outside every job it starts a new one.
   | run(Request)    // The reply comes once the slots are granted.
   | finish          // The keeper's command has ended, along with all that it started.
+  | tree
 
 pub type Reply =
   | granted
   | refused(Text)
   | stopped(Text)  // The branch was stopped to break a deadlock, and this says why.
   | finished
+  | tree(Text)
 
 pub Message is Json
 pub Reply is Json

@@ -29,9 +29,13 @@ eventually has_started a
 eventually has_started b
 in_background slots start work c
 stays_waiting c
+in_background slots tree --watch > frames
+eventually grep -q 'work c .* wants 1, can get 0; held by #[0-9]*, #' frames
 release a
 eventually has_started c
 release b c
+eventually grep -q '2 slots: 0 held, 2 free' frames
+kill $!
 
 # A parent that holds every slot lends them down through two levels, whichever way it waits.
 slots start -n 2 sh -c 'slots run sh -c "slots run -n 2 true; true"; true'

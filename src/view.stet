@@ -1,0 +1,131 @@
+// Draws the tree: who holds what, and why the others wait.
+import unicode
+import ./activity { Activity }
+import ./branches { Branch, Tree }
+import ./census { Census }
+import ./fairness { Verdict }
+import ./ledger { Id }
+import ./wording { numbers, seconds, slots }
+
+pub data Scene {
+  tree: read Tree,
+  census: read Census,
+  activities: read Map<Id, Activity>,
+  verdicts: Map<Id, Verdict>,
+}
+
+const max_named_holders = 4
+
+pub fn Scene.text(self) -> Text {
+  ledger = @tree.ledger
+  var text = "{slots(ledger.capacity)}: {ledger.held()} held, {ledger.free} free. "
+    + "{@verdicts.size.with_noun("request", "requests")} waiting.\n"
+  if not @tree.branches.is_empty() { text.add("\n{unicode.format_table(@rows(), [])}") }
+  if not @tree.stops.is_empty() { text.add("\nThe latest in stops.log:\n") }
+  for stop in @tree.stops { text.add("{stop.report.cut('\n').0}\n") }
+  text
+}
+
+// A branch, and how many of its siblings wait in just the same way.
+data Line { id: Id, repeats: Size = 0 }
+
+fn Scene.lines(self) -> List<Line> {
+  var lines = List<Line>(), first_alike = Map<(Id?, Int, Verdict), Size>()
+  for id in @tree.branches.keys().sorted_by(id => @tree.branches[id].path()) {
+    branch = @tree.branches[id]
+    if @verdicts.get(id) is some(verdict) {
+      at = first_alike.get_or_insert((branch.parent(), branch.request.size, verdict), lines.size)
+      if at < lines.size {
+        lines[at].repeats += 1
+        continue
+      }
+    }
+
+    lines.push(Line { id })
+  }
+
+  lines
+}
+
+fn Scene.rows(self) -> List<List<Text>> {
+  lines = @lines()
+  last_child = Map.of(lines, line => (@tree.branches[line.id].parent(), line.id))
+  work = @census.work(@tree)
+  var shares = Map<Id, Int>()
+  for id, branch in @tree.branches {
+    shares.get_or_insert(branch.job(), 0) += @tree.ledger.kept(id)
+  }
+
+  var rows: List<List<Text>> = [["BRANCH", "JOB", "HOLDS", "LENT", "WORK", "STATE"]]
+  for line in lines {
+    branch = @tree.branches[line.id]
+    account = @tree.ledger.accounts.get(line.id)
+    repeats = if line.repeats > 0 { " and {line.repeats} more" } else { "" }
+    rows.push([
+      @twigs(branch, last_child) + wording.title(branch) + repeats,
+      shares.get(line.id).map(count => "{count}") else "",
+      account.map(held => "{held.kept}") else "",
+      account.map(held => "{held.lent()}") else "",
+      if branch.phase is :waiting { "" } else { seconds(work[line.id]) },
+      @state(branch),
+    ])
+  }
+
+  rows
+}
+
+fn Scene.twigs(self, branch: Branch, last_child: Map<Id?, Id>) -> Text {
+  var twigs = ""
+  for id in branch.path()[1..] {
+    is_last = last_child[@tree.branches[id].parent()] == id
+    twigs.add(twig(id == branch.id, is_last))
+  }
+
+  twigs
+}
+
+table twig(is_own: Bool, is_last: Bool) -> Str {
+  true  | true  => "└ "
+  true  | false => "├ "
+  false | true  => "  "
+  false | false => "│ "
+}
+
+fn Scene.state(self, branch: Branch) -> Text {
+  if branch.stopped_with is some(victim) { return "stopping, as #{victim} was deadlocked" }
+  if @verdicts.get(branch.id) is some(verdict) { return @reason_to_wait(branch, verdict) }
+  if branch.phase is :ended { return "ended" }
+
+  doing = match @activities.get(branch.id) {
+    none => "running"
+    some(:working) => "running, so not lending"
+    some(:resting) => "idle, but may wake by itself"
+    some(:blocked) => "blocked on its children"
+  }
+
+  if @census.keepers.has(branch.id) { return doing }
+  orphans = @census.members_of(branch.id).map(process => process.identity.pid).sorted()
+  "{doing}; its client died and left pid {orphans.map(pid => "{pid}").join(", ")}"
+}
+
+fn Scene.reason_to_wait(self, branch: Branch, verdict: Verdict) -> Text {
+  wants = "wants {branch.request.size}"
+  match verdict {
+    :go => wants
+    :behind(owner) => "{wants}, but #{owner} is first in line"
+    :short(available) => {
+      holders = @holders_against(branch)
+      others = holders.size - max_named_holders
+      named = numbers(holders.first_items(max_named_holders))
+      "{wants}, can get {available}; held by {named}{if others > 0 { " and {others} more" } else { "" }}"
+    }
+  }
+}
+
+// The branches that have slots which `wait` can't borrow.
+fn Scene.holders_against(self, wait: Branch) -> List<Id> {
+  lenders = wait.lenders(activity.idle(@activities))
+  @tree.ledger.accounts.keys()
+    .filter(id => @tree.ledger.kept(id) > 0 and not lenders.has(id))
+    .sorted()
+}

@@ -1,0 +1,58 @@
+import ./fairness { Turns }
+import ./helpers { ask, hold }
+import ./identity
+import ./procfs { ProcessStat, Snapshot }
+
+fn process(pid: identity.Pid, parent: Int) -> (Int, ProcessStat) {
+  (
+    pid,
+    ProcessStat {
+      identity: identity.Identity { pid, started: pid + 900 },
+      parent,
+      name: "sim",
+      state: 'S',
+      is_exiting: false,
+      threads: 1,
+      own_ticks: 150,
+      reaped_ticks: 0,
+      caught_signals: 0,
+    },
+  )
+}
+
+test "the tree shows who holds what, and why the others wait" {
+  var tree = Tree.new(5)
+  sweep = hold(edit tree, none, 2)
+  ensemble = hold(edit tree, sweep, 1)
+  _ = hold(edit tree, ensemble, 1)
+  _ = ask(edit tree, ensemble, 4)
+  for _ in 0..3 { _ = ask(edit tree, sweep, 1) }
+  _ = hold(edit tree, none, 2)
+
+  var snapshot = Snapshot {
+    processes: Map.of_pairs([
+      process(101, 1),
+      process(102, 101),
+      process(103, 102),
+      process(130, 103),
+      process(180, 1),
+    ]),
+  }
+
+  snapshot.marks[180] = helpers.keeper_of(8)
+  traced = Census.of(tree, snapshot)
+  activities = Map.of_pairs([(sweep, Activity.resting), (ensemble, Activity.blocked)])
+  verdicts = Map.of_pairs(Turns.new().review(tree, activity.idle(activities)))
+  expect Scene { tree, census: traced, activities, verdicts }.text() == """
+    5 slots: 4 held, 1 free. 4 requests waiting.
+
+    BRANCH                         JOB  HOLDS  LENT  WORK   STATE
+    #1 sim (pid 101)               2    1      1     1.50s  idle, but may wake by itself
+    ├ #2 sim (pid 102)                  0      1     1.50s  blocked on its children
+    │ ├ #3 sim (pid 103)                1      0     1.50s  running
+    │ └ #4 sim (pid 104)                                    wants 4, can get 2; held by #3, #8
+    └ #5 sim (pid 105) and 2 more                           wants 1, but #4 is first in line
+    #8 sim (pid 108)               2    2      0     1.50s  running; its client died and left pid 180
+
+    """
+}
