@@ -1,5 +1,6 @@
 // The broker's event loop, which carries calls from the socket to its rounds, and replies back.
 import conns { Conns }
+import error
 import io
 import json
 import net
@@ -17,6 +18,9 @@ import ./records { Records }
 const shortest_pause = 10ms
 const longest_pause = 250ms
 
+// Descriptors that are set aside for /proc, the records and the runtime.
+const spare_descriptors = 24
+
 type Key = Int
 
 // A connection whose line hasn't all arrived.
@@ -27,6 +31,7 @@ type Daemon {
   records: Records,
   stop_log: Path,
   connections: Conns<Key>,
+  max_waiting: Size,
   last_key: Key = 0,
   callers: Map<Key, Caller> = Map(),
   tickets: Map<Key, Ticket> = Map(),
@@ -35,9 +40,10 @@ type Daemon {
 // Serves until the program is killed, which is safe at any moment.
 pub fn serve(folder: Path, capacity: Count) {
   _lock = home.claim_folder(folder)
+  max_connections = room_for_connections()
   limits = conns.Limits {
     max_unsent_bytes: 0,  // The one reply on each connection is let through whatever its size.
-    max_connections: 1 << 20,
+    max_connections,
     idle_timeout: forever,
     write_timeout: 30s,
   }
@@ -48,14 +54,15 @@ pub fn serve(folder: Path, capacity: Count) {
     records: file,
     stop_log: "{folder}/stops.log",
     connections: Conns<Key>.new(limits),
+    max_waiting: max_connections / 2,
   }
 
   listener = net.listen_at(home.socket(folder))
   Log.line("sharing {capacity} slots through {folder.display()}")
 
-  var pause = shortest_pause
+  var pause = shortest_pause, cost = 0s
   while not tasks.is_canceled() {
-    calls = daemon.wait_for_calls(listener, pause)
+    calls = daemon.wait_for_calls(listener, pause, linger: cost)
     began = Clock.monotonic()
     daemon.run_round(calls)
 
@@ -66,30 +73,55 @@ pub fn serve(folder: Path, capacity: Count) {
   }
 }
 
-// Returns the calls that have arrived, or none at all after `pause`.
-fn Daemon.wait_for_calls(edit self, listener: net.Conn, pause: Duration) -> List<(Key, Call)> {
-  deadline = Clock.monotonic() + pause
-  var calls = List<(Key, Call)>()
-  while calls.is_empty() and Clock.monotonic() < deadline {
-    tasks.limit_waits(deadline - Clock.monotonic(), () => {
-      @connections.wait_and_accept([listener.id()])
-    })
+fn room_for_connections() -> Size {
+  :ok(limit, _) = Process.resource_limit(:files) else fail error.other("can't read the file limit")
+  if limit < spare_descriptors * 2 { fail error.other("a limit of {limit} open files is too low") }
+  limit - spare_descriptors
+}
 
-    while @connections.next() is some(event) {
-      match take event {
-        :accepted(connection, _) => @accept(connection)
-        :data(key, bytes) => if @read(key, bytes) is some(call) { calls.push((key, call)) }
-        :read_closed(key) => @connections.close(key)
-        :closed(key, _) => {
-          _ = @callers.swap_remove(key)
-          _ = @tickets.swap_remove(key)
-        }
-        :writable(_) => {}
+// Returns the calls that have arrived, or none at all after `pause`. While more keep coming, it
+// goes on collecting them for as long as `linger`, so that a burst shares a few rounds.
+fn Daemon.wait_for_calls(
+  edit self,
+  listener: net.Conn,
+  pause: Duration,
+  linger: Duration,
+) -> List<(Key, Call)> {
+  var calls = List<(Key, Call)>()
+  next_look = Clock.monotonic() + pause
+  while calls.is_empty() and Clock.monotonic() < next_look {
+    _ = @handle_events(listener, next_look - Clock.monotonic(), edit calls)
+  }
+
+  end_of_burst = Clock.monotonic() + linger
+  while Clock.monotonic() < end_of_burst and @handle_events(listener, 1ms, edit calls) {}
+  calls
+}
+
+// Returns false if nothing happened in the given time.
+fn Daemon.handle_events(
+  edit self,
+  listener: net.Conn,
+  time: Duration,
+  edit calls: List<(Key, Call)>,
+) -> Bool {
+  tasks.limit_waits(time, () => @connections.wait_and_accept([listener.id()]))
+  var has_news = false
+  while @connections.next() is some(event) {
+    has_news = true
+    match take event {
+      :accepted(connection, _) => @accept(connection)
+      :data(key, bytes) => if @read(key, bytes) is some(call) { calls.push((key, call)) }
+      :read_closed(key) => @connections.close(key)
+      :closed(key, _) => {
+        _ = @callers.swap_remove(key)
+        _ = @tickets.swap_remove(key)
       }
+      :writable(_) => {}
     }
   }
 
-  calls
+  has_news
 }
 
 fn Daemon.accept(edit self, take connection: net.Conn) {
@@ -137,6 +169,14 @@ fn Daemon.run_round(edit self, calls: [(Key, Call)]) {
     reply = @broker.reply_to(@tickets[key]) else continue
     _ = @tickets.swap_remove(key)
     @reply(key, reply)
+  }
+
+  // One job's requests mustn't use up the connections, and so lock out the other jobs. A request
+  // keeps its place without one, and its keeper calls again.
+  for (key, _) in calls {
+    if @tickets.size > @max_waiting and @tickets.swap_remove(key) is not none {
+      @connections.close(key)
+    }
   }
 }
 
