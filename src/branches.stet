@@ -151,6 +151,8 @@ pub fn Tree.recover(edit self, presence: Presence) {
 
   @branches.retain((id, _) => not forgotten.has(id))
   @by_keeper.retain((_, id) => not forgotten.has(id))
+  recent = @stops.last_items(recent_stops).map(stop => stop.victim)
+  @stops.retain(stop => recent.has(stop.victim) or @branches.has(stop.victim))
 }
 
 // Marks a branch and all below it as stopped. They hold their slots until their processes are gone.
@@ -162,8 +164,6 @@ pub fn Tree.stop(edit self, victim: Id, report: Str) {
   }
 
   @stops.push(Stop { victim, report })
-  recent = @stops.last_items(recent_stops).map(stop => stop.victim)
-  @stops.retain(stop => recent.has(stop.victim) or @branches.has(stop.victim))
 }
 
 pub fn Tree.resize(edit self, capacity: Count) -> Bool { @ledger.resize(capacity) }

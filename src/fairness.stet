@@ -56,10 +56,11 @@ fn wider(current: Reservation?, other: Reservation) -> Reservation {
 // Lists the waiting requests in the order that they're served, each with what stops it.
 pub fn Turns.review(self, tree: Tree, idle: Set<Id>) -> List<(Id, Verdict)> {
   waits = tree.branches.values().filter(branch => branch.wants_slots())
+  deepest = waits.map(wait => wait.depth()).max() else return []
   waiting_parents = Set.of(waits.flat_map(wait => wait.ancestors))
   at_work = tree.branches.values()
     .filter(branch => branch.phase is :running and not waiting_parents.has(branch.id))
-  outlook = Outlook.new(tree, waiting_parents)
+  var outlook = Outlook { waiting_parents }
 
   var verdicts = List<(Id, Verdict)>(), across_jobs: Reservation? = none
   for requests in @in_order(tree, waits, at_work).chunks_by(wait => wait.job()) {
@@ -69,7 +70,7 @@ pub fn Turns.review(self, tree: Tree, idle: Set<Id>) -> List<(Id, Verdict)> {
       loans = lenders.sum(id => tree.ledger.kept(id))
       size = wait.request.size
       verdict: Verdict = if size > loans + tree.ledger.free {
-        depth = outlook.depth_to_hold_back(size, lenders)
+        depth = outlook.depth_to_hold_back(tree, size, lenders, deepest)
         within_job = wider(within_job, Reservation { owner: wait.id, depth })
         :short(loans + tree.ledger.free)
       } else if at_work.is_empty() {
@@ -106,22 +107,25 @@ fn Turns.in_order(self, tree: Tree, waits: [Branch], at_work: [Branch]) -> List<
 
 // A parent that's waiting for slots can't give its own back until it gets them. `by_depth[d]` is
 // what would be held if the only branches left were such parents at depths less than d.
-type Outlook { by_depth: List<Holdings> }
-
-fn Outlook.new(tree: Tree, waiting_parents: Set<Id>) -> Outlook {
-  var staying = Set<Id>(), by_depth = [Holdings.of(tree, staying)].list()
-  parents = waiting_parents.keys().sorted_by(id => tree.branches[id].depth())
-  for level in parents.chunks_by(id => tree.branches[id].depth()) {
-    staying.extend(level)
-    by_depth.push(Holdings.of(tree, staying))
-  }
-
-  Outlook { by_depth }
-}
+type Outlook { waiting_parents: Set<Id>, by_depth: Map<Size, Holdings> = Map() }
 
 // A request holds back as much as it can without holding up the parents that have to finish first.
 // If it needs the slots of waiting ensembles, say, their solvers go on, but no new ensemble starts.
-fn Outlook.depth_to_hold_back(self, size: Size, lenders: [Id]) -> Size {
-  @by_depth.find_last_where(holdings => holdings.room(lenders) >= size)
-    else panic("no request is larger than the machine")
+fn Outlook.depth_to_hold_back(
+  edit self,
+  tree: Tree,
+  size: Size,
+  lenders: [Id],
+  deepest: Size,
+) -> Size {
+  for depth in reverse 0..=deepest {
+    if not @by_depth.has(depth) {
+      staying = @waiting_parents.filter(id => tree.branches[id].depth() < depth)
+      @by_depth[depth] = Holdings.of(tree, staying)
+    }
+
+    if @by_depth[depth].room(lenders) >= size { return depth }
+  }
+
+  panic("no request is larger than the machine")
 }

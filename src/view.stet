@@ -14,8 +14,6 @@ pub data Scene {
   verdicts: Map<Id, Verdict>,
 }
 
-const max_named_holders = 4
-
 pub fn Scene.text(self) -> Text {
   ledger = @tree.ledger
   var text = "{slots(ledger.capacity)}: {ledger.held()} held, {ledger.free} free. "
@@ -113,12 +111,7 @@ fn Scene.reason_to_wait(self, branch: Branch, verdict: Verdict) -> Text {
   match verdict {
     :go => wants
     :behind(owner) => "{wants}, but #{owner} is first in line"
-    :short(available) => {
-      holders = @holders_against(branch)
-      others = holders.size - max_named_holders
-      named = numbers(holders.first_items(max_named_holders))
-      "{wants}, can get {available}; held by {named}{if others > 0 { " and {others} more" } else { "" }}"
-    }
+    :short(available) => "{wants}, can get {available}; held by {numbers(@holders_against(branch))}"
   }
 }
 

@@ -15,7 +15,12 @@ pub fn slots(count: Int) -> Text { count.with_noun("slot", "slots") }
 
 pub fn seconds(time: Duration) -> Text { "{time.float_seconds().to_fixed(2)}s" }
 
-pub fn numbers(ids: [Id]) -> Text { ids.map(id => "#{id}").join(", ") }
+const max_listed = 4
+
+pub fn numbers(ids: [Id]) -> Text {
+  listed = ids.first_items(max_listed).map(id => "#{id}").join(", ")
+  if ids.size > max_listed { "{listed} and {ids.size - max_listed} more" } else { listed }
+}
 
 // Says which branch is being stopped, and lists the waits that justify it.
 pub fn stop_report(tree: Tree, found: Deadlock, work: Map<Id, Duration>) -> Text {
