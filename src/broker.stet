@@ -35,6 +35,7 @@ pub type Broker {
   observer: Observer = Observer.new(),
   activities: Map<Id, Activity> = Map(),
   drawing: Text = "",  // the tree, as of the last round in which someone asked for it
+  last_traced: Map<Identity, Identity> = Map(),  // each process's keeper, as of the last round
   terminated_at: Map<Id, MonotonicTime> = Map(),
 }
 
@@ -42,7 +43,7 @@ pub fn Broker.new(take tree: Tree) -> Broker { Broker { tree } }
 
 // Takes in `calls`, recovers slots, breaks deadlocks and grants what's due.
 pub fn Broker.run_round(edit self, calls: [Call]) -> Outcome {
-  snapshot = census.survey(@tree)
+  snapshot = @survey()
   before = Census.of(@tree, snapshot)
   farewells = calls.map(call => @farewell(before.branch_kept_by(call.caller)))
   if before.is_complete { @recover(before, calls) }
@@ -60,6 +61,7 @@ pub fn Broker.run_round(edit self, calls: [Call]) -> Outcome {
   // This finds the new keepers. One that has just finished is now an ordinary process of its parent
   // branch, which therefore isn't taken for blocked in the moment before it wakes.
   traced = Census.of(@tree, snapshot)
+  @last_traced = traced.keepers_by_process(@tree)
   @activities = @observer.observe(@tree, traced)
   idle = activity.idle(@activities)
   @tree.settle_loans(idle)
@@ -67,6 +69,18 @@ pub fn Broker.run_round(edit self, calls: [Call]) -> Outcome {
   _ = @turns.grant_due(edit @tree, idle)
   if calls.any(call => call.message is :tree) { @drawing = @draw(traced) }
   Outcome { tickets, reports, signals: @due_signals(traced) }
+}
+
+// A process that has shed its mark is still known if it was traced before its keeper died.
+fn Broker.survey(self) -> procfs.Snapshot {
+  var snapshot = census.survey(@tree)
+  for pid, process in snapshot.processes {
+    if not snapshot.marks.has(pid) and @last_traced.get(process.identity) is some(keeper) {
+      snapshot.marks[pid] = keeper
+    }
+  }
+
+  snapshot
 }
 
 fn Broker.break_deadlocks(edit self, traced: Census) -> List<Text> {

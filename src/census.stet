@@ -1,6 +1,6 @@
 // Works out which branch each of the machine's processes belongs to.
 import ./branches { Branch, Presence, Tree }
-import ./identity { Ticks }
+import ./identity { Identity, Ticks }
 import ./ledger { Id }
 import ./procfs { ProcessStat, Snapshot }
 
@@ -97,6 +97,16 @@ pub fn Census.branch_kept_by(self, pid: Int) -> Id? {
 pub fn Census.has_children(self, pid: Int) -> Bool { @parents.has(pid) }
 
 pub fn Census.members_of(self, id: Id) -> [ProcessStat] { @members.get(id) else [] }
+
+// The keeper that each process was traced to.
+pub fn Census.keepers_by_process(self, tree: Tree) -> Map<Identity, Identity> {
+  var found = Map<Identity, Identity>()
+  for id, processes in @members {
+    for process in processes { found[process.identity] = tree.branches[id].request.keeper }
+  }
+
+  found
+}
 
 pub fn Census.presence(self) -> Presence {
   Presence { with_keeper: Set.of(@keepers.keys()), with_processes: Set.of(@members.keys()) }

@@ -32,6 +32,13 @@ eventually has_started unlimited
 kill -KILL $!
 is_held_by unlimited
 
+# It has shed both, but the broker saw it while its keeper was alive.
+in_background slots start sh -c 'ulimit -f unlimited; setsid env -i PATH="$PATH" work naked & wait'
+eventually has_started naked
+slots tree > /dev/null
+kill -KILL $!
+is_held_by naked
+
 # The search for marks passes a zombie, whose variables can't be read.
 in_background slots start sh -c 'work haunted & wait'
 eventually has_started haunted
