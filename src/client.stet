@@ -9,16 +9,15 @@ import ./home
 import ./protocol { Message, Reply }
 
 // Fails with an `error.Error` if the broker isn't there, or hangs up before it replies.
-pub fn call(folder: Path, message: Message) -> Reply {
-  exchange(net.connect_at(home.socket(folder)), message)
-}
+pub fn call(folder: Path, message: Message) -> Reply { exchange(connect(folder), message) }
 
 // Asks until there's a reply, through any number of restarts. Unless `expects_broker`, it fails if
 // there's no broker to begin with.
 pub fn call_patiently(folder: Path, message: Message, expects_broker: Bool) -> Reply {
   var has_broker_been_seen = expects_broker, has_warned = false, pause = 50ms
   loop {
-    if connect(folder, is_optional: has_broker_been_seen) is some(connection) {
+    attempt = if has_broker_been_seen { try_connect(folder) } else { connect(folder) }
+    if attempt is some(connection) {
       has_broker_been_seen = true
       if try_exchange(connection, message) is some(reply) { return reply }
     } else if not has_warned {
@@ -31,10 +30,14 @@ pub fn call_patiently(folder: Path, message: Message, expects_broker: Bool) -> R
   }
 }
 
-fn connect(folder: Path, is_optional: Bool) -> net.Conn? {
+fn connect(folder: Path) -> net.Conn {
   net.connect_at(home.socket(folder)) catch e {
-    if is_optional { none } else { fail e }
+    fail error.other("no broker answers at {e}. Is `slots serve` running?")
   }
+}
+
+fn try_connect(folder: Path) -> net.Conn? {
+  connect(folder) catch _ { none }
 }
 
 fn try_exchange(connection: net.Conn, message: Message) -> Reply? {

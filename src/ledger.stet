@@ -4,7 +4,7 @@
 // The number of a branch. Later branches have higher numbers.
 pub type Id = Int
 
-pub type Count = Size where it >= 1
+pub type Count = Int where 1 <= it <= 1 << 56
 
 // `size` slots were granted, and the ones that aren't `kept` are on loan to descendants.
 pub data Account { size: Count, kept: Size } where kept <= size

@@ -3,7 +3,8 @@
 set -eu
 . "$(dirname "$0")/helpers"
 
-exits_with 125 slots start true
+exits_with 125 slots start true 2> complaint
+grep -q 'no broker answers' complaint
 start_broker 2
 exits_with 125 slots serve
 
@@ -15,6 +16,19 @@ exits_with 137 slots start sh -c 'kill -KILL $$'
 exits_with 127 slots start no-such-program
 exits_with 125 slots start -n 3 true
 exits_with 125 slots run true
+
+# Nonsense on the socket is refused, and the broker carries on.
+if command -v python3 > /dev/null; then
+  python3 - <<'END'
+import socket
+impostor = b'{"start":{"keeper":{"pid":1,"started":0},"size":1,"label":""}}\n'
+for message in [b"junk\n", b"\xff\n", b"x" * 100_000, impostor]:
+    with socket.socket(socket.AF_UNIX) as connection:
+        connection.connect("broker/socket")
+        connection.sendall(message)
+        assert connection.recv(1000).startswith(b'{"refused"'), message[:20]
+END
+fi
 
 # SIGTERM is passed on.
 in_background slots start sh -c 'trap "exit 9" TERM; touch trapped; while :; do sleep 0.05; done'
