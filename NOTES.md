@@ -18,3 +18,31 @@
 5. A slow or quiet job is never stopped as deadlocked.
 6. A deadlock is broken by stopping the branch with the least work to lose, and every forced stop
    names the waits that justified it.
+
+## Other rules
+- Slots are a count. Nothing pins a command to processors, or stops it from using more than it asked
+  for. A loan isn't recalled if the parent starts computing again.
+- A parent lends once it's waiting for a child, or has used under a fifth of a processor for 0.2 s.
+  One that spins while it waits never lends.
+- Slots are never lent sideways, so ensembles of one job can deadlock each other. An ensemble avoids
+  that by asking for as many slots as its widest solver.
+- Within a job, requests are served depth first, and then in order of arrival.
+- Jobs that haven't started share one turn, and start in order of arrival.
+- Slots aren't saved up for a request if nothing is running that could free the rest.
+- A request for more slots than exist is refused, and so is `run` outside a job.
+- `start` and `run` return only when everything that their command started has ended.
+- A client passes SIGTERM and SIGHUP on to its command. It ignores SIGINT and SIGQUIT while the
+  command runs, since a terminal sends those to both. If it's killed, so is the command's first
+  process, and the others hold the slots as orphans.
+- A command gets `SLOTS_DIR`, `SLOTS_COUNT` and `SLOTS_BRANCH`. Unless it has a real limit on file
+  size, it gets a soft one of over two exabytes, which names its branch as `SLOTS_BRANCH` does. An
+  orphan is only lost if its client is killed, it has shed both, and the running broker never saw it.
+- Work that another service starts for a job, as through `at` or `ssh`, isn't part of the job.
+- A parent counts as blocked after 0.5 s in the same waits. One that has a handler just for SIGALRM
+  may have set a time limit, so it doesn't.
+- A branch with less work is spared if stopping it wouldn't help to end the deadlock. Of two with
+  equal work, the younger is stopped.
+- A victim's processes get SIGTERM, and SIGKILL 3 s later. Its slots are held until they're gone.
+- With no broker, `start` fails, but a nested or already waiting request waits for one indefinitely.
+- The broker won't start with fewer slots than running jobs hold, with a damaged state file, or in a
+  folder that another broker is using or that other users can change. It exits if it can't save.
