@@ -68,9 +68,10 @@ The protocol is one line of JSON each way, and is in src/protocol.stet. NOTES.md
 Proved:
 - The free slots and the held slots always add up to the number that exist, including in a ledger
   that's restored after a restart.
-- A grant gives a branch all the slots that it asked for, and takes them only from the free ones and
-  from ancestors that were found idle.
-- Recovery never closes the account of a branch in which a process was found.
+- A grant gives a branch all the slots that it asked for, and takes none from another branch, unless
+  that's an ancestor that was found idle.
+- Recovery never ends the grant of a branch in which a process was found. It always ends that of a
+  branch whose processes and client were all found to be gone.
 - A deadlock's victim, and every branch below it, is either waiting for slots or was found blocked.
   A branch is only found blocked after two looks have shown the same sleeping threads.
 - In each round, the broker's save has succeeded before it sends that round's replies or signals.

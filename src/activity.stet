@@ -75,9 +75,11 @@ type Sight = running | napping | waiting_on_descendants(List<Sleeper>)
 // Threads are read one after another, so one look can't show that all were asleep together. Two
 // looks with the same counts of switches do.
 fn Watch.update(edit self, sight: Sight, now: MonotonicTime) -> Activity {
-  claim if result is :blocked {
-    sight is :waiting_on_descendants(sleepers) and old @sleepers == sleepers
-  }
+  claim (result is :blocked)
+    == (sight is :waiting_on_descendants(sleepers)
+      and old @sleepers == sleepers
+      and now - old @asleep_since >= patience)
+  claim if sight is :running { result is :working }
 
   if sight is :waiting_on_descendants(sleepers) and @sleepers == sleepers {
     return if now - @asleep_since >= patience { :blocked } else { :resting }

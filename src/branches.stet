@@ -40,6 +40,10 @@ pub data Presence {
   with_processes: Set<Id>,  // not counting the keeper, or the processes of other branches
 }
 
+spec fn Presence.is_dead(self, id: Id) -> Bool {
+  not @with_keeper.has(id) and not @with_processes.has(id)
+}
+
 pub data Stop { victim: Id, report: Text }
 
 // How many stops are remembered after their victims have gone.
@@ -85,6 +89,7 @@ pub fn Branch.lenders(self, idle: Set<Id>) -> List<Id> { @ancestors.filter(id =>
 // branches that aren't using their own.
 pub fn Tree.grant(edit self, id: Id, idle: Set<Id>) -> Bool {
   require @branches.has(id) and @branches[id].phase is :waiting
+  claim if @branches[id].request.size <= old @ledger.free { result }
   claim if result { @ledger.kept(id) == @branches[id].request.size }
 
   // A loan only ever comes from an idle ancestor.
@@ -125,8 +130,21 @@ pub fn Tree.recover(edit self, presence: Presence) {
     if (old @ledger).accounts.has(id) { @ledger.accounts.has(id) }
   }
 
+  // And they always come back from a branch of which nothing is left.
+  claim every id, branch in old @branches {
+    if branch.phase is :running and presence.is_dead(id) { not @ledger.accounts.has(id) }
+  }
+
   var parents = Set<Id>(), forgotten = Set<Id>()
-  for id in reverse @branches.keys() {
+  ids = @branches.keys()
+  for at, id in reverse ids {
+    invariant every other, branch in old @branches {
+      if branch.phase is :running and presence.is_dead(other) {
+        not @ledger.accounts.has(other)
+          or (ids[..at].has(other) and @branches.get(other)?.phase == :running)
+      }
+    }
+
     invariant every other in presence.with_processes {
       if (old @ledger).accounts.has(other) { @ledger.accounts.has(other) }
     }
