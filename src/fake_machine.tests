@@ -1,0 +1,81 @@
+// A broker and its jobs, on a fake disk's /proc.
+import io
+import tasks
+import ./branches { Request, Tree }
+import ./broker { Broker, Call }
+import ./fake_proc { Fake, spawn }
+import ./identity { Identity }
+import ./ledger { Count, Id }
+
+// How a branch's command looks to the kernel.
+pub table Manner | state: Str | asleep_in: Str {
+  computes | "R" | "0"
+  dozes    | "S" | "hrtimer_nanosleep"
+  waits    | "S" | "do_wait"
+}
+
+pub type Machine { broker: Broker, manners: Map<Id, Manner> = Map(), started: Set<Id> = Set() }
+
+fn keeper_pid(id: Id) -> Int { 100 + 2 * id }
+fn command_pid(id: Id) -> Int { keeper_pid(id) + 1 }
+
+pub fn Machine.new(capacity: Count) -> Machine {
+  Machine { broker: Broker.new(Tree.new(capacity)) }
+}
+
+// Makes a request, whose command will behave in the given manner once it's granted.
+pub fn Machine.ask(edit self, parent: Id?, size: Count, manner: Manner = :computes) -> Id {
+  id = @broker.tree.last_id + 1
+  pid = keeper_pid(id)
+  spawn(Fake { pid, parent: parent.map(command_pid) else 1 })
+  @manners[id] = manner
+  request = Request { keeper: Identity { pid, started: pid + 900 }, size, label: "sim" }
+  @run_round([Call { caller: pid, message: :start(request) }])
+  id
+}
+
+// Makes a request, and waits for it to be granted.
+pub fn Machine.hold(edit self, parent: Id?, size: Count, manner: Manner = :computes) -> Id {
+  id = @ask(parent, size, manner)
+  if not @is_running(id) { @settle() }
+  expect @is_running(id)
+  id
+}
+
+// Ends a branch, and all that's below it.
+pub fn Machine.end(edit self, id: Id) {
+  for other, branch in @broker.tree.branches {
+    if not branch.is_within(id) { continue }
+    for pid in [keeper_pid(other), command_pid(other)] { io.remove_tree("/proc/{pid}") }
+  }
+
+  @run_round([])
+}
+
+// Lets the broker look for long enough to see who is idle.
+pub fn Machine.settle(edit self) {
+  _ = tasks.sleep(200ms)
+  @run_round([])
+}
+
+fn Machine.run_round(edit self, calls: [Call]) {
+  expect @broker.run_round(calls).reports.is_empty()
+  for id in @broker.tree.ledger.accounts.keys() {
+    if @started.has(id) { continue }
+    @started.add(id)
+    manner = @manners[id]
+    spawn(Fake {
+      pid: command_pid(id),
+      parent: keeper_pid(id),
+      state: manner.state,
+      asleep_in: manner.asleep_in,
+    })
+  }
+}
+
+pub fn Machine.is_running(self, id: Id) -> Bool { @broker.tree.ledger.accounts.has(id) }
+
+pub fn Machine.held_by(self, job: Id) -> Int {
+  tree = @broker.tree
+  tree.branches.values().filter(each => each.job() == job).sum(each => tree.ledger.kept(each.id))
+}
