@@ -42,6 +42,11 @@ pub fn Machine.hold(edit self, parent: Id?, size: Count, manner: Manner = :compu
   id
 }
 
+// Starts a job on each free slot.
+pub fn Machine.fill_up(edit self) -> List<Id> {
+  List.filled_by(@broker.tree.ledger.free, _ => @hold(none, 1))
+}
+
 // Ends a branch, and all that's below it.
 pub fn Machine.end(edit self, id: Id) {
   for other, branch in @broker.tree.branches {

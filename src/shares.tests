@@ -1,6 +1,7 @@
 // Who gets the slots, from what the kernel shows to what the broker grants.
 import system { FakeDisk }
 import ./fake_machine { Machine, Manner }
+import ./ledger { Id }
 
 with Fs, Disk, FileInfo, FileControl = FakeDisk.new()
 
@@ -19,4 +20,44 @@ test "a freed slot goes to the job with fewer, though the other's solvers have r
 
   machine.end(solvers[2])
   expect machine.is_running(second) and not machine.is_running(sixth)
+}
+
+const capacity = 10
+
+type Width = Int where 1 <= it <= capacity
+type Widths = List<Width> where it.size <= 2
+type Pair = Int where 1 <= it <= 2
+type Levels = Int where 0 <= it <= 2
+
+// A solver that's at work below some levels of wrappers, with requests of its own waiting.
+data Solver { size: Pair, is_quiet: Bool, wrappers: Levels, extras: Widths }
+type Solvers = List<Solver> where 1 <= it.size <= 3
+
+fn hold_solver(edit machine: Machine, job: Id, solver: Solver) -> Id {
+  var parent = job
+  for _ in 0..solver.wrappers { parent = machine.hold(parent, 1, :waits) }
+  machine.hold(parent, solver.size, if solver.is_quiet { :dozes } else { :computes })
+}
+
+test "whatever a working job has waiting, one that holds fewer gets the next slot" (
+  solvers: Solvers,
+  queue: Widths,
+) {
+  var machine = Machine.new(capacity)
+  rival = machine.hold(none, 2, :waits)
+  working = solvers.map(solver => hold_solver(edit machine, rival, solver))
+  modest = machine.hold(none, 1, :waits)
+  _ = machine.hold(modest, 1)
+  machine.settle()
+  [leaving, ..] = machine.fill_up() else panic("some slots are free")
+
+  for at, solver in solvers {
+    for size in solver.extras { _ = machine.ask(working[at], size) }
+  }
+
+  for size in queue { _ = machine.ask(rival, size) }
+  next = machine.ask(modest, 1)
+  machine.settle()
+  machine.end(leaving)
+  expect machine.is_running(next)
 }
