@@ -17,6 +17,15 @@ pub fn idle(activities: Map<Id, Activity>) -> Set<Id> {
   Set.of(activities.keys().filter(id => activities[id] is not :working))
 }
 
+// Whether a parent has work of its own, which a request that's waiting below it doesn't show. A
+// parent that only waits still wakes for a moment when a child ends, and so does one that polls. So
+// it has to look busier for as long as `inertia` before that's believed.
+pub table Effort | inertia: Duration {
+  waiting        | 100ms  // It does nothing but wait on its descendants.
+  quiet          | 1s     // It uses little processor time, so it may be working or waiting.
+  computing      | 0s
+}
+
 // How long a parent has to stay in the very same waits before it counts as blocked.
 const patience = 500ms
 
@@ -32,6 +41,8 @@ type Watch {
   ticks: Int,
   metered_at: MonotonicTime,
   is_frugal: Bool = false,
+  effort: Effort = :computing,
+  busier_since: MonotonicTime? = none,
 }
 
 pub type Observer { watches: Map<Id, Watch> = Map() }
@@ -51,10 +62,34 @@ pub fn Observer.observe(edit self, tree: Tree, census: Census) -> Map<Id, Activi
     ticks = members.sum(process => process.own_ticks)
     edit watch = @watches.get_or_insert(id, Watch { asleep_since: now, ticks, metered_at: now })
     watch.meter(ticks, now)
-    activities[id] = watch.update(look(census, id, committed), now)
+    sight = look(census, id, committed)
+    is_waiting = sight is :waiting_on_descendants(sleepers) and watch.sleepers == sleepers
+    activities[id] = watch.update(sight, now)
+    watch.note_effort(effort_seen(activities[id], is_waiting), now)
   }
 
   activities
+}
+
+// The effort of each branch that had children at the last look.
+pub fn Observer.efforts(self) -> Map<Id, Effort> {
+  Map.of(@watches.keys(), id => (id, @watches[id].effort))
+}
+
+table effort_seen(activity: Activity, is_waiting: Bool) -> Effort {
+  :working | _     => :computing
+  _        | false => :quiet
+  _        | true  => :waiting
+}
+
+fn Watch.note_effort(edit self, seen: Effort, now: MonotonicTime) {
+  since = @busier_since else now
+  if Int(seen) > Int(@effort) and now - since < @effort.inertia {
+    @busier_since = since
+  } else {
+    @effort = seen
+    @busier_since = none
+  }
 }
 
 // The kernel doesn't show what an event loop or a thread pool is waiting for, so it has to say.

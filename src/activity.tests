@@ -2,7 +2,7 @@ import system { FakeDisk }
 import tasks
 import ./branches { Request }
 import ./fake_proc { Fake, add_thread, disk_mount, open_pipe, pipe_mount, spawn }
-import ./helpers { hold, keeper_of }
+import ./helpers { ask, hold, keeper_of }
 
 with Fs, Disk, FileInfo, FileControl = FakeDisk.new()
 
@@ -91,4 +91,34 @@ test "reading a pipe blocks only if nobody outside the branch can write to it" {
   expect watch_reader(pipe_mount, is_inherited: false) == blocks
   expect watch_reader(disk_mount, is_inherited: false) == only_rests
   expect watch_reader(pipe_mount, is_inherited: true) == only_rests
+}
+
+// The job's effort at each of some looks, which are 250 ms apart.
+fn efforts_at(looks: [Fake]) -> List<Effort> {
+  var tree = Tree.new(2), observer = Observer.new(), seen = List<Effort>()
+  job = hold(edit tree, none, 1)
+  _ = ask(edit tree, job, 2)
+  spawn(Fake { pid: 101 })
+  spawn(Fake { pid: 102, parent: 110 })
+  for process in looks {
+    spawn(process)
+    _ = observer.observe(tree, Census.of(tree, census.survey(tree)))
+    seen.push(observer.efforts()[job])
+    _ = tasks.sleep(250ms)
+  }
+
+  seen
+}
+
+const awake = Fake { ..parent, state: "R" }
+const asleep = Fake { ..parent, asleep_in: "hrtimer_nanosleep" }
+
+test "a parent counts as waiting after two looks, and until it has stayed awake" {
+  expect efforts_at([parent, parent, awake, parent, parent, awake, awake])
+    == [:computing, :waiting, :waiting, :quiet, :waiting, :waiting, :computing]
+}
+
+test "a parent that polls stays quiet, until it has computed for a second" {
+  expect efforts_at([asleep, asleep, awake, awake, asleep, awake, awake, awake, awake, awake])
+    == [:computing] + List.filled(8, Effort.quiet) + [:computing]
 }

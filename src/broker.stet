@@ -66,7 +66,7 @@ pub fn Broker.run_round(edit self, calls: [Call]) -> Outcome {
   idle = activity.idle(@activities)
   @tree.settle_loans(idle)
   reports = @break_deadlocks(traced)
-  _ = @turns.grant_due(edit @tree, idle)
+  _ = @turns.grant_due(edit @tree, idle, @observer.efforts())
   if calls.any(call => call.message is :tree) { @drawing = @draw(traced) }
   Outcome { tickets, reports, signals: @due_signals(traced) }
 }
@@ -129,7 +129,7 @@ fn Broker.recover(edit self, traced: Census, calls: [Call]) {
 }
 
 fn Broker.draw(self, traced: Census) -> Text {
-  verdicts = Map.of_pairs(@turns.review(@tree, activity.idle(@activities)))
+  verdicts = Map.of_pairs(@turns.review(@tree, activity.idle(@activities), @observer.efforts()))
   view.Scene { tree: @tree, census: traced, activities: @activities, verdicts }.text()
 }
 

@@ -1,5 +1,5 @@
 import ./fairness { Turns }
-import ./helpers { all_ids, ask, finish, hold }
+import ./helpers { all_are, all_ids, ask, finish, hold }
 import ./ledger { Count }
 
 // Each branch has done the given seconds of work, or else none.
@@ -90,7 +90,7 @@ fn play_out(take tree: Tree) -> Tree {
   loop {
     idle = all_ids(tree)
     tree.settle_loans(idle)
-    _ = turns.grant_due(edit tree, idle)
+    _ = turns.grant_due(edit tree, idle, all_are(tree, :waiting))
     leaf = tree.branches.values().first_where(branch => {
       branch.phase is :running and not parents_in(tree).has(branch.id)
     }) else return tree

@@ -1,12 +1,14 @@
 // Decides whose request is granted next.
 //
-// Jobs are ranked, and not requests, so more descendants don't get a job more turns. A job with
-// nothing at work comes first, then the job that holds the fewest slots, and a tie goes to the one
-// that was served longest ago. Within a job, requests go depth first, so that a branch that has
-// begun can finish before another begins.
+// Jobs are ranked, and not requests, so more descendants don't get a job more turns. A job that's
+// seen to do nothing but wait comes first, then the job that holds the fewest slots, and a tie goes
+// to the one that was served longest ago. Within a job, requests go depth first, so that a branch
+// that has begun can finish before another begins.
+import ./activity { Effort }
 import ./branches { Branch, Tree }
 import ./holdings { Holdings }
 import ./ledger { Id }
+import ./workload { Workload }
 
 pub type Verdict =
   | go
@@ -24,9 +26,15 @@ pub type Turns {
 pub fn Turns.new() -> Turns { Turns {} }
 
 // Grants every request whose turn it is, and returns them in order.
-pub fn Turns.grant_due(edit self, edit tree: Tree, idle: Set<Id>) -> List<Id> {
+pub fn Turns.grant_due(
+  edit self,
+  edit tree: Tree,
+  idle: Set<Id>,
+  efforts: Map<Id, Effort>,
+) -> List<Id> {
   var granted = List<Id>()
-  while @review(tree, idle).first_where(((_, verdict)) => verdict is :go) is some((id, _)) {
+  while @review(tree, idle, efforts).first_where(((_, verdict)) => verdict is :go)
+      is some((id, _)) {
     if not tree.grant(id, idle) { panic("a request that's told to go fits") }
     granted.push(id)
     @count += 1
@@ -54,16 +62,19 @@ fn wider(current: Reservation?, other: Reservation) -> Reservation {
 }
 
 // Lists the waiting requests in the order that they're served, each with what stops it.
-pub fn Turns.review(self, tree: Tree, idle: Set<Id>) -> List<(Id, Verdict)> {
+pub fn Turns.review(
+  self,
+  tree: Tree,
+  idle: Set<Id>,
+  efforts: Map<Id, Effort>,
+) -> List<(Id, Verdict)> {
   waits = tree.branches.values().filter(branch => branch.wants_slots())
   deepest = waits.map(wait => wait.depth()).max() else return []
-  waiting_parents = Set.of(waits.flat_map(wait => wait.ancestors))
-  at_work = tree.branches.values()
-    .filter(branch => branch.phase is :running and not waiting_parents.has(branch.id))
-  var outlook = Outlook { waiting_parents }
+  load = Workload.of(tree, efforts)
+  var outlook = Outlook { waiting_parents: load.waiting_parents }
 
   var verdicts = List<(Id, Verdict)>(), across_jobs: Reservation? = none
-  for requests in @in_order(tree, waits, at_work).chunks_by(wait => wait.job()) {
+  for requests in @in_order(waits, load).chunks_by(wait => wait.job()) {
     var within_job: Reservation? = none
     for wait in requests {
       lenders = wait.lenders(idle)
@@ -73,7 +84,7 @@ pub fn Turns.review(self, tree: Tree, idle: Set<Id>) -> List<(Id, Verdict)> {
         depth = outlook.depth_to_hold_back(tree, size, lenders, deepest)
         within_job = wider(within_job, Reservation { owner: wait.id, depth })
         :short(loans + tree.ledger.free)
-      } else if at_work.is_empty() {
+      } else if not load.has_plain_work {
         :go  // No slots are on their way back, so saving these up would stall the machine.
       } else if within_job is some(held) and wait.depth() <= held.depth {
         :behind(held.owner)
@@ -92,16 +103,12 @@ pub fn Turns.review(self, tree: Tree, idle: Set<Id>) -> List<(Id, Verdict)> {
   verdicts
 }
 
-fn Turns.in_order(self, tree: Tree, waits: [Branch], at_work: [Branch]) -> List<Branch> {
-  var shares = Map.of(at_work, branch => (branch.job(), 0))
-  for id, account in tree.ledger.accounts {
-    if edit shares.get(tree.branches[id].job()) is some(share) { share += account.kept }
-  }
-
+fn Turns.in_order(self, waits: [Branch], load: Workload) -> List<Branch> {
   waits.sorted_by(wait => {
     job = wait.job()
     last_turn = if job == wait.id { @last_of_new_jobs } else { @last_by_job.get(job) else 0 }
-    (shares.get(job) else 0, last_turn, wait.path())
+    share = if load.jobs[job].effort is :waiting { 0 } else { load.jobs[job].held }
+    (share, last_turn, wait.path())
   })
 }
 

@@ -1,12 +1,14 @@
-import ./helpers { all_ids, ask, finish, hold }
+import ./helpers { all_are, all_ids, ask, finish, hold }
 
 fn serve(edit turns: Turns, edit tree: Tree) -> List<Id> {
   idle = all_ids(tree)
   tree.settle_loans(idle)
-  turns.grant_due(edit tree, idle)
+  turns.grant_due(edit tree, idle, all_are(tree, :waiting))
 }
 
-fn verdicts(tree: Tree) -> List<(Id, Verdict)> { Turns.new().review(tree, all_ids(tree)) }
+fn verdicts(tree: Tree) -> List<(Id, Verdict)> {
+  Turns.new().review(tree, all_ids(tree), all_are(tree, :waiting))
+}
 
 fn held_by(tree: Tree, job: Id) -> Int {
   tree.branches.values()

@@ -9,9 +9,9 @@ import ./ledger { Count, Id }
 
 // How a branch's command looks to the kernel.
 pub table Manner | state: Str | asleep_in: Str {
-  computes | "R" | "0"
-  dozes    | "S" | "hrtimer_nanosleep"
-  waits    | "S" | "do_wait"
+  computes       | "R"        | "0"
+  dozes          | "S"        | "hrtimer_nanosleep"
+  waits          | "S"        | "do_wait"
 }
 
 pub type Machine { broker: Broker, manners: Map<Id, Manner> = Map(), started: Set<Id> = Set() }

@@ -1,4 +1,5 @@
 // Short ways to build a tree in a test.
+import ./activity { Effort }
 import ./branches { Presence, Request, Tree }
 import ./identity { Identity }
 import ./ledger { Count, Id }
@@ -7,6 +8,11 @@ import ./ledger { Count, Id }
 pub fn keeper_of(id: Id) -> Identity { Identity { pid: 100 + id, started: 1000 + id } }
 
 pub fn all_ids(tree: Tree) -> Set<Id> { Set.of(tree.branches.keys()) }
+
+// Has every parent make the same effort.
+pub fn all_are(tree: Tree, effort: Effort) -> Map<Id, Effort> {
+  Map.of(tree.branches.keys(), id => (id, effort))
+}
 
 pub fn ask(edit tree: Tree, parent: Id?, size: Count) -> Id {
   tree.admit(parent, Request { keeper: keeper_of(tree.last_id + 1), size, label: "sim" })

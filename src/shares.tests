@@ -61,3 +61,15 @@ test "whatever a working job has waiting, one that holds fewer gets the next slo
   machine.end(leaving)
   expect machine.is_running(next)
 }
+
+test "a job that only waits for a wide solver goes first, though it holds more" {
+  var machine = Machine.new(6)
+  narrow = machine.hold(none, 1, :waits)
+  wide = machine.hold(none, 3, :waits)
+  solvers = List.filled_by(3, _ => machine.hold(narrow, 1))
+  for _ in 0..9 { _ = machine.ask(narrow, 1) }
+  solver = machine.ask(wide, 5)
+  machine.settle()
+  for each_solver in solvers[..2] { machine.end(each_solver) }
+  expect machine.is_running(solver)
+}

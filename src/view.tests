@@ -1,5 +1,5 @@
 import ./fairness { Turns }
-import ./helpers { ask, hold }
+import ./helpers { all_are, ask, hold }
 import ./identity
 import ./procfs { ProcessStat, Snapshot }
 
@@ -42,7 +42,8 @@ test "the tree shows who holds what, and why the others wait" {
   snapshot.marks[180] = helpers.keeper_of(8)
   traced = Census.of(tree, snapshot)
   activities = Map.of_pairs([(sweep, Activity.resting), (ensemble, Activity.blocked)])
-  verdicts = Map.of_pairs(Turns.new().review(tree, activity.idle(activities)))
+  verdicts =
+    Map.of_pairs(Turns.new().review(tree, activity.idle(activities), all_are(tree, :waiting)))
   expect Scene { tree, census: traced, activities, verdicts }.text() == """
     5 slots: 4 held, 1 free. 4 requests waiting.
 
