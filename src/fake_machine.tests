@@ -44,6 +44,7 @@ pub fn Machine.hold(edit self, parent: Id?, size: Count, manner: Manner = :compu
 
 // Starts a job on each free slot.
 pub fn Machine.fill_up(edit self) -> List<Id> {
+  @settle()
   List.filled_by(@broker.tree.ledger.free, _ => @hold(none, 1))
 }
 

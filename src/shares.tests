@@ -48,7 +48,6 @@ test "whatever a working job has waiting, one that holds fewer gets the next slo
   working = solvers.map(solver => hold_solver(edit machine, rival, solver))
   modest = machine.hold(none, 1, :waits)
   _ = machine.hold(modest, 1)
-  machine.settle()
   [leaving, ..] = machine.fill_up() else panic("some slots are free")
 
   for at, solver in solvers {
@@ -72,4 +71,20 @@ test "a job that only waits for a wide solver goes first, though it holds more" 
   machine.settle()
   for each_solver in solvers[..2] { machine.end(each_solver) }
   expect machine.is_running(solver)
+}
+
+test "a job that's stuck on a wide solver doesn't get its other requests ahead with it" {
+  var machine = Machine.new(6)
+  modest = machine.hold(none, 1, :waits)
+  _ = machine.hold(modest, 1)
+  rival = machine.hold(none, 1, :waits)
+  ensemble = machine.hold(rival, 4, :waits)
+  [leaving] = machine.fill_up() else panic("one slot is free")
+  _ = machine.ask(ensemble, 6)
+  another = machine.ask(rival, 1, :waits)
+  next = machine.ask(modest, 1)
+  machine.settle()
+
+  machine.end(leaving)
+  expect machine.is_running(next) and not machine.is_running(another)
 }
