@@ -88,3 +88,24 @@ test "a job that's stuck on a wide solver doesn't get its other requests ahead w
   machine.end(leaving)
   expect machine.is_running(next) and not machine.is_running(another)
 }
+
+test "a job that only waits keeps a slot from one with fewer just for a solver that can use it" {
+  count = each(1..=3)
+  held_by_siblings = 2 * (count - 1)
+  size = each(3..=capacity - held_by_siblings)  // Any more would be a deadlock.
+  needs_modest_to_end = size == capacity - held_by_siblings
+  var machine = Machine.new(capacity)
+  modest = machine.hold(none, 1, :waits)
+  _ = machine.hold(modest, 1)
+  rival = machine.hold(none, 1, :waits)
+  ensembles = List.filled_by(count, _ => machine.hold(rival, 2, :waits))
+  [leaving, ..] = machine.fill_up() else panic("some slots are free")
+  for ensemble in ensembles { _ = machine.ask(ensemble, size) }
+  another = machine.ask(rival, 1, :waits)
+  next = machine.ask(modest, 1)
+  machine.settle()
+
+  machine.end(leaving)
+  expect not machine.is_running(another)
+  expect machine.is_running(next) == needs_modest_to_end
+}
