@@ -1,9 +1,10 @@
 // Decides whose request is granted next.
 //
-// Jobs are ranked, and not requests, so more descendants don't get a job more turns. A job that's
-// seen to do nothing but wait comes first, then the job that holds the fewest slots, and a tie goes
-// to the one that was served longest ago. Within a job, requests go depth first, so that a branch
-// that has begun can finish before another begins.
+// Jobs are ranked, and not requests, so more descendants don't get a job more turns. The job that
+// holds the fewest slots comes first, and a tie goes to the one that was served longest ago. A job
+// that does nothing but wait counts as holding none, for just the requests that it's stuck on.
+// Within a job, requests go depth first, so that a branch that has begun can finish before another
+// begins.
 import ./activity { Effort }
 import ./branches { Branch, Tree }
 import ./holdings { Holdings }
@@ -71,33 +72,34 @@ pub fn Turns.review(
   waits = tree.branches.values().filter(branch => branch.wants_slots())
   deepest = waits.map(wait => wait.depth()).max() else return []
   load = Workload.of(tree, efforts)
-  var outlook = Outlook { waiting_parents: load.waiting_parents }
+  var outlook = Outlook { waiting_parents: load.waiting_parents, deepest }
 
-  var verdicts = List<(Id, Verdict)>(), across_jobs: Reservation? = none
-  for requests in @in_order(waits, load).chunks_by(wait => wait.job()) {
-    var within_job: Reservation? = none
-    for wait in requests {
-      lenders = wait.lenders(idle)
-      loans = lenders.sum(id => tree.ledger.kept(id))
-      size = wait.request.size
-      verdict: Verdict = if size > loans + tree.ledger.free {
-        depth = outlook.depth_to_hold_back(tree, size, lenders, deepest)
-        within_job = wider(within_job, Reservation { owner: wait.id, depth })
-        :short(loans + tree.ledger.free)
-      } else if not load.has_plain_work {
-        :go  // No slots are on their way back, so saving these up would stall the machine.
-      } else if within_job is some(held) and wait.depth() <= held.depth {
-        :behind(held.owner)
-      } else if size > loans and across_jobs is some(held) and wait.depth() <= held.depth {
-        :behind(held.owner)
-      } else {
-        :go
+  var verdicts = List<(Id, Verdict)>()
+  var within_jobs = Map<Id, Reservation>(), across_jobs: Reservation? = none
+  for wait in @in_order(waits, load) {
+    job = wait.job()
+    lenders = wait.lenders(idle)
+    loans = lenders.sum(id => tree.ledger.kept(id))
+    size = wait.request.size
+    verdict: Verdict = if size > loans + tree.ledger.free {
+      depth = outlook.depth_within_job(tree, wait, lenders)
+      within_jobs[job] = wider(within_jobs.get(job), Reservation { owner: wait.id, depth })
+      if outlook.depth_across_jobs(tree, wait, lenders) is some(reach) {
+        across_jobs = wider(across_jobs, Reservation { owner: wait.id, depth: reach })
       }
 
-      verdicts.push((wait.id, verdict))
+      :short(loans + tree.ledger.free)
+    } else if not load.has_plain_work {
+      :go  // No slots are on their way back, so saving these up would stall the machine.
+    } else if within_jobs.get(job) is some(held) and wait.depth() <= held.depth {
+      :behind(held.owner)
+    } else if size > loans and across_jobs is some(held) and wait.depth() <= held.depth {
+      :behind(held.owner)
+    } else {
+      :go
     }
 
-    if within_job is some(held) { across_jobs = wider(across_jobs, held) }
+    verdicts.push((wait.id, verdict))
   }
 
   verdicts
@@ -107,32 +109,43 @@ fn Turns.in_order(self, waits: [Branch], load: Workload) -> List<Branch> {
   waits.sorted_by(wait => {
     job = wait.job()
     last_turn = if job == wait.id { @last_of_new_jobs } else { @last_by_job.get(job) else 0 }
-    share = if load.jobs[job].effort is :waiting { 0 } else { load.jobs[job].held }
+    goes_first = load.jobs[job].effort is :waiting and not load.is_additional(wait)
+    share = if goes_first { 0 } else { load.jobs[job].held }
     (share, last_turn, wait.path())
   })
 }
 
 // A parent that's waiting for slots can't give its own back until it gets them. `by_depth[d]` is
 // what would be held if the only branches left were such parents at depths less than d.
-type Outlook { waiting_parents: Set<Id>, by_depth: Map<Size, Holdings> = Map() }
+type Outlook { waiting_parents: Set<Id>, deepest: Size, by_depth: Map<Size, Holdings> = Map() }
 
 // A request holds back as much as it can without holding up the parents that have to finish first.
 // If it needs the slots of waiting ensembles, say, their solvers go on, but no new ensemble starts.
-fn Outlook.depth_to_hold_back(
-  edit self,
-  tree: Tree,
-  size: Size,
-  lenders: [Id],
-  deepest: Size,
-) -> Size {
-  for depth in reverse 0..=deepest {
-    if not @by_depth.has(depth) {
-      staying = @waiting_parents.filter(id => tree.branches[id].depth() < depth)
-      @by_depth[depth] = Holdings.of(tree, staying)
-    }
-
-    if @by_depth[depth].room(lenders) >= size { return depth }
+fn Outlook.depth_within_job(edit self, tree: Tree, wait: Branch, lenders: [Id]) -> Size {
+  for depth in reverse 0..=@deepest {
+    @look(tree, depth)
+    if @by_depth[depth].room(lenders) >= wait.request.size { return depth }
   }
 
   panic("no request is larger than the machine")
+}
+
+// The same goes for other jobs' requests. But none of those is held back while the waiting parents
+// of the request's own job leave no room for it, since their slots would only stand idle.
+fn Outlook.depth_across_jobs(edit self, tree: Tree, wait: Branch, lenders: [Id]) -> Size? {
+  job = wait.job()
+  @look(tree, @deepest)
+  in_the_way = @by_depth[@deepest].left_for(job) - @by_depth[@deepest].room(lenders)
+  for depth in reverse 0..=@deepest {
+    @look(tree, depth)
+    if @by_depth[depth].left_for(job) - in_the_way >= wait.request.size { return depth }
+  }
+
+  none
+}
+
+fn Outlook.look(edit self, tree: Tree, depth: Size) {
+  if @by_depth.has(depth) { return }
+  staying = @waiting_parents.filter(id => tree.branches[id].depth() < depth)
+  @by_depth[depth] = Holdings.of(tree, staying)
 }

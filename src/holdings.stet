@@ -3,7 +3,7 @@ import ./branches { Tree }
 import ./ledger { Id }
 
 // What the branches that stay would keep, if each lent all that it could to those below it.
-pub type Holdings { free: Int, pub readonly kept: Map<Id, Int> }
+pub type Holdings { free: Int, pub readonly kept: Map<Id, Int>, by_job: Map<Id, Int> = Map() }
 
 pub fn Holdings.of(tree: Tree, staying: Set<Id>) -> Holdings {
   var holdings = Holdings { free: tree.ledger.capacity, kept: Map() }
@@ -14,6 +14,7 @@ pub fn Holdings.of(tree: Tree, staying: Set<Id>) -> Holdings {
     if branch.phase is :running and staying.has(id) {
       kept = max(branch.request.size - total, 0)
       holdings.kept[id] = kept
+      holdings.by_job.get_or_insert(branch.job(), 0) += kept
       holdings.free -= kept
       total += kept
     }
@@ -33,3 +34,6 @@ pub fn Holdings.room(self, lenders: [Id]) -> Int {
 
   room
 }
+
+// The slots that other jobs would leave for this one.
+pub fn Holdings.left_for(self, job: Id) -> Int { @free + (@by_job.get(job) else 0) }

@@ -12,5 +12,6 @@ test "a request can have every slot that isn't held outside its own ancestors" {
   expect everyone.room([ensemble, sweep]) == 4
   expect everyone.room([other]) == 5
   expect everyone.room([]) == 3
+  expect (everyone.left_for(sweep), everyone.left_for(other)) == (6, 5)
   expect Holdings.of(tree, Set.of([sweep, ensemble])).room([ensemble, sweep]) == 8
 }

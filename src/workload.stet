@@ -1,6 +1,6 @@
 // Sums up what each job holds, and whether it has work going on.
 import ./activity { Effort }
-import ./branches { Tree }
+import ./branches { Branch, Tree }
 import ./ledger { Id }
 
 // A job's effort is that of its busiest branch.
@@ -12,6 +12,8 @@ pub type Workload {
   pub readonly waiting_parents: Set<Id>,
   // Whether a branch is running with no request waiting below it, and so will finish by itself.
   pub readonly has_plain_work: Bool = false,
+  // Each branch's oldest child that's a waiting parent.
+  first_waiting_child: Map<Id, Id> = Map(),
 }
 
 pub fn Workload.of(tree: Tree, efforts: Map<Id, Effort>) -> Workload {
@@ -22,9 +24,13 @@ pub fn Workload.of(tree: Tree, efforts: Map<Id, Effort>) -> Workload {
 
   var load = Workload { waiting_parents }
   for id, branch in tree.branches {
+    is_plain = not load.waiting_parents.has(id)
+    if not is_plain and branch.parent() is some(parent) {
+      _ = load.first_waiting_child.get_or_insert(parent, id)
+    }
+
     edit job = load.jobs.get_or_insert(branch.job(), Job {})
     if branch.phase is not :running { continue }
-    is_plain = not load.waiting_parents.has(id)
     effort: Effort = if is_plain { :computing } else { efforts[id] }
     job.held += tree.ledger.kept(id)
     if Int(effort) > Int(job.effort) { job.effort = effort }
@@ -32,4 +38,9 @@ pub fn Workload.of(tree: Tree, efforts: Map<Id, Effort>) -> Workload {
   }
 
   load
+}
+
+// Whether a request would begin another branch beside an earlier one that's still waiting.
+pub fn Workload.is_additional(self, wait: Branch) -> Bool {
+  wait.parent() is some(parent) and @first_waiting_child.get(parent) is some(id) and id < wait.id
 }
