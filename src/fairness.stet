@@ -8,7 +8,7 @@
 import ./activity { Effort }
 import ./branches { Branch, Tree }
 import ./holdings { Holdings }
-import ./ledger { Id }
+import ./ledger { Count, Id }
 import ./workload { Workload }
 
 pub type Verdict =
@@ -22,6 +22,7 @@ pub type Turns {
   // The jobs that haven't started share one turn. If each had its own, a queue of them would take
   // every slot that the running jobs need in order to finish.
   last_of_new_jobs: Int = 0,
+  quiet_since: Map<Id, Int> = Map(),  // the count as of which each quiet job has been quiet
 }
 
 pub fn Turns.new() -> Turns { Turns {} }
@@ -44,7 +45,25 @@ pub fn Turns.grant_due(
   }
 
   @last_by_job.retain((job, _) => tree.branches.has(job))
+  @note_quiet_jobs(Workload.of(tree, efforts))
   granted
+}
+
+// A job that has just been granted something isn't quiet, so its wait begins again.
+fn Turns.note_quiet_jobs(edit self, load: Workload) {
+  quiet = load.jobs.keys().filter(job => load.jobs[job].effort is :quiet)
+  @quiet_since = Map.of(quiet, job => (job, @quiet_since.get(job) else @count))
+}
+
+// A quiet solver looks just like an event loop that's waiting for its request. So that the first
+// gains nothing and the second isn't starved, a quiet job is taken to be at work until the others
+// have had as many turns as there are slots.
+fn Turns.only_waits(self, job: Id, effort: Effort, capacity: Count) -> Bool {
+  match effort {
+    :waiting => true
+    :quiet => @quiet_since.get(job) is some(since) and @count - since >= capacity
+    :computing => false
+  }
 }
 
 // Sends a stopped job and the new jobs to the back, so that the freed slots go to the jobs that
@@ -76,7 +95,7 @@ pub fn Turns.review(
 
   var verdicts = List<(Id, Verdict)>()
   var within_jobs = Map<Id, Reservation>(), across_jobs: Reservation? = none
-  for wait in @in_order(waits, load) {
+  for wait in @in_order(waits, load, tree.ledger.capacity) {
     job = wait.job()
     lenders = wait.lenders(idle)
     loans = lenders.sum(id => tree.ledger.kept(id))
@@ -84,7 +103,10 @@ pub fn Turns.review(
     verdict: Verdict = if size > loans + tree.ledger.free {
       depth = outlook.depth_within_job(tree, wait, lenders)
       within_jobs[job] = wider(within_jobs.get(job), Reservation { owner: wait.id, depth })
-      if outlook.depth_across_jobs(tree, wait, lenders) is some(reach) {
+
+      // A parent that has only woken for a moment will lend again, so its slots go on being saved.
+      willing = wait.ancestors.filter(id => efforts[id] is not :computing)
+      if outlook.depth_across_jobs(tree, wait, willing) is some(reach) {
         across_jobs = wider(across_jobs, Reservation { owner: wait.id, depth: reach })
       }
 
@@ -105,11 +127,11 @@ pub fn Turns.review(
   verdicts
 }
 
-fn Turns.in_order(self, waits: [Branch], load: Workload) -> List<Branch> {
+fn Turns.in_order(self, waits: [Branch], load: Workload, capacity: Count) -> List<Branch> {
   waits.sorted_by(wait => {
     job = wait.job()
     last_turn = if job == wait.id { @last_of_new_jobs } else { @last_by_job.get(job) else 0 }
-    goes_first = load.jobs[job].effort is :waiting and not load.is_additional(wait)
+    goes_first = @only_waits(job, load.jobs[job].effort, capacity) and not load.is_additional(wait)
     share = if goes_first { 0 } else { load.jobs[job].held }
     (share, last_turn, wait.path())
   })

@@ -67,16 +67,19 @@ pub fn Machine.settle(edit self) {
 fn Machine.run_round(edit self, calls: [Call]) {
   expect @broker.run_round(calls).reports.is_empty()
   for id in @broker.tree.ledger.accounts.keys() {
-    if @started.has(id) { continue }
-    @started.add(id)
-    manner = @manners[id]
-    spawn(Fake {
-      pid: command_pid(id),
-      parent: keeper_pid(id),
-      state: manner.state,
-      asleep_in: manner.asleep_in,
-    })
+    if not @started.has(id) { @behave(id, @manners[id]) }
   }
+}
+
+// Starts a branch's command, or changes what it's doing.
+pub fn Machine.behave(edit self, id: Id, manner: Manner) {
+  @started.add(id)
+  spawn(Fake {
+    pid: command_pid(id),
+    parent: keeper_pid(id),
+    state: manner.state,
+    asleep_in: manner.asleep_in,
+  })
 }
 
 pub fn Machine.is_running(self, id: Id) -> Bool { @broker.tree.ledger.accounts.has(id) }

@@ -109,3 +109,55 @@ test "a job that only waits keeps a slot from one with fewer just for a solver t
   expect not machine.is_running(another)
   expect machine.is_running(next) == needs_modest_to_end
 }
+
+// Ends the oldest of a job's solvers that's running, and has the job ask for another.
+fn turn_over(edit machine: Machine, job: Id, edit solvers: List<Id>) {
+  machine.end(solvers.remove(0))
+  solvers.push(machine.ask(job, 1))
+  machine.settle()
+}
+
+test "a quiet job's wide request comes after a machine's worth of turns, and a computing one's doesn't" {
+  manner = each(Manner.dozes, Manner.computes)
+  count = each(1, 2)
+  var machine = Machine.new(6)
+  narrow = machine.hold(none, 1, :waits)
+  wide = machine.hold(none, 1, :waits)
+  parents = List.filled_by(count, _ => machine.hold(wide, 4 / count, manner))
+  var solvers = List.filled_by(4, _ => machine.ask(narrow, 1))
+  machine.settle()
+  requests = parents.map(parent => machine.ask(parent, 4 / count + 1))
+  machine.settle()
+
+  for _ in 0..6 {
+    turn_over(edit machine, narrow, edit solvers)
+    expect machine.held_by(narrow) == 2
+  }
+
+  turn_over(edit machine, narrow, edit solvers)
+  expect machine.is_running(requests[0]) == (manner is :dozes)
+  if manner is :computes or count == 1 { return }
+
+  // That was its one turn, so its other request has to wait again.
+  machine.end(requests[0])
+  machine.settle()
+  expect machine.held_by(narrow) == 2 and not machine.is_running(requests[1])
+}
+
+test "the slots that were saved for a job that polls aren't lost when it wakes for a moment" {
+  var machine = Machine.new(6)
+  narrow = machine.hold(none, 1, :waits)
+  poller = machine.hold(none, 3, :dozes)
+  var solvers = List.filled_by(5, _ => machine.ask(narrow, 1))
+  machine.settle()
+  request = machine.ask(poller, 5)
+  machine.settle()
+  for _ in 0..7 { turn_over(edit machine, narrow, edit solvers) }
+  expect machine.held_by(narrow) == 2
+
+  machine.behave(poller, :computes)
+  machine.settle()
+  machine.behave(poller, :dozes)
+  turn_over(edit machine, narrow, edit solvers)
+  expect machine.is_running(request)
+}

@@ -49,6 +49,11 @@ stream narrow 6 'solve narrow'
 eventually is_going narrow
 exits_with 0 timeout 20 slots start slots run -n 3 true
 exits_with 0 timeout 20 slots start sh -c 'slots run -n 3 true; exit $?'
+
+# The kernel doesn't show that this one only waits, and it holds more than the stream is left with.
+exits_with 0 timeout 20 slots start -n 2 sh -c '
+  (slots run -n 3 true; touch served) &
+  until [ -e served ]; do sleep 0.05; done'
 eventually is_going narrow
 release narrow
 wait $!
