@@ -161,3 +161,32 @@ test "the slots that were saved for a job that polls aren't lost when it wakes f
   turn_over(edit machine, narrow, edit solvers)
   expect machine.is_running(request)
 }
+
+test "a wide request isn't starved by a stream of solvers that have requests waiting" {
+  manner = each(Manner.computes, Manner.dozes)
+  var machine = Machine.new(4)
+  narrow = machine.hold(none, 1, :waits)
+  wide = machine.hold(none, 1, :waits)
+  solvers = List.filled_by(3, _ => machine.hold(narrow, 1, manner))
+  for _ in 0..9 { _ = machine.ask(narrow, 1, manner) }
+  request = machine.ask(wide, 3)
+  for solver in solvers { _ = machine.ask(solver, 4) }
+  machine.settle()
+
+  for solver in solvers[..2] { machine.end(solver) }
+  expect machine.is_running(request)
+}
+
+test "a computing solver's request doesn't take a slot that's saved for a job with fewer" {
+  var machine = Machine.new(6)
+  modest = machine.hold(none, 1, :waits)
+  _ = machine.hold(modest, 1)
+  rival = machine.hold(none, 1, :waits)
+  solvers = List.filled_by(5, _ => machine.hold(rival, 1))
+  _ = machine.ask(modest, 3)
+  for solver in solvers { _ = machine.ask(solver, 1) }
+  machine.settle()
+
+  machine.end(solvers[0])
+  expect machine.held_by(rival) == 4
+}
