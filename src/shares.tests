@@ -33,10 +33,18 @@ type Levels = Int where 0 <= it <= 2
 data Solver { size: Pair, is_quiet: Bool, wrappers: Levels, extras: Widths }
 type Solvers = List<Solver> where 1 <= it.size <= 3
 
-fn hold_solver(edit machine: Machine, job: Id, solver: Solver) -> Id {
-  var parent = job
-  for _ in 0..solver.wrappers { parent = machine.hold(parent, 1, :waits) }
-  machine.hold(parent, solver.size, if solver.is_quiet { :dozes } else { :computes })
+// Returns the branches from the outermost wrapper down to the solver.
+fn hold_solver(edit machine: Machine, job: Id, solver: Solver) -> List<Id> {
+  var line = List<Id>()
+  for _ in 0..solver.wrappers { line.push(machine.hold(line.last() else job, 1, :waits)) }
+  manner: Manner = if solver.is_quiet { :dozes } else { :computes }
+  line + [machine.hold(line.last() else job, solver.size, manner)]
+}
+
+fn ask_extras(edit machine: Machine, solvers: [Solver], lines: [List<Id>]) {
+  for at, solver in solvers {
+    for size in solver.extras { _ = machine.ask(lines[at].last(), size) }
+  }
 }
 
 test "whatever a working job has waiting, one that holds fewer gets the next slot" (
@@ -45,15 +53,12 @@ test "whatever a working job has waiting, one that holds fewer gets the next slo
 ) {
   var machine = Machine.new(capacity)
   rival = machine.hold(none, 2, :waits)
-  working = solvers.map(solver => hold_solver(edit machine, rival, solver))
+  lines = solvers.map(solver => hold_solver(edit machine, rival, solver))
   modest = machine.hold(none, 1, :waits)
   _ = machine.hold(modest, 1)
   [leaving, ..] = machine.fill_up() else panic("some slots are free")
 
-  for at, solver in solvers {
-    for size in solver.extras { _ = machine.ask(working[at], size) }
-  }
-
+  ask_extras(edit machine, solvers, lines)
   for size in queue { _ = machine.ask(rival, size) }
   next = machine.ask(modest, 1)
   machine.settle()
@@ -189,4 +194,33 @@ test "a computing solver's request doesn't take a slot that's saved for a job wi
 
   machine.end(solvers[0])
   expect machine.held_by(rival) == 4
+}
+
+test "whatever a working job has waiting, its freed slots are saved for one that holds fewer" (
+  solvers: Solvers,
+  queue: Widths,
+  has_solver: Bool,
+) {
+  var machine = Machine.new(capacity)
+  rival = machine.hold(none, 2, :waits)
+  lines = solvers.map(solver => hold_solver(edit machine, rival, solver))
+  modest = machine.hold(none, 1, :waits)
+  if has_solver { _ = machine.hold(modest, 1) }
+  request = machine.ask(modest, if has_solver { capacity - 3 } else { capacity - 2 })
+  ask_extras(edit machine, solvers, lines)
+  for size in queue { _ = machine.ask(rival, size) }
+  machine.settle()
+
+  for line in lines {
+    held = machine.held_by(rival)
+    machine.end(line[0])
+    machine.settle()
+
+    // Otherwise a solver may really be waiting for its request, and so has to be given it.
+    if has_solver and solvers.all(solver => not solver.is_quiet) {
+      expect machine.held_by(rival) <= held
+    }
+  }
+
+  expect machine.is_running(request)
 }
