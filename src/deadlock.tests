@@ -1,3 +1,4 @@
+import ./activity { Effort }
 import ./fairness { Turns }
 import ./helpers { all_are, all_ids, ask, finish, hold }
 import ./ledger { Count }
@@ -85,12 +86,12 @@ test "two cheap branches are stopped in place of a dear one, cheapest first" {
 }
 
 // Runs the real scheduler, with each branch finishing once it has no children, until nothing moves.
-fn play_out(take tree: Tree) -> Tree {
+fn play_out(take tree: Tree, effort: Effort = :waiting) -> Tree {
   var turns = Turns.new()
   loop {
     idle = all_ids(tree)
     tree.settle_loans(idle)
-    _ = turns.grant_due(edit tree, idle, all_are(tree, :waiting))
+    _ = turns.grant_due(edit tree, idle, all_are(tree, effort))
     leaf = tree.branches.values().first_where(branch => {
       branch.phase is :running and not parents_in(tree).has(branch.id)
     }) else return tree
@@ -103,6 +104,21 @@ fn parents_in(tree: Tree) -> Set<Id> {
   Set.of(tree.branches.values().filter_map(branch => branch.parent()))
 }
 
+// Every tree that one more small request can make.
+fn with_one_more(tree: Tree) -> List<Tree> {
+  var trees = List<Tree>()
+  running = tree.ledger.accounts.keys()
+  for pick in 0..=running.size {
+    for size in 1..=3 {
+      var next = tree
+      _ = next.grant(ask(edit next, running.get(pick), size), all_ids(tree))
+      trees.push(next)
+    }
+  }
+
+  trees
+}
+
 // Checks every tree that up to `asks` more requests can make, and counts the deadlocked ones.
 fn check_all(tree: Tree, asks: Int) -> Int {
   found = victim(tree, parents_in(tree))
@@ -112,19 +128,33 @@ fn check_all(tree: Tree, asks: Int) -> Int {
 
   var deadlocks = if found is none { 0 } else { 1 }
   if asks == 0 { return deadlocks }
-  running = tree.ledger.accounts.keys()
-  for pick in 0..=running.size {
-    for size in 1..=3 {
-      var next = tree
-      _ = next.grant(ask(edit next, running.get(pick), size), all_ids(tree))
-      deadlocks += check_all(next, asks - 1)
-    }
-  }
-
+  for next in with_one_more(tree) { deadlocks += check_all(next, asks - 1) }
   deadlocks
 }
 
 test "a deadlock is only found if the jobs would hang, and every hang is found" {
   set_time_limit(120s)
   expect check_all(Tree.new(each(3, 4)), 6) > 100
+}
+
+// Grants whatever fits, fair or not, and finishes it. Returns whether that frees any slots.
+fn could_go_on(take tree: Tree) -> Bool {
+  holders = tree.ledger.accounts.keys()
+  if holders.is_empty() { return not tree.branches.is_empty() }
+  for id in tree.branches.keys() {
+    if tree.branches[id].wants_slots() and tree.grant(id, all_ids(tree)) { finish(edit tree, id) }
+  }
+
+  holders.any(id => not parents_in(tree).has(id))
+}
+
+fn check_no_stall(tree: Tree, effort: Effort, asks: Int) {
+  expect not could_go_on(play_out(tree, effort))
+  if asks == 0 { return }
+  for next in with_one_more(tree) { check_no_stall(next, effort, asks - 1) }
+}
+
+test "saving slots up never hangs parents that wait in an event loop, or spin" {
+  set_time_limit(120s)
+  check_no_stall(Tree.new(4), each(Effort.quiet, Effort.computing), 6)
 }

@@ -45,8 +45,12 @@ pub fn Turns.grant_due(
   }
 
   @last_by_job.retain((job, _) => tree.branches.has(job))
-  @note_quiet_jobs(Workload.of(tree, efforts))
+  @note_quiet_jobs(@workload(tree, efforts))
   granted
+}
+
+fn Turns.workload(self, tree: Tree, efforts: Map<Id, Effort>) -> Workload {
+  Workload.of(tree, efforts, job => @count - (@last_by_job.get(job) else 0) >= tree.ledger.capacity)
 }
 
 // A job that has just been granted something isn't quiet, so its wait begins again.
@@ -90,8 +94,9 @@ pub fn Turns.review(
 ) -> List<(Id, Verdict)> {
   waits = tree.branches.values().filter(branch => branch.wants_slots())
   deepest = waits.map(wait => wait.depth()).max() else return []
-  load = Workload.of(tree, efforts)
-  var outlook = Outlook { waiting_parents: load.waiting_parents, deepest }
+  load = @workload(tree, efforts)
+  var own_job = Outlook { parents: load.waiting_parents, deepest }
+  var other_jobs = Outlook { parents: load.held_up, deepest }
 
   var verdicts = List<(Id, Verdict)>()
   var within_jobs = Map<Id, Reservation>(), across_jobs: Reservation? = none
@@ -101,18 +106,22 @@ pub fn Turns.review(
     loans = lenders.sum(id => tree.ledger.kept(id))
     size = wait.request.size
     verdict: Verdict = if size > loans + tree.ledger.free {
-      depth = outlook.depth_within_job(tree, wait, lenders)
+      depth = own_job.depth_to_hold_back(tree, holdings => holdings.room(lenders) >= size)
+        else panic("no request is larger than the machine")
       within_jobs[job] = wider(within_jobs.get(job), Reservation { owner: wait.id, depth })
 
-      // A parent that has only woken for a moment will lend again, so its slots go on being saved.
+      // Other jobs aren't held back while the request's own job leaves no room for it. A parent
+      // that has only woken for a moment will lend again, so it isn't in the way.
       willing = wait.ancestors.filter(id => efforts[id] is not :computing)
-      if outlook.depth_across_jobs(tree, wait, willing) is some(reach) {
+      needed = size + own_job.in_the_way(tree, job, willing)
+      if other_jobs.depth_to_hold_back(tree, holdings => holdings.left_for(job) >= needed)
+          is some(reach) {
         across_jobs = wider(across_jobs, Reservation { owner: wait.id, depth: reach })
       }
 
       :short(loans + tree.ledger.free)
-    } else if not load.has_plain_work {
-      :go  // No slots are on their way back, so saving these up would stall the machine.
+    } else if load.may_stall_without(wait) {
+      :go
     } else if within_jobs.get(job) is some(held) and wait.depth() <= held.depth {
       :behind(held.owner)
     } else if size > loans and across_jobs is some(held) and wait.depth() <= held.depth {
@@ -139,35 +148,27 @@ fn Turns.in_order(self, waits: [Branch], load: Workload, capacity: Count) -> Lis
 
 // A parent that's waiting for slots can't give its own back until it gets them. `by_depth[d]` is
 // what would be held if the only branches left were such parents at depths less than d.
-type Outlook { waiting_parents: Set<Id>, deepest: Size, by_depth: Map<Size, Holdings> = Map() }
+type Outlook { parents: Set<Id>, deepest: Size, by_depth: Map<Size, Holdings> = Map() }
 
 // A request holds back as much as it can without holding up the parents that have to finish first.
 // If it needs the slots of waiting ensembles, say, their solvers go on, but no new ensemble starts.
-fn Outlook.depth_within_job(edit self, tree: Tree, wait: Branch, lenders: [Id]) -> Size {
+fn Outlook.depth_to_hold_back(edit self, tree: Tree, has_room: fn(Holdings) -> Bool) -> Size? {
   for depth in reverse 0..=@deepest {
     @look(tree, depth)
-    if @by_depth[depth].room(lenders) >= wait.request.size { return depth }
-  }
-
-  panic("no request is larger than the machine")
-}
-
-// The same goes for other jobs' requests. But none of those is held back while the waiting parents
-// of the request's own job leave no room for it, since their slots would only stand idle.
-fn Outlook.depth_across_jobs(edit self, tree: Tree, wait: Branch, lenders: [Id]) -> Size? {
-  job = wait.job()
-  @look(tree, @deepest)
-  in_the_way = @by_depth[@deepest].left_for(job) - @by_depth[@deepest].room(lenders)
-  for depth in reverse 0..=@deepest {
-    @look(tree, depth)
-    if @by_depth[depth].left_for(job) - in_the_way >= wait.request.size { return depth }
+    if has_room(@by_depth[depth]) { return depth }
   }
 
   none
 }
 
+// The slots that a job's parents would keep, apart from those of `lenders`.
+fn Outlook.in_the_way(edit self, tree: Tree, job: Id, lenders: [Id]) -> Int {
+  @look(tree, @deepest)
+  @by_depth[@deepest].left_for(job) - @by_depth[@deepest].room(lenders)
+}
+
 fn Outlook.look(edit self, tree: Tree, depth: Size) {
   if @by_depth.has(depth) { return }
-  staying = @waiting_parents.filter(id => tree.branches[id].depth() < depth)
+  staying = @parents.filter(id => tree.branches[id].depth() < depth)
   @by_depth[depth] = Holdings.of(tree, staying)
 }

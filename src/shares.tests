@@ -224,3 +224,19 @@ test "whatever a working job has waiting, its freed slots are saved for one that
 
   expect machine.is_running(request)
 }
+
+test "a parent that spins while it waits gets to finish, when a wide request needs its slots" {
+  var machine = Machine.new(6)
+  narrow = machine.hold(none, 1, :waits)
+  wide = machine.hold(none, 1, :waits)
+  spinner = machine.hold(none, 2)
+  var solvers = List.filled_by(3, _ => machine.ask(narrow, 1))
+  request = machine.ask(wide, 5)
+  child = machine.ask(spinner, 1)
+  for _ in 0..8 { turn_over(edit machine, narrow, edit solvers) }
+  expect machine.is_running(child)
+
+  machine.end(spinner)
+  for _ in 0..3 { turn_over(edit machine, narrow, edit solvers) }
+  expect machine.is_running(request)
+}
