@@ -8,16 +8,22 @@
   has to inspect and signal the jobs. A group shares one by sharing an account.
 - **Should slots stand idle for a wide request?** They do: when it's a wide request's turn, slots are
   saved up for it, however long the running work takes. Otherwise narrow requests would starve it.
+- **Is a quiet job with a request waiting at work, or only waiting?** A solver that sleeps looks just
+  like an event loop or a script that polls for its solver, so rules 4 and 7 pull opposite ways. It
+  counts as working, but goes first for one grant after the others have had a machine's worth.
+- **And a parent that spins while it waits?** It looks like a solver that's computing, and is ranked
+  as one. So its wide request can wait for as long as jobs that hold fewer slots keep asking.
 
 ## Rules that must always hold
 1. Never more slots are handed out than exist, even after the broker restarts.
 2. A branch's slots stay counted while any process that it started is running, even if its parent is
    dead, and they come back once none is.
 3. Slots are lent only downward, by a parent that is waiting, and it gets them back.
-4. A job can't get a bigger share by spawning more descendants.
+4. A job can't get a bigger share by spawning more descendants, whether they run or only wait.
 5. A slow or quiet job is never stopped as deadlocked.
 6. A deadlock is broken by stopping the branch with the least work to lose, and every forced stop
    names the waits that justified it.
+7. A wide request isn't starved by a stream of narrow ones.
 
 ## Other rules
 - Slots are a count. Nothing pins a command to processors, or stops it from using more than it asked
@@ -26,9 +32,20 @@
   One that spins while it waits never lends.
 - Slots are never lent sideways, so ensembles of one job can deadlock each other. An ensemble avoids
   that by asking for as many slots as its widest solver.
-- Within a job, requests are served depth first, and then in order of arrival.
+- Within a job, requests are served depth first, and then in order of arrival. But in a job that only
+  waits, one that would begin a branch beside an earlier one that's still waiting comes after the
+  rest, and is ranked by all that the job holds.
+- A parent that was waiting still counts as waiting for 0.1 s after it's seen awake, and a quiet one
+  as quiet until it has computed for 1 s. A quiet job's count of others' grants starts again when the
+  job is granted anything, when it stops being quiet, and when the broker restarts.
 - Jobs that haven't started share one turn, and start in order of arrival.
-- Slots aren't saved up for a request if nothing is running that could free the rest.
+- Slots aren't saved up for a request if nothing is running that could free the rest. If every running
+  branch has a request waiting, one that fits is granted, unless its parent has another branch that's
+  computing or quiet.
+- Other jobs aren't held back for a request while the waiting branches of its own job leave it no room.
+- A parent whose slots a wide request needs may use the saved slots in order to finish. One that's
+  computing may not, unless it has children running, or the other jobs have had as many grants as there
+  are slots since its job's last.
 - A request for more slots than exist is refused, and so is `run` outside a job.
 - `start` and `run` return only when everything that their command started has ended.
 - A client passes SIGTERM and SIGHUP on to its command. It ignores SIGINT and SIGQUIT while the

@@ -44,9 +44,14 @@ stopped to break a deadlock, 125 if the request failed, and 126 or 127 if it cou
 
 ## How it decides
 
-- **Fairness.** A job with nothing running goes first, then the job that holds the fewest slots, and
-  ties take turns. How many requests a job has makes no difference. When a wide request's turn
-  comes, slots are saved up for it. Running work is never interrupted to even the shares out.
+- **Fairness.** The job that holds the fewest slots goes first, and ties take turns. All that a job
+  holds counts, however many requests it has waiting, and however wide or deep they are. When a wide
+  request's turn comes, slots are saved up for it. Running work is never interrupted to even the
+  shares out.
+- **Jobs that only wait.** If the kernel shows that a job does nothing but wait for its descendants,
+  it counts as holding nothing, for just the requests that it's stuck on. A quiet job, which sleeps or
+  polls, may be working or waiting. It counts as working until the others have had as many grants as
+  there are slots, and then as waiting, for one grant. A job that's computing always counts as working.
 - **Lending.** While a parent isn't computing, its descendants can use its slots.
 - **Dead branches.** A branch's slots come back when its last process has gone. Orphans count, even
   if their client was killed. A dead parent's unlent slots come back while its children run on.
@@ -80,8 +85,10 @@ Only tested:
 - All that's "found" above: reading /proc, tracing processes to branches, and telling whether a
   thread is idle or blocked. So is that the saved file has every grant, and that replies and signals
   go to the right processes.
-- The fairness rule, the return of loans, the choice of the least work, and the reports and the tree.
+- The fairness rule, which is tried on drawn jobs with extra requests of every width. So is telling
+  whether a job is computing, quiet or waiting.
+- The return of loans, the choice of the least work, and the reports and the tree.
 - That deadlocks are found exactly when the jobs would hang, which is tried on every tree of up to six
-  small requests.
+  small requests. So is that saving slots up never hangs parents that are quiet or that spin.
 - The whole program, by the scripts in test/. They use real processes, and one counts the slots that
   are really in use while the broker and its clients are killed at random.
