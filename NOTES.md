@@ -12,7 +12,14 @@
   like an event loop or a script that polls for its solver, so rules 4 and 7 pull opposite ways. It
   counts as working, but goes first for one grant after the others have had a machine's worth.
 - **And a parent that spins while it waits?** It looks like a solver that's computing, and is ranked
-  as one. So its wide request can wait for as long as jobs that hold fewer slots keep asking.
+  as one. So its wide request can wait for as long as jobs that hold fewer slots keep asking. So can
+  that of a job that keeps other solvers of its own running, until it runs out of them.
+- **May an ensemble have the slots that are saved for a wide request?** It may if that request needs
+  the ensemble's own slots, since it has to finish first. Meanwhile other jobs' shallower requests are
+  held back, so there nesting does gain a job more, against rule 4: 6 slots to 1 on a machine of 8.
+  Sharing them out could starve the wide request, and leaving them idle would slow every job.
+- **Should shares even out over time?** They're compared as each grant is made, and a grant is whole.
+  So over a long run, a job with wide solvers can average twice the slots of one with narrow ones.
 
 ## Rules that must always hold
 1. Never more slots are handed out than exist, even after the broker restarts.
@@ -23,7 +30,9 @@
 5. A slow or quiet job is never stopped as deadlocked.
 6. A deadlock is broken by stopping the branch with the least work to lose, and every forced stop
    names the waits that justified it.
-7. A wide request isn't starved by a stream of narrow ones.
+7. A wide request isn't starved by a stream of narrow ones. That is, once its job only waits, is quiet
+   or holds the fewest slots, it's granted as soon as its turn has come and the branches that hold the
+   slots it needs have ended, however many more requests arrive.
 
 ## Other rules
 - Slots are a count. Nothing pins a command to processors, or stops it from using more than it asked

@@ -8,9 +8,10 @@ import ./ledger { Count, Id }
 
 // What a branch's command does once it's granted.
 pub type Script =
-  | solve(Work)             // works, and then ends, along with any requests that it has made
-  | launch(Effort, Orders)  // makes its requests at once, and ends when they all have
-  | stream(Size, Orders)    // makes its requests over and over, and keeps this many waiting
+  | solve(Work)           // works, and then ends, along with any requests that it has made
+  | launch(Orders)        // makes its requests at once, and ends when they all have
+  | stream(Size, Orders)  // makes its requests over and over, and keeps this many waiting
+  | stay(Effort)          // never ends, and leaves its requests to the test
 
 pub data Work { rounds: Int, is_quiet: Bool = false, extras: Orders = [] }
 pub data Order { size: Count, script: Script }
@@ -21,7 +22,7 @@ pub fn solver(size: Count, rounds: Int) -> Order { Order { size, script: :solve(
 // Puts an order below some parents that hold one slot each, and only wait.
 pub fn wrapped(order: Order, levels: Int) -> Order {
   if levels == 0 { return order }
-  Order { size: 1, script: :launch(:waiting, [wrapped(order, levels - 1)]) }
+  Order { size: 1, script: :launch([wrapped(order, levels - 1)]) }
 }
 
 data Command { script: Script, age: Int = 0, asked: Int = 0 }
@@ -65,7 +66,7 @@ fn World.step(edit self, id: Id) -> Bool {
       if age == 0 { @ask_all(id, work.extras) }
       age >= work.rounds
     }
-    :launch(_, orders) => {
+    :launch(orders) => {
       if age == 0 { @ask_all(id, orders) }
       not @tree.branches.any((_, branch) => branch.parent() == id)
     }
@@ -75,6 +76,7 @@ fn World.step(edit self, id: Id) -> Bool {
       @commands[id].asked += queue - waiting
       false
     }
+    :stay(_) => false
   }
 }
 
@@ -101,8 +103,8 @@ fn World.effort(self, id: Id) -> Effort {
   if command.age < 2 { return :computing }
   match command.script {
     :solve(work) => if work.is_quiet { :quiet } else { :computing }
-    :launch(effort, _) => effort
-    :stream(_, _) => :waiting
+    :stay(effort) => effort
+    :launch(_) | :stream(_, _) => :waiting
   }
 }
 

@@ -1,6 +1,6 @@
 // What each job gets over a long run, whatever shape its rivals take.
-import ./fake_jobs { Order, Work, World, solver, wrapped }
-import ./ledger { Id }
+import ./fake_jobs { Order, Script, Work, World, solver, wrapped }
+import ./ledger { Count, Id }
 
 const capacity = 8
 
@@ -24,7 +24,7 @@ fn Rival.order(self, extra: fn(Width) -> Order) -> Order {
   orders = @solvers.map(each => {
     work = Work { rounds: each.rounds, is_quiet: each.is_quiet, extras: each.extras.map(extra) }
     one = Order { size: 1, script: :solve(work) }
-    ensemble = Order { size: 1, script: :launch(:waiting, List.filled(each.copies, one)) }
+    ensemble = Order { size: 1, script: :launch(List.filled(each.copies, one)) }
     if each.wrappers == 0 { one } else { wrapped(ensemble, each.wrappers - 1) }
   })
 
@@ -87,4 +87,126 @@ test "requests of any width that are only there to wait don't gain a job even on
   [by_rival, by_plain] = usage(edit world, jobs) else panic("there are two jobs")
   expect by_rival < by_plain + long_run
   expect by_plain > long_run * capacity / 4
+}
+
+// Runs rounds until a request is granted, and returns whether that took at most `limit`.
+fn is_granted_within(edit world: World, request: Id, limit: Int) -> Bool {
+  for _ in 0..limit {
+    if world.run_round().has(request) { return true }
+  }
+
+  false
+}
+
+// Makes a request that's granted at once.
+fn hold(edit world: World, parent: Id?, size: Count, script: Script) -> Id {
+  id = world.ask(parent, Order { size, script })
+  expect is_granted_within(edit world, id, 1)
+  id
+}
+
+fn ask_solvers(edit world: World, parent: Id?, count: Size) {
+  for _ in 0..count { _ = world.ask(parent, solver(1, 6)) }
+}
+
+type Spare = Int where 0 <= it <= 3
+type Pair = Int where 1 <= it <= 2
+type Round = Int where 1 <= it <= 40
+
+// Who makes a wide request.
+type Asker =
+  | new_job
+  | waiting(Pair)  // a parent on this many slots
+  | quiet(Pair)
+  | busy(Pair)  // It goes on to ask for a dozen narrow solvers of its own.
+  | computing   // It holds one slot, so no job that's running holds fewer.
+
+// The request leaves `spare` slots of all that it could ever get.
+data Wide { asker: Asker, wrappers: Levels, spare: Spare, asked_at: Round }
+
+fn hold_parent(edit world: World, wide: Wide) -> Id? {
+  (size, script): (Count, Script) = match wide.asker {
+    :new_job => return none
+    :waiting(size) | :busy(size) => (size, :stay(:waiting))
+    :quiet(size) => (size, :stay(:quiet))
+    :computing => (1, :stay(:computing))
+  }
+
+  var above: Id? = none
+  for _ in 0..wide.wrappers {
+    above = hold(edit world, above, 1, :stay(:waiting))
+    for _ in 0..2 { _ = world.run_round() }
+  }
+
+  hold(edit world, above, size, script)
+}
+
+test "a wide request isn't starved by other jobs' streams, whatever their shape" (
+  rivals: Rivals,
+  wide: Wide,
+) {
+  var world = World.new(capacity)
+  parent = hold_parent(edit world, wide)
+  for rival in rivals { _ = world.ask(none, rival.order(width => solver(width, 6))) }
+  for _ in 0..wide.asked_at { _ = world.run_round() }
+
+  // The rivals never end, so each keeps its own slot, and so does a parent that's computing.
+  room = capacity - rivals.size - if wide.asker is :computing { 1 } else { 0 }
+  request = world.ask(parent, solver(room - wide.spare, 6))
+  if wide.asker is :busy(_) { ask_solvers(edit world, parent, 12) }
+  expect is_granted_within(edit world, request, long_run)
+}
+
+// The rivals' solvers may be waiting for their requests, so the job's later ones aren't held back.
+test "a wide request that waits while its job's other solvers run comes once they've run out" {
+  var world = World.new(capacity)
+  sweep = hold(edit world, none, 2, :stay(:waiting))
+  rival = Solver { rounds: 6, is_quiet: false, extras: [1], wrappers: 0, copies: 1 }
+  for queue in 1..=2 {
+    _ = world.ask(none, Rival { solvers: [rival], queue }.order(width => solver(width, 6)))
+  }
+
+  for _ in 0..2 { _ = world.run_round() }
+  request = world.ask(sweep, solver(capacity - 2, 6))
+  ask_solvers(edit world, sweep, 60)
+  while world.tree.branches.any((id, each) => each.job() == sweep and id > request) {
+    if world.run_round().has(request) { return }
+  }
+
+  expect is_granted_within(edit world, request, 20)
+}
+
+test "a spinning parent's wide request waits for a job that holds fewer, until that stops asking" {
+  var world = World.new(capacity)
+  spinner = hold(edit world, none, 3, :stay(:computing))
+  narrow = hold(edit world, none, 1, :stay(:waiting))
+  ask_solvers(edit world, narrow, 150)
+  for _ in 0..10 { _ = world.run_round() }
+
+  request = world.ask(spinner, solver(4, 6))
+  while world.tree.branches.any((_, each) => each.job() == narrow and each.wants_slots()) {
+    expect world.tree.branches[request].wants_slots()
+    _ = world.run_round()
+  }
+
+  expect is_granted_within(edit world, request, 10)
+}
+
+// Here the rules on shares and on wide requests clash. NOTES.md has the open question.
+test "an ensemble whose slots a wide request needs has the saved slots, but only until it ends" {
+  var world = World.new(capacity)
+  plain = world.ask(none, plain_job(6))
+  nested = hold(edit world, none, 1, :stay(:waiting))
+  wide = hold(edit world, none, 1, :stay(:waiting))
+  ensembles = List.filled_by(2, _ => {
+    world.ask(nested, Order { size: 2, script: :launch(List.filled(100, solver(1, 6))) })
+  })
+
+  for _ in 0..20 { _ = world.run_round() }
+  request = world.ask(wide, solver(capacity - 2, 6))
+  for _ in 0..20 { _ = world.run_round() }
+  expect (world.held_by(plain), world.held_by(nested)) == (1, 6)
+
+  while ensembles.any(id => world.tree.ledger.accounts.has(id)) { _ = world.run_round() }
+  expect world.tree.ledger.accounts.has(request)
 }
