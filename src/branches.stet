@@ -60,6 +60,11 @@ pub type Tree {
 
 pub fn Tree.new(capacity: Count) -> Tree { Tree { ledger: Ledger.new(capacity) } }
 
+// Only such a branch can have processes, and so children.
+pub fn Tree.has_been_granted(self, id: Id) -> Bool {
+  @branches.get(id) is some(branch) and branch.phase is not :waiting
+}
+
 // Adds a waiting request. Under a branch that's being stopped, it's stopped too.
 pub fn Tree.admit(edit self, parent: Id?, take request: Request) -> Id {
   require request.size <= @ledger.capacity

@@ -127,3 +127,17 @@ test "a stop is carried through after a restart, and covers later requests" {
   expect broker.call(121, :run(request(121, 2))) is some(:stopped(_))
   expect broker.signals_after(3s) == [(120, :kill)]
 }
+
+test "a process that takes a waiting keeper's mark can't leave a state that a restart refuses" {
+  var broker = broker_with_job()
+  spawn(Fake { pid: 102, parent: 110 })
+  expect broker.call(102, :run(request(102, 2))) is none
+
+  // Marks are only read once some keeper has died.
+  io.remove_tree("/proc/101")
+  spawn(Fake { pid: 103, parent: 110, limit_mark: request(102, 2).keeper })
+  spawn(Fake { pid: 110, state: "R", limit_mark: request(101, 1).keeper })
+  _ = broker.call(103, :run(request(103, 1)))
+  expect broker.tree.branches[3].parent() == 1
+  expect Tree.restore(broker.tree.saved()) is not none
+}

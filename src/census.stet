@@ -81,8 +81,14 @@ fn Census.trace(edit self, tree: Tree, process: ProcessStat, keeps: Id?, marked:
   }
 
   // Ancestry decides. A mark can only narrow it, as when an outer keeper has adopted an orphan.
+  // A keeper that's still waiting has started nothing, so its mark can only be forged.
   var owner = @branch_of(process.parent)
-  if marked is some(id) and tree.branches[id].is_within(owner else id) { owner = id }
+  if marked is some(id)
+      and tree.has_been_granted(id)
+      and tree.branches[id].is_within(owner else id) {
+    owner = id
+  }
+
   @owners[pid] = owner
   if owner is some(id) { @members.get_or_insert(id, []).push(process) }
 }
