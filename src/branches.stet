@@ -1,6 +1,8 @@
 // The tree of requests. A *branch* is one request for slots, with all the processes that its
 // command starts. Its *keeper* is the client process that asked, and a branch with no parent is a
 // *job*.
+part proofs/branches
+
 import json { Json }
 import ./identity { Identity }
 import ./ledger { Account, Count, Id, Ledger }
@@ -57,6 +59,39 @@ pub type Tree {
   pub readonly last_id: Size = 0,
   pub readonly stops: List<Stop> = [],
 }
+  claim is_forest(@branches, @last_id)
+  claim is_booked(@branches, @ledger)
+  claim every _, id in @by_keeper { @branches.has(id) }
+
+// The branches are in order of arrival, and each has a whole line of ancestors that were granted.
+pub spec fn is_forest(branches: Map<Id, Branch>, last_id: Int) -> Bool {
+  ids = branches.keys()
+  (every j in 0..ids.size {
+    every i in 0..j { ids[i] < ids[j] }
+  })
+    and every id, branch in branches {
+      branch.id == id and 1 <= id <= last_id and every at, ancestor in branch.ancestors {
+        ancestor < id
+          and branches.get(ancestor) is some(above)
+          and above.phase is not :waiting
+          and above.ancestors == branch.ancestors[at + 1..]
+      }
+    }
+}
+
+// Each running branch has an account of the size that it asked for, and nothing else has one. Each
+// waiting request could be granted some day.
+pub spec fn is_booked(branches: Map<Id, Branch>, ledger: Ledger) -> Bool {
+  (every id, account in ledger.accounts {
+    branches.get(id) is some(branch)
+      and branch.phase is :running
+      and branch.request.size == account.size
+  })
+    and every id, branch in branches {
+      (if branch.phase is :running { ledger.accounts.has(id) })
+        and (if branch.phase is :waiting { branch.request.size <= ledger.capacity })
+    }
+}
 
 pub fn Tree.new(capacity: Count) -> Tree { Tree { ledger: Ledger.new(capacity) } }
 
@@ -68,23 +103,19 @@ pub fn Tree.has_been_granted(self, id: Id) -> Bool {
 // Adds a waiting request. Under a branch that's being stopped, it's stopped too.
 pub fn Tree.admit(edit self, parent: Id?, take request: Request) -> Id {
   require request.size <= @ledger.capacity
+  require if parent is some(id) { @has_been_granted(id) }
 
   stopped_with = if parent is some(id) { @branches[id].stopped_with } else { none }
+  ancestors = ancestors_under(@branches, parent)
   @last_id += 1
   @by_keeper[request.keeper] = @last_id
-  @branches[@last_id] = Branch {
-    id: @last_id,
-    ancestors: @ancestors_under(parent),
-    request,
-    stopped_with,
-  }
-
+  @branches[@last_id] = Branch { id: @last_id, ancestors, request, stopped_with }
   @last_id
 }
 
-fn Tree.ancestors_under(self, parent: Id?) -> List<Id> {
+fn ancestors_under(branches: Map<Id, Branch>, parent: Id?) -> List<Id> {
   id = parent else return []
-  [id] + @branches[id].ancestors
+  [id] + branches[id].ancestors
 }
 
 // The ancestors of `branch` that are waiting on their children, nearest first.
@@ -115,6 +146,8 @@ pub fn Tree.grant(edit self, id: Id, idle: Set<Id>) -> Bool {
 pub fn Tree.settle_loans(edit self, idle: Set<Id>) {
   var kept_below = Map<Id, Int>()
   for id in reverse @branches.keys() {
+    invariant is_booked(@branches, @ledger)
+
     branch = @branches[id]
     below = kept_below.get(id) else 0
     if idle.has(id) and @ledger.accounts.get(id) is some(account) {
@@ -143,6 +176,16 @@ pub fn Tree.recover(edit self, presence: Presence) {
   var parents = Set<Id>(), forgotten = Set<Id>()
   ids = @branches.keys()
   for at, id in reverse ids {
+    invariant @branches.keys() == ids
+    invariant is_forest(@branches, @last_id) and is_booked(@branches, @ledger)
+    invariant every other in forgotten {
+      ids[at..].has(other) and not parents.has(other) and not @ledger.accounts.has(other)
+    }
+
+    invariant every other in ids[at..] {
+      forgotten.has(other) or if @branches[other].parent() is some(parent) { parents.has(parent) }
+    }
+
     invariant every other, branch in old @branches {
       if branch.phase is :running and presence.is_dead(other) {
         not @ledger.accounts.has(other)
@@ -172,7 +215,29 @@ pub fn Tree.recover(edit self, presence: Presence) {
     }
   }
 
+  prove every id, branch in @branches {
+    if not forgotten.has(id) {
+      every ancestor in branch.ancestors { not forgotten.has(ancestor) }
+    }
+  } by {
+    ancestors_stay(@branches, @last_id, forgotten, id)
+  }
+
+  spec before = @branches
   @branches.retain((id, _) => not forgotten.has(id))
+  prove every id: Id {
+    @branches.get(id) == if forgotten.has(id) { none } else { before.get(id) }
+  }
+
+  prove every id, branch in @branches {
+    not forgotten.has(id) and before.has(id) and before[id] == branch
+  }
+
+  prove every _, branch in @branches {
+    every ancestor in branch.ancestors { not forgotten.has(ancestor) and before.has(ancestor) }
+  }
+
+  prove is_forest(@branches, @last_id)
   @by_keeper.retain((_, id) => not forgotten.has(id))
   recent = @stops.last_items(recent_stops).map(stop => stop.victim)
   @stops.retain(stop => recent.has(stop.victim) or @branches.has(stop.victim))
@@ -183,13 +248,20 @@ pub fn Tree.stop(edit self, victim: Id, report: Str) {
   claim identical(@ledger, old @ledger)
 
   for id in @branches.keys() {
+    invariant @branches.keys() == (old @branches).keys()
+    invariant is_forest(@branches, @last_id) and is_booked(@branches, @ledger)
+
     if @branches[id].is_within(victim) { @branches[id].stopped_with = victim }
   }
 
   @stops.push(Stop { victim, report })
 }
 
-pub fn Tree.resize(edit self, capacity: Count) -> Bool { @ledger.resize(capacity) }
+// Changes how many slots exist, or returns false if more than that are held or being waited for.
+pub fn Tree.resize(edit self, capacity: Count) -> Bool {
+  @branches.all((_, branch) => branch.phase is not :waiting or branch.request.size <= capacity)
+    and @ledger.resize(capacity)
+}
 
 // What a restart needs. Waiting requests are left out, since their keepers ask again.
 pub data Saved { capacity: Count, last_id: Size, branches: List<SavedBranch>, stops: List<Stop> }
@@ -224,28 +296,28 @@ pub fn Tree.saved(self) -> Saved {
 
 // Returns none if `saved` doesn't describe a tree that could have existed.
 pub fn Tree.restore(saved: Saved) -> Tree? {
-  var tree = Tree { ledger: Ledger.new(saved.capacity), last_id: saved.last_id, stops: saved.stops }
+  var branches = Map<Id, Branch>(), by_keeper = Map<Identity, Id>()
+  var ledger = Ledger.new(saved.capacity), last_id = 0
   for each_branch in saved.branches {
+    invariant is_forest(branches, last_id) and is_booked(branches, ledger)
+    invariant 0 <= last_id <= saved.last_id
+    invariant every _, branch in branches { branch.phase is not :waiting }
+    invariant every _, id in by_keeper { branches.has(id) }
+
     SavedBranch { id, parent, request, has_started, stopped_with, kept } = each_branch
-    if id > saved.last_id or tree.branches.has(id) { return none }
-    if parent is some(above) and not tree.branches.has(above) { return none }
+    if not (last_id < id <= saved.last_id) { return none }
+    if parent is some(above) and not branches.has(above) { return none }
     if kept is some(count) {
       if count > request.size { return none }
-      if not tree.ledger.reopen(id, Account { size: request.size, kept: count }) { return none }
+      if not ledger.reopen(id, Account { size: request.size, kept: count }) { return none }
     }
 
     phase: Phase = if kept is none { :ended } else { :running }
-    tree.branches[id] = Branch {
-      id,
-      ancestors: tree.ancestors_under(parent),
-      request,
-      phase,
-      has_started,
-      stopped_with,
-    }
-
-    tree.by_keeper[request.keeper] = id
+    ancestors = ancestors_under(branches, parent)
+    branches[id] = Branch { id, ancestors, request, phase, has_started, stopped_with }
+    by_keeper[request.keeper] = id
+    last_id = id
   }
 
-  tree
+  Tree { branches, by_keeper, ledger, last_id: saved.last_id, stops: saved.stops }
 }

@@ -83,3 +83,9 @@ test "what a branch has lent is always with its descendants" (steps: List<Step>)
   for id in tree.branches.keys() { finish(edit tree, id) }
   expect tree.ledger.free == 6 and tree.branches.is_empty()
 }
+
+test "the machine can't shrink below a request that's waiting" {
+  var tree = Tree.new(4)
+  _ = ask(edit tree, none, 3)
+  expect not tree.resize(2) and tree.resize(3)
+}

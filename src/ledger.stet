@@ -34,6 +34,9 @@ pub fn Ledger.kept(self, id: Id) -> Size {
   if @accounts.get(id) is some(account) { account.kept } else { 0 }
 }
 
+// The slots that `id` was granted, if it has an account.
+pub spec fn Ledger.granted(self, id: Id) -> Count? { @accounts.get(id)?.size }
+
 // Opens an account with all of its `size` slots, or changes nothing and returns false. It borrows
 // from `lenders` in order, and takes only the rest from the free slots.
 pub fn Ledger.grant(edit self, id: Id, size: Count, lenders: [Id]) -> Bool {
@@ -42,6 +45,8 @@ pub fn Ledger.grant(edit self, id: Id, size: Count, lenders: [Id]) -> Bool {
   claim if size <= old @free { result }
   claim if result { @accounts.get(id) == Account { size, kept: size } }
   claim if not result { identical(self, old self) }
+
+  claim every other: Id { other == id or @granted(other) == (old self).granted(other) }
 
   // Nobody but a lender gives up a slot.
   claim every other: Id {
@@ -52,6 +57,7 @@ pub fn Ledger.grant(edit self, id: Id, size: Count, lenders: [Id]) -> Bool {
   for lender in lenders {
     invariant missing <= size and not accounts.has(id)
     invariant @free + (size - missing) + accounts.values().sum(account => account.kept) == @capacity
+    invariant every other: Id { accounts.get(other)?.size == @accounts.get(other)?.size }
     invariant every other: Id {
       lenders.has(other) or accounts.get(other) == @accounts.get(other)
     }
@@ -74,7 +80,7 @@ pub fn Ledger.give_up(edit self, id: Id, count: Size, ancestors: [Id]) {
   require @accounts.has(id) and count <= @kept(id)
   claim @capacity == old @capacity
   claim @kept(id) == (old self).kept(id) - count
-  claim every other: Id { @accounts.has(other) == (old @accounts).has(other) }
+  claim every other: Id { @granted(other) == (old self).granted(other) }
   claim every other: Id { other == id or @kept(other) >= (old self).kept(other) }
 
   @accounts[id].kept -= count
@@ -86,7 +92,9 @@ pub fn Ledger.give_up(edit self, id: Id, count: Size, ancestors: [Id]) {
       other == id or (@accounts.has(other) and @accounts[other].kept >= before.kept)
     }
 
-    invariant every other: Id { @accounts.has(other) == (old @accounts).has(other) }
+    invariant every other: Id {
+      @accounts.get(other)?.size == (old @accounts).get(other)?.size
+    }
 
     if ancestor == id { panic("a branch isn't its own ancestor") }
     edit account = @accounts.get(ancestor) else continue
@@ -102,10 +110,8 @@ pub fn Ledger.give_up(edit self, id: Id, count: Size, ancestors: [Id]) {
 pub fn Ledger.close(edit self, id: Id, ancestors: [Id]) {
   require @accounts.has(id)
   claim @capacity == old @capacity
-  claim every other: Id {
-    @accounts.has(other) == (other != id and (old @accounts).has(other))
-  }
-
+  claim not @accounts.has(id)
+  claim every other: Id { other == id or @granted(other) == (old self).granted(other) }
   claim every other: Id { other == id or @kept(other) >= (old self).kept(other) }
 
   @give_up(id, @kept(id), ancestors)
@@ -116,6 +122,9 @@ pub fn Ledger.close(edit self, id: Id, ancestors: [Id]) {
 pub fn Ledger.reopen(edit self, id: Id, account: Account) -> Bool {
   claim result == (not (old @accounts).has(id) and account.kept <= old @free)
   claim if result { @accounts.get(id) == account } else { identical(self, old self) }
+  claim every other: Id {
+    other == id or @accounts.get(other) == (old @accounts).get(other)
+  }
 
   if @accounts.has(id) or account.kept > @free { return false }
   @accounts[id] = account
