@@ -5,7 +5,7 @@ part proofs/branches
 
 import json { Json }
 import ./identity { Identity }
-import ./ledger { Account, Count, Id, Ledger }
+import ./ledger { Account, Count, Id, Ledger, repays_in_order }
 
 pub data Request {
   keeper: Identity,
@@ -61,6 +61,7 @@ pub type Tree {
 }
   claim is_forest(@branches, @last_id)
   claim is_booked(@branches, @ledger)
+  claim loans_are_below(@branches, @ledger)
   claim every _, id in @by_keeper { @branches.has(id) }
 
 // The branches are in order of arrival, and each has a whole line of ancestors that were granted.
@@ -93,6 +94,33 @@ pub spec fn is_booked(branches: Map<Id, Branch>, ledger: Ledger) -> Bool {
     }
 }
 
+pub spec fn is_below(branches: Map<Id, Branch>, id: Id, top: Id) -> Bool {
+  branches.get(id) is some(branch) and branch.ancestors.has(top)
+}
+
+pub spec fn kept_below(branches: Map<Id, Branch>, ledger: Ledger, top: Id) -> Int {
+  claim result >= 0
+
+  branches.keys().sum(id => if is_below(branches, id, top) { ledger.kept(id) } else { 0 })
+}
+
+// Whatever a branch has lent, its own descendants have.
+pub spec fn loans_are_below(branches: Map<Id, Branch>, ledger: Ledger) -> Bool {
+  every id, account in ledger.accounts {
+    account.size - account.kept <= kept_below(branches, ledger, id)
+  }
+}
+
+// A parent has all of its slots back as soon as nothing is running below it.
+pub proof fn loans_come_back(tree: Tree, parent: Branch) {
+  require tree.branches.get(parent.id) == parent and parent.phase is :running
+  require every _, branch in tree.branches {
+    branch.phase is not :running or not branch.ancestors.has(parent.id)
+  }
+
+  claim tree.ledger.kept(parent.id) == parent.request.size
+}
+
 pub fn Tree.new(capacity: Count) -> Tree { Tree { ledger: Ledger.new(capacity) } }
 
 // Only such a branch can have processes, and so children.
@@ -110,6 +138,7 @@ pub fn Tree.admit(edit self, parent: Id?, take request: Request) -> Id {
   @last_id += 1
   @by_keeper[request.keeper] = @last_id
   @branches[@last_id] = Branch { id: @last_id, ancestors, request, stopped_with }
+  proof loans_carry_over(old @branches, @branches, @ledger)
   @last_id
 }
 
@@ -138,25 +167,68 @@ pub fn Tree.grant(edit self, id: Id, idle: Set<Id>) -> Bool {
   edit branch = @branches[id]
   if not @ledger.grant(id, branch.request.size, branch.lenders(idle)) { return false }
   branch.phase = :running
+  proof grant_keeps_loans(old @branches, @last_id, old @ledger, @ledger, id)
+  proof loans_carry_over(old @branches, @branches, @ledger)
   true
 }
 
 // A child takes free slots if its parent is busy when it asks. Once the parent is idle, this turns
 // those into a loan, so that the job doesn't hold slots that it isn't using.
 pub fn Tree.settle_loans(edit self, idle: Set<Id>) {
-  var kept_below = Map<Id, Int>()
-  for id in reverse @branches.keys() {
-    invariant is_booked(@branches, @ledger)
+  claim never panics
+  claim identical(self, Tree { ..old self, ledger: @ledger })
+    and @ledger.capacity == old @ledger.capacity
+  claim every id in idle { is_settled(@branches, @ledger, id) }
 
+  // No slot is taken from a branch that's using it.
+  claim every id: Id { idle.has(id) or @ledger.kept(id) >= (old @ledger).kept(id) }
+
+  var totals = Map<Id, Int>()
+  ids = @branches.keys()
+  for at, id in reverse ids {
+    invariant @ledger.capacity == old @ledger.capacity
+    invariant is_booked(@branches, @ledger) and loans_are_below(@branches, @ledger)
+    invariant has_totals(@branches, at, totals, each => @ledger.kept(each))
+    invariant every top in ids[at..] { not idle.has(top) or is_settled(@branches, @ledger, top) }
+    invariant every other: Id {
+      idle.has(other) or @ledger.kept(other) >= (old @ledger).kept(other)
+    }
+
+    spec before = @ledger
     branch = @branches[id]
-    below = kept_below.get(id) else 0
+    below = totals.get(id) else 0
+    proof total_is_complete(@branches, @last_id, at, totals, each => before.kept(each))
+    proof slots_around(@branches, @ledger, id)
+    prove below == kept_below(@branches, @ledger, id)
     if idle.has(id) and @ledger.accounts.get(id) is some(account) {
       @ledger.give_up(id, min(account.kept, below - account.lent()), branch.ancestors)
+      proof repaying_keeps_loans(@branches, @last_id, before, @ledger, id)
     }
 
-    if branch.parent() is some(parent) {
-      kept_below.get_or_insert(parent, 0) += below + @ledger.kept(id)
+    prove every other: Id {
+      other <= id or @ledger.accounts.get(other) == before.accounts.get(other)
     }
+
+    proof later_branches_stay_settled(@branches, @last_id, at, before, @ledger)
+    proof hand_up(
+      @branches,
+      @last_id,
+      at,
+      totals,
+      each => before.kept(each),
+      each => @ledger.kept(each),
+    )
+    proof accounts_add_up(@branches, @ledger)
+    if branch.parent() is some(parent) {
+      totals.get_or_insert(parent, 0) += below + @ledger.kept(id)
+    }
+  }
+}
+
+// Whether a branch keeps just the slots that its descendants aren't using.
+pub spec fn is_settled(branches: Map<Id, Branch>, ledger: Ledger, id: Id) -> Bool {
+  if ledger.accounts.get(id) is some(account) {
+    account.kept == max(account.size - kept_below(branches, ledger, id), 0)
   }
 }
 
@@ -177,6 +249,11 @@ pub fn Tree.recover(edit self, presence: Presence) {
   ids = @branches.keys()
   for at, id in reverse ids {
     invariant @branches.keys() == ids
+    invariant every other, branch in @branches {
+      branch.ancestors == (old @branches)[other].ancestors
+    }
+
+    invariant loans_are_below(old @branches, @ledger)
     invariant is_forest(@branches, @last_id) and is_booked(@branches, @ledger)
     invariant every other in forgotten {
       ids[at..].has(other) and not parents.has(other) and not @ledger.accounts.has(other)
@@ -203,7 +280,9 @@ pub fn Tree.recover(edit self, presence: Presence) {
     if branch.phase is :running {
       if has_processes or parents.has(id) { branch.has_started = true }
       if not has_processes and (branch.has_started or not has_keeper) {
+        spec owing = @ledger
         @ledger.close(id, branch.ancestors)
+        proof repaying_keeps_loans(old @branches, @last_id, owing, @ledger, id)
         branch.phase = :ended
       }
     }
@@ -238,6 +317,7 @@ pub fn Tree.recover(edit self, presence: Presence) {
   }
 
   prove is_forest(@branches, @last_id)
+  proof loans_carry_over(old @branches, @branches, @ledger)
   @by_keeper.retain((_, id) => not forgotten.has(id))
   recent = @stops.last_items(recent_stops).map(stop => stop.victim)
   @stops.retain(stop => recent.has(stop.victim) or @branches.has(stop.victim))
@@ -249,11 +329,16 @@ pub fn Tree.stop(edit self, victim: Id, report: Str) {
 
   for id in @branches.keys() {
     invariant @branches.keys() == (old @branches).keys()
+    invariant every other, branch in @branches {
+      branch.ancestors == (old @branches)[other].ancestors
+    }
+
     invariant is_forest(@branches, @last_id) and is_booked(@branches, @ledger)
 
     if @branches[id].is_within(victim) { @branches[id].stopped_with = victim }
   }
 
+  proof loans_carry_over(old @branches, @branches, @ledger)
   @stops.push(Stop { victim, report })
 }
 
@@ -319,5 +404,17 @@ pub fn Tree.restore(saved: Saved) -> Tree? {
     last_id = id
   }
 
+  if not loans_add_up(branches, ledger) { return none }
   Tree { branches, by_keeper, ledger, last_id: saved.last_id, stops: saved.stops }
+}
+
+fn loans_add_up(branches: Map<Id, Branch>, ledger: Ledger) -> Bool {
+  claim result == loans_are_below(branches, ledger)
+
+  ids = branches.keys()
+  ledger.accounts.all((top, account) => {
+    account.lent() == 0
+      or account.lent()
+        <= ids.sum(id => if branches[id].ancestors.has(top) { ledger.kept(id) } else { 0 })
+  })
 }

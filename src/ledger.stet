@@ -53,11 +53,15 @@ pub fn Ledger.grant(edit self, id: Id, size: Count, lenders: [Id]) -> Bool {
     other == id or lenders.has(other) or @accounts.get(other) == (old @accounts).get(other)
   }
 
+  claim @free <= old @free
+  claim every other: Id { other == id or @kept(other) <= (old self).kept(other) }
+
   var accounts = copy @accounts, missing: Size = size
   for lender in lenders {
     invariant missing <= size and not accounts.has(id)
     invariant @free + (size - missing) + accounts.values().sum(account => account.kept) == @capacity
     invariant every other: Id { accounts.get(other)?.size == @accounts.get(other)?.size }
+    invariant every other, account in accounts { account.kept <= @kept(other) }
     invariant every other: Id {
       lenders.has(other) or accounts.get(other) == @accounts.get(other)
     }
@@ -74,18 +78,53 @@ pub fn Ledger.grant(edit self, id: Id, size: Count, lenders: [Id]) -> Bool {
   true
 }
 
+// Whether slots that `id` gave up went only to its ancestors, and none went past one that's still
+// owed some.
+pub spec fn repays_in_order(before: Ledger, after: Ledger, id: Id, ancestors: [Id]) -> Bool {
+  (every other: Id {
+    other == id or ancestors.has(other) or after.accounts.get(other) == before.accounts.get(other)
+  })
+    and every at, ancestor in ancestors {
+      if after.accounts.get(ancestor) is some(account) and account.kept < account.size {
+        after.free == before.free and every other: Id {
+          other == id or ancestors[..at + 1].has(other) or after.kept(other) == before.kept(other)
+        }
+      }
+    }
+}
+
 // Takes `count` slots from `id`. They repay what its `ancestors` have lent, in order, and the rest
 // become free.
 pub fn Ledger.give_up(edit self, id: Id, count: Size, ancestors: [Id]) {
   require @accounts.has(id) and count <= @kept(id)
+  proved require not ancestors.has(id)
+  claim never panics
   claim @capacity == old @capacity
   claim @kept(id) == (old self).kept(id) - count
   claim every other: Id { @granted(other) == (old self).granted(other) }
   claim every other: Id { other == id or @kept(other) >= (old self).kept(other) }
+  claim repays_in_order(old self, self, id, ancestors)
 
   @accounts[id].kept -= count
   var left = count
-  for ancestor in ancestors {
+  for at, ancestor in ancestors {
+    invariant @free == old @free
+    invariant every other: Id {
+      other == id
+        or ancestors[..at].has(other)
+        or @accounts.get(other) == (old @accounts).get(other)
+    }
+
+    invariant every i in 0..at {
+      if @accounts.get(ancestors[i]) is some(account) and account.kept < account.size {
+        left == 0 and every other: Id {
+          other == id
+            or ancestors[..i + 1].has(other)
+            or @accounts.get(other) == (old @accounts).get(other)
+        }
+      }
+    }
+
     invariant @free + left + @accounts.values().sum(account => account.kept) == @capacity
     invariant @accounts.has(id) and @accounts[id].kept == (old self).kept(id) - count
     invariant every other, before in old @accounts {
@@ -96,7 +135,6 @@ pub fn Ledger.give_up(edit self, id: Id, count: Size, ancestors: [Id]) {
       @accounts.get(other)?.size == (old @accounts).get(other)?.size
     }
 
-    if ancestor == id { panic("a branch isn't its own ancestor") }
     edit account = @accounts.get(ancestor) else continue
     repaid = min(left, account.lent())
     account.kept += repaid
@@ -109,10 +147,12 @@ pub fn Ledger.give_up(edit self, id: Id, count: Size, ancestors: [Id]) {
 // Closes an account. The slots that it had lent stay with the descendants who have them.
 pub fn Ledger.close(edit self, id: Id, ancestors: [Id]) {
   require @accounts.has(id)
+  proved require not ancestors.has(id)
   claim @capacity == old @capacity
   claim not @accounts.has(id)
   claim every other: Id { other == id or @granted(other) == (old self).granted(other) }
   claim every other: Id { other == id or @kept(other) >= (old self).kept(other) }
+  claim repays_in_order(old self, self, id, ancestors)
 
   @give_up(id, @kept(id), ancestors)
   _ = @accounts.swap_remove(id)

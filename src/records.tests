@@ -63,7 +63,8 @@ test "a damaged file is refused" {
     good.replace(`"capacity":4`, `"capacity":2`),
     good.replace(`"parent":1`, `"parent":2`),
     good.replace(`"kept":1`, `"kept":2`),
+    good.replace(`"kept":2`, `"kept":1`),  // The job has lent more than its child has.
   ]
-  io.save("broker/state-first.json", damaged[each(0..4)])
+  io.save("broker/state-first.json", damaged[each(0..5)])
   expect boot("first").load(4) fails error.Error { .. }
 }

@@ -12,3 +12,310 @@ proof fn ancestors_stay(branches: Map<Id, Branch>, last_id: Int, gone: Set<Id>, 
 
   if branches[id].parent() is some(parent) { ancestors_stay(branches, last_id, gone, parent) }
 }
+
+spec fn has_no_repeats(ids: [Id]) -> Bool {
+  every j in 0..ids.size {
+    every i in 0..j { ids[i] != ids[j] }
+  }
+}
+
+// Ids that count for nothing can be left out of a sum, and the order doesn't matter.
+proof fn same_terms(a: [Id], b: [Id], term: fn(Id) -> Int) {
+  require has_no_repeats(a) and has_no_repeats(b)
+  require every id in a { term(id) == 0 or b.has(id) }
+  require every id in b { term(id) == 0 or a.has(id) }
+  claim a.sum(term) == b.sum(term)
+  decreases a.size
+
+  if a.last() is some(last) {
+    if b.find(last) is some(at) {
+      sum_without(b, at, term)
+      same_terms(a[..a.size - 1], b.without(at), term)
+    } else {
+      same_terms(a[..a.size - 1], b, term)
+    }
+  } else {
+    sum_bounds(b, term, 0, 0)
+  }
+}
+
+// Every slot that's held is kept by some branch.
+proof fn accounts_add_up(branches: Map<Id, Branch>, ledger: Ledger) {
+  require every id, _ in ledger.accounts { branches.has(id) }
+  claim branches.keys().sum(id => ledger.kept(id)) + ledger.free == ledger.capacity
+
+  same_terms(branches.keys(), ledger.accounts.keys(), id => ledger.kept(id))
+  prove ledger.accounts.keys().map(id => Int(ledger.kept(id)))
+    == ledger.accounts.values().map(account => Int(account.kept))
+}
+
+spec fn kept_outside(branches: Map<Id, Branch>, ledger: Ledger, top: Id) -> Int {
+  claim result >= 0
+
+  branches.keys()
+    .sum(id => if id == top or is_below(branches, id, top) { 0 } else { ledger.kept(id) })
+}
+
+// A slot is either free, kept by `top`, kept below it or kept outside it.
+proof fn slots_around(branches: Map<Id, Branch>, ledger: Ledger, top: Id) {
+  require every id, _ in ledger.accounts { branches.has(id) }
+  require branches.has(top) and not is_below(branches, top, top)
+  claim ledger.free
+      + ledger.kept(top)
+      + kept_below(branches, ledger, top)
+      + kept_outside(branches, ledger, top)
+    == ledger.capacity
+
+  accounts_add_up(branches, ledger)
+  same_terms(branches.keys(), [top], id => if id == top { ledger.kept(id) } else { 0 })
+}
+
+// What's kept below a branch doesn't depend on phases, or on branches that have no account.
+proof fn loans_carry_over(before: Map<Id, Branch>, after: Map<Id, Branch>, ledger: Ledger) {
+  require every id, _ in ledger.accounts {
+    before.has(id) and after.has(id) and before[id].ancestors == after[id].ancestors
+  }
+
+  require loans_are_below(before, ledger)
+  claim loans_are_below(after, ledger)
+
+  prove every top, _ in ledger.accounts {
+    kept_below(before, ledger, top) == kept_below(after, ledger, top)
+  } by {
+    same_terms(before.keys(), after.keys(), id => if is_below(before, id, top) {
+      ledger.kept(id)
+    } else {
+      0
+    })
+  }
+}
+
+// A grant moves slots down from ancestors, and takes the rest from outside them all.
+proof fn grant_keeps_loans(
+  branches: Map<Id, Branch>,
+  last_id: Int,
+  before: Ledger,
+  after: Ledger,
+  id: Id,
+) {
+  require is_forest(branches, last_id) and branches.has(id) and loans_are_below(branches, before)
+  require every other, _ in before.accounts { other != id and branches.has(other) }
+  require after.capacity == before.capacity and after.free <= before.free
+  require after.accounts.get(id) is some(account) and account.kept == account.size
+  require every other: Id {
+    other == id
+      or (after.granted(other) == before.granted(other)
+        and after.kept(other) <= before.kept(other)
+        and (after.kept(other) == before.kept(other) or branches[id].ancestors.has(other)))
+  }
+
+  claim loans_are_below(branches, after)
+
+  prove every top, account in after.accounts {
+    account.size - account.kept <= kept_below(branches, after, top)
+  } by {
+    if top == id {
+      prove kept_below(branches, after, top) >= 0
+    } else if branches[id].ancestors.has(top) {
+      slots_around(branches, before, top)
+      slots_around(branches, after, top)
+      prove kept_outside(branches, after, top) <= kept_outside(branches, before, top)
+    } else {
+      prove every other in branches[id].ancestors { not is_below(branches, other, top) }
+      prove kept_below(branches, after, top) >= kept_below(branches, before, top)
+    }
+  }
+}
+
+// Slots that `id` gives up only leave an ancestor's part of the tree once that has been repaid.
+proof fn repaying_keeps_loans(
+  branches: Map<Id, Branch>,
+  last_id: Int,
+  before: Ledger,
+  after: Ledger,
+  id: Id,
+) {
+  require is_forest(branches, last_id) and branches.has(id) and loans_are_below(branches, before)
+  require every other, _ in before.accounts { branches.has(other) }
+  require after.capacity == before.capacity
+    and repays_in_order(before, after, id, branches[id].ancestors)
+  require every other: Id {
+    other == id
+      or (after.granted(other) == before.granted(other) and after.kept(other) >= before.kept(other))
+  }
+
+  require if after.accounts.get(id) is some(account) {
+    account.size - account.kept <= kept_below(branches, before, id)
+  }
+
+  claim loans_are_below(branches, after)
+
+  prove every top, account in after.accounts {
+    account.size - account.kept <= kept_below(branches, after, top)
+  } by {
+    if account.kept == account.size {
+      prove kept_below(branches, after, top) >= 0
+    } else if branches[id].ancestors.find(top) is some(at) {
+      slots_around(branches, before, top)
+      slots_around(branches, after, top)
+      prove every other in branches[id].ancestors[..at] { is_below(branches, other, top) }
+      prove kept_outside(branches, after, top) == kept_outside(branches, before, top)
+    } else {
+      prove kept_below(branches, after, top) >= kept_below(branches, before, top)
+    }
+  }
+}
+
+// Changing the accounts of older branches doesn't change what's kept below the younger ones.
+proof fn later_branches_stay_settled(
+  branches: Map<Id, Branch>,
+  last_id: Int,
+  at: Int,
+  before: Ledger,
+  after: Ledger,
+) {
+  require is_forest(branches, last_id) and 0 <= at < branches.size
+  require every id: Id {
+    id <= branches.keys()[at] or after.accounts.get(id) == before.accounts.get(id)
+  }
+
+  claim kept_below(branches, after, branches.keys()[at])
+    == kept_below(branches, before, branches.keys()[at])
+  claim every top in branches.keys()[at + 1..] {
+    is_settled(branches, after, top) == is_settled(branches, before, top)
+  }
+
+  prove every top in branches.keys()[at..] {
+    kept_below(branches, after, top) == kept_below(branches, before, top)
+  } by {
+    prove top >= branches.keys()[at]
+  }
+}
+
+// A pass from the youngest branch to the oldest adds up some amount, by handing each total to the
+// parent. This says that `totals` is right, once the pass has `left` branches to go.
+pub spec fn has_totals(
+  branches: Map<Id, Branch>,
+  left: Int,
+  totals: Map<Id, Int>,
+  amount: fn(Id) -> Int,
+) -> Bool {
+  ids = branches.keys()
+  0 <= left <= ids.size and every top in ids[..left] {
+    (totals.get(top) else 0) == handed_up(branches, ids[left - 1], top, amount)
+  }
+}
+
+// What has reached `top` when `next` is the youngest branch that's left.
+pub spec fn handed_up(branches: Map<Id, Branch>, next: Id, top: Id, amount: fn(Id) -> Int) -> Int {
+  branches.keys().sum(id => if has_reached(branches, next, id, top) { amount(id) } else { 0 })
+}
+
+pub spec fn has_reached(branches: Map<Id, Branch>, next: Id, id: Id, top: Id) -> Bool {
+  id > next
+    and is_below(branches, id, top)
+    and every ancestor in branches[id].ancestors { ancestor <= top or ancestor > next }
+}
+
+// The youngest branch that's left has had all that's below it.
+pub proof fn total_is_complete(
+  branches: Map<Id, Branch>,
+  last_id: Int,
+  at: Int,
+  totals: Map<Id, Int>,
+  amount: fn(Id) -> Int,
+) {
+  require is_forest(branches, last_id) and 0 <= at and has_totals(branches, at + 1, totals, amount)
+
+  spec next = branches.keys()[at]
+  claim (totals.get(next) else 0)
+    == branches.keys().sum(id => if is_below(branches, id, next) { amount(id) } else { 0 })
+
+  prove every id: Id {
+    has_reached(branches, next, id, next) == is_below(branches, id, next)
+  }
+}
+
+// Doing the branch at `at` adds its own amount, and its total, to its parent's. The amounts of the
+// branches that are left may change meanwhile.
+pub proof fn hand_up(
+  branches: Map<Id, Branch>,
+  last_id: Int,
+  at: Int,
+  totals: Map<Id, Int>,
+  before: fn(Id) -> Int,
+  after: fn(Id) -> Int,
+) {
+  require is_forest(branches, last_id) and 0 <= at and has_totals(branches, at + 1, totals, before)
+
+  spec ids = branches.keys()
+  spec done = ids[at]
+
+  require every id in ids { after(id) >= 0 and (id <= done or after(id) == before(id)) }
+
+  claim every top in ids[..at] {
+    handed_up(branches, ids[at - 1], top, after)
+      == (totals.get(top) else 0)
+        + if branches[done].parent() == top { (totals.get(done) else 0) + after(done) } else { 0 }
+  }
+
+  claim if branches[done].parent() is some(parent) {
+    ids[..at].has(parent)
+      and 0 <= (totals.get(parent) else 0)
+      and (totals.get(parent) else 0) + (totals.get(done) else 0) + after(done) <= ids.sum(after)
+  }
+
+  prove every top in ids[..at] {
+    handed_up(branches, ids[at - 1], top, after)
+      == handed_up(branches, done, top, before)
+        + if branches[done].parent() == top {
+          handed_up(branches, done, done, before) + after(done)
+        } else {
+          0
+        }
+  } by {
+    hand_up_to(branches, last_id, done, ids[at - 1], top, before, after)
+  }
+
+  if branches[done].parent() is some(parent) {
+    prove parent < done and ids.has(parent)
+    prove ids[..at].has(parent)
+    prove handed_up(branches, ids[at - 1], parent, after) <= ids.sum(after)
+    prove handed_up(branches, done, parent, before) >= 0
+  }
+}
+
+proof fn hand_up_to(
+  branches: Map<Id, Branch>,
+  last_id: Int,
+  done: Id,
+  next: Id,
+  top: Id,
+  before: fn(Id) -> Int,
+  after: fn(Id) -> Int,
+) {
+  require is_forest(branches, last_id) and branches.has(done) and top <= next < done
+  require every id, _ in branches {
+    id <= next or id == done or (id > done and after(id) == before(id))
+  }
+
+  spec is_parent = branches[done].parent() == top
+  claim handed_up(branches, next, top, after)
+    == handed_up(branches, done, top, before)
+      + if is_parent { handed_up(branches, done, done, before) + after(done) } else { 0 }
+
+  prove every id: Id {
+    has_reached(branches, done, id, done) == is_below(branches, id, done)
+  }
+
+  prove has_reached(branches, next, done, top) == is_parent
+  prove every id, _ in branches {
+    if is_below(branches, id, done) {
+      not has_reached(branches, done, id, top) and has_reached(branches, next, id, top) == is_parent
+    } else {
+      id == done or has_reached(branches, next, id, top) == has_reached(branches, done, id, top)
+    }
+  }
+
+  same_terms(branches.keys(), [done], id => if id == done { after(id) } else { 0 })
+}
