@@ -7,6 +7,7 @@ import net
 import system
 import tasks
 import unix
+import ./branches { Tree }
 import ./broker { Broker, Call, Ticket }
 import ./home
 import ./ledger { Count }
@@ -39,6 +40,14 @@ type Daemon {
 
 // Serves until the program is killed, which is safe at any moment.
 pub fn serve(folder: Path, capacity: Count) {
+  // Nobody hears of a grant or a stop that a restart would forget. If a save fails, the broker
+  // exits. Only a message that isn't valid is answered between rounds.
+  claim before Daemon.reply(_, _, reply) { reply is :refused(_) or is_saved() }
+  claim before ProcessControl.signal_exact(_, _, _) { is_saved() }
+  claim never uses Conns.send except [Daemon.reply]
+  claim never uses Tree.grant except [Broker.run_round]
+  claim never uses Tree.stop except [Broker.run_round]
+
   _lock = home.claim_folder(folder)
   max_connections = room_for_connections()
   limits = conns.Limits {
@@ -71,6 +80,11 @@ pub fn serve(folder: Path, capacity: Count) {
     pause =
       max(if calls.is_empty() { min(pause * 2, longest_pause) } else { shortest_pause }, cost * 10)
   }
+}
+
+// Whether each round so far has been followed by a save.
+spec fn is_saved() -> Bool {
+  Records.save.calls.size == Broker.run_round.calls.size and Records.save never failed
 }
 
 fn room_for_connections() -> Size {
@@ -149,8 +163,7 @@ fn Daemon.read(edit self, key: Key, bytes: [u8]) -> Call? {
 }
 
 fn Daemon.run_round(edit self, calls: [(Key, Call)]) {
-  // Nobody hears of a grant or a stop that a restart would forget. If the save fails, the broker
-  // exits.
+  // The save comes after the round's decisions.
   claim before Broker.run_round(_, _) { Records.save never called }
   claim before Daemon.reply(_, _, _) { Records.save returned _ }
   claim before ProcessControl.signal_exact(_, _, _) { Records.save returned _ }

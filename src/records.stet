@@ -41,6 +41,11 @@ fn restore(contents: [u8]) -> Tree? {
 }
 
 pub fn Records.save(edit self, tree: Tree) {
+  // It only skips the write if the last one that succeeded was the same.
+  claim if succeeds { @written == json.encode(tree.saved()) }
+  claim @written == old @written
+    or any io.save(file, contents, _) returned _ { file == @file and contents == @written }
+
   contents = json.encode(tree.saved())
   if contents == @written { return }
   io.save(@file, contents, durable: false)
