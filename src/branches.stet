@@ -62,7 +62,7 @@ pub type Tree {
   claim is_forest(@branches, @last_id)
   claim is_booked(@branches, @ledger)
   claim loans_are_below(@branches, @ledger)
-  claim every _, id in @by_keeper { @branches.has(id) }
+  claim is_indexed(@branches, @by_keeper)
 
 // The branches are in order of arrival, and each has a whole line of ancestors that were granted.
 pub spec fn is_forest(branches: Map<Id, Branch>, last_id: Int) -> Bool {
@@ -92,6 +92,12 @@ pub spec fn is_booked(branches: Map<Id, Branch>, ledger: Ledger) -> Bool {
       (if branch.phase is :running { ledger.accounts.has(id) })
         and (if branch.phase is :waiting { branch.request.size <= ledger.capacity })
     }
+}
+
+// Each keeper has just one branch, so a request that's sent again is never granted twice.
+spec fn is_indexed(branches: Map<Id, Branch>, by_keeper: Map<Identity, Id>) -> Bool {
+  (every keeper, id in by_keeper { branches.has(id) and branches[id].request.keeper == keeper })
+    and every id, branch in branches { by_keeper.get(branch.request.keeper) == id }
 }
 
 pub spec fn is_below(branches: Map<Id, Branch>, id: Id, top: Id) -> Bool {
@@ -130,7 +136,7 @@ pub fn Tree.has_been_granted(self, id: Id) -> Bool {
 
 // Adds a waiting request. Under a branch that's being stopped, it's stopped too.
 pub fn Tree.admit(edit self, parent: Id?, take request: Request) -> Id {
-  require request.size <= @ledger.capacity
+  require request.size <= @ledger.capacity and not @by_keeper.has(request.keeper)
   require if parent is some(id) { @has_been_granted(id) }
 
   stopped_with = if parent is some(id) { @branches[id].stopped_with } else { none }
@@ -251,6 +257,7 @@ pub fn Tree.recover(edit self, presence: Presence) {
     invariant @branches.keys() == ids
     invariant every other, branch in @branches {
       branch.ancestors == (old @branches)[other].ancestors
+        and branch.request == (old @branches)[other].request
     }
 
     invariant loans_are_below(old @branches, @ledger)
@@ -331,6 +338,7 @@ pub fn Tree.stop(edit self, victim: Id, report: Str) {
     invariant @branches.keys() == (old @branches).keys()
     invariant every other, branch in @branches {
       branch.ancestors == (old @branches)[other].ancestors
+        and branch.request == (old @branches)[other].request
     }
 
     invariant is_forest(@branches, @last_id) and is_booked(@branches, @ledger)
@@ -363,34 +371,53 @@ pub data SavedBranch {
 pub Saved is Json { is_saved = true }
 
 pub fn Tree.saved(self) -> Saved {
-  var saved = Saved { capacity: @ledger.capacity, last_id: @last_id, branches: [], stops: @stops }
-  for id, branch in @branches {
-    if branch.phase is :waiting { continue }
-    saved.branches.push(SavedBranch {
+  claim is_record_of(result, self)
+
+  granted = @branches.keys().filter(id => @has_been_granted(id))
+  branches = granted.map(id => {
+    branch = @branches[id]
+    SavedBranch {
       id,
       parent: branch.parent(),
       request: branch.request,
       has_started: branch.has_started,
       stopped_with: branch.stopped_with,
       kept: @ledger.accounts.get(id)?.kept,
-    })
-  }
+    }
+  })
 
-  saved
+  Saved { capacity: @ledger.capacity, last_id: @last_id, branches, stops: @stops }
 }
 
 // Returns none if `saved` doesn't describe a tree that could have existed.
 pub fn Tree.restore(saved: Saved) -> Tree? {
+  claim every original: Tree {
+    if is_record_of(saved, original) { result is some(tree) and has_same_grants(tree, original) }
+  }
+
   var branches = Map<Id, Branch>(), by_keeper = Map<Identity, Id>()
   var ledger = Ledger.new(saved.capacity), last_id = 0
-  for each_branch in saved.branches {
+  for at, each_branch in saved.branches {
     invariant is_forest(branches, last_id) and is_booked(branches, ledger)
+    invariant is_indexed(branches, by_keeper) and ledger.capacity == saved.capacity
     invariant 0 <= last_id <= saved.last_id
+    invariant last_id == if at == 0 { 0 } else { saved.branches[at - 1].id }
     invariant every _, branch in branches { branch.phase is not :waiting }
-    invariant every _, id in by_keeper { branches.has(id) }
+    invariant every original: Tree {
+      if is_record_of(saved, original) { has_grants_up_to(branches, ledger, original, last_id) }
+    }
 
     SavedBranch { id, parent, request, has_started, stopped_with, kept } = each_branch
-    if not (last_id < id <= saved.last_id) { return none }
+    prove every original: Tree {
+      if is_record_of(saved, original) {
+        (every other in last_id + 1..id { not original.has_been_granted(other) })
+          and original.ledger.kept(id) <= ledger.free
+      }
+    } by {
+      next_record_fits(saved, original, at, branches, ledger, last_id, id)
+    }
+
+    if not (last_id < id <= saved.last_id) or by_keeper.has(request.keeper) { return none }
     if parent is some(above) and not branches.has(above) { return none }
     if kept is some(count) {
       if count > request.size { return none }
@@ -404,8 +431,43 @@ pub fn Tree.restore(saved: Saved) -> Tree? {
     last_id = id
   }
 
+  prove every original: Tree {
+    if is_record_of(saved, original) {
+      has_grants_up_to(branches, ledger, original, saved.last_id)
+        and loans_are_below(branches, ledger)
+        and ledger.free == original.ledger.free
+    }
+  } by {
+    all_records_are_read(saved, original, branches, ledger, last_id)
+  }
+
   if not loans_add_up(branches, ledger) { return none }
   Tree { branches, by_keeper, ledger, last_id: saved.last_id, stops: saved.stops }
+}
+
+// Whether two trees have the same grants, loans and stops. Only the second has waiting requests.
+pub spec fn has_same_grants(tree: Tree, original: Tree) -> Bool {
+  has_grants_up_to(tree.branches, tree.ledger, original, original.last_id)
+    and tree.ledger.capacity == original.ledger.capacity
+    and tree.ledger.free == original.ledger.free
+    and tree.last_id == original.last_id
+    and tree.stops == original.stops
+}
+
+spec fn has_grants_up_to(
+  branches: Map<Id, Branch>,
+  ledger: Ledger,
+  original: Tree,
+  last_id: Int,
+) -> Bool {
+  every id: Id {
+    if id <= last_id and original.has_been_granted(id) {
+      branches.get(id) == original.branches.get(id)
+        and ledger.accounts.get(id) == original.ledger.accounts.get(id)
+    } else {
+      not branches.has(id) and not ledger.accounts.has(id)
+    }
+  }
 }
 
 fn loans_add_up(branches: Map<Id, Branch>, ledger: Ledger) -> Bool {

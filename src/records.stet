@@ -2,7 +2,7 @@
 import error
 import io
 import json
-import ./branches { Saved, Tree }
+import ./branches { Saved, Tree, has_same_grants }
 import ./census { Census }
 import ./ledger { Count }
 
@@ -38,6 +38,11 @@ pub fn Records.load(self, capacity: Count) -> Tree {
 
 fn restore(contents: [u8]) -> Tree? {
   Tree.restore(try json.try_decode<Saved>(try contents.utf8()))
+}
+
+// What a broker saves is never refused, and gives the next one every grant, loan and stop.
+pub proof fn restart_keeps_grants(tree: Tree) {
+  claim restore(json.encode(tree.saved())) is some(restored) and has_same_grants(restored, tree)
 }
 
 pub fn Records.save(edit self, tree: Tree) {

@@ -64,7 +64,8 @@ test "a damaged file is refused" {
     good.replace(`"parent":1`, `"parent":2`),
     good.replace(`"kept":1`, `"kept":2`),
     good.replace(`"kept":2`, `"kept":1`),  // The job has lent more than its child has.
+    good.replace(`"pid":102,"started":1002`, `"pid":101,"started":1001`),  // One keeper has both.
   ]
-  io.save("broker/state-first.json", damaged[each(0..5)])
+  io.save("broker/state-first.json", damaged[each(0..6)])
   expect boot("first").load(4) fails error.Error { .. }
 }

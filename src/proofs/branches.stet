@@ -319,3 +319,77 @@ proof fn hand_up_to(
 
   same_terms(branches.keys(), [done], id => if id == done { after(id) } else { 0 })
 }
+
+// Whether `saved` lists just the branches of `tree` that have been granted, in order.
+pub spec fn is_record_of(saved: Saved, tree: Tree) -> Bool {
+  saved.capacity == tree.ledger.capacity
+    and saved.last_id == tree.last_id
+    and saved.stops == tree.stops
+    and (every j in 0..saved.branches.size {
+      every i in 0..j { saved.branches[i].id < saved.branches[j].id }
+    })
+    and (every id, branch in tree.branches {
+      branch.phase is :waiting or saved.branches.any(record => record.id == id)
+    })
+    and every record in saved.branches {
+      tree.branches.get(record.id) is some(branch)
+        and branch.phase is not :waiting
+        and record.parent == branch.parent()
+        and record.request == branch.request
+        and record.has_started == branch.has_started
+        and record.stopped_with == branch.stopped_with
+        and record.kept == tree.ledger.accounts.get(record.id)?.kept
+    }
+}
+
+// No grant is skipped, and the ones that have been read leave enough slots for the next.
+proof fn next_record_fits(
+  saved: Saved,
+  original: Tree,
+  at: Int,
+  branches: Map<Id, Branch>,
+  ledger: Ledger,
+  last_id: Int,
+  next: Id,
+) {
+  require is_record_of(saved, original) and has_grants_up_to(branches, ledger, original, last_id)
+  require 0 <= at < saved.branches.size and ledger.capacity == saved.capacity
+  require last_id == if at == 0 { 0 } else { saved.branches[at - 1].id }
+  require next == saved.branches[at].id
+  claim every other in last_id + 1..next { not original.has_been_granted(other) }
+  claim original.ledger.kept(next) <= ledger.free
+
+  accounts_add_up(original.branches, ledger)
+  accounts_add_up(original.branches, original.ledger)
+  ids = original.branches.keys()
+  same_terms(ids, [next], id => if id == next { original.ledger.kept(id) } else { 0 })
+  prove ids.sum(id => ledger.kept(id) + if id == next { original.ledger.kept(id) } else { 0 })
+    <= ids.sum(id => original.ledger.kept(id))
+}
+
+proof fn all_records_are_read(
+  saved: Saved,
+  original: Tree,
+  branches: Map<Id, Branch>,
+  ledger: Ledger,
+  last_id: Int,
+) {
+  require is_record_of(saved, original) and has_grants_up_to(branches, ledger, original, last_id)
+  require ledger.capacity == saved.capacity
+  require last_id == if saved.branches.last() is some(last) { last.id } else { 0 }
+  claim has_grants_up_to(branches, ledger, original, saved.last_id)
+  claim loans_are_below(branches, ledger)
+  claim ledger.free == original.ledger.free
+
+  prove every id, branch in original.branches { branch.phase is :waiting or id <= last_id }
+  prove every id: Id { ledger.accounts.get(id) == original.ledger.accounts.get(id) }
+
+  accounts_add_up(original.branches, ledger)
+  accounts_add_up(original.branches, original.ledger)
+  prove every top, _ in ledger.accounts {
+    kept_below(original.branches, ledger, top)
+      == kept_below(original.branches, original.ledger, top)
+  }
+
+  loans_carry_over(original.branches, branches, ledger)
+}
