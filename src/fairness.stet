@@ -6,7 +6,7 @@
 // Within a job, requests go depth first, so that a branch that has begun can finish before another
 // begins.
 import ./activity { Effort }
-import ./branches { Branch, Tree }
+import ./branches { Branch, Tree, has_no_repeats }
 import ./holdings { Holdings }
 import ./ledger { Count, Id }
 import ./workload { Workload }
@@ -101,6 +101,8 @@ pub fn Turns.review(
   var verdicts = List<(Id, Verdict)>()
   var within_jobs = Map<Id, Reservation>(), across_jobs: Reservation? = none
   for wait in @in_order(waits, load, tree.ledger.capacity) {
+    prove tree.branches.get(wait.id) == wait
+    proof branches.ancestors_differ(tree, wait.id)
     job = wait.job()
     lenders = wait.lenders(idle)
     loans = lenders.sum(id => tree.ledger.kept(id))
@@ -113,6 +115,7 @@ pub fn Turns.review(
       // Other jobs aren't held back while the request's own job leaves no room for it. A parent
       // that has only woken for a moment will lend again, so it isn't in the way.
       willing = wait.ancestors.filter(id => efforts[id] is not :computing)
+      proof branches.filter_has_no_repeats(wait.ancestors, id => efforts.get(id) != :computing)
       needed = size + own_job.in_the_way(tree, job, willing)
       if other_jobs.depth_to_hold_back(tree, holdings => holdings.left_for(job) >= needed)
           is some(reach) {
@@ -163,6 +166,8 @@ fn Outlook.depth_to_hold_back(edit self, tree: Tree, has_room: fn(Holdings) -> B
 
 // The slots that a job's parents would keep, apart from those of `lenders`.
 fn Outlook.in_the_way(edit self, tree: Tree, job: Id, lenders: [Id]) -> Int {
+  proved require has_no_repeats(lenders)
+
   @look(tree, @deepest)
   @by_depth[@deepest].left_for(job) - @by_depth[@deepest].room(lenders)
 }

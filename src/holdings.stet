@@ -1,39 +1,123 @@
 // Looks ahead: how many slots could a request get, once all but some branches have finished?
-import ./branches { Tree }
-import ./ledger { Id }
+part proofs/holdings
+
+import ./branches { Tree, has_no_repeats, has_totals, is_below }
+import ./ledger { Id, Ledger }
 
 // What the branches that stay would keep, if each lent all that it could to those below it.
-pub type Holdings { free: Int, pub readonly kept: Map<Id, Int>, by_job: Map<Id, Int> = Map() }
+pub type Holdings { free: Size, pub readonly kept: Map<Id, Size>, by_job: Map<Id, Size> = Map() }
+  claim @free + @kept.values().sum() <= 1 << 56
+  claim every _, held in @by_job { @free + held <= 1 << 56 }
+
+// A running branch that stays keeps just the slots that its descendants don't.
+pub spec fn least_kept(tree: Tree, staying: Set<Id>, id: Id) -> Int {
+  claim result >= 0
+  decreases (max(tree.last_id - id + 1, 0), 0)
+
+  branch = tree.branches.get(id) else return 0
+  if branch.phase is not :running or not staying.has(id) { return 0 }
+  max(branch.request.size - least_below(tree, staying, id, id + 1), 0)
+}
+
+// What the descendants of `top` would keep, counting those from `first` on.
+spec fn least_below(tree: Tree, staying: Set<Id>, top: Id, first: Int) -> Int {
+  decreases (max(tree.last_id - first + 1, 0), 1)
+
+  if not (0 <= first <= tree.last_id) { return 0 }
+  own = if is_below(tree.branches, first, top) { least_kept(tree, staying, first) } else { 0 }
+  own + least_below(tree, staying, top, first + 1)
+}
+
+// The slots that the branches that stay would leave for a request that can borrow from `lenders`.
+pub spec fn room_left(tree: Tree, staying: Set<Id>, lenders: [Id]) -> Int {
+  tree.ledger.capacity
+    - tree.branches.keys().sum(id => least_kept(tree, staying, id))
+    + lenders.sum(id => least_kept(tree, staying, id))
+}
+
+// However the slots are shared out while those branches run, a request can't get more than that.
+pub proof fn never_more_room(tree: Tree, staying: Set<Id>, wait: Id, later: Ledger) {
+  require tree.branches.has(wait) and later.capacity == tree.ledger.capacity
+  require branches.loans_are_below(tree.branches, later)
+  require every id, _ in later.accounts { tree.branches.has(id) }
+  require every id in staying { later.granted(id) == tree.ledger.granted(id) }
+
+  spec lenders = tree.branches[wait].ancestors
+  claim later.free + lenders.sum(id => later.kept(id)) <= room_left(tree, staying, lenders)
+
+  branches.accounts_add_up(tree.branches, later)
+  none_leaves_more(tree, staying, id => later.kept(id), wait)
+}
+
+pub spec fn Holdings.is_for(self, tree: Tree, staying: Set<Id>) -> Bool {
+  @free == room_left(tree, staying, [])
+    and every id: Id { (@kept.get(id) else 0) == least_kept(tree, staying, id) }
+}
 
 pub fn Holdings.of(tree: Tree, staying: Set<Id>) -> Holdings {
-  var holdings = Holdings { free: tree.ledger.capacity, kept: Map() }
+  claim never panics
+  claim result.is_for(tree, staying)
+
+  var free: Size = tree.ledger.capacity, kept = Map<Id, Size>(), by_job = Map<Id, Size>()
   var kept_below = Map<Id, Int>()
-  for id in reverse tree.branches.keys() {
+  ids = tree.branches.keys()
+  proof never_more_than_exist(tree, staying)
+  for at, id in reverse ids {
+    invariant has_totals(tree.branches, at, kept_below, each => least_kept(tree, staying, each))
+    invariant free + ids[at..].sum(each => least_kept(tree, staying, each)) == tree.ledger.capacity
+    invariant free + kept.values().sum() == tree.ledger.capacity
+    invariant every _, held in by_job { free + held <= tree.ledger.capacity }
+    invariant every other, _ in kept { ids[at..].has(other) }
+    invariant every other in ids[at..] {
+      (kept.get(other) else 0) == least_kept(tree, staying, other)
+    }
+
+    proof branches.total_is_complete(
+      tree.branches,
+      tree.last_id,
+      at,
+      kept_below,
+      each => least_kept(tree, staying, each),
+    )
+    proof branches.hand_up(
+      tree.branches,
+      tree.last_id,
+      at,
+      kept_below,
+      each => least_kept(tree, staying, each),
+      each => least_kept(tree, staying, each),
+    )
     branch = tree.branches[id]
     var total = kept_below.get(id) else 0
     if branch.phase is :running and staying.has(id) {
-      kept = max(branch.request.size - total, 0)
-      holdings.kept[id] = kept
-      holdings.by_job.get_or_insert(branch.job(), 0) += kept
-      holdings.free -= kept
-      total += kept
+      own = max(branch.request.size - total, 0)
+      prove own == least_kept(tree, staying, id) by { keeps_the_rest(tree, staying, id) }
+      prove ids[at..].sum(each => least_kept(tree, staying, each)) <= tree.ledger.capacity
+      kept[id] = own
+      by_job.get_or_insert(branch.job(), 0) += own
+      free -= own
+      total += own
     }
 
     if branch.parent() is some(parent) { kept_below.get_or_insert(parent, 0) += total }
   }
 
-  holdings
+  Holdings { free, kept, by_job }
 }
 
 // The most slots that a request could get, with loans from `lenders`.
-pub fn Holdings.room(self, lenders: [Id]) -> Int {
-  var room = @free
-  for lender in lenders {
-    if @kept.get(lender) is some(kept) { room += kept }
+pub fn Holdings.room(self, lenders: [Id]) -> Size {
+  proved require has_no_repeats(lenders)
+  claim never panics
+  claim every tree: Tree {
+    every staying: Set<Id> {
+      if @is_for(tree, staying) { result == room_left(tree, staying, lenders) }
+    }
   }
 
-  room
+  proof some_of_the_values(@kept, lenders)
+  @free + lenders.sum(id => @kept.get(id) else 0)
 }
 
 // The slots that other jobs would leave for this one.
-pub fn Holdings.left_for(self, job: Id) -> Int { @free + (@by_job.get(job) else 0) }
+pub fn Holdings.left_for(self, job: Id) -> Size { @free + (@by_job.get(job) else 0) }

@@ -43,7 +43,7 @@ pub fn stop_report(tree: Tree, found: Deadlock, work: Map<Id, Duration>) -> Text
 
     report.add("\n  {"  ".repeat(depth)}{title(branch)} ")
     if branch.phase is :waiting {
-      report.add(describe_wait(tree, holdings, branch))
+      report.add(describe_wait(tree, holdings, id))
     } else {
       held = if branch.phase is :running { branch.request.size } else { 0 }
       report.add("holds {slots(held)}, has done {seconds(work[id])} of work, and is blocked on:")
@@ -53,8 +53,10 @@ pub fn stop_report(tree: Tree, found: Deadlock, work: Map<Id, Duration>) -> Text
   report
 }
 
-fn describe_wait(tree: Tree, holdings: Holdings, wait: Branch) -> Text {
-  blockers = holdings.kept.keys().filter(id => holdings.kept[id] > 0 and not wait.ancestors.has(id))
+fn describe_wait(tree: Tree, holdings: Holdings, id: Id) -> Text {
+  wait = tree.branches[id]
+  blockers =
+    holdings.kept.keys().filter(each => holdings.kept[each] > 0 and not wait.ancestors.has(each))
   capacity = tree.ledger.capacity
   held = capacity - holdings.room(wait.ancestors)
   "waits for {slots(wait.request.size)}, but {held} of the {capacity} are with {numbers(blockers.sorted())}"

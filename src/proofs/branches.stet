@@ -13,14 +13,37 @@ proof fn ancestors_stay(branches: Map<Id, Branch>, last_id: Int, gone: Set<Id>, 
   if branches[id].parent() is some(parent) { ancestors_stay(branches, last_id, gone, parent) }
 }
 
-spec fn has_no_repeats(ids: [Id]) -> Bool {
+pub spec fn has_no_repeats(ids: [Id]) -> Bool {
   every j in 0..ids.size {
     every i in 0..j { ids[i] != ids[j] }
   }
 }
 
+// Each of a branch's ancestors is older than the one before.
+pub proof fn ancestors_differ(tree: Tree, id: Id) {
+  require tree.branches.has(id)
+
+  spec ancestors = tree.branches[id].ancestors
+  claim every j in 0..ancestors.size {
+    every i in 0..j { ancestors[i] > ancestors[j] }
+  }
+
+  claim has_no_repeats(ancestors)
+
+  prove every j in 0..ancestors.size {
+    every i in 0..j {
+      tree.branches[ancestors[i]].ancestors[j - i - 1] == ancestors[j]
+    }
+  }
+}
+
+pub proof fn filter_has_no_repeats(ids: [Id], is_kept: fn(Id) -> Bool) {
+  require has_no_repeats(ids)
+  claim has_no_repeats(ids.filter(is_kept))
+}
+
 // Ids that count for nothing can be left out of a sum, and the order doesn't matter.
-proof fn same_terms(a: [Id], b: [Id], term: fn(Id) -> Int) {
+pub proof fn same_terms(a: [Id], b: [Id], term: fn(Id) -> Int) {
   require has_no_repeats(a) and has_no_repeats(b)
   require every id in a { term(id) == 0 or b.has(id) }
   require every id in b { term(id) == 0 or a.has(id) }
@@ -40,7 +63,7 @@ proof fn same_terms(a: [Id], b: [Id], term: fn(Id) -> Int) {
 }
 
 // Every slot that's held is kept by some branch.
-proof fn accounts_add_up(branches: Map<Id, Branch>, ledger: Ledger) {
+pub proof fn accounts_add_up(branches: Map<Id, Branch>, ledger: Ledger) {
   require every id, _ in ledger.accounts { branches.has(id) }
   claim branches.keys().sum(id => ledger.kept(id)) + ledger.free == ledger.capacity
 
