@@ -125,6 +125,47 @@ proof fn none_leaves_more(tree: Tree, staying: Set<Id>, held: fn(Id) -> Int, wai
   split_off(tree, lenders, others, id => least_kept(tree, staying, id))
 }
 
+// A request has at least as much room if only some of the same branches stay.
+pub proof fn fewer_leave_more(tree: Tree, fewer: Set<Id>, more: Set<Id>, wait: Id) {
+  require tree.branches.has(wait) and every id in fewer { more.has(id) }
+
+  spec lenders = tree.branches[wait].ancestors
+  claim room_left(tree, more, lenders) <= room_left(tree, fewer, lenders)
+
+  prove covers(tree, fewer, id => least_kept(tree, more, id)) by { least_covers(tree, more) }
+  none_leaves_more(tree, fewer, id => least_kept(tree, more, id), wait)
+}
+
+proof fn least_covers(tree: Tree, staying: Set<Id>) {
+  claim covers(tree, staying, id => least_kept(tree, staying, id))
+
+  prove every id, branch in tree.branches {
+    if branch.phase is :running and staying.has(id) {
+      branch.request.size
+        <= least_kept(tree, staying, id)
+          + total_below(tree, id, each => least_kept(tree, staying, each))
+    }
+  } by {
+    keeps_the_rest(tree, staying, id)
+  }
+}
+
+// A request has the whole machine if only its own ancestors stay.
+pub proof fn all_is_left(tree: Tree, staying: Set<Id>, wait: Id) {
+  require tree.branches.has(wait)
+
+  spec lenders = tree.branches[wait].ancestors
+
+  require every id, branch in tree.branches {
+    if staying.has(id) and branch.phase is :running { lenders.has(id) }
+  }
+
+  claim room_left(tree, staying, lenders) == tree.ledger.capacity
+
+  branches.ancestors_differ(tree, wait)
+  branches.same_terms(tree.branches.keys(), lenders, id => least_kept(tree, staying, id))
+}
+
 proof fn split_off(tree: Tree, some_ids: [Id], others: [Id], held: fn(Id) -> Int) {
   require has_no_repeats(some_ids) and every id in some_ids { tree.branches.has(id) }
   require every id, _ in tree.branches { others.has(id) == not some_ids.has(id) }
