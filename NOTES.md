@@ -66,8 +66,9 @@
 - Work that another service starts for a job, as through `at` or `ssh`, isn't part of the job.
 - A parent counts as blocked after 0.5 s in the same waits. One that has a handler just for SIGALRM
   may have set a time limit, so it doesn't.
-- A branch with less work is spared if stopping it wouldn't help to end the deadlock. Of two with
-  equal work, the younger is stopped.
+- A branch is only stopped if those with less work couldn't take its place, even all together. One
+  with less work is spared if the deadlock ends without it. Of two with equal work, the younger is
+  stopped.
 - A victim's processes get SIGTERM, and SIGKILL 3 s later. Its slots are held until they're gone.
 - With no broker, `start` fails, but a nested or already waiting request waits for one indefinitely.
 - The broker won't start with fewer slots than running jobs hold, with a damaged state file, or in a

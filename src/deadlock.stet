@@ -72,7 +72,10 @@ pub fn find(tree: Tree, blocked: Set<Id>, work: Map<Id, Duration>) -> Deadlock? 
 
   // Of two with equal work, the younger has less to lose.
   holders = holders_in(tree, stuck).sorted_by(id => (work[id], -id))
-  Deadlock { stuck, holders, victim: holders[cheapest_needed(tree, stuck, holders)] }
+  needed = cheapest_needed(tree, stuck, holders)
+
+  // If this one isn't enough by itself, the next search finds what remains of the deadlock.
+  Deadlock { stuck, holders, victim: needed[0] }
 }
 
 // The waiting requests, and their blocked ancestors.
@@ -191,14 +194,16 @@ fn makes_room(tree: Tree, stuck: Set<Id>, now: Holdings, holder: Id) -> Bool {
 }
 
 // Takes holders from the cheapest up until stopping them all would end the deadlock, and then
-// spares the cheap ones whose stop would be for nothing. Returns the position of the first that's
-// needed. If it isn't enough by itself, the next round finds what remains of the deadlock.
-fn cheapest_needed(tree: Tree, stuck: Set<Id>, holders: [Id]) -> Size {
+// spares each that isn't needed, from the dearest down. Returns the rest, cheapest first.
+fn cheapest_needed(tree: Tree, stuck: Set<Id>, holders: [Id]) -> List<Id> {
   var end = 1
   while not is_enough(tree, stuck, holders[..end]) { end += 1 }
-  var first: Size = 0
-  while is_enough(tree, stuck, holders[first + 1..end]) { first += 1 }
-  first
+  var needed = List<Id>()
+  for at in reverse 0..end {
+    if not is_enough(tree, stuck, holders[..at] + needed) { needed.insert(0, holders[at]) }
+  }
+
+  needed
 }
 
 fn is_enough(tree: Tree, stuck: Set<Id>, victims: [Id]) -> Bool {

@@ -85,6 +85,23 @@ test "two cheap branches are stopped in place of a dear one, cheapest first" {
   expect victim(tree, all_ids(tree), [(dear, 99), (b, 2), (c, 1)]) == c
 }
 
+test "of two that would each make up what's missing, the one with less work is stopped" {
+  var tree = Tree.new(9)
+  cheap = hoard(edit tree, none, 1, 9)
+  middling = hoard(edit tree, none, 1, 9)
+  wide = hoard(edit tree, none, 3, 9)
+  dear = hoard(edit tree, none, 4, 8)
+
+  // The dear one needs four more slots, which are the wide one's and either of the others'.
+  seconds = [(cheap, 1), (middling, 50), (wide, 60), (dear, 99)]
+  for next in [cheap, wide] {
+    expect victim(tree, all_ids(tree), seconds) == next
+    tree.stop(next, "")
+  }
+
+  expect victim(tree, all_ids(tree), seconds) is none
+}
+
 // Runs the real scheduler, with each branch finishing once it has no children, until nothing moves.
 fn play_out(take tree: Tree, effort: Effort = :waiting) -> Tree {
   var turns = Turns.new()
