@@ -121,6 +121,8 @@ pub fn Census.presence(self) -> Presence {
 // The processor time that each branch and everything below it has used, which is what stopping it
 // would throw away. Finished processes count, since their time passes to whoever waited for them.
 pub fn Census.work(self, tree: Tree) -> Map<Id, Duration> {
+  claim every id, _ in tree.branches { result.has(id) }
+
   var work = Map<Id, Duration>()
   for id in reverse tree.branches.keys() {
     var ticks = @members_of(id).sum(process => process.own_ticks + process.reaped_ticks)

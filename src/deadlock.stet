@@ -5,7 +5,7 @@
 // stuck.
 part proofs/deadlock
 
-import ./branches { Branch, Tree, is_below }
+import ./branches { Branch, Tree, has_no_repeats, is_below }
 import ./holdings { Holdings, room_left }
 import ./ledger { Id }
 
@@ -41,9 +41,57 @@ pub spec fn is_deadlock(tree: Tree, blocked: Set<Id>, ids: Set<Id>) -> Bool {
   not ids.is_empty() and is_stuck(tree, ids) and every id in ids { is_suspect(tree, blocked, id) }
 }
 
+pub spec fn would_be_stopped(tree: Tree, id: Id, victims: [Id]) -> Bool {
+  tree.branches.get(id) is some(branch) and any victim in victims { branch.is_within(victim) }
+}
+
+// Whether nothing would be left stuck, after stopping `victims` and everything below them.
+pub spec fn would_end(tree: Tree, stuck: Set<Id>, victims: [Id]) -> Bool {
+  opaque
+  every ids: Set<Id> {
+    if is_stuck_within(tree, ids, stuck) and not ids.is_empty() {
+      any id in ids { would_be_stopped(tree, id, victims) }
+    }
+  }
+}
+
+// Whether stopping `holder` would leave more room for a stuck request outside it.
+pub spec fn is_holder(tree: Tree, stuck: Set<Id>, holder: Id) -> Bool {
+  opaque
+  stuck.has(holder) and tree.branches.get(holder)?.phase == :running and every rest: Set<Id> {
+    if is_rest(tree, stuck, [holder], rest) {
+      any id in rest { gains_room(tree, stuck, rest, id) }
+    }
+  }
+}
+
+// Whether `victims` would end the deadlock, and none of them could be spared even if every holder
+// with less work were stopped in its place.
+pub spec fn is_cheapest_way(tree: Tree, stuck: Set<Id>, holders: [Id], victims: [Id]) -> Bool {
+  would_end(tree, stuck, victims)
+    and (every victim in victims { holders.has(victim) })
+    and every at, holder in holders {
+      if victims.has(holder) {
+        not would_end(tree, stuck, holders[..at] + victims.filter(id => id != holder))
+      }
+    }
+}
+
+// Whether `a` has less to lose than `b`. Of two with equal work, the younger does.
+pub spec fn loses_less(work: Map<Id, Duration>, a: Id, b: Id) -> Bool {
+  work.get(a) is some(first)
+    and work.get(b) is some(second)
+    and (first < second or (first == second and a > b))
+}
+
 // `blocked` has the branches whose processes are all waiting on their descendants.
 pub fn find(tree: Tree, blocked: Set<Id>, work: Map<Id, Duration>) -> Deadlock? {
-  claim if result is some(found) { found.stuck.has(found.victim) }
+  proved require every id, _ in tree.branches { work.has(id) }
+  claim never panics
+  claim terminates
+  claim if result is some(found) {
+    found.stuck.has(found.victim) and found.holders.has(found.victim)
+  }
 
   // What it finds is a deadlock, and it misses none.
   claim if result is some(found) { is_deadlock(tree, blocked, found.stuck) }
@@ -60,6 +108,24 @@ pub fn find(tree: Tree, blocked: Set<Id>, work: Map<Id, Duration>) -> Deadlock? 
     }
   }
 
+  // The victim has the least work of those that have to go.
+  claim if result is some(found) {
+    (every id: Id { found.holders.has(id) == is_holder(tree, found.stuck, id) })
+      and (every j in 0..found.holders.size {
+        every i in 0..j { loses_less(work, found.holders[i], found.holders[j]) }
+      })
+      and any victims: List<Id> {
+        is_cheapest_way(tree, found.stuck, found.holders, victims)
+          and victims.has(found.victim)
+          and every other in victims { not loses_less(work, other, found.victim) }
+      }
+  }
+
+  // No work is thrown away if stopping only branches that have done less would end the deadlock.
+  claim if result is some(found) {
+    not would_end(tree, found.stuck, found.holders.filter(id => loses_less(work, id, found.victim)))
+  }
+
   prove every ids: Set<Id> {
     if is_deadlock(tree, blocked, ids) { not blocked.is_empty() }
   } by {
@@ -72,7 +138,22 @@ pub fn find(tree: Tree, blocked: Set<Id>, work: Map<Id, Duration>) -> Deadlock? 
 
   // Of two with equal work, the younger has less to lose.
   holders = holders_in(tree, stuck).sorted_by(id => (work[id], -id))
+  prove every id: Id { holders.has(id) == is_holder(tree, stuck, id) }
+  prove has_no_repeats(holders)
+  prove every j in 0..holders.size {
+    every i in 0..j { loses_less(work, holders[i], holders[j]) }
+  }
+
+  proof holders_are_enough(tree, blocked, stuck, holders)
   needed = cheapest_needed(tree, stuck, holders)
+  prove every other in needed { not loses_less(work, other, needed[0]) }
+  proof cheaper_are_not_enough(
+    tree,
+    stuck,
+    holders,
+    needed,
+    holders.filter(id => loses_less(work, id, needed[0])),
+  )
 
   // If this one isn't enough by itself, the next search finds what remains of the deadlock.
   Deadlock { stuck, holders, victim: needed[0] }
@@ -170,23 +251,49 @@ fn shows_progress(tree: Tree, id: Id, suspects: Set<Id>, holdings: Holdings) -> 
 
 // What's left of `stuck` after stopping `victims` and everything below them.
 fn without(tree: Tree, stuck: Set<Id>, victims: [Id]) -> Set<Id> {
+  proved require every id in stuck { tree.branches.has(id) }
+  claim never panics
+  claim is_rest(tree, stuck, victims, result)
+
   gone = Set.of(victims)
-  stuck.filter(id => not tree.branches[id].path().any(step => gone.has(step)))
+  stuck.filter(
+    id => not gone.has(id) and not tree.branches[id].ancestors.any(above => gone.has(above))
+  )
 }
 
 // The stuck branches whose end would leave more room for a request outside them. That leaves out
 // one whose slots would only go back to a parent that's stuck too.
 fn holders_in(tree: Tree, stuck: Set<Id>) -> List<Id> {
-  claim every id in result { stuck.has(id) }
+  proved require every id in stuck { tree.branches.has(id) }
+  claim never panics
+  claim every id: Id { result.has(id) == is_holder(tree, stuck, id) }
+  claim has_no_repeats(result)
 
   now = Holdings.of(tree, stuck)
-  stuck.keys()
-    .filter(id => tree.branches[id].phase is :running and makes_room(tree, stuck, now, id))
+  prove every id: Id {
+    if is_holder(tree, stuck, id) { stuck.has(id) }
+  } by {
+    unfold is_holder(tree, stuck, id)
+  }
+
+  proof branches.filter_has_no_repeats(stuck.keys(), id => is_holder(tree, stuck, id))
+  stuck.keys().filter(id => makes_room(tree, stuck, now, id))
 }
 
 fn makes_room(tree: Tree, stuck: Set<Id>, now: Holdings, holder: Id) -> Bool {
+  proved require stuck.has(holder) and now.is_for(tree, stuck)
+  proved require every id in stuck { tree.branches.has(id) }
+  claim never panics
+  claim result == is_holder(tree, stuck, holder)
+
+  if tree.branches[holder].phase is not :running { return false }
   rest = without(tree, stuck, [holder])
   later = Holdings.of(tree, rest)
+  proof any_rest_will_do(tree, stuck, holder, rest)
+  prove every id in rest { has_no_repeats(tree.branches[id].ancestors) } by {
+    branches.ancestors_differ(tree, id)
+  }
+
   rest.any(id => {
     branch = tree.branches[id]
     branch.phase is :waiting and later.room(branch.ancestors) > now.room(branch.ancestors)
@@ -196,16 +303,43 @@ fn makes_room(tree: Tree, stuck: Set<Id>, now: Holdings, holder: Id) -> Bool {
 // Takes holders from the cheapest up until stopping them all would end the deadlock, and then
 // spares each that isn't needed, from the dearest down. Returns the rest, cheapest first.
 fn cheapest_needed(tree: Tree, stuck: Set<Id>, holders: [Id]) -> List<Id> {
-  var end = 1
-  while not is_enough(tree, stuck, holders[..end]) { end += 1 }
-  var needed = List<Id>()
-  for at in reverse 0..end {
-    if not is_enough(tree, stuck, holders[..at] + needed) { needed.insert(0, holders[at]) }
+  proved require is_stuck(tree, stuck) and not stuck.is_empty()
+  proved require has_no_repeats(holders) and would_end(tree, stuck, holders)
+  claim never panics
+  claim terminates
+  claim is_cheapest_way(tree, stuck, holders, result)
+  claim result.size > 0 and any at, holder in holders {
+    holder == result[0] and every victim in result { holders[at..].has(victim) }
   }
 
+  prove not would_end(tree, stuck, [])
+  var end = 1
+  while not is_enough(tree, stuck, holders[..end]) {
+    invariant 1 <= end <= holders.size
+    decreases holders.size - end
+
+    end += 1
+  }
+
+  var needed = List<Id>()
+  for at in reverse 0..end {
+    invariant is_spared_down_to(tree, stuck, holders, needed, at)
+
+    proof spare_or_keep(tree, stuck, holders, needed, at)
+    if not is_enough(tree, stuck, holders[..at] + needed[..]) { needed.insert(0, holders[at]) }
+  }
+
+  prove holders[..0] + needed == needed
   needed
 }
 
 fn is_enough(tree: Tree, stuck: Set<Id>, victims: [Id]) -> Bool {
-  stuck_among(tree, without(tree, stuck, victims)).is_empty()
+  proved require every id in stuck { tree.branches.has(id) }
+  claim never panics
+  claim result == would_end(tree, stuck, victims)
+
+  left = stuck_among(tree, without(tree, stuck, victims))
+  prove is_stuck_within(tree, left, stuck)
+    and every id in left { not would_be_stopped(tree, id, victims) }
+  left.is_empty()
 }

@@ -37,6 +37,28 @@ pub proof fn ancestors_differ(tree: Tree, id: Id) {
   }
 }
 
+// Of any two ancestors, one is below the other, and an ancestor's ancestors are ancestors.
+pub proof fn ancestors_are_in_line(tree: Tree, id: Id) {
+  require tree.branches.has(id)
+
+  spec ancestors = tree.branches[id].ancestors
+  claim every a in ancestors {
+    every b in ancestors {
+      a == b or is_below(tree.branches, a, b) or is_below(tree.branches, b, a)
+    }
+  }
+
+  claim every a in ancestors {
+    every b in tree.branches[a].ancestors { ancestors.has(b) }
+  }
+
+  prove every j in 0..ancestors.size {
+    every i in 0..j {
+      tree.branches[ancestors[i]].ancestors[j - i - 1] == ancestors[j]
+    }
+  }
+}
+
 pub proof fn filter_has_no_repeats(ids: [Id], is_kept: fn(Id) -> Bool) {
   require has_no_repeats(ids)
   claim has_no_repeats(ids.filter(is_kept))

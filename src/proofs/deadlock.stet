@@ -36,3 +36,185 @@ proof fn someone_holds(tree: Tree, blocked: Set<Id>, ids: Set<Id>) {
   first = ids.keys()[0]
   if every id in ids { not blocked.has(id) } { holdings.all_is_left(tree, ids, first) }
 }
+
+spec fn is_rest(tree: Tree, stuck: Set<Id>, victims: [Id], rest: Set<Id>) -> Bool {
+  every id: Id {
+    rest.has(id) == (stuck.has(id) and not would_be_stopped(tree, id, victims))
+  }
+}
+
+spec fn gains_room(tree: Tree, stuck: Set<Id>, rest: Set<Id>, id: Id) -> Bool {
+  tree.branches.get(id) is some(branch)
+    and branch.phase is :waiting
+    and room_left(tree, rest, branch.ancestors) > room_left(tree, stuck, branch.ancestors)
+}
+
+// The order of a set's members doesn't matter.
+proof fn any_rest_will_do(tree: Tree, stuck: Set<Id>, holder: Id, rest: Set<Id>) {
+  require stuck.has(holder) and tree.branches.get(holder)?.phase == :running
+  require is_rest(tree, stuck, [holder], rest)
+  claim is_holder(tree, stuck, holder) == any id in rest { gains_room(tree, stuck, rest, id) }
+
+  prove every other: Set<Id> {
+    if is_rest(tree, stuck, [holder], other) {
+      every id in rest {
+        if gains_room(tree, stuck, rest, id) {
+          other.has(id) and gains_room(tree, stuck, other, id)
+        }
+      }
+    }
+  } by {
+    prove every id in rest {
+      if gains_room(tree, stuck, rest, id) { other.has(id) and gains_room(tree, stuck, other, id) }
+    } by {
+      holdings.fewer_leave_more(tree, other, rest, id)
+    }
+  }
+}
+
+// What's stuck has a request in it, which is short of slots that some holder has.
+proof fn holders_are_enough(tree: Tree, blocked: Set<Id>, stuck: Set<Id>, holders: [Id]) {
+  require is_deadlock(tree, blocked, stuck)
+  require every id: Id { holders.has(id) == is_holder(tree, stuck, id) }
+  claim would_end(tree, stuck, holders)
+
+  prove every ids: Set<Id> {
+    if is_stuck_within(tree, ids, stuck) and not ids.is_empty() {
+      any id in ids { would_be_stopped(tree, id, holders) }
+    }
+  } by {
+    first = ids.keys()[0]
+    prove is_suspect(tree, blocked, first) and has_wait_within(tree, first)
+    wait = tree.branches.keys()
+        .first_where(id => tree.branches[id].wants_slots() and tree.branches[id].is_within(first))
+      else 0
+    prove ids.has(wait) and tree.branches[wait].phase is :waiting
+    if ids.keys().first_where(id => is_in_the_way(tree, stuck, id, wait)) is some(other) {
+      below_a_holder(tree, stuck, holders, other, wait)
+    } else {
+      holdings.all_is_left(tree, ids, wait)
+    }
+  }
+}
+
+spec fn is_in_the_way(tree: Tree, stuck: Set<Id>, id: Id, wait: Id) -> Bool {
+  stuck.has(id)
+    and tree.branches.get(id)?.phase == :running
+    and not is_below(tree.branches, wait, id)
+}
+
+// The topmost branch that's in a request's way is a holder.
+proof fn below_a_holder(tree: Tree, stuck: Set<Id>, holders: [Id], id: Id, wait: Id) {
+  require stuck.has(wait) and tree.branches.get(wait)?.phase == :waiting
+  require is_in_the_way(tree, stuck, id, wait)
+  require every other: Id { holders.has(other) == is_holder(tree, stuck, other) }
+  claim would_be_stopped(tree, id, holders)
+  decreases id
+
+  if tree.branches[id].ancestors.first_where(above => is_in_the_way(tree, stuck, above, wait))
+      is some(above) {
+    below_a_holder(tree, stuck, holders, above, wait)
+  } else {
+    prove every rest: Set<Id> {
+      if is_rest(tree, stuck, [id], rest) { rest.has(wait) and gains_room(tree, stuck, rest, wait) }
+    } by {
+      holdings.top_makes_room(tree, stuck, rest, id, wait)
+    }
+
+    prove is_holder(tree, stuck, id)
+  }
+}
+
+proof fn more_victims_do_too(tree: Tree, stuck: Set<Id>, fewer: [Id], more: [Id]) {
+  require every id in fewer { more.has(id) }
+  claim if would_end(tree, stuck, fewer) { would_end(tree, stuck, more) }
+
+  prove every id: Id {
+    if would_be_stopped(tree, id, fewer) { would_be_stopped(tree, id, more) }
+  }
+}
+
+// Whether `needed` has just the holders from `at` on that can't be spared.
+spec fn is_spared_down_to(
+  tree: Tree,
+  stuck: Set<Id>,
+  holders: [Id],
+  needed: [Id],
+  at: Int,
+) -> Bool {
+  0 <= at <= holders.size
+    and would_end(tree, stuck, holders[..at] + needed)
+    and (needed.size == 0 or any i in at..holders.size {
+      holders[i] == needed[0] and every victim in needed { holders[i..].has(victim) }
+    })
+    and every i in at..holders.size {
+      if needed.has(holders[i]) {
+        not would_end(tree, stuck, holders[..i] + needed.filter(id => id != holders[i]))
+      }
+    }
+}
+
+proof fn spare_or_keep(tree: Tree, stuck: Set<Id>, holders: [Id], needed: [Id], at: Int) {
+  require has_no_repeats(holders)
+    and 0 <= at
+    and is_spared_down_to(tree, stuck, holders, needed, at + 1)
+
+  spec kept = [holders[at]] + needed
+  claim is_spared_down_to(
+    tree,
+    stuck,
+    holders,
+    if would_end(tree, stuck, holders[..at] + needed) { needed } else { kept },
+    at,
+  )
+
+  prove every victim in needed { holders[at + 1..].has(victim) }
+  prove not needed.has(holders[at])
+  if not would_end(tree, stuck, holders[..at] + needed) {
+    more_victims_do_too(tree, stuck, holders[..at + 1] + needed, holders[..at] + kept)
+    prove every i in at..holders.size {
+      if kept.has(holders[i]) {
+        not would_end(tree, stuck, holders[..i] + kept.filter(id => id != holders[i]))
+      }
+    } by {
+      more_victims_do_too(
+        tree,
+        stuck,
+        holders[..i] + kept.filter(id => id != holders[i]),
+        if i == at {
+          holders[..at] + needed
+        } else {
+          holders[..i] + needed.filter(id => id != holders[i])
+        },
+      )
+    }
+
+    prove every victim in kept { holders[at..].has(victim) }
+  }
+}
+
+proof fn cheaper_are_not_enough(
+  tree: Tree,
+  stuck: Set<Id>,
+  holders: [Id],
+  victims: [Id],
+  cheaper: [Id],
+) {
+  require is_cheapest_way(tree, stuck, holders, victims) and victims.size > 0
+  require every at, holder in holders {
+    if holder == victims[0] {
+      every id in cheaper { holders[..at].has(id) }
+    }
+  }
+
+  claim not would_end(tree, stuck, cheaper)
+
+  if holders.find(victims[0]) is some(at) {
+    more_victims_do_too(
+      tree,
+      stuck,
+      cheaper,
+      holders[..at] + victims.filter(id => id != holders[at]),
+    )
+  }
+}

@@ -166,6 +166,74 @@ pub proof fn all_is_left(tree: Tree, staying: Set<Id>, wait: Id) {
   branches.same_terms(tree.branches.keys(), lenders, id => least_kept(tree, staying, id))
 }
 
+// A request gains room when a branch goes whose slots wouldn't just go back to another in its way.
+pub proof fn top_makes_room(tree: Tree, staying: Set<Id>, rest: Set<Id>, top: Id, wait: Id) {
+  require tree.branches.has(wait) and tree.branches.has(top)
+
+  spec lenders = tree.branches[wait].ancestors
+
+  require staying.has(top) and tree.branches[top].phase is :running and not lenders.has(top)
+  require every id in tree.branches[top].ancestors {
+    lenders.has(id) or not staying.has(id) or tree.branches[id].phase is not :running
+  }
+
+  require every id in rest {
+    staying.has(id) and id != top and not is_below(tree.branches, id, top)
+  }
+
+  claim room_left(tree, rest, lenders) > room_left(tree, staying, lenders)
+
+  ids = tree.branches.keys()
+  least_covers(tree, staying)
+  prove every id, branch in tree.branches {
+    if branch.phase is :running and rest.has(id) {
+      branch.request.size
+        <= held_without(tree, staying, top, wait, id)
+          + total_below(tree, id, each => held_without(tree, staying, top, wait, each))
+    }
+  } by {
+    if not is_below(tree.branches, wait, id) {
+      prove every other, _ in tree.branches {
+        if is_below(tree.branches, other, id) {
+          held_without(tree, staying, top, wait, other) == least_kept(tree, staying, other)
+        }
+      } by {
+        branches.ancestors_are_in_line(tree, other)
+        branches.ancestors_are_in_line(tree, wait)
+      }
+
+      prove total_below(tree, id, each => held_without(tree, staying, top, wait, each))
+        == total_below(tree, id, each => least_kept(tree, staying, each))
+    } else {
+      prove total_below(tree, id, each => held_without(tree, staying, top, wait, each)) >= 0
+    }
+  }
+
+  none_leaves_more(tree, rest, id => held_without(tree, staying, top, wait, id), wait)
+  others = ids.filter(id => not is_below(tree.branches, wait, id))
+  branches.ancestors_differ(tree, wait)
+  split_off(tree, lenders, others, id => held_without(tree, staying, top, wait, id))
+  split_off(tree, lenders, others, id => least_kept(tree, staying, id))
+  below = ids.filter(id => is_below(tree.branches, id, top))
+  outside = others.filter(id => id != top and not is_below(tree.branches, id, top))
+  prove every id in lenders { not is_below(tree.branches, id, top) }
+  split_at(tree, others, top, below, outside, id => least_kept(tree, staying, id))
+  prove total_in(tree, others, id => held_without(tree, staying, top, wait, id))
+    == total_in(tree, outside, id => least_kept(tree, staying, id))
+}
+
+// A way of sharing the slots out once `top` has gone.
+spec fn held_without(tree: Tree, staying: Set<Id>, top: Id, wait: Id, id: Id) -> Int {
+  claim result >= 0
+
+  if id == top or is_below(tree.branches, id, top) { return 0 }
+  if is_below(tree.branches, wait, id) {
+    tree.ledger.granted(id) else 0
+  } else {
+    least_kept(tree, staying, id)
+  }
+}
+
 proof fn split_off(tree: Tree, some_ids: [Id], others: [Id], held: fn(Id) -> Int) {
   require has_no_repeats(some_ids) and every id in some_ids { tree.branches.has(id) }
   require every id, _ in tree.branches { others.has(id) == not some_ids.has(id) }
