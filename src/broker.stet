@@ -43,6 +43,8 @@ pub fn Broker.new(take tree: Tree) -> Broker { Broker { tree } }
 
 // Takes in `calls`, recovers slots, breaks deadlocks and grants what's due.
 pub fn Broker.run_round(edit self, calls: [Call]) -> Outcome {
+  claim never uses Tree.stop except [Broker.break_deadlocks]
+
   snapshot = @survey()
   before = Census.of(@tree, snapshot)
   farewells = calls.map(call => @farewell(before.branch_kept_by(call.caller)))
@@ -84,6 +86,19 @@ fn Broker.survey(self) -> procfs.Snapshot {
 }
 
 fn Broker.break_deadlocks(edit self, traced: Census) -> List<Text> {
+  // Only a deadlock's victim is stopped, and the report that's kept with it names every cause.
+  claim before Tree.stop(tree, victim, report) {
+    last deadlock.find returned some(found) and victim == found.victim and every id in found.stuck {
+      if deadlock.is_cause(tree, found.stuck, id) {
+        report.contains(wording.title(tree.branches[id]))
+      }
+    }
+  }
+
+  claim before deadlock.find(_, blocked, _) {
+    every id: Id { blocked.has(id) == ((old @activities).get(id) == :blocked) }
+  }
+
   blocked = Set.of(@activities.keys().filter(id => @activities[id] is :blocked))
   work = traced.work(@tree)
   var reports = List<Text>()

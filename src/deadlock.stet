@@ -41,6 +41,32 @@ pub spec fn is_deadlock(tree: Tree, blocked: Set<Id>, ids: Set<Id>) -> Bool {
   not ids.is_empty() and is_stuck(tree, ids) and every id in ids { is_suspect(tree, blocked, id) }
 }
 
+// Whether a stuck branch has a part in the deadlock, and isn't just a request that's queued behind
+// it.
+pub spec fn is_cause(tree: Tree, stuck: Set<Id>, id: Id) -> Bool {
+  stuck.has(id)
+    and tree.branches.get(id) is some(branch)
+    and (branch.phase is not :waiting or any ancestor in branch.ancestors { stuck.has(ancestor) })
+}
+
+// Those are enough to justify a stop, since they'd be deadlocked without the others.
+pub proof fn causes_are_enough(tree: Tree, blocked: Set<Id>, stuck: Set<Id>, causes: Set<Id>) {
+  require is_deadlock(tree, blocked, stuck)
+  require every id: Id { causes.has(id) == is_cause(tree, stuck, id) }
+  claim is_deadlock(tree, blocked, causes)
+
+  prove every id in causes {
+    room_left(tree, causes, tree.branches[id].ancestors)
+      <= room_left(tree, stuck, tree.branches[id].ancestors)
+  } by {
+    holdings.fewer_leave_more(tree, stuck, causes, id)
+  }
+
+  prove is_stuck(tree, causes)
+
+  if causes.is_empty() { holdings.all_is_left(tree, stuck, stuck.keys()[0]) }
+}
+
 pub spec fn would_be_stopped(tree: Tree, id: Id, victims: [Id]) -> Bool {
   tree.branches.get(id) is some(branch) and any victim in victims { branch.is_within(victim) }
 }

@@ -24,6 +24,13 @@ pub fn numbers(ids: [Id]) -> Text {
 
 // Says which branch is being stopped, and lists the waits that justify it.
 pub fn stop_report(tree: Tree, found: Deadlock, work: Map<Id, Duration>) -> Text {
+  proved require found.holders.has(found.victim) and found.stuck.has(found.victim)
+  proved require every id in found.stuck { tree.branches.has(id) and work.has(id) }
+  claim never panics
+  claim every id in found.stuck {
+    if deadlock.is_cause(tree, found.stuck, id) { result.contains(title(tree.branches[id])) }
+  }
+
   var report = "stopped {title(tree.branches[found.victim])} to break a deadlock. "
   spared = found.holders[..found.holders.find(found.victim) else panic("the victim is a holder")]
   report.add("It had the least work to lose")
@@ -34,7 +41,14 @@ pub fn stop_report(tree: Tree, found: Deadlock, work: Map<Id, Duration>) -> Text
   report.add(".")
 
   holdings = Holdings.of(tree, found.stuck)
-  for id in found.stuck.keys().sorted_by(id => tree.branches[id].path()) {
+  ids = found.stuck.keys().sorted_by(id => tree.branches[id].path())
+  for at, id in ids {
+    invariant every other in ids[..at] {
+      if deadlock.is_cause(tree, found.stuck, other) {
+        report.contains(title(tree.branches[other]))
+      }
+    }
+
     branch = tree.branches[id]
     depth = branch.ancestors.count(ancestor => found.stuck.has(ancestor))
 

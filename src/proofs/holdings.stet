@@ -125,9 +125,10 @@ proof fn none_leaves_more(tree: Tree, staying: Set<Id>, held: fn(Id) -> Int, wai
   split_off(tree, lenders, others, id => least_kept(tree, staying, id))
 }
 
-// A request has at least as much room if only some of the same branches stay.
+// A request has at least as much room if only some of the same running branches stay.
 pub proof fn fewer_leave_more(tree: Tree, fewer: Set<Id>, more: Set<Id>, wait: Id) {
-  require tree.branches.has(wait) and every id in fewer { more.has(id) }
+  require tree.branches.has(wait)
+  require every id in fewer { more.has(id) or tree.branches.get(id)?.phase != :running }
 
   spec lenders = tree.branches[wait].ancestors
   claim room_left(tree, more, lenders) <= room_left(tree, fewer, lenders)
