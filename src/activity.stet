@@ -26,6 +26,13 @@ pub table Effort | inertia: Duration {
   computing      | 0s
 }
 
+// Whether every branch that has children has been looked at.
+pub spec fn has_efforts(tree: Tree, efforts: Map<Id, Effort>) -> Bool {
+  every _, branch in tree.branches {
+    every ancestor in branch.ancestors { efforts.has(ancestor) }
+  }
+}
+
 // How long a parent has to stay in the very same waits before it counts as blocked.
 const patience = 500ms
 
@@ -51,13 +58,23 @@ pub fn Observer.new() -> Observer { Observer {} }
 
 // Returns the activity of each branch that has children.
 pub fn Observer.observe(edit self, tree: Tree, census: Census) -> Map<Id, Activity> {
+  claim if succeeds { @has_seen(tree) }
+
   parents = Set.of(tree.branches.values().filter_map(branch => branch.parent()))
   @watches.retain((id, _) => parents.has(id))
 
   committed = Set.of(tree.branches.values().filter_map(branch => committed_caller(census, branch)))
   var activities = Map<Id, Activity>()
   now = Clock.monotonic()
+  prove every _, branch in tree.branches {
+    every ancestor in branch.ancestors { parents.has(ancestor) }
+  } by {
+    branches.ancestors_are_parents(tree, branch.id)
+  }
+
   for id in parents {
+    invariant every other in parents { _rest.has(other) or @watches.has(other) }
+
     members = census.members_of(id)
     ticks = members.sum(process => process.own_ticks)
     edit watch = @watches.get_or_insert(id, Watch { asleep_since: now, ticks, metered_at: now })
@@ -71,8 +88,18 @@ pub fn Observer.observe(edit self, tree: Tree, census: Census) -> Map<Id, Activi
   activities
 }
 
+pub spec fn Observer.has_seen(self, tree: Tree) -> Bool {
+  every _, branch in tree.branches {
+    every ancestor in branch.ancestors { @watches.has(ancestor) }
+  }
+}
+
 // The effort of each branch that had children at the last look.
 pub fn Observer.efforts(self) -> Map<Id, Effort> {
+  claim every tree: Tree {
+    if @has_seen(tree) { has_efforts(tree, result) }
+  }
+
   Map.of(@watches.keys(), id => (id, @watches[id].effort))
 }
 

@@ -5,7 +5,7 @@ part proofs/branches
 
 import json { Json }
 import ./identity { Identity }
-import ./ledger { Account, Count, Id, Ledger, repays_in_order }
+import ./ledger { Account, Count, Id, Ledger, has_no_repeats, repays_in_order }
 
 pub data Request {
   keeper: Identity,
@@ -156,10 +156,39 @@ fn ancestors_under(branches: Map<Id, Branch>, parent: Id?) -> List<Id> {
 // The ancestors of `branch` that are waiting on their children, nearest first.
 pub fn Branch.lenders(self, idle: Set<Id>) -> List<Id> { @ancestors.filter(id => idle.has(id)) }
 
+// The most slots that a request could borrow.
+pub fn Tree.loans_for(self, id: Id, idle: Set<Id>) -> Size {
+  require @branches.has(id)
+  claim never panics
+  claim result + @ledger.free <= @ledger.capacity
+  claim fits(self, id, idle) == (@branches[id].request.size <= result + @ledger.free)
+
+  lenders = @branches[id].lenders(idle)
+  proof ancestors_differ(self, id)
+  proof filter_has_no_repeats(@branches[id].ancestors, each => idle.has(each))
+  proof some_accounts_fit(@branches, @ledger, lenders)
+  lenders.sum(lender => @ledger.kept(lender))
+}
+
+// Whether the free slots and those of its idle ancestors are enough for a request.
+pub spec fn fits(tree: Tree, id: Id, idle: Set<Id>) -> Bool {
+  tree.branches.get(id) is some(branch)
+    and branch.request.size
+      <= tree.ledger.free
+        + branch.ancestors.filter(each => idle.has(each)).sum(each => tree.ledger.kept(each))
+}
+
+pub spec fn Tree.waiting_count(self) -> Int {
+  @branches.values().count(branch => branch.phase is :waiting)
+}
+
 // Gives a waiting branch its slots, or returns false if there aren't enough. `idle` has the
 // branches that aren't using their own.
 pub fn Tree.grant(edit self, id: Id, idle: Set<Id>) -> Bool {
   require @branches.has(id) and @branches[id].phase is :waiting
+  claim never panics
+  claim result == fits(old self, id, idle)
+  claim if result { @waiting_count() < (old self).waiting_count() }
   claim if @branches[id].request.size <= old @ledger.free { result }
   claim if result { @ledger.kept(id) == @branches[id].request.size }
 
@@ -170,6 +199,8 @@ pub fn Tree.grant(edit self, id: Id, idle: Set<Id>) -> Bool {
       or (idle.has(other) and @branches[id].ancestors.has(other))
   }
 
+  proof ancestors_differ(self, id)
+  proof filter_has_no_repeats(@branches[id].ancestors, each => idle.has(each))
   edit branch = @branches[id]
   if not @ledger.grant(id, branch.request.size, branch.lenders(idle)) { return false }
   branch.phase = :running

@@ -1,7 +1,7 @@
 // The broker's state, and one round of its work. Every decision starts from a fresh look at /proc,
 // so nothing depends on what a client says about itself, or on a message that might not come.
 import unix
-import ./activity { Activity, Observer }
+import ./activity { Activity, Observer, has_efforts }
 import ./branches { Branch, Request, Tree }
 import ./census { Census }
 import ./deadlock
@@ -99,10 +99,14 @@ fn Broker.break_deadlocks(edit self, traced: Census) -> List<Text> {
     every id: Id { blocked.has(id) == ((old @activities).get(id) == :blocked) }
   }
 
+  claim if (old @observer).has_seen(old @tree) { @observer.has_seen(@tree) }
+
   blocked = Set.of(@activities.keys().filter(id => @activities[id] is :blocked))
   work = traced.work(@tree)
   var reports = List<Text>()
   while deadlock.find(@tree, blocked, work) is some(found) {
+    invariant if (old @observer).has_seen(old @tree) { @observer.has_seen(@tree) }
+
     report = "{Clock.now()}: {wording.stop_report(@tree, found, work)}"
     @tree.stop(found.victim, report)
     @turns.note_stop(@tree.branches[found.victim].job())
@@ -144,6 +148,8 @@ fn Broker.recover(edit self, traced: Census, calls: [Call]) {
 }
 
 fn Broker.draw(self, traced: Census) -> Text {
+  proved require has_efforts(@tree, @observer.efforts())
+
   verdicts = Map.of_pairs(@turns.review(@tree, activity.idle(@activities), @observer.efforts()))
   view.Scene { tree: @tree, census: traced, activities: @activities, verdicts }.text()
 }

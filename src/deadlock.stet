@@ -5,9 +5,9 @@
 // stuck.
 part proofs/deadlock
 
-import ./branches { Branch, Tree, has_no_repeats, is_below }
+import ./branches { Branch, Tree, is_below }
 import ./holdings { Holdings, room_left }
-import ./ledger { Id }
+import ./ledger { Id, has_no_repeats }
 
 pub data Deadlock {
   stuck: Set<Id>,

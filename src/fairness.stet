@@ -5,10 +5,10 @@
 // that does nothing but wait counts as holding none, for just the requests that it's stuck on.
 // Within a job, requests go depth first, so that a branch that has begun can finish before another
 // begins.
-import ./activity { Effort }
-import ./branches { Branch, Tree, has_no_repeats }
-import ./holdings { Holdings }
-import ./ledger { Count, Id }
+import ./activity { Effort, has_efforts }
+import ./branches { Branch, Tree, fits }
+import ./holdings { Holdings, least_kept, room_left }
+import ./ledger { Count, Id, has_no_repeats }
 import ./workload { Workload }
 
 pub type Verdict =
@@ -17,12 +17,12 @@ pub type Verdict =
   | behind(Id)  // It fits, but the slots are being saved for this request.
 
 pub type Turns {
-  count: Int = 0,
-  last_by_job: Map<Id, Int> = Map(),
+  count: Size = 0,
+  last_by_job: Map<Id, Size> = Map(),
   // The jobs that haven't started share one turn. If each had its own, a queue of them would take
   // every slot that the running jobs need in order to finish.
-  last_of_new_jobs: Int = 0,
-  quiet_since: Map<Id, Int> = Map(),  // the count as of which each quiet job has been quiet
+  last_of_new_jobs: Size = 0,
+  quiet_since: Map<Id, Size> = Map(),  // the count as of which each quiet job has been quiet
 }
 
 pub fn Turns.new() -> Turns { Turns {} }
@@ -34,13 +34,19 @@ pub fn Turns.grant_due(
   idle: Set<Id>,
   efforts: Map<Id, Effort>,
 ) -> List<Id> {
+  proved require has_efforts(tree, efforts)
+  claim never panics except [Turns.note_turn]
+  claim terminates
+  claim has_efforts(tree, efforts)
+
   var granted = List<Id>()
-  while @review(tree, idle, efforts).first_where(((_, verdict)) => verdict is :go)
-      is some((id, _)) {
+  while @next_due(tree, idle, efforts) is some(id) {
+    invariant has_efforts(tree, efforts)
+    decreases tree.waiting_count()
+
     if not tree.grant(id, idle) { panic("a request that's told to go fits") }
     granted.push(id)
-    @count += 1
-    @last_by_job[tree.branches[id].job()] = @count
+    @note_turn(tree.branches[id].job())
     if tree.branches[id].parent() is none { @last_of_new_jobs = @count }
   }
 
@@ -49,7 +55,30 @@ pub fn Turns.grant_due(
   granted
 }
 
+fn Turns.next_due(self, tree: Tree, idle: Set<Id>, efforts: Map<Id, Effort>) -> Id? {
+  proved require has_efforts(tree, efforts)
+  claim never panics
+  claim if result is some(id) { is_wait(tree, id) and fits(tree, id, idle) }
+
+  (id, _) = try @review(tree, idle, efforts).first_where(((_, verdict)) => verdict is :go)
+  id
+}
+
+spec fn is_wait(tree: Tree, id: Id) -> Bool {
+  tree.branches.get(id) is some(branch) and branch.wants_slots()
+}
+
+// The count would take centuries to overflow.
+fn Turns.note_turn(edit self, job: Id) {
+  @count += 1
+  @last_by_job[job] = @count
+}
+
 fn Turns.workload(self, tree: Tree, efforts: Map<Id, Effort>) -> Workload {
+  proved require has_efforts(tree, efforts)
+  claim never panics
+  claim result.is_for(tree, efforts)
+
   Workload.of(tree, efforts, job => @count - (@last_by_job.get(job) else 0) >= tree.ledger.capacity)
 }
 
@@ -73,8 +102,7 @@ fn Turns.only_waits(self, job: Id, effort: Effort, capacity: Count) -> Bool {
 // Sends a stopped job and the new jobs to the back, so that the freed slots go to the jobs that
 // were deadlocked over them.
 pub fn Turns.note_stop(edit self, job: Id) {
-  @count += 1
-  @last_by_job[job] = @count
+  @note_turn(job)
   @last_of_new_jobs = @count
 }
 
@@ -92,34 +120,37 @@ pub fn Turns.review(
   idle: Set<Id>,
   efforts: Map<Id, Effort>,
 ) -> List<(Id, Verdict)> {
-  waits = tree.branches.values().filter(branch => branch.wants_slots())
-  deepest = waits.map(wait => wait.depth()).max() else return []
+  proved require has_efforts(tree, efforts)
+  claim never panics
+  claim every (id, verdict) in result {
+    is_wait(tree, id) and (verdict is :short(_)) == not fits(tree, id, idle)
+  }
+
+  waits = waits_in(tree)
+  deepest = greatest_depth(tree, waits) else return []
   load = @workload(tree, efforts)
+  prove every id in load.waiting_parents { tree.branches.has(id) }
+  prove every id in load.held_up { tree.branches.has(id) }
   var own_job = Outlook { parents: load.waiting_parents, deepest }
   var other_jobs = Outlook { parents: load.held_up, deepest }
 
   var verdicts = List<(Id, Verdict)>()
   var within_jobs = Map<Id, Reservation>(), across_jobs: Reservation? = none
-  for wait in @in_order(waits, load, tree.ledger.capacity) {
-    prove tree.branches.get(wait.id) == wait
-    proof branches.ancestors_differ(tree, wait.id)
+  for id in @in_order(tree, waits, efforts, load) {
+    invariant own_job.is_for(tree) and other_jobs.is_for(tree)
+    invariant every (other, verdict) in verdicts {
+      is_wait(tree, other) and (verdict is :short(_)) == not fits(tree, other, idle)
+    }
+
+    wait = tree.branches[id]
     job = wait.job()
-    lenders = wait.lenders(idle)
-    loans = lenders.sum(id => tree.ledger.kept(id))
+    loans = tree.loans_for(id, idle)
     size = wait.request.size
     verdict: Verdict = if size > loans + tree.ledger.free {
-      depth = own_job.depth_to_hold_back(tree, holdings => holdings.room(lenders) >= size)
-        else panic("no request is larger than the machine")
-      within_jobs[job] = wider(within_jobs.get(job), Reservation { owner: wait.id, depth })
-
-      // Other jobs aren't held back while the request's own job leaves no room for it. A parent
-      // that has only woken for a moment will lend again, so it isn't in the way.
-      willing = wait.ancestors.filter(id => efforts[id] is not :computing)
-      proof branches.filter_has_no_repeats(wait.ancestors, id => efforts.get(id) != :computing)
-      needed = size + own_job.in_the_way(tree, job, willing)
-      if other_jobs.depth_to_hold_back(tree, holdings => holdings.left_for(job) >= needed)
-          is some(reach) {
-        across_jobs = wider(across_jobs, Reservation { owner: wait.id, depth: reach })
+      depth = reach_within_job(edit own_job, tree, id, idle)
+      within_jobs[job] = wider(within_jobs.get(job), Reservation { owner: id, depth })
+      if reach_across_jobs(edit own_job, edit other_jobs, tree, id, efforts) is some(reach) {
+        across_jobs = wider(across_jobs, Reservation { owner: id, depth: reach })
       }
 
       :short(loans + tree.ledger.free)
@@ -133,47 +164,143 @@ pub fn Turns.review(
       :go
     }
 
-    verdicts.push((wait.id, verdict))
+    verdicts.push((id, verdict))
   }
 
   verdicts
 }
 
-fn Turns.in_order(self, waits: [Branch], load: Workload, capacity: Count) -> List<Branch> {
-  waits.sorted_by(wait => {
+fn waits_in(tree: Tree) -> List<Id> {
+  claim never panics
+  claim every id: Id { result.has(id) == is_wait(tree, id) }
+
+  tree.branches.keys().filter(id => tree.branches[id].wants_slots())
+}
+
+fn greatest_depth(tree: Tree, ids: [Id]) -> Size? {
+  proved require every id in ids { tree.branches.has(id) }
+  claim never panics
+  claim (result is none) == ids.is_empty()
+  claim if result is some(depth) {
+    every id in ids { tree.branches[id].depth() <= depth }
+  }
+
+  ids.map(id => tree.branches[id].depth()).max()
+}
+
+fn Turns.in_order(
+  self,
+  tree: Tree,
+  waits: [Id],
+  efforts: Map<Id, Effort>,
+  load: Workload,
+) -> List<Id> {
+  proved require load.is_for(tree, efforts) and every id in waits { tree.branches.has(id) }
+  claim never panics
+  claim every id: Id { result.has(id) == waits.has(id) }
+
+  waits.sorted_by(id => {
+    wait = tree.branches[id]
     job = wait.job()
-    last_turn = if job == wait.id { @last_of_new_jobs } else { @last_by_job.get(job) else 0 }
-    goes_first = @only_waits(job, load.jobs[job].effort, capacity) and not load.is_additional(wait)
+    last_turn = if job == id { @last_of_new_jobs } else { @last_by_job.get(job) else 0 }
+    goes_first =
+      @only_waits(job, load.jobs[job].effort, tree.ledger.capacity) and not load.is_additional(wait)
     share = if goes_first { 0 } else { load.jobs[job].held }
     (share, last_turn, wait.path())
   })
+}
+
+// How deep a request that doesn't fit holds back those of its own job.
+fn reach_within_job(edit own_job: Outlook, tree: Tree, id: Id, idle: Set<Id>) -> Size {
+  proved require own_job.is_for(tree) and is_wait(tree, id)
+  claim never panics
+  claim own_job.is_for(tree)
+
+  wait = tree.branches[id]
+  lenders = wait.lenders(idle)
+  proof branches.ancestors_differ(tree, id)
+  proof branches.filter_has_no_repeats(wait.ancestors, each => idle.has(each))
+  own_job.depth_to_hold_back(tree, holdings => holdings.room(lenders) >= wait.request.size)
+    else panic("no request is larger than the machine")
+}
+
+// Other jobs aren't held back while the request's own job leaves no room for it. A parent that has
+// only woken for a moment will lend again, so it isn't in the way.
+fn reach_across_jobs(
+  edit own_job: Outlook,
+  edit other_jobs: Outlook,
+  tree: Tree,
+  id: Id,
+  efforts: Map<Id, Effort>,
+) -> Size? {
+  proved require own_job.is_for(tree) and other_jobs.is_for(tree)
+  proved require is_wait(tree, id) and has_efforts(tree, efforts)
+  claim never panics
+  claim own_job.is_for(tree) and other_jobs.is_for(tree)
+
+  wait = tree.branches[id]
+  willing = wait.ancestors.filter(each => efforts[each] is not :computing)
+  proof branches.ancestors_differ(tree, id)
+  proof branches.filter_has_no_repeats(wait.ancestors, each => efforts.get(each) != :computing)
+  needed = wait.request.size + own_job.in_the_way(tree, wait.job(), willing)
+  other_jobs.depth_to_hold_back(tree, holdings => holdings.left_for(wait.job()) >= needed)
 }
 
 // A parent that's waiting for slots can't give its own back until it gets them. `by_depth[d]` is
 // what would be held if the only branches left were such parents at depths less than d.
 type Outlook { parents: Set<Id>, deepest: Size, by_depth: Map<Size, Holdings> = Map() }
 
+spec fn Outlook.is_for(self, tree: Tree) -> Bool {
+  (every id in @parents { tree.branches.has(id) }) and every depth, holdings in @by_depth {
+    (depth > 0 or holdings.free == tree.ledger.capacity) and any staying: Set<Id> {
+      holdings.is_for(tree, staying) and every id: Id {
+        staying.has(id) == (@parents.has(id) and tree.branches[id].depth() < depth)
+      }
+    }
+  }
+}
+
 // A request holds back as much as it can without holding up the parents that have to finish first.
 // If it needs the slots of waiting ensembles, say, their solvers go on, but no new ensemble starts.
-fn Outlook.depth_to_hold_back(edit self, tree: Tree, has_room: fn(Holdings) -> Bool) -> Size? {
-  for depth in reverse 0..=@deepest {
+inline fn Outlook.depth_to_hold_back(
+  edit self,
+  tree: Tree,
+  has_room: fn(Holdings) -> Bool,
+) -> Size? {
+  proved require @is_for(tree)
+
+  var depth = @deepest
+  loop {
+    invariant @is_for(tree) and depth <= @deepest
+    decreases depth
+
     @look(tree, depth)
     if has_room(@by_depth[depth]) { return depth }
+    if depth == 0 { return none }
+    depth -= 1
   }
-
-  none
 }
 
 // The slots that a job's parents would keep, apart from those of `lenders`.
 fn Outlook.in_the_way(edit self, tree: Tree, job: Id, lenders: [Id]) -> Int {
-  proved require has_no_repeats(lenders)
+  proved require @is_for(tree) and has_no_repeats(lenders)
+  claim @is_for(tree) and identical(self, Outlook { ..old self, by_depth: @by_depth })
 
   @look(tree, @deepest)
   @by_depth[@deepest].left_for(job) - @by_depth[@deepest].room(lenders)
 }
 
 fn Outlook.look(edit self, tree: Tree, depth: Size) {
+  proved require @is_for(tree)
+  claim never panics
+  claim @is_for(tree) and identical(self, Outlook { ..old self, by_depth: @by_depth })
+  claim @by_depth.has(depth) and (depth > 0 or @by_depth[depth].free == tree.ledger.capacity)
+
   if @by_depth.has(depth) { return }
   staying = @parents.filter(id => tree.branches[id].depth() < depth)
+  prove if depth == 0 {
+    every id: Id { least_kept(tree, staying, id) == 0 }
+  }
+
   @by_depth[depth] = Holdings.of(tree, staying)
 }

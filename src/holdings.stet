@@ -1,11 +1,15 @@
 // Looks ahead: how many slots could a request get, once all but some branches have finished?
 part proofs/holdings
 
-import ./branches { Tree, has_no_repeats, has_totals, is_below }
-import ./ledger { Id, Ledger }
+import ./branches { Tree, has_totals, is_below }
+import ./ledger { Id, Ledger, has_no_repeats }
 
 // What the branches that stay would keep, if each lent all that it could to those below it.
-pub type Holdings { free: Size, pub readonly kept: Map<Id, Size>, by_job: Map<Id, Size> = Map() }
+pub type Holdings {
+  pub readonly free: Size,
+  pub readonly kept: Map<Id, Size>,
+  by_job: Map<Id, Size> = Map(),
+}
   claim @free + @kept.values().sum() <= 1 << 56
   claim every _, held in @by_job { @free + held <= 1 << 56 }
 
@@ -109,6 +113,7 @@ pub fn Holdings.of(tree: Tree, staying: Set<Id>) -> Holdings {
 pub fn Holdings.room(self, lenders: [Id]) -> Size {
   proved require has_no_repeats(lenders)
   claim never panics
+  claim result >= @free
   claim every tree: Tree {
     every staying: Set<Id> {
       if @is_for(tree, staying) { result == room_left(tree, staying, lenders) }

@@ -37,12 +37,23 @@ pub fn Ledger.kept(self, id: Id) -> Size {
 // The slots that `id` was granted, if it has an account.
 pub spec fn Ledger.granted(self, id: Id) -> Count? { @accounts.get(id)?.size }
 
+pub spec fn has_no_repeats(ids: [Id]) -> Bool {
+  every j in 0..ids.size {
+    every i in 0..j { ids[i] != ids[j] }
+  }
+}
+
 // Opens an account with all of its `size` slots, or changes nothing and returns false. It borrows
 // from `lenders` in order, and takes only the rest from the free slots.
 pub fn Ledger.grant(edit self, id: Id, size: Count, lenders: [Id]) -> Bool {
   require not @accounts.has(id)
   claim @capacity == old @capacity
+  claim never panics
   claim if size <= old @free { result }
+  claim if has_no_repeats(lenders) {
+    result == (size <= old @free + lenders.sum(lender => (old self).kept(lender)))
+  }
+
   claim if result { @accounts.get(id) == Account { size, kept: size } }
   claim if not result { identical(self, old self) }
 
@@ -57,13 +68,17 @@ pub fn Ledger.grant(edit self, id: Id, size: Count, lenders: [Id]) -> Bool {
   claim every other: Id { other == id or @kept(other) <= (old self).kept(other) }
 
   var accounts = copy @accounts, missing: Size = size
-  for lender in lenders {
+  for at, lender in lenders {
+    invariant if has_no_repeats(lenders) {
+      missing == max(size - lenders[..at].sum(each => @kept(each)), 0)
+    }
+
     invariant missing <= size and not accounts.has(id)
     invariant @free + (size - missing) + accounts.values().sum(account => account.kept) == @capacity
     invariant every other: Id { accounts.get(other)?.size == @accounts.get(other)?.size }
     invariant every other, account in accounts { account.kept <= @kept(other) }
     invariant every other: Id {
-      lenders.has(other) or accounts.get(other) == @accounts.get(other)
+      lenders[..at].has(other) or accounts.get(other) == @accounts.get(other)
     }
 
     edit account = accounts.get(lender) else continue

@@ -1,10 +1,12 @@
 // Sums up what each job holds, and which branches are working and which are waiting.
-import ./activity { Effort }
+part proofs/workload
+
+import ./activity { Effort, has_efforts }
 import ./branches { Branch, Tree }
 import ./ledger { Id }
 
 // A job's effort is that of its busiest branch.
-pub data Job { held: Int = 0, effort: Effort = :waiting }
+pub data Job { held: Size = 0, effort: Effort = :waiting }
 
 pub type Workload {
   pub readonly jobs: Map<Id, Job> = Map(),
@@ -22,14 +24,84 @@ pub type Workload {
   above_work: Set<Id> = Set(),
 }
 
+// All the slots that a job's branches have, whether they were lent to them or not.
+pub spec fn share(tree: Tree, job: Id) -> Int {
+  claim result >= 0
+
+  tree.branches.keys()
+    .sum(id => if tree.branches.get(id)?.job() == job { tree.ledger.kept(id) } else { 0 })
+}
+
+pub spec fn is_waiting_parent(tree: Tree, id: Id) -> Bool {
+  any _, wait in tree.branches { wait.wants_slots() and wait.ancestors.has(id) }
+}
+
+// Whether some branch of a job is running with this effort. One with no request waiting is at work.
+pub spec fn makes_effort(tree: Tree, efforts: Map<Id, Effort>, job: Id, effort: Effort) -> Bool {
+  any id, branch in tree.branches {
+    branch.job() == job and branch.phase is :running and effort_of(tree, efforts, id) == effort
+  }
+}
+
+pub spec fn effort_of(tree: Tree, efforts: Map<Id, Effort>, id: Id) -> Effort {
+  if is_waiting_parent(tree, id) { efforts.get(id) else :computing } else { :computing }
+}
+
+pub spec fn is_beside_a_wait(tree: Tree, wait: Branch) -> Bool {
+  wait.parent() is some(parent) and any id, branch in tree.branches {
+    id < wait.id and branch.parent() == parent and is_waiting_parent(tree, id)
+  }
+}
+
+pub spec fn Workload.is_for(self, tree: Tree, efforts: Map<Id, Effort>) -> Bool {
+  opaque
+  (every id: Id { @waiting_parents.has(id) == is_waiting_parent(tree, id) })
+    and @waiting_parents.has_all(@held_up)
+    and @has_plain_work == (any id, branch in tree.branches {
+      branch.phase is :running and not is_waiting_parent(tree, id)
+    })
+    and (every _, branch in tree.branches {
+      @jobs.has(branch.job()) and @is_additional(branch) == is_beside_a_wait(tree, branch)
+    })
+    and every id, job in @jobs {
+      job.held == share(tree, id)
+        and job.effort
+          == if makes_effort(tree, efforts, id, :computing) {
+            :computing
+          } else if makes_effort(tree, efforts, id, :quiet) {
+            :quiet
+          } else {
+            :waiting
+          }
+    }
+}
+
 pub fn Workload.of(
   tree: Tree,
   efforts: Map<Id, Effort>,
   is_passed_over: fn(Id) -> Bool,
 ) -> Workload {
+  proved require has_efforts(tree, efforts)
+  claim never panics
+  claim result.is_for(tree, efforts)
+
   var load = Workload {}
-  launchers = Set.of(tree.ledger.accounts.keys().filter_map(id => tree.branches[id].parent()))
-  for _, branch in tree.branches {
+  ids = tree.branches.keys()
+  running = tree.ledger.accounts.keys()
+  prove every id in running { tree.branches.has(id) }
+  launchers = Set.of(running.filter_map(id => tree.branches[id].parent()))
+  for at, id in ids {
+    invariant load.jobs.is_empty()
+      and load.first_waiting_child.is_empty()
+      and not load.has_plain_work
+    invariant load.waiting_parents.has_all(load.held_up)
+    invariant every top: Id {
+      load.waiting_parents.has(top) == any other in ids[..at] {
+        tree.branches[other].wants_slots() and tree.branches[other].ancestors.has(top)
+      }
+    }
+
+    branch = tree.branches[id]
     if not branch.wants_slots() { continue }
     parent = branch.parent() else continue
     load.waiting_parents.extend(branch.ancestors)
@@ -38,11 +110,39 @@ pub fn Workload.of(
     }
   }
 
-  for _, branch in tree.branches { load.add(branch, tree.ledger.kept(branch.id), efforts) }
+  prove every id: Id { load.waiting_parents.has(id) == is_waiting_parent(tree, id) }
+  for at, id in ids {
+    invariant every top: Id {
+      load.waiting_parents.has(top) == is_waiting_parent(tree, top)
+    }
+
+    invariant load.waiting_parents.has_all(load.held_up)
+    invariant has_shares(load.jobs, tree, ids[..at])
+    invariant has_job_efforts(load.jobs, tree, efforts, ids[..at])
+    invariant has_first_children(load.first_waiting_child, tree, ids[..at])
+    invariant load.has_plain_work == any other in ids[..at] {
+      tree.branches[other].phase is :running and not is_waiting_parent(tree, other)
+    }
+
+    proof shares_fit(tree, at + 1, tree.branches[id].job())
+    prove every job: Id {
+      held_among(tree, job, ids[..at + 1])
+        == held_among(tree, job, ids[..at])
+          + if tree.branches[id].job() == job { tree.ledger.kept(id) } else { 0 }
+    }
+
+    prove if is_waiting_parent(tree, id) { efforts.has(id) }
+    prove (load.jobs.get(tree.branches[id].job())?.held else 0) + tree.ledger.kept(id)
+      <= tree.ledger.capacity
+    load.add(tree.branches[id], tree.ledger.kept(id), efforts)
+  }
+
+  prove ids[..ids.size] == ids
+  proof sums_up(load, tree, efforts)
   load
 }
 
-fn Workload.add(edit self, branch: Branch, kept: Size, efforts: Map<Id, Effort>) {
+inline fn Workload.add(edit self, branch: Branch, kept: Size, efforts: Map<Id, Effort>) {
   is_plain = not @waiting_parents.has(branch.id)
   if not is_plain and branch.parent() is some(parent) {
     _ = @first_waiting_child.get_or_insert(parent, branch.id)

@@ -13,12 +13,6 @@ proof fn ancestors_stay(branches: Map<Id, Branch>, last_id: Int, gone: Set<Id>, 
   if branches[id].parent() is some(parent) { ancestors_stay(branches, last_id, gone, parent) }
 }
 
-pub spec fn has_no_repeats(ids: [Id]) -> Bool {
-  every j in 0..ids.size {
-    every i in 0..j { ids[i] != ids[j] }
-  }
-}
-
 // Each of a branch's ancestors is older than the one before.
 pub proof fn ancestors_differ(tree: Tree, id: Id) {
   require tree.branches.has(id)
@@ -59,6 +53,19 @@ pub proof fn ancestors_are_in_line(tree: Tree, id: Id) {
   }
 }
 
+pub proof fn ancestors_are_parents(tree: Tree, id: Id) {
+  require tree.branches.has(id)
+
+  spec ancestors = tree.branches[id].ancestors
+  claim every ancestor in ancestors {
+    any _, child in tree.branches { child.parent() == ancestor }
+  }
+
+  prove every at, ancestor in ancestors {
+    tree.branches[if at == 0 { id } else { ancestors[at - 1] }].parent() == ancestor
+  }
+}
+
 pub proof fn filter_has_no_repeats(ids: [Id], is_kept: fn(Id) -> Bool) {
   require has_no_repeats(ids)
   claim has_no_repeats(ids.filter(is_kept))
@@ -92,6 +99,14 @@ pub proof fn accounts_add_up(branches: Map<Id, Branch>, ledger: Ledger) {
   same_terms(branches.keys(), ledger.accounts.keys(), id => ledger.kept(id))
   prove ledger.accounts.keys().map(id => Int(ledger.kept(id)))
     == ledger.accounts.values().map(account => Int(account.kept))
+}
+
+proof fn some_accounts_fit(branches: Map<Id, Branch>, ledger: Ledger, ids: [Id]) {
+  require has_no_repeats(ids) and every id, _ in ledger.accounts { branches.has(id) }
+  claim ids.sum(id => ledger.kept(id)) + ledger.free <= ledger.capacity
+
+  accounts_add_up(branches, ledger)
+  same_terms(ids, branches.keys(), id => if ids.has(id) { ledger.kept(id) } else { 0 })
 }
 
 spec fn kept_outside(branches: Map<Id, Branch>, ledger: Ledger, top: Id) -> Int {
