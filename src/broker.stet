@@ -43,6 +43,7 @@ pub fn Broker.new(take tree: Tree) -> Broker { Broker { tree } }
 
 // Takes in `calls`, recovers slots, breaks deadlocks and grants what's due.
 pub fn Broker.run_round(edit self, calls: [Call]) -> Outcome {
+  claim never uses Tree.grant except [Turns.grant_due]
   claim never uses Tree.stop except [Broker.break_deadlocks]
 
   snapshot = @survey()

@@ -5,11 +5,13 @@
 // that does nothing but wait counts as holding none, for just the requests that it's stuck on.
 // Within a job, requests go depth first, so that a branch that has begun can finish before another
 // begins.
+part proofs/fairness
+
 import ./activity { Effort, has_efforts }
 import ./branches { Branch, Tree, fits }
 import ./holdings { Holdings, least_kept, room_left }
 import ./ledger { Count, Id, has_no_repeats }
-import ./workload { Workload }
+import ./workload { Workload, is_beside_a_wait, makes_effort, share }
 
 pub type Verdict =
   | go
@@ -38,6 +40,14 @@ pub fn Turns.grant_due(
   claim never panics except [Turns.note_turn]
   claim terminates
   claim has_efforts(tree, efforts)
+  claim before Tree.grant(now, id, _) { is_fair(now, idle, efforts, id) }
+
+  // A request is only left waiting if it, or some other, doesn't fit.
+  claim every id: Id {
+    if is_wait(tree, id) {
+      any other: Id { is_short(tree, idle, other) }
+    }
+  }
 
   var granted = List<Id>()
   while @next_due(tree, idle, efforts) is some(id) {
@@ -59,9 +69,76 @@ fn Turns.next_due(self, tree: Tree, idle: Set<Id>, efforts: Map<Id, Effort>) -> 
   proved require has_efforts(tree, efforts)
   claim never panics
   claim if result is some(id) { is_wait(tree, id) and fits(tree, id, idle) }
+  claim if result is some(id) { is_fair(tree, idle, efforts, id) }
 
-  (id, _) = try @review(tree, idle, efforts).first_where(((_, verdict)) => verdict is :go)
+  // A request is only passed over if it, or one that ranks no later, doesn't fit.
+  claim every other: Id {
+    if is_wait(tree, other)
+        and (if result is some(id) { @rank(tree, efforts, other) < @rank(tree, efforts, id) }) {
+      any first: Id {
+        is_short(tree, idle, first) and @rank(tree, efforts, first) <= @rank(tree, efforts, other)
+      }
+    }
+  }
+
+  verdicts = @review(tree, idle, efforts)
+  at = verdicts.find_where(((_, verdict)) => verdict is :go)
+  prove every i in 0..(at else verdicts.size) {
+    any first: Id {
+      is_short(tree, idle, first)
+        and @rank(tree, efforts, first) <= @rank(tree, efforts, verdicts[i].0)
+    }
+  }
+
+  id = verdicts[try at].0
+  prove every other: Id {
+    if is_wait(tree, other) and @rank(tree, efforts, other) < @rank(tree, efforts, id) {
+      any first: Id {
+        is_short(tree, idle, first) and @rank(tree, efforts, first) <= @rank(tree, efforts, other)
+      }
+    }
+  }
+
+  proof ranks_are_fair(self, tree, idle, efforts, id)
   id
+}
+
+// Nothing that a computing job has, or has asked for, gets it ahead of a job that holds fewer
+// slots. That takes some other job's request that doesn't fit.
+spec fn is_fair(tree: Tree, idle: Set<Id>, efforts: Map<Id, Effort>, id: Id) -> Bool {
+  opaque
+  job = job_of(tree, id)
+  every other: Id {
+    if makes_effort(tree, efforts, job, :computing)
+        and is_wait(tree, other)
+        and share(tree, job_of(tree, other)) < share(tree, job) {
+      any first: Id {
+        is_short(tree, idle, first)
+          and (share(tree, job_of(tree, first)) < share(tree, job)
+            or not makes_effort(tree, efforts, job_of(tree, first), :computing))
+      }
+    }
+  }
+}
+
+// The slots that a request's job is counted as holding. The lowest goes first.
+spec fn Turns.rank(self, tree: Tree, efforts: Map<Id, Effort>, id: Id) -> Int {
+  opaque
+  job = job_of(tree, id)
+  has_waited = @quiet_since.get(job) is some(since) and @count - since >= tree.ledger.capacity
+  is_at_work = makes_effort(tree, efforts, job, :computing)
+    or (makes_effort(tree, efforts, job, :quiet) and not has_waited)
+  if is_at_work or (tree.branches.get(id) is some(wait) and is_beside_a_wait(tree, wait)) {
+    share(tree, job)
+  } else {
+    0
+  }
+}
+
+spec fn job_of(tree: Tree, id: Id) -> Id { tree.branches.get(id)?.job() else id }
+
+spec fn is_short(tree: Tree, idle: Set<Id>, id: Id) -> Bool {
+  is_wait(tree, id) and not fits(tree, id, idle)
 }
 
 spec fn is_wait(tree: Tree, id: Id) -> Bool {
@@ -122,8 +199,17 @@ pub fn Turns.review(
 ) -> List<(Id, Verdict)> {
   proved require has_efforts(tree, efforts)
   claim never panics
-  claim every (id, verdict) in result {
-    is_wait(tree, id) and (verdict is :short(_)) == not fits(tree, id, idle)
+  claim every id: Id {
+    if is_wait(tree, id) {
+      any entry in result { entry.0 == id }
+    }
+  }
+
+  claim every (id, verdict) in result { @is_justified(tree, idle, efforts, id, verdict) }
+  claim every j in 0..result.size {
+    every i in 0..j {
+      @rank(tree, efforts, result[i].0) <= @rank(tree, efforts, result[j].0)
+    }
   }
 
   waits = waits_in(tree)
@@ -136,12 +222,24 @@ pub fn Turns.review(
 
   var verdicts = List<(Id, Verdict)>()
   var within_jobs = Map<Id, Reservation>(), across_jobs: Reservation? = none
-  for id in @in_order(tree, waits, efforts, load) {
+  order = @in_order(tree, waits, efforts, load)
+  for at, id in order {
     invariant own_job.is_for(tree) and other_jobs.is_for(tree)
+    invariant verdicts.size == at and every i in 0..at { verdicts[i].0 == order[i] }
     invariant every (other, verdict) in verdicts {
-      is_wait(tree, other) and (verdict is :short(_)) == not fits(tree, other, idle)
+      @is_justified(tree, idle, efforts, other, verdict)
     }
 
+    invariant every _, held in within_jobs {
+      is_short(tree, idle, held.owner) and order[..at].has(held.owner)
+    }
+
+    invariant if across_jobs is some(held) {
+      is_short(tree, idle, held.owner) and order[..at].has(held.owner)
+    }
+
+    prove is_wait(tree, id)
+    prove every other in order[..at] { @rank(tree, efforts, other) <= @rank(tree, efforts, id) }
     wait = tree.branches[id]
     job = wait.job()
     loans = tree.loans_for(id, idle)
@@ -164,10 +262,27 @@ pub fn Turns.review(
       :go
     }
 
+    prove @is_justified(tree, idle, efforts, id, verdict)
     verdicts.push((id, verdict))
   }
 
   verdicts
+}
+
+spec fn Turns.is_justified(
+  self,
+  tree: Tree,
+  idle: Set<Id>,
+  efforts: Map<Id, Effort>,
+  id: Id,
+  verdict: Verdict,
+) -> Bool {
+  is_wait(tree, id) and match verdict {
+    :go => fits(tree, id, idle)
+    :short(_) => not fits(tree, id, idle)
+    :behind(owner) =>
+      is_short(tree, idle, owner) and @rank(tree, efforts, owner) <= @rank(tree, efforts, id)
+  }
 }
 
 fn waits_in(tree: Tree) -> List<Id> {
@@ -198,16 +313,58 @@ fn Turns.in_order(
   proved require load.is_for(tree, efforts) and every id in waits { tree.branches.has(id) }
   claim never panics
   claim every id: Id { result.has(id) == waits.has(id) }
+  claim every j in 0..result.size {
+    every i in 0..j {
+      @rank(tree, efforts, result[i]) <= @rank(tree, efforts, result[j])
+    }
+  }
 
-  waits.sorted_by(id => {
+  var places = List<Place>()
+  for at, id in waits {
+    invariant places.size == at and every i in 0..at { places[i].id == waits[i] }
+    invariant every place in places { place.share == @rank(tree, efforts, place.id) }
+
     wait = tree.branches[id]
-    job = wait.job()
-    last_turn = if job == id { @last_of_new_jobs } else { @last_by_job.get(job) else 0 }
-    goes_first =
-      @only_waits(job, load.jobs[job].effort, tree.ledger.capacity) and not load.is_additional(wait)
-    share = if goes_first { 0 } else { load.jobs[job].held }
-    (share, last_turn, wait.path())
-  })
+    last_turn = if wait.job() == id {
+      @last_of_new_jobs
+    } else {
+      @last_by_job.get(wait.job()) else 0
+    }
+
+    places.push(Place {
+      id,
+      share: @counted_share(tree, id, efforts, load),
+      last_turn,
+      path: wait.path(),
+    })
+  }
+
+  sort_places(edit places)
+  places.map(place => place.id)
+}
+
+data Place { id: Id, share: Size, last_turn: Size, path: List<Id> }
+
+fn sort_places(edit places: List<Place>) {
+  claim never panics
+  claim is_permutation(places, old places)
+  claim every j in 0..places.size {
+    every i in 0..j { places[i].share <= places[j].share }
+  }
+
+  places.sort_by(place => (place.share, place.last_turn, place.path[..]))
+}
+
+fn Turns.counted_share(self, tree: Tree, id: Id, efforts: Map<Id, Effort>, load: Workload) -> Size {
+  proved require load.is_for(tree, efforts) and tree.branches.has(id)
+  claim never panics
+  claim result == @rank(tree, efforts, id)
+
+  wait = tree.branches[id]
+  job = load.jobs[wait.job()]
+  goes_first =
+    @only_waits(wait.job(), job.effort, tree.ledger.capacity) and not load.is_additional(wait)
+  if goes_first { 0 } else { job.held }
 }
 
 // How deep a request that doesn't fit holds back those of its own job.
