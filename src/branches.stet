@@ -161,7 +161,7 @@ pub fn Tree.loans_for(self, id: Id, idle: Set<Id>) -> Size {
   require @branches.has(id)
   claim never panics
   claim result + @ledger.free <= @ledger.capacity
-  claim fits(self, id, idle) == (@branches[id].request.size <= result + @ledger.free)
+  claim shortfall(self, id, idle) == max(@branches[id].request.size - result, 0)
 
   lenders = @branches[id].lenders(idle)
   proof ancestors_differ(self, id)
@@ -170,12 +170,15 @@ pub fn Tree.loans_for(self, id: Id, idle: Set<Id>) -> Size {
   lenders.sum(lender => @ledger.kept(lender))
 }
 
-// Whether the free slots and those of its idle ancestors are enough for a request.
+// The free slots that a request needs, after borrowing all that it can.
+pub spec fn shortfall(tree: Tree, id: Id, idle: Set<Id>) -> Int {
+  branch = tree.branches.get(id) else return 0
+  lenders = branch.ancestors.filter(each => idle.has(each))
+  max(branch.request.size - lenders.sum(each => tree.ledger.kept(each)), 0)
+}
+
 pub spec fn fits(tree: Tree, id: Id, idle: Set<Id>) -> Bool {
-  tree.branches.get(id) is some(branch)
-    and branch.request.size
-      <= tree.ledger.free
-        + branch.ancestors.filter(each => idle.has(each)).sum(each => tree.ledger.kept(each))
+  shortfall(tree, id, idle) <= tree.ledger.free
 }
 
 pub spec fn Tree.waiting_count(self) -> Int {
@@ -188,6 +191,10 @@ pub fn Tree.grant(edit self, id: Id, idle: Set<Id>) -> Bool {
   require @branches.has(id) and @branches[id].phase is :waiting
   claim never panics
   claim result == fits(old self, id, idle)
+  claim if result {
+    @ledger.free == old @ledger.free - shortfall(old self, id, idle)
+  }
+
   claim if result { @waiting_count() < (old self).waiting_count() }
   claim if @branches[id].request.size <= old @ledger.free { result }
   claim if result { @ledger.kept(id) == @branches[id].request.size }

@@ -8,10 +8,12 @@
 part proofs/fairness
 
 import ./activity { Effort, has_efforts }
-import ./branches { Branch, Tree, fits }
-import ./holdings { Holdings, least_kept, room_left }
+import ./branches { Branch, Tree, fits, shortfall }
+import ./holdings { Holdings, least_kept, left_by_others, room_left }
 import ./ledger { Count, Id, has_no_repeats }
-import ./workload { Workload, is_beside_a_wait, makes_effort, share }
+import ./workload {
+  Workload, is_beside_a_wait, is_waiting_parent, makes_effort, share, will_free_slots,
+}
 
 pub type Verdict =
   | go
@@ -81,6 +83,15 @@ fn Turns.next_due(self, tree: Tree, idle: Set<Id>, efforts: Map<Id, Effort>) -> 
     }
   }
 
+  // No free slot goes to a request that ranks after one that they're being saved for.
+  claim every wide: Id {
+    if result is some(id)
+        and is_worth_saving_for(tree, idle, efforts, wide)
+        and @rank(tree, efforts, wide) < @rank(tree, efforts, id) {
+      shortfall(tree, id, idle) == 0
+    }
+  }
+
   verdicts = @review(tree, idle, efforts)
   at = verdicts.find_where(((_, verdict)) => verdict is :go)
   prove every i in 0..(at else verdicts.size) {
@@ -97,6 +108,10 @@ fn Turns.next_due(self, tree: Tree, idle: Set<Id>, efforts: Map<Id, Effort>) -> 
         is_short(tree, idle, first) and @rank(tree, efforts, first) <= @rank(tree, efforts, other)
       }
     }
+  }
+
+  prove every wide: Id {
+    if is_worth_saving_for(tree, idle, efforts, wide) { is_wait(tree, wide) }
   }
 
   proof ranks_are_fair(self, tree, idle, efforts, id)
@@ -117,6 +132,22 @@ spec fn is_fair(tree: Tree, idle: Set<Id>, efforts: Map<Id, Effort>, id: Id) -> 
           and (share(tree, job_of(tree, first)) < share(tree, job)
             or not makes_effort(tree, efforts, job_of(tree, first), :computing))
       }
+    }
+  }
+}
+
+// Whether a request doesn't fit, but would once the branches with nothing to wait for had ended.
+spec fn is_worth_saving_for(tree: Tree, idle: Set<Id>, efforts: Map<Id, Effort>, id: Id) -> Bool {
+  is_short(tree, idle, id) and will_free_slots(tree) and would_fit_later(tree, efforts, id)
+}
+
+spec fn would_fit_later(tree: Tree, efforts: Map<Id, Effort>, id: Id) -> Bool {
+  opaque
+  wait = tree.branches.get(id) else return false
+  willing = wait.ancestors.filter(each => efforts.get(each) != :computing)
+  every parents: Set<Id> {
+    if every each: Id { parents.has(each) == is_waiting_parent(tree, each) } {
+      wait.request.size <= room_left(tree, parents, willing)
     }
   }
 }
@@ -212,6 +243,14 @@ pub fn Turns.review(
     }
   }
 
+  claim every j in 0..result.size {
+    every i in 0..j {
+      if is_worth_saving_for(tree, idle, efforts, result[i].0) and result[j].1 is :go {
+        shortfall(tree, result[j].0, idle) == 0
+      }
+    }
+  }
+
   waits = waits_in(tree)
   deepest = greatest_depth(tree, waits) else return []
   load = @workload(tree, efforts)
@@ -222,6 +261,10 @@ pub fn Turns.review(
 
   var verdicts = List<(Id, Verdict)>()
   var within_jobs = Map<Id, Reservation>(), across_jobs: Reservation? = none
+  prove load.has_plain_work == will_free_slots(tree)
+  prove every id: Id { load.waiting_parents.has(id) == is_waiting_parent(tree, id) }
+  prove every id in load.held_up { load.waiting_parents.has(id) }
+  prove every id in load.waiting_parents { tree.branches[id].depth() < deepest }
   order = @in_order(tree, waits, efforts, load)
   for at, id in order {
     invariant own_job.is_for(tree) and other_jobs.is_for(tree)
@@ -238,7 +281,25 @@ pub fn Turns.review(
       is_short(tree, idle, held.owner) and order[..at].has(held.owner)
     }
 
-    prove is_wait(tree, id)
+    invariant own_job.deepest == deepest and other_jobs.deepest == deepest
+    invariant identical(own_job.parents, load.waiting_parents)
+      and identical(other_jobs.parents, load.held_up)
+    invariant every i in 0..at {
+      if is_worth_saving_for(tree, idle, efforts, order[i]) {
+        across_jobs is some(held) and held.depth >= deepest
+      }
+    }
+
+    invariant every j in 0..at {
+      every i in 0..j {
+        if is_worth_saving_for(tree, idle, efforts, order[i]) and verdicts[j].1 is :go {
+          shortfall(tree, order[j], idle) == 0
+        }
+      }
+    }
+
+    prove are_for_all_waits(own_job, other_jobs, tree)
+    prove is_wait(tree, id) and tree.branches[id].depth() <= deepest
     prove every other in order[..at] { @rank(tree, efforts, other) <= @rank(tree, efforts, id) }
     wait = tree.branches[id]
     job = wait.job()
@@ -372,6 +433,7 @@ fn reach_within_job(edit own_job: Outlook, tree: Tree, id: Id, idle: Set<Id>) ->
   proved require own_job.is_for(tree) and is_wait(tree, id)
   claim never panics
   claim own_job.is_for(tree)
+    and identical(own_job, Outlook { ..old own_job, by_depth: own_job.by_depth })
 
   wait = tree.branches[id]
   lenders = wait.lenders(idle)
@@ -393,29 +455,37 @@ fn reach_across_jobs(
   proved require own_job.is_for(tree) and other_jobs.is_for(tree)
   proved require is_wait(tree, id) and has_efforts(tree, efforts)
   claim never panics
-  claim own_job.is_for(tree) and other_jobs.is_for(tree)
+  claim own_job.is_for(tree)
+    and identical(own_job, Outlook { ..old own_job, by_depth: own_job.by_depth })
+  claim other_jobs.is_for(tree)
+    and identical(other_jobs, Outlook { ..old other_jobs, by_depth: other_jobs.by_depth })
+  claim if are_for_all_waits(old own_job, old other_jobs, tree)
+      and would_fit_later(tree, efforts, id) {
+    result == other_jobs.deepest
+  }
 
   wait = tree.branches[id]
   willing = wait.ancestors.filter(each => efforts[each] is not :computing)
   proof branches.ancestors_differ(tree, id)
   proof branches.filter_has_no_repeats(wait.ancestors, each => efforts.get(each) != :computing)
   needed = wait.request.size + own_job.in_the_way(tree, wait.job(), willing)
+  spec has_room =
+    are_for_all_waits(old own_job, old other_jobs, tree) and would_fit_later(tree, efforts, id)
+  prove willing == wait.ancestors.filter(each => efforts.get(each) != :computing)
+  prove every staying: Set<Id> {
+    if has_room and other_jobs.stays_at(tree, other_jobs.deepest, staying) {
+      left_by_others(tree, staying, wait.job()) >= needed
+    }
+  } by {
+    others_leave_room(own_job, other_jobs, tree, efforts, id, staying, needed)
+  }
+
   other_jobs.depth_to_hold_back(tree, holdings => holdings.left_for(wait.job()) >= needed)
 }
 
 // A parent that's waiting for slots can't give its own back until it gets them. `by_depth[d]` is
 // what would be held if the only branches left were such parents at depths less than d.
 type Outlook { parents: Set<Id>, deepest: Size, by_depth: Map<Size, Holdings> = Map() }
-
-spec fn Outlook.is_for(self, tree: Tree) -> Bool {
-  (every id in @parents { tree.branches.has(id) }) and every depth, holdings in @by_depth {
-    (depth > 0 or holdings.free == tree.ledger.capacity) and any staying: Set<Id> {
-      holdings.is_for(tree, staying) and every id: Id {
-        staying.has(id) == (@parents.has(id) and tree.branches[id].depth() < depth)
-      }
-    }
-  }
-}
 
 // A request holds back as much as it can without holding up the parents that have to finish first.
 // If it needs the slots of waiting ensembles, say, their solvers go on, but no new ensemble starts.
@@ -442,6 +512,11 @@ inline fn Outlook.depth_to_hold_back(
 fn Outlook.in_the_way(edit self, tree: Tree, job: Id, lenders: [Id]) -> Int {
   proved require @is_for(tree) and has_no_repeats(lenders)
   claim @is_for(tree) and identical(self, Outlook { ..old self, by_depth: @by_depth })
+
+  claim any staying: Set<Id> {
+    @stays_at(tree, @deepest, staying)
+      and result == left_by_others(tree, staying, job) - room_left(tree, staying, lenders)
+  }
 
   @look(tree, @deepest)
   @by_depth[@deepest].left_for(job) - @by_depth[@deepest].room(lenders)

@@ -39,6 +39,15 @@ pub spec fn room_left(tree: Tree, staying: Set<Id>, lenders: [Id]) -> Int {
     + lenders.sum(id => least_kept(tree, staying, id))
 }
 
+// The slots that the other jobs' branches that stay would leave for this job.
+pub spec fn left_by_others(tree: Tree, staying: Set<Id>, job: Id) -> Int {
+  room_left(tree, staying, []) + least_in_job(tree, staying, job, tree.branches.keys())
+}
+
+spec fn least_in_job(tree: Tree, staying: Set<Id>, job: Id, ids: [Id]) -> Int {
+  ids.sum(id => if tree.branches.get(id)?.job() == job { least_kept(tree, staying, id) } else { 0 })
+}
+
 // However the slots are shared out while those branches run, a request can't get more than that.
 pub proof fn never_more_room(tree: Tree, staying: Set<Id>, wait: Id, later: Ledger) {
   require tree.branches.has(wait) and later.capacity == tree.ledger.capacity
@@ -55,7 +64,10 @@ pub proof fn never_more_room(tree: Tree, staying: Set<Id>, wait: Id, later: Ledg
 
 pub spec fn Holdings.is_for(self, tree: Tree, staying: Set<Id>) -> Bool {
   @free == room_left(tree, staying, [])
-    and every id: Id { (@kept.get(id) else 0) == least_kept(tree, staying, id) }
+    and (every id: Id { (@kept.get(id) else 0) == least_kept(tree, staying, id) })
+    and every job: Id {
+      (@by_job.get(job) else 0) == least_in_job(tree, staying, job, tree.branches.keys())
+    }
 }
 
 pub fn Holdings.of(tree: Tree, staying: Set<Id>) -> Holdings {
@@ -71,6 +83,10 @@ pub fn Holdings.of(tree: Tree, staying: Set<Id>) -> Holdings {
     invariant free + ids[at..].sum(each => least_kept(tree, staying, each)) == tree.ledger.capacity
     invariant free + kept.values().sum() == tree.ledger.capacity
     invariant every _, held in by_job { free + held <= tree.ledger.capacity }
+    invariant every job: Id {
+      (by_job.get(job) else 0) == least_in_job(tree, staying, job, ids[at..])
+    }
+
     invariant every other, _ in kept { ids[at..].has(other) }
     invariant every other in ids[at..] {
       (kept.get(other) else 0) == least_kept(tree, staying, other)
@@ -91,6 +107,12 @@ pub fn Holdings.of(tree: Tree, staying: Set<Id>) -> Holdings {
       each => least_kept(tree, staying, each),
       each => least_kept(tree, staying, each),
     )
+    prove every job: Id {
+      least_in_job(tree, staying, job, ids[at..])
+        == least_in_job(tree, staying, job, ids[at + 1..])
+          + if tree.branches[id].job() == job { least_kept(tree, staying, id) } else { 0 }
+    }
+
     branch = tree.branches[id]
     var total = kept_below.get(id) else 0
     if branch.phase is :running and staying.has(id) {
@@ -125,4 +147,12 @@ pub fn Holdings.room(self, lenders: [Id]) -> Size {
 }
 
 // The slots that other jobs would leave for this one.
-pub fn Holdings.left_for(self, job: Id) -> Size { @free + (@by_job.get(job) else 0) }
+pub fn Holdings.left_for(self, job: Id) -> Size {
+  claim every tree: Tree {
+    every staying: Set<Id> {
+      if @is_for(tree, staying) { result == left_by_others(tree, staying, job) }
+    }
+  }
+
+  @free + (@by_job.get(job) else 0)
+}

@@ -51,7 +51,8 @@ pub fn Ledger.grant(edit self, id: Id, size: Count, lenders: [Id]) -> Bool {
   claim never panics
   claim if size <= old @free { result }
   claim if has_no_repeats(lenders) {
-    result == (size <= old @free + lenders.sum(lender => (old self).kept(lender)))
+    shortfall = max(size - lenders.sum(lender => (old self).kept(lender)), 0)
+    result == (shortfall <= old @free) and (not result or @free == old @free - shortfall)
   }
 
   claim if result { @accounts.get(id) == Account { size, kept: size } }

@@ -19,7 +19,7 @@ pub type Workload {
   // Each branch's oldest child that's a waiting parent.
   first_waiting_child: Map<Id, Id> = Map(),
   // Whether a branch is running with no request waiting below it, and so will finish by itself.
-  has_plain_work: Bool = false,
+  pub readonly has_plain_work: Bool = false,
   // The ancestors of the waiting parents that may be at work.
   above_work: Set<Id> = Set(),
 }
@@ -43,6 +43,11 @@ pub spec fn makes_effort(tree: Tree, efforts: Map<Id, Effort>, job: Id, effort: 
   }
 }
 
+// Whether some branch is running with no request waiting below it.
+pub spec fn will_free_slots(tree: Tree) -> Bool {
+  any id, branch in tree.branches { branch.phase is :running and not is_waiting_parent(tree, id) }
+}
+
 pub spec fn effort_of(tree: Tree, efforts: Map<Id, Effort>, id: Id) -> Effort {
   if is_waiting_parent(tree, id) { efforts.get(id) else :computing } else { :computing }
 }
@@ -57,9 +62,7 @@ pub spec fn Workload.is_for(self, tree: Tree, efforts: Map<Id, Effort>) -> Bool 
   opaque
   (every id: Id { @waiting_parents.has(id) == is_waiting_parent(tree, id) })
     and @waiting_parents.has_all(@held_up)
-    and @has_plain_work == (any id, branch in tree.branches {
-      branch.phase is :running and not is_waiting_parent(tree, id)
-    })
+    and @has_plain_work == will_free_slots(tree)
     and (every _, branch in tree.branches {
       @jobs.has(branch.job()) and @is_additional(branch) == is_beside_a_wait(tree, branch)
     })

@@ -21,3 +21,63 @@ proof fn ranks_are_fair(turns: Turns, tree: Tree, idle: Set<Id>, efforts: Map<Id
     unfold turns.rank(tree, efforts, other)
   }
 }
+
+spec fn Outlook.is_for(self, tree: Tree) -> Bool {
+  (every id in @parents { tree.branches.has(id) }) and every depth, holdings in @by_depth {
+    (depth > 0 or holdings.free == tree.ledger.capacity) and any staying: Set<Id> {
+      holdings.is_for(tree, staying) and @stays_at(tree, depth, staying)
+    }
+  }
+}
+
+spec fn Outlook.stays_at(self, tree: Tree, depth: Int, staying: Set<Id>) -> Bool {
+  every id: Id {
+    staying.has(id)
+      == (@parents.has(id) and tree.branches.get(id) is some(branch) and branch.depth() < depth)
+  }
+}
+
+spec fn are_for_all_waits(own_job: Outlook, other_jobs: Outlook, tree: Tree) -> Bool {
+  (every id: Id { own_job.parents.has(id) == is_waiting_parent(tree, id) })
+    and (every id in other_jobs.parents { own_job.parents.has(id) })
+    and every id in own_job.parents {
+      tree.branches.get(id) is some(branch) and branch.depth() < own_job.deepest
+    }
+}
+
+// Other jobs are reckoned to keep no more than they would with all their waiting parents.
+proof fn others_leave_room(
+  own_job: Outlook,
+  other_jobs: Outlook,
+  tree: Tree,
+  efforts: Map<Id, Effort>,
+  id: Id,
+  staying: Set<Id>,
+  needed: Int,
+) {
+  require are_for_all_waits(own_job, other_jobs, tree) and would_fit_later(tree, efforts, id)
+  require tree.branches.has(id) and other_jobs.stays_at(tree, other_jobs.deepest, staying)
+
+  spec wait = tree.branches[id]
+  spec willing = wait.ancestors.filter(each => efforts.get(each) != :computing)
+
+  require any parents: Set<Id> {
+    own_job.stays_at(tree, own_job.deepest, parents)
+      and needed
+        == wait.request.size
+          + left_by_others(tree, parents, wait.job())
+          - room_left(tree, parents, willing)
+  }
+
+  claim left_by_others(tree, staying, wait.job()) >= needed
+
+  prove every parents: Set<Id> {
+    if own_job.stays_at(tree, own_job.deepest, parents) {
+      wait.request.size <= room_left(tree, parents, willing)
+        and left_by_others(tree, parents, wait.job()) <= left_by_others(tree, staying, wait.job())
+    }
+  } by {
+    prove every each: Id { parents.has(each) == is_waiting_parent(tree, each) }
+    holdings.fewer_leave_a_job_more(tree, staying, parents, wait.job())
+  }
+}

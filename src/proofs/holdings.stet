@@ -137,6 +137,26 @@ pub proof fn fewer_leave_more(tree: Tree, fewer: Set<Id>, more: Set<Id>, wait: I
   none_leaves_more(tree, fewer, id => least_kept(tree, more, id), wait)
 }
 
+// So has a job.
+pub proof fn fewer_leave_a_job_more(tree: Tree, fewer: Set<Id>, more: Set<Id>, job: Id) {
+  require every id in fewer { more.has(id) }
+  claim left_by_others(tree, more, job) <= left_by_others(tree, fewer, job)
+
+  ids = tree.branches.keys()
+  others = ids.filter(id => tree.branches.get(id)?.job() != job)
+  prove every _, branch in tree.branches {
+    every ancestor in branch.ancestors { tree.branches[ancestor].job() == branch.job() }
+  }
+
+  prove is_whole(tree, others)
+  prove covers(tree, fewer, id => least_kept(tree, more, id)) by { least_covers(tree, more) }
+  none_keeps_less(tree, fewer, id => least_kept(tree, more, id), others, 0)
+  prove left_by_others(tree, more, job)
+    == tree.ledger.capacity - total_in(tree, others, id => least_kept(tree, more, id))
+  prove left_by_others(tree, fewer, job)
+    == tree.ledger.capacity - total_in(tree, others, id => least_kept(tree, fewer, id))
+}
+
 proof fn least_covers(tree: Tree, staying: Set<Id>) {
   claim covers(tree, staying, id => least_kept(tree, staying, id))
 
