@@ -73,8 +73,6 @@ pub fn Observer.observe(edit self, tree: Tree, census: Census) -> Map<Id, Activi
   }
 
   for id in parents {
-    invariant every other in parents { _rest.has(other) or @watches.has(other) }
-
     members = census.members_of(id)
     ticks = members.sum(process => process.own_ticks)
     edit watch = @watches.get_or_insert(id, Watch { asleep_since: now, ticks, metered_at: now })

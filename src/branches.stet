@@ -164,8 +164,6 @@ pub fn Tree.loans_for(self, id: Id, idle: Set<Id>) -> Size {
   claim shortfall(self, id, idle) == max(@branches[id].request.size - result, 0)
 
   lenders = @branches[id].lenders(idle)
-  proof ancestors_differ(self, id)
-  proof filter_has_no_repeats(@branches[id].ancestors, each => idle.has(each))
   proof some_accounts_fit(@branches, @ledger, lenders)
   lenders.sum(lender => @ledger.kept(lender))
 }

@@ -266,7 +266,6 @@ fn shows_progress(tree: Tree, id: Id, suspects: Set<Id>, holdings: Holdings) -> 
   claim never panics
   claim if holdings.is_for(tree, suspects) { result == can_move(tree, suspects, id) }
 
-  proof branches.ancestors_differ(tree, id)
   branch = tree.branches[id]
   if not suspects.has(id) {
     return branch.ancestors.any(ancestor => suspects.has(ancestor))
@@ -341,6 +340,7 @@ fn cheapest_needed(tree: Tree, stuck: Set<Id>, holders: [Id]) -> List<Id> {
   prove not would_end(tree, stuck, [])
   var end = 1
   while not is_enough(tree, stuck, holders[..end]) {
+    // Stopping them all is enough, so this never runs past the last.
     invariant 1 <= end <= holders.size
     decreases holders.size - end
 
@@ -349,13 +349,13 @@ fn cheapest_needed(tree: Tree, stuck: Set<Id>, holders: [Id]) -> List<Id> {
 
   var needed = List<Id>()
   for at in reverse 0..end {
+    // Those that are needed so far are enough, along with the ones that are still to be tried.
     invariant is_spared_down_to(tree, stuck, holders, needed, at)
 
     proof spare_or_keep(tree, stuck, holders, needed, at)
     if not is_enough(tree, stuck, holders[..at] + needed[..]) { needed.insert(0, holders[at]) }
   }
 
-  prove holders[..0] + needed == needed
   needed
 }
 

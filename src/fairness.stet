@@ -53,7 +53,6 @@ pub fn Turns.grant_due(
 
   var granted = List<Id>()
   while @next_due(tree, idle, efforts) is some(id) {
-    invariant has_efforts(tree, efforts)
     decreases tree.waiting_count()
 
     if not tree.grant(id, idle) { panic("a request that's told to go fits") }
@@ -94,26 +93,7 @@ fn Turns.next_due(self, tree: Tree, idle: Set<Id>, efforts: Map<Id, Effort>) -> 
 
   verdicts = @review(tree, idle, efforts)
   at = verdicts.find_where(((_, verdict)) => verdict is :go)
-  prove every i in 0..(at else verdicts.size) {
-    any first: Id {
-      is_short(tree, idle, first)
-        and @rank(tree, efforts, first) <= @rank(tree, efforts, verdicts[i].0)
-    }
-  }
-
   id = verdicts[try at].0
-  prove every other: Id {
-    if is_wait(tree, other) and @rank(tree, efforts, other) < @rank(tree, efforts, id) {
-      any first: Id {
-        is_short(tree, idle, first) and @rank(tree, efforts, first) <= @rank(tree, efforts, other)
-      }
-    }
-  }
-
-  prove every wide: Id {
-    if is_worth_saving_for(tree, idle, efforts, wide) { is_wait(tree, wide) }
-  }
-
   proof ranks_are_fair(self, tree, idle, efforts, id)
   id
 }
@@ -437,8 +417,6 @@ fn reach_within_job(edit own_job: Outlook, tree: Tree, id: Id, idle: Set<Id>) ->
 
   wait = tree.branches[id]
   lenders = wait.lenders(idle)
-  proof branches.ancestors_differ(tree, id)
-  proof branches.filter_has_no_repeats(wait.ancestors, each => idle.has(each))
   own_job.depth_to_hold_back(tree, holdings => holdings.room(lenders) >= wait.request.size)
     else panic("no request is larger than the machine")
 }

@@ -23,34 +23,6 @@ pub proof fn ancestors_differ(tree: Tree, id: Id) {
   }
 
   claim has_no_repeats(ancestors)
-
-  prove every j in 0..ancestors.size {
-    every i in 0..j {
-      tree.branches[ancestors[i]].ancestors[j - i - 1] == ancestors[j]
-    }
-  }
-}
-
-// Of any two ancestors, one is below the other, and an ancestor's ancestors are ancestors.
-pub proof fn ancestors_are_in_line(tree: Tree, id: Id) {
-  require tree.branches.has(id)
-
-  spec ancestors = tree.branches[id].ancestors
-  claim every a in ancestors {
-    every b in ancestors {
-      a == b or is_below(tree.branches, a, b) or is_below(tree.branches, b, a)
-    }
-  }
-
-  claim every a in ancestors {
-    every b in tree.branches[a].ancestors { ancestors.has(b) }
-  }
-
-  prove every j in 0..ancestors.size {
-    every i in 0..j {
-      tree.branches[ancestors[i]].ancestors[j - i - 1] == ancestors[j]
-    }
-  }
 }
 
 pub proof fn ancestors_are_parents(tree: Tree, id: Id) {
@@ -175,6 +147,7 @@ proof fn grant_keeps_loans(
     account.size - account.kept <= kept_below(branches, after, top)
   } by {
     if top == id {
+      // A new account has lent nothing.
       prove kept_below(branches, after, top) >= 0
     } else if branches[id].ancestors.has(top) {
       slots_around(branches, before, top)
@@ -290,10 +263,6 @@ pub proof fn total_is_complete(
   spec next = branches.keys()[at]
   claim (totals.get(next) else 0)
     == branches.keys().sum(id => if is_below(branches, id, next) { amount(id) } else { 0 })
-
-  prove every id: Id {
-    has_reached(branches, next, id, next) == is_below(branches, id, next)
-  }
 }
 
 // Doing the branch at `at` adds its own amount, and its total, to its parent's. The amounts of the
@@ -340,7 +309,6 @@ pub proof fn hand_up(
   if branches[done].parent() is some(parent) {
     prove parent < done and ids.has(parent)
     prove ids[..at].has(parent)
-    prove handed_up(branches, ids[at - 1], parent, after) <= ids.sum(after)
     prove handed_up(branches, done, parent, before) >= 0
   }
 }
@@ -422,7 +390,6 @@ proof fn next_record_fits(
   accounts_add_up(original.branches, ledger)
   accounts_add_up(original.branches, original.ledger)
   ids = original.branches.keys()
-  same_terms(ids, [next], id => if id == next { original.ledger.kept(id) } else { 0 })
   prove ids.sum(id => ledger.kept(id) + if id == next { original.ledger.kept(id) } else { 0 })
     <= ids.sum(id => original.ledger.kept(id))
 }
@@ -441,7 +408,6 @@ proof fn all_records_are_read(
   claim loans_are_below(branches, ledger)
   claim ledger.free == original.ledger.free
 
-  prove every id, branch in original.branches { branch.phase is :waiting or id <= last_id }
   prove every id: Id { ledger.accounts.get(id) == original.ledger.accounts.get(id) }
 
   accounts_add_up(original.branches, ledger)

@@ -128,10 +128,6 @@ proof fn below_a_holder(tree: Tree, stuck: Set<Id>, holders: [Id], id: Id, wait:
 proof fn more_victims_do_too(tree: Tree, stuck: Set<Id>, fewer: [Id], more: [Id]) {
   require every id in fewer { more.has(id) }
   claim if would_end(tree, stuck, fewer) { would_end(tree, stuck, more) }
-
-  prove every id: Id {
-    if would_be_stopped(tree, id, fewer) { would_be_stopped(tree, id, more) }
-  }
 }
 
 // Whether `needed` has just the holders from `at` on that can't be spared.
@@ -169,9 +165,7 @@ proof fn spare_or_keep(tree: Tree, stuck: Set<Id>, holders: [Id], needed: [Id], 
   )
 
   prove every victim in needed { holders[at + 1..].has(victim) }
-  prove not needed.has(holders[at])
   if not would_end(tree, stuck, holders[..at] + needed) {
-    more_victims_do_too(tree, stuck, holders[..at + 1] + needed, holders[..at] + kept)
     prove every i in at..holders.size {
       if kept.has(holders[i]) {
         not would_end(tree, stuck, holders[..i] + kept.filter(id => id != holders[i]))
@@ -188,8 +182,6 @@ proof fn spare_or_keep(tree: Tree, stuck: Set<Id>, holders: [Id], needed: [Id], 
         },
       )
     }
-
-    prove every victim in kept { holders[at..].has(victim) }
   }
 }
 

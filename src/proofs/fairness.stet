@@ -17,8 +17,6 @@ proof fn ranks_are_fair(turns: Turns, tree: Tree, idle: Set<Id>, efforts: Map<Id
       and if makes_effort(tree, efforts, job_of(tree, other), :computing) {
         turns.rank(tree, efforts, other) == share(tree, job_of(tree, other))
       }
-  } by {
-    unfold turns.rank(tree, efforts, other)
   }
 }
 

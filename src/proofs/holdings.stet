@@ -21,16 +21,7 @@ proof fn least_below_is_a_sum(tree: Tree, staying: Set<Id>, top: Id, first: Int)
     == total_below(tree, top, id => if id >= first { least_kept(tree, staying, id) } else { 0 })
   decreases max(tree.last_id - first + 1, 0)
 
-  if first <= tree.last_id {
-    least_below_is_a_sum(tree, staying, top, first + 1)
-    branches.same_terms(tree.branches.keys(), [first], id => {
-      if id == first and is_below(tree.branches, id, top) {
-        least_kept(tree, staying, id)
-      } else {
-        0
-      }
-    })
-  }
+  if first <= tree.last_id { least_below_is_a_sum(tree, staying, top, first + 1) }
 }
 
 // The definition, with a sum in place of its recursion.
@@ -133,7 +124,6 @@ pub proof fn fewer_leave_more(tree: Tree, fewer: Set<Id>, more: Set<Id>, wait: I
   spec lenders = tree.branches[wait].ancestors
   claim room_left(tree, more, lenders) <= room_left(tree, fewer, lenders)
 
-  prove covers(tree, fewer, id => least_kept(tree, more, id)) by { least_covers(tree, more) }
   none_leaves_more(tree, fewer, id => least_kept(tree, more, id), wait)
 }
 
@@ -183,7 +173,6 @@ pub proof fn all_is_left(tree: Tree, staying: Set<Id>, wait: Id) {
 
   claim room_left(tree, staying, lenders) == tree.ledger.capacity
 
-  branches.ancestors_differ(tree, wait)
   branches.same_terms(tree.branches.keys(), lenders, id => least_kept(tree, staying, id))
 }
 
@@ -205,7 +194,6 @@ pub proof fn top_makes_room(tree: Tree, staying: Set<Id>, rest: Set<Id>, top: Id
   claim room_left(tree, rest, lenders) > room_left(tree, staying, lenders)
 
   ids = tree.branches.keys()
-  least_covers(tree, staying)
   prove every id, branch in tree.branches {
     if branch.phase is :running and rest.has(id) {
       branch.request.size
@@ -218,15 +206,10 @@ pub proof fn top_makes_room(tree: Tree, staying: Set<Id>, rest: Set<Id>, top: Id
         if is_below(tree.branches, other, id) {
           held_without(tree, staying, top, wait, other) == least_kept(tree, staying, other)
         }
-      } by {
-        branches.ancestors_are_in_line(tree, other)
-        branches.ancestors_are_in_line(tree, wait)
       }
 
       prove total_below(tree, id, each => held_without(tree, staying, top, wait, each))
         == total_below(tree, id, each => least_kept(tree, staying, each))
-    } else {
-      prove total_below(tree, id, each => held_without(tree, staying, top, wait, each)) >= 0
     }
   }
 
@@ -272,5 +255,4 @@ proof fn some_of_the_values(kept: Map<Id, Size>, ids: [Id]) {
   claim ids.sum(id => kept.get(id) else 0) <= kept.values().sum()
 
   branches.same_terms(ids, kept.keys(), id => if ids.has(id) { kept.get(id) else 0 } else { 0 })
-  prove kept.keys().map(id => Int(kept.get(id) else 0)) == kept.values().map(count => Int(count))
 }
