@@ -5,7 +5,7 @@
 // that does nothing but wait counts as holding none, for just the requests that it's stuck on.
 // Within a job, requests go depth first, so that a branch that has begun can finish before another
 // begins.
-part proofs/fairness
+part rules/fairness, proofs/fairness
 
 import ./activity { Effort, has_efforts }
 import ./branches { Branch, Tree, fits, shortfall }
@@ -96,64 +96,6 @@ fn Turns.next_due(self, tree: Tree, idle: Set<Id>, efforts: Map<Id, Effort>) -> 
   id = verdicts[try at].0
   proof ranks_are_fair(self, tree, idle, efforts, id)
   id
-}
-
-// Nothing that a computing job has, or has asked for, gets it ahead of a job that holds fewer
-// slots. That takes some other job's request that doesn't fit.
-spec fn is_fair(tree: Tree, idle: Set<Id>, efforts: Map<Id, Effort>, id: Id) -> Bool {
-  opaque
-  job = job_of(tree, id)
-  every other: Id {
-    if makes_effort(tree, efforts, job, :computing)
-        and is_wait(tree, other)
-        and share(tree, job_of(tree, other)) < share(tree, job) {
-      any first: Id {
-        is_short(tree, idle, first)
-          and (share(tree, job_of(tree, first)) < share(tree, job)
-            or not makes_effort(tree, efforts, job_of(tree, first), :computing))
-      }
-    }
-  }
-}
-
-// Whether a request doesn't fit, but would once the branches with nothing to wait for had ended.
-spec fn is_worth_saving_for(tree: Tree, idle: Set<Id>, efforts: Map<Id, Effort>, id: Id) -> Bool {
-  is_short(tree, idle, id) and will_free_slots(tree) and would_fit_later(tree, efforts, id)
-}
-
-spec fn would_fit_later(tree: Tree, efforts: Map<Id, Effort>, id: Id) -> Bool {
-  opaque
-  wait = tree.branches.get(id) else return false
-  willing = wait.ancestors.filter(each => efforts.get(each) != :computing)
-  every parents: Set<Id> {
-    if every each: Id { parents.has(each) == is_waiting_parent(tree, each) } {
-      wait.request.size <= room_left(tree, parents, willing)
-    }
-  }
-}
-
-// The slots that a request's job is counted as holding. The lowest goes first.
-spec fn Turns.rank(self, tree: Tree, efforts: Map<Id, Effort>, id: Id) -> Int {
-  opaque
-  job = job_of(tree, id)
-  has_waited = @quiet_since.get(job) is some(since) and @count - since >= tree.ledger.capacity
-  is_at_work = makes_effort(tree, efforts, job, :computing)
-    or (makes_effort(tree, efforts, job, :quiet) and not has_waited)
-  if is_at_work or (tree.branches.get(id) is some(wait) and is_beside_a_wait(tree, wait)) {
-    share(tree, job)
-  } else {
-    0
-  }
-}
-
-spec fn job_of(tree: Tree, id: Id) -> Id { tree.branches.get(id)?.job() else id }
-
-spec fn is_short(tree: Tree, idle: Set<Id>, id: Id) -> Bool {
-  is_wait(tree, id) and not fits(tree, id, idle)
-}
-
-spec fn is_wait(tree: Tree, id: Id) -> Bool {
-  tree.branches.get(id) is some(branch) and branch.wants_slots()
 }
 
 // The count would take centuries to overflow.
@@ -308,22 +250,6 @@ pub fn Turns.review(
   }
 
   verdicts
-}
-
-spec fn Turns.is_justified(
-  self,
-  tree: Tree,
-  idle: Set<Id>,
-  efforts: Map<Id, Effort>,
-  id: Id,
-  verdict: Verdict,
-) -> Bool {
-  is_wait(tree, id) and match verdict {
-    :go => fits(tree, id, idle)
-    :short(_) => not fits(tree, id, idle)
-    :behind(owner) =>
-      is_short(tree, idle, owner) and @rank(tree, efforts, owner) <= @rank(tree, efforts, id)
-  }
 }
 
 fn waits_in(tree: Tree) -> List<Id> {

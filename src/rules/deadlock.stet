@@ -1,0 +1,97 @@
+// The terms in which the claims about deadlocks are stated.
+part of deadlock
+
+// Whether nothing else is going on below these branches, and each request among them is larger than
+// the room that they leave it.
+pub spec fn is_stuck(tree: Tree, ids: Set<Id>) -> Bool {
+  opaque
+  (every id in ids { tree.branches.has(id) }) and every id, branch in tree.branches {
+    if ids.has(id) {
+      branch.phase is not :waiting or room_left(tree, ids, branch.ancestors) < branch.request.size
+    } else {
+      every ancestor in branch.ancestors { not ids.has(ancestor) }
+    }
+  }
+}
+
+pub spec fn has_wait_within(tree: Tree, top: Id) -> Bool {
+  any _, wait in tree.branches { wait.wants_slots() and wait.is_within(top) }
+}
+
+pub spec fn is_suspect(tree: Tree, blocked: Set<Id>, id: Id) -> Bool {
+  tree.branches.get(id) is some(branch)
+    and (branch.wants_slots() or (blocked.has(id) and has_wait_within(tree, id)))
+}
+
+pub spec fn is_deadlock(tree: Tree, blocked: Set<Id>, ids: Set<Id>) -> Bool {
+  not ids.is_empty() and is_stuck(tree, ids) and every id in ids { is_suspect(tree, blocked, id) }
+}
+
+// Whether a stuck branch has a part in the deadlock, and isn't just a request that's queued behind
+// it.
+pub spec fn is_cause(tree: Tree, stuck: Set<Id>, id: Id) -> Bool {
+  stuck.has(id)
+    and tree.branches.get(id) is some(branch)
+    and (branch.phase is not :waiting or any ancestor in branch.ancestors { stuck.has(ancestor) })
+}
+
+// Those are enough to justify a stop, since they'd be deadlocked without the others.
+pub proof fn causes_are_enough(tree: Tree, blocked: Set<Id>, stuck: Set<Id>, causes: Set<Id>) {
+  require is_deadlock(tree, blocked, stuck)
+  require every id: Id { causes.has(id) == is_cause(tree, stuck, id) }
+  claim is_deadlock(tree, blocked, causes)
+
+  prove every id in causes {
+    room_left(tree, causes, tree.branches[id].ancestors)
+      <= room_left(tree, stuck, tree.branches[id].ancestors)
+  } by {
+    holdings.fewer_leave_more(tree, stuck, causes, id)
+  }
+
+  prove is_stuck(tree, causes)
+
+  if causes.is_empty() { holdings.all_is_left(tree, stuck, stuck.keys()[0]) }
+}
+
+pub spec fn would_be_stopped(tree: Tree, id: Id, victims: [Id]) -> Bool {
+  tree.branches.get(id) is some(branch) and any victim in victims { branch.is_within(victim) }
+}
+
+// Whether nothing would be left stuck, after stopping `victims` and everything below them.
+pub spec fn would_end(tree: Tree, stuck: Set<Id>, victims: [Id]) -> Bool {
+  opaque
+  every ids: Set<Id> {
+    if is_stuck_within(tree, ids, stuck) and not ids.is_empty() {
+      any id in ids { would_be_stopped(tree, id, victims) }
+    }
+  }
+}
+
+// Whether stopping `holder` would leave more room for a stuck request outside it.
+pub spec fn is_holder(tree: Tree, stuck: Set<Id>, holder: Id) -> Bool {
+  opaque
+  stuck.has(holder) and tree.branches.get(holder)?.phase == :running and every rest: Set<Id> {
+    if is_rest(tree, stuck, [holder], rest) {
+      any id in rest { gains_room(tree, stuck, rest, id) }
+    }
+  }
+}
+
+// Whether `victims` would end the deadlock, and none of them could be spared even if every holder
+// with less work were stopped in its place.
+pub spec fn is_cheapest_way(tree: Tree, stuck: Set<Id>, holders: [Id], victims: [Id]) -> Bool {
+  would_end(tree, stuck, victims)
+    and (every victim in victims { holders.has(victim) })
+    and every at, holder in holders {
+      if victims.has(holder) {
+        not would_end(tree, stuck, holders[..at] + victims.filter(id => id != holder))
+      }
+    }
+}
+
+// Whether `a` has less to lose than `b`. Of two with equal work, the younger does.
+pub spec fn loses_less(work: Map<Id, Duration>, a: Id, b: Id) -> Bool {
+  work.get(a) is some(first)
+    and work.get(b) is some(second)
+    and (first < second or (first == second and a > b))
+}
