@@ -55,7 +55,8 @@
 - A parent whose slots a wide request needs may use the saved slots in order to finish. One that's
   computing may not, unless it has children running, or the other jobs have had as many grants as there
   are slots since its job's last.
-- A request for more slots than exist is refused, and so is `run` outside a job.
+- A request for more slots than exist is refused, and so is `run` outside a job. So is one from a
+  client that says at the same moment that it has finished.
 - `start` and `run` return only when everything that their command started has ended.
 - A client passes SIGTERM and SIGHUP on to its command. It ignores SIGINT and SIGQUIT while the
   command runs, since a terminal sends those to both. If it's killed, so is the command's first
@@ -66,9 +67,9 @@
 - Work that another service starts for a job, as through `at` or `ssh`, isn't part of the job.
 - A parent counts as blocked after 0.5 s in the same waits. One that has a handler just for SIGALRM
   may have set a time limit, so it doesn't.
-- A branch is only stopped if those with less work couldn't take its place, even all together. One
-  with less work is spared if the deadlock ends without it. Of two with equal work, the younger is
-  stopped.
+- A victim is chosen from the branches whose end would leave more room for a request outside them.
+  It's only stopped if those with less work couldn't take its place, even all together. One with less
+  work is spared if the deadlock ends without it. Of two with equal work, the younger is stopped.
 - A victim's processes get SIGTERM, and SIGKILL 3 s later. Its slots are held until they're gone.
 - With no broker, `start` fails, but a nested or already waiting request waits for one indefinitely.
 - The broker won't start with fewer slots than running jobs hold, with a damaged state file, or in a

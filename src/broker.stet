@@ -174,6 +174,11 @@ fn Broker.receive(
     return refusal("this process isn't part of a job. Begin one with `slots start`")
   }
 
+  // The caller was traced before this round's recovery, and may have said that it has finished.
+  if parent is some(id) and not @tree.has_been_granted(id) {
+    return refusal("this process's branch has just ended")
+  }
+
   capacity = @tree.ledger.capacity
   if request.size > capacity {
     return refusal("{request.size} slots were asked for, of {capacity}")

@@ -141,3 +141,16 @@ test "a process that takes a waiting keeper's mark can't leave a state that a re
   expect broker.tree.branches[3].parent() == 1
   expect Tree.restore(broker.tree.saved()) is not none
 }
+
+test "a keeper that finishes and asks again in the same round is refused, and the broker goes on" {
+  var broker = broker_with_job()
+  spawn(Fake { pid: 102, parent: 110 })
+  expect broker.call(102, :run(request(102, 1))) == :granted
+
+  var messages: List<Message> = [:finish, :run(request(102, 1))]
+  if each(true, false) { messages.reverse() }
+  tickets = broker.run_round(messages.map(message => Call { caller: 102, message })).tickets
+  expect tickets.count(ticket => broker.reply_to(ticket) is some(:refused(_))) == 1
+  expect broker.tree.branches.keys() == [1]
+  expect broker.call(102, :run(request(102, 1))) == :granted
+}
