@@ -281,6 +281,8 @@ pub spec fn is_settled(branches: Map<Id, Branch>, ledger: Ledger, id: Id) -> Boo
 // Takes the slots back from the branches that have no processes left, and forgets those that
 // nothing refers to any more.
 pub fn Tree.recover(edit self, presence: Presence) {
+  claim never panics
+
   // Slots are never taken from under a process, whatever has become of its keeper or its parent.
   claim every id in presence.with_processes {
     if (old @ledger).accounts.has(id) { @ledger.accounts.has(id) }
@@ -372,10 +374,23 @@ pub fn Tree.recover(edit self, presence: Presence) {
 
 // Marks a branch and all below it as stopped. They hold their slots until their processes are gone.
 pub fn Tree.stop(edit self, victim: Id, report: Str) {
+  claim never panics
   claim identical(@ledger, old @ledger)
+  claim @stops == old @stops + [Stop { victim, report }]
+  claim every id, branch in @branches {
+    (old @branches).get(id) is some(before)
+      and branch.stopped_with == if before.is_within(victim) { victim } else { before.stopped_with }
+  }
 
-  for id in @branches.keys() {
-    invariant @branches.keys() == (old @branches).keys()
+  ids = @branches.keys()
+  for at, id in ids {
+    invariant @branches.keys() == ids
+    invariant every other, branch in @branches {
+      before = (old @branches)[other]
+      is_marked = ids[..at].has(other) and before.is_within(victim)
+      branch.stopped_with == if is_marked { victim } else { before.stopped_with }
+    }
+
     invariant every other, branch in @branches {
       branch.ancestors == (old @branches)[other].ancestors
         and branch.request == (old @branches)[other].request
