@@ -70,25 +70,61 @@ The protocol is one line of JSON each way, and is in src/protocol.stet. NOTES.md
 
 ## What's proved, and what's only tested
 
-Proved:
-- The free slots and the held slots always add up to the number that exist, including in a ledger
-  that's restored after a restart.
+The proofs start from what the broker has *found* in /proc: which processes belong to which branch,
+how much work each has done, and whether it's computing, quiet, waiting or blocked. Finding those is
+only tested.
+
+**Slots and loans**
+- The free slots and the held slots always add up to the number that exist. Just the running branches
+  hold any, and a client never has two branches.
 - A grant gives a branch all the slots that it asked for, and takes none from another branch, unless
   that's an ancestor that was found idle.
+- Whatever a branch has lent is with its own descendants, and it has all of it back once nothing is
+  running below it. When loans are settled, an idle parent keeps just the slots that they aren't using.
 - Recovery never ends the grant of a branch in which a process was found. It always ends that of a
   branch whose processes and client were all found to be gone.
-- A deadlock's victim, and every branch below it, is either waiting for slots or was found blocked.
-  A branch is only found blocked after two looks have shown the same sleeping threads.
-- In each round, the broker's save has succeeded before it sends that round's replies or signals.
 
-Only tested:
-- All that's "found" above: reading /proc, tracing processes to branches, and telling whether a
-  thread is idle or blocked. So is that the saved file has every grant, and that replies and signals
-  go to the right processes.
-- The fairness rule, which is tried on drawn jobs with extra requests of every width. So is telling
-  whether a job is computing, quiet or waiting.
-- The return of loans, the choice of the least work, and the reports and the tree.
+**Restarts**
+- What the broker saves reads back with every grant, loan and stop. Opening that file again, and
+  setting it against /proc, is only tested.
+- The broker sends no signal, and no reply but a refusal, until a save has succeeded for every round so
+  far. That each goes to the right process is only tested.
+
+**Fairness,** one grant at a time
+- Requests are taken in order of the slots that their jobs count as holding, as "How it decides" says.
+  One is only passed over if it doesn't fit, or if another that ranks no later doesn't.
+- So whatever a computing job has running or waiting, it's never granted ahead of a job that holds fewer
+  slots, unless some other job has a request that doesn't fit.
+- Suppose that some branches are running with no request waiting below them, and that a wide request
+  would fit once those had ended. Then no request that ranks after it gets a free slot.
+- If any request is left waiting after a round, some request doesn't fit.
+
+**Deadlocks**
+- A deadlock is found just when some blocked branches have nothing below them but each other and
+  waiting requests, none of which could fit however the slots were lent.
+- The victim, and every branch below it, is either waiting for slots or was found blocked. A branch is
+  only found blocked after two looks have shown the same sleeping threads.
+- The victim is one of a set whose stop would end the deadlock, and has the least work in that set.
+  None of the set could be spared by stopping branches with less work instead. All this is among the
+  branches whose end would leave more room for a request outside them.
+- Only such a victim is ever stopped, and that marks just it and what's below it. Each stop has a report
+  that names every stuck branch and every request below one, and those are a deadlock by themselves.
+  The report's numbers, and its delivery, are only tested.
+
+**Crashes**
+- The scheduler and the search for a deadlock always end, and don't panic while memory and a count of
+  2^56 grants last. Nor does recovering slots, settling loans, or marking and reporting a stop.
+- The rest of the broker, such as tracing processes and drawing the tree, has guards that are checked
+  at run time. One that failed would end the broker, and the jobs would wait for the next.
+
+Only tested, besides the above:
+- Shares over time, by playing drawn jobs with extra requests of every width for hundreds of rounds. So
+  are how ties take turns, when a quiet job's turn comes, and the order within a job.
+- That a wide request is granted in the end, by drawn requests against drawn streams. So is saving
+  slots up when it needs those of a parent that has requests of its own waiting. NOTES.md has the cases
+  in which it can go on waiting.
 - That deadlocks are found exactly when the jobs would hang, which is tried on every tree of up to six
   small requests. So is that saving slots up never hangs parents that are quiet or that spin.
+- Whole rounds, against drawn clients that call in any order, forge marks and die.
 - The whole program, by the scripts in test/. They use real processes, and one counts the slots that
   are really in use while the broker and its clients are killed at random.
