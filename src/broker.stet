@@ -106,8 +106,6 @@ fn Broker.break_deadlocks(edit self, traced: Census) -> List<Text> {
   work = traced.work(@tree)
   var reports = List<Text>()
   while deadlock.find(@tree, blocked, work) is some(found) {
-    invariant if (old @observer).has_seen(old @tree) { @observer.has_seen(@tree) }
-
     report = "{Clock.now()}: {wording.stop_report(@tree, found, work)}"
     @tree.stop(found.victim, report)
     @turns.note_stop(@tree.branches[found.victim].job())

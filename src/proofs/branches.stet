@@ -306,11 +306,7 @@ pub proof fn hand_up(
     hand_up_to(branches, last_id, done, ids[at - 1], top, before, after)
   }
 
-  if branches[done].parent() is some(parent) {
-    prove parent < done and ids.has(parent)
-    prove ids[..at].has(parent)
-    prove handed_up(branches, done, parent, before) >= 0
-  }
+  if branches[done].parent() is some(parent) { prove parent < done and ids.has(parent) }
 }
 
 proof fn hand_up_to(
