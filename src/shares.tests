@@ -240,3 +240,34 @@ test "a parent that spins while it waits gets to finish, when a wide request nee
   for _ in 0..3 { turn_over(edit machine, narrow, edit solvers) }
   expect machine.is_running(request)
 }
+
+test "each ensemble lends its slot to a solver of its own, whatever the others have waiting" {
+  var machine = Machine.new(4)
+  sweep = machine.hold(none, 1, :waits)
+  ensembles = List.filled_by(4, _ => machine.hold(sweep, 1, :waits))
+  solvers = ensembles.map(ensemble => List.filled_by(2, _ => machine.ask(ensemble, 1)))
+  machine.settle()
+  for pair in solvers {
+    expect pair.map(id => machine.is_running(id)) == [true, false]
+  }
+}
+
+test "an ensemble's slots are saved for its own wide solver, and its neighbor's aren't" {
+  var machine = Machine.new(6)
+  sweep = machine.hold(none, 1, :waits)
+  ensemble = machine.hold(sweep, 4, :waits)
+  neighbor = machine.hold(sweep, 2, :waits)
+  solvers = List.filled_by(4, _ => machine.hold(ensemble, 1))
+  wide = machine.ask(ensemble, 4)
+  later = machine.ask(ensemble, 1)
+  beside = machine.ask(neighbor, 2)
+  machine.settle()
+  expect machine.is_running(beside)
+
+  for solver in solvers {
+    machine.end(solver)
+    expect not machine.is_running(later)
+  }
+
+  expect machine.is_running(wide)
+}

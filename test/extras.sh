@@ -17,8 +17,6 @@ kill $!
 END
 chmod +x bin/*
 
-is_waiting() { slots tree | grep -q " $1 requests* waiting"; }
-
 # `contest KIND SIZE [COMMAND]`: A holds 1 of 6 slots and B holds 5, and both want another. After
 # the command, one of B's solvers ends.
 contest() {

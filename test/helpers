@@ -14,6 +14,7 @@ chmod +x bin/work
 touch running
 release() { for name; do touch "$name.released"; done; }
 has_started() { test -e "$1.pid"; }
+is_waiting() { slots tree | grep -q " $1 requests* waiting"; }
 
 fail() {
   echo "FAILED: $*"

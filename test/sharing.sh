@@ -29,8 +29,6 @@ running() {
   done
 }
 
-is_waiting() { slots tree | grep -q " $1 requests waiting"; }
-
 flood modest 8 run
 eventually has_started modest
 flood greedy 150 start  # Its children try to pass for top jobs.
