@@ -51,6 +51,12 @@ pub fn Turns.grant_due(
     }
   }
 
+  // None is left waiting that could run on its ancestors' idle slots, apart from those that are
+  // being saved for another.
+  claim every id: Id {
+    if is_wait(tree, id) { not fits_in_spare_loans(tree, idle, id) }
+  }
+
   var granted = List<Id>()
   while @next_due(tree, idle, efforts) is some(id) {
     decreases tree.waiting_count()

@@ -35,6 +35,20 @@ spec fn would_fit_later(tree: Tree, efforts: Map<Id, Effort>, id: Id) -> Bool {
   }
 }
 
+// Whether a request's ancestors could lend it all that it needs, from slots that no other is
+// waiting to borrow.
+spec fn fits_in_spare_loans(tree: Tree, idle: Set<Id>, id: Id) -> Bool {
+  wait = tree.branches.get(id) else return false
+  lenders = wait.ancestors.filter(each => idle.has(each))
+  wait.request.size
+    <= lenders.sum(each => if is_sought(tree, idle, each) { 0 } else { tree.ledger.kept(each) })
+}
+
+// Whether a request that doesn't fit yet could borrow from `lender`.
+spec fn is_sought(tree: Tree, idle: Set<Id>, lender: Id) -> Bool {
+  any id, wait in tree.branches { is_short(tree, idle, id) and wait.ancestors.has(lender) }
+}
+
 // The slots that a request's job is counted as holding. The lowest goes first.
 spec fn Turns.rank(self, tree: Tree, efforts: Map<Id, Effort>, id: Id) -> Int {
   opaque
