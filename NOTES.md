@@ -33,6 +33,8 @@
 7. A wide request isn't starved by a stream of narrow ones. That is, once its job only waits, is quiet
    or holds the fewest slots, it's granted as soon as its turn has come and the branches that hold the
    slots it needs have ended, however many more requests arrive.
+8. A waiting parent's slots don't stand idle while a request below it could run on them, unless
+   they're being saved for another that could.
 
 ## Other rules
 - Slots are a count. Nothing pins a command to processors, or stops it from using more than it asked

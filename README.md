@@ -52,7 +52,8 @@ stopped to break a deadlock, 125 if the request failed, and 126 or 127 if it cou
   it counts as holding nothing, for just the requests that it's stuck on. A quiet job, which sleeps or
   polls, may be working or waiting. It counts as working until the others have had as many grants as
   there are slots, and then as waiting, for one grant. A job that's computing always counts as working.
-- **Lending.** While a parent isn't computing, its descendants can use its slots.
+- **Lending.** While a parent isn't computing, its descendants can use its slots. A request that fits
+  wholly in such loans is granted at once, unless one ahead of it is waiting to borrow the same slots.
 - **Dead branches.** A branch's slots come back when its last process has gone. Orphans count, even
   if their client was killed. A dead parent's unlent slots come back while its children run on.
 - **Restarts.** The broker can be killed at any time. Jobs keep running, nested requests wait for the

@@ -145,6 +145,8 @@ pub fn Turns.note_stop(edit self, job: Id) {
 // A request that doesn't fit yet holds back the later ones that are no deeper than `depth`.
 data Reservation { owner: Id, depth: Size }
 
+fn Reservation.covers(self, wait: Branch) -> Bool { wait.depth() <= @depth }
+
 fn wider(current: Reservation?, other: Reservation) -> Reservation {
   if current is some(held) and held.depth >= other.depth { held } else { other }
 }
@@ -189,6 +191,7 @@ pub fn Turns.review(
 
   var verdicts = List<(Id, Verdict)>()
   var within_jobs = Map<Id, Reservation>(), across_jobs: Reservation? = none
+  var by_lender = Map<Id, Reservation>()
   prove load.has_plain_work == will_free_slots(tree)
   prove every id: Id { load.waiting_parents.has(id) == is_waiting_parent(tree, id) }
   prove every id in load.held_up { load.waiting_parents.has(id) }
@@ -235,7 +238,12 @@ pub fn Turns.review(
     size = wait.request.size
     verdict: Verdict = if size > loans + tree.ledger.free {
       depth = reach_within_job(edit own_job, tree, id, idle)
-      within_jobs[job] = wider(within_jobs.get(job), Reservation { owner: id, depth })
+      reservation = Reservation { owner: id, depth }
+      within_jobs[job] = wider(within_jobs.get(job), reservation)
+      for lender in wait.ancestors {
+        by_lender[lender] = wider(by_lender.get(lender), reservation)
+      }
+
       if reach_across_jobs(edit own_job, edit other_jobs, tree, id, efforts) is some(reach) {
         across_jobs = wider(across_jobs, Reservation { owner: id, depth: reach })
       }
@@ -243,9 +251,11 @@ pub fn Turns.review(
       :short(loans + tree.ledger.free)
     } else if load.may_stall_without(wait) {
       :go
-    } else if within_jobs.get(job) is some(held) and wait.depth() <= held.depth {
+    } else if size <= loans {
+      if rival_borrower(tree, wait, idle, by_lender) is some(owner) { :behind(owner) } else { :go }
+    } else if within_jobs.get(job) is some(held) and held.covers(wait) {
       :behind(held.owner)
-    } else if size > loans and across_jobs is some(held) and wait.depth() <= held.depth {
+    } else if across_jobs is some(held) and held.covers(wait) {
       :behind(held.owner)
     } else {
       :go
@@ -256,6 +266,22 @@ pub fn Turns.review(
   }
 
   verdicts
+}
+
+// The request, if any, that has reserved slots which `wait` would have to borrow. Loans come from
+// the nearest ancestor first, and those that aren't reserved are always the nearest.
+fn rival_borrower(tree: Tree, wait: Branch, idle: Set<Id>, by_lender: Map<Id, Reservation>) -> Id? {
+  var spare = 0, rival: Id? = none
+  for lender in wait.lenders(idle) {
+    kept = tree.ledger.kept(lender)
+    if by_lender.get(lender) is some(held) and held.covers(wait) {
+      if kept > 0 { rival = rival else held.owner }
+    } else {
+      spare += kept
+    }
+  }
+
+  if spare < wait.request.size { rival } else { none }
 }
 
 fn waits_in(tree: Tree) -> List<Id> {
