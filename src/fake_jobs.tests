@@ -41,6 +41,9 @@ pub fn World.ask(edit self, parent: Id?, order: Order) -> Id {
   id
 }
 
+// Has a running command go on to something else.
+pub fn World.switch(edit self, id: Id, script: Script) { @commands[id].script = script }
+
 // Has each command take a step, and then runs the broker's round. Returns what was granted.
 pub fn World.run_round(edit self) -> List<Id> {
   var ended = List<Id>()
@@ -55,6 +58,15 @@ pub fn World.run_round(edit self) -> List<Id> {
   idle = parents.filter(id => efforts[id] is not :computing)
   @tree.settle_loans(idle)
   @turns.grant_due(edit @tree, idle, efforts)
+}
+
+// Runs rounds until a request is granted, and returns whether that took at most `limit`.
+pub fn World.is_granted_within(edit self, request: Id, limit: Int) -> Bool {
+  for _ in 0..limit {
+    if @run_round().has(request) { return true }
+  }
+
+  false
 }
 
 // Returns whether the command has ended.
@@ -85,7 +97,7 @@ fn World.ask_all(edit self, parent: Id, orders: Orders) {
 }
 
 // Ends some branches, and all that's below them.
-fn World.end(edit self, ids: [Id]) {
+pub fn World.end(edit self, ids: [Id]) {
   var presence = Presence { with_keeper: Set(), with_processes: Set() }
   for id, branch in @tree.branches {
     if ids.any(gone => branch.is_within(gone)) { continue }

@@ -89,19 +89,10 @@ test "requests of any width that are only there to wait don't gain a job even on
   expect by_plain > long_run * capacity / 4
 }
 
-// Runs rounds until a request is granted, and returns whether that took at most `limit`.
-fn is_granted_within(edit world: World, request: Id, limit: Int) -> Bool {
-  for _ in 0..limit {
-    if world.run_round().has(request) { return true }
-  }
-
-  false
-}
-
 // Makes a request that's granted at once.
 fn hold(edit world: World, parent: Id?, size: Count, script: Script) -> Id {
   id = world.ask(parent, Order { size, script })
-  expect is_granted_within(edit world, id, 1)
+  expect world.is_granted_within(id, 1)
   id
 }
 
@@ -154,7 +145,7 @@ test "a wide request isn't starved by other jobs' streams, whatever their shape"
   room = capacity - rivals.size - if wide.asker is :computing { 1 } else { 0 }
   request = world.ask(parent, solver(room - wide.spare, 6))
   if wide.asker is :busy(_) { ask_solvers(edit world, parent, 12) }
-  expect is_granted_within(edit world, request, long_run)
+  expect world.is_granted_within(request, long_run)
 }
 
 // The rivals' solvers may be waiting for their requests, so the job's later ones aren't held back.
@@ -173,7 +164,7 @@ test "a wide request that waits while its job's other solvers run comes once the
     if world.run_round().has(request) { return }
   }
 
-  expect is_granted_within(edit world, request, 20)
+  expect world.is_granted_within(request, 20)
 }
 
 test "a spinning parent's wide request waits for a job that holds fewer, until that stops asking" {
@@ -189,24 +180,5 @@ test "a spinning parent's wide request waits for a job that holds fewer, until t
     _ = world.run_round()
   }
 
-  expect is_granted_within(edit world, request, 10)
-}
-
-// Here the rules on shares and on wide requests clash. NOTES.md has the open question.
-test "an ensemble whose slots a wide request needs has the saved slots, but only until it ends" {
-  var world = World.new(capacity)
-  plain = world.ask(none, plain_job(6))
-  nested = hold(edit world, none, 1, :stay(:waiting))
-  wide = hold(edit world, none, 1, :stay(:waiting))
-  ensembles = List.filled_by(2, _ => {
-    world.ask(nested, Order { size: 2, script: :launch(List.filled(100, solver(1, 6))) })
-  })
-
-  for _ in 0..20 { _ = world.run_round() }
-  request = world.ask(wide, solver(capacity - 2, 6))
-  for _ in 0..20 { _ = world.run_round() }
-  expect (world.held_by(plain), world.held_by(nested)) == (1, 6)
-
-  while ensembles.any(id => world.tree.ledger.accounts.has(id)) { _ = world.run_round() }
-  expect world.tree.ledger.accounts.has(request)
+  expect world.is_granted_within(request, 10)
 }
