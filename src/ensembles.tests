@@ -1,5 +1,5 @@
 // Who gets the slots while a wide request waits for ensembles to end, and that it does come.
-import ./fake_jobs { Order, Script, World, solver }
+import ./fake_jobs { Order, Script, World, solver, wrapped }
 import ./ledger { Count, Id }
 
 // Always has more solvers waiting than there are slots.
@@ -18,9 +18,9 @@ fn begin(edit world: World, parent: Id?, size: Count = 1) -> Id {
 }
 
 test "a job's long ensembles don't take another's share while a wide request waits for them" {
-  (capacity, count, size) = each((8, 3, 6), (16, 6, 12))
+  (slots, count, size) = each((8, 3, 6), (16, 6, 12))
   is_nested = each(true, false)
-  var world = World.new(capacity)
+  var world = World.new(slots)
   plain = begin(edit world, none)
   sweep = begin(edit world, none)
   ensembles = List.filled_by(count, _ => begin(edit world, sweep))
@@ -30,7 +30,7 @@ test "a job's long ensembles don't take another's share while a wide request wai
   request = world.ask(parent, solver(size, 6))
   run(edit world, 20)
 
-  least = if is_nested { capacity / 2 - 1 } else { capacity / 2 }
+  least = if is_nested { slots / 2 - 1 } else { slots / 2 }
   for _ in 0..100 {
     expect not world.run_round().has(request)
     expect world.held_by(plain) >= least and world.held_by(sweep) >= least
@@ -38,4 +38,104 @@ test "a job's long ensembles don't take another's share while a wide request wai
 
   world.end([sweep])
   expect world.is_granted_within(request, 8)
+}
+
+const capacity = 16
+
+type Pair = Int where 1 <= it <= 2
+type Levels = Int where 0 <= it <= 2
+type Rounds = Int where 3 <= it <= 12
+type Spare = Int where 0 <= it <= capacity
+type Sizes = List<Pair> where 2 <= it.size <= 3
+
+// A job with long ensembles of these sizes, below some levels of wrappers.
+data Sweep { wrappers: Levels, ensembles: Sizes, rounds: Rounds }
+type Sweeps = List<Sweep> where 1 <= it.size <= 2
+
+// Who makes the wide request.
+type Asker = new_job | parent(wrappers: Levels)
+
+// A job with plain solvers, some sweeps, and a request that needs some of their ensembles to end.
+data Contest { wrappers: Levels, rounds: Rounds, sweeps: Sweeps, asker: Asker, spare: Spare }
+
+// Returns a new job, and the last of some levels of wrappers below it.
+fn begin_job(edit world: World, wrappers: Levels) -> (Id, Id) {
+  job = begin(edit world, none)
+  var last = job
+  for _ in 0..wrappers { last = begin(edit world, last) }
+  (job, last)
+}
+
+// Returns the jobs that want slots, with the plain one first, and the wide request.
+fn Contest.set_up(self, edit world: World) -> (List<Id>, Id) {
+  (plain, launcher) = begin_job(edit world, @wrappers)
+  var jobs: List<Id> = [plain], scripts: List<(Id, Script)> = [(launcher, endless(@rounds))]
+  for sweep in @sweeps {
+    (job, last) = begin_job(edit world, sweep.wrappers)
+    jobs.push(job)
+    for size in sweep.ensembles {
+      scripts.push((begin(edit world, last, size), endless(sweep.rounds)))
+    }
+  }
+
+  parent: Id? = match @asker {
+    :new_job => none
+    :parent(wrappers) => begin_job(edit world, wrappers).1
+  }
+
+  for (id, script) in scripts { world.switch(id, script) }
+  run(edit world, 20)
+
+  // It would fit if each job kept one slot, and doesn't while all the ensembles keep theirs.
+  in_the_way = @sweeps.sum(sweep => sweep.ensembles.sum() - 1)
+  (jobs, world.ask(parent, solver(capacity - jobs.size - @spare % in_the_way, 6)))
+}
+
+// Checks that no slot is left free, and that none goes to a job with more than another.
+fn expect_usual_shares(edit world: World, jobs: [Id]) {
+  for _ in 0..60 {
+    before = jobs.map(job => world.held_by(job))
+    _ = world.run_round()
+    after = jobs.map(job => world.held_by(job))
+    expect world.tree.ledger.free == 0
+    for at, held in after {
+      expect held <= before[at] or after.all(other => held <= other + 1)
+    }
+  }
+}
+
+test "while a wide request waits for ensembles, the fewest slots go first and none stand idle" (
+  contest: Contest,
+) {
+  var world = World.new(capacity)
+  (jobs, request) = contest.set_up(edit world)
+  expect_usual_shares(edit world, jobs)
+
+  // From here on it waits only for the plain job's running solvers.
+  world.end(jobs[1..])
+  expect world.is_granted_within(request, contest.rounds + 3)
+}
+
+type Copies = Int where 1 <= it <= 6
+type Round = Int where 1 <= it <= 40
+
+// A job that never runs out of ensembles, each of which runs some solvers and ends.
+data Stream { wrappers: Levels, queue: Copies, solvers: Copies, rounds: Rounds }
+type Streams = List<Stream> where 1 <= it.size <= 3
+
+fn Stream.order(self) -> Order {
+  ensemble = Order { size: 1, script: :launch(List.filled(@solvers, solver(1, @rounds))) }
+  wrapped(Order { size: 1, script: :stream(@queue, [ensemble]) }, @wrappers)
+}
+
+test "a wide request isn't starved by jobs that take turns to begin ensembles" (
+  streams: Streams,
+  is_nested: Bool,
+  asked_at: Round,
+) {
+  var world = World.new(8)
+  parent: Id? = if is_nested { begin(edit world, none) } else { none }
+  for stream in streams { _ = world.ask(none, stream.order()) }
+  run(edit world, asked_at)
+  expect world.is_granted_within(world.ask(parent, solver(8 - streams.size, 6)), 300)
 }
