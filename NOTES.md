@@ -1,42 +1,34 @@
 # Notes
 
 ## Open questions
-- **Who is the parent of a top job?** `slots start` asks the broker, and then runs the job itself, so
-  that the job has its user's terminal, folder and variables, and outlives the broker. The broker
-  launches nothing.
-- **Is a "simulation group" several Unix users?** A broker serves only the user who runs it, since it
-  has to inspect and signal the jobs. A group shares one by sharing an account.
-- **Should slots stand idle for a wide request?** They do: when it's a wide request's turn, slots are
-  saved up for it, however long the running work takes. Otherwise narrow requests would starve it.
-- **Is a quiet job with a request waiting at work, or only waiting?** A solver that sleeps looks just
-  like an event loop or a script that polls for its solver, so rules 4 and 7 pull opposite ways. It
-  counts as working, but goes first for one grant after the others have had a machine's worth.
-- **And a parent that spins while it waits?** It looks like a solver that's computing, and is ranked
-  as one. So its wide request can wait for as long as jobs that hold fewer slots keep asking. So can
-  that of a job that keeps other solvers of its own running, until it runs out of them.
-- **May an ensemble have the slots that are saved for a wide request?** It may if that request needs
-  the ensemble's own slots, since it has to finish first. Meanwhile other jobs' shallower requests are
-  held back, so there nesting does gain a job more, against rule 4: 6 slots to 1 on a machine of 8.
-  Sharing them out could starve the wide request, and leaving them idle would slow every job.
-- **Should shares even out over time?** They're compared as each grant is made, and a grant is whole.
-  So over a long run, a job with wide solvers can average twice the slots of one with narrow ones.
+None.
 
 ## Rules that must always hold
 1. Never more slots are handed out than exist, even after the broker restarts.
 2. A branch's slots stay counted while any process that it started is running, even if its parent is
    dead, and they come back once none is.
 3. Slots are lent only downward, by a parent that is waiting, and it gets them back.
-4. A job can't get a bigger share by spawning more descendants, whether they run or only wait.
+4. A job can't get a bigger share by spawning more descendants, whether they run or only wait, and
+   also while someone's wide request waits.
 5. A slow or quiet job is never stopped as deadlocked.
 6. A deadlock is broken by stopping the branch with the least work to lose, and every forced stop
    names the waits that justified it.
-7. A wide request isn't starved by a stream of narrow ones. That is, once its job only waits, is quiet
-   or holds the fewest slots, it's granted as soon as its turn has come and the branches that hold the
-   slots it needs have ended, however many more requests arrive.
+7. A wide request isn't starved by a stream of narrow ones, or of ensembles. That is, once its job
+   only waits, is quiet or holds the fewest slots, it's granted when the ensembles that README.md lets
+   it wait for have ended, and then the solvers that were running, however many more requests arrive.
 8. A waiting parent's slots don't stand idle while a request below it could run on them, unless
    they're being saved for another that could.
 
 ## Other rules
+- `slots start` asks the broker, and then runs the job itself, so that the job has its user's terminal,
+  folder and variables, and outlives the broker. The broker launches nothing.
+- A broker serves only the user who runs it. A group shares one by sharing an account.
+- Slots that are saved up for a wide request stand idle, however long the running solvers take.
+- A parent that spins while it waits is ranked as a solver that's computing. So its wide request can
+  wait for as long as jobs that hold fewer slots keep asking. So can that of a job that keeps other
+  solvers of its own running, on free slots or on loans, until it runs out of them.
+- Shares are compared as each grant is made, and not over time. So a job with wide solvers can average
+  twice the slots of one with narrow ones.
 - Slots are a count. Nothing pins a command to processors, or stops it from using more than it asked
   for. A loan isn't recalled if the parent starts computing again.
 - A parent lends once it's waiting for a child, or has used under a fifth of a processor for 0.2 s.
@@ -54,9 +46,11 @@
   branch has a request waiting, one that fits is granted, unless its parent has another branch that's
   computing or quiet.
 - Other jobs aren't held back for a request while the waiting branches of its own job leave it no room.
-- A parent whose slots a wide request needs may use the saved slots in order to finish. One that's
-  computing may not, unless it has children running, or the other jobs have had as many grants as there
-  are slots since its job's last.
+- A computing parent with a request waiting counts as a solver, which will end by itself. It's only an
+  ensemble if it has children running, or the other jobs have had as many grants as there are slots
+  since its job's last.
+- A wide request waits for the deepest level of ensembles whose end would leave it room. A job's
+  ensembles are in its way if the job would keep fewer slots without those at that level and below.
 - A request for more slots than exist is refused, and so is `run` outside a job. So is one from a
   client that says at the same moment that it has finished.
 - `start` and `run` return only when everything that their command started has ended.

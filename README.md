@@ -45,9 +45,17 @@ stopped to break a deadlock, 125 if the request failed, and 126 or 127 if it cou
 ## How it decides
 
 - **Fairness.** The job that holds the fewest slots goes first, and ties take turns. All that a job
-  holds counts, however many requests it has waiting, and however wide or deep they are. When a wide
-  request's turn comes, slots are saved up for it. Running work is never interrupted to even the
-  shares out.
+  holds counts, however many requests it has waiting, and however wide or deep they are. Running work
+  is never interrupted to even the shares out.
+- **Wide requests.** When a wide request's turn comes and it waits only for running solvers, slots are
+  saved up for it. While it has to wait for ensembles to end, the slots go by the usual rule, with one
+  exception: *once a job's ensembles have stood in its way, that job gets no free slot for a request
+  at their level or above until the wide one is granted.* New jobs are held back too.
+
+  So each job can make it wait for one batch of ensembles at each level of nesting: those that the job
+  had begun when they were first in the way. That limits how many it waits for, and not how long they
+  run. A restarted broker forgets which jobs have had their batch. And since any request may turn out
+  to be an ensemble, such a job's plain solvers at that level are held back with them.
 - **Jobs that only wait.** If the kernel shows that a job does nothing but wait for its descendants,
   it counts as holding nothing, for just the requests that it's stuck on. A quiet job, which sleeps or
   polls, may be working or waiting. It counts as working until the others have had as many grants as

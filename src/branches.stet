@@ -31,6 +31,7 @@ pub fn Branch.parent(self) -> Id? { @ancestors.first() }
 pub fn Branch.job(self) -> Id { @ancestors.last() else @id }
 pub fn Branch.depth(self) -> Size { @ancestors.size }
 pub fn Branch.wants_slots(self) -> Bool { @phase is :waiting and @stopped_with is none }
+pub fn Branch.is_wide(self) -> Bool { @request.size > 1 }
 pub fn Branch.is_within(self, id: Id) -> Bool { @id == id or @ancestors.has(id) }
 
 // The ids from the job down to this branch. Sorting by this lists a tree depth first.

@@ -40,6 +40,35 @@ test "a job's long ensembles don't take another's share while a wide request wai
   expect world.is_granted_within(request, 8)
 }
 
+fn ask_ensembles(edit world: World, sweep: Id) -> List<Id> {
+  ensembles = List.filled_by(2, _ => world.ask(sweep, Order { size: 1, script: endless(6) }))
+  run(edit world, 20)
+  ensembles.filter(id => world.tree.has_been_granted(id))
+}
+
+test "a job whose ensembles have stood in the way begins no more, even once they've all ended" {
+  var world = World.new(8)
+  [first, second, late] = List.filled_by(3, _ => begin(edit world, none)) else panic("three")
+  firsts = List.filled_by(2, _ => begin(edit world, first))
+  seconds = List.filled_by(2, _ => begin(edit world, second))
+  for id in firsts + seconds { world.switch(id, endless(6)) }
+  request = world.ask(none, solver(5, 6))
+  run(edit world, 20)
+
+  // It can still lend its own slot to one.
+  world.end(firsts)
+  expect ask_ensembles(edit world, first).size == 1
+
+  // Nobody could tell that this job's requests would be ensembles.
+  lates = ask_ensembles(edit world, late)
+  expect lates.size == 2
+  world.end(lates)
+  expect ask_ensembles(edit world, late).size == 1
+
+  world.end(seconds[1..])
+  expect world.is_granted_within(request, 10)
+}
+
 const capacity = 16
 
 type Pair = Int where 1 <= it <= 2

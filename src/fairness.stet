@@ -5,7 +5,7 @@
 // that does nothing but wait counts as holding none, for just the requests that it's stuck on.
 // Within a job, requests go depth first, so that a branch that has begun can finish before another
 // begins.
-part rules/fairness, proofs/fairness
+part holds, rules/fairness, proofs/fairness
 
 import ./activity { Effort, has_efforts }
 import ./branches { Branch, Tree, fits, shortfall }
@@ -26,8 +26,12 @@ pub type Turns {
   // The jobs that haven't started share one turn. If each had its own, a queue of them would take
   // every slot that the running jobs need in order to finish.
   last_of_new_jobs: Size = 0,
-  quiet_since: Map<Id, Size> = Map(),  // the count as of which each quiet job has been quiet
+  quiet_since: Map<Id, Size> = Map(),     // the count as of which each quiet job has been quiet
+  obstacles: Map<Id, Obstacles> = Map(),  // for each wide request that's waiting
 }
+
+// The jobs whose ensembles have stood in a request's way, each with the greatest depth of those.
+type Obstacles = Map<Id, Size>
 
 pub fn Turns.new() -> Turns { Turns {} }
 
@@ -58,6 +62,7 @@ pub fn Turns.grant_due(
   }
 
   var granted = List<Id>()
+  @note_obstacles(tree, idle, efforts)
   while @next_due(tree, idle, efforts) is some(id) {
     decreases tree.waiting_count()
 
@@ -65,6 +70,7 @@ pub fn Turns.grant_due(
     granted.push(id)
     @note_turn(tree.branches[id].job())
     if tree.branches[id].parent() is none { @last_of_new_jobs = @count }
+    @note_obstacles(tree, idle, efforts)
   }
 
   @last_by_job.retain((job, _) => tree.branches.has(job))
@@ -124,6 +130,31 @@ fn Turns.note_quiet_jobs(edit self, load: Workload) {
   @quiet_since = Map.of(quiet, job => (job, @quiet_since.get(job) else @count))
 }
 
+// A job is remembered for as long as the request waits. Otherwise two jobs could take turns to
+// begin ensembles for ever, each while the other's were in the way.
+fn Turns.note_obstacles(edit self, tree: Tree, idle: Set<Id>, efforts: Map<Id, Effort>) {
+  proved require has_efforts(tree, efforts)
+  claim never panics
+
+  @obstacles.retain((id, _) => tree.branches.get(id) is some(wait) and wait.wants_slots())
+  waits = waits_in(tree)
+  wide = waits.filter(id => tree.branches[id].is_wide() and not fits_now(tree, id, idle))
+  if wide.is_empty() { return }
+
+  deepest = greatest_depth(tree, waits) else return
+  load = @workload(tree, efforts)
+  var own_job = Outlook { parents: load.waiting_parents, deepest }
+  var other_jobs = Outlook { parents: load.held_up, deepest }
+  for id in wide {
+    depth = reach_across_jobs(edit own_job, edit other_jobs, tree, id, efforts) else continue
+    if depth == 0 or depth == deepest { continue }
+    edit obstacles = @obstacles.get_or_insert(id, Map())
+    for job in other_jobs.jobs_in_the_way(tree, depth) {
+      if job != tree.branches[id].job() { obstacles[job] = max(obstacles.get(job) else 0, depth) }
+    }
+  }
+}
+
 // A quiet solver looks just like an event loop that's waiting for its request. So that the first
 // gains nothing and the second isn't starved, a quiet job is taken to be at work until the others
 // have had as many turns as there are slots.
@@ -140,15 +171,6 @@ fn Turns.only_waits(self, job: Id, effort: Effort, capacity: Count) -> Bool {
 pub fn Turns.note_stop(edit self, job: Id) {
   @note_turn(job)
   @last_of_new_jobs = @count
-}
-
-// A request that doesn't fit yet holds back the later ones that are no deeper than `depth`.
-data Reservation { owner: Id, depth: Size }
-
-fn Reservation.covers(self, wait: Branch) -> Bool { wait.depth() <= @depth }
-
-fn wider(current: Reservation?, other: Reservation) -> Reservation {
-  if current is some(held) and held.depth >= other.depth { held } else { other }
 }
 
 // Lists the waiting requests in the order that they're served, each with what stops it.
@@ -190,8 +212,7 @@ pub fn Turns.review(
   var other_jobs = Outlook { parents: load.held_up, deepest }
 
   var verdicts = List<(Id, Verdict)>()
-  var within_jobs = Map<Id, Reservation>(), across_jobs: Reservation? = none
-  var by_lender = Map<Id, Reservation>()
+  var holds = Holds {}
   prove load.has_plain_work == will_free_slots(tree)
   prove every id: Id { load.waiting_parents.has(id) == is_waiting_parent(tree, id) }
   prove every id in load.held_up { load.waiting_parents.has(id) }
@@ -204,20 +225,12 @@ pub fn Turns.review(
       @is_justified(tree, idle, efforts, other, verdict)
     }
 
-    invariant every _, held in within_jobs {
-      is_short(tree, idle, held.owner) and order[..at].has(held.owner)
-    }
-
-    invariant if across_jobs is some(held) {
-      is_short(tree, idle, held.owner) and order[..at].has(held.owner)
-    }
-
     invariant own_job.deepest == deepest and other_jobs.deepest == deepest
     invariant identical(own_job.parents, load.waiting_parents)
       and identical(other_jobs.parents, load.held_up)
     invariant every i in 0..at {
       if is_worth_saving_for(tree, idle, efforts, order[i]) {
-        across_jobs is some(held) and held.depth >= deepest
+        holds.on_all_jobs is some(held) and held.depth >= deepest
       }
     }
 
@@ -233,32 +246,23 @@ pub fn Turns.review(
     prove is_wait(tree, id) and tree.branches[id].depth() <= deepest
     prove every other in order[..at] { @rank(tree, efforts, other) <= @rank(tree, efforts, id) }
     wait = tree.branches[id]
-    job = wait.job()
     loans = tree.loans_for(id, idle)
     size = wait.request.size
     verdict: Verdict = if size > loans + tree.ledger.free {
-      depth = reach_within_job(edit own_job, tree, id, idle)
-      reservation = Reservation { owner: id, depth }
-      within_jobs[job] = wider(within_jobs.get(job), reservation)
-      for lender in wait.ancestors {
-        by_lender[lender] = wider(by_lender.get(lender), reservation)
-      }
-
-      if reach_across_jobs(edit own_job, edit other_jobs, tree, id, efforts) is some(reach) {
-        across_jobs = wider(across_jobs, Reservation { owner: id, depth: reach })
+      holds.add_within_job(wait, reach_within_job(edit own_job, tree, id, idle))
+      match reach_across_jobs(edit own_job, edit other_jobs, tree, id, efforts) {
+        some(depth) if depth == deepest => holds.save_up(id, deepest)
+        some(depth) => holds.bar_ensembles(id, depth, @obstacles.get(id) else Map())
+        none => {}
       }
 
       :short(loans + tree.ledger.free)
     } else if load.may_stall_without(wait) {
       :go
     } else if size <= loans {
-      if rival_borrower(tree, wait, idle, by_lender) is some(owner) { :behind(owner) } else { :go }
-    } else if within_jobs.get(job) is some(held) and held.covers(wait) {
-      :behind(held.owner)
-    } else if across_jobs is some(held) and held.covers(wait) {
-      :behind(held.owner)
+      unless_behind(holds.rival_for_loans(tree, wait, idle))
     } else {
-      :go
+      unless_behind(holds.rival_for_free_slots(wait))
     }
 
     prove @is_justified(tree, idle, efforts, id, verdict)
@@ -268,20 +272,14 @@ pub fn Turns.review(
   verdicts
 }
 
-// The request, if any, that has reserved slots which `wait` would have to borrow. Loans come from
-// the nearest ancestor first, and those that aren't reserved are always the nearest.
-fn rival_borrower(tree: Tree, wait: Branch, idle: Set<Id>, by_lender: Map<Id, Reservation>) -> Id? {
-  var spare = 0, rival: Id? = none
-  for lender in wait.lenders(idle) {
-    kept = tree.ledger.kept(lender)
-    if by_lender.get(lender) is some(held) and held.covers(wait) {
-      if kept > 0 { rival = rival else held.owner }
-    } else {
-      spare += kept
-    }
-  }
+fn unless_behind(rival: Id?) -> Verdict {
+  if rival is some(id) { :behind(id) } else { :go }
+}
 
-  if spare < wait.request.size { rival } else { none }
+fn fits_now(tree: Tree, id: Id, idle: Set<Id>) -> Bool {
+  proved require tree.branches.has(id)
+
+  tree.branches[id].request.size <= tree.loans_for(id, idle) + tree.ledger.free
 }
 
 fn waits_in(tree: Tree) -> List<Id> {
@@ -456,6 +454,17 @@ fn Outlook.in_the_way(edit self, tree: Tree, job: Id, lenders: [Id]) -> Int {
 
   @look(tree, @deepest)
   @by_depth[@deepest].left_for(job) - @by_depth[@deepest].room(lenders)
+}
+
+// The jobs that would keep fewer slots once their parents at `depth` and below had ended.
+fn Outlook.jobs_in_the_way(edit self, tree: Tree, depth: Size) -> List<Id> {
+  proved require @is_for(tree)
+  claim never panics
+  claim @is_for(tree) and identical(self, Outlook { ..old self, by_depth: @by_depth })
+
+  @look(tree, @deepest)
+  @look(tree, depth)
+  @by_depth[@deepest].jobs_with_more_than(@by_depth[depth])
 }
 
 fn Outlook.look(edit self, tree: Tree, depth: Size) {

@@ -156,3 +156,8 @@ pub fn Holdings.left_for(self, job: Id) -> Size {
 
   @free + (@by_job.get(job) else 0)
 }
+
+// The jobs that keep more slots here than in `other`.
+pub fn Holdings.jobs_with_more_than(self, other: Holdings) -> List<Id> {
+  @by_job.keys().filter(job => @by_job[job] > (other.by_job.get(job) else 0))
+}

@@ -37,6 +37,7 @@ contest() {
   in_background slots start --name B sh -c '
     for i in 1 2 3; do slots run sh -c "touch e$i.pid; work gate; keep 5 B solve" & done
     wait'
+  b=$!
   for i in 1 2 3; do eventually has_started e$i; done
   release gate
   sleep 1
@@ -47,6 +48,7 @@ contest() {
 wide_follows_b() {
   release B
   exits_with 0 wait $wide
+  wait $b
   kill -0 $a || fail "A has ended"
 }
 
