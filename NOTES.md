@@ -51,6 +51,9 @@ None.
   since its job's last.
 - A wide request waits for the deepest level of ensembles whose end would leave it room. A job's
   ensembles are in its way if the job would keep fewer slots without those at that level and below.
+- If one of those has nothing running, and can't go on without free slots, its request takes the wide
+  one's place in line once the others have had as many grants as there are slots. A job's ensembles
+  share one such turn.
 - A request for more slots than exist is refused, and so is `run` outside a job. So is one from a
   client that says at the same moment that it has finished.
 - `start` and `run` return only when everything that their command started has ended.

@@ -69,6 +69,50 @@ test "a job whose ensembles have stood in the way begins no more, even once they
   expect world.is_granted_within(request, 10)
 }
 
+// Their job holds more than the plain one, so by the usual rule they would never get a free slot.
+test "ensembles that can't go on without free slots get them, when a wide request needs their end" {
+  var world = World.new(8)
+  plain = begin(edit world, none)
+  sweep = begin(edit world, none)
+  lasting = List.filled_by(3, _ => begin(edit world, sweep))
+  stalled = List.filled_by(2, _ => begin(edit world, sweep))
+  for id in lasting + [plain] { world.switch(id, endless(6)) }
+  run(edit world, 20)
+  solvers = stalled.map(id => world.ask(id, solver(2, 6)))
+  request = world.ask(none, solver(4, 6))
+
+  // Once that solver has run, the plain job has all that the ensembles don't keep.
+  expect world.is_granted_within(solvers[0], 50)
+  run(edit world, 7)
+  expect world.held_by(plain) == 3
+  world.end([stalled[0]])
+
+  expect world.is_granted_within(solvers[1], 50)
+  world.end([stalled[1]])
+  expect world.is_granted_within(request, 10)
+}
+
+test "so do ensembles that spin while they wait, and so never lend" {
+  var world = World.new(8)
+  plain = begin(edit world, none)
+  sweep = begin(edit world, none)
+  spinners = List.filled_by(5, _ => begin(edit world, sweep))
+  for id in spinners { world.switch(id, :stay(:computing)) }
+  world.switch(plain, endless(6))
+  run(edit world, 20)
+  solvers = spinners.map(id => world.ask(id, solver(1, 6)))
+  request = world.ask(none, solver(6, 6))
+
+  // The last of them can stay, on the sweep's own slot.
+  for at, id in solvers[..4] {
+    expect world.is_granted_within(id, 100)
+    run(edit world, 7)
+    world.end([spinners[at]])
+  }
+
+  expect world.is_granted_within(request, 10)
+}
+
 const capacity = 16
 
 type Pair = Int where 1 <= it <= 2

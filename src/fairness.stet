@@ -28,6 +28,7 @@ pub type Turns {
   last_of_new_jobs: Size = 0,
   quiet_since: Map<Id, Size> = Map(),     // the count as of which each quiet job has been quiet
   obstacles: Map<Id, Obstacles> = Map(),  // for each wide request that's waiting
+  stalled_since: Map<Id, Size> = Map(),   // for each request without which an ensemble can't go on
 }
 
 // The jobs whose ensembles have stood in a request's way, each with the greatest depth of those.
@@ -70,11 +71,14 @@ pub fn Turns.grant_due(
     granted.push(id)
     @note_turn(tree.branches[id].job())
     if tree.branches[id].parent() is none { @last_of_new_jobs = @count }
+    @note_unstalled(tree, id)
     @note_obstacles(tree, idle, efforts)
   }
 
   @last_by_job.retain((job, _) => tree.branches.has(job))
-  @note_quiet_jobs(@workload(tree, efforts))
+  load = @workload(tree, efforts)
+  @note_quiet_jobs(load)
+  @note_stalled(tree, idle, load)
   granted
 }
 
@@ -155,6 +159,35 @@ fn Turns.note_obstacles(edit self, tree: Tree, idle: Set<Id>, efforts: Map<Id, E
   }
 }
 
+// Notes the requests whose parents have nothing else running, and that need only wait for solvers.
+fn Turns.note_stalled(edit self, tree: Tree, idle: Set<Id>, load: Workload) {
+  claim never panics
+
+  if @obstacles.is_empty() {
+    @stalled_since = Map()
+    return
+  }
+
+  later = Holdings.of(tree, load.waiting_parents)
+  stalled = waits_in(tree).filter(id => {
+    wait = tree.branches[id]
+    not load.has_running_sibling(wait) and later.room(wait.lenders(idle)) >= wait.request.size
+  })
+
+  @stalled_since = Map.of(stalled, id => (id, @stalled_since.get(id) else @count))
+}
+
+// A job's stalled requests share one turn, so when one is granted the others' waits begin again.
+fn Turns.note_unstalled(edit self, tree: Tree, granted: Id) {
+  if not @stalled_since.has(granted) { return }
+  job = tree.branches.get(granted)?.job()
+  @stalled_since.retain((id, _) => tree.branches.get(id)?.job() != job)
+}
+
+fn Turns.is_overdue(self, id: Id, capacity: Count) -> Bool {
+  @stalled_since.get(id) is some(since) and @count - since >= capacity
+}
+
 // A quiet solver looks just like an event loop that's waiting for its request. So that the first
 // gains nothing and the second isn't starved, a quiet job is taken to be at work until the others
 // have had as many turns as there are slots.
@@ -218,6 +251,7 @@ pub fn Turns.review(
   prove every id in load.held_up { load.waiting_parents.has(id) }
   prove every id in load.waiting_parents { tree.branches[id].depth() < deepest }
   order = @in_order(tree, waits, efforts, load)
+  var overdue = order.filter(id => @is_overdue(id, tree.ledger.capacity))
   for at, id in order {
     invariant own_job.is_for(tree) and other_jobs.is_for(tree)
     invariant verdicts.size == at and every i in 0..at { verdicts[i].0 == order[i] }
@@ -245,6 +279,7 @@ pub fn Turns.review(
     prove are_for_all_waits(own_job, other_jobs, tree)
     prove is_wait(tree, id) and tree.branches[id].depth() <= deepest
     prove every other in order[..at] { @rank(tree, efforts, other) <= @rank(tree, efforts, id) }
+    overdue.retain(other => other != id)
     wait = tree.branches[id]
     loans = tree.loans_for(id, idle)
     size = wait.request.size
@@ -252,7 +287,11 @@ pub fn Turns.review(
       holds.add_within_job(wait, reach_within_job(edit own_job, tree, id, idle))
       match reach_across_jobs(edit own_job, edit other_jobs, tree, id, efforts) {
         some(depth) if depth == deepest => holds.save_up(id, deepest)
-        some(depth) => holds.bar_ensembles(id, depth, @obstacles.get(id) else Map())
+        some(depth) => {
+          obstacles = @obstacles.get(id) else Map()
+          holds.bar_ensembles(id, depth, obstacles)
+          holds.make_way(tree, id, depth, obstacles, overdue)
+        }
         none => {}
       }
 

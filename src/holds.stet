@@ -10,11 +10,15 @@ fn wider(current: Reservation?, other: Reservation) -> Reservation {
   if current is some(held) and held.depth >= other.depth { held } else { other }
 }
 
+// `owner` needs an ensemble to end, and so saves the free slots for that ensemble's request.
+data RightOfWay { owner: Id, stalled: Id }
+
 // The first is on each lender's own slots, and the others are on the free slots.
 type Holds {
   on_lenders: Map<Id, Reservation> = Map(),
   on_jobs: Map<Id, Reservation> = Map(),
   on_all_jobs: Reservation? = none,
+  right_of_way: RightOfWay? = none,
 }
 
 fn Holds.add_within_job(edit self, wait: Branch, depth: Size) {
@@ -39,10 +43,33 @@ fn Holds.bar_ensembles(edit self, owner: Id, depth: Size, obstacles: Obstacles) 
   }
 }
 
+// By the usual rule, an ensemble in the way might never get the free slots that it needs in order
+// to end. So the first of the `overdue` requests that such an ensemble has made takes owner's
+// place.
+fn Holds.make_way(
+  edit self,
+  tree: Tree,
+  owner: Id,
+  depth: Size,
+  obstacles: Obstacles,
+  overdue: [Id],
+) {
+  if @right_of_way is not none or depth == 0 { return }
+  stalled = overdue.first_where(id => {
+    tree.branches.get(id) is some(wait) and obstacles.has(wait.job()) and wait.depth() > depth
+  }) else return
+
+  @right_of_way = RightOfWay { owner, stalled }
+}
+
 // The request, if any, that keeps `wait` from the free slots.
 fn Holds.rival_for_free_slots(self, wait: Branch) -> Id? {
-  if @on_jobs.get(wait.job()) is some(held) and held.covers(wait) { return held.owner }
-  if @on_all_jobs is some(held) and held.covers(wait) { held.owner } else { none }
+  if @on_all_jobs is some(held) and held.covers(wait) { return held.owner }
+  if @right_of_way is some(way) {
+    return if way.stalled == wait.id { none } else { way.owner }
+  }
+
+  if @on_jobs.get(wait.job()) is some(held) and held.covers(wait) { held.owner } else { none }
 }
 
 // The request, if any, that has reserved slots which `wait` would have to borrow. Loans come from

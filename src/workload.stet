@@ -16,6 +16,8 @@ pub type Workload {
   // But it may be spinning while it waits, so it is if it has children running, or if its job has
   // been passed over for long.
   pub readonly held_up: Set<Id> = Set(),
+  // The branches that have a child running.
+  launchers: Set<Id> = Set(),
   // Each branch's oldest child that's a waiting parent.
   first_waiting_child: Map<Id, Id> = Map(),
   // Whether a branch is running with no request waiting below it, and so will finish by itself.
@@ -88,11 +90,11 @@ pub fn Workload.of(
   claim never panics
   claim result.is_for(tree, efforts)
 
-  var load = Workload {}
   ids = tree.branches.keys()
   running = tree.ledger.accounts.keys()
   prove every id in running { tree.branches.has(id) }
   launchers = Set.of(running.filter_map(id => tree.branches[id].parent()))
+  var load = Workload { launchers }
   for at, id in ids {
     invariant load.jobs.is_empty()
       and load.first_waiting_child.is_empty()
@@ -166,6 +168,10 @@ inline fn Workload.add(edit self, branch: Branch, kept: Size, efforts: Map<Id, E
 // Whether a request would begin another branch beside an earlier one that's still waiting.
 pub fn Workload.is_additional(self, wait: Branch) -> Bool {
   wait.parent() is some(parent) and @first_waiting_child.get(parent) is some(id) and id < wait.id
+}
+
+pub fn Workload.has_running_sibling(self, wait: Branch) -> Bool {
+  wait.parent() is some(parent) and @launchers.has(parent)
 }
 
 // Whether holding a request back could stall the machine. If every running branch has a request
