@@ -126,7 +126,7 @@ data Sweep { wrappers: Levels, ensembles: Sizes, rounds: Rounds }
 type Sweeps = List<Sweep> where 1 <= it.size <= 2
 
 // Who makes the wide request.
-type Asker = new_job | parent(wrappers: Levels)
+type Asker = new_job | parent(wrappers: Levels) | plain_job
 
 // A job with plain solvers, some sweeps, and a request that needs some of their ensembles to end.
 data Contest { wrappers: Levels, rounds: Rounds, sweeps: Sweeps, asker: Asker, spare: Spare }
@@ -154,14 +154,16 @@ fn Contest.set_up(self, edit world: World) -> (List<Id>, Id) {
   parent: Id? = match @asker {
     :new_job => none
     :parent(wrappers) => begin_job(edit world, wrappers).1
+    :plain_job => launcher
   }
 
   for (id, script) in scripts { world.switch(id, script) }
   run(edit world, 20)
 
-  // It would fit if each job kept one slot, and doesn't while all the ensembles keep theirs.
+  // It would fit if each other job kept one slot, and doesn't while all the ensembles keep theirs.
+  others = if @asker is :plain_job { jobs.size - 1 } else { jobs.size }
   in_the_way = @sweeps.sum(sweep => sweep.ensembles.sum() - 1)
-  (jobs, world.ask(parent, solver(capacity - jobs.size - @spare % in_the_way, 6)))
+  (jobs, world.ask(parent, solver(capacity - others - @spare % in_the_way, 6)))
 }
 
 // Checks that no slot is left free, and that none goes to a job with more than another.
@@ -177,16 +179,27 @@ fn expect_usual_shares(edit world: World, jobs: [Id]) {
   }
 }
 
-test "while a wide request waits for ensembles, the fewest slots go first and none stand idle" (
-  contest: Contest,
-) {
+fn Contest.play(self) {
   var world = World.new(capacity)
-  (jobs, request) = contest.set_up(edit world)
+  (jobs, request) = @set_up(edit world)
   expect_usual_shares(edit world, jobs)
 
   // From here on it waits only for the plain job's running solvers.
   world.end(jobs[1..])
-  expect world.is_granted_within(request, contest.rounds + 3)
+  expect world.is_granted_within(request, @rounds + 3)
+}
+
+test "while a wide request waits for ensembles, the fewest slots go first and none stand idle" (
+  contest: Contest,
+) {
+  contest.play()
+}
+
+const simple_sweep = Sweep { wrappers: 0, ensembles: [1, 1, 1], rounds: 6 }
+const simple = Contest { wrappers: 0, rounds: 6, sweeps: [simple_sweep], asker: :new_job, spare: 0 }
+
+test "a job doesn't lose its share while its own wide request waits for another's ensembles" {
+  Contest { ..simple, asker: :plain_job }.play()
 }
 
 type Copies = Int where 1 <= it <= 6
@@ -211,4 +224,16 @@ test "a wide request isn't starved by jobs that take turns to begin ensembles" (
   for stream in streams { _ = world.ask(none, stream.order()) }
   run(edit world, asked_at)
   expect world.is_granted_within(world.ask(parent, solver(8 - streams.size, 6)), 300)
+}
+
+test "nor is one whose own job goes on asking for narrow solvers" (
+  stream: Stream,
+  asked_at: Round,
+) {
+  var world = World.new(8)
+  plain = begin(edit world, none)
+  world.switch(plain, endless(6))
+  _ = world.ask(none, Stream { ..stream, wrappers: 0 }.order())
+  run(edit world, asked_at)
+  expect world.is_granted_within(world.ask(plain, solver(7, 6)), 300)
 }
