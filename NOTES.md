@@ -54,6 +54,8 @@ None.
 - If one of those has nothing running, and can't go on without free slots, its request takes the wide
   one's place in line once the others have had as many grants as there are slots. A job's ensembles
   share one such turn.
+- A wide request holds back its own job's later requests at that level or above. It doesn't while other
+  jobs' ensembles that asked before it leave it no room, unless its own job's are in its way too.
 - A request for more slots than exist is refused, and so is `run` outside a job. So is one from a
   client that says at the same moment that it has finished.
 - `start` and `run` return only when everything that their command started has ended.

@@ -284,7 +284,10 @@ pub fn Turns.review(
     loans = tree.loans_for(id, idle)
     size = wait.request.size
     verdict: Verdict = if size > loans + tree.ledger.free {
-      holds.add_within_job(wait, reach_within_job(edit own_job, tree, id, idle))
+      if reach_within_job(edit own_job, edit other_jobs, tree, id, idle) is some(depth) {
+        holds.add_within_job(wait, depth)
+      }
+
       match reach_across_jobs(edit own_job, edit other_jobs, tree, id, efforts) {
         some(depth) if depth == deepest => holds.save_up(id, deepest)
         some(depth) => {
@@ -403,17 +406,29 @@ fn Turns.counted_share(self, tree: Tree, id: Id, efforts: Map<Id, Effort>, load:
   if goes_first { 0 } else { job.held }
 }
 
-// How deep a request that doesn't fit holds back those of its own job.
-fn reach_within_job(edit own_job: Outlook, tree: Tree, id: Id, idle: Set<Id>) -> Size {
-  proved require own_job.is_for(tree) and is_wait(tree, id)
+// How deep a request that doesn't fit holds back those of its own job. While it has to wait for
+// other jobs' older ensembles, that would only give those its job's share. But it doesn't wait like
+// that for younger ones too, since they can go ahead of it for as long as its job holds more.
+fn reach_within_job(
+  edit own_job: Outlook,
+  edit other_jobs: Outlook,
+  tree: Tree,
+  id: Id,
+  idle: Set<Id>,
+) -> Size? {
+  proved require own_job.is_for(tree) and other_jobs.is_for(tree) and is_wait(tree, id)
   claim never panics
   claim own_job.is_for(tree)
     and identical(own_job, Outlook { ..old own_job, by_depth: own_job.by_depth })
+  claim other_jobs.is_for(tree)
+    and identical(other_jobs, Outlook { ..old other_jobs, by_depth: other_jobs.by_depth })
 
   wait = tree.branches[id]
   lenders = wait.lenders(idle)
-  own_job.depth_to_hold_back(tree, holdings => holdings.room(lenders) >= wait.request.size)
+  depth = own_job.depth_to_hold_back(tree, holdings => holdings.room(lenders) >= wait.request.size)
     else panic("no request is larger than the machine")
+  if other_jobs.older_leave_room(tree, wait) { return depth }
+  if own_job.jobs_in_the_way(tree, depth).has(wait.job()) { depth } else { none }
 }
 
 // Other jobs aren't held back while the request's own job leaves no room for it. A parent that has
@@ -493,6 +508,19 @@ fn Outlook.in_the_way(edit self, tree: Tree, job: Id, lenders: [Id]) -> Int {
 
   @look(tree, @deepest)
   @by_depth[@deepest].left_for(job) - @by_depth[@deepest].room(lenders)
+}
+
+// Whether a request would fit beside the other jobs' parents that asked before it did.
+fn Outlook.older_leave_room(edit self, tree: Tree, wait: Branch) -> Bool {
+  proved require @is_for(tree)
+  claim never panics
+  claim @is_for(tree) and identical(self, Outlook { ..old self, by_depth: @by_depth })
+
+  @look(tree, @deepest)
+  holdings = @by_depth[@deepest]
+  if holdings.left_for(wait.job()) >= wait.request.size { return true }
+  rest = holdings.kept.keys().filter(id => id > wait.id or tree.branches.get(id)?.job() == wait.job())
+  holdings.room(rest) >= wait.request.size
 }
 
 // The jobs that would keep fewer slots once their parents at `depth` and below had ended.
