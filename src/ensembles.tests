@@ -125,8 +125,10 @@ type Sizes = List<Pair> where 2 <= it.size <= 3
 data Sweep { wrappers: Levels, ensembles: Sizes, rounds: Rounds }
 type Sweeps = List<Sweep> where 1 <= it.size <= 2
 
-// Who makes the wide request.
-type Asker = new_job | parent(wrappers: Levels) | plain_job
+type Width = Int where 1 <= it <= capacity
+
+// Who makes the wide request. A new job may have another queued behind it.
+type Asker = new_job(follower: Width?) | parent(wrappers: Levels) | plain_job
 
 // A job with plain solvers, some sweeps, and a request that needs some of their ensembles to end.
 data Contest { wrappers: Levels, rounds: Rounds, sweeps: Sweeps, asker: Asker, spare: Spare }
@@ -152,7 +154,7 @@ fn Contest.set_up(self, edit world: World) -> (List<Id>, Id) {
   }
 
   parent: Id? = match @asker {
-    :new_job => none
+    :new_job(_) => none
     :parent(wrappers) => begin_job(edit world, wrappers).1
     :plain_job => launcher
   }
@@ -163,7 +165,9 @@ fn Contest.set_up(self, edit world: World) -> (List<Id>, Id) {
   // It would fit if each other job kept one slot, and doesn't while all the ensembles keep theirs.
   others = if @asker is :plain_job { jobs.size - 1 } else { jobs.size }
   in_the_way = @sweeps.sum(sweep => sweep.ensembles.sum() - 1)
-  (jobs, world.ask(parent, solver(capacity - others - @spare % in_the_way, 6)))
+  request = world.ask(parent, solver(capacity - others - @spare % in_the_way, 6))
+  if @asker is :new_job(some(size)) { _ = world.ask(none, solver(size, 6)) }
+  (jobs, request)
 }
 
 // Checks that no slot is left free, and that none goes to a job with more than another.
@@ -196,10 +200,30 @@ test "while a wide request waits for ensembles, the fewest slots go first and no
 }
 
 const simple_sweep = Sweep { wrappers: 0, ensembles: [1, 1, 1], rounds: 6 }
-const simple = Contest { wrappers: 0, rounds: 6, sweeps: [simple_sweep], asker: :new_job, spare: 0 }
+
+const simple = Contest {
+  wrappers: 0,
+  rounds: 6,
+  sweeps: [simple_sweep],
+  asker: :new_job(none),
+  spare: 0,
+}
 
 test "a job doesn't lose its share while its own wide request waits for another's ensembles" {
   Contest { ..simple, asker: :plain_job }.play()
+}
+
+test "no slots are saved for a new job that's held back for a wide request anyway" {
+  Contest { ..simple, asker: :new_job(4) }.play()
+}
+
+test "nor for a new ensemble that is" {
+  var world = World.new(capacity)
+  (jobs, _) = Contest { ..simple, sweeps: [simple_sweep, simple_sweep] }.set_up(edit world)
+  run(edit world, 1)
+  world.end(world.tree.branches.keys().filter(id => world.tree.branches[id].parent() == jobs[1]))
+  _ = world.ask(jobs[1], solver(4, 6))
+  expect_usual_shares(edit world, [jobs[0], jobs[2]])
 }
 
 type Copies = Int where 1 <= it <= 6
