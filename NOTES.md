@@ -45,7 +45,8 @@ None.
 - Slots aren't saved up for a request if nothing is running that could free the rest. If every running
   branch has a request waiting, one that fits is granted, unless its parent has another branch that's
   computing or quiet.
-- Other jobs aren't held back for a request while the waiting branches of its own job leave it no room.
+- Other jobs aren't held back for a request while the waiting branches of its own job leave it no room,
+  or while it's held back itself for an earlier one.
 - A computing parent with a request waiting counts as a solver, which will end by itself. It's only an
   ensemble if it has children running, or the other jobs have had as many grants as there are slots
   since its job's last.

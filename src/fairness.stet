@@ -101,7 +101,7 @@ fn Turns.next_due(self, tree: Tree, idle: Set<Id>, efforts: Map<Id, Effort>) -> 
   // No free slot goes to a request that ranks after one that they're being saved for.
   claim every wide: Id {
     if result is some(id)
-        and is_worth_saving_for(tree, idle, efforts, wide)
+        and @is_saved_for(tree, idle, efforts, wide)
         and @rank(tree, efforts, wide) < @rank(tree, efforts, id) {
       shortfall(tree, id, idle) == 0
     }
@@ -230,7 +230,7 @@ pub fn Turns.review(
 
   claim every j in 0..result.size {
     every i in 0..j {
-      if is_worth_saving_for(tree, idle, efforts, result[i].0) and result[j].1 is :go {
+      if @is_saved_for(tree, idle, efforts, result[i].0) and result[j].1 is :go {
         shortfall(tree, result[j].0, idle) == 0
       }
     }
@@ -263,14 +263,14 @@ pub fn Turns.review(
     invariant identical(own_job.parents, load.waiting_parents)
       and identical(other_jobs.parents, load.held_up)
     invariant every i in 0..at {
-      if is_worth_saving_for(tree, idle, efforts, order[i]) {
+      if @is_saved_for(tree, idle, efforts, order[i]) {
         holds.on_all_jobs is some(held) and held.depth >= deepest
       }
     }
 
     invariant every j in 0..at {
       every i in 0..j {
-        if is_worth_saving_for(tree, idle, efforts, order[i]) and verdicts[j].1 is :go {
+        if @is_saved_for(tree, idle, efforts, order[i]) and verdicts[j].1 is :go {
           shortfall(tree, order[j], idle) == 0
         }
       }
@@ -284,11 +284,14 @@ pub fn Turns.review(
     loans = tree.loans_for(id, idle)
     size = wait.request.size
     verdict: Verdict = if size > loans + tree.ledger.free {
+      // It would be held back even if it fitted, so slots that were saved for it would stand idle.
+      is_held_back = holds.reservation_against(wait) is not none
       if reach_within_job(edit own_job, edit other_jobs, tree, id, idle) is some(depth) {
         holds.add_within_job(wait, depth)
       }
 
       match reach_across_jobs(edit own_job, edit other_jobs, tree, id, efforts) {
+        _ if is_held_back => {}
         some(depth) if depth == deepest => holds.save_up(id, deepest)
         some(depth) => {
           obstacles = @obstacles.get(id) else Map()
@@ -519,7 +522,8 @@ fn Outlook.older_leave_room(edit self, tree: Tree, wait: Branch) -> Bool {
   @look(tree, @deepest)
   holdings = @by_depth[@deepest]
   if holdings.left_for(wait.job()) >= wait.request.size { return true }
-  rest = holdings.kept.keys().filter(id => id > wait.id or tree.branches.get(id)?.job() == wait.job())
+  rest =
+    holdings.kept.keys().filter(id => id > wait.id or tree.branches.get(id)?.job() == wait.job())
   holdings.room(rest) >= wait.request.size
 }
 

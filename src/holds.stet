@@ -62,14 +62,16 @@ fn Holds.make_way(
   @right_of_way = RightOfWay { owner, stalled }
 }
 
+fn Holds.reservation_against(self, wait: Branch) -> Reservation? {
+  if @on_jobs.get(wait.job()) is some(held) and held.covers(wait) { return held }
+  if @on_all_jobs is some(held) and held.covers(wait) { held } else { none }
+}
+
 // The request, if any, that keeps `wait` from the free slots.
 fn Holds.rival_for_free_slots(self, wait: Branch) -> Id? {
-  if @on_all_jobs is some(held) and held.covers(wait) { return held.owner }
-  if @right_of_way is some(way) {
-    return if way.stalled == wait.id { none } else { way.owner }
-  }
-
-  if @on_jobs.get(wait.job()) is some(held) and held.covers(wait) { held.owner } else { none }
+  way = @right_of_way else return @reservation_against(wait)?.owner
+  if way.stalled != wait.id { return way.owner }
+  if @on_all_jobs is some(held) and held.covers(wait) { held.owner } else { none }
 }
 
 // The request, if any, that has reserved slots which `wait` would have to borrow. Loans come from

@@ -19,6 +19,38 @@ spec fn is_fair(tree: Tree, idle: Set<Id>, efforts: Map<Id, Effort>, id: Id) -> 
   }
 }
 
+// Slots are saved up for a request that's worth it, unless it may itself have to wait for one that
+// isn't.
+spec fn Turns.is_saved_for(
+  self,
+  tree: Tree,
+  idle: Set<Id>,
+  efforts: Map<Id, Effort>,
+  id: Id,
+) -> Bool {
+  is_worth_saving_for(tree, idle, efforts, id) and not any first: Id {
+    @may_bar(tree, idle, efforts, first, job_of(tree, id))
+      and @rank(tree, efforts, first) <= @rank(tree, efforts, id)
+  }
+}
+
+// A request that needs more than the running solvers to end may hold back its own job, a new job,
+// or one whose ensembles have stood in its way.
+spec fn Turns.may_bar(
+  self,
+  tree: Tree,
+  idle: Set<Id>,
+  efforts: Map<Id, Effort>,
+  id: Id,
+  job: Id,
+) -> Bool {
+  is_short(tree, idle, id)
+    and not is_worth_saving_for(tree, idle, efforts, id)
+    and (job == job_of(tree, id)
+      or is_wait(tree, job)
+      or (@obstacles.get(id) is some(obstacles) and obstacles.has(job)))
+}
+
 // Whether a request doesn't fit, but would once the branches with nothing to wait for had ended.
 spec fn is_worth_saving_for(tree: Tree, idle: Set<Id>, efforts: Map<Id, Effort>, id: Id) -> Bool {
   is_short(tree, idle, id) and will_free_slots(tree) and would_fit_later(tree, efforts, id)
