@@ -121,8 +121,9 @@ type Rounds = Int where 3 <= it <= 12
 type Spare = Int where 0 <= it <= capacity
 type Sizes = List<Pair> where 2 <= it.size <= 3
 
-// A job with long ensembles of these sizes, below some levels of wrappers.
-data Sweep { wrappers: Levels, ensembles: Sizes, rounds: Rounds }
+// A job with long ensembles of these sizes, below some levels of wrappers. Serial ones run one
+// solver at a time, and so have none waiting.
+data Sweep { wrappers: Levels, ensembles: Sizes, rounds: Rounds, is_serial: Bool = false }
 type Sweeps = List<Sweep> where 1 <= it.size <= 2
 
 type Width = Int where 1 <= it <= capacity
@@ -149,7 +150,13 @@ fn Contest.set_up(self, edit world: World) -> (List<Id>, Id) {
     (job, last) = begin_job(edit world, sweep.wrappers)
     jobs.push(job)
     for size in sweep.ensembles {
-      scripts.push((begin(edit world, last, size), endless(sweep.rounds)))
+      script: Script = if sweep.is_serial {
+        :series([solver(size, sweep.rounds)])
+      } else {
+        endless(sweep.rounds)
+      }
+
+      scripts.push((begin(edit world, last, size), script))
     }
   }
 
@@ -170,15 +177,16 @@ fn Contest.set_up(self, edit world: World) -> (List<Id>, Id) {
   (jobs, request)
 }
 
-// Checks that no slot is left free, and that none goes to a job with more than another.
+// Checks that no slot is left free, and that none goes to a job with more than one that's asking.
 fn expect_usual_shares(edit world: World, jobs: [Id]) {
   for _ in 0..60 {
     before = jobs.map(job => world.held_by(job))
     _ = world.run_round()
-    after = jobs.map(job => world.held_by(job))
+    asking = jobs.filter(job => world.is_asking(job)).map(job => world.held_by(job))
     expect world.tree.ledger.free == 0
-    for at, held in after {
-      expect held <= before[at] or after.all(other => held <= other + 1)
+    for at, job in jobs {
+      held = world.held_by(job)
+      expect held <= before[at] or asking.all(other => held <= other + 1)
     }
   }
 }
@@ -186,6 +194,12 @@ fn expect_usual_shares(edit world: World, jobs: [Id]) {
 fn Contest.play(self) {
   var world = World.new(capacity)
   (jobs, request) = @set_up(edit world)
+
+  // Until a serial ensemble asks again, it can't be told from a parent on its last solver.
+  for sweep in @sweeps {
+    if sweep.is_serial { run(edit world, sweep.rounds + 3) }
+  }
+
   expect_usual_shares(edit world, jobs)
 
   // From here on it waits only for the plain job's running solvers.
@@ -211,6 +225,10 @@ const simple = Contest {
 
 test "a job doesn't lose its share while its own wide request waits for another's ensembles" {
   Contest { ..simple, asker: :plain_job }.play()
+}
+
+test "no slots stand idle for ensembles that run one solver after another" {
+  Contest { ..simple, sweeps: [Sweep { ..simple_sweep, is_serial: true }] }.play()
 }
 
 test "no slots are saved for a new job that's held back for a wide request anyway" {

@@ -11,6 +11,7 @@ pub type Script =
   | solve(Work)           // works, and then ends, along with any requests that it has made
   | launch(Orders)        // makes its requests at once, and ends when they all have
   | stream(Size, Orders)  // makes its requests over and over, and keeps this many waiting
+  | series(Orders)        // makes its requests over and over, each when the last has ended
   | stay(Effort)          // never ends, and leaves its requests to the test
 
 pub data Work { rounds: Int, is_quiet: Bool = false, extras: Orders = [] }
@@ -88,6 +89,12 @@ fn World.step(edit self, id: Id) -> Bool {
       @commands[id].asked += queue - waiting
       false
     }
+    :series(orders) => {
+      if @tree.branches.any((_, branch) => branch.parent() == id) { return false }
+      _ = @ask(id, orders[asked % orders.size])
+      @commands[id].asked += 1
+      false
+    }
     :stay(_) => false
   }
 }
@@ -116,10 +123,14 @@ fn World.effort(self, id: Id) -> Effort {
   match command.script {
     :solve(work) => if work.is_quiet { :quiet } else { :computing }
     :stay(effort) => effort
-    :launch(_) | :stream(_, _) => :waiting
+    :launch(_) | :stream(_, _) | :series(_) => :waiting
   }
 }
 
 pub fn World.held_by(self, job: Id) -> Int {
   @tree.branches.values().filter(each => each.job() == job).sum(each => @tree.ledger.kept(each.id))
+}
+
+pub fn World.is_asking(self, job: Id) -> Bool {
+  @tree.branches.any((_, each) => each.job() == job and each.wants_slots())
 }

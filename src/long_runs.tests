@@ -63,7 +63,7 @@ test "however many descendants a job has, it only ever grows to one slot more th
   for _ in 0..long_run {
     before = jobs.map(job => world.held_by(job))
     _ = world.run_round()
-    is_asking = world.tree.branches.any((_, each) => each.job() == plain and each.wants_slots())
+    is_asking = world.is_asking(plain)
     for at, job in jobs {
       if is_asking {
         expect world.held_by(job) <= max(before[at], world.held_by(plain) + 1)
@@ -175,7 +175,7 @@ test "a spinning parent's wide request waits for a job that holds fewer, until t
   for _ in 0..10 { _ = world.run_round() }
 
   request = world.ask(spinner, solver(4, 6))
-  while world.tree.branches.any((_, each) => each.job() == narrow and each.wants_slots()) {
+  while world.is_asking(narrow) {
     expect world.tree.branches[request].wants_slots()
     _ = world.run_round()
   }
