@@ -47,6 +47,8 @@ None.
   computing or quiet.
 - Other jobs aren't held back for a request while the waiting branches of its own job leave it no room,
   or while it's held back itself for an earlier one.
+- To a wide request, an ensemble is a parent with a request waiting, or one that has launched more since
+  the oldest wide request began to wait. So slots are saved until a serial ensemble's next solver.
 - A computing parent with a request waiting counts as a solver, which will end by itself. It's only an
   ensemble if it has children running, or the other jobs have had as many grants as there are slots
   since its job's last.

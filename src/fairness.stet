@@ -28,7 +28,10 @@ pub type Turns {
   last_of_new_jobs: Size = 0,
   quiet_since: Map<Id, Size> = Map(),     // the count as of which each quiet job has been quiet
   obstacles: Map<Id, Obstacles> = Map(),  // for each wide request that's waiting
-  stalled_since: Map<Id, Size> = Map(),   // for each request without which an ensemble can't go on
+  // The parents that have launched more since a wide request began to wait. They're ensembles, even
+  // while they have no request waiting.
+  launching: Set<Id> = Set(),
+  stalled_since: Map<Id, Size> = Map(),  // for each request without which an ensemble can't go on
 }
 
 // The jobs whose ensembles have stood in a request's way, each with the greatest depth of those.
@@ -141,22 +144,40 @@ fn Turns.note_obstacles(edit self, tree: Tree, idle: Set<Id>, efforts: Map<Id, E
   claim never panics
 
   @obstacles.retain((id, _) => tree.branches.get(id) is some(wait) and wait.wants_slots())
-  waits = waits_in(tree)
-  wide = waits.filter(id => tree.branches[id].is_wide() and not fits_now(tree, id, idle))
+  wide = waits_in(tree).filter(id => tree.branches[id].is_wide() and not fits_now(tree, id, idle))
+  @note_launches(tree, wide.first())
   if wide.is_empty() { return }
 
-  deepest = greatest_depth(tree, waits) else return
-  load = @workload(tree, efforts)
-  var own_job = Outlook { parents: load.waiting_parents, deepest }
-  var other_jobs = Outlook { parents: load.held_up, deepest }
+  var (own_job, other_jobs) = @outlooks(tree, @workload(tree, efforts))
   for id in wide {
     depth = reach_across_jobs(edit own_job, edit other_jobs, tree, id, efforts) else continue
-    if depth == 0 or depth == deepest { continue }
+    if depth == 0 or depth == other_jobs.deepest { continue }
     edit obstacles = @obstacles.get_or_insert(id, Map())
     for job in other_jobs.jobs_in_the_way(tree, depth) {
       if job != tree.branches[id].job() { obstacles[job] = max(obstacles.get(job) else 0, depth) }
     }
   }
+}
+
+fn Turns.note_launches(edit self, tree: Tree, oldest_wide: Id?) {
+  claim never panics
+
+  @launching.retain(id => oldest_wide is not none and tree.branches.has(id))
+  oldest = oldest_wide else return
+  for id, branch in tree.branches {
+    if id > oldest and branch.phase is :running { @launching.extend(branch.ancestors) }
+  }
+}
+
+// The parents that a request has to reckon with: for its own job's sake, and then for the others'.
+fn Turns.outlooks(self, tree: Tree, load: Workload) -> (Outlook, Outlook) {
+  claim never panics
+
+  deepest = (tree.branches.map((_, branch) => branch.depth()).max() else 0) + 1
+  (
+    Outlook { parents: load.waiting_parents.union(@launching), deepest },
+    Outlook { parents: load.held_up.union(@launching), deepest },
+  )
 }
 
 // Notes the requests whose parents have nothing else running, and that need only wait for solvers.
@@ -168,7 +189,7 @@ fn Turns.note_stalled(edit self, tree: Tree, idle: Set<Id>, load: Workload) {
     return
   }
 
-  later = Holdings.of(tree, load.waiting_parents)
+  later = Holdings.of(tree, load.waiting_parents.union(@launching))
   stalled = waits_in(tree).filter(id => {
     wait = tree.branches[id]
     not load.has_running_sibling(wait) and later.room(wait.lenders(idle)) >= wait.request.size
@@ -237,19 +258,14 @@ pub fn Turns.review(
   }
 
   waits = waits_in(tree)
-  deepest = greatest_depth(tree, waits) else return []
+  if waits.is_empty() { return [] }
   load = @workload(tree, efforts)
-  prove every id in load.waiting_parents { tree.branches.has(id) }
-  prove every id in load.held_up { tree.branches.has(id) }
-  var own_job = Outlook { parents: load.waiting_parents, deepest }
-  var other_jobs = Outlook { parents: load.held_up, deepest }
+  var (own_job, other_jobs) = @outlooks(tree, load)
+  deepest = own_job.deepest
 
   var verdicts = List<(Id, Verdict)>()
   var holds = Holds {}
   prove load.has_plain_work == will_free_slots(tree)
-  prove every id: Id { load.waiting_parents.has(id) == is_waiting_parent(tree, id) }
-  prove every id in load.held_up { load.waiting_parents.has(id) }
-  prove every id in load.waiting_parents { tree.branches[id].depth() < deepest }
   order = @in_order(tree, waits, efforts, load)
   var overdue = order.filter(id => @is_overdue(id, tree.ledger.capacity))
   for at, id in order {
@@ -259,9 +275,8 @@ pub fn Turns.review(
       @is_justified(tree, idle, efforts, other, verdict)
     }
 
-    invariant own_job.deepest == deepest and other_jobs.deepest == deepest
-    invariant identical(own_job.parents, load.waiting_parents)
-      and identical(other_jobs.parents, load.held_up)
+    invariant own_job.deepest == deepest and other_jobs.is_within(own_job)
+    invariant own_job.has_all_ensembles(tree, @launching)
     invariant every i in 0..at {
       if @is_saved_for(tree, idle, efforts, order[i]) {
         holds.on_all_jobs is some(held) and held.depth >= deepest
@@ -276,7 +291,7 @@ pub fn Turns.review(
       }
     }
 
-    prove are_for_all_waits(own_job, other_jobs, tree)
+    proof ensembles_leave_room(own_job, tree, efforts, @launching, id)
     prove is_wait(tree, id) and tree.branches[id].depth() <= deepest
     prove every other in order[..at] { @rank(tree, efforts, other) <= @rank(tree, efforts, id) }
     overdue.retain(other => other != id)
@@ -332,17 +347,6 @@ fn waits_in(tree: Tree) -> List<Id> {
   claim every id: Id { result.has(id) == is_wait(tree, id) }
 
   tree.branches.keys().filter(id => tree.branches[id].wants_slots())
-}
-
-fn greatest_depth(tree: Tree, ids: [Id]) -> Size? {
-  proved require every id in ids { tree.branches.has(id) }
-  claim never panics
-  claim (result is none) == ids.is_empty()
-  claim if result is some(depth) {
-    every id in ids { tree.branches[id].depth() <= depth }
-  }
-
-  ids.map(id => tree.branches[id].depth()).max()
 }
 
 fn Turns.in_order(
@@ -450,8 +454,8 @@ fn reach_across_jobs(
     and identical(own_job, Outlook { ..old own_job, by_depth: own_job.by_depth })
   claim other_jobs.is_for(tree)
     and identical(other_jobs, Outlook { ..old other_jobs, by_depth: other_jobs.by_depth })
-  claim if are_for_all_waits(old own_job, old other_jobs, tree)
-      and would_fit_later(tree, efforts, id) {
+  claim if (old other_jobs).is_within(old own_job)
+      and (old own_job).leaves_room(tree, efforts, id) {
     result == other_jobs.deepest
   }
 
@@ -461,7 +465,7 @@ fn reach_across_jobs(
   proof branches.filter_has_no_repeats(wait.ancestors, each => efforts.get(each) != :computing)
   needed = wait.request.size + own_job.in_the_way(tree, wait.job(), willing)
   spec has_room =
-    are_for_all_waits(old own_job, old other_jobs, tree) and would_fit_later(tree, efforts, id)
+    (old other_jobs).is_within(old own_job) and (old own_job).leaves_room(tree, efforts, id)
   prove willing == wait.ancestors.filter(each => efforts.get(each) != :computing)
   prove every staying: Set<Id> {
     if has_room and other_jobs.stays_at(tree, other_jobs.deepest, staying) {

@@ -35,12 +35,39 @@ spec fn Outlook.stays_at(self, tree: Tree, depth: Int, staying: Set<Id>) -> Bool
   }
 }
 
-spec fn are_for_all_waits(own_job: Outlook, other_jobs: Outlook, tree: Tree) -> Bool {
-  (every id: Id { own_job.parents.has(id) == is_waiting_parent(tree, id) })
-    and (every id in other_jobs.parents { own_job.parents.has(id) })
-    and every id in own_job.parents {
-      tree.branches.get(id) is some(branch) and branch.depth() < own_job.deepest
+// Whether a request would fit if all these parents stayed.
+spec fn Outlook.leaves_room(self, tree: Tree, efforts: Map<Id, Effort>, id: Id) -> Bool {
+  wait = tree.branches.get(id) else return false
+  willing = wait.ancestors.filter(each => efforts.get(each) != :computing)
+  every staying: Set<Id> {
+    if @stays_at(tree, @deepest, staying) { wait.request.size <= room_left(tree, staying, willing) }
+  }
+}
+
+spec fn Outlook.is_within(self, other: Outlook) -> Bool {
+  @deepest == other.deepest and every id in @parents { other.parents.has(id) }
+}
+
+spec fn Outlook.has_all_ensembles(self, tree: Tree, launching: Set<Id>) -> Bool {
+  (every id: Id { @parents.has(id) == is_ensemble(tree, launching, id) })
+    and every _, branch in tree.branches { branch.depth() < @deepest }
+}
+
+proof fn ensembles_leave_room(
+  outlook: Outlook,
+  tree: Tree,
+  efforts: Map<Id, Effort>,
+  launching: Set<Id>,
+  id: Id,
+) {
+  require outlook.is_for(tree) and outlook.has_all_ensembles(tree, launching)
+  claim if would_fit_later(tree, efforts, launching, id) { outlook.leaves_room(tree, efforts, id) }
+
+  prove every staying: Set<Id> {
+    if outlook.stays_at(tree, outlook.deepest, staying) {
+      every each: Id { staying.has(each) == is_ensemble(tree, launching, each) }
     }
+  }
 }
 
 // Other jobs are reckoned to keep no more than they would with all their waiting parents.
@@ -53,7 +80,7 @@ proof fn others_leave_room(
   staying: Set<Id>,
   needed: Int,
 ) {
-  require are_for_all_waits(own_job, other_jobs, tree) and would_fit_later(tree, efforts, id)
+  require other_jobs.is_within(own_job) and own_job.leaves_room(tree, efforts, id)
   require tree.branches.has(id) and other_jobs.stays_at(tree, other_jobs.deepest, staying)
 
   spec wait = tree.branches[id]
@@ -75,7 +102,6 @@ proof fn others_leave_room(
         and left_by_others(tree, parents, wait.job()) <= left_by_others(tree, staying, wait.job())
     }
   } by {
-    prove every each: Id { parents.has(each) == is_waiting_parent(tree, each) }
     holdings.fewer_leave_a_job_more(tree, staying, parents, wait.job())
   }
 }

@@ -28,7 +28,7 @@ spec fn Turns.is_saved_for(
   efforts: Map<Id, Effort>,
   id: Id,
 ) -> Bool {
-  is_worth_saving_for(tree, idle, efforts, id) and not any first: Id {
+  @is_worth_saving_for(tree, idle, efforts, id) and not any first: Id {
     @may_bar(tree, idle, efforts, first, job_of(tree, id))
       and @rank(tree, efforts, first) <= @rank(tree, efforts, id)
   }
@@ -45,26 +45,39 @@ spec fn Turns.may_bar(
   job: Id,
 ) -> Bool {
   is_short(tree, idle, id)
-    and not is_worth_saving_for(tree, idle, efforts, id)
+    and not @is_worth_saving_for(tree, idle, efforts, id)
     and (job == job_of(tree, id)
       or is_wait(tree, job)
       or (@obstacles.get(id) is some(obstacles) and obstacles.has(job)))
 }
 
-// Whether a request doesn't fit, but would once the branches with nothing to wait for had ended.
-spec fn is_worth_saving_for(tree: Tree, idle: Set<Id>, efforts: Map<Id, Effort>, id: Id) -> Bool {
-  is_short(tree, idle, id) and will_free_slots(tree) and would_fit_later(tree, efforts, id)
+// Whether a request doesn't fit, but would once the running solvers had ended. Those are the
+// branches with nothing to wait for, that haven't launched more since a wide request began to wait.
+spec fn Turns.is_worth_saving_for(
+  self,
+  tree: Tree,
+  idle: Set<Id>,
+  efforts: Map<Id, Effort>,
+  id: Id,
+) -> Bool {
+  is_short(tree, idle, id)
+    and will_free_slots(tree)
+    and would_fit_later(tree, efforts, @launching, id)
 }
 
-spec fn would_fit_later(tree: Tree, efforts: Map<Id, Effort>, id: Id) -> Bool {
+spec fn would_fit_later(tree: Tree, efforts: Map<Id, Effort>, launching: Set<Id>, id: Id) -> Bool {
   opaque
   wait = tree.branches.get(id) else return false
   willing = wait.ancestors.filter(each => efforts.get(each) != :computing)
   every parents: Set<Id> {
-    if every each: Id { parents.has(each) == is_waiting_parent(tree, each) } {
+    if every each: Id { parents.has(each) == is_ensemble(tree, launching, each) } {
       wait.request.size <= room_left(tree, parents, willing)
     }
   }
+}
+
+spec fn is_ensemble(tree: Tree, launching: Set<Id>, id: Id) -> Bool {
+  is_waiting_parent(tree, id) or (launching.has(id) and tree.branches.has(id))
 }
 
 // Whether a request's ancestors could lend it all that it needs, from slots that no other is
