@@ -5,7 +5,7 @@
 // that does nothing but wait counts as holding none, for just the requests that it's stuck on.
 // Within a job, requests go depth first, so that a branch that has begun can finish before another
 // begins.
-part holds, rules/fairness, proofs/fairness
+part holds, obstacles, outlook, rules/fairness, proofs/fairness
 
 import ./activity { Effort, has_efforts }
 import ./branches { Branch, Tree, fits, shortfall }
@@ -33,9 +33,6 @@ pub type Turns {
   launching: Set<Id> = Set(),
   stalled_since: Map<Id, Size> = Map(),  // for each request without which an ensemble can't go on
 }
-
-// The jobs whose ensembles have stood in a request's way, each with the greatest depth of those.
-type Obstacles = Map<Id, Size>
 
 pub fn Turns.new() -> Turns { Turns {} }
 
@@ -135,78 +132,6 @@ fn Turns.workload(self, tree: Tree, efforts: Map<Id, Effort>) -> Workload {
 fn Turns.note_quiet_jobs(edit self, load: Workload) {
   quiet = load.jobs.keys().filter(job => load.jobs[job].effort is :quiet)
   @quiet_since = Map.of(quiet, job => (job, @quiet_since.get(job) else @count))
-}
-
-// A job is remembered for as long as the request waits. Otherwise two jobs could take turns to
-// begin ensembles for ever, each while the other's were in the way.
-fn Turns.note_obstacles(edit self, tree: Tree, idle: Set<Id>, efforts: Map<Id, Effort>) {
-  proved require has_efforts(tree, efforts)
-  claim never panics
-
-  @obstacles.retain((id, _) => tree.branches.get(id) is some(wait) and wait.wants_slots())
-  wide = waits_in(tree).filter(id => tree.branches[id].is_wide() and not fits_now(tree, id, idle))
-  @note_launches(tree, wide.first())
-  if wide.is_empty() { return }
-
-  var (own_job, other_jobs) = @outlooks(tree, @workload(tree, efforts))
-  for id in wide {
-    depth = reach_across_jobs(edit own_job, edit other_jobs, tree, id, efforts) else continue
-    if depth == 0 or depth == other_jobs.deepest { continue }
-    edit obstacles = @obstacles.get_or_insert(id, Map())
-    for job in other_jobs.jobs_in_the_way(tree, depth) {
-      if job != tree.branches[id].job() { obstacles[job] = max(obstacles.get(job) else 0, depth) }
-    }
-  }
-}
-
-fn Turns.note_launches(edit self, tree: Tree, oldest_wide: Id?) {
-  claim never panics
-
-  @launching.retain(id => oldest_wide is not none and tree.branches.has(id))
-  oldest = oldest_wide else return
-  for id, branch in tree.branches {
-    if id > oldest and branch.phase is :running { @launching.extend(branch.ancestors) }
-  }
-}
-
-// The parents that a request has to reckon with: for its own job's sake, and then for the others'.
-fn Turns.outlooks(self, tree: Tree, load: Workload) -> (Outlook, Outlook) {
-  claim never panics
-
-  deepest = (tree.branches.map((_, branch) => branch.depth()).max() else 0) + 1
-  (
-    Outlook { parents: load.waiting_parents.union(@launching), deepest },
-    Outlook { parents: load.held_up.union(@launching), deepest },
-  )
-}
-
-// Notes the requests whose parents have nothing else running, and that need only wait for solvers.
-fn Turns.note_stalled(edit self, tree: Tree, idle: Set<Id>, load: Workload) {
-  claim never panics
-
-  if @obstacles.is_empty() {
-    @stalled_since = Map()
-    return
-  }
-
-  later = Holdings.of(tree, load.waiting_parents.union(@launching))
-  stalled = waits_in(tree).filter(id => {
-    wait = tree.branches[id]
-    not load.has_running_sibling(wait) and later.room(wait.lenders(idle)) >= wait.request.size
-  })
-
-  @stalled_since = Map.of(stalled, id => (id, @stalled_since.get(id) else @count))
-}
-
-// A job's stalled requests share one turn, so when one is granted the others' waits begin again.
-fn Turns.note_unstalled(edit self, tree: Tree, granted: Id) {
-  if not @stalled_since.has(granted) { return }
-  job = tree.branches.get(granted)?.job()
-  @stalled_since.retain((id, _) => tree.branches.get(id)?.job() != job)
-}
-
-fn Turns.is_overdue(self, id: Id, capacity: Count) -> Bool {
-  @stalled_since.get(id) is some(since) and @count - since >= capacity
 }
 
 // A quiet solver looks just like an event loop that's waiting for its request. So that the first
@@ -411,148 +336,4 @@ fn Turns.counted_share(self, tree: Tree, id: Id, efforts: Map<Id, Effort>, load:
   goes_first =
     @only_waits(wait.job(), job.effort, tree.ledger.capacity) and not load.is_additional(wait)
   if goes_first { 0 } else { job.held }
-}
-
-// How deep a request that doesn't fit holds back those of its own job. While it has to wait for
-// other jobs' older ensembles, that would only give those its job's share. But it doesn't wait like
-// that for younger ones too, since they can go ahead of it for as long as its job holds more.
-fn reach_within_job(
-  edit own_job: Outlook,
-  edit other_jobs: Outlook,
-  tree: Tree,
-  id: Id,
-  idle: Set<Id>,
-) -> Size? {
-  proved require own_job.is_for(tree) and other_jobs.is_for(tree) and is_wait(tree, id)
-  claim never panics
-  claim own_job.is_for(tree)
-    and identical(own_job, Outlook { ..old own_job, by_depth: own_job.by_depth })
-  claim other_jobs.is_for(tree)
-    and identical(other_jobs, Outlook { ..old other_jobs, by_depth: other_jobs.by_depth })
-
-  wait = tree.branches[id]
-  lenders = wait.lenders(idle)
-  depth = own_job.depth_to_hold_back(tree, holdings => holdings.room(lenders) >= wait.request.size)
-    else panic("no request is larger than the machine")
-  if other_jobs.older_leave_room(tree, wait) { return depth }
-  if own_job.jobs_in_the_way(tree, depth).has(wait.job()) { depth } else { none }
-}
-
-// Other jobs aren't held back while the request's own job leaves no room for it. A parent that has
-// only woken for a moment will lend again, so it isn't in the way.
-fn reach_across_jobs(
-  edit own_job: Outlook,
-  edit other_jobs: Outlook,
-  tree: Tree,
-  id: Id,
-  efforts: Map<Id, Effort>,
-) -> Size? {
-  proved require own_job.is_for(tree) and other_jobs.is_for(tree)
-  proved require is_wait(tree, id) and has_efforts(tree, efforts)
-  claim never panics
-  claim own_job.is_for(tree)
-    and identical(own_job, Outlook { ..old own_job, by_depth: own_job.by_depth })
-  claim other_jobs.is_for(tree)
-    and identical(other_jobs, Outlook { ..old other_jobs, by_depth: other_jobs.by_depth })
-  claim if (old other_jobs).is_within(old own_job)
-      and (old own_job).leaves_room(tree, efforts, id) {
-    result == other_jobs.deepest
-  }
-
-  wait = tree.branches[id]
-  willing = wait.ancestors.filter(each => efforts[each] is not :computing)
-  proof branches.ancestors_differ(tree, id)
-  proof branches.filter_has_no_repeats(wait.ancestors, each => efforts.get(each) != :computing)
-  needed = wait.request.size + own_job.in_the_way(tree, wait.job(), willing)
-  spec has_room =
-    (old other_jobs).is_within(old own_job) and (old own_job).leaves_room(tree, efforts, id)
-  prove willing == wait.ancestors.filter(each => efforts.get(each) != :computing)
-  prove every staying: Set<Id> {
-    if has_room and other_jobs.stays_at(tree, other_jobs.deepest, staying) {
-      left_by_others(tree, staying, wait.job()) >= needed
-    }
-  } by {
-    others_leave_room(own_job, other_jobs, tree, efforts, id, staying, needed)
-  }
-
-  other_jobs.depth_to_hold_back(tree, holdings => holdings.left_for(wait.job()) >= needed)
-}
-
-// A parent that's waiting for slots can't give its own back until it gets them. `by_depth[d]` is
-// what would be held if the only branches left were such parents at depths less than d.
-type Outlook { parents: Set<Id>, deepest: Size, by_depth: Map<Size, Holdings> = Map() }
-
-// A request holds back as much as it can without holding up the parents that have to finish first.
-// If it needs the slots of waiting ensembles, say, their solvers go on, but no new ensemble starts.
-inline fn Outlook.depth_to_hold_back(
-  edit self,
-  tree: Tree,
-  has_room: fn(Holdings) -> Bool,
-) -> Size? {
-  proved require @is_for(tree)
-
-  var depth = @deepest
-  loop {
-    invariant @is_for(tree) and depth <= @deepest
-    decreases depth
-
-    @look(tree, depth)
-    if has_room(@by_depth[depth]) { return depth }
-    if depth == 0 { return none }
-    depth -= 1
-  }
-}
-
-// The slots that a job's parents would keep, apart from those of `lenders`.
-fn Outlook.in_the_way(edit self, tree: Tree, job: Id, lenders: [Id]) -> Int {
-  proved require @is_for(tree) and has_no_repeats(lenders)
-  claim @is_for(tree) and identical(self, Outlook { ..old self, by_depth: @by_depth })
-
-  claim any staying: Set<Id> {
-    @stays_at(tree, @deepest, staying)
-      and result == left_by_others(tree, staying, job) - room_left(tree, staying, lenders)
-  }
-
-  @look(tree, @deepest)
-  @by_depth[@deepest].left_for(job) - @by_depth[@deepest].room(lenders)
-}
-
-// Whether a request would fit beside the other jobs' parents that asked before it did.
-fn Outlook.older_leave_room(edit self, tree: Tree, wait: Branch) -> Bool {
-  proved require @is_for(tree)
-  claim never panics
-  claim @is_for(tree) and identical(self, Outlook { ..old self, by_depth: @by_depth })
-
-  @look(tree, @deepest)
-  holdings = @by_depth[@deepest]
-  if holdings.left_for(wait.job()) >= wait.request.size { return true }
-  rest =
-    holdings.kept.keys().filter(id => id > wait.id or tree.branches.get(id)?.job() == wait.job())
-  holdings.room(rest) >= wait.request.size
-}
-
-// The jobs that would keep fewer slots once their parents at `depth` and below had ended.
-fn Outlook.jobs_in_the_way(edit self, tree: Tree, depth: Size) -> List<Id> {
-  proved require @is_for(tree)
-  claim never panics
-  claim @is_for(tree) and identical(self, Outlook { ..old self, by_depth: @by_depth })
-
-  @look(tree, @deepest)
-  @look(tree, depth)
-  @by_depth[@deepest].jobs_with_more_than(@by_depth[depth])
-}
-
-fn Outlook.look(edit self, tree: Tree, depth: Size) {
-  proved require @is_for(tree)
-  claim never panics
-  claim @is_for(tree) and identical(self, Outlook { ..old self, by_depth: @by_depth })
-  claim @by_depth.has(depth) and (depth > 0 or @by_depth[depth].free == tree.ledger.capacity)
-
-  if @by_depth.has(depth) { return }
-  staying = @parents.filter(id => tree.branches[id].depth() < depth)
-  prove if depth == 0 {
-    every id: Id { least_kept(tree, staying, id) == 0 }
-  }
-
-  @by_depth[depth] = Holdings.of(tree, staying)
 }
