@@ -98,6 +98,10 @@ fn Turns.next_due(self, tree: Tree, idle: Set<Id>, efforts: Map<Id, Effort>) -> 
     }
   }
 
+  claim every other: Id {
+    if result is none and is_wait(tree, other) { not fits_in_spare_loans(tree, idle, other) }
+  }
+
   // No free slot goes to a request that ranks after one that they're being saved for.
   claim every wide: Id {
     if result is some(id)
@@ -185,8 +189,8 @@ pub fn Turns.review(
   waits = waits_in(tree)
   if waits.is_empty() { return [] }
   load = @workload(tree, efforts)
-  var (own_job, other_jobs) = @outlooks(tree, load)
-  deepest = own_job.deepest
+  var (own_job, other_jobs) = @outlooks(tree, efforts, load)
+  spec deepest = own_job.deepest
 
   var verdicts = List<(Id, Verdict)>()
   var holds = Holds {}
@@ -194,18 +198,20 @@ pub fn Turns.review(
   order = @in_order(tree, waits, efforts, load)
   var overdue = order.filter(id => @is_overdue(id, tree.ledger.capacity))
   for at, id in order {
-    invariant own_job.is_for(tree) and other_jobs.is_for(tree)
+    invariant are_outlooks(own_job, other_jobs, tree, @launching) and own_job.deepest == deepest
     invariant verdicts.size == at and every i in 0..at { verdicts[i].0 == order[i] }
     invariant every (other, verdict) in verdicts {
       @is_justified(tree, idle, efforts, other, verdict)
     }
 
-    invariant own_job.deepest == deepest and other_jobs.is_within(own_job)
-    invariant own_job.has_all_ensembles(tree, @launching)
+    invariant holds.are_owned(
+      tree,
+      idle,
+      owner => at > 0 and @rank(tree, efforts, owner) <= @rank(tree, efforts, order[at - 1]),
+    )
+    invariant @explains(holds, tree, idle, efforts, deepest)
     invariant every i in 0..at {
-      if @is_saved_for(tree, idle, efforts, order[i]) {
-        holds.on_all_jobs is some(held) and held.depth >= deepest
-      }
+      if @is_saved_for(tree, idle, efforts, order[i]) { holds.is_saving(deepest) }
     }
 
     invariant every j in 0..at {
@@ -216,7 +222,7 @@ pub fn Turns.review(
       }
     }
 
-    proof ensembles_leave_room(own_job, tree, efforts, @launching, id)
+    proof spare_loans_are_loans(tree, idle, id)
     prove is_wait(tree, id) and tree.branches[id].depth() <= deepest
     prove every other in order[..at] { @rank(tree, efforts, other) <= @rank(tree, efforts, id) }
     overdue.retain(other => other != id)
@@ -224,28 +230,12 @@ pub fn Turns.review(
     loans = tree.loans_for(id, idle)
     size = wait.request.size
     verdict: Verdict = if size > loans + tree.ledger.free {
-      // It would be held back even if it fitted, so slots that were saved for it would stand idle.
-      is_held_back = holds.reservation_against(wait) is not none
-      if reach_within_job(edit own_job, edit other_jobs, tree, id, idle) is some(depth) {
-        holds.add_within_job(wait, depth)
-      }
-
-      match reach_across_jobs(edit own_job, edit other_jobs, tree, id, efforts) {
-        _ if is_held_back => {}
-        some(depth) if depth == deepest => holds.save_up(id, deepest)
-        some(depth) => {
-          obstacles = @obstacles.get(id) else Map()
-          holds.bar_ensembles(id, depth, obstacles)
-          holds.make_way(tree, id, depth, obstacles, overdue)
-        }
-        none => {}
-      }
-
+      @hold_back(edit holds, edit own_job, edit other_jobs, tree, idle, efforts, id, overdue)
       :short(loans + tree.ledger.free)
     } else if load.may_stall_without(wait) {
       :go
     } else if size <= loans {
-      unless_behind(holds.rival_for_loans(tree, wait, idle))
+      unless_behind(holds.rival_for_loans(tree, id, idle))
     } else {
       unless_behind(holds.rival_for_free_slots(wait))
     }

@@ -21,26 +21,108 @@ type Holds {
   right_of_way: RightOfWay? = none,
 }
 
-fn Holds.add_within_job(edit self, wait: Branch, depth: Size) {
-  reservation = Reservation { owner: wait.id, depth }
-  @on_jobs[wait.job()] = wider(@on_jobs.get(wait.job()), reservation)
+// Adds what a request that doesn't fit holds back.
+fn Turns.hold_back(
+  self,
+  edit holds: Holds,
+  edit own_job: Outlook,
+  edit other_jobs: Outlook,
+  tree: Tree,
+  idle: Set<Id>,
+  efforts: Map<Id, Effort>,
+  id: Id,
+  overdue: [Id],
+) {
+  proved require is_short(tree, idle, id) and has_efforts(tree, efforts)
+  proved require are_outlooks(own_job, other_jobs, tree, @launching)
+  proved require @explains(holds, tree, idle, efforts, own_job.deepest)
+  proved require holds.are_owned(
+    tree,
+    idle,
+    owner => @rank(tree, efforts, owner) <= @rank(tree, efforts, id),
+  )
+  claim never panics
+  claim are_outlooks(own_job, other_jobs, tree, @launching)
+    and own_job.deepest == old own_job.deepest
+  claim @explains(holds, tree, idle, efforts, own_job.deepest)
+  claim holds.are_owned(
+    tree,
+    idle,
+    owner => @rank(tree, efforts, owner) <= @rank(tree, efforts, id),
+  )
+  claim if (old holds).is_saving(own_job.deepest) or @is_saved_for(tree, idle, efforts, id) {
+    holds.is_saving(own_job.deepest)
+  }
+
+  wait = tree.branches[id]
+  within_job = reach_within_job(edit own_job, edit other_jobs, tree, id, idle)
+  if within_job is some(depth) { holds.reserve_loans(wait, depth) }
+
+  // It would be held back even if it fitted, so free slots that were saved for it would stand idle.
+  if holds.reservation_against(wait) is not none { return }
+
+  proof ensembles_leave_room(own_job, tree, efforts, @launching, id)
+  across_jobs = reach_across_jobs(edit own_job, edit other_jobs, tree, id, efforts)
+  if within_job is some(depth) {
+    holds.reserve_in_job(wait.job(), Reservation { owner: id, depth })
+  }
+
+  depth = across_jobs else return
+  if depth == other_jobs.deepest {
+    // It waits only for running solvers, so every free slot is saved up for it.
+    holds.reserve_in_all_jobs(Reservation { owner: id, depth })
+    return
+  }
+
+  obstacles = @obstacles.get(id) else Map()
+  holds.bar_ensembles(id, depth, obstacles)
+  holds.make_way(tree, id, depth, obstacles, overdue)
+}
+
+fn Holds.reserve_loans(edit self, wait: Branch, depth: Size) {
+  claim never panics
+  claim identical(self, Holds { ..old self, on_lenders: @on_lenders })
+  claim every lender, held in @on_lenders {
+    (old @on_lenders).get(lender) == held or (held.owner == wait.id and wait.ancestors.has(lender))
+  }
+
   for lender in wait.ancestors {
-    @on_lenders[lender] = wider(@on_lenders.get(lender), reservation)
+    invariant every other, held in @on_lenders {
+      (old @on_lenders).get(other) == held or (held.owner == wait.id and wait.ancestors.has(other))
+    }
+
+    @on_lenders[lender] = wider(@on_lenders.get(lender), Reservation { owner: wait.id, depth })
   }
 }
 
-// Saves up every free slot, for a request that waits only for running solvers.
-fn Holds.save_up(edit self, owner: Id, deepest: Size) {
-  @on_all_jobs = wider(@on_all_jobs, Reservation { owner, depth: deepest })
+fn Holds.reserve_in_job(edit self, job: Id, reservation: Reservation) {
+  @on_jobs[job] = wider(@on_jobs.get(job), reservation)
+}
+
+fn Holds.reserve_in_all_jobs(edit self, reservation: Reservation) {
+  @on_all_jobs = wider(@on_all_jobs, reservation)
 }
 
 // A request that has to wait for the ensembles at `depth` to end can't use any slots yet. So it
 // holds back just new jobs, and new ensembles of the jobs whose ensembles have been in its way.
 fn Holds.bar_ensembles(edit self, owner: Id, depth: Size, obstacles: Obstacles) {
-  @on_all_jobs = wider(@on_all_jobs, Reservation { owner, depth: 0 })
-  for job, level in obstacles {
-    @on_jobs[job] = wider(@on_jobs.get(job), Reservation { owner, depth: min(level, depth) })
+  claim never panics
+  claim identical(self, Holds { ..old self, on_jobs: @on_jobs, on_all_jobs: @on_all_jobs })
+  claim @on_all_jobs == (old @on_all_jobs else Reservation { owner, depth: 0 })
+  claim every job, held in @on_jobs {
+    (old @on_jobs).get(job) == held or (held.owner == owner and obstacles.has(job))
   }
+
+  for job, level in obstacles {
+    invariant identical(self, Holds { ..old self, on_jobs: @on_jobs })
+    invariant every other, held in @on_jobs {
+      (old @on_jobs).get(other) == held or (held.owner == owner and obstacles.has(other))
+    }
+
+    @reserve_in_job(job, Reservation { owner, depth: min(level, depth) })
+  }
+
+  @reserve_in_all_jobs(Reservation { owner, depth: 0 })
 }
 
 // By the usual rule, an ensemble in the way might never get the free slots that it needs in order
@@ -54,6 +136,10 @@ fn Holds.make_way(
   obstacles: Obstacles,
   overdue: [Id],
 ) {
+  claim never panics
+  claim identical(self, Holds { ..old self, right_of_way: @right_of_way })
+  claim @right_of_way == old @right_of_way or @right_of_way?.owner == owner
+
   if @right_of_way is not none or depth == 0 { return }
   stalled = overdue.first_where(id => {
     tree.branches.get(id) is some(wait) and obstacles.has(wait.job()) and wait.depth() > depth
@@ -74,18 +160,33 @@ fn Holds.rival_for_free_slots(self, wait: Branch) -> Id? {
   if @on_all_jobs is some(held) and held.covers(wait) { held.owner } else { none }
 }
 
-// The request, if any, that has reserved slots which `wait` would have to borrow. Loans come from
-// the nearest ancestor first, and those that aren't reserved are always the nearest.
-fn Holds.rival_for_loans(self, tree: Tree, wait: Branch, idle: Set<Id>) -> Id? {
-  var spare = 0, rival: Id? = none
-  for lender in wait.lenders(idle) {
+// The request, if any, that has reserved slots which request `id` would have to borrow. Loans come
+// from the nearest ancestor first, and those that aren't reserved are always the nearest.
+fn Holds.rival_for_loans(self, tree: Tree, id: Id, idle: Set<Id>) -> Id? {
+  proved require tree.branches.has(id)
+  proved require every lender, _ in @on_lenders { is_sought(tree, idle, lender) }
+  claim never panics
+  claim if result is some(owner) {
+    not fits_in_spare_loans(tree, idle, id) and any _, held in @on_lenders { held.owner == owner }
+  }
+
+  wait = tree.branches[id]
+  lenders = wait.lenders(idle)
+  var missing: Size = wait.request.size, rival: Id? = none
+  for at, lender in lenders {
+    invariant missing
+      <= max(wait.request.size - lenders[..at].sum(each => spare(tree, idle, each)), 0)
+    invariant if rival is some(owner) {
+      any _, held in @on_lenders { held.owner == owner }
+    }
+
     kept = tree.ledger.kept(lender)
     if @on_lenders.get(lender) is some(held) and held.covers(wait) {
       if kept > 0 { rival = rival else held.owner }
     } else {
-      spare += kept
+      missing -= min(kept, missing)
     }
   }
 
-  if spare < wait.request.size { rival } else { none }
+  if missing > 0 { rival } else { none }
 }

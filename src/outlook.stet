@@ -71,13 +71,30 @@ fn reach_across_jobs(
 type Outlook { parents: Set<Id>, deepest: Size, by_depth: Map<Size, Holdings> = Map() }
 
 // The parents that a request has to reckon with: for its own job's sake, and then for the others'.
-fn Turns.outlooks(self, tree: Tree, load: Workload) -> (Outlook, Outlook) {
+fn Turns.outlooks(
+  self,
+  tree: Tree,
+  efforts: Map<Id, Effort>,
+  load: Workload,
+) -> (Outlook, Outlook) {
+  proved require load.is_for(tree, efforts)
   claim never panics
+  claim are_outlooks(result.0, result.1, tree, @launching)
 
-  deepest = (tree.branches.map((_, branch) => branch.depth()).max() else 0) + 1
+  launching = @launching.filter(id => tree.branches.has(id))
+  depths = tree.branches.keys().map(id => tree.branches[id].depth())
+  deepest = (depths.max() else 0) + 1
+  prove every id: Id { load.waiting_parents.has(id) == is_waiting_parent(tree, id) }
+  prove every id in load.waiting_parents { tree.branches.has(id) }
+  prove every id in load.held_up { load.waiting_parents.has(id) }
+  prove every id: Id {
+    launching.has(id) == (@launching.has(id) and tree.branches.has(id))
+  }
+
+  prove every id, _ in tree.branches { tree.branches[id].depth() < deepest }
   (
-    Outlook { parents: load.waiting_parents.union(@launching), deepest },
-    Outlook { parents: load.held_up.union(@launching), deepest },
+    Outlook { parents: load.waiting_parents.union(launching), deepest },
+    Outlook { parents: load.held_up.union(launching), deepest },
   )
 }
 

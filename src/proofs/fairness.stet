@@ -53,6 +53,18 @@ spec fn Outlook.has_all_ensembles(self, tree: Tree, launching: Set<Id>) -> Bool 
     and every _, branch in tree.branches { branch.depth() < @deepest }
 }
 
+spec fn are_outlooks(
+  own_job: Outlook,
+  other_jobs: Outlook,
+  tree: Tree,
+  launching: Set<Id>,
+) -> Bool {
+  own_job.is_for(tree)
+    and other_jobs.is_for(tree)
+    and other_jobs.is_within(own_job)
+    and own_job.has_all_ensembles(tree, launching)
+}
+
 proof fn ensembles_leave_room(
   outlook: Outlook,
   tree: Tree,
@@ -104,4 +116,41 @@ proof fn others_leave_room(
   } by {
     holdings.fewer_leave_a_job_more(tree, staying, parents, wait.job())
   }
+}
+
+// Whether each hold is for a request that doesn't fit and `is_earlier`, and could use what it
+// holds.
+spec fn Holds.are_owned(self, tree: Tree, idle: Set<Id>, is_earlier: fn(Id) -> Bool) -> Bool {
+  (every lender, held in @on_lenders {
+    is_short(tree, idle, held.owner) and is_earlier(held.owner) and is_sought(tree, idle, lender)
+  })
+    and (every _, held in @on_jobs { is_short(tree, idle, held.owner) and is_earlier(held.owner) })
+    and (if @on_all_jobs is some(held) {
+      is_short(tree, idle, held.owner) and is_earlier(held.owner)
+    })
+    and if @right_of_way is some(way) { is_short(tree, idle, way.owner) and is_earlier(way.owner) }
+}
+
+spec fn Holds.is_saving(self, deepest: Int) -> Bool {
+  @on_all_jobs is some(held) and held.depth >= deepest
+}
+
+// Unless all the free slots are being saved, a job is only kept from them as `may_bar` allows.
+spec fn Turns.explains(
+  self,
+  holds: Holds,
+  tree: Tree,
+  idle: Set<Id>,
+  efforts: Map<Id, Effort>,
+  deepest: Int,
+) -> Bool {
+  holds.is_saving(deepest)
+    or ((every job, held in holds.on_jobs { @may_bar(tree, idle, efforts, held.owner, job) })
+      and if holds.on_all_jobs is some(held) {
+        held.depth == 0 and not @is_worth_saving_for(tree, idle, efforts, held.owner)
+      })
+}
+
+proof fn spare_loans_are_loans(tree: Tree, idle: Set<Id>, id: Id) {
+  claim if fits_in_spare_loans(tree, idle, id) { shortfall(tree, id, idle) == 0 }
 }

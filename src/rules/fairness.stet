@@ -83,10 +83,16 @@ spec fn is_ensemble(tree: Tree, launching: Set<Id>, id: Id) -> Bool {
 // Whether a request's ancestors could lend it all that it needs, from slots that no other is
 // waiting to borrow.
 spec fn fits_in_spare_loans(tree: Tree, idle: Set<Id>, id: Id) -> Bool {
+  opaque
   wait = tree.branches.get(id) else return false
   lenders = wait.ancestors.filter(each => idle.has(each))
-  wait.request.size
-    <= lenders.sum(each => if is_sought(tree, idle, each) { 0 } else { tree.ledger.kept(each) })
+  wait.request.size <= lenders.sum(each => spare(tree, idle, each))
+}
+
+spec fn spare(tree: Tree, idle: Set<Id>, lender: Id) -> Int {
+  claim 0 <= result <= tree.ledger.kept(lender)
+
+  if is_sought(tree, idle, lender) { 0 } else { tree.ledger.kept(lender) }
 }
 
 // Whether a request that doesn't fit yet could borrow from `lender`.
@@ -126,10 +132,12 @@ spec fn Turns.is_justified(
   id: Id,
   verdict: Verdict,
 ) -> Bool {
-  is_wait(tree, id) and match verdict {
-    :go => fits(tree, id, idle)
-    :short(_) => not fits(tree, id, idle)
-    :behind(owner) =>
-      is_short(tree, idle, owner) and @rank(tree, efforts, owner) <= @rank(tree, efforts, id)
-  }
+  is_wait(tree, id)
+    and (verdict is :go or not fits_in_spare_loans(tree, idle, id))
+    and match verdict {
+      :go => fits(tree, id, idle)
+      :short(_) => not fits(tree, id, idle)
+      :behind(owner) =>
+        is_short(tree, idle, owner) and @rank(tree, efforts, owner) <= @rank(tree, efforts, id)
+    }
 }
