@@ -94,6 +94,17 @@ test "a request that needs the slots of waiting ensembles lets them finish, and 
     == [(wide, :short(2)), (solvers[0], :go), (solvers[1], :go), (third, :behind(wide))]
 }
 
+test "a moment with nothing running doesn't let requests that are held back go ahead" {
+  var tree = Tree.new(6), turns = Turns.new()
+  parent = hold(edit tree, none, 1)
+  _ = ask(edit tree, parent, 5)
+  sweep = hold(edit tree, none, 1)
+  ensembles = List.filled_by(2, _ => hold(edit tree, sweep, 1))
+  _ = ask(edit tree, parent, 1)
+  solvers = ensembles.map(ensemble => ask(edit tree, ensemble, 1))
+  expect serve(edit turns, edit tree) == solvers
+}
+
 test "a started job is served before a queue of new ones" {
   var tree = Tree.new(2), turns = Turns.new()
   jobs = List.filled_by(5, _ => ask(edit tree, none, 1))
