@@ -43,8 +43,8 @@ None.
   job is granted anything, when it stops being quiet, and when the broker restarts.
 - Jobs that haven't started share one turn, and start in order of arrival.
 - Slots aren't saved up for a request if nothing is running that could free the rest. If every running
-  branch has a request waiting, one that fits is granted, unless its parent has another branch that's
-  computing or quiet.
+  branch has a request waiting, and all that fit are held back, one is granted, unless its parent has
+  another branch that's computing or quiet.
 - Other jobs aren't held back for a request while the waiting branches of its own job leave it no room,
   or while it's held back itself for an earlier one.
 - To a wide request, an ensemble is a parent with a request waiting, or one that has launched more since

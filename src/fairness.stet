@@ -232,8 +232,6 @@ pub fn Turns.review(
     verdict: Verdict = if size > loans + tree.ledger.free {
       @hold_back(edit holds, edit own_job, edit other_jobs, tree, idle, efforts, id, overdue)
       :short(loans + tree.ledger.free)
-    } else if load.may_stall_without(wait) {
-      :go
     } else if size <= loans {
       unless_behind(holds.rival_for_loans(tree, id, idle))
     } else {
@@ -244,6 +242,14 @@ pub fn Turns.review(
     verdicts.push((id, verdict))
   }
 
+  // If the holds would stall the machine, the first request that may free some slots is let
+  // through.
+  if verdicts.any(((_, verdict)) => verdict is :go) { return verdicts }
+  first = verdicts.find_where(((id, verdict)) => {
+    verdict is :behind(_) and load.may_stall_without(tree.branches[id])
+  })
+
+  if first is some(at) { verdicts[at].1 = :go }
   verdicts
 }
 

@@ -137,7 +137,8 @@ spec fn Turns.is_justified(
     and match verdict {
       :go => fits(tree, id, idle)
       :short(_) => not fits(tree, id, idle)
-      :behind(owner) =>
-        is_short(tree, idle, owner) and @rank(tree, efforts, owner) <= @rank(tree, efforts, id)
+      :behind(owner) => fits(tree, id, idle)
+        and is_short(tree, idle, owner)
+        and @rank(tree, efforts, owner) <= @rank(tree, efforts, id)
     }
 }
