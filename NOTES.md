@@ -48,15 +48,16 @@ None.
 - Other jobs aren't held back for a request while the waiting branches of its own job leave it no room,
   or while it's held back itself for an earlier one.
 - To a wide request, an ensemble is a parent with a request waiting, or one that has launched more since
-  the oldest wide request began to wait. So slots are saved until a serial ensemble's next solver.
+  the oldest wide request began to wait. So one that runs a solver at a time is taken for a solver, and
+  slots are saved up, until it launches its next.
 - A computing parent with a request waiting counts as a solver, which will end by itself. It's only an
   ensemble if it has children running, or the other jobs have had as many grants as there are slots
   since its job's last.
 - A wide request waits for the deepest level of ensembles whose end would leave it room. A job's
   ensembles are in its way if the job would keep fewer slots without those at that level and below.
-- If one of those has nothing running, and can't go on without free slots, its request takes the wide
-  one's place in line once the others have had as many grants as there are slots. A job's ensembles
-  share one such turn.
+- If an ensemble in its way has nothing running, and can't go on without free slots, its request takes
+  the wide one's place in line once the others have had as many grants as there are slots. A job's
+  ensembles share one such turn.
 - A wide request holds back its own job's later requests at that level or above. It doesn't while other
   jobs' ensembles that asked before it leave it no room, unless its own job's are in its way too.
 - A request for more slots than exist is refused, and so is `run` outside a job. So is one from a

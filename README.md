@@ -48,14 +48,15 @@ stopped to break a deadlock, 125 if the request failed, and 126 or 127 if it cou
   holds counts, however many requests it has waiting, and however wide or deep they are. Running work
   is never interrupted to even the shares out.
 - **Wide requests.** When a wide request's turn comes and it waits only for running solvers, slots are
-  saved up for it. While it has to wait for ensembles to end, the slots go by the usual rule, with one
-  exception: *once a job's ensembles have stood in its way, that job gets no free slot for a request
-  at their level or above until the wide one is granted.* New jobs are held back too.
+  saved up for it. While it has to wait for ensembles to end, the slots go by the usual rule, except
+  that new jobs are held back, and *once a job's ensembles have stood in its way, that job gets no free
+  slot for another request at their level or above.* An ensemble in its way that can't go on at all
+  without free slots gets them in the end, whatever its job holds.
 
-  So each job can make it wait for one batch of ensembles at each level of nesting: those that the job
-  had begun when they were first in the way. That limits how many it waits for, and not how long they
-  run. A restarted broker forgets which jobs have had their batch. And since any request may turn out
-  to be an ensemble, such a job's plain solvers at that level are held back with them.
+  So once its turn has come, each job can make it wait for one batch of ensembles at each level of
+  nesting: those that the job had begun when they were first in the way. That limits how many it waits
+  for, and not how long they run, and a restarted broker counts afresh. Since any request may turn out
+  to be an ensemble, such a job's plain solvers at that level are held back too.
 - **Jobs that only wait.** If the kernel shows that a job does nothing but wait for its descendants,
   it counts as holding nothing, for just the requests that it's stuck on. A quiet job, which sleeps or
   polls, may be working or waiting. It counts as working until the others have had as many grants as
@@ -90,6 +91,9 @@ only tested.
   that's an ancestor that was found idle.
 - Whatever a branch has lent is with its own descendants, and it has all of it back once nothing is
   running below it. When loans are settled, an idle parent keeps just the slots that they aren't using.
+- No request is left waiting after a round if its idle ancestors could lend it all that it needs, not
+  counting those from which a request that doesn't fit could borrow. That only a request *ahead* of it
+  can keep it from those, and does, is only tested.
 - Recovery never ends the grant of a branch in which a process was found. It always ends that of a
   branch whose processes and client were all found to be gone.
 
@@ -105,7 +109,10 @@ only tested.
 - So whatever a computing job has running or waiting, it's never granted ahead of a job that holds fewer
   slots, unless some other job has a request that doesn't fit.
 - Suppose that some branches are running with no request waiting below them, and that a wide request
-  would fit once those had ended. Then no request that ranks after it gets a free slot.
+  would fit once those had ended, apart from any that the broker has noted as still launching solvers.
+  Then no request that ranks after it gets a free slot. That leaves out a wide request that may be held
+  back itself, for one that ranks no later and needs more than those to end. Noting who is launching,
+  and whose ensembles have stood in the way, is only tested.
 - If any request is left waiting after a round, some request doesn't fit.
 
 **Deadlocks**
@@ -129,9 +136,11 @@ only tested.
 Only tested, besides the above:
 - Shares over time, by playing drawn jobs with extra requests of every width for hundreds of rounds. So
   are how ties take turns, when a quiet job's turn comes, and the order within a job.
-- That a wide request is granted in the end, by drawn requests against drawn streams. So is saving
-  slots up when it needs those of a parent that has requests of its own waiting. NOTES.md has the cases
-  in which it can go on waiting.
+- That slots go by the usual rule, and none stand idle, while a wide request waits for ensembles. That's
+  tried on drawn jobs of several depths.
+- That a wide request is granted in the end, by drawn requests against drawn streams of solvers and of
+  ensembles. So is saving slots up when it needs those of a parent that has requests of its own waiting.
+  NOTES.md has the cases in which it can go on waiting.
 - That deadlocks are found exactly when the jobs would hang, which is tried on every tree of up to six
   small requests. So is that saving slots up never hangs parents that are quiet or that spin.
 - Whole rounds, against drawn clients that call in any order, forge marks and die.

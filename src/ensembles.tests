@@ -92,7 +92,7 @@ test "ensembles that can't go on without free slots get them, when a wide reques
   expect world.is_granted_within(request, 10)
 }
 
-test "so do ensembles that spin while they wait, and so never lend" {
+test "ensembles that spin, and so never lend, get free slots when a wide request needs their end" {
   var world = World.new(8)
   plain = begin(edit world, none)
   sweep = begin(edit world, none)
@@ -235,7 +235,7 @@ test "no slots are saved for a new job that's held back for a wide request anywa
   Contest { ..simple, asker: :new_job(4) }.play()
 }
 
-test "nor for a new ensemble that is" {
+test "no slots are saved for a new ensemble that's held back for a wide request anyway" {
   var world = World.new(capacity)
   (jobs, _) = Contest { ..simple, sweeps: [simple_sweep, simple_sweep] }.set_up(edit world)
   run(edit world, 1)
@@ -268,7 +268,7 @@ test "a wide request isn't starved by jobs that take turns to begin ensembles" (
   expect world.is_granted_within(world.ask(parent, solver(8 - streams.size, 6)), 300)
 }
 
-test "nor is one whose own job goes on asking for narrow solvers" (
+test "ensembles don't starve a wide request whose own job goes on asking for narrow solvers" (
   stream: Stream,
   asked_at: Round,
 ) {

@@ -4,7 +4,7 @@
 // holds the fewest slots comes first, and a tie goes to the one that was served longest ago. A job
 // that does nothing but wait counts as holding none, for just the requests that it's stuck on.
 // Within a job, requests go depth first, so that a branch that has begun can finish before another
-// begins.
+// begins. A request that doesn't fit yet holds back some of those after it, as holds.stet says.
 part holds, obstacles, outlook, rules/fairness, proofs/fairness
 
 import ./activity { Effort, has_efforts }

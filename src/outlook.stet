@@ -1,9 +1,9 @@
 // How far a request that doesn't fit has to hold others back, going by which parents have to end.
 part of fairness
 
-// How deep a request that doesn't fit holds back those of its own job. While it has to wait for
-// other jobs' older ensembles, that would only give those its job's share. But it doesn't wait like
-// that for younger ones too, since they can go ahead of it for as long as its job holds more.
+// How deep a request that doesn't fit holds back those of its own job. It doesn't while other jobs'
+// older ensembles leave it no room, since that would only hand them its job's share. Younger ones
+// don't count: they can go ahead of it for as long as its job holds more, and so could starve it.
 fn reach_within_job(
   edit own_job: Outlook,
   edit other_jobs: Outlook,
@@ -66,8 +66,9 @@ fn reach_across_jobs(
   other_jobs.depth_to_hold_back(tree, holdings => holdings.left_for(wait.job()) >= needed)
 }
 
-// A parent that's waiting for slots can't give its own back until it gets them. `by_depth[d]` is
-// what would be held if the only branches left were such parents at depths less than d.
+// A parent that's waiting for slots, or goes on asking for them, won't give its own back until it
+// has had them. `by_depth[d]` is what would be held if the only branches left were such parents at
+// depths less than d. No branch is as deep as `deepest`.
 type Outlook { parents: Set<Id>, deepest: Size, by_depth: Map<Size, Holdings> = Map() }
 
 // The parents that a request has to reckon with: for its own job's sake, and then for the others'.
