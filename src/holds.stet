@@ -87,10 +87,6 @@ fn Holds.reserve_loans(edit self, wait: Branch, depth: Size) {
   }
 
   for lender in wait.ancestors {
-    invariant every other, held in @on_lenders {
-      (old @on_lenders).get(other) == held or (held.owner == wait.id and wait.ancestors.has(other))
-    }
-
     @on_lenders[lender] = wider(@on_lenders.get(lender), Reservation { owner: wait.id, depth })
   }
 }
@@ -114,11 +110,6 @@ fn Holds.bar_ensembles(edit self, owner: Id, depth: Size, obstacles: Obstacles) 
   }
 
   for job, level in obstacles {
-    invariant identical(self, Holds { ..old self, on_jobs: @on_jobs })
-    invariant every other, held in @on_jobs {
-      (old @on_jobs).get(other) == held or (held.owner == owner and obstacles.has(other))
-    }
-
     @reserve_in_job(job, Reservation { owner, depth: min(level, depth) })
   }
 

@@ -74,12 +74,6 @@ proof fn ensembles_leave_room(
 ) {
   require outlook.is_for(tree) and outlook.has_all_ensembles(tree, launching)
   claim if would_fit_later(tree, efforts, launching, id) { outlook.leaves_room(tree, efforts, id) }
-
-  prove every staying: Set<Id> {
-    if outlook.stays_at(tree, outlook.deepest, staying) {
-      every each: Id { staying.has(each) == is_ensemble(tree, launching, each) }
-    }
-  }
 }
 
 // Other jobs are reckoned to keep no more than they would with all their waiting parents.
