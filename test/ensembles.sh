@@ -33,13 +33,13 @@ both_hold() {
 
 # `contest COMMAND...` starts B with three long ensembles, and then the command.
 contest() {
-  rm -f B.released ./*.pid gate.released
+  rm -f ./*.released ./*.pid
   in_background slots start --name B sh -c '
-    for i in 1 2 3; do slots run sh -c "touch e$i.pid; work gate; keep 5 B solve" & done
+    for i in 1 2 3; do slots run sh -c "work gate$i; keep 5 B solve" & done
     wait'
   b=$!
-  for i in 1 2 3; do eventually has_started e$i; done
-  release gate
+  for i in 1 2 3; do eventually has_started gate$i; done
+  release gate1 gate2 gate3
   sleep 1
   in_background timeout 60 "$@"
   wide=$!
