@@ -93,6 +93,38 @@ test "reading a pipe blocks only if nobody outside the branch can write to it" {
   expect watch_reader(pipe_mount, is_inherited: true) == only_rests
 }
 
+// Fails to read the parent's files whose names end in `name`, as the kernel does once it's exiting.
+type Exiting { name: Text, reason: system.FsError }
+
+Exiting is Fs {
+  fn read(self, at: system.At, max_bytes: Int) -> Fs.read {
+    if at is :path(path)
+        and "{path.display()}".starts_with("/proc/110/")
+        and "{path.display()}".ends_with(@name) {
+      return :failed(@reason)
+    }
+
+    Fs.read(at, max_bytes)
+  }
+
+  forward begin,
+    write,
+    list,
+    list_with_stat,
+    stat_path,
+    prefetch,
+    mkdir,
+    mkdir_above,
+    rename,
+    remove
+}
+
+test "a reader that exits while it's being looked at doesn't end the broker" {
+  with Fs = Exiting { name: "mountinfo", reason: :invalid } {
+    expect watch_reader(pipe_mount, is_inherited: false) == only_rests
+  }
+}
+
 // The job's effort at each of some looks, which are 250 ms apart.
 fn efforts_at(looks: [Fake]) -> List<Effort> {
   var tree = Tree.new(2), observer = Observer.new(), seen = List<Effort>()
