@@ -125,6 +125,13 @@ test "a reader that exits while it's being looked at doesn't end the broker" {
   }
 }
 
+test "whichever file goes first as a parent exits, the broker goes on and doesn't find it blocked" {
+  name = each("status", "wchan", "syscall", "fdinfo/3", "mountinfo")
+  with Fs = Exiting { name, reason: each(system.FsError.missing, :denied, :invalid) } {
+    expect not watch_reader(pipe_mount, is_inherited: false).has(:blocked)
+  }
+}
+
 // The job's effort at each of some looks, which are 250 ms apart.
 fn efforts_at(looks: [Fake]) -> List<Effort> {
   var tree = Tree.new(2), observer = Observer.new(), seen = List<Effort>()
