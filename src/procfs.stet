@@ -73,8 +73,9 @@ pub fn read_entry(path: Path) -> List<u8>? {
 // zombie or a kernel thread.
 const no_such_process = 3
 
+// The mounts of a process that's exiting are `invalid`.
 fn is_absent(e: io.Error) -> Bool {
-  e.reason is :missing | :denied or FileInfo.take_cause(e.reason)?.number == no_such_process
+  e.reason is :missing | :denied | :invalid or FileInfo.take_cause(e.reason)?.number == no_such_process
 }
 
 pub fn stat(pid: Int) -> ProcessStat? {
