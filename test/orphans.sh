@@ -32,6 +32,12 @@ eventually has_started unlimited
 kill -KILL $!
 is_held_by unlimited
 
+# A shell rounds a limit that it restores, which leaves a mark that names nobody.
+in_background slots start sh -c 'ulimit -Sf $(ulimit -Sf); setsid work rounded & wait'
+eventually has_started rounded
+kill -KILL $!
+is_held_by rounded
+
 # It has shed both, but the broker saw it while its keeper was alive.
 in_background slots start sh -c 'ulimit -f unlimited; setsid env -i PATH="$PATH" work naked & wait'
 eventually has_started naked

@@ -1,0 +1,40 @@
+// An orphan keeps its branch's slots for as long as anything shows whose it is.
+import io
+import system { FakeDisk }
+import ./branches { Tree }
+import ./broker { Broker }
+import ./fake_proc { Fake, spawn }
+import ./helpers { hold, keeper_of }
+import ./identity { Identity }
+
+with Fs, Disk, FileInfo, FileControl = FakeDisk.new()
+
+// Job 1 runs 110, which has asked for branch 2. That one's keeper is 102, and this is its solver.
+const solver = Fake { pid: 120, parent: 102 }
+
+fn broker_with(process: Fake) -> Broker {
+  var tree = Tree.new(4)
+  _ = hold(edit tree, hold(edit tree, none, 1), 4)
+  spawn(Fake { pid: 101 })
+  spawn(Fake { pid: 110, parent: 101 })
+  spawn(Fake { pid: 102, parent: 110 })
+  spawn(process)
+  Broker.new(tree)
+}
+
+fn kill_keeper_of(process: Fake, adopter: Int) {
+  io.remove_tree("/proc/102")
+  spawn(Fake { ..process, parent: adopter })
+}
+
+// What's left of a mark once a shell has rounded the limit to whole blocks.
+const nobody = Identity { pid: 512, started: 1002 }
+
+test "a limit that a script has saved and restored doesn't hide an orphan's variable" {
+  process = Fake { ..solver, limit_mark: nobody, variable_mark: keeper_of(2) }
+  var broker = broker_with(process)
+  _ = broker.run_round([])
+  kill_keeper_of(process, adopter: 1)
+  _ = broker.run_round([])
+  expect broker.tree.ledger.free == 0
+}
