@@ -38,3 +38,17 @@ test "a limit that a script has saved and restored doesn't hide an orphan's vari
   _ = broker.run_round([])
   expect broker.tree.ledger.free == 0
 }
+
+fn each_mark() -> Identity? { each(none, nobody, keeper_of(1), keeper_of(2)) }
+
+test "any one true sign of an orphan's branch is enough, whatever the others say" {
+  process = Fake { ..solver, limit_mark: each_mark(), variable_mark: each_mark() }
+  was_seen = each(true, false)
+  var broker = broker_with(process)
+  if was_seen { _ = broker.run_round([]) }
+  kill_keeper_of(process, adopter: each(1, 101))
+  _ = broker.run_round([])
+
+  is_marked = process.limit_mark == keeper_of(2) or process.variable_mark == keeper_of(2)
+  expect broker.tree.ledger.accounts.has(2) == (was_seen or is_marked)
+}
