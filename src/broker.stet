@@ -78,8 +78,8 @@ pub fn Broker.run_round(edit self, calls: [Call]) -> Outcome {
 fn Broker.survey(self) -> procfs.Snapshot {
   var snapshot = census.survey(@tree)
   for pid, process in snapshot.processes {
-    if not snapshot.marks.has(pid) and @last_traced.get(process.identity) is some(keeper) {
-      snapshot.marks[pid] = keeper
+    if @last_traced.get(process.identity) is some(keeper) {
+      snapshot.marks.get_or_insert(pid, []).insert(0, keeper)
     }
   }
 

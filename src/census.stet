@@ -42,12 +42,8 @@ pub fn Census.of(tree: Tree, snapshot: Snapshot) -> Census {
   var census = Census { is_complete: snapshot.is_complete }
   for pid, _ in snapshot.processes {
     for link in reverse census.untraced_line(snapshot, pid) {
-      marked = if snapshot.marks.get(link.identity.pid) is some(mark) {
-        tree.by_keeper.get(mark)
-      } else {
-        none
-      }
-
+      marks = snapshot.marks.get(link.identity.pid) else []
+      marked = marks.filter_map(mark => tree.by_keeper.get(mark))
       census.trace(tree, link, tree.by_keeper.get(link.identity), marked)
     }
   }
@@ -69,8 +65,8 @@ fn Census.untraced_line(self, snapshot: Snapshot, pid: Int) -> List<ProcessStat>
 }
 
 // Places a process whose parent has been placed. It may be the keeper of the branch `keeps`, and
-// may carry the mark of the branch `marked`.
-fn Census.trace(edit self, tree: Tree, process: ProcessStat, keeps: Id?, marked: Id?) {
+// may carry the marks of the branches `marked`.
+fn Census.trace(edit self, tree: Tree, process: ProcessStat, keeps: Id?, marked: [Id]) {
   pid = process.identity.pid
   @parents.add(process.parent)
   if keeps is some(id) {
@@ -83,10 +79,8 @@ fn Census.trace(edit self, tree: Tree, process: ProcessStat, keeps: Id?, marked:
   // Ancestry decides. A mark can only narrow it, as when an outer keeper has adopted an orphan.
   // A keeper that's still waiting has started nothing, so its mark can only be forged.
   var owner = @branch_of(process.parent)
-  if marked is some(id)
-      and tree.has_been_granted(id)
-      and tree.branches[id].is_within(owner else id) {
-    owner = id
+  for id in marked {
+    if tree.has_been_granted(id) and tree.branches[id].is_within(owner else id) { owner = id }
   }
 
   @owners[pid] = owner

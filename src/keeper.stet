@@ -62,7 +62,7 @@ pub fn run(folder: Path, task: Task) -> u8 {
   }
 
   message: Message = if task.is_job { :start(request) } else { :run(request) }
-  is_nested = procfs.mark_of(me.identity.pid) is not none
+  is_nested = not procfs.marks_of(me.identity.pid).is_empty()
   match client.call_patiently(folder, message, expects_broker: is_nested) {
     :granted => {}
     :refused(reason) => return io.report(own_failure, "slots: {system.unquoted_line(reason)}")

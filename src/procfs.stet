@@ -75,7 +75,8 @@ const no_such_process = 3
 
 // The mounts of a process that's exiting are `invalid`.
 fn is_absent(e: io.Error) -> Bool {
-  e.reason is :missing | :denied | :invalid or FileInfo.take_cause(e.reason)?.number == no_such_process
+  e.reason is :missing | :denied | :invalid
+    or FileInfo.take_cause(e.reason)?.number == no_such_process
 }
 
 pub fn stat(pid: Int) -> ProcessStat? {
@@ -103,15 +104,18 @@ fn mark_in_variables(variables: [u8]) -> Identity? {
   none
 }
 
-// The keeper whose mark the process carries.
-pub fn mark_of(pid: Int) -> Identity? {
-  mark_in_limits(try read_entry("/proc/{pid}/limits"))
-    else mark_in_variables(try read_entry("/proc/{pid}/environ"))
+// The keepers whose marks the process carries. Either copy may be stale or spoiled.
+pub fn marks_of(pid: Int) -> List<Identity> {
+  copies = [
+    mark_in_limits(read_entry("/proc/{pid}/limits") else []),
+    mark_in_variables(read_entry("/proc/{pid}/environ") else []),
+  ]
+  copies.filter_map(mark => mark)
 }
 
 pub data Snapshot {
   processes: Map<Int, ProcessStat> = Map(),
-  marks: Map<Int, Identity> = Map(),
+  marks: Map<Int, List<Identity>> = Map(),
   // False if processes came and went so fast that one may have been missed.
   is_complete: Bool = false,
 }
@@ -152,11 +156,9 @@ fn Snapshot.add(edit self, pid: Int, marks_since: Ticks?) -> Bool {
   _ = @processes.swap_remove(pid)
   var process = stat(pid) else return false
   if marks_since is some(since) and process.identity.started >= since {
-    if mark_of(pid) is some(keeper) {
-      @marks[pid] = keeper
-    } else {
-      process = stat(pid) else return false  // It may have no mark because it has just exited.
-    }
+    marks = marks_of(pid)
+    if not marks.is_empty() { @marks[pid] = marks }
+    process = stat(pid) else return false  // A mark may be missing because it has just exited.
   }
 
   if process.is_alive() { @processes[pid] = process }

@@ -49,6 +49,7 @@ test "either copy of a mark is enough, and older processes aren't examined" {
   spawn(Fake { pid: 5, limit_mark: keeper })
   spawn(Fake { pid: 6, variable_mark: keeper })
   spawn(Fake { pid: 7 })
-  expect snapshot(903).marks == Map.of_pairs([(5, keeper), (6, keeper)])
+  marks: List<Identity> = [keeper]
+  expect snapshot(903).marks == Map.of_pairs([(5, marks), (6, marks)])
   expect snapshot(none).marks.is_empty()
 }

@@ -39,7 +39,7 @@ test "the tree shows who holds what, and why the others wait" {
     ]),
   }
 
-  snapshot.marks[180] = helpers.keeper_of(8)
+  snapshot.marks[180] = [helpers.keeper_of(8)]
   traced = Census.of(tree, snapshot)
   activities = Map.of_pairs([(sweep, Activity.resting), (ensemble, Activity.blocked)])
   verdicts =
