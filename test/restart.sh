@@ -32,3 +32,15 @@ release nested queued
 wait $job
 start_broker 3
 slots start -n 3 true
+
+# The broker and a client are killed together, and the orphan has shed both copies of its mark.
+in_background slots start sh -c 'ulimit -f unlimited; setsid env -i PATH="$PATH" work naked & wait'
+eventually has_started naked
+slots tree > /dev/null
+kill_broker
+kill -KILL $!
+start_broker 3
+in_background slots start -n 3 work last
+stays_waiting last
+release naked last
+wait $!
