@@ -6,6 +6,7 @@ import ./broker { Broker }
 import ./fake_proc { Fake, spawn }
 import ./helpers { hold, keeper_of }
 import ./identity { Identity }
+import ./records { Records }
 
 with Fs, Disk, FileInfo, FileControl = FakeDisk.new()
 
@@ -51,4 +52,27 @@ test "any one true sign of an orphan's branch is enough, whatever the others say
 
   is_marked = process.limit_mark == keeper_of(2) or process.variable_mark == keeper_of(2)
   expect broker.tree.ledger.accounts.has(2) == (was_seen or is_marked)
+}
+
+fn restarted(broker: Broker) -> Broker {
+  io.make_folders("/proc/sys/kernel/random")
+  io.make_folders("broker")
+  io.save("/proc/sys/kernel/random/boot_id", "first\n")
+  var file = Records.open("broker")
+  file.save(broker.tree)
+  Broker.new(Records.open("broker").load(4))
+}
+
+test "an orphan that a broker has seen keeps its slots through restarts at any point, until it ends" {
+  process = Fake { ..solver, limit_mark: each_mark() }
+  var broker = broker_with(process)
+  _ = broker.run_round([])
+  for step in 0..4 {
+    if step == 2 { kill_keeper_of(process, adopter: each(1, 101)) }
+    if each(true, false) { broker = restarted(broker) } else { _ = broker.run_round([]) }
+    expect broker.tree.ledger.free == 0
+  }
+
+  io.remove_tree("/proc/120")
+  expect restarted(broker).tree.ledger.free == 3
 }
