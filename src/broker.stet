@@ -3,7 +3,7 @@
 import unix
 import ./activity { Activity, Observer, has_efforts }
 import ./branches { Branch, Request, Tree }
-import ./census { Census }
+import ./census { Census, Traces }
 import ./deadlock
 import ./fairness { Turns }
 import ./identity { Identity }
@@ -31,22 +31,24 @@ const grace = 3s
 
 pub type Broker {
   pub readonly tree: Tree,
+  pub readonly traces: Traces,  // as of the last round
   turns: Turns = Turns.new(),
   observer: Observer = Observer.new(),
   activities: Map<Id, Activity> = Map(),
   drawing: Text = "",  // the tree, as of the last round in which someone asked for it
-  last_traced: Map<Identity, Identity> = Map(),  // each process's keeper, as of the last round
   terminated_at: Map<Id, MonotonicTime> = Map(),
 }
 
-pub fn Broker.new(take tree: Tree) -> Broker { Broker { tree } }
+pub fn Broker.new(take tree: Tree, take traces: Traces = Map()) -> Broker {
+  Broker { tree, traces }
+}
 
 // Takes in `calls`, recovers slots, breaks deadlocks and grants what's due.
 pub fn Broker.run_round(edit self, calls: [Call]) -> Outcome {
   claim never uses Tree.grant except [Turns.grant_due]
   claim never uses Tree.stop except [Broker.break_deadlocks]
 
-  snapshot = @survey()
+  snapshot = census.survey(@tree, @traces)
   before = Census.of(@tree, snapshot)
   farewells = calls.map(call => @farewell(before.branch_kept_by(call.caller)))
   if before.is_complete { @recover(before, calls) }
@@ -64,7 +66,7 @@ pub fn Broker.run_round(edit self, calls: [Call]) -> Outcome {
   // This finds the new keepers. One that has just finished is now an ordinary process of its parent
   // branch, which therefore isn't taken for blocked in the moment before it wakes.
   traced = Census.of(@tree, snapshot)
-  @last_traced = traced.keepers_by_process(@tree)
+  @traces = traced.traces(@tree)
   @activities = @observer.observe(@tree, traced)
   idle = activity.idle(@activities)
   @tree.settle_loans(idle)
@@ -72,18 +74,6 @@ pub fn Broker.run_round(edit self, calls: [Call]) -> Outcome {
   _ = @turns.grant_due(edit @tree, idle, @observer.efforts())
   if calls.any(call => call.message is :tree) { @drawing = @draw(traced) }
   Outcome { tickets, reports, signals: @due_signals(traced) }
-}
-
-// A process that has shed its mark is still known if it was traced before its keeper died.
-fn Broker.survey(self) -> procfs.Snapshot {
-  var snapshot = census.survey(@tree)
-  for pid, process in snapshot.processes {
-    if @last_traced.get(process.identity) is some(keeper) {
-      snapshot.marks.get_or_insert(pid, []).insert(0, keeper)
-    }
-  }
-
-  snapshot
 }
 
 fn Broker.break_deadlocks(edit self, traced: Census) -> List<Text> {

@@ -14,8 +14,24 @@ pub type Census {
   parents: Set<Int> = Set(),
 }
 
-// Reads the processes, with the marks that are needed to trace the orphans of dead keepers.
-pub fn survey(tree: Tree) -> Snapshot {
+// The keeper that each process was traced to.
+pub type Traces = Map<Identity, Identity>
+
+// Reads the processes. One that has shed its marks is still known if it's among the `earlier`
+// traces.
+pub fn survey(tree: Tree, earlier: Traces = Map()) -> Snapshot {
+  var snapshot = marked_snapshot(tree)
+  for pid, process in snapshot.processes {
+    if earlier.get(process.identity) is some(keeper) {
+      snapshot.marks.get_or_insert(pid, []).insert(0, keeper)
+    }
+  }
+
+  snapshot
+}
+
+// Has the marks that are needed to trace the orphans of dead keepers.
+fn marked_snapshot(tree: Tree) -> Snapshot {
   var since = earliest_lost_keeper(tree)
   loop {
     snapshot = procfs.snapshot(since)
@@ -98,8 +114,7 @@ pub fn Census.has_children(self, pid: Int) -> Bool { @parents.has(pid) }
 
 pub fn Census.members_of(self, id: Id) -> [ProcessStat] { @members.get(id) else [] }
 
-// The keeper that each process was traced to.
-pub fn Census.keepers_by_process(self, tree: Tree) -> Map<Identity, Identity> {
+pub fn Census.traces(self, tree: Tree) -> Traces {
   var found = Map<Identity, Identity>()
   for id, processes in @members {
     for process in processes { found[process.identity] = tree.branches[id].request.keeper }

@@ -59,7 +59,7 @@ pub fn serve(folder: Path, capacity: Count) {
 
   file = Records.open(folder)
   var daemon = Daemon {
-    broker: Broker.new(file.load(capacity)),
+    broker: Broker.new(file.load(capacity), file.traces),
     records: file,
     stop_log: "{folder}/stops.log",
     connections: Conns<Key>.new(limits),
@@ -170,6 +170,7 @@ fn Daemon.run_round(edit self, calls: [(Key, Call)]) {
 
   outcome = @broker.run_round(calls.map(((_, call)) => call))
   @records.save(@broker.tree)
+  @records.save_traces(@broker.traces)
   for report in outcome.reports { @log_stop(report) }
   for (process, signal) in outcome.signals {
     result = ProcessControl.signal_exact(process.pid, process.started, signal)

@@ -60,7 +60,9 @@ fn restarted(broker: Broker) -> Broker {
   io.save("/proc/sys/kernel/random/boot_id", "first\n")
   var file = Records.open("broker")
   file.save(broker.tree)
-  Broker.new(Records.open("broker").load(4))
+  file.save_traces(broker.traces)
+  reopened = Records.open("broker")
+  Broker.new(reopened.load(4), reopened.traces)
 }
 
 test "an orphan that a broker has seen keeps its slots through restarts at any point, until it ends" {

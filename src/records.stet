@@ -1,33 +1,52 @@
-// Keeps the granted slots in a file, so that the next broker starts from them.
+// Keeps the granted slots in a file, and their processes in another, for the next broker.
 import error
 import io
-import json
+import json { Json }
 import ./branches { Saved, Tree, has_same_grants }
-import ./census { Census }
+import ./census { Census, Traces }
+import ./identity { Identity }
 import ./ledger { Count }
 
-pub type Records { file: Path, written: Text = "" }
+pub type Records {
+  file: Path,
+  written: Text = "",
+  traces_file: Path,
+  pub readonly traces: Traces,  // what's in that file, which may include processes that have ended
+}
 
-// No job outlives a boot. So each boot has its own file, which needn't survive a power cut.
+data Trace { process: Identity, keeper: Identity }
+data SavedTraces { traces: List<Trace> }
+
+SavedTraces is Json { is_saved = true }
+
+// No job outlives a boot. So each boot has its own files, which needn't survive a power cut.
 pub fn Records.open(folder: Path) -> Records {
   boot = io.read_text("/proc/sys/kernel/random/boot_id").trim()
-  current = "state-{boot}.json"
   for name in io.list_names(folder) {
-    if name.starts_with("state-") and name.ends_with(".json") and name != current {
-      io.remove("{folder}/{name}")
-    }
+    ("state" | "traces", some(rest)) = name.cut('-') else continue
+    if rest.ends_with(".json") and rest != "{boot}.json" { io.remove("{folder}/{name}") }
   }
 
-  Records { file: "{folder}/{current}" }
+  traces_file: Path = "{folder}/traces-{boot}.json"
+  Records { file: "{folder}/state-{boot}.json", traces_file, traces: read_traces(traces_file) }
+}
+
+fn read_traces(file: Path) -> Traces {
+  contents = io.read(file) catch io.Error { reason: :missing, .. } { return Map() }
+  saved = json.decode<SavedTraces>(contents) catch _ { fail damaged(file) }
+  Map.of(saved.traces, each => (each.process, each.keeper))
+}
+
+fn damaged(file: Path) -> error.Error {
+  error.other("{file.display()} is damaged. Remove it once every job has ended")
 }
 
 // Returns the branches that are still alive. Fails rather than guess at what they hold.
 pub fn Records.load(self, capacity: Count) -> Tree {
   contents = io.read(@file) catch io.Error { reason: :missing, .. } { return Tree.new(capacity) }
-  var tree = restore(contents)
-    else fail error.other("{@file.display()} is damaged. Remove it once every job has ended")
+  var tree = restore(contents) else fail damaged(@file)
 
-  traced = Census.of(tree, census.survey(tree))
+  traced = Census.of(tree, census.survey(tree, @traces))
   if traced.is_complete { tree.recover(traced.presence()) }
   if not tree.resize(capacity) {
     fail error.other("running jobs hold {tree.ledger.held()} slots, so there can't be {capacity}")
@@ -55,4 +74,11 @@ pub fn Records.save(edit self, tree: Tree) {
   if contents == @written { return }
   io.save(@file, contents, durable: false)
   @written = contents
+}
+
+pub fn Records.save_traces(edit self, traces: Traces) {
+  if traces.all((process, keeper) => @traces.get(process) == keeper) { return }
+  saved = SavedTraces { traces: traces.map((process, keeper) => Trace { process, keeper }) }
+  io.save(@traces_file, json.encode(saved), durable: false)
+  @traces = traces
 }

@@ -18,6 +18,7 @@ fn save_job() -> Tree {
   _ = hold(edit tree, job, 1)
   _ = ask(edit tree, job, 4)
   records.save(tree)
+  records.save_traces(Map.of_pairs([(Identity { pid: 110, started: 1010 }, keeper_of(1))]))
   tree
 }
 
@@ -58,7 +59,7 @@ test "a reboot starts afresh" {
 test "a damaged file is refused" {
   _ = save_job()
   good = io.read_text("broker/state-first.json")
-  damaged = [
+  versions = [
     good[..20],
     good.replace(`"capacity":4`, `"capacity":2`),
     good.replace(`"parent":1`, `"parent":2`),
@@ -66,6 +67,12 @@ test "a damaged file is refused" {
     good.replace(`"kept":2`, `"kept":1`),  // The job has lent more than its child has.
     good.replace(`"pid":102,"started":1002`, `"pid":101,"started":1001`),  // One keeper has both.
   ]
-  io.save("broker/state-first.json", damaged[each(0..6)])
+  io.save("broker/state-first.json", versions[each(0..6)])
   expect boot("first").load(4) fails error.Error { .. }
+}
+
+test "damaged traces are refused" {
+  _ = save_job()
+  io.save("broker/traces-first.json", io.read("broker/traces-first.json")[..20])
+  expect boot("first") fails error.Error { .. }
 }
