@@ -69,6 +69,8 @@ None.
 - A command gets `SLOTS_DIR`, `SLOTS_COUNT` and `SLOTS_BRANCH`. Unless it has a real limit on file
   size, it gets a soft one of over two exabytes, which names its branch as `SLOTS_BRANCH` does. An
   orphan is only lost if its client is killed, it has shed both, and no broker ever saw it.
+- If the machine's processes come and go too fast to be listed, a branch whose client is dead keeps its
+  slots until they slow down. So does every branch, if the kernel has no /proc/PID/task/TID/children.
 - Work that another service starts for a job, as through `at` or `ssh`, isn't part of the job.
 - A parent counts as blocked after 0.5 s in the same waits. One that has a handler just for SIGALRM
   may have set a time limit, so it doesn't.

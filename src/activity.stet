@@ -151,7 +151,7 @@ fn Watch.update(edit self, sight: Sight, now: MonotonicTime) -> Activity {
 }
 
 fn look(census: Census, id: Id, committed: Set<Int>) -> Sight {
-  var sleepers = List<Sleeper>(), may_wake = not census.is_complete
+  var sleepers = List<Sleeper>(), may_wake = census.in_doubt.has(id)
   for process in census.members_of(id) {
     pid = process.identity.pid
     threads = procfs.numbers_in("/proc/{pid}/task") else return :running

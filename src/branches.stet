@@ -37,14 +37,19 @@ pub fn Branch.is_within(self, id: Id) -> Bool { @id == id or @ancestors.has(id) 
 // The ids from the job down to this branch. Sorting by this lists a tree depth first.
 pub fn Branch.path(self) -> List<Id> { @ancestors.reversed() + [@id] }
 
-// Which branches a complete look at the machine found to be alive.
+// Which branches a look at the machine found to be alive.
 pub data Presence {
   with_keeper: Set<Id>,
-  with_processes: Set<Id>,  // not counting the keeper, or the processes of other branches
+  with_processes: Set<Id>,    // not counting the keeper, or the processes of other branches
+  in_doubt: Set<Id> = Set(),  // The look may have missed a process of these.
+}
+
+spec fn Presence.may_have_processes(self, id: Id) -> Bool {
+  @with_processes.has(id) or @in_doubt.has(id)
 }
 
 spec fn Presence.is_dead(self, id: Id) -> Bool {
-  not @with_keeper.has(id) and not @with_processes.has(id)
+  not @with_keeper.has(id) and not @may_have_processes(id)
 }
 
 pub data Stop { victim: Id, report: Text }
@@ -285,8 +290,10 @@ pub fn Tree.recover(edit self, presence: Presence) {
   claim never panics
 
   // Slots are never taken from under a process, whatever has become of its keeper or its parent.
-  claim every id in presence.with_processes {
-    if (old @ledger).accounts.has(id) { @ledger.accounts.has(id) }
+  claim every id: Id {
+    if presence.may_have_processes(id) and (old @ledger).accounts.has(id) {
+      @ledger.accounts.has(id)
+    }
   }
 
   // And they always come back from a branch of which nothing is left.
@@ -320,16 +327,19 @@ pub fn Tree.recover(edit self, presence: Presence) {
       }
     }
 
-    invariant every other in presence.with_processes {
-      if (old @ledger).accounts.has(other) { @ledger.accounts.has(other) }
+    invariant every other: Id {
+      if presence.may_have_processes(other) and (old @ledger).accounts.has(other) {
+        @ledger.accounts.has(other)
+      }
     }
 
     edit branch = @branches[id]
     has_keeper = presence.with_keeper.has(id)
     has_processes = presence.with_processes.has(id)
+    is_empty = not has_processes and not presence.in_doubt.has(id)
     if branch.phase is :running {
       if has_processes or parents.has(id) { branch.has_started = true }
-      if not has_processes and (branch.has_started or not has_keeper) {
+      if is_empty and (branch.has_started or not has_keeper) {
         spec owing = @ledger
         @ledger.close(id, branch.ancestors)
         proof repaying_keeps_loans(old @branches, @last_id, owing, @ledger, id)
@@ -337,7 +347,7 @@ pub fn Tree.recover(edit self, presence: Presence) {
       }
     }
 
-    if not (has_keeper or has_processes or parents.has(id)) {
+    if is_empty and not (has_keeper or parents.has(id)) {
       forgotten.add(id)
     } else if branch.parent() is some(parent) {
       parents.add(parent)

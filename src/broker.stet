@@ -51,7 +51,7 @@ pub fn Broker.run_round(edit self, calls: [Call]) -> Outcome {
   snapshot = census.survey(@tree, @traces)
   before = Census.of(@tree, snapshot)
   farewells = calls.map(call => @farewell(before.branch_kept_by(call.caller)))
-  if before.is_complete { @recover(before, calls) }
+  @recover(before, calls)
 
   var tickets = List<Ticket>()
   for at, call in calls {

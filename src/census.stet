@@ -5,7 +5,8 @@ import ./ledger { Id }
 import ./procfs { ProcessStat, Snapshot }
 
 pub type Census {
-  pub readonly is_complete: Bool,
+  // The branches that may have a process that was missed.
+  pub readonly in_doubt: Set<Id>,
   pub readonly keepers: Map<Id, ProcessStat> = Map(),
   // A branch's own processes. They don't include its keeper, or anything of a nested branch's.
   members: Map<Id, List<ProcessStat>> = Map(),
@@ -24,6 +25,14 @@ pub fn survey(tree: Tree, earlier: Traces = Map()) -> Snapshot {
   for pid, process in snapshot.processes {
     if earlier.get(process.identity) is some(keeper) {
       snapshot.marks.get_or_insert(pid, []).insert(0, keeper)
+    }
+  }
+
+  // A process can only go on being missed if its parents keep exiting, and its keeper then adopts
+  // it. So the doubt needn't spread to a branch whose keeper has no unknown child.
+  if not snapshot.is_complete {
+    for keeper, id in tree.by_keeper {
+      if tree.has_been_granted(id) { snapshot.check_family(keeper) }
     }
   }
 
@@ -55,7 +64,7 @@ fn earliest_lost_keeper(tree: Tree) -> Ticks? {
 }
 
 pub fn Census.of(tree: Tree, snapshot: Snapshot) -> Census {
-  var census = Census { is_complete: snapshot.is_complete }
+  var census = Census { in_doubt: branches_in_doubt(tree, snapshot) }
   for pid, _ in snapshot.processes {
     for link in reverse census.untraced_line(snapshot, pid) {
       marks = snapshot.marks.get(link.identity.pid) else []
@@ -65,6 +74,12 @@ pub fn Census.of(tree: Tree, snapshot: Snapshot) -> Census {
   }
 
   census
+}
+
+fn branches_in_doubt(tree: Tree, snapshot: Snapshot) -> Set<Id> {
+  if snapshot.is_complete { return Set() }
+  granted = tree.branches.keys().filter(id => tree.has_been_granted(id))
+  Set.of(granted.filter(id => not snapshot.whole_families.has(tree.branches[id].request.keeper)))
 }
 
 // The process and its ancestors, up to the first that has been traced.
@@ -124,7 +139,11 @@ pub fn Census.traces(self, tree: Tree) -> Traces {
 }
 
 pub fn Census.presence(self) -> Presence {
-  Presence { with_keeper: Set.of(@keepers.keys()), with_processes: Set.of(@members.keys()) }
+  Presence {
+    with_keeper: Set.of(@keepers.keys()),
+    with_processes: Set.of(@members.keys()),
+    in_doubt: @in_doubt,
+  }
 }
 
 // The processor time that each branch and everything below it has used, which is what stopping it

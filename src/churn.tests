@@ -61,6 +61,7 @@ test "amid the churn, a branch's slots come back just when it can't have a proce
   var tree = Tree.new(2)
   job = hold(edit tree, none, 2)
   withdrawn = ask(edit tree, none, 1)
+  spawn(Fake { pid: 1, parent: 0 })
   family.spawn_keeper(101, listed: "")
   var broker = Broker.new(tree)
   with Fs = Churn {} {

@@ -118,6 +118,8 @@ pub data Snapshot {
   marks: Map<Int, List<Identity>> = Map(),
   // False if processes came and went so fast that one may have been missed.
   is_complete: Bool = false,
+  // If so, these are known to have no child that was.
+  whole_families: Set<Identity> = Set(),
 }
 
 const max_passes = 20
@@ -163,6 +165,20 @@ fn Snapshot.add(edit self, pid: Int, marks_since: Ticks?) -> Bool {
 
   if process.is_alive() { @processes[pid] = process }
   not process.is_exiting
+}
+
+// Asks the kernel for the children that `parent` has now, and notes it if each was listed as such.
+pub fn Snapshot.check_family(edit self, parent: Identity) {
+  threads = numbers_in("/proc/{parent.pid}/task") else return
+  for thread in threads {
+    children = read_entry("/proc/{parent.pid}/task/{thread}/children") else return
+    for word in children.words() {
+      child = word.to_int() else fail Unreadable { pid: parent.pid }
+      if @processes.get(child)?.parent != parent.pid { return }
+    }
+  }
+
+  if is_present(parent) { @whole_families.add(parent) }
 }
 
 // Lists a process's threads or descriptors, or returns none as `read_entry` does.

@@ -47,7 +47,7 @@ pub fn Records.load(self, capacity: Count) -> Tree {
   var tree = restore(contents) else fail damaged(@file)
 
   traced = Census.of(tree, census.survey(tree, @traces))
-  if traced.is_complete { tree.recover(traced.presence()) }
+  tree.recover(traced.presence())
   if not tree.resize(capacity) {
     fail error.other("running jobs hold {tree.ledger.held()} slots, so there can't be {capacity}")
   }

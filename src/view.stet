@@ -103,6 +103,10 @@ fn Scene.state(self, branch: Branch) -> Text {
 
   if @census.keepers.has(branch.id) { return doing }
   orphans = @census.members_of(branch.id).map(process => process.identity.pid).sorted()
+  if orphans.is_empty() {
+    return "its client died, and the machine is too busy to rule out orphans"
+  }
+
   "{doing}; its client died and left pid {orphans.map(pid => "{pid}").join(", ")}"
 }
 
