@@ -1,7 +1,7 @@
 import io
 import system { FakeDisk }
 import tasks
-import ./fake_proc { Fake, spawn }
+import ./fake_proc { Fake, open_other_end, open_pipe, pipe_mount, spawn }
 import ./identity { Identity, Pid }
 import ./ledger { Count }
 
@@ -108,6 +108,21 @@ test "a victim is asked to stop, then killed, and holds its slot until it's gone
   for pid in [120, 121] { io.remove_tree("/proc/{pid}") }
   expect broker.call(102, :finish) is some(:stopped(report)) and report.contains("#3 sim (pid 111)")
   expect broker.reply_to(:grant_of(3)) == :granted and broker.tree.stops.size == 1
+}
+
+test "a job that's reading the answer of a service outside it isn't stopped" {
+  var broker = deadlocked_broker()
+  spawn(Fake { pid: 120, parent: 102, asleep_in: "pipe_read", switches: 1 })
+  open_pipe(120, pipe_mount)
+  spawn(Fake { pid: 300 })
+  open_other_end(300)
+  for _ in 0..5 { expect broker.signals_after(1s) == [] }
+}
+
+test "a job that has set a timer isn't stopped, whichever signal that sends" {
+  var broker = deadlocked_broker()
+  io.save("/proc/120/timers", "ID: 0\nsignal: 34/0000000000000000\nnotify: signal/pid.120\n")
+  for _ in 0..5 { expect broker.signals_after(1s) == [] }
 }
 
 test "the freed slot goes to the survivor, and not to a job that was queued behind the deadlock" {

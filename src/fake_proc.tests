@@ -51,3 +51,7 @@ pub const pipe_mount = 15
 pub fn open_pipe(pid: Int, mount: Int) {
   io.save("/proc/{pid}/fdinfo/3", "pos:\t0\nflags:\t00\nmnt_id:\t{mount}\nino:\t777\n")
 }
+
+pub fn open_other_end(pid: Int) {
+  io.save("/proc/{pid}/fdinfo/4", "pos:\t0\nflags:\t02000001\nmnt_id:\t{pipe_mount}\nino:\t777\n")
+}

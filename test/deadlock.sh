@@ -69,3 +69,24 @@ is_spared 'read -r line < fifo' write_to_fifo
 exec 7<> fifo
 is_spared '(exec 7>&-; read -r line <> fifo)' write_to_open_fifo
 is_spared 'timeout 4 slots run -n 3 true' true
+
+# This job makes a pipe of its own, but hands the other end to a process outside it.
+if command -v python3 > /dev/null; then
+  cat > service.py <<'END'
+import os, socket, sys
+link = socket.socket(socket.AF_UNIX, socket.SOCK_DGRAM)
+if sys.argv[1] == "serve":
+    link.bind("service")
+    _, [answer], _, _ = socket.recv_fds(link, 1, 1)
+    os.system("work wake")
+    os.write(answer, b"!")
+else:
+    link.connect("service")
+    ours, theirs = os.pipe()
+    socket.send_fds(link, [b"?"], [theirs])
+    os.read(ours, 1)
+END
+  in_background python3 service.py serve
+  eventually test -e service
+  is_spared 'python3 service.py ask' 'release wake'
+fi
