@@ -119,6 +119,20 @@ test "a job that's reading the answer of a service outside it isn't stopped" {
   for _ in 0..5 { expect broker.signals_after(1s) == [] }
 }
 
+test "a wait on a pipe gets a job stopped just when the other end is in its branch and nowhere else" {
+  var broker = deadlocked_broker()
+  spawn(Fake { pid: 120, parent: 102, asleep_in: each("pipe_read", "pipe_write"), switches: 1 })
+  open_pipe(120, pipe_mount)
+  spawn(Fake { pid: 300 })
+
+  // If nobody is seen to have it, it's with another user's process, or on its way through a socket.
+  inside = [120, 121].filter(_ => each(true, false))
+  outside = [102, 110, 300].filter(_ => each(true, false))
+  for pid in inside + outside { open_other_end(pid) }
+  for _ in 0..3 { _ = broker.signals_after(1s) }
+  expect broker.tree.stops.size == if outside.is_empty() and not inside.is_empty() { 1 } else { 0 }
+}
+
 test "a job that has set a timer isn't stopped, whichever signal that sends" {
   var broker = deadlocked_broker()
   io.save("/proc/120/timers", "ID: 0\nsignal: 34/0000000000000000\nnotify: signal/pid.120\n")
