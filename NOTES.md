@@ -72,8 +72,9 @@ None.
 - If the machine's processes come and go too fast to be listed, a branch whose client is dead keeps its
   slots until they slow down. So does every branch, if the kernel has no /proc/PID/task/TID/children.
 - Work that another service starts for a job, as through `at` or `ssh`, isn't part of the job.
-- A parent counts as blocked after 0.5 s in the same waits. One that has a handler just for SIGALRM
-  may have set a time limit, so it doesn't.
+- A parent counts as blocked after 0.5 s in the same waits. One that has a POSIX timer, or a handler just
+  for SIGALRM, may have set a time limit, so it doesn't. Nor does one that waits on a pipe, if its client
+  is dead or the pipe's other end can't be seen.
 - A victim is chosen from the branches whose end would leave more room for a request outside them.
   It's only stopped if those with less work couldn't take its place, even all together. One with less
   work is spared if the deadlock ends without it. Of two with equal work, the younger is stopped.

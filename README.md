@@ -68,9 +68,9 @@ stopped to break a deadlock, 125 if the request failed, and 126 or 127 if it cou
 - **Restarts.** The broker can be killed at any time. Jobs keep running, nested requests wait for the
   next broker, and that one starts from the slots that are still held.
 - **Deadlocks.** A branch only counts as blocked if the kernel shows all its threads waiting for a
-  child or on a pipe of its own. If blocked branches could never get what they wait for, the one with
-  the least work is stopped. The waits that justify it go to that branch's standard error, the
-  broker's, and stops.log in the broker's folder.
+  child, or on a pipe that nothing outside it has open. If blocked branches could never get what they
+  wait for, the one with the least work is stopped. The waits that justify it go to that branch's
+  standard error, the broker's, and stops.log in the broker's folder.
 
 The kernel doesn't show what an event loop or a thread pool is waiting for, so such a parent is never
 stopped, and a deadlock that involves it stays in the tree as "idle, but may wake by itself". If it

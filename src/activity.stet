@@ -5,7 +5,8 @@
 import ./branches { Branch, Tree }
 import ./census { Census }
 import ./ledger { Id }
-import ./procfs { ProcessStat }
+import ./pipes { Holders }
+import ./procfs { Descriptor, ProcessStat }
 
 pub type Activity =
   | working  // It's using its slots.
@@ -15,6 +16,12 @@ pub type Activity =
 // The branches that can lend.
 pub fn idle(activities: Map<Id, Activity>) -> Set<Id> {
   Set.of(activities.keys().filter(id => activities[id] is not :working))
+}
+
+pub fn blocked(activities: Map<Id, Activity>) -> Set<Id> {
+  claim every id: Id { result.has(id) == (activities.get(id) == :blocked) }
+
+  Set.of(activities.keys().filter(id => activities[id] is :blocked))
 }
 
 // Whether a parent has work of its own, which a request that's waiting below it doesn't show. A
@@ -40,7 +47,9 @@ const patience = 500ms
 const meter_period = 200ms
 
 // A thread that has run since an earlier look has a higher count of context switches.
-data Sleeper { thread: Int, switches: Int }
+data Sleeper { thread: Int, switches: Int, wait: Wait }
+
+type Wait = child | pipe(Descriptor)
 
 type Watch {
   sleepers: List<Sleeper>? = none,  // all of its threads, if all were waiting on descendants
@@ -84,6 +93,26 @@ pub fn Observer.observe(edit self, tree: Tree, census: Census) -> Map<Id, Activi
   }
 
   activities
+}
+
+pub fn Observer.has_pipe_waits(self) -> Bool {
+  @watches.any((_, watch) => not watch.pipes().is_empty())
+}
+
+// A branch may have handed an end of its own pipe to a service outside it. This has each that did
+// begin its patience again.
+pub fn Observer.excuse_shared_pipes(edit self, tree: Tree, census: Census) {
+  holders = Holders.find()
+  for id in @watches.keys() {
+    if not @watches[id].pipes().all(pipe => holders.are_within(pipe, id, tree, census)) {
+      @watches[id].sleepers = none
+    }
+  }
+}
+
+fn Watch.pipes(self) -> List<Descriptor> {
+  sleepers = @sleepers else return []
+  sleepers.filter_map(each => if each.wait is :pipe(pipe) { pipe } else { none })
 }
 
 pub spec fn Observer.has_seen(self, tree: Tree) -> Bool {
@@ -158,10 +187,19 @@ fn look(census: Census, id: Id, committed: Set<Int>) -> Sight {
     for thread in threads {
       state = procfs.thread_state(pid, thread) else return :running
       if state.letter is 'R' | 'D' { return :running }
-      may_wake = may_wake
-        or state.letter != 'S'
-        or not (committed.has(pid) or waits_on_descendants(census, id, process, thread))
-      sleepers.push(Sleeper { thread, switches: state.switches })
+      may_wake = may_wake or state.letter != 'S'
+      if may_wake { continue }
+      found: Wait? = if committed.has(pid) {
+        :child
+      } else {
+        wait_on_descendants(census, id, process, thread)
+      }
+
+      if found is some(wait) {
+        sleepers.push(Sleeper { thread, switches: state.switches, wait })
+      } else {
+        may_wake = true
+      }
     }
   }
 
@@ -172,33 +210,25 @@ fn look(census: Census, id: Id, committed: Set<Int>) -> Sight {
   }
 }
 
-fn waits_on_descendants(census: Census, id: Id, process: ProcessStat, thread: Int) -> Bool {
+fn wait_on_descendants(census: Census, id: Id, process: ProcessStat, thread: Int) -> Wait? {
   // A handler for this one signal means that the wait may have a time limit. A shell that catches
   // every signal, to run its exit trap, catches the virtual timer's too.
-  if process.catches(:alrm) and not process.catches(:vtalrm) { return false }
+  if process.catches(:alrm) and not process.catches(:vtalrm) { return none }
 
   pid = process.identity.pid
-  function = procfs.read_entry("/proc/{pid}/task/{thread}/wchan") else return false
-  if function == "do_wait" { return true }
+  if procfs.has_timers(pid) { return none }
+  function = try procfs.read_entry("/proc/{pid}/task/{thread}/wchan")
+  if function == "do_wait" { return :child }
 
   // This is how some shells wait for a child.
-  if function.contains("sigsuspend") {
-    return census.has_children(pid) and process.catches(:chld) and not process.catches(:alrm)
+  is_shell_wait =
+    function.contains("sigsuspend") and process.catches(:chld) and not process.catches(:alrm)
+  if is_shell_wait and census.has_children(pid) { return :child }
+
+  if not ["pipe_read", "pipe_write", "pipe_wait"].any(name => function.contains(name)) {
+    return none
   }
 
-  keeper = census.keepers.get(id) else return false
-  ["pipe_read", "pipe_write", "pipe_wait"].any(name => function.contains(name))
-    and is_on_inner_pipe(pid, thread, keeper.identity.pid)
-}
-
-// Whether a thread is waiting on a pipe that was made inside its branch. Anyone could open a named
-// pipe, and one that the keeper has open too was inherited from outside.
-fn is_on_inner_pipe(pid: Int, thread: Int, keeper: Int) -> Bool {
-  descriptor = procfs.first_argument(pid, thread) else return false
-  pipe = procfs.open_file(pid, descriptor) else return false
-  keeper_descriptors = procfs.numbers_in("/proc/{keeper}/fdinfo") else return false
-  procfs.is_unnamed(pid, pipe)
-    and keeper_descriptors.all(
-      each => procfs.open_file(keeper, each) is some(file) and file != pipe
-    )
+  keeper = try census.keepers.get(id)
+  :pipe(try pipes.inner_pipe(pid, thread, keeper.identity.pid))
 }

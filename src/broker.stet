@@ -67,13 +67,27 @@ pub fn Broker.run_round(edit self, calls: [Call]) -> Outcome {
   // branch, which therefore isn't taken for blocked in the moment before it wakes.
   traced = Census.of(@tree, snapshot)
   @traces = traced.traces(@tree)
-  @activities = @observer.observe(@tree, traced)
+  @observe(traced)
   idle = activity.idle(@activities)
   @tree.settle_loans(idle)
   reports = @break_deadlocks(traced)
   _ = @turns.grant_due(edit @tree, idle, @observer.efforts())
   if calls.any(call => call.message is :tree) { @drawing = @draw(traced) }
   Outcome { tickets, reports, signals: @due_signals(traced) }
+}
+
+fn Broker.observe(edit self, traced: Census) {
+  claim if succeeds { @observer.has_seen(@tree) }
+
+  @activities = @observer.observe(@tree, traced)
+
+  // Following pipes is slow, so it's left until a stop depends on it. The second look catches a
+  // branch that was woken meanwhile.
+  if @observer.has_pipe_waits()
+      and deadlock.find(@tree, activity.blocked(@activities), traced.work(@tree)) is not none {
+    @observer.excuse_shared_pipes(@tree, traced)
+    @activities = @observer.observe(@tree, traced)
+  }
 }
 
 fn Broker.break_deadlocks(edit self, traced: Census) -> List<Text> {
@@ -92,7 +106,7 @@ fn Broker.break_deadlocks(edit self, traced: Census) -> List<Text> {
 
   claim if (old @observer).has_seen(old @tree) { @observer.has_seen(@tree) }
 
-  blocked = Set.of(@activities.keys().filter(id => @activities[id] is :blocked))
+  blocked = activity.blocked(@activities)
   work = traced.work(@tree)
   var reports = List<Text>()
   while deadlock.find(@tree, blocked, work) is some(found) {

@@ -218,10 +218,25 @@ pub fn first_argument(pid: Int, thread: Int) -> Int? {
 
 pub data OpenFile { mount: Int, inode: Int }
 
-pub fn open_file(pid: Int, descriptor: Int) -> OpenFile? {
-  info = try read_entry("/proc/{pid}/fdinfo/{descriptor}")
-  OpenFile { mount: try labeled_number(info, "mnt_id"), inode: try labeled_number(info, "ino") }
+// `access` tells the two ends of a pipe apart.
+pub data Descriptor { file: OpenFile, access: Int }
+
+const access_bits = 3  // O_ACCMODE
+
+pub fn descriptor(pid: Int, number: Int) -> Descriptor? {
+  info = try read_entry("/proc/{pid}/fdinfo/{number}")
+  flags = try (try labeled(info, "flags")).parse_digits(8)
+  Descriptor {
+    file: OpenFile {
+      mount: try labeled_number(info, "mnt_id"),
+      inode: try labeled_number(info, "ino"),
+    },
+    access: Int(flags & access_bits),
+  }
 }
+
+// Whether the process has called timer_create. The kernel doesn't show a call of alarm.
+pub fn has_timers(pid: Int) -> Bool { read_entry("/proc/{pid}/timers") is some([_, ..]) }
 
 // Unnamed pipes are on a file system that isn't mounted anywhere.
 pub fn is_unnamed(pid: Int, file: OpenFile) -> Bool {
