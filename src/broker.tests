@@ -139,6 +139,12 @@ test "a job that has set a timer isn't stopped, whichever signal that sends" {
   for _ in 0..5 { expect broker.signals_after(1s) == [] }
 }
 
+test "a solver that has finished counts as work, though its parent hasn't collected it yet" {
+  var broker = deadlocked_broker()
+  spawn(Fake { pid: 122, parent: 120, state: "Z", is_exiting: true, ticks: 9000 })
+  expect broker.signals_after(1s) == [(110, :term)]
+}
+
 test "the freed slot goes to the survivor, and not to a job that was queued behind the deadlock" {
   var broker = deadlocked_broker()
   spawn(Fake { pid: 103 })

@@ -10,6 +10,7 @@ pub data Fake {
   is_exiting: Bool = false,
   threads: Int = 1,
   ticks: Int = 0,
+  reaped_ticks: Int = 0,
   asleep_in: Text = "do_wait",
   switches: Int = 0,
   caught_signals: Int = 0,
@@ -21,7 +22,8 @@ pub data Fake {
 pub fn spawn(process: Fake) {
   Fake { pid, parent, name, state, threads, ticks, caught_signals, .. } = process
   flags = if process.is_exiting { 4 } else { 0 }
-  stat = "{pid} ({name}) {state} {parent} 1 1 0 -1 {flags} 0 0 0 0 {ticks} 0 0 0 20 0 {threads} 0 "
+  stat = "{pid} ({name}) {state} {parent} 1 1 0 -1 {flags} 0 0 0 0 {ticks} 0 "
+    + "{process.reaped_ticks} 0 20 0 {threads} 0 "
     + "{pid + 900} 0 0 18446744073709551615 0 0 0 0 0 0 0 0 {caught_signals} 0 0 0 17\n"
   limit = process.limit_mark.map(keeper => "{keeper.mark()}") else "unlimited"
   variable = process.variable_mark.map(keeper => "SLOTS_BRANCH={keeper.mark()}\0") else ""

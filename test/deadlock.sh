@@ -44,6 +44,14 @@ fi
 test ! -e carried-on
 loses 'trap "" TERM; slots run -n 3 true; work stubborn'
 
+# What a shell did before it became a job's client isn't that job's to lose.
+hoard modest 100000 'slots run -n 3 true; true'
+modest=$!
+in_background sh -c '(i=0; while [ $i -lt 900000 ]; do i=$((i + 1)); done)
+  exec slots start -n 2 sh -c "touch modest.released; slots run -n 3 true; true"' 2> /dev/null
+exits_with 75 wait $!
+exits_with 0 wait $modest
+
 # is_spared COMMAND: both jobs wait for more, but this one goes on by itself once it's woken.
 is_spared() {
   round=$((round + 1))
