@@ -189,3 +189,35 @@ test "a keeper that finishes and asks again in the same round is refused, and th
   expect broker.tree.branches.keys() == [1]
   expect broker.call(102, :run(request(102, 1))) == :granted
 }
+
+type Spent = Int where 0 <= it <= 1000
+
+// The ticks of a process, of the children that it has reaped, and of one that it hasn't.
+data Usage { own: Spent, reaped: Spent, unreaped: Spent }
+
+fn Usage.total(self) -> Duration { 10ms * (@own + @reaped + @unreaped) }
+
+fn Usage.spawn(self, pid: Int, parent: Int) {
+  spawn(Fake { pid, parent, ticks: @own, reaped_ticks: @reaped })
+  spawn(Fake { pid: pid + 500, parent: pid, state: "Z", is_exiting: true, ticks: @unreaped })
+}
+
+test "a branch's work is all the processor time that was spent inside it, and no other" (
+  before_job: Usage,
+  command: Usage,
+  before_child: Usage,
+  solver: Usage,
+) {
+  var broker = Broker.new(Tree.new(2))
+  before_job.spawn(101, parent: 1)
+  _ = broker.call(101, :start(request(101, 1)))
+  command.spawn(110, parent: 101)
+  before_child.spawn(102, parent: 110)
+  _ = broker.call(102, :run(request(102, 1)))
+  solver.spawn(120, parent: 102)
+
+  tree = Tree.restore(broker.tree.saved()) else panic("it was just saved")
+  work = Census.of(tree, census.survey(tree)).work(tree)
+  expect work[2] == solver.total()
+  expect work[1] == command.total() + before_child.total() + solver.total()
+}
