@@ -78,6 +78,8 @@ None.
 - A victim is chosen from the branches whose end would leave more room for a request outside them.
   It's only stopped if those with less work couldn't take its place, even all together. One with less
   work is spared if the deadlock ends without it. Of two with equal work, the younger is stopped.
+- Work doesn't include that of a finished process whose parent ignores SIGCHLD, since the kernel drops
+  it, nor that of a finished orphan whose client was dead.
 - A victim's processes get SIGTERM, and SIGKILL 3 s later. Its slots are held until they're gone.
 - With no broker, `start` fails, but a nested or already waiting request waits for one indefinitely.
 - The broker won't start with fewer slots than running jobs hold, with a damaged state file, or in a

@@ -21,6 +21,7 @@ pub data Branch {
   id: Id,
   ancestors: List<Id>,  // the parent first, and the job last
   request: Request,
+  earlier_ticks: Size = 0,  // the time of the children that its keeper had before it asked
   phase: Phase = :waiting,
   // Until its command has been seen, a branch with no processes may be about to start one.
   has_started: Bool = false,
@@ -141,7 +142,7 @@ pub fn Tree.has_been_granted(self, id: Id) -> Bool {
 }
 
 // Adds a waiting request. Under a branch that's being stopped, it's stopped too.
-pub fn Tree.admit(edit self, parent: Id?, take request: Request) -> Id {
+pub fn Tree.admit(edit self, parent: Id?, take request: Request, earlier_ticks: Size = 0) -> Id {
   require request.size <= @ledger.capacity and not @by_keeper.has(request.keeper)
   require if parent is some(id) { @has_been_granted(id) }
 
@@ -153,7 +154,7 @@ pub fn Tree.admit(edit self, parent: Id?, take request: Request) -> Id {
   ancestors = ancestors_under(@branches, parent)
   @last_id += 1
   @by_keeper[request.keeper] = @last_id
-  @branches[@last_id] = Branch { id: @last_id, ancestors, request, stopped_with }
+  @branches[@last_id] = Branch { id: @last_id, ancestors, request, earlier_ticks, stopped_with }
   proof loans_carry_over(old @branches, @branches, @ledger)
   @last_id
 }
@@ -429,6 +430,7 @@ pub data SavedBranch {
   id: Id,
   parent: Id?,
   request: Request,
+  earlier_ticks: Size = 0,
   has_started: Bool,
   stopped_with: Id?,
   kept: Size?,  // none once it has ended
@@ -446,6 +448,7 @@ pub fn Tree.saved(self) -> Saved {
       id,
       parent: branch.parent(),
       request: branch.request,
+      earlier_ticks: branch.earlier_ticks,
       has_started: branch.has_started,
       stopped_with: branch.stopped_with,
       kept: @ledger.accounts.get(id)?.kept,
@@ -473,7 +476,8 @@ pub fn Tree.restore(saved: Saved) -> Tree? {
       if is_record_of(saved, original) { has_grants_up_to(branches, ledger, original, last_id) }
     }
 
-    SavedBranch { id, parent, request, has_started, stopped_with, kept } = each_branch
+    SavedBranch { id, parent, request, earlier_ticks, has_started, stopped_with, kept } =
+      each_branch
     prove every original: Tree {
       if is_record_of(saved, original) {
         (every other in last_id + 1..id { not original.has_been_granted(other) })
@@ -492,7 +496,16 @@ pub fn Tree.restore(saved: Saved) -> Tree? {
 
     phase: Phase = if kept is none { :ended } else { :running }
     ancestors = ancestors_under(branches, parent)
-    branches[id] = Branch { id, ancestors, request, phase, has_started, stopped_with }
+    branches[id] = Branch {
+      id,
+      ancestors,
+      request,
+      earlier_ticks,
+      phase,
+      has_started,
+      stopped_with,
+    }
+
     by_keeper[request.keeper] = id
     last_id = id
   }

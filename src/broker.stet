@@ -55,9 +55,10 @@ pub fn Broker.run_round(edit self, calls: [Call]) -> Outcome {
 
   var tickets = List<Ticket>()
   for at, call in calls {
+    caller = snapshot.processes.get(call.caller)
     tickets.push(match call.message {
-      :start(request) => @receive(call.caller, request, before, may_be_job: true)
-      :run(request) => @receive(call.caller, request, before, may_be_job: false)
+      :start(request) => @receive(caller, request, before, may_be_job: true)
+      :run(request) => @receive(caller, request, before, may_be_job: false)
       :finish => :ready(farewells[at])
       :tree => :drawing
     })
@@ -159,19 +160,21 @@ fn Broker.draw(self, traced: Census) -> Text {
 
 fn Broker.receive(
   edit self,
-  pid: Int,
+  caller: procfs.ProcessStat?,
   request: Request,
   traced: Census,
   may_be_job: Bool,
 ) -> Ticket {
+  process = caller else return refusal("you aren't among this machine's processes")
+
   // This catches a pid that was reused after the call, and a client in another namespace.
-  if request.keeper.pid != pid or not procfs.is_present(request.keeper) {
+  if request.keeper != process.identity or not procfs.is_present(request.keeper) {
     return refusal("you aren't the process that you say")
   }
 
   if @tree.by_keeper.get(request.keeper) is some(id) { return :grant_of(id) }
 
-  parent = traced.branch_of(pid)
+  parent = traced.branch_of(process.identity.pid)
   if parent is none and not may_be_job {
     return refusal("this process isn't part of a job. Begin one with `slots start`")
   }
@@ -186,7 +189,7 @@ fn Broker.receive(
     return refusal("{request.size} slots were asked for, of {capacity}")
   }
 
-  :grant_of(@tree.admit(parent, request))
+  :grant_of(@tree.admit(parent, request, earlier_ticks: process.reaped_ticks))
 }
 
 fn refusal(reason: Str) -> Ticket { :ready(:refused(reason)) }

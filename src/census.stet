@@ -153,11 +153,19 @@ pub fn Census.work(self, tree: Tree) -> Map<Id, Duration> {
 
   var work = Map<Id, Duration>()
   for id in reverse tree.branches.keys() {
+    branch = tree.branches[id]
     var ticks = @members_of(id).sum(process => process.own_ticks + process.reaped_ticks)
-    if @keepers.get(id) is some(keeper) { ticks += keeper.reaped_ticks }
+
+    // A shell may have done a lot before it became the keeper, and that was its own branch's work.
+    var outside = 0
+    if @keepers.get(id) is some(keeper) {
+      ticks += keeper.reaped_ticks - branch.earlier_ticks
+      outside = keeper.own_ticks + branch.earlier_ticks
+    }
+
     work.get_or_insert(id, 0s) += 10ms * ticks
-    if tree.branches[id].parent() is some(parent) {
-      total = work[id]
+    if branch.parent() is some(parent) {
+      total = work[id] + 10ms * outside
       work.get_or_insert(parent, 0s) += total
     }
   }

@@ -115,6 +115,7 @@ pub fn marks_of(pid: Int) -> List<Identity> {
 
 pub data Snapshot {
   processes: Map<Int, ProcessStat> = Map(),
+  zombies: Map<Int, ProcessStat> = Map(),
   marks: Map<Int, List<Identity>> = Map(),
   // False if processes came and went so fast that one may have been missed.
   is_complete: Bool = false,
@@ -140,7 +141,14 @@ pub fn snapshot(marks_since: Ticks?) -> Snapshot {
       if not found.add(pid, marks_since) and not was_exiting { is_steady = false }
     }
 
-    if is_steady { return Snapshot { ..found, is_complete: true } }
+    found.is_complete = is_steady
+    if is_steady { break }
+  }
+
+  // A parent is credited with a finished child's time, whether or not it has waited for it yet.
+  for _, zombie in found.zombies {
+    edit parent = found.processes.get(zombie.parent) else continue
+    parent.reaped_ticks += zombie.own_ticks + zombie.reaped_ticks
   }
 
   found
@@ -163,7 +171,7 @@ fn Snapshot.add(edit self, pid: Int, marks_since: Ticks?) -> Bool {
     process = stat(pid) else return false  // A mark may be missing because it has just exited.
   }
 
-  if process.is_alive() { @processes[pid] = process }
+  if process.is_alive() { @processes[pid] = process } else { @zombies[pid] = process }
   not process.is_exiting
 }
 

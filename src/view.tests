@@ -48,8 +48,8 @@ test "the tree shows who holds what, and why the others wait" {
     5 slots: 4 held, 1 free. 4 requests waiting.
 
     BRANCH                         JOB  HOLDS  LENT  WORK   STATE
-    #1 sim (pid 101)               2    1      1     1.50s  idle, but may wake by itself
-    ├ #2 sim (pid 102)                  0      1     1.50s  blocked on its children
+    #1 sim (pid 101)               2    1      1     4.50s  idle, but may wake by itself
+    ├ #2 sim (pid 102)                  0      1     3.00s  blocked on its children
     │ ├ #3 sim (pid 103)                1      0     1.50s  running
     │ └ #4 sim (pid 104)                                    wants 4, can get 2; held by #3, #8
     └ #5 sim (pid 105) and 2 more                           wants 1, but #4 is first in line

@@ -360,6 +360,7 @@ pub spec fn is_record_of(saved: Saved, tree: Tree) -> Bool {
         and branch.phase is not :waiting
         and record.parent == branch.parent()
         and record.request == branch.request
+        and record.earlier_ticks == branch.earlier_ticks
         and record.has_started == branch.has_started
         and record.stopped_with == branch.stopped_with
         and record.kept == tree.ledger.accounts.get(record.id)?.kept
