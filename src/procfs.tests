@@ -25,6 +25,11 @@ test "a line that can't be parsed isn't taken for a dead process" {
   expect snapshot(none) fails Unreadable { pid: 5 }
 }
 
+test "a process whose children have used decades of processor time can still be read" {
+  spawn(Fake { pid: 1, parent: 0, reaped_ticks: 1 << each(36..=50) })
+  expect snapshot(none).processes.has(1)
+}
+
 test "a zombie isn't alive, unless it still has threads" {
   spawn(Fake { pid: 5, state: "Z", is_exiting: true })
   spawn(Fake { pid: 6, state: "Z", is_exiting: true, threads: 2 })
