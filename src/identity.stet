@@ -3,10 +3,10 @@
 // Linux's own limit on a pid.
 pub type Pid = Int where 1 <= it <= 1 << 22
 
-// Hundredths of a second, which is the unit of the times in /proc.
+// Hundredths of a second since the machine's boot. Processor time has the same unit, but can be
+// more.
 pub type Ticks = Int where 0 <= it < 1 << 37
 
-// `started` counts from the machine's boot.
 pub data Identity { pid: Pid, started: Ticks }
 
 // A keeper stamps its command with a *mark*, which is its own identity as one number. Every

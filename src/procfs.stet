@@ -10,8 +10,8 @@ pub data ProcessStat {
   state: u8,         // the letter that ps shows, for its main thread
   is_exiting: Bool,  // A large process can take seconds to exit, and is a parent until it has.
   threads: Int,
-  own_ticks: Ticks,
-  reaped_ticks: Ticks,  // the processor time of the children that it has waited for
+  own_ticks: Size,
+  reaped_ticks: Size,  // the processor time of the children that it has waited for
   caught_signals: u64,
 }
 
@@ -57,8 +57,8 @@ fn parse_stat(line: [u8]) -> ProcessStat? {
 fn field(words: [[u8]], number: Int) -> Int? { (try words.get(number - 3)).to_int() }
 
 // Adds a field of user time to the field of system time that follows it.
-fn ticks_in(words: [[u8]], number: Int) -> Ticks? {
-  Ticks.of(try (try field(words, number)).checked_add(try field(words, number + 1)))
+fn ticks_in(words: [[u8]], number: Int) -> Size? {
+  Size.of(try (try field(words, number)).checked_add(try field(words, number + 1)))
 }
 
 // Returns none if the process is gone, or if the kernel keeps this file from us.
