@@ -43,6 +43,12 @@ test "a parent that computes between looks keeps its slots" {
   expect watch_job(round => spawn(Fake { ..parent, ticks: ticks[round], switches: round })) == works
 }
 
+test "a parent that computes in one short process after another keeps its slots" {
+  ticks = [0, 1, 90, 300_000]
+  expect works
+    == watch_job(round => spawn(Fake { ..parent, reaped_ticks: ticks[round], switches: round }))
+}
+
 test "a quiet parent lends, but is never blocked" {
   asleep_in = each("hrtimer_nanosleep", "do_poll", "futex_do_wait", "wait_woken", "0")
   expect watch_job(_ => spawn(Fake { ..parent, asleep_in })) == only_rests
