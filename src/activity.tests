@@ -1,3 +1,5 @@
+import io
+import sim
 import system { FakeDisk }
 import tasks
 import ./branches { Request }
@@ -166,4 +168,40 @@ test "a parent counts as waiting after two looks, and until it has stayed awake"
 test "a parent that polls stays quiet, until it has computed for a second" {
   expect efforts_at([asleep, asleep, awake, awake, asleep, awake, awake, awake, awake, awake])
     == [:computing] + List.filled(8, Effort.quiet) + [:computing]
+}
+
+// Where a branch's processor time shows up.
+type Spender = itself | reaped_child | zombie | reaped_orphan
+
+test "a dozing parent lends just when it used at most a fifth of a processor, however it did so" {
+  sim.set_max_delay(0ms)
+  percent = each(0, 19, 22, 100)
+  spender = each(Spender.all)
+  seen = watch_job(round => {
+    spent = [0, 0, percent, 3601 * percent][round]
+    spawn(asleep)
+    spawn(match spender {
+      :itself => Fake { ..asleep, ticks: spent }
+      :reaped_child => Fake { ..asleep, reaped_ticks: spent }
+      :zombie => Fake { pid: 111, parent: 110, state: "Z", is_exiting: true, ticks: spent }
+      :reaped_orphan => Fake { pid: 101, reaped_ticks: spent }
+    })
+  })
+
+  expect seen == if percent <= 20 { only_rests } else { works }
+}
+
+test "a dozing parent goes on lending while it collects the time of its finished solvers" {
+  var tree = Tree.new(2), observer = Observer.new()
+  job = hold(edit tree, none, 1)
+  solvers = List.filled_by(5, _ => ask(edit tree, job, 1))
+  spawn(Fake { pid: 101 })
+  for id in solvers { spawn(Fake { pid: 100 + id, parent: 110 }) }
+  for finished, id in solvers {
+    spawn(Fake { ..asleep, reaped_ticks: 500 * finished })
+    seen = observer.observe(tree, Census.of(tree, census.survey(tree)))[job]
+    if finished > 0 { expect seen is :resting }
+    io.remove_tree("/proc/{100 + id}")
+    _ = tasks.sleep(250ms)
+  }
 }
