@@ -31,8 +31,8 @@ None.
   twice the slots of one with narrow ones.
 - Slots are a count. Nothing pins a command to processors, or stops it from using more than it asked
   for. A loan isn't recalled if the parent starts computing again.
-- A parent lends once it's waiting for a child, or has used under a fifth of a processor for 0.2 s.
-  One that spins while it waits never lends.
+- A parent lends once it's waiting for a child, or has used under a fifth of a processor for 0.2 s,
+  counting the commands that it ran without `slots`. One that spins while it waits never lends.
 - Slots are never lent sideways, so ensembles of one job can deadlock each other. An ensemble avoids
   that by asking for as many slots as its widest solver.
 - Within a job, requests are served depth first, and then in order of arrival. But in a job that only

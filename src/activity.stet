@@ -5,6 +5,7 @@
 import ./branches { Branch, Tree }
 import ./census { Census }
 import ./ledger { Id }
+import ./meter { Meter, Reading }
 import ./pipes { Holders }
 import ./procfs { Descriptor, ProcessStat }
 
@@ -43,9 +44,6 @@ pub spec fn has_efforts(tree: Tree, efforts: Map<Id, Effort>) -> Bool {
 // How long a parent has to stay in the very same waits before it counts as blocked.
 const patience = 500ms
 
-// A parent that wakes now and then can lend if it used at most a fifth of a processor in this long.
-const meter_period = 200ms
-
 // A thread that has run since an earlier look has a higher count of context switches.
 data Sleeper { thread: Int, switches: Int, wait: Wait }
 
@@ -54,9 +52,7 @@ type Wait = child | pipe(Descriptor)
 type Watch {
   sleepers: List<Sleeper>? = none,  // all of its threads, if all were waiting on descendants
   asleep_since: MonotonicTime,
-  ticks: Int,
-  metered_at: MonotonicTime,
-  is_frugal: Bool = false,
+  meter: Meter,
   effort: Effort = :computing,
   busier_since: MonotonicTime? = none,
 }
@@ -81,11 +77,15 @@ pub fn Observer.observe(edit self, tree: Tree, census: Census) -> Map<Id, Activi
     branches.ancestors_are_parents(tree, branch.id)
   }
 
+  children = census.keepers.keys().group_by(id => tree.branches[id].parent())
   for id in parents {
-    members = census.members_of(id)
-    ticks = members.sum(process => process.own_ticks)
-    edit watch = @watches.get_or_insert(id, Watch { asleep_since: now, ticks, metered_at: now })
-    watch.meter(ticks, now)
+    reading = read_meter(census, id, children.get(id) else [])
+    edit watch = @watches.get_or_insert_by(id, () => Watch {
+      asleep_since: now,
+      meter: Meter.new(reading, now),
+    })
+
+    watch.meter.update(reading, now)
     sight = look(census, id, committed)
     is_waiting = sight is :waiting_on_descendants(sleepers) and watch.sleepers == sleepers
     activities[id] = watch.update(sight, now)
@@ -151,11 +151,14 @@ fn committed_caller(census: Census, branch: Branch) -> Int? {
   if branch.request.caller_waits { census.keepers.get(branch.id)?.parent } else { none }
 }
 
-fn Watch.meter(edit self, ticks: Int, now: MonotonicTime) {
-  if now - @metered_at < meter_period { return }
-  @is_frugal = 10ms * (ticks - @ticks) <= (now - @metered_at) / 5
-  @ticks = ticks
-  @metered_at = now
+fn read_meter(census: Census, id: Id, children: [Id]) -> Reading {
+  members = census.members_of(id)
+  Reading {
+    living: members.sum(process => process.own_ticks),
+    finished: members.sum(process => process.reaped_ticks)
+      + (census.keepers.get(id)?.reaped_ticks else 0),
+    children: Set.of(children),
+  }
 }
 
 // What a branch's threads were doing at one look.
@@ -176,7 +179,7 @@ fn Watch.update(edit self, sight: Sight, now: MonotonicTime) -> Activity {
 
   @sleepers = if sight is :waiting_on_descendants(sleepers) { sleepers } else { none }
   @asleep_since = now
-  if sight is not :running and @is_frugal { :resting } else { :working }
+  if sight is not :running and @meter.is_frugal { :resting } else { :working }
 }
 
 fn look(census: Census, id: Id, committed: Set<Int>) -> Sight {
