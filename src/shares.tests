@@ -1,5 +1,6 @@
 // Who gets the slots, from what the kernel shows to what the broker grants.
 import system { FakeDisk }
+import tasks
 import ./fake_machine { Machine, Manner }
 import ./ledger { Id }
 
@@ -239,6 +240,21 @@ test "a parent that spins while it waits gets to finish, when a wide request nee
   machine.end(spinner)
   for _ in 0..3 { turn_over(edit machine, narrow, edit solvers) }
   expect machine.is_running(request)
+}
+
+fn wait_ten_seconds(edit machine: Machine) {
+  _ = tasks.sleep(10s)
+  machine.settle()
+}
+
+test "a spinning parent and a wide request don't wait for each other while a long job runs" {
+  var machine = Machine.new(6)
+  _ = machine.hold(none, 1)
+  spinner = machine.hold(none, 2)
+  _ = machine.ask(none, 5)
+  child = machine.ask(spinner, 1)
+  wait_ten_seconds(edit machine)
+  expect machine.is_running(child)
 }
 
 test "each ensemble lends its slot to a solver of its own, whatever the others have waiting" {
