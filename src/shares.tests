@@ -257,6 +257,23 @@ test "a spinning parent and a wide request don't wait for each other while a lon
   expect machine.is_running(child)
 }
 
+test "any parent whose end a wide request needs gets the free slots that it asks for" {
+  manner = each(Manner.all)
+  var machine = Machine.new(8)
+  sweep: Id? = if each(true, false) { machine.hold(none, 1, :waits) } else { none }
+  _ = machine.hold(sweep, 1)  // This one never ends.
+  parent = machine.hold(sweep, 2, manner)
+  asker: Id? = if each(true, false) { machine.hold(none, 1, :waits) } else { none }
+  wide = machine.ask(asker, 7)  // With any fewer, it could wait for the solver instead.
+  machine.settle()
+  child = machine.ask(parent, each(1, 4))
+  wait_ten_seconds(edit machine)
+  expect machine.is_running(child)
+
+  machine.end(parent)
+  expect machine.is_running(wide)
+}
+
 test "each ensemble lends its slot to a solver of its own, whatever the others have waiting" {
   var machine = Machine.new(4)
   sweep = machine.hold(none, 1, :waits)
