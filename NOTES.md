@@ -51,8 +51,8 @@ None.
   the oldest wide request began to wait. So one that runs a solver at a time is taken for a solver, and
   slots are saved up, until it launches its next.
 - A computing parent with a request waiting counts as a solver, which will end by itself. It's only an
-  ensemble if it has children running, or the other jobs have had as many grants as there are slots
-  since its job's last.
+  ensemble if it has children running, if the request has waited for 5 s, or if the other jobs have had
+  as many grants as there are slots since its job's last.
 - A wide request waits for the deepest level of ensembles whose end would leave it room. A job's
   ensembles are in its way if the job would keep fewer slots without those at that level and below.
 - If an ensemble in its way has nothing running, and can't go on without free slots, its request takes

@@ -72,6 +72,7 @@ pub fn Broker.run_round(edit self, calls: [Call]) -> Outcome {
   idle = activity.idle(@activities)
   @tree.settle_loans(idle)
   reports = @break_deadlocks(traced)
+  @turns.note_time(@tree, Clock.monotonic())
   _ = @turns.grant_due(edit @tree, idle, @observer.efforts())
   if calls.any(call => call.message is :tree) { @drawing = @draw(traced) }
   Outcome { tickets, reports, signals: @due_signals(traced) }

@@ -32,6 +32,8 @@ pub type Turns {
   // while they have no request waiting.
   launching: Set<Id> = Set(),
   stalled_since: Map<Id, Size> = Map(),  // for each request without which an ensemble can't go on
+  asked_at: Map<Id, MonotonicTime> = Map(),
+  long_waits: Set<Id> = Set(),
 }
 
 pub fn Turns.new() -> Turns { Turns {} }
@@ -129,7 +131,18 @@ fn Turns.workload(self, tree: Tree, efforts: Map<Id, Effort>) -> Workload {
   claim never panics
   claim result.is_for(tree, efforts)
 
-  Workload.of(tree, efforts, job => @count - (@last_by_job.get(job) else 0) >= tree.ledger.capacity)
+  Workload.of(tree, efforts, wait => {
+    turns_missed = @count - (@last_by_job.get(wait.job()) else 0)
+    turns_missed >= tree.ledger.capacity or @long_waits.has(wait.id)
+  })
+}
+
+// No turns pass while slots are saved up, so a wait is also long once it has lasted this long.
+const long_wait = 5s
+
+pub fn Turns.note_time(edit self, tree: Tree, now: MonotonicTime) {
+  @asked_at = Map.of(waits_in(tree), id => (id, @asked_at.get(id) else now))
+  @long_waits = Set.of(@asked_at.keys().filter(id => now - @asked_at[id] >= long_wait))
 }
 
 // A job that has just been granted something isn't quiet, so its wait begins again.

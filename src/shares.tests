@@ -274,6 +274,22 @@ test "any parent whose end a wide request needs gets the free slots that it asks
   expect machine.is_running(wide)
 }
 
+test "long solvers with requests that only wait don't starve a wide request" {
+  var machine = Machine.new(6)
+  modest = machine.hold(none, 1, :waits)
+  rival = machine.hold(none, 1, :waits)
+  solvers = List.filled_by(5, _ => machine.hold(rival, 1))
+  for _ in 0..5 { _ = machine.ask(rival, 1) }
+  for solver in solvers { _ = machine.ask(solver, 6) }
+  request = machine.ask(modest, 3)
+  for solver in solvers[..2] {
+    wait_ten_seconds(edit machine)
+    machine.end(solver)
+  }
+
+  expect machine.is_running(request)
+}
+
 test "each ensemble lends its slot to a solver of its own, whatever the others have waiting" {
   var machine = Machine.new(4)
   sweep = machine.hold(none, 1, :waits)

@@ -13,8 +13,8 @@ pub type Workload {
   // The branches that have a request waiting below them. They may be at work all the same.
   pub readonly waiting_parents: Set<Id> = Set(),
   // Those of them that may be unable to finish without it. A solver that's computing isn't one.
-  // But it may be spinning while it waits, so it is if it has children running, or if its job has
-  // been passed over for long.
+  // But it may be spinning while it waits, so it is if it has children running, or if the request
+  // has waited for long.
   pub readonly held_up: Set<Id> = Set(),
   // The branches that have a child running.
   launchers: Set<Id> = Set(),
@@ -84,7 +84,7 @@ pub spec fn Workload.is_for(self, tree: Tree, efforts: Map<Id, Effort>) -> Bool 
 pub fn Workload.of(
   tree: Tree,
   efforts: Map<Id, Effort>,
-  is_passed_over: fn(Id) -> Bool,
+  has_waited_long: fn(Branch) -> Bool,
 ) -> Workload {
   proved require has_efforts(tree, efforts)
   claim never panics
@@ -110,7 +110,7 @@ pub fn Workload.of(
     if not branch.wants_slots() { continue }
     parent = branch.parent() else continue
     load.waiting_parents.extend(branch.ancestors)
-    if efforts[parent] is not :computing or launchers.has(parent) or is_passed_over(branch.job()) {
+    if efforts[parent] is not :computing or launchers.has(parent) or has_waited_long(branch) {
       load.held_up.extend(branch.ancestors)
     }
   }
