@@ -36,6 +36,16 @@ eventually test -e trapped
 kill $!
 exits_with 9 wait $!
 
+# So is any other signal that would end the client, and a command that handles it carries on.
+for signal in USR1 USR2 ALRM XCPU VTALRM PROF IO PWR RTMIN RTMAX; do
+  in_background slots start sh -c "
+    trap 'touch $signal.released' $signal
+    work $signal & wait; wait; exit 9"
+  eventually has_started $signal
+  kill -s $signal $!
+  exits_with 9 wait $!
+done
+
 # A third job waits for one of the two slots.
 in_background slots start work a
 in_background slots start work b
