@@ -63,9 +63,10 @@ None.
 - A request for more slots than exist is refused, and so is `run` outside a job. So is one from a
   client that says at the same moment that it has finished.
 - `start` and `run` return only when everything that their command started has ended.
-- A client passes SIGTERM and SIGHUP on to its command. It ignores SIGINT and SIGQUIT while the
-  command runs, since a terminal sends those to both. If it's killed, so is the command's first
-  process, and the others hold the slots as orphans.
+- A client passes on to its command each signal that would end it, such as SIGTERM or SIGUSR1, so one
+  that's sent to their process group may arrive twice. It ignores SIGINT and SIGQUIT while the command
+  runs, since a terminal sends those to both. If it's killed, so is the command's first process, and
+  the others hold the slots as orphans.
 - A command gets `SLOTS_DIR`, `SLOTS_COUNT` and `SLOTS_BRANCH`. Unless it has a real limit on file
   size, it gets a soft one of over two exabytes, which names its branch as `SLOTS_BRANCH` does. An
   orphan is only lost if its client is killed, it has shed both, and no broker ever saw it.

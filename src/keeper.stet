@@ -115,9 +115,13 @@ fn marked_start(folder: Path, keeper: Identity, size: Count) -> exec.Start {
   start
 }
 
+// SIGCHLD, and all that would end this process, and so the command.
+const caught_signals =
+  unix.SignalKind.all.filter(each => each.can_be_received and each is not :tstp | :cont | :winch)
+
 // Runs a command to its end, and returns a shell's code for it.
 fn supervise(program: Str, arguments: [Text], start: exec.Start, waits_for_orphans: Bool) -> u8 {
-  sockets.receive_signals([:chld, :term, :hup, :int, :quit], signals => {
+  sockets.receive_signals(caught_signals, signals => {
     child = match exec.start(exec.any_program(program, arguments), start) {
       :started(started) => started
       :not_runnable => return io.report(126, "slots: {program} isn't a program")
@@ -144,7 +148,7 @@ fn supervise(program: Str, arguments: [Text], start: exec.Start, waits_for_orpha
 fn next_to_pass_on(signals: sockets.SignalQueue) -> unix.SignalKind? {
   signal = signals.next()
   reap_orphans()
-  if signal is some(:term | :hup) { signal } else { none }
+  if signal is some(:chld | :int | :quit) { none } else { signal }
 }
 
 fn reap_orphans() {
