@@ -44,3 +44,21 @@ in_background slots start -n 3 work last
 stays_waiting last
 release naked last
 wait $!
+
+# A victim that ends while there's no broker still says that it was stopped, and why.
+cat > victim <<'END'
+trap 'wait; kill -KILL $1; exit 0' TERM
+work gate-$2
+slots run -n 3 true 2> /dev/null &
+wait
+END
+for job in a b; do
+  in_background sh -c "slots start sh victim $broker $job 2>> victim.err; echo \$? >> codes"
+  eventually has_started gate-$job
+done
+release gate-a gate-b
+eventually test -s codes
+test "$(cat codes)" = 75 || fail "the victim exited with $(cat codes)"
+test "$(grep -c 'waits for 3 slots' victim.err)" = 2
+start_broker 3
+eventually grep -qx 0 codes
