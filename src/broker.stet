@@ -216,12 +216,6 @@ fn Broker.farewell(self, kept: Id?) -> Reply {
   @stop_notice(@tree.branches[id]) else :finished
 }
 
-// The victim's keeper gets the whole report, and each keeper below it gets one line.
 fn Broker.stop_notice(self, branch: Branch) -> Reply? {
-  victim = try branch.stopped_with
-  if victim == branch.id and @tree.stops.last_where(stop => stop.victim == victim) is some(stop) {
-    return :stopped(stop.report)
-  }
-
-  :stopped("{wording.title(branch)} was stopped along with #{victim}, to break a deadlock")
+  :stopped(try wording.stop_notice(@tree, branch))
 }

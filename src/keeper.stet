@@ -13,6 +13,8 @@ import ./identity { Identity }
 import ./ledger { Count }
 import ./procfs
 import ./protocol { Message }
+import ./records
+import ./wording
 
 // The exit code when the command wasn't run, as with env and timeout.
 pub const own_failure: u8 = 125
@@ -77,9 +79,18 @@ pub fn run(folder: Path, task: Task) -> u8 {
     waits_for_orphans: true,
   )
 
-  // If this doesn't get through, the broker still notices that the keeper has gone.
-  farewell = tasks.limit_waits(5s, () => client.call(folder, :finish)) catch _ { return code }
-  if farewell is :stopped(report) { report_stop(report) } else { code }
+  if say_farewell(folder, me.identity) is some(report) { report_stop(report) } else { code }
+}
+
+// Returns the report, if the branch was stopped. If this doesn't get through, the broker still
+// notices that the keeper has gone, and it saved any stop before it sent a signal.
+fn say_farewell(folder: Path, keeper: Identity) -> Text? {
+  reply = tasks.limit_waits(5s, () => client.call(folder, :finish)) catch _ {
+    tree = try (records.last_saved(folder) catch _ { none })
+    return wording.stop_notice(tree, tree.branches[try tree.by_keeper.get(keeper)])
+  }
+
+  if reply is :stopped(report) { report } else { none }
 }
 
 fn report_stop(report: Str) -> u8 {

@@ -21,15 +21,22 @@ SavedTraces is Json { is_saved = true }
 
 // No job outlives a boot. So each boot has its own files, which needn't survive a power cut.
 pub fn Records.open(folder: Path) -> Records {
-  boot = io.read_text("/proc/sys/kernel/random/boot_id").trim()
+  boot = boot_id()
   for name in io.list_names(folder) {
     ("state" | "traces", some(rest)) = name.cut('-') else continue
     if rest.ends_with(".json") and rest != "{boot}.json" { io.remove("{folder}/{name}") }
   }
 
   traces_file: Path = "{folder}/traces-{boot}.json"
-  Records { file: "{folder}/state-{boot}.json", traces_file, traces: read_traces(traces_file) }
+  Records { file: state_file(folder), traces_file, traces: read_traces(traces_file) }
 }
+
+fn boot_id() -> Text { io.read_text("/proc/sys/kernel/random/boot_id").trim() }
+
+fn state_file(folder: Path) -> Path { "{folder}/state-{boot_id()}.json" }
+
+// The tree as a broker last saved it, for a client that can't reach one.
+pub fn last_saved(folder: Path) -> Tree? { restore(io.read(state_file(folder))) }
 
 fn read_traces(file: Path) -> Traces {
   contents = io.read(file) catch io.Error { reason: :missing, .. } { return Map() }

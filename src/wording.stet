@@ -75,3 +75,16 @@ fn describe_wait(tree: Tree, holdings: Holdings, id: Id) -> Text {
   held = capacity - holdings.room(wait.ancestors)
   "waits for {slots(wait.request.size)}, but {held} of the {capacity} are with {numbers(blockers.sorted())}"
 }
+
+// What a stopped branch's keeper is told. The victim's gets the whole report, and each below it
+// gets one line.
+pub fn stop_notice(tree: Tree, branch: Branch) -> Text? {
+  claim (result is none) == (branch.stopped_with is none)
+
+  victim = try branch.stopped_with
+  if victim == branch.id and tree.stops.last_where(stop => stop.victim == victim) is some(stop) {
+    return stop.report
+  }
+
+  "{title(branch)} was stopped along with #{victim}, to break a deadlock"
+}
