@@ -9,6 +9,18 @@ set -eu
 broker=$!
 eventually grep -q sharing broker.log
 
+# Callers that connect and never finish a line don't keep the others out.
+if command -v python3 > /dev/null; then
+  exits_with 0 python3 - <<'END'
+import socket, subprocess
+callers = [socket.socket(socket.AF_UNIX) for _ in range(150)]
+for at, caller in enumerate(callers):
+    caller.connect("broker/socket")
+    caller.sendall(b"{" * (at % 2))
+subprocess.run(["slots", "start", "true"], timeout=30, check=True)
+END
+fi
+
 # `flood NAME COUNT WORD` starts a job that asks for COUNT slots one by one, with `slots WORD`.
 flood() {
   in_background slots start --name "$1" sh -c "
