@@ -82,6 +82,7 @@ None.
 - Work doesn't include that of a finished process whose parent ignores SIGCHLD, since the kernel drops
   it, nor that of a finished orphan whose client was dead.
 - A victim's processes get SIGTERM, and SIGKILL 3 s later. Its slots are held until they're gone.
+- When connections run short, a caller that has sent no whole line in 2 s is cut off.
 - With no broker, `start` fails, but a nested or already waiting request waits for one indefinitely.
 - The broker won't start with fewer slots than running jobs hold, with a damaged state file, or in a
   folder that another broker is using or that other users can change. It exits if it can't save.

@@ -22,10 +22,13 @@ const longest_pause = 250ms
 // Descriptors that are set aside for /proc, the records and the runtime.
 const spare_descriptors = 24
 
+// How long a caller has to send its line, when connections are short.
+const time_to_speak = 2s
+
 type Key = Int
 
 // A connection whose line hasn't all arrived.
-data Caller { pid: Int, received: List<u8> = [] }
+data Caller { pid: Int, accepted_at: MonotonicTime, received: List<u8> = [] }
 
 type Daemon {
   broker: Broker,
@@ -72,6 +75,7 @@ pub fn serve(folder: Path, capacity: Count) {
   var pause = shortest_pause, cost = 0s
   while not tasks.is_canceled() {
     calls = daemon.wait_for_calls(listener, pause, linger: cost)
+    daemon.drop_silent_callers()
     began = Clock.monotonic()
     daemon.run_round(calls)
 
@@ -141,7 +145,20 @@ fn Daemon.handle_events(
 fn Daemon.accept(edit self, take connection: net.Conn) {
   pid = home.peer(connection) else return
   @last_key += 1
-  if @connections.add(@last_key, connection) { @callers[@last_key] = Caller { pid } }
+  if @connections.add(@last_key, connection) {
+    @callers[@last_key] = Caller { pid, accepted_at: Clock.monotonic() }
+  }
+}
+
+// A keeper that was only slow calls again.
+fn Daemon.drop_silent_callers(edit self) {
+  if @callers.size <= @max_waiting / 2 { return }
+  now = Clock.monotonic()
+  for key in @callers.keys() {
+    if now - @callers[key].accepted_at < time_to_speak { continue }
+    _ = @callers.swap_remove(key)
+    @connections.close(key)
+  }
 }
 
 // Returns a connection's call, once the whole line is there.

@@ -1,4 +1,5 @@
 // What goes over the socket. A client connects, sends one line of JSON, and gets one line back.
+// It has to keep both directions open until then.
 //
 // A connection holds nothing. The broker knows a branch by its keeper's process, so a client that's
 // cut off can send the same message again.
