@@ -334,25 +334,32 @@ pub fn Tree.recover(edit self, presence: Presence) {
       }
     }
 
+    spec earlier = @branches
+    spec owing = @ledger
+    prove if @branches[id].phase is :running { @ledger.accounts.has(id) }
     edit branch = @branches[id]
     has_keeper = presence.with_keeper.has(id)
     has_processes = presence.with_processes.has(id)
-    is_empty = not has_processes and not presence.in_doubt.has(id)
+    may_have_processes = has_processes or presence.in_doubt.has(id)
     if branch.phase is :running {
       if has_processes or parents.has(id) { branch.has_started = true }
-      if is_empty and (branch.has_started or not has_keeper) {
-        spec owing = @ledger
+      if not may_have_processes and (branch.has_started or not has_keeper) {
         @ledger.close(id, branch.ancestors)
         proof repaying_keeps_loans(old @branches, @last_id, owing, @ledger, id)
         branch.phase = :ended
       }
     }
 
-    if is_empty and not (has_keeper or parents.has(id)) {
+    proof ending_stays_booked(earlier, @branches, owing, @ledger, id)
+    if not (has_keeper or may_have_processes or parents.has(id)) {
       forgotten.add(id)
     } else if branch.parent() is some(parent) {
       parents.add(parent)
     }
+  }
+
+  prove every id, branch in @branches {
+    forgotten.has(id) or if branch.parent() is some(parent) { parents.has(parent) }
   }
 
   prove every id, branch in @branches {
@@ -363,6 +370,7 @@ pub fn Tree.recover(edit self, presence: Presence) {
     ancestors_stay(@branches, @last_id, forgotten, id)
   }
 
+  prove is_indexed(@branches, @by_keeper)
   spec before = @branches
   @branches.retain((id, _) => not forgotten.has(id))
   prove every id: Id {
@@ -380,6 +388,13 @@ pub fn Tree.recover(edit self, presence: Presence) {
   prove is_forest(@branches, @last_id)
   proof loans_carry_over(old @branches, @branches, @ledger)
   @by_keeper.retain((_, id) => not forgotten.has(id))
+  prove every _, id in @by_keeper { not forgotten.has(id) and before.has(id) }
+  prove every keeper, id in @by_keeper {
+    @branches.has(id) and @branches[id].request.keeper == keeper
+  }
+
+  prove every id, branch in @branches { (old @by_keeper).get(branch.request.keeper) == id }
+  prove is_indexed(@branches, @by_keeper)
   recent = @stops.last_items(recent_stops).map(stop => stop.victim)
   @stops.retain(stop => recent.has(stop.victim) or @branches.has(stop.victim))
 }

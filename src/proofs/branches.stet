@@ -13,6 +13,27 @@ proof fn ancestors_stay(branches: Map<Id, Branch>, last_id: Int, gone: Set<Id>, 
   if branches[id].parent() is some(parent) { ancestors_stay(branches, last_id, gone, parent) }
 }
 
+// The accounts still match the branches, whether branch `id` has gone on or ended.
+proof fn ending_stays_booked(
+  earlier: Map<Id, Branch>,
+  branches: Map<Id, Branch>,
+  owing: Ledger,
+  ledger: Ledger,
+  id: Id,
+) {
+  require is_booked(earlier, owing) and ledger.capacity == owing.capacity
+  require every other: Id { other == id or branches.get(other) == earlier.get(other) }
+  require every other: Id { other == id or ledger.granted(other) == owing.granted(other) }
+  require earlier.has(id) and branches.has(id) and branches[id].request == earlier[id].request
+  require if branches[id].phase == earlier[id].phase {
+    ledger.granted(id) == owing.granted(id)
+  } else {
+    branches[id].phase is :ended and not ledger.accounts.has(id)
+  }
+
+  claim is_booked(branches, ledger)
+}
+
 // Each of a branch's ancestors is older than the one before.
 pub proof fn ancestors_differ(tree: Tree, id: Id) {
   require tree.branches.has(id)
