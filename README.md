@@ -87,6 +87,8 @@ only tested.
 **Slots and loans**
 - The free slots and the held slots always add up to the number that exist. Just the running branches
   hold any, and a client never has two branches.
+- A request is refused, or waits on its own client's branch. It's answered as granted just when that
+  branch has its slots and hasn't been stopped.
 - A grant gives a branch all the slots that it asked for, and takes none from another branch, unless
   that's an ancestor that was found idle.
 - Whatever a branch has lent is with its own descendants, and it has all of it back once nothing is
@@ -126,6 +128,8 @@ only tested.
 - Only such a victim is ever stopped, and that marks just it and what's below it. Each stop has a report
   that names every stuck branch and every request below one, and those are a deadlock by themselves.
   The report's numbers, and its delivery, are only tested.
+- Only processes that were found in a stopped branch are picked to be signaled. That a deadlock which
+  is found does get a stop, and that all its victim's processes are signaled, is only tested.
 
 **Crashes**
 - The scheduler and the search for a deadlock always end, and don't panic while memory and a count of

@@ -149,6 +149,7 @@ pub fn Tree.admit(edit self, parent: Id?, take request: Request, earlier_ticks: 
   // A guard that failed here would end the broker, so its callers have to prove the same.
   proved require request.size <= @ledger.capacity and not @by_keeper.has(request.keeper)
   proved require if parent is some(id) { @has_been_granted(id) }
+  claim @by_keeper.get((old request).keeper) == result
 
   stopped_with = if parent is some(id) { @branches[id].stopped_with } else { none }
   ancestors = ancestors_under(@branches, parent)

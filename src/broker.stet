@@ -123,21 +123,35 @@ fn Broker.break_deadlocks(edit self, traced: Census) -> List<Text> {
 
 // Keepers aren't signaled, since they have to stay above their processes and pass on the report.
 fn Broker.due_signals(edit self, traced: Census) -> List<(Identity, unix.SignalKind)> {
+  claim every (process, _) in result { is_stopped(@tree, traced, process) }
+
   @terminated_at.retain((id, _) => @tree.branches.has(id))
   var signals = List<(Identity, unix.SignalKind)>()
   now = Clock.monotonic()
   for id, branch in @tree.branches {
+    invariant every (process, _) in signals { is_stopped(@tree, traced, process) }
+
     if branch.stopped_with is none { continue }
     is_new = not @terminated_at.has(id)
     if not is_new and now - @terminated_at[id] < grace { continue }
     if is_new { @terminated_at[id] = now }
     for process in traced.members_of(id) {
+      invariant every (other, _) in signals { is_stopped(@tree, traced, other) }
+
       signals.push((process.identity, if is_new { :term } else { :kill }))
     }
   }
 
   // Parents go first, so that a script doesn't run on to its next line when its child dies.
   signals.sorted_by(((process, _)) => (process.started, process.pid))
+}
+
+// Whether a process was found in a branch that has been stopped.
+spec fn is_stopped(tree: Tree, traced: Census, process: Identity) -> Bool {
+  any id, branch in tree.branches {
+    branch.stopped_with is not none
+      and any member in traced.members_of(id) { member.identity == process }
+  }
 }
 
 // A keeper that says it has finished counts as gone. Its slots still wait for its processes.
@@ -166,6 +180,12 @@ fn Broker.receive(
   traced: Census,
   may_be_job: Bool,
 ) -> Ticket {
+  // A request is either refused, or waits on its own keeper's branch.
+  claim if succeeds {
+    result is :ready(:refused(_))
+      or (result is :grant_of(id) and @tree.by_keeper.get(request.keeper) == id)
+  }
+
   process = caller else return refusal("you aren't among this machine's processes")
 
   // This catches a pid that was reused after the call, and a client in another namespace.
@@ -197,6 +217,12 @@ fn refusal(reason: Str) -> Ticket { :ready(:refused(reason)) }
 
 // Returns none while the caller has to go on waiting.
 pub fn Broker.reply_to(self, ticket: Ticket) -> Reply? {
+  // A keeper is told to go ahead just when the ledger has its slots, and it hasn't been stopped.
+  claim if ticket is :grant_of(id) {
+    (result == :granted)
+      == (@tree.ledger.accounts.has(id) and @tree.branches[id].stopped_with is none)
+  }
+
   match ticket {
     :ready(reply) => reply
     :drawing => :tree(@drawing)
