@@ -1,7 +1,22 @@
 # Notes
 
 ## Open questions
-None.
+- **Should a loan be recalled?** It isn't. A script that launches a child, sleeps until that has its
+  slot, and then computes, is counted once for both. A chain of eight ran on one slot, while the other
+  three of the machine's were shown as free. The broker could suspend such a parent, charge it for the
+  slot, or lend only when the kernel shows a wait, which would leave event loops unable to lend.
+- **Should wide solvers get more than their share?** Shares are compared at each grant, as was settled,
+  but that can cost more than was thought. On 8 slots, a job that ran one 3 s solver of 7 after another
+  averaged 6.4, against 1.5 for one with short narrow solvers. Counting use over time would even it out.
+- **Must a job be unable to cheat on purpose?** One that kills its own client, and sheds both marks
+  before the next look, frees its slots and can start new top jobs. Ruling that out takes a control
+  group for each job.
+- **May a job be stopped although an `alarm` would have ended its wait?** It is, since the kernel doesn't
+  show one that has no handler, as in `perl -e 'alarm 60; exec @ARGV' slots run …`. With `timeout` it's
+  spared. The only sure way is to stop just the jobs that use `--caller-waits`.
+- **Should more kinds of hang be broken?** These aren't, since they look like slow jobs: a deadlock that
+  involves an event loop with no `--caller-waits`, such as Python's `capture_output`, and a running
+  command that waits for a sibling with no slots, as in `slots run -n 3 a | slots run -n 3 b` on 4.
 
 ## Rules that must always hold
 1. Never more slots are handed out than exist, even after the broker restarts.
@@ -28,7 +43,7 @@ None.
   wait for as long as jobs that hold fewer slots keep asking. So can that of a job that keeps other
   solvers of its own running, on free slots or on loans, until it runs out of them.
 - Shares are compared as each grant is made, and not over time. So a job with wide solvers can average
-  twice the slots of one with narrow ones.
+  several times the slots of one with narrow ones.
 - Slots are a count. Nothing pins a command to processors, or stops it from using more than it asked
   for. A loan isn't recalled if the parent starts computing again.
 - A parent lends once it's waiting for a child, or has used under a fifth of a processor for 0.2 s,
@@ -63,6 +78,7 @@ None.
 - A request for more slots than exist is refused, and so is `run` outside a job. So is one from a
   client that says at the same moment that it has finished.
 - `start` and `run` return only when everything that their command started has ended.
+- A command has to be a program, or a script with a `#!` line. It gets no variables that begin `STET_`.
 - A client passes on to its command each signal that would end it, such as SIGTERM or SIGUSR1, so one
   that's sent to their process group may arrive twice. It ignores SIGINT and SIGQUIT while the command
   runs, since a terminal sends those to both. If it's killed, so is the command's first process, and
@@ -84,5 +100,5 @@ None.
 - A victim's processes get SIGTERM, and SIGKILL 3 s later. Its slots are held until they're gone.
 - When connections run short, a caller that has sent no whole line in 2 s is cut off.
 - With no broker, `start` fails, but a nested or already waiting request waits for one indefinitely.
-- The broker won't start with fewer slots than running jobs hold, with a damaged state file, or in a
+- The broker won't start with fewer slots than running jobs hold, with damaged records, or in a
   folder that another broker is using or that other users can change. It exits if it can't save.

@@ -96,12 +96,12 @@ only tested.
 - No request is left waiting after a round if its idle ancestors could lend it all that it needs, not
   counting those from which a request that doesn't fit could borrow. That only a request *ahead* of it
   can keep it from those, and does, is only tested.
-- Recovery never ends the grant of a branch in which a process was found. It always ends that of a
-  branch whose processes and client were all found to be gone.
+- Recovery never ends the grant of a branch in which a process was found, or may have been missed. It
+  always ends that of any other whose client was found to be gone.
 
 **Restarts**
-- What the broker saves reads back with every grant, loan and stop. Opening that file again, and
-  setting it against /proc, is only tested.
+- What the broker saves reads back with every grant, loan and stop. Opening that file again, setting
+  it against /proc, and remembering whose each process is, are only tested.
 - The broker sends no signal, and no reply but a refusal, until a save has succeeded for every round so
   far. That each goes to the right process is only tested.
 
@@ -150,3 +150,4 @@ Only tested, besides the above:
 - Whole rounds, against drawn clients that call in any order, forge marks and die.
 - The whole program, by the scripts in test/. They use real processes, and one counts the slots that
   are really in use while the broker and its clients are killed at random.
+  slow/churn.sh, which is run by hand, tries it on a machine whose processes never hold still.
