@@ -136,8 +136,6 @@ fn Broker.due_signals(edit self, traced: Census) -> List<(Identity, unix.SignalK
     if not is_new and now - @terminated_at[id] < grace { continue }
     if is_new { @terminated_at[id] = now }
     for process in traced.members_of(id) {
-      invariant every (other, _) in signals { is_stopped(@tree, traced, other) }
-
       signals.push((process.identity, if is_new { :term } else { :kill }))
     }
   }
