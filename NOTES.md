@@ -42,6 +42,8 @@
 - A parent that spins while it waits is ranked as a solver that's computing. So its wide request can
   wait for as long as jobs that hold fewer slots keep asking. So can that of a job that keeps other
   solvers of its own running, on free slots or on loans, until it runs out of them.
+- A job that runs one solver at a time only waits between them, so each goes ahead of a computing job's
+  wide request, however few slots that job holds.
 - Shares are compared as each grant is made, and not over time. So a job with wide solvers can average
   several times the slots of one with narrow ones.
 - Slots are a count. Nothing pins a command to processors, or stops it from using more than it asked

@@ -202,6 +202,15 @@ test "whatever a working job has waiting, its freed slots are saved for one that
   queue: Widths,
   has_solver: Bool,
 ) {
+  expect_slots_are_saved(solvers, queue, has_solver)
+}
+
+test "a job whose quiet solvers have ended only waits, and the wide request comes after its own" {
+  quiet = Solver { size: 2, is_quiet: true, wrappers: 0, extras: [1] }
+  expect_slots_are_saved([quiet, Solver { ..quiet, extras: [3] }], [3], has_solver: true)
+}
+
+fn expect_slots_are_saved(solvers: Solvers, queue: Widths, has_solver: Bool) {
   var machine = Machine.new(capacity)
   rival = machine.hold(none, 2, :waits)
   lines = solvers.map(solver => hold_solver(edit machine, rival, solver))
@@ -209,10 +218,12 @@ test "whatever a working job has waiting, its freed slots are saved for one that
   if has_solver { _ = machine.hold(modest, 1) }
   request = machine.ask(modest, if has_solver { capacity - 3 } else { capacity - 2 })
   ask_extras(edit machine, solvers, lines)
-  for size in queue { _ = machine.ask(rival, size) }
+  queued = queue.map(size => machine.ask(rival, size))
   machine.settle()
 
+  var has_queue_begun = false
   for line in lines {
+    has_queue_begun = queued.any(id => machine.is_running(id))
     held = machine.held_by(rival)
     machine.end(line[0])
     machine.settle()
@@ -220,6 +231,14 @@ test "whatever a working job has waiting, its freed slots are saved for one that
     // Otherwise a solver may really be waiting for its request, and so has to be given it.
     if has_solver and solvers.all(solver => not solver.is_quiet) {
       expect machine.held_by(rival) <= held
+    }
+  }
+
+  // If a quiet solver's request was in the way to the last, the rival now only waits, so its queue
+  // goes ahead of a job that's computing.
+  if has_solver and solvers.any(solver => solver.is_quiet) and not has_queue_begun {
+    for id in queued {
+      if machine.is_running(id) { machine.end(id) }
     }
   }
 
