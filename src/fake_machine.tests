@@ -14,10 +14,10 @@ pub table Manner | state: Str | asleep_in: Str {
   waits          | "S"        | "do_wait"
 }
 
-pub type Machine { broker: Broker, manners: Map<Id, Manner> = Map(), started: Set<Id> = Set() }
+pub type Machine { pub readonly broker: Broker, manners: Map<Id, Manner> = Map(), started: Set<Id> = Set() }
 
-fn keeper_pid(id: Id) -> Int { 100 + 2 * id }
-fn command_pid(id: Id) -> Int { keeper_pid(id) + 1 }
+pub fn keeper_pid(id: Id) -> Int { 100 + 2 * id }
+pub fn command_pid(id: Id) -> Int { keeper_pid(id) + 1 }
 
 pub fn Machine.new(capacity: Count) -> Machine {
   Machine { broker: Broker.new(Tree.new(capacity)) }
@@ -64,8 +64,23 @@ pub fn Machine.settle(edit self) {
   @run_round([])
 }
 
+// Lets the broker look twice a second for this long, and returns the victims that it has stopped.
+pub fn Machine.victims_after(edit self, time: Duration) -> List<Id> {
+  for _ in 0..time.ms() / 500 {
+    _ = tasks.sleep(500ms)
+    _ = @broker.run_round([])
+    @start_commands()
+  }
+
+  @broker.tree.stops.map(stop => stop.victim)
+}
+
 fn Machine.run_round(edit self, calls: [Call]) {
   expect @broker.run_round(calls).reports.is_empty()
+  @start_commands()
+}
+
+fn Machine.start_commands(edit self) {
   for id in @broker.tree.ledger.accounts.keys() {
     if not @started.has(id) { @behave(id, @manners[id]) }
   }

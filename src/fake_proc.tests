@@ -50,10 +50,15 @@ pub fn add_thread(process: Fake, thread: Int) {
 pub const disk_mount = 28
 pub const pipe_mount = 15
 
-pub fn open_pipe(pid: Int, mount: Int) {
-  io.save("/proc/{pid}/fdinfo/3", "pos:\t0\nflags:\t00\nmnt_id:\t{mount}\nino:\t777\n")
+pub table End | flags: Str {
+  reading     | "00"
+  writing     | "02000001"
 }
 
-pub fn open_other_end(pid: Int) {
-  io.save("/proc/{pid}/fdinfo/4", "pos:\t0\nflags:\t02000001\nmnt_id:\t{pipe_mount}\nino:\t777\n")
+pub fn open_end(pid: Int, number: Int, end: End, inode: Int, mount: Int = pipe_mount) {
+  info = "pos:\t0\nflags:\t{end.flags}\nmnt_id:\t{mount}\nino:\t{inode}\n"
+  io.save("/proc/{pid}/fdinfo/{number}", info)
 }
+
+pub fn open_pipe(pid: Int, mount: Int) { open_end(pid, 3, :reading, 777, mount) }
+pub fn open_other_end(pid: Int) { open_end(pid, 4, :writing, 777) }

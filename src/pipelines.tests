@@ -1,0 +1,156 @@
+// Pipelines, from what the kernel shows to what the broker stops and grants.
+import system { FakeDisk }
+import ./fake_machine { Machine, Manner, command_pid, keeper_pid }
+import ./fake_proc { End, Fake, disk_mount, open_end, pipe_mount, spawn }
+import ./ledger { Count, Id }
+
+with Fs, Disk, FileInfo, FileControl = FakeDisk.new()
+
+const capacity = 6
+
+type Pair = Int where 1 <= it <= 2
+type Width = Int where 1 <= it <= capacity
+
+type Stage =
+  | plain  // a command with no `slots run`, such as tee
+  | run(Pair)
+  | wrapped(Pair)  // a `slots run` of a script, whose own `slots run` has the pipes
+
+type Stages = List<Stage> where 1 <= it.size <= 3
+
+// Stages that have begun, each waiting on its pipe for the next, and then one that asks for slots.
+// They wait to write if `flows_on`, and otherwise to read.
+data Pipeline { begun: Stages, last: Width, flows_on: Bool }
+
+// A stage's processes, which all have its ends of the pipes. The last is the one that uses them.
+type Processes = List<Fake>
+
+fn user(processes: Processes) -> Fake { processes[processes.size - 1] }
+
+fn begin(edit machine: Machine, parent: Id, stage: Stage, at: Int) -> Processes {
+  match stage {
+    :plain => [Fake { pid: 1000 + 10 * parent + at, parent: command_pid(parent) }]
+    :run(size) => processes_of(machine.hold(parent, size, :waits), parent)
+    :wrapped(size) => {
+      wrapper = machine.hold(parent, 1, :waits)
+      processes_of(wrapper, parent) + begin(edit machine, wrapper, :run(size), at)
+    }
+  }
+}
+
+fn processes_of(id: Id, parent: Id) -> Processes {
+  [
+    Fake { pid: keeper_pid(id), parent: command_pid(parent) },
+    Fake { pid: command_pid(id), parent: keeper_pid(id) },
+  ]
+}
+
+// The last stage's request, and the processes of the others.
+data Laid { request: Id, stages: List<Processes> }
+
+fn Pipeline.lay(self, edit machine: Machine, parent: Id, mount: Int = pipe_mount) -> Laid {
+  stages = List.filled_by(@begun.size, at => begin(edit machine, parent, @begun[at], at))
+  request = machine.ask(parent, @last)
+  for at, processes in stages {
+    spawn(Fake { ..user(processes), asleep_in: @wait() })
+    for process in processes { open_end(process.pid, 3, @near(), inode(parent, at), mount) }
+    next = stages.get(at + 1).map(each => each.map(process => process.pid))
+    for pid in next else [keeper_pid(request)] {
+      open_end(pid, 4, @far(), inode(parent, at), mount)
+    }
+  }
+
+  Laid { request, stages }
+}
+
+fn inode(parent: Id, at: Int) -> Int { 10 * parent + at }
+
+fn Pipeline.wait(self) -> Text {
+  if @flows_on { "pipe_write" } else { "pipe_read" }
+}
+
+fn Pipeline.near(self) -> End {
+  if @flows_on { :writing } else { :reading }
+}
+
+fn Pipeline.far(self) -> End {
+  if @flows_on { :reading } else { :writing }
+}
+
+fn Pipeline.width(self) -> Int {
+  @last + @begun.sum(stage => match stage {
+    :plain => 0
+    :run(size) | :wrapped(size) => size
+  })
+}
+
+type Pick = Int where 0 <= it <= 2
+
+// Why a pipeline that doesn't fit might go on all the same.
+type Hope =
+  | named_pipes
+  | stranger(Pick)  // A process outside every job has the other end of one pipe.
+  | other_job(Pick)
+  | slow_stage(Pick, is_quiet: Bool)
+  | quiet_parent
+
+test "a pipeline is stopped just when it can never go on, and then as a whole" (
+  pipeline: Pipeline,
+  hope: Hope?,
+  is_nested: Bool,
+  has_neighbor: Bool,
+) {
+  var machine = Machine.new(capacity + 1)
+  neighbor = machine.hold(none, 1)
+  job = machine.hold(none, 1, :waits)
+  parent = if is_nested { machine.hold(job, 1, :waits) } else { job }
+  laid =
+    pipeline.lay(edit machine, parent, if hope == :named_pipes { disk_mount } else { pipe_mount })
+  count = laid.stages.size
+  match hope {
+    some(:stranger(pick)) => {
+      spawn(Fake { pid: 5000 })
+      open_end(5000, 4, pipeline.far(), inode(parent, pick % count))
+    }
+    some(:other_job(pick)) =>
+      open_end(command_pid(neighbor), 4, pipeline.far(), inode(parent, pick % count))
+    some(:slow_stage(pick, is_quiet)) => {
+      manner: Manner = if is_quiet { :dozes } else { :computes }
+      process = user(laid.stages[pick % count])
+      spawn(Fake { ..process, state: manner.state, asleep_in: manner.asleep_in })
+    }
+    some(:quiet_parent) => machine.behave(parent, :dozes)
+    some(:named_pipes) | none => {}
+  }
+
+  if not has_neighbor and hope is not some(:other_job(_)) { machine.end(neighbor) }
+  is_hopeless = hope is none and pipeline.width() > capacity + 1
+  expect machine.victims_after(8s) == if is_hopeless { [parent] } else { [] }
+}
+
+type Ticks = Int where 0 <= it <= 3
+type Works = List<Ticks> where 2 <= it.size <= 3
+
+test "of ensembles whose pipelines fill the machine, just the one with the least work is stopped" (
+  works: Works,
+  has_tee: Bool,
+  flows_on: Bool,
+) {
+  var machine = Machine.new(works.size)
+  sweep = machine.hold(none, 1, :waits)
+  ensembles = works.map(_ => machine.hold(sweep, 1, :waits))
+  pipeline = Pipeline {
+    begun: if has_tee { [:run(1), :plain] } else { [:run(1)] },
+    last: 1,
+    flows_on,
+  }
+
+  var cheapest = 0
+  for at, id in ensembles {
+    _ = pipeline.lay(edit machine, id)
+    spawn(Fake { pid: command_pid(id), parent: keeper_pid(id), ticks: works[at] })
+    if works[at] <= works[cheapest] { cheapest = at }
+  }
+
+  expect machine.victims_after(8s) == [ensembles[cheapest]]
+}
