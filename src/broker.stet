@@ -86,7 +86,8 @@ fn Broker.observe(edit self, traced: Census) {
   // Following pipes is slow, so it's left until a stop depends on it. The second look catches a
   // branch that was woken meanwhile.
   if @observer.has_pipe_waits()
-      and deadlock.find(@tree, activity.blocked(@activities), traced.work(@tree)) is not none {
+      and deadlock.find(@tree, activity.blocked(@activities), Set(), traced.work(@tree))
+        is not none {
     @observer.excuse_shared_pipes(@tree, traced)
     @activities = @observer.observe(@tree, traced)
   }
@@ -102,7 +103,7 @@ fn Broker.break_deadlocks(edit self, traced: Census) -> List<Text> {
     }
   }
 
-  claim before deadlock.find(_, blocked, _) {
+  claim before deadlock.find(_, blocked, _, _) {
     every id: Id { blocked.has(id) == ((old @activities).get(id) == :blocked) }
   }
 
@@ -111,7 +112,7 @@ fn Broker.break_deadlocks(edit self, traced: Census) -> List<Text> {
   blocked = activity.blocked(@activities)
   work = traced.work(@tree)
   var reports = List<Text>()
-  while deadlock.find(@tree, blocked, work) is some(found) {
+  while deadlock.find(@tree, blocked, Set(), work) is some(found) {
     report = "{Clock.now()}: {wording.stop_report(@tree, found, work)}"
     @tree.stop(found.victim, report)
     @turns.note_stop(@tree.branches[found.victim].job())

@@ -3,6 +3,9 @@
 // Time plays no part here. Anything that isn't blocked is assumed to finish and give its slots
 // back, however long that takes, and so is anything that could then be granted. What's left is
 // stuck.
+//
+// A *stage* is a branch that has only part of a pipeline. It's stuck only if the branch that has
+// the whole pipeline is, and that one is stopped in its place.
 part rules/deadlock, proofs/deadlock
 
 import ./branches { Branch, Tree, is_below }
@@ -11,23 +14,24 @@ import ./ledger { Id, has_no_repeats }
 
 pub data Deadlock {
   stuck: Set<Id>,
-  holders: List<Id>,  // those whose slots another is waiting for, least work first
+  candidates: List<Id>,  // those with slots that a stuck request is waiting for, least work first
   victim: Id,
 }
 
-// `blocked` has the branches whose processes are all waiting on their descendants.
-pub fn find(tree: Tree, blocked: Set<Id>, work: Map<Id, Duration>) -> Deadlock? {
+// `blocked` has the branches whose processes are all waiting on their descendants, or on the rest
+// of their pipelines.
+pub fn find(tree: Tree, blocked: Set<Id>, tied: Set<Id>, work: Map<Id, Duration>) -> Deadlock? {
   proved require every id, _ in tree.branches { work.has(id) }
   claim never panics
   claim terminates
   claim if result is some(found) {
-    found.stuck.has(found.victim) and found.holders.has(found.victim)
+    found.stuck.has(found.victim) and found.candidates.has(found.victim)
   }
 
   // What it finds is a deadlock, and it misses none.
-  claim if result is some(found) { is_deadlock(tree, blocked, found.stuck) }
+  claim if result is some(found) { is_deadlock(tree, tied, blocked, found.stuck) }
   claim every ids: Set<Id> {
-    if is_deadlock(tree, blocked, ids) { result is some(found) and found.stuck.has_all(ids) }
+    if is_deadlock(tree, tied, blocked, ids) { result is some(found) and found.stuck.has_all(ids) }
   }
 
   // Nothing that could still be working is stopped, whether it's the victim or below it.
@@ -39,14 +43,19 @@ pub fn find(tree: Tree, blocked: Set<Id>, work: Map<Id, Duration>) -> Deadlock? 
     }
   }
 
+  // No stage is left to take cut-off input for the whole.
+  claim if result is some(found) { not tied.has(found.victim) }
+
   // The victim has the least work of those that have to go.
   claim if result is some(found) {
-    (every id: Id { found.holders.has(id) == is_holder(tree, found.stuck, id) })
-      and (every j in 0..found.holders.size {
-        every i in 0..j { loses_less(work, found.holders[i], found.holders[j]) }
+    (every id: Id {
+      found.candidates.has(id) == is_candidate(tree, tied, found.stuck, id)
+    })
+      and (every j in 0..found.candidates.size {
+        every i in 0..j { loses_less(work, found.candidates[i], found.candidates[j]) }
       })
       and any victims: List<Id> {
-        is_cheapest_way(tree, found.stuck, found.holders, victims)
+        is_cheapest_way(tree, tied, found.stuck, found.candidates, victims)
           and victims.has(found.victim)
           and every other in victims { not loses_less(work, other, found.victim) }
       }
@@ -54,32 +63,38 @@ pub fn find(tree: Tree, blocked: Set<Id>, work: Map<Id, Duration>) -> Deadlock? 
 
   // No work is thrown away if stopping only branches that have done less would end the deadlock.
   claim if result is some(found) {
-    not would_end(tree, found.stuck, found.holders.filter(id => loses_less(work, id, found.victim)))
+    not would_end(
+      tree,
+      tied,
+      found.stuck,
+      found.candidates.filter(id => loses_less(work, id, found.victim)),
+    )
   }
 
   prove every ids: Set<Id> {
-    if is_deadlock(tree, blocked, ids) { not blocked.is_empty() }
+    if is_deadlock(tree, tied, blocked, ids) { not blocked.is_empty() }
   } by {
-    someone_holds(tree, blocked, ids)
+    someone_holds(tree, tied, blocked, ids)
   }
 
   if blocked.is_empty() { return none }
-  stuck = stuck_among(tree, suspects(tree, blocked))
+  stuck = stuck_among(tree, tied, suspects(tree, tied, blocked))
   if stuck.is_empty() { return none }
 
   // Of two with equal work, the younger has less to lose.
-  holders = holders_in(tree, stuck).sorted_by(id => (work[id], -id))
-  prove every id: Id { holders.has(id) == is_holder(tree, stuck, id) }
+  holders = candidates_in(tree, tied, stuck).sorted_by(id => (work[id], -id))
+  prove every id: Id { holders.has(id) == is_candidate(tree, tied, stuck, id) }
   prove has_no_repeats(holders)
   prove every j in 0..holders.size {
     every i in 0..j { loses_less(work, holders[i], holders[j]) }
   }
 
-  proof holders_are_enough(tree, blocked, stuck, holders)
-  needed = cheapest_needed(tree, stuck, holders)
+  proof holders_are_enough(tree, tied, blocked, stuck, holders)
+  needed = cheapest_needed(tree, tied, stuck, holders)
   prove every other in needed { not loses_less(work, other, needed[0]) }
   proof cheaper_are_not_enough(
     tree,
+    tied,
     stuck,
     holders,
     needed,
@@ -87,17 +102,18 @@ pub fn find(tree: Tree, blocked: Set<Id>, work: Map<Id, Duration>) -> Deadlock? 
   )
 
   // If this one isn't enough by itself, the next search finds what remains of the deadlock.
-  Deadlock { stuck, holders, victim: needed[0] }
+  Deadlock { stuck, candidates: holders, victim: needed[0] }
 }
 
-// The waiting requests, and their blocked ancestors.
-fn suspects(tree: Tree, blocked: Set<Id>) -> Set<Id> {
-  claim every id: Id { result.has(id) == is_suspect(tree, blocked, id) }
+// The waiting requests, their blocked ancestors and the blocked stages.
+fn suspects(tree: Tree, tied: Set<Id>, blocked: Set<Id>) -> Set<Id> {
+  claim every id: Id { result.has(id) == is_suspect(tree, tied, blocked, id) }
 
   waits = tree.branches.keys().filter(id => tree.branches[id].wants_slots())
   lines = with_ancestors(tree, waits)
   prove every id: Id { lines.has(id) == has_wait_within(tree, id) }
-  lines.filter(id => tree.branches[id].wants_slots() or blocked.has(id))
+  lines.union(tied.filter(id => tree.branches.has(id)))
+    .filter(id => tree.branches[id].wants_slots() or blocked.has(id))
 }
 
 fn with_ancestors(tree: Tree, ids: [Id]) -> Set<Id> {
@@ -121,41 +137,43 @@ fn with_ancestors(tree: Tree, ids: [Id]) -> Set<Id> {
 }
 
 // Drops each suspect that could make progress, until none of the rest can.
-fn stuck_among(tree: Tree, take suspects: Set<Id>) -> Set<Id> {
+fn stuck_among(tree: Tree, tied: Set<Id>, take suspects: Set<Id>) -> Set<Id> {
   proved require every id in suspects { tree.branches.has(id) }
   claim never panics
   claim terminates
-  claim is_stuck(tree, result) and every id in result { (old suspects).has(id) }
+  claim is_stuck(tree, tied, result) and every id in result { (old suspects).has(id) }
 
   // It drops nothing that's really stuck.
   claim every ids: Set<Id> {
-    if is_stuck_within(tree, ids, old suspects) { is_stuck_within(tree, ids, result) }
+    if is_stuck_within(tree, tied, ids, old suspects) { is_stuck_within(tree, tied, ids, result) }
   }
 
   loop {
     invariant every id in suspects { (old suspects).has(id) }
     invariant every ids: Set<Id> {
-      if is_stuck_within(tree, ids, old suspects) { is_stuck_within(tree, ids, suspects) }
+      if is_stuck_within(tree, tied, ids, old suspects) {
+        is_stuck_within(tree, tied, ids, suspects)
+      }
     }
 
     decreases suspects.size
 
     holdings = Holdings.of(tree, suspects)
-    moving = tree.branches.keys().filter(id => shows_progress(tree, id, suspects, holdings))
-    prove every id, _ in tree.branches { moving.has(id) == can_move(tree, suspects, id) }
+    moving = tree.branches.keys().filter(id => shows_progress(tree, tied, id, suspects, holdings))
+    prove every id, _ in tree.branches { moving.has(id) == can_move(tree, tied, suspects, id) }
     if moving.is_empty() { return suspects }
 
     // When a branch ends, its parent may wake and do anything, such as cancel its other requests.
     freed = with_ancestors(tree, moving)
     prove every ids: Set<Id> {
-      if is_stuck_within(tree, ids, suspects) {
+      if is_stuck_within(tree, tied, ids, suspects) {
         every id in freed { not ids.has(id) }
       }
     } by {
-      stuck_stay_put(tree, ids, suspects)
+      stuck_stay_put(tree, tied, ids, suspects)
     }
 
-    prove can_move(tree, suspects, moving[0])
+    prove can_move(tree, tied, suspects, moving[0])
     prove freed.has(moving[0]) and every id in tree.branches[moving[0]].ancestors { freed.has(id) }
     prove any id in suspects { freed.has(id) }
     spec before = suspects
@@ -165,17 +183,25 @@ fn stuck_among(tree: Tree, take suspects: Set<Id>) -> Set<Id> {
   }
 }
 
-// Whether this is a suspect that could be granted, or something else that's going on below one.
-fn shows_progress(tree: Tree, id: Id, suspects: Set<Id>, holdings: Holdings) -> Bool {
+// Whether this is a suspect that could be granted, a stage whose parent isn't a suspect, or
+// something else that's going on below a suspect.
+fn shows_progress(
+  tree: Tree,
+  tied: Set<Id>,
+  id: Id,
+  suspects: Set<Id>,
+  holdings: Holdings,
+) -> Bool {
   require tree.branches.has(id)
   claim never panics
-  claim if holdings.is_for(tree, suspects) { result == can_move(tree, suspects, id) }
+  claim if holdings.is_for(tree, suspects) { result == can_move(tree, tied, suspects, id) }
 
   branch = tree.branches[id]
   if not suspects.has(id) {
     return branch.ancestors.any(ancestor => suspects.has(ancestor))
   }
 
+  if tied.has(id) and not (branch.parent() is some(parent) and suspects.has(parent)) { return true }
   branch.phase is :waiting and holdings.room(branch.ancestors) >= branch.request.size
 }
 
@@ -189,6 +215,23 @@ fn without(tree: Tree, stuck: Set<Id>, victims: [Id]) -> Set<Id> {
   stuck.filter(
     id => not gone.has(id) and not tree.branches[id].ancestors.any(above => gone.has(above))
   )
+}
+
+fn candidates_in(tree: Tree, stages: Set<Id>, stuck: Set<Id>) -> List<Id> {
+  proved require every id in stuck { tree.branches.has(id) }
+  claim never panics
+  claim every id: Id { result.has(id) == is_candidate(tree, stages, stuck, id) }
+  claim has_no_repeats(result)
+
+  holders = holders_in(tree, stuck)
+  wholes = Set.of(holders.filter_map(id => whole_around(tree.branches[id], stages)))
+  stuck.intersection(wholes).keys()
+}
+
+// The nearest branch that has all of every pipeline that this one is in, which may be itself.
+pub fn whole_around(branch: Branch, stages: Set<Id>) -> Id? {
+  if not stages.has(branch.id) { return branch.id }
+  branch.ancestors.first_where(id => not stages.has(id))
 }
 
 // The stuck branches whose end would leave more room for a request outside them. That leaves out
@@ -232,19 +275,19 @@ fn makes_room(tree: Tree, stuck: Set<Id>, now: Holdings, holder: Id) -> Bool {
 
 // Takes holders from the cheapest up until stopping them all would end the deadlock, and then
 // spares each that isn't needed, from the dearest down. Returns the rest, cheapest first.
-fn cheapest_needed(tree: Tree, stuck: Set<Id>, holders: [Id]) -> List<Id> {
-  proved require is_stuck(tree, stuck) and not stuck.is_empty()
-  proved require has_no_repeats(holders) and would_end(tree, stuck, holders)
+fn cheapest_needed(tree: Tree, tied: Set<Id>, stuck: Set<Id>, holders: [Id]) -> List<Id> {
+  proved require is_stuck(tree, tied, stuck) and not stuck.is_empty()
+  proved require has_no_repeats(holders) and would_end(tree, tied, stuck, holders)
   claim never panics
   claim terminates
-  claim is_cheapest_way(tree, stuck, holders, result)
+  claim is_cheapest_way(tree, tied, stuck, holders, result)
   claim result.size > 0 and any at, holder in holders {
     holder == result[0] and every victim in result { holders[at..].has(victim) }
   }
 
-  prove not would_end(tree, stuck, [])
+  prove not would_end(tree, tied, stuck, [])
   var end = 1
-  while not is_enough(tree, stuck, holders[..end]) {
+  while not is_enough(tree, tied, stuck, holders[..end]) {
     // Stopping them all is enough, so this never runs past the last.
     invariant 1 <= end <= holders.size
     decreases holders.size - end
@@ -255,22 +298,24 @@ fn cheapest_needed(tree: Tree, stuck: Set<Id>, holders: [Id]) -> List<Id> {
   var needed = List<Id>()
   for at in reverse 0..end {
     // Those that are needed so far are enough, along with the ones that are still to be tried.
-    invariant is_spared_down_to(tree, stuck, holders, needed, at)
+    invariant is_spared_down_to(tree, tied, stuck, holders, needed, at)
 
-    proof spare_or_keep(tree, stuck, holders, needed, at)
-    if not is_enough(tree, stuck, holders[..at] + needed[..]) { needed.insert(0, holders[at]) }
+    proof spare_or_keep(tree, tied, stuck, holders, needed, at)
+    if not is_enough(tree, tied, stuck, holders[..at] + needed[..]) {
+      needed.insert(0, holders[at])
+    }
   }
 
   needed
 }
 
-fn is_enough(tree: Tree, stuck: Set<Id>, victims: [Id]) -> Bool {
+fn is_enough(tree: Tree, tied: Set<Id>, stuck: Set<Id>, victims: [Id]) -> Bool {
   proved require every id in stuck { tree.branches.has(id) }
   claim never panics
-  claim result == would_end(tree, stuck, victims)
+  claim result == would_end(tree, tied, stuck, victims)
 
-  left = stuck_among(tree, without(tree, stuck, victims))
-  prove is_stuck_within(tree, left, stuck)
+  left = stuck_among(tree, tied, without(tree, stuck, victims))
+  prove is_stuck_within(tree, tied, left, stuck)
     and every id in left { not would_be_stopped(tree, id, victims) }
   left.is_empty()
 }

@@ -4,10 +4,10 @@ import ./helpers { all_are, all_ids, ask, finish, hold }
 import ./ledger { Count }
 
 // Each branch has done the given seconds of work, or else none.
-fn victim(tree: Tree, blocked: Set<Id>, seconds: [(Id, Int)] = []) -> Id? {
+fn victim(tree: Tree, blocked: Set<Id>, seconds: [(Id, Int)] = [], stages: [Id] = []) -> Id? {
   var work = Map.of(tree.branches.keys(), id => (id, 0s))
   for (id, count) in seconds { work[id] = 1s * count }
-  find(tree, blocked, work)?.victim
+  find(tree, blocked, Set.of(stages), work)?.victim
 }
 
 // Adds a branch that holds some slots and waits for more.
@@ -100,6 +100,41 @@ test "of two that would each make up what's missing, the one with less work is s
   }
 
   expect victim(tree, all_ids(tree), seconds) is none
+}
+
+// Adds a branch with a pipeline whose first stage is running. Returns that branch and the stage.
+fn pipeline(edit tree: Tree, parent: Id?, first: Count, second: Count) -> (Id, Id) {
+  whole = hold(edit tree, parent, 1)
+  stage = hold(edit tree, whole, first)
+  _ = ask(edit tree, whole, second)
+  (whole, stage)
+}
+
+test "a pipeline that can never fit is stopped whole, once the branch that has it is blocked" {
+  var tree = Tree.new(4)
+  sweep = hold(edit tree, none, 1)
+  (ensemble, stage) = pipeline(edit tree, sweep, 3, 3)
+  expect victim(tree, all_ids(tree), stages: [stage]) == ensemble
+  expect victim(tree, Set.of([ensemble, stage]), stages: [stage]) == ensemble
+  expect victim(tree, Set.of([sweep, stage]), stages: [stage]) is none
+
+  // The ensemble is itself a stage of a longer pipeline.
+  expect victim(tree, all_ids(tree), stages: [stage, ensemble]) == sweep
+}
+
+test "a pipeline and a hoarder that wait for each other are weighed by all their work" {
+  var tree = Tree.new(4)
+  hoarder = hoard(edit tree, none, 2, 3)
+  (whole, stage) = pipeline(edit tree, none, 2, 1)
+  expect victim(tree, all_ids(tree), [(hoarder, 5), (whole, 4), (stage, 1)], [stage]) == whole
+  expect victim(tree, all_ids(tree), [(hoarder, 5), (whole, 6), (stage, 1)], [stage]) == hoarder
+}
+
+test "a pipeline that can never fit doesn't cost a cheaper one that's only waiting for its slots" {
+  var tree = Tree.new(4)
+  (cheap, first) = pipeline(edit tree, none, 1, 1)
+  (dear, second) = pipeline(edit tree, none, 3, 3)
+  expect victim(tree, all_ids(tree), [(cheap, 1), (dear, 9)], [first, second]) == dear
 }
 
 // Runs the real scheduler, with each branch finishing once it has no children, until nothing moves.

@@ -14,7 +14,11 @@ pub table Manner | state: Str | asleep_in: Str {
   waits          | "S"        | "do_wait"
 }
 
-pub type Machine { pub readonly broker: Broker, manners: Map<Id, Manner> = Map(), started: Set<Id> = Set() }
+pub type Machine {
+  pub readonly broker: Broker,
+  manners: Map<Id, Manner> = Map(),
+  started: Set<Id> = Set(),
+}
 
 pub fn keeper_pid(id: Id) -> Int { 100 + 2 * id }
 pub fn command_pid(id: Id) -> Int { keeper_pid(id) + 1 }

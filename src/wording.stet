@@ -24,7 +24,7 @@ pub fn numbers(ids: [Id]) -> Text {
 
 // Says which branch is being stopped, and lists the waits that justify it.
 pub fn stop_report(tree: Tree, found: Deadlock, work: Map<Id, Duration>) -> Text {
-  proved require found.holders.has(found.victim) and found.stuck.has(found.victim)
+  proved require found.candidates.has(found.victim) and found.stuck.has(found.victim)
   proved require every id in found.stuck { tree.branches.has(id) and work.has(id) }
   claim never panics
   claim every id in found.stuck {
@@ -32,7 +32,8 @@ pub fn stop_report(tree: Tree, found: Deadlock, work: Map<Id, Duration>) -> Text
   }
 
   var report = "stopped {title(tree.branches[found.victim])} to break a deadlock. "
-  spared = found.holders[..found.holders.find(found.victim) else panic("the victim is a holder")]
+  spared =
+    found.candidates[..found.candidates.find(found.victim) else panic("the victim is a candidate")]
   report.add("It had the least work to lose")
   if not spared.is_empty() {
     report.add(", apart from {numbers(spared)}, whose end wouldn't help")

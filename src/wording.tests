@@ -10,7 +10,7 @@ test "a stop's report names each wait, and who has the slots that it needs" {
   _ = ask(edit tree, small, 3)
   _ = ask(edit tree, none, 1)
   work = Map.of(tree.branches.keys(), id => (id, 1s * (9 - id)))
-  found = deadlock.find(tree, all_ids(tree), work) else panic("they wait for each other")
+  found = deadlock.find(tree, all_ids(tree), Set(), work) else panic("they wait for each other")
   expect stop_report(tree, found, work) == """
     stopped #2 sim (pid 102) to break a deadlock. It had the least work to lose, apart from #3, whose end wouldn't help.
       #1 sim (pid 101) holds 2 slots, has done 8.00s of work, and is blocked on:

@@ -1,36 +1,37 @@
 part of deadlock
 
-spec fn is_stuck_within(tree: Tree, ids: Set<Id>, suspects: Set<Id>) -> Bool {
-  is_stuck(tree, ids) and every id in ids { suspects.has(id) }
+spec fn is_stuck_within(tree: Tree, tied: Set<Id>, ids: Set<Id>, suspects: Set<Id>) -> Bool {
+  is_stuck(tree, tied, ids) and every id in ids { suspects.has(id) }
 }
 
-spec fn can_move(tree: Tree, suspects: Set<Id>, id: Id) -> Bool {
+spec fn can_move(tree: Tree, tied: Set<Id>, suspects: Set<Id>, id: Id) -> Bool {
   tree.branches.get(id) is some(branch)
     and if suspects.has(id) {
-      branch.phase is :waiting
-        and room_left(tree, suspects, branch.ancestors) >= branch.request.size
+      (branch.phase is :waiting
+          and room_left(tree, suspects, branch.ancestors) >= branch.request.size)
+        or (tied.has(id) and not (branch.parent() is some(parent) and suspects.has(parent)))
     } else {
       any ancestor in branch.ancestors { suspects.has(ancestor) }
     }
 }
 
 // More suspects only leave less room, so nothing moves in a part that's stuck by itself.
-proof fn stuck_stay_put(tree: Tree, ids: Set<Id>, suspects: Set<Id>) {
-  require is_stuck_within(tree, ids, suspects)
+proof fn stuck_stay_put(tree: Tree, tied: Set<Id>, ids: Set<Id>, suspects: Set<Id>) {
+  require is_stuck_within(tree, tied, ids, suspects)
   claim every id, branch in tree.branches {
-    if can_move(tree, suspects, id) {
+    if can_move(tree, tied, suspects, id) {
       every top in ids { not branch.is_within(top) }
     }
   }
 
-  prove every id in ids { not can_move(tree, suspects, id) } by {
+  prove every id in ids { not can_move(tree, tied, suspects, id) } by {
     holdings.fewer_leave_more(tree, ids, suspects, id)
   }
 }
 
 // Requests alone hold nothing, so they can't be stuck.
-proof fn someone_holds(tree: Tree, blocked: Set<Id>, ids: Set<Id>) {
-  require is_deadlock(tree, blocked, ids)
+proof fn someone_holds(tree: Tree, tied: Set<Id>, blocked: Set<Id>, ids: Set<Id>) {
+  require is_deadlock(tree, tied, blocked, ids)
   claim any id in ids { blocked.has(id) }
 
   first = ids.keys()[0]
@@ -73,18 +74,24 @@ proof fn any_rest_will_do(tree: Tree, stuck: Set<Id>, holder: Id, rest: Set<Id>)
 }
 
 // What's stuck has a request in it, which is short of slots that some holder has.
-proof fn holders_are_enough(tree: Tree, blocked: Set<Id>, stuck: Set<Id>, holders: [Id]) {
-  require is_deadlock(tree, blocked, stuck)
+proof fn holders_are_enough(
+  tree: Tree,
+  tied: Set<Id>,
+  blocked: Set<Id>,
+  stuck: Set<Id>,
+  holders: [Id],
+) {
+  require is_deadlock(tree, tied, blocked, stuck)
   require every id: Id { holders.has(id) == is_holder(tree, stuck, id) }
-  claim would_end(tree, stuck, holders)
+  claim would_end(tree, tied, stuck, holders)
 
   prove every ids: Set<Id> {
-    if is_stuck_within(tree, ids, stuck) and not ids.is_empty() {
+    if is_stuck_within(tree, tied, ids, stuck) and not ids.is_empty() {
       any id in ids { would_be_stopped(tree, id, holders) }
     }
   } by {
     first = ids.keys()[0]
-    prove is_suspect(tree, blocked, first) and has_wait_within(tree, first)
+    prove is_suspect(tree, tied, blocked, first) and has_wait_within(tree, first)
     wait = tree.branches.keys()
         .first_where(id => tree.branches[id].wants_slots() and tree.branches[id].is_within(first))
       else 0
@@ -125,54 +132,64 @@ proof fn below_a_holder(tree: Tree, stuck: Set<Id>, holders: [Id], id: Id, wait:
   }
 }
 
-proof fn more_victims_do_too(tree: Tree, stuck: Set<Id>, fewer: [Id], more: [Id]) {
+proof fn more_victims_do_too(tree: Tree, tied: Set<Id>, stuck: Set<Id>, fewer: [Id], more: [Id]) {
   require every id in fewer { more.has(id) }
-  claim if would_end(tree, stuck, fewer) { would_end(tree, stuck, more) }
+  claim if would_end(tree, tied, stuck, fewer) { would_end(tree, tied, stuck, more) }
 }
 
 // Whether `needed` has just the holders from `at` on that can't be spared.
 spec fn is_spared_down_to(
   tree: Tree,
+  tied: Set<Id>,
   stuck: Set<Id>,
   holders: [Id],
   needed: [Id],
   at: Int,
 ) -> Bool {
   0 <= at <= holders.size
-    and would_end(tree, stuck, holders[..at] + needed)
+    and would_end(tree, tied, stuck, holders[..at] + needed)
     and (needed.size == 0 or any i in at..holders.size {
       holders[i] == needed[0] and every victim in needed { holders[i..].has(victim) }
     })
     and every i in at..holders.size {
       if needed.has(holders[i]) {
-        not would_end(tree, stuck, holders[..i] + needed.filter(id => id != holders[i]))
+        not would_end(tree, tied, stuck, holders[..i] + needed.filter(id => id != holders[i]))
       }
     }
 }
 
-proof fn spare_or_keep(tree: Tree, stuck: Set<Id>, holders: [Id], needed: [Id], at: Int) {
+proof fn spare_or_keep(
+  tree: Tree,
+  tied: Set<Id>,
+  stuck: Set<Id>,
+  holders: [Id],
+  needed: [Id],
+  at: Int,
+) {
   require has_no_repeats(holders)
     and 0 <= at
-    and is_spared_down_to(tree, stuck, holders, needed, at + 1)
+    and is_spared_down_to(tree, tied, stuck, holders, needed, at + 1)
 
   spec kept = [holders[at]] + needed
   claim is_spared_down_to(
     tree,
+    tied,
     stuck,
     holders,
-    if would_end(tree, stuck, holders[..at] + needed) { needed } else { kept },
+    if would_end(tree, tied, stuck, holders[..at] + needed) { needed } else { kept },
     at,
   )
 
   prove every victim in needed { holders[at + 1..].has(victim) }
-  if not would_end(tree, stuck, holders[..at] + needed) {
+  if not would_end(tree, tied, stuck, holders[..at] + needed) {
     prove every i in at..holders.size {
       if kept.has(holders[i]) {
-        not would_end(tree, stuck, holders[..i] + kept.filter(id => id != holders[i]))
+        not would_end(tree, tied, stuck, holders[..i] + kept.filter(id => id != holders[i]))
       }
     } by {
       more_victims_do_too(
         tree,
+        tied,
         stuck,
         holders[..i] + kept.filter(id => id != holders[i]),
         if i == at {
@@ -187,23 +204,25 @@ proof fn spare_or_keep(tree: Tree, stuck: Set<Id>, holders: [Id], needed: [Id], 
 
 proof fn cheaper_are_not_enough(
   tree: Tree,
+  tied: Set<Id>,
   stuck: Set<Id>,
   holders: [Id],
   victims: [Id],
   cheaper: [Id],
 ) {
-  require is_cheapest_way(tree, stuck, holders, victims) and victims.size > 0
+  require is_cheapest_way(tree, tied, stuck, holders, victims) and victims.size > 0
   require every at, holder in holders {
     if holder == victims[0] {
       every id in cheaper { holders[..at].has(id) }
     }
   }
 
-  claim not would_end(tree, stuck, cheaper)
+  claim not would_end(tree, tied, stuck, cheaper)
 
   if holders.find(victims[0]) is some(at) {
     more_victims_do_too(
       tree,
+      tied,
       stuck,
       cheaper,
       holders[..at] + victims.filter(id => id != holders[at]),

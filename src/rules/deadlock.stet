@@ -2,12 +2,13 @@
 part of deadlock
 
 // Whether nothing else is going on below these branches, and each request among them is larger than
-// the room that they leave it.
-pub spec fn is_stuck(tree: Tree, ids: Set<Id>) -> Bool {
+// the room that they leave it. One that's `tied` is only stuck along with its parent.
+pub spec fn is_stuck(tree: Tree, tied: Set<Id>, ids: Set<Id>) -> Bool {
   opaque
   (every id in ids { tree.branches.has(id) }) and every id, branch in tree.branches {
     if ids.has(id) {
-      branch.phase is not :waiting or room_left(tree, ids, branch.ancestors) < branch.request.size
+      (branch.phase is not :waiting or room_left(tree, ids, branch.ancestors) < branch.request.size)
+        and (not tied.has(id) or (branch.parent() is some(parent) and ids.has(parent)))
     } else {
       every ancestor in branch.ancestors { not ids.has(ancestor) }
     }
@@ -18,13 +19,15 @@ pub spec fn has_wait_within(tree: Tree, top: Id) -> Bool {
   any _, wait in tree.branches { wait.wants_slots() and wait.is_within(top) }
 }
 
-pub spec fn is_suspect(tree: Tree, blocked: Set<Id>, id: Id) -> Bool {
+pub spec fn is_suspect(tree: Tree, tied: Set<Id>, blocked: Set<Id>, id: Id) -> Bool {
   tree.branches.get(id) is some(branch)
-    and (branch.wants_slots() or (blocked.has(id) and has_wait_within(tree, id)))
+    and (branch.wants_slots() or (blocked.has(id) and (has_wait_within(tree, id) or tied.has(id))))
 }
 
-pub spec fn is_deadlock(tree: Tree, blocked: Set<Id>, ids: Set<Id>) -> Bool {
-  not ids.is_empty() and is_stuck(tree, ids) and every id in ids { is_suspect(tree, blocked, id) }
+pub spec fn is_deadlock(tree: Tree, tied: Set<Id>, blocked: Set<Id>, ids: Set<Id>) -> Bool {
+  not ids.is_empty()
+    and is_stuck(tree, tied, ids)
+    and every id in ids { is_suspect(tree, tied, blocked, id) }
 }
 
 // Whether a stuck branch has a part in the deadlock, and isn't just a request that's queued behind
@@ -36,10 +39,16 @@ pub spec fn is_cause(tree: Tree, stuck: Set<Id>, id: Id) -> Bool {
 }
 
 // Those are enough to justify a stop, since they'd be deadlocked without the others.
-pub proof fn causes_are_enough(tree: Tree, blocked: Set<Id>, stuck: Set<Id>, causes: Set<Id>) {
-  require is_deadlock(tree, blocked, stuck)
+pub proof fn causes_are_enough(
+  tree: Tree,
+  tied: Set<Id>,
+  blocked: Set<Id>,
+  stuck: Set<Id>,
+  causes: Set<Id>,
+) {
+  require is_deadlock(tree, tied, blocked, stuck)
   require every id: Id { causes.has(id) == is_cause(tree, stuck, id) }
-  claim is_deadlock(tree, blocked, causes)
+  claim is_deadlock(tree, tied, blocked, causes)
 
   prove every id in causes {
     room_left(tree, causes, tree.branches[id].ancestors)
@@ -48,7 +57,7 @@ pub proof fn causes_are_enough(tree: Tree, blocked: Set<Id>, stuck: Set<Id>, cau
     holdings.fewer_leave_more(tree, stuck, causes, id)
   }
 
-  prove is_stuck(tree, causes)
+  prove is_stuck(tree, tied, causes)
 
   if causes.is_empty() { holdings.all_is_left(tree, stuck, stuck.keys()[0]) }
 }
@@ -58,10 +67,10 @@ pub spec fn would_be_stopped(tree: Tree, id: Id, victims: [Id]) -> Bool {
 }
 
 // Whether nothing would be left stuck, after stopping `victims` and everything below them.
-pub spec fn would_end(tree: Tree, stuck: Set<Id>, victims: [Id]) -> Bool {
+pub spec fn would_end(tree: Tree, tied: Set<Id>, stuck: Set<Id>, victims: [Id]) -> Bool {
   opaque
   every ids: Set<Id> {
-    if is_stuck_within(tree, ids, stuck) and not ids.is_empty() {
+    if is_stuck_within(tree, tied, ids, stuck) and not ids.is_empty() {
       any id in ids { would_be_stopped(tree, id, victims) }
     }
   }
@@ -77,14 +86,29 @@ pub spec fn is_holder(tree: Tree, stuck: Set<Id>, holder: Id) -> Bool {
   }
 }
 
+// Whether `id` is a holder that isn't a stage, or is the nearest branch above one that is.
+pub spec fn is_candidate(tree: Tree, stages: Set<Id>, stuck: Set<Id>, id: Id) -> Bool {
+  stuck.has(id) and any holder in stuck {
+    is_holder(tree, stuck, holder)
+      and tree.branches.get(holder) is some(branch)
+      and whole_around(branch, stages) == id
+  }
+}
+
 // Whether `victims` would end the deadlock, and none of them could be spared even if every holder
 // with less work were stopped in its place.
-pub spec fn is_cheapest_way(tree: Tree, stuck: Set<Id>, holders: [Id], victims: [Id]) -> Bool {
-  would_end(tree, stuck, victims)
+pub spec fn is_cheapest_way(
+  tree: Tree,
+  tied: Set<Id>,
+  stuck: Set<Id>,
+  holders: [Id],
+  victims: [Id],
+) -> Bool {
+  would_end(tree, tied, stuck, victims)
     and (every victim in victims { holders.has(victim) })
     and every at, holder in holders {
       if victims.has(holder) {
-        not would_end(tree, stuck, holders[..at] + victims.filter(id => id != holder))
+        not would_end(tree, tied, stuck, holders[..at] + victims.filter(id => id != holder))
       }
     }
 }
