@@ -1,11 +1,12 @@
 // Asks the kernel what each parent is doing, to tell whether it can lend and whether it's stuck.
 //
 // Silence proves nothing. A branch is only *blocked* if every one of its threads is asleep in a
-// wait that nothing but its own descendants can end.
+// wait that nothing but its own descendants can end, or the rest of a pipeline that can't go on.
 import ./branches { Branch, Tree }
 import ./census { Census }
 import ./ledger { Id }
 import ./meter { Meter, Reading }
+import ./pipelines { Peers, Pipelines }
 import ./pipes { Holders }
 import ./procfs { Descriptor, ProcessStat }
 
@@ -47,7 +48,17 @@ const patience = 500ms
 // A thread that has run since an earlier look has a higher count of context switches.
 data Sleeper { thread: Int, switches: Int, wait: Wait }
 
-type Wait = child | pipe(Descriptor)
+type Wait = child | pipe(Descriptor) | inherited_pipe(Descriptor)
+
+fn pipes_of(sleepers: [Sleeper]) -> List<Descriptor> {
+  sleepers.filter_map(each => match each.wait {
+    :child => none
+    :pipe(pipe) | :inherited_pipe(pipe) => pipe
+  })
+}
+
+// All the threads of a branch that's waiting on an inherited pipe.
+data Sleep { sleepers: List<Sleeper>, since: MonotonicTime }
 
 type Watch {
   sleepers: List<Sleeper>? = none,  // all of its threads, if all were waiting on descendants
@@ -57,11 +68,18 @@ type Watch {
   busier_since: MonotonicTime? = none,
 }
 
-pub type Observer { watches: Map<Id, Watch> = Map() }
+pub type Observer {
+  watches: Map<Id, Watch> = Map(),
+  sleeps: Map<Id, Sleep> = Map(),
+  // Following pipes is slow, so what was found is used for a while. A stop never rests on that.
+  holders: Holders = Holders.new(),
+  holders_expire_at: MonotonicTime? = none,
+  pub readonly pipelines: Pipelines = Pipelines {},  // as of the last look
+}
 
 pub fn Observer.new() -> Observer { Observer {} }
 
-// Returns the activity of each branch that has children.
+// Returns the activity of each branch that has children, or is blocked on a pipe.
 pub fn Observer.observe(edit self, tree: Tree, census: Census) -> Map<Id, Activity> {
   claim if succeeds { @has_seen(tree) }
 
@@ -77,6 +95,14 @@ pub fn Observer.observe(edit self, tree: Tree, census: Census) -> Map<Id, Activi
     branches.ancestors_are_parents(tree, branch.id)
   }
 
+  asking = Set.of(tree.branches.values().filter(each => each.wants_slots()).map(each => each.job()))
+  var sights = Map<Id, Sight>()
+  for id, branch in tree.branches {
+    if branch.phase is not :waiting and branch.depth() > 0 and asking.has(branch.job()) {
+      sights[id] = look(census, id, committed)
+    }
+  }
+
   children = census.keepers.keys().group_by(id => tree.branches[id].parent())
   for id in parents {
     reading = read_meter(census, id, children.get(id) else [])
@@ -86,34 +112,78 @@ pub fn Observer.observe(edit self, tree: Tree, census: Census) -> Map<Id, Activi
     })
 
     watch.meter.update(reading, now)
-    sight = look(census, id, committed)
+    sight = sights.get(id) else look(census, id, committed)
     is_waiting = sight is :waiting_on_descendants(sleepers) and watch.sleepers == sleepers
     activities[id] = watch.update(sight, now)
     watch.note_effort(effort_seen(activities[id], is_waiting), now)
   }
 
+  @note_sleeps(sights, now)
+  @pipelines = @find_pipelines(tree, census, blocked(activities), now)
+  for id, _ in @pipelines.peers { activities[id] = :blocked }
   activities
 }
 
-pub fn Observer.has_pipe_waits(self) -> Bool {
-  @watches.any((_, watch) => not watch.pipes().is_empty())
+fn Observer.note_sleeps(edit self, sights: Map<Id, Sight>, now: MonotonicTime) {
+  var sleeps = Map<Id, Sleep>()
+  for id, sight in sights {
+    :waiting_on_others(sleepers) = sight else continue
+    sleeps[id] = if @sleeps.get(id) is some(sleep) and sleep.sleepers == sleepers {
+      sleep
+    } else {
+      Sleep { sleepers, since: now }
+    }
+  }
+
+  @sleeps = sleeps
 }
 
-// A branch may have handed an end of its own pipe to a service outside it. This has each that did
-// begin its patience again.
-pub fn Observer.excuse_shared_pipes(edit self, tree: Tree, census: Census) {
-  holders = Holders.find()
+fn Observer.find_pipelines(
+  edit self,
+  tree: Tree,
+  census: Census,
+  blocked_parents: Set<Id>,
+  now: MonotonicTime,
+) -> Pipelines {
+  var waits = Map<Id, List<Descriptor>>()
+  for id, sleep in @sleeps {
+    if now - sleep.since >= patience { waits[id] = pipes_of(sleep.sleepers) }
+  }
+
+  if not waits.is_empty() and now >= (@holders_expire_at else now) { @find_holders() }
+  for id in blocked_parents { waits[id] = @watches[id].pipes() }
+
+  var asleep: Peers = Map()
+  for id, pipes in waits {
+    if @holders.peers(pipes, id, tree, census) is some(peers) { asleep[id] = peers }
+  }
+
+  Pipelines.of(tree, blocked_parents, asleep)
+}
+
+// Doing this again mustn't take more than a twentieth of a processor.
+fn Observer.find_holders(edit self) {
+  began = Clock.monotonic()
+  @holders = Holders.find()
+  @holders_expire_at = began + max(1s, (Clock.monotonic() - began) * 20)
+}
+
+pub fn Observer.has_pipe_waits(self) -> Bool {
+  not @sleeps.is_empty() or @watches.any((_, watch) => not watch.pipes().is_empty())
+}
+
+// Finds who has each pipe now. A branch may have handed an end of its own pipe to a service outside
+// it, and each that did begins its patience again.
+pub fn Observer.follow_pipes(edit self, tree: Tree, census: Census) {
+  @find_holders()
   for id in @watches.keys() {
-    if not @watches[id].pipes().all(pipe => holders.are_within(pipe, id, tree, census)) {
+    if not @watches[id].pipes().all(pipe => @holders.are_within(pipe, id, tree, census)) {
       @watches[id].sleepers = none
     }
   }
 }
 
-fn Watch.pipes(self) -> List<Descriptor> {
-  sleepers = @sleepers else return []
-  sleepers.filter_map(each => if each.wait is :pipe(pipe) { pipe } else { none })
-}
+fn Watch.pipes(self) -> List<Descriptor> { pipes_of(@sleepers else []) }
 
 pub spec fn Observer.has_seen(self, tree: Tree) -> Bool {
   every _, branch in tree.branches {
@@ -162,7 +232,11 @@ fn read_meter(census: Census, id: Id, children: [Id]) -> Reading {
 }
 
 // What a branch's threads were doing at one look.
-type Sight = running | napping | waiting_on_descendants(List<Sleeper>)
+type Sight =
+  | running
+  | napping
+  | waiting_on_descendants(List<Sleeper>)
+  | waiting_on_others(List<Sleeper>)  // Some are on inherited pipes.
 
 // Threads are read one after another, so one look can't show that all were asleep together. Two
 // looks with the same counts of switches do.
@@ -192,11 +266,7 @@ fn look(census: Census, id: Id, committed: Set<Int>) -> Sight {
       if state.letter is 'R' | 'D' { return :running }
       may_wake = may_wake or state.letter != 'S'
       if may_wake { continue }
-      found: Wait? = if committed.has(pid) {
-        :child
-      } else {
-        wait_on_descendants(census, id, process, thread)
-      }
+      found: Wait? = if committed.has(pid) { :child } else { wait_of(census, id, process, thread) }
 
       if found is some(wait) {
         sleepers.push(Sleeper { thread, switches: state.switches, wait })
@@ -206,14 +276,16 @@ fn look(census: Census, id: Id, committed: Set<Int>) -> Sight {
     }
   }
 
-  if may_wake {
-    :napping
+  if may_wake { return :napping }
+  sleepers.sort_by(each => each.thread)
+  if sleepers.any(each => each.wait is :inherited_pipe(_)) {
+    :waiting_on_others(sleepers)
   } else {
-    :waiting_on_descendants(sleepers.sorted_by(each => each.thread))
+    :waiting_on_descendants(sleepers)
   }
 }
 
-fn wait_on_descendants(census: Census, id: Id, process: ProcessStat, thread: Int) -> Wait? {
+fn wait_of(census: Census, id: Id, process: ProcessStat, thread: Int) -> Wait? {
   // A handler for this one signal means that the wait may have a time limit. A shell that catches
   // every signal, to run its exit trap, catches the virtual timer's too.
   if process.catches(:alrm) and not process.catches(:vtalrm) { return none }
@@ -233,5 +305,9 @@ fn wait_on_descendants(census: Census, id: Id, process: ProcessStat, thread: Int
   }
 
   keeper = try census.keepers.get(id)
-  :pipe(try pipes.inner_pipe(pid, thread, keeper.identity.pid))
+  pipe = try pipes.unnamed_pipe(pid, thread)
+
+  // A splice names its input first, even while it's waiting for its output.
+  if function.contains("pipe_wait_writable") and not pipe.can_write() { return none }
+  if pipes.is_inner(pipe, keeper.identity.pid) { :pipe(pipe) } else { :inherited_pipe(pipe) }
 }

@@ -83,12 +83,13 @@ fn Broker.observe(edit self, traced: Census) {
 
   @activities = @observer.observe(@tree, traced)
 
-  // Following pipes is slow, so it's left until a stop depends on it. The second look catches a
-  // branch that was woken meanwhile.
+  // Following pipes is slow, so it's only sure to be done when a stop depends on it. The second
+  // look catches a branch that was woken meanwhile.
+  stages = @observer.pipelines.stages
   if @observer.has_pipe_waits()
-      and deadlock.find(@tree, activity.blocked(@activities), Set(), traced.work(@tree))
+      and deadlock.find(@tree, activity.blocked(@activities), stages, traced.work(@tree))
         is not none {
-    @observer.excuse_shared_pipes(@tree, traced)
+    @observer.follow_pipes(@tree, traced)
     @activities = @observer.observe(@tree, traced)
   }
 }
@@ -110,10 +111,11 @@ fn Broker.break_deadlocks(edit self, traced: Census) -> List<Text> {
   claim if (old @observer).has_seen(old @tree) { @observer.has_seen(@tree) }
 
   blocked = activity.blocked(@activities)
+  pipelines = @observer.pipelines
   work = traced.work(@tree)
   var reports = List<Text>()
-  while deadlock.find(@tree, blocked, Set(), work) is some(found) {
-    report = "{Clock.now()}: {wording.stop_report(@tree, found, work)}"
+  while deadlock.find(@tree, blocked, pipelines.stages, work) is some(found) {
+    report = "{Clock.now()}: {wording.stop_report(@tree, found, work, pipelines)}"
     @tree.stop(found.victim, report)
     @turns.note_stop(@tree.branches[found.victim].job())
     reports.push(report)
@@ -169,7 +171,13 @@ fn Broker.draw(self, traced: Census) -> Text {
   proved require has_efforts(@tree, @observer.efforts())
 
   verdicts = Map.of_pairs(@turns.review(@tree, activity.idle(@activities), @observer.efforts()))
-  view.Scene { tree: @tree, census: traced, activities: @activities, verdicts }.text()
+  view.Scene {
+    tree: @tree,
+    census: traced,
+    activities: @activities,
+    peers: @observer.pipelines.peers,
+    verdicts,
+  }.text()
 }
 
 fn Broker.receive(

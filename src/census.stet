@@ -12,6 +12,7 @@ pub type Census {
   members: Map<Id, List<ProcessStat>> = Map(),
   // The branch of each process that has been traced, or none if it's outside every job.
   owners: Map<Int, Id?> = Map(),
+  requests: Map<Int, Id> = Map(),  // by their keepers, for the branches that are still waiting
   parents: Set<Int> = Set(),
 }
 
@@ -104,6 +105,7 @@ fn Census.trace(edit self, tree: Tree, process: ProcessStat, keeps: Id?, marked:
     @keepers[id] = process
     branch = tree.branches[id]
     @owners[pid] = if branch.phase is :waiting { branch.parent() } else { id }
+    if branch.phase is :waiting { @requests[pid] = id }
     return
   }
 
@@ -119,6 +121,11 @@ fn Census.trace(edit self, tree: Tree, process: ProcessStat, keeps: Id?, marked:
 }
 
 pub fn Census.branch_of(self, pid: Int) -> Id? { try @owners.get(pid) }
+
+// As `branch_of`, except that a keeper that's still waiting stands for its own request.
+pub fn Census.branch_or_request_of(self, pid: Int) -> Id? {
+  @requests.get(pid) else @branch_of(pid)
+}
 
 pub fn Census.branch_kept_by(self, pid: Int) -> Id? {
   id = try @branch_of(pid)

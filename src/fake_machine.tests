@@ -107,3 +107,9 @@ pub fn Machine.held_by(self, job: Id) -> Int {
   tree = @broker.tree
   tree.branches.values().filter(each => each.job() == job).sum(each => tree.ledger.kept(each.id))
 }
+
+pub fn Machine.drawing(edit self) -> Text {
+  @run_round([Call { caller: 1, message: :tree }])
+  some(:tree(text)) = @broker.reply_to(:drawing) else panic("the tree is always there")
+  text
+}

@@ -51,8 +51,8 @@ data Laid { request: Id, stages: List<Processes> }
 fn Pipeline.lay(self, edit machine: Machine, parent: Id, mount: Int = pipe_mount) -> Laid {
   stages = List.filled_by(@begun.size, at => begin(edit machine, parent, @begun[at], at))
   request = machine.ask(parent, @last)
+  for processes in stages { spawn(Fake { ..user(processes), asleep_in: @wait() }) }
   for at, processes in stages {
-    spawn(Fake { ..user(processes), asleep_in: @wait() })
     for process in processes { open_end(process.pid, 3, @near(), inode(parent, at), mount) }
     next = stages.get(at + 1).map(each => each.map(process => process.pid))
     for pid in next else [keeper_pid(request)] {
@@ -153,4 +153,36 @@ test "of ensembles whose pipelines fill the machine, just the one with the least
   }
 
   expect machine.victims_after(8s) == [ensembles[cheapest]]
+}
+
+test "a stage that splices isn't taken to be waiting for its input when its output is full" {
+  var machine = Machine.new(4)
+  job = machine.hold(none, 1, :waits)
+  laid = Pipeline { begun: [:run(2)], last: 3, flows_on: false }.lay(edit machine, job)
+  is_output = each(true, false)
+  asleep_in = if is_output { "pipe_wait_writable" } else { "pipe_wait_readable" }
+  spawn(Fake { ..user(laid.stages[0]), asleep_in })
+  expect machine.victims_after(3s).is_empty() == is_output
+}
+
+test "a stop doesn't rest on an earlier look at who had a pipe" {
+  var machine = Machine.new(4)
+  job = machine.hold(none, 1, :dozes)
+  _ = Pipeline { begun: [:run(2)], last: 3, flows_on: false }.lay(edit machine, job)
+  expect machine.victims_after(500ms * each(2..8)) == []
+  machine.behave(job, :waits)
+  expect machine.victims_after(500ms) == []
+
+  spawn(Fake { pid: 5000 })
+  open_end(5000, 4, :writing, inode(job, 0))
+  expect machine.victims_after(3s) == []
+}
+
+test "the tree says whom a blocked stage is waiting for" {
+  var machine = Machine.new(4)
+  _ = machine.hold(none, 2)
+  job = machine.hold(none, 1, :waits)
+  _ = Pipeline { begun: [:run(2)], last: 2, flows_on: true }.lay(edit machine, job)
+  expect machine.victims_after(2s) == []
+  expect machine.drawing().contains("blocked on a pipe, waiting for #4\n")
 }

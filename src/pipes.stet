@@ -1,33 +1,35 @@
-// Tells whether anything outside a branch could end a wait on a pipe.
+// Tells who could end a wait on a pipe.
 import ./branches { Tree }
 import ./census { Census }
 import ./ledger { Id }
 import ./procfs { Descriptor, OpenFile }
 
-// The pipe that a thread is waiting on, if that was made inside its branch. Anyone could open a
-// named pipe, and one that the keeper has open too was inherited from outside.
-pub fn inner_pipe(pid: Int, thread: Int, keeper: Int) -> Descriptor? {
+// The pipe that a thread is waiting on, unless it's a named one, which anyone could open.
+pub fn unnamed_pipe(pid: Int, thread: Int) -> Descriptor? {
   pipe = try procfs.descriptor(pid, try procfs.first_argument(pid, thread))
-  kept = try procfs.numbers_in("/proc/{keeper}/fdinfo")
-  is_inner = procfs.is_unnamed(pid, pipe.file)
-    and kept.all(
-      number => procfs.descriptor(keeper, number) is some(each) and each.file != pipe.file
-    )
-  if is_inner { pipe } else { none }
+  if procfs.is_unnamed(pid, pipe.file) { pipe } else { none }
 }
 
-data Holder { pid: Int, access: Int }
+// Whether a pipe was made inside a branch. One that the keeper has open too was inherited.
+pub fn is_inner(pipe: Descriptor, keeper: Int) -> Bool {
+  kept = procfs.numbers_in("/proc/{keeper}/fdinfo") else return false
+  kept.all(number => procfs.descriptor(keeper, number) is some(each) and each.file != pipe.file)
+}
+
+data Holder { pid: Int, end: Descriptor }
 
 // Who has each file open.
 pub type Holders { by_file: Map<OpenFile, List<Holder>> = Map() }
+
+pub fn Holders.new() -> Holders { Holders {} }
 
 // This is slow, since it reads every descriptor on the machine that the kernel will show.
 pub fn Holders.find() -> Holders {
   var holders = Holders {}
   for pid in procfs.numbers_in("/proc") else [] {
     for number in procfs.numbers_in("/proc/{pid}/fdinfo") else [] {
-      Descriptor { file, access } = procfs.descriptor(pid, number) else continue
-      holders.by_file.get_or_insert(file, []).push(Holder { pid, access })
+      end = procfs.descriptor(pid, number) else continue
+      holders.by_file.get_or_insert(end.file, []).push(Holder { pid, end })
     }
   }
 
@@ -38,8 +40,25 @@ pub fn Holders.find() -> Holders {
 // then that's with another user's process, or on its way through a socket.
 pub fn Holders.are_within(self, pipe: Descriptor, id: Id, tree: Tree, census: Census) -> Bool {
   holders = @by_file.get(pipe.file) else return false
-  holders.any(each => each.access != pipe.access)
+  holders.any(each => each.end.faces(pipe))
     and holders.all(
       each => census.branch_of(each.pid) is some(owner) and tree.branches[owner].is_within(id)
     )
+}
+
+// The branches, apart from `id`, that have the other ends of its pipes. Returns none if one of
+// those is outside its job, or nowhere to be seen.
+pub fn Holders.peers(self, pipes: [Descriptor], id: Id, tree: Tree, census: Census) -> List<Id>? {
+  var peers = Set<Id>()
+  for pipe in pipes {
+    others = (try @by_file.get(pipe.file)).filter(each => each.end.faces(pipe))
+    if others.is_empty() { return none }
+    for other in others {
+      peer = try census.branch_or_request_of(other.pid)
+      if tree.branches[peer].job() != tree.branches[id].job() { return none }
+      if peer != id { peers.add(peer) }
+    }
+  }
+
+  peers.keys().sorted()
 }

@@ -230,6 +230,17 @@ pub data OpenFile { mount: Int, inode: Int }
 pub data Descriptor { file: OpenFile, access: Int }
 
 const access_bits = 3  // O_ACCMODE
+const read_only = 0
+const write_only = 1
+
+pub fn Descriptor.can_write(self) -> Bool { @access != read_only }
+fn Descriptor.can_read(self) -> Bool { @access != write_only }
+
+// Whether one of these could end a wait on the other. A pipe can be opened for both uses at once.
+pub fn Descriptor.faces(self, other: Descriptor) -> Bool {
+  @file == other.file
+    and ((@can_read() and other.can_write()) or (@can_write() and other.can_read()))
+}
 
 pub fn descriptor(pid: Int, number: Int) -> Descriptor? {
   info = try read_entry("/proc/{pid}/fdinfo/{number}")

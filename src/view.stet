@@ -5,12 +5,14 @@ import ./branches { Branch, Tree }
 import ./census { Census }
 import ./fairness { Verdict }
 import ./ledger { Id }
+import ./pipelines { Peers }
 import ./wording { numbers, seconds, slots }
 
 pub data Scene {
   tree: read Tree,
   census: read Census,
   activities: read Map<Id, Activity>,
+  peers: read Peers,
   verdicts: Map<Id, Verdict>,
 }
 
@@ -98,7 +100,7 @@ fn Scene.state(self, branch: Branch) -> Text {
     none => "running"
     some(:working) => "running, so not lending"
     some(:resting) => "idle, but may wake by itself"
-    some(:blocked) => "blocked on its children"
+    some(:blocked) => @reason_for_block(branch)
   }
 
   if @census.keepers.has(branch.id) { return doing }
@@ -108,6 +110,15 @@ fn Scene.state(self, branch: Branch) -> Text {
   }
 
   "{doing}; its client died and left pid {orphans.map(pid => "{pid}").join(", ")}"
+}
+
+fn Scene.reason_for_block(self, branch: Branch) -> Text {
+  peers = @peers.get(branch.id) else []
+  if peers.all(peer => @tree.branches[peer].is_within(branch.id)) {
+    return "blocked on its children"
+  }
+
+  "blocked on a pipe, waiting for {numbers(peers)}"
 }
 
 fn Scene.reason_to_wait(self, branch: Branch, verdict: Verdict) -> Text {

@@ -44,7 +44,8 @@ test "the tree shows who holds what, and why the others wait" {
   activities = Map.of_pairs([(sweep, Activity.resting), (ensemble, Activity.blocked)])
   verdicts =
     Map.of_pairs(Turns.new().review(tree, activity.idle(activities), all_are(tree, :waiting)))
-  expect Scene { tree, census: traced, activities, verdicts }.text() == """
+  peers: Peers = Map()
+  expect Scene { tree, census: traced, activities, peers, verdicts }.text() == """
     5 slots: 4 held, 1 free. 4 requests waiting.
 
     BRANCH                         JOB  HOLDS  LENT  WORK   STATE

@@ -4,6 +4,7 @@ import ./branches { Branch, Tree }
 import ./deadlock { Deadlock }
 import ./holdings { Holdings }
 import ./ledger { Id }
+import ./pipelines { Pipelines }
 
 // A job chooses its own label, so it mustn't be able to control a terminal or forge a line.
 pub fn title(branch: Branch) -> Text {
@@ -17,13 +18,20 @@ pub fn seconds(time: Duration) -> Text { "{time.float_seconds().to_fixed(2)}s" }
 
 const max_listed = 4
 
-pub fn numbers(ids: [Id]) -> Text {
-  listed = ids.first_items(max_listed).map(id => "#{id}").join(", ")
+pub fn numbers(ids: [Id]) -> Text { first_few(ids, id => "#{id}") }
+
+fn first_few(ids: [Id], name: fn(Id) -> Text) -> Text {
+  listed = ids.first_items(max_listed).map(name).join(", ")
   if ids.size > max_listed { "{listed} and {ids.size - max_listed} more" } else { listed }
 }
 
 // Says which branch is being stopped, and lists the waits that justify it.
-pub fn stop_report(tree: Tree, found: Deadlock, work: Map<Id, Duration>) -> Text {
+pub fn stop_report(
+  tree: Tree,
+  found: Deadlock,
+  work: Map<Id, Duration>,
+  pipelines: Pipelines,
+) -> Text {
   proved require found.candidates.has(found.victim) and found.stuck.has(found.victim)
   proved require every id in found.stuck { tree.branches.has(id) and work.has(id) }
   claim never panics
@@ -40,6 +48,7 @@ pub fn stop_report(tree: Tree, found: Deadlock, work: Map<Id, Duration>) -> Text
   }
 
   report.add(".")
+  if found.stuck.has_any(pipelines.stages) { report.add(" A pipeline is only stopped as a whole.") }
 
   holdings = Holdings.of(tree, found.stuck)
   ids = found.stuck.keys().sorted_by(id => tree.branches[id].path())
@@ -61,11 +70,19 @@ pub fn stop_report(tree: Tree, found: Deadlock, work: Map<Id, Duration>) -> Text
       report.add(describe_wait(tree, holdings, id))
     } else {
       held = if branch.phase is :running { branch.request.size } else { 0 }
-      report.add("holds {slots(held)}, has done {seconds(work[id])} of work, and is blocked on:")
+      report.add("holds {slots(held)}, has done {seconds(work[id])} of work, ")
+      report.add(describe_block(tree, id, pipelines.peers.get(id) else []))
     }
   }
 
   report
+}
+
+fn describe_block(tree: Tree, id: Id, peers: [Id]) -> Text {
+  if peers.is_empty() { return "and is blocked on:" }
+  on_pipe = "waits on a pipe for {first_few(peers, peer => title(tree.branches[peer]))}"
+  has_children = tree.branches.any((_, branch) => branch.parent() == id)
+  if has_children { "{on_pipe}, and is blocked on:" } else { "and {on_pipe}" }
 }
 
 fn describe_wait(tree: Tree, holdings: Holdings, id: Id) -> Text {
