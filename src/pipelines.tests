@@ -49,7 +49,21 @@ fn processes_of(id: Id, parent: Id) -> Processes {
 data Laid { request: Id, stages: List<Processes> }
 
 fn Pipeline.lay(self, edit machine: Machine, parent: Id, mount: Int = pipe_mount) -> Laid {
-  stages = List.filled_by(@begun.size, at => begin(edit machine, parent, @begun[at], at))
+  stages = @begin(edit machine, parent)
+  @complete(edit machine, parent, stages, mount)
+}
+
+fn Pipeline.begin(self, edit machine: Machine, parent: Id) -> List<Processes> {
+  List.filled_by(@begun.size, at => begin(edit machine, parent, @begun[at], at))
+}
+
+fn Pipeline.complete(
+  self,
+  edit machine: Machine,
+  parent: Id,
+  stages: List<Processes>,
+  mount: Int = pipe_mount,
+) -> Laid {
   request = machine.ask(parent, @last)
   for processes in stages { spawn(Fake { ..user(processes), asleep_in: @wait() }) }
   for at, processes in stages {
@@ -185,4 +199,14 @@ test "the tree says whom a blocked stage is waiting for" {
   _ = Pipeline { begun: [:run(2)], last: 2, flows_on: true }.lay(edit machine, job)
   expect machine.victims_after(2s) == []
   expect machine.drawing().contains("blocked on a pipe, waiting for #4\n")
+}
+
+test "slots aren't saved for a wide request that needs a pipeline to end, while that waits for them" {
+  var machine = Machine.new(4)
+  job = machine.hold(none, 1, :waits)
+  pipeline = Pipeline { begun: [:run(2)], last: 2, flows_on: true }
+  stages = pipeline.begin(edit machine, job)
+  _ = machine.ask(none, 3)
+  laid = pipeline.complete(edit machine, job, stages)
+  expect machine.victims_after(3s) == [] and machine.is_running(laid.request)
 }
