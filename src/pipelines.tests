@@ -210,3 +210,41 @@ test "slots aren't saved for a wide request that needs a pipeline to end, while 
   laid = pipeline.complete(edit machine, job, stages)
   expect machine.victims_after(3s) == [] and machine.is_running(laid.request)
 }
+
+type Asker = new_job | other_job | same_job
+
+const shapes: List<Stages> = [[:run(1)], [:run(2)], [:run(2), :plain], [:wrapped(2), :run(1)]]
+
+test "a pipeline that fits and a wide request never wait for each other" {
+  set_time_limit(120s)
+  pipeline = Pipeline { begun: shapes[each(0..shapes.size)], last: each(1, 2), flows_on: true }
+  asker = each(Asker.all)
+  size = each(3..=capacity)
+  var machine = Machine.new(capacity + 1)
+  solver = machine.hold(none, 1)
+  job = machine.hold(none, 1, :waits)
+  parent = if asker is not :same_job and each(true, false) {
+    machine.hold(job, 1, :waits)
+  } else {
+    job
+  }
+
+  above: Id? = match asker {
+    :new_job => none
+    :other_job => machine.hold(none, 1, :waits)
+    :same_job => job
+  }
+
+  stages = pipeline.begin(edit machine, parent)
+  machine.settle()
+  wide = machine.ask(above, size)
+  if machine.is_running(wide) { return }
+  request = pipeline.complete(edit machine, parent, stages).request
+  expect machine.victims_after(2s) == []
+
+  // The pipeline goes first just when the solver's end wouldn't be enough for the wide request.
+  needs_its_end = size + pipeline.width() - pipeline.last > capacity + 1
+  expect machine.is_running(request) == needs_its_end
+  machine.end(solver)
+  expect machine.is_running(wide) != needs_its_end
+}
