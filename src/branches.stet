@@ -65,6 +65,9 @@ pub type Tree {
   pub readonly ledger: Ledger,
   pub readonly last_id: Size = 0,
   pub readonly stops: List<Stop> = [],
+  // The rest is what the last look showed, and isn't saved.
+  pub readonly blocked_stages: Set<Id> = Set(),  // They're waiting on the rest of their pipelines.
+  pub readonly awaited: Set<Id> = Set(),         // the requests that those can't go on without
 }
   claim is_forest(@branches, @last_id)
   claim is_booked(@branches, @ledger)
@@ -163,6 +166,11 @@ pub fn Tree.admit(edit self, parent: Id?, take request: Request, earlier_ticks: 
 fn ancestors_under(branches: Map<Id, Branch>, parent: Id?) -> List<Id> {
   id = parent else return []
   [id] + branches[id].ancestors
+}
+
+pub fn Tree.note_pipelines(edit self, take blocked_stages: Set<Id>, take awaited: Set<Id>) {
+  @blocked_stages = blocked_stages
+  @awaited = awaited
 }
 
 // The ancestors of `branch` that are waiting on their children, nearest first.

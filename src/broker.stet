@@ -73,6 +73,8 @@ pub fn Broker.run_round(edit self, calls: [Call]) -> Outcome {
   @tree.settle_loans(idle)
   reports = @break_deadlocks(traced)
   @turns.note_time(@tree, Clock.monotonic())
+  pipelines = @observer.pipelines
+  @tree.note_pipelines(pipelines.blocked_stages(), pipelines.awaited(@tree))
   _ = @turns.grant_due(edit @tree, idle, @observer.efforts())
   if calls.any(call => call.message is :tree) { @drawing = @draw(traced) }
   Outcome { tickets, reports, signals: @due_signals(traced) }

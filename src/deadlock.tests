@@ -2,6 +2,7 @@ import ./activity { Effort }
 import ./fairness { Turns }
 import ./helpers { all_are, all_ids, ask, finish, hold }
 import ./ledger { Count }
+import ./pipelines { Peers, Pipelines }
 
 // Each branch has done the given seconds of work, or else none.
 fn victim(tree: Tree, blocked: Set<Id>, seconds: [(Id, Int)] = [], stages: [Id] = []) -> Id? {
@@ -209,4 +210,52 @@ fn check_no_stall(tree: Tree, effort: Effort, asks: Int) {
 test "saving slots up never hangs parents that wait in an event loop, or spin" {
   set_time_limit(120s)
   check_no_stall(Tree.new(4), each(Effort.quiet, Effort.computing), 6)
+}
+
+// Pipes each running branch with no children to its youngest sibling that's waiting.
+fn pipe_siblings(tree: Tree) -> Peers {
+  var peers: Peers = Map()
+  for id, branch in tree.branches {
+    if branch.phase is not :running or branch.depth() == 0 or parents_in(tree).has(id) { continue }
+    siblings = tree.branches.values().filter(each => each.parent() == branch.parent())
+    if siblings.last_where(each => each.wants_slots()) is some(next) { peers[id] = [next.id] }
+  }
+
+  peers
+}
+
+// As `play_out`, but a stage doesn't finish until the next has begun.
+fn play_pipelines(take tree: Tree, take peers: Peers) -> (Tree, List<Id>) {
+  var turns = Turns.new()
+  loop {
+    idle = all_ids(tree)
+    tree.settle_loans(idle)
+    piped = Pipelines.of(tree, parents_in(tree), peers)
+    tree.note_pipelines(piped.blocked_stages(), piped.awaited(tree))
+    _ = turns.grant_due(edit tree, idle, all_are(tree, :waiting))
+    peers.retain((_, next) => tree.branches[next[0]].wants_slots())
+    leaf = tree.ledger.accounts.keys()
+        .first_where(id => { not parents_in(tree).has(id) and not peers.has(id) })
+      else return (tree, peers.keys())
+
+    finish(edit tree, leaf)
+  }
+}
+
+fn check_pipelines(tree: Tree, asks: Int) {
+  peers = pipe_siblings(tree)
+  if not peers.is_empty() {
+    found = victim(tree, parents_in(tree).union(Set.of(peers.keys())), stages: peers.keys())
+    (rest, stages) = play_pipelines(tree, peers)
+    if found is some(id) { expect rest.branches.has(id) and not peers.has(id) }
+    expect rest.branches.is_empty() == (victim(rest, all_ids(rest), stages: stages) is none)
+  }
+
+  if asks == 0 { return }
+  for next in with_one_more(tree) { check_pipelines(next, asks - 1) }
+}
+
+test "a deadlock through pipelines is only found if the jobs would hang, and every hang is found" {
+  set_time_limit(120s)
+  check_pipelines(Tree.new(each(3, 4)), 6)
 }

@@ -206,12 +206,13 @@ pub fn Turns.review(
   spec deepest = own_job.deepest
 
   var verdicts = List<(Id, Verdict)>()
-  var holds = Holds {}
+  var holds = Holds { awaited: tree.awaited, deepest: own_job.deepest }
   prove load.has_plain_work == will_free_slots(tree)
   order = @in_order(tree, waits, efforts, load)
   var overdue = order.filter(id => @is_overdue(id, tree.ledger.capacity))
   for at, id in order {
     invariant are_outlooks(own_job, other_jobs, tree, @launching) and own_job.deepest == deepest
+    invariant holds.deepest == deepest
     invariant verdicts.size == at and every i in 0..at { verdicts[i].0 == order[i] }
     invariant every (other, verdict) in verdicts {
       @is_justified(tree, idle, efforts, other, verdict)
@@ -342,7 +343,7 @@ fn Turns.counted_share(self, tree: Tree, id: Id, efforts: Map<Id, Effort>, load:
 
   wait = tree.branches[id]
   job = load.jobs[wait.job()]
-  goes_first =
-    @only_waits(wait.job(), job.effort, tree.ledger.capacity) and not load.is_additional(wait)
+  is_stuck_on = tree.awaited.has(id) or not load.is_additional(wait)
+  goes_first = @only_waits(wait.job(), job.effort, tree.ledger.capacity) and is_stuck_on
   if goes_first { 0 } else { job.held }
 }

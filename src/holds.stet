@@ -4,8 +4,6 @@ part of fairness
 // `owner` holds back the requests that are no deeper than `depth`.
 data Reservation { owner: Id, depth: Size }
 
-fn Reservation.covers(self, wait: Branch) -> Bool { wait.depth() <= @depth }
-
 fn wider(current: Reservation?, other: Reservation) -> Reservation {
   if current is some(held) and held.depth >= other.depth { held } else { other }
 }
@@ -19,7 +17,16 @@ type Holds {
   on_jobs: Map<Id, Reservation> = Map(),
   on_all_jobs: Reservation? = none,
   right_of_way: RightOfWay? = none,
+  awaited: Set<Id>,  // by the stages of pipelines
+  deepest: Size,     // A reservation this deep saves up the slots of the running solvers.
 }
+
+// The rest of a pipeline is never a new ensemble, since what has begun can't end without it.
+fn Holds.depth_of(self, wait: Branch) -> Size {
+  if @awaited.has(wait.id) { @deepest } else { wait.depth() }
+}
+
+fn Holds.covers(self, held: Reservation, wait: Branch) -> Bool { @depth_of(wait) <= held.depth }
 
 // Adds what a request that doesn't fit holds back.
 fn Turns.hold_back(
@@ -42,6 +49,7 @@ fn Turns.hold_back(
     owner => @rank(tree, efforts, owner) <= @rank(tree, efforts, id),
   )
   claim never panics
+  claim holds.deepest == old holds.deepest
   claim are_outlooks(own_job, other_jobs, tree, @launching)
     and own_job.deepest == old own_job.deepest
   claim @explains(holds, tree, idle, efforts, own_job.deepest)
@@ -133,22 +141,22 @@ fn Holds.make_way(
 
   if @right_of_way is not none or depth == 0 { return }
   stalled = overdue.first_where(id => {
-    tree.branches.get(id) is some(wait) and obstacles.has(wait.job()) and wait.depth() > depth
+    tree.branches.get(id) is some(wait) and obstacles.has(wait.job()) and @depth_of(wait) > depth
   }) else return
 
   @right_of_way = RightOfWay { owner, stalled }
 }
 
 fn Holds.reservation_against(self, wait: Branch) -> Reservation? {
-  if @on_jobs.get(wait.job()) is some(held) and held.covers(wait) { return held }
-  if @on_all_jobs is some(held) and held.covers(wait) { held } else { none }
+  if @on_jobs.get(wait.job()) is some(held) and @covers(held, wait) { return held }
+  if @on_all_jobs is some(held) and @covers(held, wait) { held } else { none }
 }
 
 // The request, if any, that keeps `wait` from the free slots.
 fn Holds.rival_for_free_slots(self, wait: Branch) -> Id? {
   way = @right_of_way else return @reservation_against(wait)?.owner
   if way.stalled != wait.id { return way.owner }
-  if @on_all_jobs is some(held) and held.covers(wait) { held.owner } else { none }
+  if @on_all_jobs is some(held) and @covers(held, wait) { held.owner } else { none }
 }
 
 // The request, if any, that has reserved slots which request `id` would have to borrow. Loans come
@@ -172,7 +180,7 @@ fn Holds.rival_for_loans(self, tree: Tree, id: Id, idle: Set<Id>) -> Id? {
     }
 
     kept = tree.ledger.kept(lender)
-    if @on_lenders.get(lender) is some(held) and held.covers(wait) {
+    if @on_lenders.get(lender) is some(held) and @covers(held, wait) {
       if kept > 0 { rival = rival else held.owner }
     } else {
       missing -= min(kept, missing)

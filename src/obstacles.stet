@@ -38,7 +38,8 @@ fn Turns.note_launches(edit self, tree: Tree, oldest_wide: Id?) {
   }
 }
 
-// Notes the requests whose parents have nothing else running, and that need only wait for solvers.
+// Notes the requests that a pipeline is waiting for, or whose parents have nothing else running,
+// and that need only wait for solvers.
 fn Turns.note_stalled(edit self, tree: Tree, idle: Set<Id>, load: Workload) {
   claim never panics
 
@@ -50,7 +51,8 @@ fn Turns.note_stalled(edit self, tree: Tree, idle: Set<Id>, load: Workload) {
   later = Holdings.of(tree, load.waiting_parents.union(@launching))
   stalled = waits_in(tree).filter(id => {
     wait = tree.branches[id]
-    not load.has_running_sibling(wait) and later.room(wait.lenders(idle)) >= wait.request.size
+    is_needed = tree.awaited.has(id) or not load.has_running_sibling(wait)
+    is_needed and later.room(wait.lenders(idle)) >= wait.request.size
   })
 
   @stalled_since = Map.of(stalled, id => (id, @stalled_since.get(id) else @count))

@@ -42,6 +42,22 @@ pub fn Pipelines.of(tree: Tree, blocked: Set<Id>, take asleep: Peers) -> Pipelin
   Pipelines { peers: asleep, stages }
 }
 
+// The requests without which the blocked stages can't go on. A stage may be waiting for one through
+// a plain command, such as tee, that an ancestor of both is running.
+pub fn Pipelines.awaited(self, tree: Tree) -> Set<Id> {
+  waiters = Set.of(@blocked_stages().keys().flat_map(id => [id] + @peers[id]))
+  var ends = Set<Id>()
+  for id in waiters {
+    ends.extend((@peers.get(id) else []).filter(peer => not tree.branches[id].is_within(peer)))
+  }
+
+  if ends.is_empty() { return Set() }
+  waits = tree.branches.values().filter(branch => branch.wants_slots())
+  Set.of(waits.filter(wait => wait.path().any(id => ends.has(id))).map(wait => wait.id))
+}
+
+pub fn Pipelines.blocked_stages(self) -> Set<Id> { @stages.filter(id => @peers.has(id)) }
+
 // The branches that have `stage` within them, and not `peer`.
 fn parts_without(stage: Branch, peer: Branch) -> List<Id> {
   stage.path().filter(id => not peer.is_within(id))

@@ -242,9 +242,26 @@ test "a pipeline that fits and a wide request never wait for each other" {
   request = pipeline.complete(edit machine, parent, stages).request
   expect machine.victims_after(2s) == []
 
-  // The pipeline goes first just when the solver's end wouldn't be enough for the wide request.
+  // The pipeline goes first within its job, since it has begun. Otherwise it does just when the
+  // solver's end wouldn't be enough for the wide request.
   needs_its_end = size + pipeline.width() - pipeline.last > capacity + 1
-  expect machine.is_running(request) == needs_its_end
+  goes_first = needs_its_end or asker is :same_job
+  expect machine.is_running(request) == goes_first
   machine.end(solver)
+  if goes_first and asker is :same_job { machine.end(request) }
   expect machine.is_running(wide) != needs_its_end
+}
+
+test "the rest of a blocked pipeline isn't starved by a stream of a job that holds fewer" {
+  var machine = Machine.new(5)
+  narrow = machine.hold(none, 1, :waits)
+  job = machine.hold(none, 1, :waits)
+  solvers = List.filled_by(3, _ => machine.hold(narrow, 1))
+  pipeline = Pipeline { begun: [:run(2)], last: 2, flows_on: true }
+  stages = pipeline.begin(edit machine, job)
+  for _ in 0..9 { _ = machine.ask(narrow, 1) }
+  laid = pipeline.complete(edit machine, job, stages)
+  expect machine.victims_after(2s) == []
+  for solver in solvers[..2] { machine.end(solver) }
+  expect machine.is_running(laid.request)
 }

@@ -10,7 +10,8 @@ pub data Job { held: Size = 0, effort: Effort = :waiting }
 
 pub type Workload {
   pub readonly jobs: Map<Id, Job> = Map(),
-  // The branches that have a request waiting below them. They may be at work all the same.
+  // The branches that have a request waiting below them. They may be at work all the same. A
+  // blocked stage counts as one, since it can't end until the rest of its pipeline has had slots.
   pub readonly waiting_parents: Set<Id> = Set(),
   // Those of them that may be unable to finish without it. A solver that's computing isn't one.
   // But it may be spinning while it waits, so it is if it has children running, or if the request
@@ -35,7 +36,8 @@ pub spec fn share(tree: Tree, job: Id) -> Int {
 }
 
 pub spec fn is_waiting_parent(tree: Tree, id: Id) -> Bool {
-  any _, wait in tree.branches { wait.wants_slots() and wait.ancestors.has(id) }
+  (tree.blocked_stages.has(id) and tree.branches.has(id))
+    or any _, wait in tree.branches { wait.wants_slots() and wait.ancestors.has(id) }
 }
 
 // Whether some branch of a job is running with this effort. One with no request waiting is at work.
@@ -51,6 +53,7 @@ pub spec fn will_free_slots(tree: Tree) -> Bool {
 }
 
 pub spec fn effort_of(tree: Tree, efforts: Map<Id, Effort>, id: Id) -> Effort {
+  if tree.blocked_stages.has(id) { return :waiting }
   if is_waiting_parent(tree, id) { efforts.get(id) else :computing } else { :computing }
 }
 
@@ -94,16 +97,18 @@ pub fn Workload.of(
   running = tree.ledger.accounts.keys()
   prove every id in running { tree.branches.has(id) }
   launchers = Set.of(running.filter_map(id => tree.branches[id].parent()))
-  var load = Workload { launchers }
+  stages = tree.blocked_stages.filter(id => tree.branches.has(id))
+  var load = Workload { launchers, waiting_parents: stages, held_up: stages }
   for at, id in ids {
     invariant load.jobs.is_empty()
       and load.first_waiting_child.is_empty()
       and not load.has_plain_work
     invariant load.waiting_parents.has_all(load.held_up)
     invariant every top: Id {
-      load.waiting_parents.has(top) == any other in ids[..at] {
-        tree.branches[other].wants_slots() and tree.branches[other].ancestors.has(top)
-      }
+      load.waiting_parents.has(top)
+        == ((tree.blocked_stages.has(top) and tree.branches.has(top)) or any other in ids[..at] {
+          tree.branches[other].wants_slots() and tree.branches[other].ancestors.has(top)
+        })
     }
 
     branch = tree.branches[id]
@@ -136,10 +141,10 @@ pub fn Workload.of(
           + if tree.branches[id].job() == job { tree.ledger.kept(id) } else { 0 }
     }
 
-    prove if is_waiting_parent(tree, id) { efforts.has(id) }
+    prove if is_waiting_parent(tree, id) { tree.blocked_stages.has(id) or efforts.has(id) }
     prove (load.jobs.get(tree.branches[id].job())?.held else 0) + tree.ledger.kept(id)
       <= tree.ledger.capacity
-    load.add(tree.branches[id], tree.ledger.kept(id), efforts)
+    load.add(tree, tree.branches[id], efforts)
   }
 
   prove ids[..ids.size] == ids
@@ -147,7 +152,7 @@ pub fn Workload.of(
   load
 }
 
-inline fn Workload.add(edit self, branch: Branch, kept: Size, efforts: Map<Id, Effort>) {
+inline fn Workload.add(edit self, tree: Tree, branch: Branch, efforts: Map<Id, Effort>) {
   is_plain = not @waiting_parents.has(branch.id)
   if not is_plain and branch.parent() is some(parent) {
     _ = @first_waiting_child.get_or_insert(parent, branch.id)
@@ -155,8 +160,15 @@ inline fn Workload.add(edit self, branch: Branch, kept: Size, efforts: Map<Id, E
 
   edit job = @jobs.get_or_insert(branch.job(), Job {})
   if branch.phase is not :running { return }
-  effort: Effort = if is_plain { :computing } else { efforts[branch.id] }
-  job.held += kept
+  effort: Effort = if is_plain {
+    :computing
+  } else if tree.blocked_stages.has(branch.id) {
+    :waiting
+  } else {
+    efforts[branch.id]
+  }
+
+  job.held += tree.ledger.kept(branch.id)
   if Int(effort) > Int(job.effort) { job.effort = effort }
   if is_plain {
     @has_plain_work = true

@@ -107,11 +107,10 @@ spec fn Turns.rank(self, tree: Tree, efforts: Map<Id, Effort>, id: Id) -> Int {
   has_waited = @quiet_since.get(job) is some(since) and @count - since >= tree.ledger.capacity
   is_at_work = makes_effort(tree, efforts, job, :computing)
     or (makes_effort(tree, efforts, job, :quiet) and not has_waited)
-  if is_at_work or (tree.branches.get(id) is some(wait) and is_beside_a_wait(tree, wait)) {
-    share(tree, job)
-  } else {
-    0
-  }
+  is_additional = tree.branches.get(id) is some(wait)
+    and is_beside_a_wait(tree, wait)
+    and not tree.awaited.has(id)
+  if is_at_work or is_additional { share(tree, job) } else { 0 }
 }
 
 spec fn job_of(tree: Tree, id: Id) -> Id { tree.branches.get(id)?.job() else id }
