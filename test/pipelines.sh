@@ -86,3 +86,15 @@ sleep 3
 expect_stops 0
 cat fifo > /dev/null
 exits_with 0 wait $!
+
+# The first stage is deadlocked with another job in the ordinary way, and has less work than its own.
+in_background slots start -n 2 sh -c '
+  i=0; while [ $i -lt 900000 ]; do i=$((i + 1)); done
+  work dear; slots run -n 3 true'
+eventually has_started dear
+exits_with 75 timeout 30 slots start sh -c '
+  slots run -n 2 sh -c "echo part; touch dear.released; slots run -n 3 echo rest" | wc -l' \
+  > out 2> /dev/null
+exits_with 0 wait $!
+expect_stops 1
+test ! -s out || fail "the next stage took cut-off input"
