@@ -265,3 +265,48 @@ test "the rest of a blocked pipeline isn't starved by a stream of a job that hol
   for solver in solvers[..2] { machine.end(solver) }
   expect machine.is_running(laid.request)
 }
+
+// Who has the other end of a pipe that a deadlocked branch was started with.
+type Neighbor = nobody | caller | plain | running_stage | waiting_stage | outsider
+
+test "a deadlocked branch is stopped alone just when it isn't a stage of a pipeline" {
+  set_time_limit(120s)
+  neighbor = each(Neighbor.all)
+  (near, far) = each((End.writing, End.reading), (End.reading, End.writing))
+  (is_shared, is_named) = each((false, false), (true, false), (false, true))
+  may_wake = each(true, false)
+  var machine = Machine.new(5)
+  dear = machine.hold(none, 2, :waits)
+  spawn(Fake { pid: command_pid(dear), parent: keeper_pid(dear), ticks: 500 })
+  job = machine.hold(none, 1, if may_wake { :dozes } else { :waits })
+  hoarder = machine.hold(job, 2, :waits)
+  others: Processes = match neighbor {
+    :nobody => []
+    :caller => [Fake { pid: command_pid(job) }]
+    :plain => begin(edit machine, job, :plain, 0)
+    :running_stage => begin(edit machine, job, :run(1), 0)
+    :waiting_stage => processes_of(machine.ask(job, 4), job)[..1]
+    :outsider => [Fake { pid: 5000 }]
+  }
+
+  if neighbor is :plain | :running_stage | :outsider {
+    asleep_in = if far is :reading { "pipe_read" } else { "pipe_write" }
+    spawn(Fake { ..user(others), asleep_in })
+  }
+
+  mount = if is_named { disk_mount } else { pipe_mount }
+  for process in others { open_end(process.pid, 3, far, 1, mount) }
+  for process in processes_of(hoarder, job) { open_end(process.pid, 4, near, 1, mount) }
+  if is_shared { open_end(command_pid(job), 4, near, 1, mount) }
+  for id in [dear, hoarder] { _ = machine.ask(id, 4) }
+
+  // One that only shares its caller's pipe is a command within a stage, unless it feeds a branch.
+  is_stage = not is_named and match neighbor {
+    :nobody | :caller | :outsider => false
+    :plain => not is_shared
+    :running_stage | :waiting_stage => not is_shared or near is :writing
+  }
+
+  victim = if not is_stage { hoarder } else if may_wake { dear } else { job }
+  expect machine.victims_after(7s).first() == victim
+}
