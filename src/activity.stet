@@ -4,6 +4,7 @@
 // wait that nothing but its own descendants can end, or the rest of a pipeline that can't go on.
 import ./branches { Branch, Tree }
 import ./census { Census }
+import ./deadlock { Stages }
 import ./ledger { Id }
 import ./meter { Meter, Reading }
 import ./pipelines { Peers, Pipelines }
@@ -168,10 +169,6 @@ fn Observer.find_holders(edit self) {
   @holders_expire_at = began + max(1s, (Clock.monotonic() - began) * 20)
 }
 
-pub fn Observer.has_pipe_waits(self) -> Bool {
-  not @sleeps.is_empty() or @watches.any((_, watch) => not watch.pipes().is_empty())
-}
-
 // Finds who has each pipe now. A branch may have handed an end of its own pipe to a service outside
 // it, and each that did begins its patience again.
 pub fn Observer.follow_pipes(edit self, tree: Tree, census: Census) {
@@ -181,6 +178,26 @@ pub fn Observer.follow_pipes(edit self, tree: Tree, census: Census) {
       @watches[id].sleepers = none
     }
   }
+}
+
+// How long the rest of a pipeline has to become blocked too, before a stage that's waiting only on
+// its own descendants is taken to be stuck without it.
+const time_to_drain = 5s
+
+// The branches that mustn't be stopped alone. The pipes have to have just been followed.
+pub fn Observer.stages(self, tree: Tree, census: Census) -> Stages {
+  var all = copy @pipelines.stages, tied = copy @pipelines.stages
+  now = Clock.monotonic()
+  for id, watch in @watches {
+    branch = tree.branches[id]
+    for neighbor in @holders.neighbors(branch, tree, census) {
+      parts = pipelines.parts_without(branch, tree.branches[neighbor])
+      all.extend(parts)
+      if now - watch.asleep_since < time_to_drain { tied.extend(parts) }
+    }
+  }
+
+  Stages { all, loose: all.difference(tied) }
 }
 
 fn Watch.pipes(self) -> List<Descriptor> { pipes_of(@sleepers else []) }

@@ -4,7 +4,7 @@ import unix
 import ./activity { Activity, Observer, has_efforts }
 import ./branches { Branch, Request, Tree }
 import ./census { Census, Traces }
-import ./deadlock
+import ./deadlock { Stages }
 import ./fairness { Turns }
 import ./identity { Identity }
 import ./ledger { Id }
@@ -68,10 +68,10 @@ pub fn Broker.run_round(edit self, calls: [Call]) -> Outcome {
   // branch, which therefore isn't taken for blocked in the moment before it wakes.
   traced = Census.of(@tree, snapshot)
   @traces = traced.traces(@tree)
-  @observe(traced)
+  stages = @observe(traced)
   idle = activity.idle(@activities)
   @tree.settle_loans(idle)
-  reports = @break_deadlocks(traced)
+  reports: List<Text> = if stages is some(found) { @break_deadlocks(traced, found) } else { [] }
   @turns.note_time(@tree, Clock.monotonic())
   pipelines = @observer.pipelines
   @tree.note_pipelines(pipelines.blocked_stages(), pipelines.awaited(@tree))
@@ -80,23 +80,25 @@ pub fn Broker.run_round(edit self, calls: [Call]) -> Outcome {
   Outcome { tickets, reports, signals: @due_signals(traced) }
 }
 
-fn Broker.observe(edit self, traced: Census) {
+// If there may be a deadlock, this returns the branches that mustn't be stopped alone.
+fn Broker.observe(edit self, traced: Census) -> Stages? {
   claim if succeeds { @observer.has_seen(@tree) }
 
   @activities = @observer.observe(@tree, traced)
 
   // Following pipes is slow, so it's only sure to be done when a stop depends on it. The second
   // look catches a branch that was woken meanwhile.
-  stages = @observer.pipelines.stages
-  if @observer.has_pipe_waits()
-      and deadlock.find(@tree, activity.blocked(@activities), stages, traced.work(@tree))
-        is not none {
-    @observer.follow_pipes(@tree, traced)
-    @activities = @observer.observe(@tree, traced)
+  known = Stages { all: @observer.pipelines.stages }
+  if deadlock.find(@tree, activity.blocked(@activities), known, traced.work(@tree)) is none {
+    return none
   }
+
+  @observer.follow_pipes(@tree, traced)
+  @activities = @observer.observe(@tree, traced)
+  @observer.stages(@tree, traced)
 }
 
-fn Broker.break_deadlocks(edit self, traced: Census) -> List<Text> {
+fn Broker.break_deadlocks(edit self, traced: Census, stages: Stages) -> List<Text> {
   // Only a deadlock's victim is stopped, and the report that's kept with it names every cause.
   claim before Tree.stop(tree, victim, report) {
     last deadlock.find returned some(found) and victim == found.victim and every id in found.stuck {
@@ -113,11 +115,10 @@ fn Broker.break_deadlocks(edit self, traced: Census) -> List<Text> {
   claim if (old @observer).has_seen(old @tree) { @observer.has_seen(@tree) }
 
   blocked = activity.blocked(@activities)
-  pipelines = @observer.pipelines
   work = traced.work(@tree)
   var reports = List<Text>()
-  while deadlock.find(@tree, blocked, pipelines.stages, work) is some(found) {
-    report = "{Clock.now()}: {wording.stop_report(@tree, found, work, pipelines)}"
+  while deadlock.find(@tree, blocked, stages, work) is some(found) {
+    report = "{Clock.now()}: {wording.stop_report(@tree, found, work, stages.all, @observer.pipelines.peers)}"
     @tree.stop(found.victim, report)
     @turns.note_stop(@tree.branches[found.victim].job())
     reports.push(report)

@@ -4,23 +4,31 @@
 // back, however long that takes, and so is anything that could then be granted. What's left is
 // stuck.
 //
-// A *stage* is a branch that has only part of a pipeline. It's stuck only if the branch that has
-// the whole pipeline is, and that one is stopped in its place.
+// A *stage* is a branch that has only part of a pipeline, and the branch that has the whole
+// pipeline is stopped in its place. So a stage is *tied* to its parent: it's only stuck if that is.
 part rules/deadlock, proofs/deadlock
 
 import ./branches { Branch, Tree, is_below }
 import ./holdings { Holdings, room_left }
 import ./ledger { Id, has_no_repeats }
 
+pub data Stages {
+  all: Set<Id> = Set(),
+  // These are untied if no deadlock is found otherwise, since stopping some other branch may free
+  // them. They're waiting only on their own descendants, and their parents may never block.
+  loose: Set<Id> = Set(),
+}
+
 pub data Deadlock {
   stuck: Set<Id>,
+  tied: Set<Id>,
   candidates: List<Id>,  // those with slots that a stuck request is waiting for, least work first
   victim: Id,
 }
 
 // `blocked` has the branches whose processes are all waiting on their descendants, or on the rest
 // of their pipelines.
-pub fn find(tree: Tree, blocked: Set<Id>, tied: Set<Id>, work: Map<Id, Duration>) -> Deadlock? {
+pub fn find(tree: Tree, blocked: Set<Id>, stages: Stages, work: Map<Id, Duration>) -> Deadlock? {
   proved require every id, _ in tree.branches { work.has(id) }
   claim never panics
   claim terminates
@@ -29,9 +37,15 @@ pub fn find(tree: Tree, blocked: Set<Id>, tied: Set<Id>, work: Map<Id, Duration>
   }
 
   // What it finds is a deadlock, and it misses none.
-  claim if result is some(found) { is_deadlock(tree, tied, blocked, found.stuck) }
+  claim if result is some(found) {
+    is_deadlock(tree, found.tied, blocked, found.stuck)
+      and every id in stages.all { found.tied.has(id) or stages.loose.has(id) }
+  }
+
   claim every ids: Set<Id> {
-    if is_deadlock(tree, tied, blocked, ids) { result is some(found) and found.stuck.has_all(ids) }
+    if is_deadlock(tree, stages.all, blocked, ids) {
+      result is some(found) and found.stuck.has_all(ids)
+    }
   }
 
   // Nothing that could still be working is stopped, whether it's the victim or below it.
@@ -44,18 +58,18 @@ pub fn find(tree: Tree, blocked: Set<Id>, tied: Set<Id>, work: Map<Id, Duration>
   }
 
   // No stage is left to take cut-off input for the whole.
-  claim if result is some(found) { not tied.has(found.victim) }
+  claim if result is some(found) { not stages.all.has(found.victim) }
 
   // The victim has the least work of those that have to go.
   claim if result is some(found) {
     (every id: Id {
-      found.candidates.has(id) == is_candidate(tree, tied, found.stuck, id)
+      found.candidates.has(id) == is_candidate(tree, stages.all, found.stuck, id)
     })
       and (every j in 0..found.candidates.size {
         every i in 0..j { loses_less(work, found.candidates[i], found.candidates[j]) }
       })
       and any victims: List<Id> {
-        is_cheapest_way(tree, tied, found.stuck, found.candidates, victims)
+        is_cheapest_way(tree, found.tied, found.stuck, found.candidates, victims)
           and victims.has(found.victim)
           and every other in victims { not loses_less(work, other, found.victim) }
       }
@@ -65,31 +79,42 @@ pub fn find(tree: Tree, blocked: Set<Id>, tied: Set<Id>, work: Map<Id, Duration>
   claim if result is some(found) {
     not would_end(
       tree,
-      tied,
+      found.tied,
       found.stuck,
       found.candidates.filter(id => loses_less(work, id, found.victim)),
     )
   }
 
   prove every ids: Set<Id> {
-    if is_deadlock(tree, tied, blocked, ids) { not blocked.is_empty() }
+    if is_deadlock(tree, stages.all, blocked, ids) { not blocked.is_empty() }
   } by {
-    someone_holds(tree, tied, blocked, ids)
+    someone_holds(tree, stages.all, blocked, ids)
   }
 
   if blocked.is_empty() { return none }
-  stuck = stuck_among(tree, tied, suspects(tree, tied, blocked))
+  var tied = copy stages.all
+  var stuck = stuck_among(tree, tied, suspects(tree, tied, blocked))
+  if stuck.is_empty() and not stages.loose.is_empty() {
+    tied = stages.all.difference(stages.loose)
+    stuck = stuck_among(tree, tied, suspects(tree, tied, blocked))
+  }
+
   if stuck.is_empty() { return none }
 
   // Of two with equal work, the younger has less to lose.
-  holders = candidates_in(tree, tied, stuck).sorted_by(id => (work[id], -id))
-  prove every id: Id { holders.has(id) == is_candidate(tree, tied, stuck, id) }
+  holders = candidates_in(tree, stages.all, stuck).sorted_by(id => (work[id], -id))
+  prove every id: Id { holders.has(id) == is_candidate(tree, stages.all, stuck, id) }
   prove has_no_repeats(holders)
   prove every j in 0..holders.size {
     every i in 0..j { loses_less(work, holders[i], holders[j]) }
   }
 
-  proof holders_are_enough(tree, tied, blocked, stuck, holders)
+  // It may be that only stopping a loose stage would help.
+  prove if identical(tied, stages.all) { would_end(tree, tied, stuck, holders) } by {
+    holders_are_enough(tree, tied, blocked, stuck, holders)
+  }
+
+  if not is_enough(tree, tied, stuck, holders) { return none }
   needed = cheapest_needed(tree, tied, stuck, holders)
   prove every other in needed { not loses_less(work, other, needed[0]) }
   proof cheaper_are_not_enough(
@@ -102,7 +127,7 @@ pub fn find(tree: Tree, blocked: Set<Id>, tied: Set<Id>, work: Map<Id, Duration>
   )
 
   // If this one isn't enough by itself, the next search finds what remains of the deadlock.
-  Deadlock { stuck, candidates: holders, victim: needed[0] }
+  Deadlock { stuck, tied, candidates: holders, victim: needed[0] }
 }
 
 // The waiting requests, their blocked ancestors and the blocked stages.

@@ -8,7 +8,7 @@ import ./pipelines { Peers, Pipelines }
 fn victim(tree: Tree, blocked: Set<Id>, seconds: [(Id, Int)] = [], stages: [Id] = []) -> Id? {
   var work = Map.of(tree.branches.keys(), id => (id, 0s))
   for (id, count) in seconds { work[id] = 1s * count }
-  find(tree, blocked, Set.of(stages), work)?.victim
+  find(tree, blocked, Stages { all: Set.of(stages) }, work)?.victim
 }
 
 // Adds a branch that holds some slots and waits for more.

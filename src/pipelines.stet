@@ -59,6 +59,6 @@ pub fn Pipelines.awaited(self, tree: Tree) -> Set<Id> {
 pub fn Pipelines.blocked_stages(self) -> Set<Id> { @stages.filter(id => @peers.has(id)) }
 
 // The branches that have `stage` within them, and not `peer`.
-fn parts_without(stage: Branch, peer: Branch) -> List<Id> {
+pub fn parts_without(stage: Branch, peer: Branch) -> List<Id> {
   stage.path().filter(id => not peer.is_within(id))
 }

@@ -1,5 +1,5 @@
 // Tells who could end a wait on a pipe.
-import ./branches { Tree }
+import ./branches { Branch, Tree }
 import ./census { Census }
 import ./ledger { Id }
 import ./procfs { Descriptor, OpenFile }
@@ -27,8 +27,7 @@ pub fn Holders.new() -> Holders { Holders {} }
 pub fn Holders.find() -> Holders {
   var holders = Holders {}
   for pid in procfs.numbers_in("/proc") else [] {
-    for number in procfs.numbers_in("/proc/{pid}/fdinfo") else [] {
-      end = procfs.descriptor(pid, number) else continue
+    for end in descriptors_of(pid) {
       holders.by_file.get_or_insert(end.file, []).push(Holder { pid, end })
     }
   }
@@ -61,4 +60,34 @@ pub fn Holders.peers(self, pipes: [Descriptor], id: Id, tree: Tree, census: Cens
   }
 
   peers.keys().sorted()
+}
+
+// The branches of its job that a branch is in a pipeline with, whether or not anyone is waiting.
+//
+// If its caller has the pipe too, it's only a command within a stage, or the caller is reading its
+// output, and either way the caller hears of a stop. A branch that it's feeding wouldn't.
+pub fn Holders.neighbors(self, branch: Branch, tree: Tree, census: Census) -> List<Id> {
+  keeper = census.keepers.get(branch.id) else return []
+  pid = keeper.identity.pid
+  ends = descriptors_of(pid)
+  var neighbors = List<Id>()
+  for end in ends {
+    // With both ends, it's a pool of tokens such as make's, or else a socket or a terminal.
+    if ends.any(other => other.faces(end)) { continue }
+    holders = @by_file.get(end.file) else continue
+    is_shared = holders.any(each => each.pid == keeper.parent)
+    others = holders
+      .filter(each => each.end.faces(end))
+      .filter_map(each => census.branch_or_request_of(each.pid))
+      .filter(id => tree.branches[id].job() == branch.job())
+      .filter(id => not is_shared or (end.can_write() and not branch.is_within(id)))
+    if not others.is_empty() and procfs.is_unnamed(pid, end.file) { neighbors.append(others) }
+  }
+
+  neighbors
+}
+
+fn descriptors_of(pid: Int) -> List<Descriptor> {
+  numbers = procfs.numbers_in("/proc/{pid}/fdinfo") else return []
+  numbers.filter_map(number => procfs.descriptor(pid, number))
 }

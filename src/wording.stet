@@ -4,7 +4,7 @@ import ./branches { Branch, Tree }
 import ./deadlock { Deadlock }
 import ./holdings { Holdings }
 import ./ledger { Id }
-import ./pipelines { Pipelines }
+import ./pipelines { Peers }
 
 // A job chooses its own label, so it mustn't be able to control a terminal or forge a line.
 pub fn title(branch: Branch) -> Text {
@@ -30,7 +30,8 @@ pub fn stop_report(
   tree: Tree,
   found: Deadlock,
   work: Map<Id, Duration>,
-  pipelines: Pipelines,
+  stages: Set<Id>,
+  peers: Peers,
 ) -> Text {
   proved require found.candidates.has(found.victim) and found.stuck.has(found.victim)
   proved require every id in found.stuck { tree.branches.has(id) and work.has(id) }
@@ -48,7 +49,7 @@ pub fn stop_report(
   }
 
   report.add(".")
-  if found.stuck.has_any(pipelines.stages) { report.add(" A pipeline is only stopped as a whole.") }
+  if found.stuck.has_any(stages) { report.add(" A pipeline is only stopped as a whole.") }
 
   holdings = Holdings.of(tree, found.stuck)
   ids = found.stuck.keys().sorted_by(id => tree.branches[id].path())
@@ -71,7 +72,7 @@ pub fn stop_report(
     } else {
       held = if branch.phase is :running { branch.request.size } else { 0 }
       report.add("holds {slots(held)}, has done {seconds(work[id])} of work, ")
-      report.add(describe_block(tree, id, pipelines.peers.get(id) else []))
+      report.add(describe_block(tree, id, peers.get(id) else []))
     }
   }
 

@@ -10,8 +10,9 @@ test "a stop's report names each wait, and who has the slots that it needs" {
   _ = ask(edit tree, small, 3)
   _ = ask(edit tree, none, 1)
   work = Map.of(tree.branches.keys(), id => (id, 1s * (9 - id)))
-  found = deadlock.find(tree, all_ids(tree), Set(), work) else panic("they wait for each other")
-  expect stop_report(tree, found, work, Pipelines {}) == """
+  found = deadlock.find(tree, all_ids(tree), deadlock.Stages {}, work)
+    else panic("they wait for each other")
+  expect stop_report(tree, found, work, Set(), Map()) == """
     stopped #2 sim (pid 102) to break a deadlock. It had the least work to lose, apart from #3, whose end wouldn't help.
       #1 sim (pid 101) holds 2 slots, has done 8.00s of work, and is blocked on:
         #4 sim (pid 104) holds 1 slot, has done 5.00s of work, and is blocked on:
@@ -31,10 +32,11 @@ test "a stop's report names each branch that waits on a pipe, and for whom" {
 
   // The job's own tee is between the two.
   peers: pipelines.Peers = Map.of_pairs([(stage, [job]), (job, [request])])
-  piped = Pipelines.of(tree, Set.of([job]), peers)
+  piped = pipelines.Pipelines.of(tree, Set.of([job]), peers)
   work = Map.of(tree.branches.keys(), id => (id, 1s * (9 - id)))
-  found = deadlock.find(tree, all_ids(tree), piped.stages, work) else panic("it can never fit")
-  expect stop_report(tree, found, work, piped) == """
+  found = deadlock.find(tree, all_ids(tree), deadlock.Stages { all: piped.stages }, work)
+    else panic("it can never fit")
+  expect stop_report(tree, found, work, piped.stages, piped.peers) == """
     stopped #1 sim (pid 101) to break a deadlock. It had the least work to lose. A pipeline is only stopped as a whole.
       #1 sim (pid 101) holds 1 slot, has done 8.00s of work, waits on a pipe for #3 sim (pid 103), and is blocked on:
         #2 sim (pid 102) holds 3 slots, has done 7.00s of work, and waits on a pipe for #1 sim (pid 101)

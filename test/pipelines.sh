@@ -93,8 +93,7 @@ in_background slots start -n 2 sh -c '
   work dear; slots run -n 3 true'
 eventually has_started dear
 exits_with 75 timeout 30 slots start sh -c '
-  slots run -n 2 sh -c "echo part; touch dear.released; slots run -n 3 echo rest" | wc -l' \
-  > out 2> /dev/null
+  slots run -n 2 sh -c "echo part; touch dear.released; slots run -n 3 echo rest" | wc -l > out' 2> err
 exits_with 0 wait $!
 expect_stops 1
 test ! -s out || fail "the next stage took cut-off input"
