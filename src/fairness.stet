@@ -54,7 +54,7 @@ pub fn Turns.grant_due(
   // A request is only left waiting if it, or some other, doesn't fit.
   claim every id: Id {
     if is_wait(tree, id) {
-      any other: Id { is_short(tree, idle, other) }
+      any other: Id { does_not_fit(tree, idle, other) }
     }
   }
 
@@ -95,7 +95,8 @@ fn Turns.next_due(self, tree: Tree, idle: Set<Id>, efforts: Map<Id, Effort>) -> 
     if is_wait(tree, other)
         and (if result is some(id) { @rank(tree, efforts, other) < @rank(tree, efforts, id) }) {
       any first: Id {
-        is_short(tree, idle, first) and @rank(tree, efforts, first) <= @rank(tree, efforts, other)
+        does_not_fit(tree, idle, first)
+          and @rank(tree, efforts, first) <= @rank(tree, efforts, other)
       }
     }
   }

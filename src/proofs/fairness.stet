@@ -4,7 +4,7 @@ proof fn ranks_are_fair(turns: Turns, tree: Tree, idle: Set<Id>, efforts: Map<Id
   require every other: Id {
     if is_wait(tree, other) and turns.rank(tree, efforts, other) < turns.rank(tree, efforts, id) {
       any first: Id {
-        is_short(tree, idle, first)
+        does_not_fit(tree, idle, first)
           and turns.rank(tree, efforts, first) <= turns.rank(tree, efforts, other)
       }
     }
@@ -116,13 +116,19 @@ proof fn others_leave_room(
 // holds.
 spec fn Holds.are_owned(self, tree: Tree, idle: Set<Id>, is_earlier: fn(Id) -> Bool) -> Bool {
   (every lender, held in @on_lenders {
-    is_short(tree, idle, held.owner) and is_earlier(held.owner) and is_sought(tree, idle, lender)
+    does_not_fit(tree, idle, held.owner)
+      and is_earlier(held.owner)
+      and is_sought(tree, idle, lender)
   })
-    and (every _, held in @on_jobs { is_short(tree, idle, held.owner) and is_earlier(held.owner) })
-    and (if @on_all_jobs is some(held) {
-      is_short(tree, idle, held.owner) and is_earlier(held.owner)
+    and (every _, held in @on_jobs {
+      does_not_fit(tree, idle, held.owner) and is_earlier(held.owner)
     })
-    and if @right_of_way is some(way) { is_short(tree, idle, way.owner) and is_earlier(way.owner) }
+    and (if @on_all_jobs is some(held) {
+      does_not_fit(tree, idle, held.owner) and is_earlier(held.owner)
+    })
+    and if @right_of_way is some(way) {
+      does_not_fit(tree, idle, way.owner) and is_earlier(way.owner)
+    }
 }
 
 spec fn Holds.is_saving(self, deepest: Int) -> Bool {

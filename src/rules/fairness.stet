@@ -11,7 +11,7 @@ spec fn is_fair(tree: Tree, idle: Set<Id>, efforts: Map<Id, Effort>, id: Id) -> 
         and is_wait(tree, other)
         and share(tree, job_of(tree, other)) < share(tree, job) {
       any first: Id {
-        is_short(tree, idle, first)
+        does_not_fit(tree, idle, first)
           and (share(tree, job_of(tree, first)) < share(tree, job)
             or not makes_effort(tree, efforts, job_of(tree, first), :computing))
       }
@@ -44,7 +44,7 @@ spec fn Turns.may_bar(
   id: Id,
   job: Id,
 ) -> Bool {
-  is_short(tree, idle, id)
+  does_not_fit(tree, idle, id)
     and not @is_worth_saving_for(tree, idle, efforts, id)
     and (job == job_of(tree, id)
       or is_wait(tree, job)
@@ -60,7 +60,7 @@ spec fn Turns.is_worth_saving_for(
   efforts: Map<Id, Effort>,
   id: Id,
 ) -> Bool {
-  is_short(tree, idle, id)
+  does_not_fit(tree, idle, id)
     and will_free_slots(tree)
     and would_fit_later(tree, efforts, @launching, id)
 }
@@ -97,7 +97,7 @@ spec fn spare(tree: Tree, idle: Set<Id>, lender: Id) -> Int {
 
 // Whether a request that doesn't fit yet could borrow from `lender`.
 spec fn is_sought(tree: Tree, idle: Set<Id>, lender: Id) -> Bool {
-  any id, wait in tree.branches { is_short(tree, idle, id) and wait.ancestors.has(lender) }
+  any id, wait in tree.branches { does_not_fit(tree, idle, id) and wait.ancestors.has(lender) }
 }
 
 // The slots that a request's job is counted as holding. The lowest goes first.
@@ -115,7 +115,7 @@ spec fn Turns.rank(self, tree: Tree, efforts: Map<Id, Effort>, id: Id) -> Int {
 
 spec fn job_of(tree: Tree, id: Id) -> Id { tree.branches.get(id)?.job() else id }
 
-spec fn is_short(tree: Tree, idle: Set<Id>, id: Id) -> Bool {
+spec fn does_not_fit(tree: Tree, idle: Set<Id>, id: Id) -> Bool {
   is_wait(tree, id) and not fits(tree, id, idle)
 }
 
@@ -137,7 +137,7 @@ spec fn Turns.is_justified(
       :go => fits(tree, id, idle)
       :short(_) => not fits(tree, id, idle)
       :behind(owner) => fits(tree, id, idle)
-        and is_short(tree, idle, owner)
+        and does_not_fit(tree, idle, owner)
         and @rank(tree, efforts, owner) <= @rank(tree, efforts, id)
     }
 }
