@@ -61,12 +61,19 @@ fn pipes_of(sleepers: [Sleeper]) -> List<Descriptor> {
 // All the threads of a branch that's waiting on an inherited pipe.
 data Sleep { sleepers: List<Sleeper>, since: MonotonicTime }
 
+// How long a parent has to go on working before it's short of the slots that it has lent.
+const time_to_fall_short = 1s
+
+// The first and the last of a run of looks.
+data Stretch { first: MonotonicTime, last: MonotonicTime }
+
 type Watch {
   sleepers: List<Sleeper>? = none,  // all of its threads, if all were waiting on descendants
   asleep_since: MonotonicTime,
   meter: Meter,
   effort: Effort = :computing,
   busier_since: MonotonicTime? = none,
+  work: Stretch? = none,  // if it was working at the last look
 }
 
 pub type Observer {
@@ -117,6 +124,11 @@ pub fn Observer.observe(edit self, tree: Tree, census: Census) -> Map<Id, Activi
     is_waiting = sight is :waiting_on_descendants(sleepers) and watch.sleepers == sleepers
     activities[id] = watch.update(sight, now)
     watch.note_effort(effort_seen(activities[id], is_waiting), now)
+    watch.work = if activities[id] is :working {
+      Stretch { first: watch.work?.first else now, last: now }
+    } else {
+      none
+    }
   }
 
   @note_sleeps(sights, now)
@@ -215,6 +227,13 @@ pub fn Observer.efforts(self) -> Map<Id, Effort> {
   }
 
   Map.of(@watches.keys(), id => (id, @watches[id].effort))
+}
+
+// The parents that have been working at every look for some time.
+pub fn Observer.computing(self) -> Set<Id> {
+  Set.of(@watches.keys().filter(id => {
+    @watches[id].work is some(work) and work.last - work.first >= time_to_fall_short
+  }))
 }
 
 table effort_seen(activity: Activity, is_waiting: Bool) -> Effort {

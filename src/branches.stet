@@ -66,6 +66,7 @@ pub type Tree {
   pub readonly last_id: Size = 0,
   pub readonly stops: List<Stop> = [],
   // The rest is what the last look showed, and isn't saved.
+  pub readonly computing: Set<Id> = Set(),       // the parents that have been for some time
   pub readonly blocked_stages: Set<Id> = Set(),  // They're waiting on the rest of their pipelines.
   pub readonly awaited: Set<Id> = Set(),         // the requests that those can't go on without
 }
@@ -167,6 +168,8 @@ fn ancestors_under(branches: Map<Id, Branch>, parent: Id?) -> List<Id> {
   id = parent else return []
   [id] + branches[id].ancestors
 }
+
+pub fn Tree.note_computing(edit self, take parents: Set<Id>) { @computing = parents }
 
 pub fn Tree.note_pipelines(edit self, take blocked_stages: Set<Id>, take awaited: Set<Id>) {
   @blocked_stages = blocked_stages
@@ -285,6 +288,36 @@ pub fn Tree.settle_loans(edit self, idle: Set<Id>) {
       totals.get_or_insert(parent, 0) += below + @ledger.kept(id)
     }
   }
+}
+
+// A parent that's computing again is *short* of the slots that it has lent.
+pub fn Tree.shortage(self, id: Id) -> Size {
+  if @computing.has(id) and @ledger.accounts.get(id) is some(account) { account.lent() } else { 0 }
+}
+
+pub spec fn Tree.total_shortage(self) -> Int { @branches.keys().sum(id => @shortage(id)) }
+
+pub fn Tree.can_spare(self, id: Id) -> Bool { @ledger.kept(id) > 0 and not @computing.has(id) }
+
+pub spec fn Tree.can_refill(self, id: Id, lender: Id?) -> Bool {
+  @shortage(id) > 0
+    and if lender is some(other) {
+      is_below(@branches, id, other) and @can_spare(other)
+    } else {
+      @ledger.free > 0
+    }
+}
+
+// Gives a parent that's short one slot, from an ancestor or else from the free slots.
+pub fn Tree.refill(edit self, id: Id, lender: Id?) {
+  proved require @can_refill(id, lender)
+  claim never panics
+  claim identical(self, Tree { ..old self, ledger: @ledger })
+  claim @shortage(id) == (old self).shortage(id) - 1
+  claim @total_shortage() < (old self).total_shortage()
+
+  @ledger.refill(id, lender)
+  proof grant_keeps_loans(@branches, @last_id, old @ledger, @ledger, id)
 }
 
 // Whether a branch keeps just the slots that its descendants aren't using.

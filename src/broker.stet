@@ -46,6 +46,7 @@ pub fn Broker.new(take tree: Tree, take traces: Traces = Map()) -> Broker {
 // Takes in `calls`, recovers slots, breaks deadlocks and grants what's due.
 pub fn Broker.run_round(edit self, calls: [Call]) -> Outcome {
   claim never uses Tree.grant except [Turns.grant_due]
+  claim never uses Tree.refill except [Turns.grant_due]
   claim never uses Tree.stop except [Broker.break_deadlocks]
 
   snapshot = census.survey(@tree, @traces)
@@ -73,6 +74,7 @@ pub fn Broker.run_round(edit self, calls: [Call]) -> Outcome {
   @tree.settle_loans(idle)
   reports: List<Text> = if stages is some(found) { @break_deadlocks(traced, found) } else { [] }
   @turns.note_time(@tree, Clock.monotonic())
+  @tree.note_computing(@observer.computing())
   pipelines = @observer.pipelines
   @tree.note_pipelines(pipelines.blocked_stages(), pipelines.awaited(@tree))
   _ = @turns.grant_due(edit @tree, idle, @observer.efforts())
@@ -173,7 +175,8 @@ fn Broker.recover(edit self, traced: Census, calls: [Call]) {
 fn Broker.draw(self, traced: Census) -> Text {
   proved require has_efforts(@tree, @observer.efforts())
 
-  verdicts = Map.of_pairs(@turns.review(@tree, activity.idle(@activities), @observer.efforts()))
+  verdicts =
+    Map.of_pairs(@turns.review(@tree, activity.idle(@activities), @observer.efforts()).verdicts)
   view.Scene {
     tree: @tree,
     census: traced,

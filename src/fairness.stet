@@ -4,8 +4,9 @@
 // holds the fewest slots comes first, and a tie goes to the one that was served longest ago. A job
 // that does nothing but wait counts as holding none, for just the requests that it's stuck on.
 // Within a job, requests go depth first, so that a branch that has begun can finish before another
-// begins. A request that doesn't fit yet holds back some of those after it, as holds.stet says.
-part holds, obstacles, outlook, rules/fairness, proofs/fairness
+// begins. A request that doesn't fit yet holds back some of those after it, as holds.stet says. A
+// parent that's short takes its job's turn, as refills.stet says.
+part holds, obstacles, outlook, refills, rules/fairness, proofs/fairness
 
 import ./activity { Effort, has_efforts }
 import ./branches { Branch, Tree, fits, shortfall }
@@ -19,6 +20,8 @@ pub type Verdict =
   | go
   | short(available: Int)
   | behind(Id)  // It fits, but the slots are being saved for this request.
+
+pub type Review { pub readonly verdicts: List<(Id, Verdict)>, holds: Holds }
 
 pub type Turns {
   count: Size = 0,
@@ -34,11 +37,13 @@ pub type Turns {
   stalled_since: Map<Id, Size> = Map(),  // for each request without which an ensemble can't go on
   asked_at: Map<Id, MonotonicTime> = Map(),
   long_waits: Set<Id> = Set(),
+  saved_for: Id? = none,  // the request for which the last round left slots free
 }
 
 pub fn Turns.new() -> Turns { Turns {} }
 
-// Grants every request whose turn it is, and returns them in order.
+// Serves every request and every parent that's short whose turn it is, and returns the requests in
+// order.
 pub fn Turns.grant_due(
   edit self,
   edit tree: Tree,
@@ -66,14 +71,21 @@ pub fn Turns.grant_due(
 
   var granted = List<Id>()
   @note_obstacles(tree, idle, efforts)
-  while @next_due(tree, idle, efforts) is some(id) {
-    decreases tree.waiting_count()
+  loop {
+    decreases (tree.waiting_count(), tree.total_shortage())
 
-    if not tree.grant(id, idle) { panic("a request that's told to go fits") }
-    granted.push(id)
-    @note_turn(tree.branches[id].job())
-    if tree.branches[id].parent() is none { @last_of_new_jobs = @count }
-    @note_unstalled(tree, id)
+    if @next_refill(tree, idle, efforts) is some(refill) {
+      tree.refill(refill.parent, refill.lender)
+      @note_turn(tree.branches[refill.parent].job())
+    } else {
+      id = @next_due(tree, idle, efforts) else break
+      if not tree.grant(id, idle) { panic("a request that's told to go fits") }
+      granted.push(id)
+      @note_turn(tree.branches[id].job())
+      if tree.branches[id].parent() is none { @last_of_new_jobs = @count }
+      @note_unstalled(tree, id)
+    }
+
     @note_obstacles(tree, idle, efforts)
   }
 
@@ -81,6 +93,7 @@ pub fn Turns.grant_due(
   load = @workload(tree, efforts)
   @note_quiet_jobs(load)
   @note_stalled(tree, idle, load)
+  @note_savings(tree, idle, efforts)
   granted
 }
 
@@ -114,7 +127,7 @@ fn Turns.next_due(self, tree: Tree, idle: Set<Id>, efforts: Map<Id, Effort>) -> 
     }
   }
 
-  verdicts = @review(tree, idle, efforts)
+  verdicts = @review(tree, idle, efforts).verdicts
   at = verdicts.find_where(((_, verdict)) => verdict is :go)
   id = verdicts[try at].0
   proof ranks_are_fair(self, tree, idle, efforts, id)
@@ -171,37 +184,32 @@ pub fn Turns.note_stop(edit self, job: Id) {
 }
 
 // Lists the waiting requests in the order that they're served, each with what stops it.
-pub fn Turns.review(
-  self,
-  tree: Tree,
-  idle: Set<Id>,
-  efforts: Map<Id, Effort>,
-) -> List<(Id, Verdict)> {
+pub fn Turns.review(self, tree: Tree, idle: Set<Id>, efforts: Map<Id, Effort>) -> Review {
   proved require has_efforts(tree, efforts)
   claim never panics
   claim every id: Id {
     if is_wait(tree, id) {
-      any entry in result { entry.0 == id }
+      any entry in result.verdicts { entry.0 == id }
     }
   }
 
-  claim every (id, verdict) in result { @is_justified(tree, idle, efforts, id, verdict) }
-  claim every j in 0..result.size {
+  claim every (id, verdict) in result.verdicts { @is_justified(tree, idle, efforts, id, verdict) }
+  claim every j in 0..result.verdicts.size {
     every i in 0..j {
-      @rank(tree, efforts, result[i].0) <= @rank(tree, efforts, result[j].0)
+      @rank(tree, efforts, result.verdicts[i].0) <= @rank(tree, efforts, result.verdicts[j].0)
     }
   }
 
-  claim every j in 0..result.size {
+  claim every j in 0..result.verdicts.size {
     every i in 0..j {
-      if @is_saved_for(tree, idle, efforts, result[i].0) and result[j].1 is :go {
-        shortfall(tree, result[j].0, idle) == 0
+      if @is_saved_for(tree, idle, efforts, result.verdicts[i].0) and result.verdicts[j].1 is :go {
+        shortfall(tree, result.verdicts[j].0, idle) == 0
       }
     }
   }
 
   waits = waits_in(tree)
-  if waits.is_empty() { return [] }
+  if waits.is_empty() { return Review { verdicts: [], holds: Holds {} } }
   load = @workload(tree, efforts)
   var (own_job, other_jobs) = @outlooks(tree, efforts, load)
   spec deepest = own_job.deepest
@@ -259,13 +267,13 @@ pub fn Turns.review(
 
   // If the holds would stall the machine, the first request that may free some slots is let
   // through.
-  if verdicts.any(((_, verdict)) => verdict is :go) { return verdicts }
+  if verdicts.any(((_, verdict)) => verdict is :go) { return Review { verdicts, holds } }
   first = verdicts.find_where(((id, verdict)) => {
     verdict is :behind(_) and load.may_stall_without(tree.branches[id])
   })
 
   if first is some(at) { verdicts[at].1 = :go }
-  verdicts
+  Review { verdicts, holds }
 }
 
 fn unless_behind(rival: Id?) -> Verdict {
@@ -307,16 +315,10 @@ fn Turns.in_order(
     invariant every place in places { place.share == @rank(tree, efforts, place.id) }
 
     wait = tree.branches[id]
-    last_turn = if wait.job() == id {
-      @last_of_new_jobs
-    } else {
-      @last_by_job.get(wait.job()) else 0
-    }
-
     places.push(Place {
       id,
       share: @counted_share(tree, id, efforts, load),
-      last_turn,
+      last_turn: @last_turn(wait),
       path: wait.path(),
     })
   }
@@ -325,7 +327,11 @@ fn Turns.in_order(
   places.map(place => place.id)
 }
 
-data Place { id: Id, share: Size, last_turn: Size, path: List<Id> }
+fn Turns.last_turn(self, wait: Branch) -> Size {
+  if wait.job() == wait.id { @last_of_new_jobs } else { @last_by_job.get(wait.job()) else 0 }
+}
+
+data Place { id: Id, share: i128, last_turn: Size, path: List<Id> }
 
 fn sort_places(edit places: List<Place>) {
   claim never panics
@@ -337,7 +343,7 @@ fn sort_places(edit places: List<Place>) {
   places.sort_by(place => (place.share, place.last_turn, place.path[..]))
 }
 
-fn Turns.counted_share(self, tree: Tree, id: Id, efforts: Map<Id, Effort>, load: Workload) -> Size {
+fn Turns.counted_share(self, tree: Tree, id: Id, efforts: Map<Id, Effort>, load: Workload) -> i128 {
   proved require load.is_for(tree, efforts) and tree.branches.has(id)
   claim never panics
   claim result == @rank(tree, efforts, id)
@@ -346,5 +352,5 @@ fn Turns.counted_share(self, tree: Tree, id: Id, efforts: Map<Id, Effort>, load:
   job = load.jobs[wait.job()]
   is_stuck_on = tree.awaited.has(id) or not load.is_additional(wait)
   goes_first = @only_waits(wait.job(), job.effort, tree.ledger.capacity) and is_stuck_on
-  if goes_first { 0 } else { job.held }
+  if goes_first { 0 } else { job.share }
 }

@@ -9,7 +9,7 @@ fn serve(edit turns: Turns, edit tree: Tree) -> List<Id> {
 fn verdicts(tree: Tree) -> List<(Id, Verdict)> {
   var turns = Turns.new()
   turns.note_obstacles(tree, all_ids(tree), all_are(tree, :waiting))
-  turns.review(tree, all_ids(tree), all_are(tree, :waiting))
+  turns.review(tree, all_ids(tree), all_are(tree, :waiting)).verdicts
 }
 
 fn held_by(tree: Tree, job: Id) -> Int {

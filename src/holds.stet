@@ -17,8 +17,8 @@ type Holds {
   on_jobs: Map<Id, Reservation> = Map(),
   on_all_jobs: Reservation? = none,
   right_of_way: RightOfWay? = none,
-  awaited: Set<Id>,  // by the stages of pipelines
-  deepest: Size,     // A reservation this deep saves up the slots of the running solvers.
+  awaited: Set<Id> = Set(),  // by the stages of pipelines
+  deepest: Size = 0,         // A reservation this deep saves up the slots of the running solvers.
 }
 
 // The rest of a pipeline is never a new ensemble, since what has begun can't end without it.
@@ -145,6 +145,12 @@ fn Holds.make_way(
   }) else return
 
   @right_of_way = RightOfWay { owner, stalled }
+}
+
+// Whether all the free slots are being saved for a request's sake.
+fn Holds.saves_for(self, id: Id) -> Bool {
+  @right_of_way?.owner == id
+    or (@on_all_jobs is some(held) and held.owner == id and held.depth >= @deepest)
 }
 
 fn Holds.reservation_against(self, wait: Branch) -> Reservation? {

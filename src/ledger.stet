@@ -160,6 +160,22 @@ pub fn Ledger.give_up(edit self, id: Id, count: Size, ancestors: [Id]) {
   @free += left
 }
 
+// Gives `id` one slot in place of one that it has lent, from `lender` or else from the free slots.
+pub fn Ledger.refill(edit self, id: Id, lender: Id?) {
+  require @accounts.has(id) and @accounts[id].lent() > 0
+  require if lender is some(other) { other != id and @kept(other) > 0 } else { @free > 0 }
+  claim never panics
+  claim @capacity == old @capacity and @free == old @free - if lender is none { 1 } else { 0 }
+  claim every other: Id { @granted(other) == (old self).granted(other) }
+  claim every other: Id {
+    @kept(other)
+      == (old self).kept(other) + if other == id { 1 } else if lender == other { -1 } else { 0 }
+  }
+
+  if lender is some(other) { @accounts[other].kept -= 1 } else { @free -= 1 }
+  @accounts[id].kept += 1
+}
+
 // Closes an account. The slots that it had lent stay with the descendants who have them.
 pub fn Ledger.close(edit self, id: Id, ancestors: [Id]) {
   require @accounts.has(id)

@@ -96,8 +96,10 @@ fn Scene.state(self, branch: Branch) -> Text {
   if @verdicts.get(branch.id) is some(verdict) { return @reason_to_wait(branch, verdict) }
   if branch.phase is :ended { return "ended" }
 
+  shortage = @tree.shortage(branch.id)
   doing = match @activities.get(branch.id) {
     none => "running"
+    some(:working) if shortage > 0 => "running, and short of {slots(shortage)}"
     some(:working) => "running, so not lending"
     some(:resting) => "idle, but may wake by itself"
     some(:blocked) => @reason_for_block(branch)

@@ -42,8 +42,9 @@ test "the tree shows who holds what, and why the others wait" {
   snapshot.marks[180] = [helpers.keeper_of(8)]
   traced = Census.of(tree, snapshot)
   activities = Map.of_pairs([(sweep, Activity.resting), (ensemble, Activity.blocked)])
-  verdicts =
-    Map.of_pairs(Turns.new().review(tree, activity.idle(activities), all_are(tree, :waiting)))
+  verdicts = Map.of_pairs(
+    Turns.new().review(tree, activity.idle(activities), all_are(tree, :waiting)).verdicts
+  )
   peers: Peers = Map()
   expect Scene { tree, census: traced, activities, peers, verdicts }.text() == """
     5 slots: 4 held, 1 free. 4 requests waiting.

@@ -1,12 +1,12 @@
-// Sums up what each job holds, and which branches are working and which are waiting.
+// Sums up each job's share, and which branches are working and which are waiting.
 part proofs/workload
 
 import ./activity { Effort, has_efforts }
 import ./branches { Branch, Tree }
 import ./ledger { Id }
 
-// A job's effort is that of its busiest branch.
-pub data Job { held: Size = 0, effort: Effort = :waiting }
+// A job's effort is that of its busiest branch. Its share can be more slots than exist.
+pub data Job { share: i128 = 0, effort: Effort = :waiting }
 
 pub type Workload {
   pub readonly jobs: Map<Id, Job> = Map(),
@@ -27,12 +27,16 @@ pub type Workload {
   above_work: Set<Id> = Set(),
 }
 
-// All the slots that a job's branches have, whether they were lent to them or not.
+// All the slots that a job's branches have, whether they were lent to them or not, and all that
+// they're short of.
 pub spec fn share(tree: Tree, job: Id) -> Int {
   claim result >= 0
 
-  tree.branches.keys()
-    .sum(id => if tree.branches.get(id)?.job() == job { tree.ledger.kept(id) } else { 0 })
+  tree.branches.keys().sum(id => if tree.branches.get(id)?.job() == job {
+    tree.ledger.kept(id) + tree.shortage(id)
+  } else {
+    0
+  })
 }
 
 pub spec fn is_waiting_parent(tree: Tree, id: Id) -> Bool {
@@ -72,7 +76,7 @@ pub spec fn Workload.is_for(self, tree: Tree, efforts: Map<Id, Effort>) -> Bool 
       @jobs.has(branch.job()) and @is_additional(branch) == is_beside_a_wait(tree, branch)
     })
     and every id, job in @jobs {
-      job.held == share(tree, id)
+      job.share == share(tree, id)
         and job.effort
           == if makes_effort(tree, efforts, id, :computing) {
             :computing
@@ -127,6 +131,7 @@ pub fn Workload.of(
     }
 
     invariant load.waiting_parents.has_all(load.held_up)
+    invariant every _, job in load.jobs { 0 <= job.share <= at * (1 << 56) }
     invariant has_shares(load.jobs, tree, ids[..at])
     invariant has_job_efforts(load.jobs, tree, efforts, ids[..at])
     invariant has_first_children(load.first_waiting_child, tree, ids[..at])
@@ -134,16 +139,17 @@ pub fn Workload.of(
       tree.branches[other].phase is :running and not is_waiting_parent(tree, other)
     }
 
-    proof shares_fit(tree, at + 1, tree.branches[id].job())
     prove every job: Id {
       held_among(tree, job, ids[..at + 1])
         == held_among(tree, job, ids[..at])
-          + if tree.branches[id].job() == job { tree.ledger.kept(id) } else { 0 }
+          + if tree.branches[id].job() == job {
+            tree.ledger.kept(id) + tree.shortage(id)
+          } else {
+            0
+          }
     }
 
     prove if is_waiting_parent(tree, id) { tree.blocked_stages.has(id) or efforts.has(id) }
-    prove (load.jobs.get(tree.branches[id].job())?.held else 0) + tree.ledger.kept(id)
-      <= tree.ledger.capacity
     load.add(tree, tree.branches[id], efforts)
   }
 
@@ -168,7 +174,7 @@ inline fn Workload.add(edit self, tree: Tree, branch: Branch, efforts: Map<Id, E
     efforts[branch.id]
   }
 
-  job.held += tree.ledger.kept(branch.id)
+  job.share += tree.ledger.kept(branch.id) + tree.shortage(branch.id)
   if Int(effort) > Int(job.effort) { job.effort = effort }
   if is_plain {
     @has_plain_work = true

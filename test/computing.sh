@@ -39,6 +39,7 @@ start_broker 2
 in_background slots start nice spin other
 eventually has_started other
 in_background slots start parent b
+job=$!
 eventually has_started b-solver
 release b-idle
 eventually shorts 1
@@ -50,7 +51,7 @@ release other
 eventually shorts 0
 shows '2 held, 0 free'
 release b-busy b-solver
-exits_with 0 wait $!
+exits_with 0 wait $job
 
 # `contest ENSEMBLES SHORT`: A always has solvers waiting, and B's ensembles begin to compute.
 contest() {

@@ -143,7 +143,7 @@ proof fn loans_carry_over(before: Map<Id, Branch>, after: Map<Id, Branch>, ledge
   }
 }
 
-// A grant moves slots down from ancestors, and takes the rest from outside them all.
+// A grant or a refill moves slots down from ancestors, and takes the rest from outside them all.
 proof fn grant_keeps_loans(
   branches: Map<Id, Branch>,
   last_id: Int,
@@ -152,9 +152,11 @@ proof fn grant_keeps_loans(
   id: Id,
 ) {
   require is_forest(branches, last_id) and branches.has(id) and loans_are_below(branches, before)
-  require every other, _ in before.accounts { other != id and branches.has(other) }
+  require every other, _ in before.accounts { branches.has(other) }
   require after.capacity == before.capacity and after.free <= before.free
-  require after.accounts.get(id) is some(account) and account.kept == account.size
+  require after.kept(id) >= before.kept(id)
+  require after.accounts.get(id) is some(account)
+    and account.size - account.kept <= kept_below(branches, before, id)
   require every other: Id {
     other == id
       or (after.granted(other) == before.granted(other)
@@ -167,10 +169,7 @@ proof fn grant_keeps_loans(
   prove every top, account in after.accounts {
     account.size - account.kept <= kept_below(branches, after, top)
   } by {
-    if top == id {
-      // A new account has lent nothing.
-      prove kept_below(branches, after, top) >= 0
-    } else if branches[id].ancestors.has(top) {
+    if branches[id].ancestors.has(top) {
       slots_around(branches, before, top)
       slots_around(branches, after, top)
       prove kept_outside(branches, after, top) <= kept_outside(branches, before, top)

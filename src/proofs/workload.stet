@@ -3,13 +3,17 @@ part of workload
 // These say that each part of a Workload is right for the branches that are `done`.
 
 spec fn held_among(tree: Tree, job: Id, done: [Id]) -> Int {
-  done.sum(id => if tree.branches.get(id)?.job() == job { tree.ledger.kept(id) } else { 0 })
+  done.sum(id => if tree.branches.get(id)?.job() == job {
+    tree.ledger.kept(id) + tree.shortage(id)
+  } else {
+    0
+  })
 }
 
 spec fn has_shares(jobs: Map<Id, Job>, tree: Tree, done: [Id]) -> Bool {
   (every id in done {
     tree.branches.get(id) is some(branch) and jobs.has(branch.job())
-  }) and every job: Id { (jobs.get(job)?.held else 0) == held_among(tree, job, done) }
+  }) and every job: Id { (jobs.get(job)?.share else 0) == held_among(tree, job, done) }
 }
 
 spec fn has_job_efforts(
@@ -44,15 +48,6 @@ spec fn has_first_children(first: Map<Id, Id>, tree: Tree, done: [Id]) -> Bool {
     }
 }
 
-proof fn shares_fit(tree: Tree, count: Int, job: Id) {
-  require 0 <= count <= tree.branches.size
-  claim held_among(tree, job, tree.branches.keys()[..count]) <= tree.ledger.capacity
-
-  branches.accounts_add_up(tree.branches, tree.ledger)
-  prove held_among(tree, job, tree.branches.keys()[..count])
-    <= tree.branches.keys()[..count].sum(id => tree.ledger.kept(id))
-}
-
 proof fn sums_up(load: Workload, tree: Tree, efforts: Map<Id, Effort>) {
   spec ids = tree.branches.keys()
 
@@ -75,7 +70,7 @@ proof fn sums_up(load: Workload, tree: Tree, efforts: Map<Id, Effort>) {
     if is_beside_a_wait(tree, branch) { load.is_additional(branch) }
   }
 
-  prove every id, job in load.jobs { job.held == share(tree, id) }
+  prove every id, job in load.jobs { job.share == share(tree, id) }
   prove every id, job in load.jobs {
     if makes_effort(tree, efforts, id, :computing) { job.effort is :computing }
   }

@@ -1,0 +1,55 @@
+// Which parent that's short is given a slot next, in place of one that it has lent.
+part of fairness
+
+// The slot comes from an idle ancestor, or else it's a free one.
+data Refill { parent: Id, lender: Id? }
+
+// Returns none if there's no slot for any of them, or if it's a request's turn first.
+fn Turns.next_refill(self, tree: Tree, idle: Set<Id>, efforts: Map<Id, Effort>) -> Refill? {
+  proved require has_efforts(tree, efforts)
+  claim never panics
+  claim if result is some(refill) { tree.can_refill(refill.parent, refill.lender) }
+  claim if result is some(refill) and refill.lender is some(id) { idle.has(id) }
+
+  parents = tree.branches.keys().filter(id => tree.shortage(id) > 0)
+  if parents.is_empty() { return none }
+  review = @review(tree, idle, efforts)
+  for parent in parents {
+    lender = tree.branches[parent].ancestors.first_where(id => {
+      idle.has(id) and tree.can_spare(id) and not review.holds.on_lenders.has(id)
+    })
+
+    if lender is some(id) { return Refill { parent, lender: id } }
+  }
+
+  if tree.ledger.free == 0 { return none }
+  load = @workload(tree, efforts)
+  parent = try parents.min_by(id => @standing_of_job(tree.branches[id].job(), load))
+  standing = @standing_of_job(tree.branches[parent].job(), load)
+  for (id, verdict) in review.verdicts {
+    if verdict is not :go and not review.holds.saves_for(id) { continue }
+    its_standing = (@counted_share(tree, id, efforts, load), @last_turn(tree.branches[id]))
+    if its_standing < standing or @saved_for == id { return none }
+
+    // This one is about to take a free slot, so that isn't being saved from the parent either.
+    if verdict is :go and tree.loans_for(id, idle) < tree.branches[id].request.size { break }
+  }
+
+  Refill { parent, lender: none }
+}
+
+fn Turns.standing_of_job(self, job: Id, load: Workload) -> (i128, Size) {
+  (load.jobs[job].share, @last_by_job.get(job) else 0)
+}
+
+// A request that has slots saved for it keeps them, even from a parent that then falls short and
+// would rank before it.
+fn Turns.note_savings(edit self, tree: Tree, idle: Set<Id>, efforts: Map<Id, Effort>) {
+  proved require has_efforts(tree, efforts)
+  claim never panics
+
+  @saved_for = none
+  if tree.ledger.free == 0 { return }
+  review = @review(tree, idle, efforts)
+  @saved_for = review.verdicts.first_where(((id, _)) => review.holds.saves_for(id))?.0
+}
