@@ -12,6 +12,7 @@ pub data Request {
   size: Count,
   label: Text,
   caller_waits: Bool = false,  // The keeper's parent promises to do nothing until the keeper exits.
+  caller_polls: Bool = false,  // It promises that whatever time it uses is spent checking on that.
 }
 
 // An ended branch has given up its slots, and stays only for its keeper or its children.

@@ -28,12 +28,12 @@ pub fn Machine.new(capacity: Count) -> Machine {
 }
 
 // Makes a request, whose command will behave in the given manner once it's granted.
-pub fn Machine.ask(edit self, parent: Id?, size: Count, manner: Manner = :computes) -> Id {
+pub fn Machine.ask(edit self, parent: Id?, size: Count, manner: Manner = :computes, caller_polls: Bool = false) -> Id {
   id = @broker.tree.last_id + 1
   pid = keeper_pid(id)
   spawn(Fake { pid, parent: parent.map(command_pid) else 1 })
   @manners[id] = manner
-  request = Request { keeper: Identity { pid, started: pid + 900 }, size, label: "sim" }
+  request = Request { keeper: Identity { pid, started: pid + 900 }, size, label: "sim", caller_polls }
   @run_round([Call { caller: pid, message: :start(request) }])
   id
 }
@@ -60,6 +60,11 @@ pub fn Machine.end(edit self, id: Id) {
   }
 
   @run_round([])
+}
+
+// The requests that were waiting have to be made again.
+pub fn Machine.restart(edit self) {
+  @broker = Broker.new(Tree.restore(@broker.tree.saved()) else panic("it was just saved"))
 }
 
 // Lets the broker look for long enough to see who is idle.

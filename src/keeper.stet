@@ -29,6 +29,7 @@ pub data Task {
   label: Text,
   is_job: Bool,
   caller_waits: Bool,
+  caller_polls: Bool,
 }
 
 // The command line for another copy of this program, which this one will only wait for.
@@ -38,7 +39,7 @@ fn Task.relayed(self, folder: Path) -> List<Text> {
     if @is_job { "start" } else { "run" },
     "--slots={@size}",
     "--name={@label}",
-    "--caller-waits",
+    if @caller_polls { "--caller-polls" } else { "--caller-waits" },
     "--",
     @program,
   ]
@@ -61,6 +62,7 @@ pub fn run(folder: Path, task: Task) -> u8 {
     size: task.size,
     label: task.label,
     caller_waits: task.caller_waits,
+    caller_polls: task.caller_polls,
   }
 
   message: Message = if task.is_job { :start(request) } else { :run(request) }

@@ -32,7 +32,8 @@ data Ask {
   slots: Count = 1,    // how many slots the command needs
   name: Text?,         // what to call it in the tree (default: its command line)
   caller_waits: Bool,  // promise that the calling process does nothing else until this ends
-}
+  caller_polls: Bool,  // promise that it only checks on this until then, however busy it looks
+} where not (caller_waits and caller_polls), "--caller-waits and --caller-polls can't go together"
 
 Slots is cli.Cli { dir as "--dir FOLDER", command as "COMMAND" }
 Show is cli.Cli { watch as "-w --watch" }
@@ -51,6 +52,7 @@ fn Ask.task(self, program: Str, args: cli.Rest, is_job: Bool) -> keeper.Task {
     label: label.first_bytes(max_label_bytes),
     is_job,
     caller_waits: @caller_waits,
+    caller_polls: @caller_polls,
   }
 }
 
