@@ -95,6 +95,7 @@ pub fn Observer.observe(edit self, tree: Tree, census: Census) -> Map<Id, Activi
   @watches.retain((id, _) => parents.has(id))
 
   committed = Set.of(tree.branches.values().filter_map(branch => committed_caller(census, branch)))
+  pollers = Set.of(tree.branches.values().filter_map(polling_caller))
   var activities = Map<Id, Activity>()
   now = Clock.monotonic()
   prove every _, branch in tree.branches {
@@ -103,11 +104,12 @@ pub fn Observer.observe(edit self, tree: Tree, census: Census) -> Map<Id, Activi
     branches.ancestors_are_parents(tree, branch.id)
   }
 
+  // A nested branch may be a stage that's waiting for one of its job's requests.
   asking = Set.of(tree.branches.values().filter(each => each.wants_slots()).map(each => each.job()))
   var sights = Map<Id, Sight>()
   for id, branch in tree.branches {
     if branch.phase is not :waiting and branch.depth() > 0 and asking.has(branch.job()) {
-      sights[id] = look(census, id, committed)
+      sights[id] = look(census, id, committed, pollers)
     }
   }
 
@@ -120,10 +122,11 @@ pub fn Observer.observe(edit self, tree: Tree, census: Census) -> Map<Id, Activi
     })
 
     watch.meter.update(reading, now)
-    sight = sights.get(id) else look(census, id, committed)
+    sight = sights.get(id) else look(census, id, committed, pollers)
     is_waiting = sight is :waiting_on_descendants(sleepers) and watch.sleepers == sleepers
     activities[id] = watch.update(sight, now)
     watch.note_effort(effort_seen(activities[id], is_waiting), now)
+    if sight is :polling { watch.effort = :quiet }
     watch.work = if activities[id] is :working {
       Stretch { first: watch.work?.first else now, last: now }
     } else {
@@ -257,6 +260,11 @@ fn committed_caller(census: Census, branch: Branch) -> Int? {
   if branch.request.caller_waits { census.keepers.get(branch.id)?.parent } else { none }
 }
 
+// Nothing tells a busy poller from a parent that's computing, so that has to say too.
+fn polling_caller(branch: Branch) -> Id? {
+  if branch.request.caller_polls and branch.phase is not :ended { branch.parent() } else { none }
+}
+
 fn read_meter(census: Census, id: Id, children: [Id]) -> Reading {
   members = census.members_of(id)
   Reading {
@@ -271,6 +279,7 @@ fn read_meter(census: Census, id: Id, children: [Id]) -> Reading {
 type Sight =
   | running
   | napping
+  | polling  // It has said so, and isn't looked at.
   | waiting_on_descendants(List<Sleeper>)
   | waiting_on_others(List<Sleeper>)  // Some are on inherited pipes.
 
@@ -282,6 +291,7 @@ fn Watch.update(edit self, sight: Sight, now: MonotonicTime) -> Activity {
       and old @sleepers == sleepers
       and now - old @asleep_since >= patience)
   claim if sight is :running { result is :working }
+  claim if sight is :polling { result is :resting }
 
   if sight is :waiting_on_descendants(sleepers) and @sleepers == sleepers {
     return if now - @asleep_since >= patience { :blocked } else { :resting }
@@ -289,10 +299,16 @@ fn Watch.update(edit self, sight: Sight, now: MonotonicTime) -> Activity {
 
   @sleepers = if sight is :waiting_on_descendants(sleepers) { sleepers } else { none }
   @asleep_since = now
-  if sight is not :running and @meter.is_frugal { :resting } else { :working }
+  if sight is :polling or (sight is not :running and @meter.is_frugal) {
+    :resting
+  } else {
+    :working
+  }
 }
 
-fn look(census: Census, id: Id, committed: Set<Int>) -> Sight {
+fn look(census: Census, id: Id, committed: Set<Int>, pollers: Set<Id>) -> Sight {
+  if pollers.has(id) { return :polling }
+
   var sleepers = List<Sleeper>(), may_wake = census.in_doubt.has(id)
   for process in census.members_of(id) {
     pid = process.identity.pid

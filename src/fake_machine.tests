@@ -28,12 +28,24 @@ pub fn Machine.new(capacity: Count) -> Machine {
 }
 
 // Makes a request, whose command will behave in the given manner once it's granted.
-pub fn Machine.ask(edit self, parent: Id?, size: Count, manner: Manner = :computes, caller_polls: Bool = false) -> Id {
+pub fn Machine.ask(
+  edit self,
+  parent: Id?,
+  size: Count,
+  manner: Manner = :computes,
+  caller_polls: Bool = false,
+) -> Id {
   id = @broker.tree.last_id + 1
   pid = keeper_pid(id)
   spawn(Fake { pid, parent: parent.map(command_pid) else 1 })
   @manners[id] = manner
-  request = Request { keeper: Identity { pid, started: pid + 900 }, size, label: "sim", caller_polls }
+  request = Request {
+    keeper: Identity { pid, started: pid + 900 },
+    size,
+    label: "sim",
+    caller_polls,
+  }
+
   @run_round([Call { caller: pid, message: :start(request) }])
   id
 }
