@@ -91,26 +91,48 @@ pub fn Observer.new() -> Observer { Observer {} }
 pub fn Observer.observe(edit self, tree: Tree, census: Census) -> Map<Id, Activity> {
   claim if succeeds { @has_seen(tree) }
 
+  all = tree.branches.values()
+  promises = Promises {
+    committed: Set.of(all.filter_map(branch => committed_caller(census, branch))),
+    pollers: Set.of(all.filter_map(polling_caller)),
+  }
+
+  // A nested branch may be a stage that's waiting for one of its job's requests.
+  asking = Set.of(all.filter(each => each.wants_slots()).map(each => each.job()))
+  nested =
+    all.filter(each => each.phase is not :waiting and each.depth() > 0 and asking.has(each.job()))
+  now = Clock.monotonic()
+  sights = Map.of(nested, each => (each.id, look(census, each.id, promises)))
+
+  var activities = @watch_parents(tree, census, promises, sights, now)
+  @note_sleeps(sights, now)
+  @pipelines = @find_pipelines(tree, census, blocked(activities), now)
+  for id, _ in @pipelines.peers { activities[id] = :blocked }
+  activities
+}
+
+// The processes that have said that they only wait, and the branches that have said that they poll.
+data Promises { committed: Set<Int>, pollers: Set<Id> }
+
+// `sights` has the branches that have just been looked at.
+fn Observer.watch_parents(
+  edit self,
+  tree: Tree,
+  census: Census,
+  promises: Promises,
+  sights: Map<Id, Sight>,
+  now: MonotonicTime,
+) -> Map<Id, Activity> {
+  claim if succeeds { @has_seen(tree) }
+
   parents = Set.of(tree.branches.values().filter_map(branch => branch.parent()))
   @watches.retain((id, _) => parents.has(id))
 
-  committed = Set.of(tree.branches.values().filter_map(branch => committed_caller(census, branch)))
-  pollers = Set.of(tree.branches.values().filter_map(polling_caller))
   var activities = Map<Id, Activity>()
-  now = Clock.monotonic()
   prove every _, branch in tree.branches {
     every ancestor in branch.ancestors { parents.has(ancestor) }
   } by {
     branches.ancestors_are_parents(tree, branch.id)
-  }
-
-  // A nested branch may be a stage that's waiting for one of its job's requests.
-  asking = Set.of(tree.branches.values().filter(each => each.wants_slots()).map(each => each.job()))
-  var sights = Map<Id, Sight>()
-  for id, branch in tree.branches {
-    if branch.phase is not :waiting and branch.depth() > 0 and asking.has(branch.job()) {
-      sights[id] = look(census, id, committed, pollers)
-    }
   }
 
   children = census.keepers.keys().group_by(id => tree.branches[id].parent())
@@ -122,25 +144,20 @@ pub fn Observer.observe(edit self, tree: Tree, census: Census) -> Map<Id, Activi
     })
 
     watch.meter.update(reading, now)
-    sight = sights.get(id) else look(census, id, committed, pollers)
+    sight = sights.get(id) else look(census, id, promises)
     is_waiting = sight is :waiting_on_descendants(sleepers) and watch.sleepers == sleepers
     activities[id] = watch.update(sight, now)
     watch.note_effort(effort_seen(activities[id], is_waiting), now)
     if sight is :polling { watch.effort = :quiet }
-    watch.work = if activities[id] is :working {
-      Stretch { first: watch.work?.first else now, last: now }
-    } else {
-      none
-    }
+    watch.note_work(activities[id], now)
   }
 
-  @note_sleeps(sights, now)
-  @pipelines = @find_pipelines(tree, census, blocked(activities), now)
-  for id, _ in @pipelines.peers { activities[id] = :blocked }
   activities
 }
 
 fn Observer.note_sleeps(edit self, sights: Map<Id, Sight>, now: MonotonicTime) {
+  claim identical(@watches, old @watches)
+
   var sleeps = Map<Id, Sleep>()
   for id, sight in sights {
     :waiting_on_others(sleepers) = sight else continue
@@ -161,6 +178,8 @@ fn Observer.find_pipelines(
   blocked_parents: Set<Id>,
   now: MonotonicTime,
 ) -> Pipelines {
+  claim identical(@watches, old @watches)
+
   var waits = Map<Id, List<Descriptor>>()
   for id, sleep in @sleeps {
     if now - sleep.since >= patience { waits[id] = pipes_of(sleep.sleepers) }
@@ -255,6 +274,14 @@ fn Watch.note_effort(edit self, seen: Effort, now: MonotonicTime) {
   }
 }
 
+fn Watch.note_work(edit self, activity: Activity, now: MonotonicTime) {
+  @work = if activity is :working {
+    Stretch { first: @work?.first else now, last: now }
+  } else {
+    none
+  }
+}
+
 // The kernel doesn't show what an event loop or a thread pool is waiting for, so it has to say.
 fn committed_caller(census: Census, branch: Branch) -> Int? {
   if branch.request.caller_waits { census.keepers.get(branch.id)?.parent } else { none }
@@ -306,8 +333,8 @@ fn Watch.update(edit self, sight: Sight, now: MonotonicTime) -> Activity {
   }
 }
 
-fn look(census: Census, id: Id, committed: Set<Int>, pollers: Set<Id>) -> Sight {
-  if pollers.has(id) { return :polling }
+fn look(census: Census, id: Id, promises: Promises) -> Sight {
+  if promises.pollers.has(id) { return :polling }
 
   var sleepers = List<Sleeper>(), may_wake = census.in_doubt.has(id)
   for process in census.members_of(id) {
@@ -318,7 +345,11 @@ fn look(census: Census, id: Id, committed: Set<Int>, pollers: Set<Id>) -> Sight 
       if state.letter is 'R' | 'D' { return :running }
       may_wake = may_wake or state.letter != 'S'
       if may_wake { continue }
-      found: Wait? = if committed.has(pid) { :child } else { wait_of(census, id, process, thread) }
+      found: Wait? = if promises.committed.has(pid) {
+        :child
+      } else {
+        wait_of(census, id, process, thread)
+      }
 
       if found is some(wait) {
         sleepers.push(Sleeper { thread, switches: state.switches, wait })

@@ -137,8 +137,9 @@ fn suspects(tree: Tree, tied: Set<Id>, blocked: Set<Id>) -> Set<Id> {
   waits = tree.branches.keys().filter(id => tree.branches[id].wants_slots())
   lines = with_ancestors(tree, waits)
   prove every id: Id { lines.has(id) == has_wait_within(tree, id) }
-  lines.union(tied.filter(id => tree.branches.has(id)))
-    .filter(id => tree.branches[id].wants_slots() or blocked.has(id))
+  Set.of(tree.branches.keys().filter(id => {
+    tree.branches[id].wants_slots() or (blocked.has(id) and (lines.has(id) or tied.has(id)))
+  }))
 }
 
 fn with_ancestors(tree: Tree, ids: [Id]) -> Set<Id> {
@@ -249,8 +250,19 @@ fn candidates_in(tree: Tree, stages: Set<Id>, stuck: Set<Id>) -> List<Id> {
   claim has_no_repeats(result)
 
   holders = holders_in(tree, stuck)
-  wholes = Set.of(holders.filter_map(id => whole_around(tree.branches[id], stages)))
-  stuck.intersection(wholes).keys()
+  prove every id in holders { stuck.has(id) } by { unfold is_holder(tree, stuck, id) }
+  var wholes = Set<Id>()
+  for at, holder in holders {
+    invariant every id: Id {
+      wholes.has(id)
+        == (stuck.has(id)
+          and any other in holders[..at] { whole_around(tree.branches[other], stages) == id })
+    }
+
+    if whole_around(tree.branches[holder], stages) is some(id) and stuck.has(id) { wholes.add(id) }
+  }
+
+  wholes.keys()
 }
 
 // The nearest branch that has all of every pipeline that this one is in, which may be itself.

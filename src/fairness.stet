@@ -55,6 +55,18 @@ pub fn Turns.grant_due(
   claim terminates
   claim has_efforts(tree, efforts)
   claim before Tree.grant(now, id, _) { is_fair(now, idle, efforts, id) }
+  claim before Tree.refill(now, id, lender) {
+    if lender is some(other) { idle.has(other) } else { is_fair_refill(now, idle, id) }
+  }
+
+  // No slot is left free while a parent is short, unless a wide request is waiting for more.
+  claim every id: Id {
+    if tree.shortage(id) > 0 and tree.ledger.free > 0 {
+      any wide: Id {
+        does_not_fit(tree, idle, wide) and tree.branches[wide].is_wide()
+      }
+    }
+  }
 
   // A request is only left waiting if it, or some other, doesn't fit.
   claim every id: Id {

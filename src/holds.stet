@@ -42,6 +42,7 @@ fn Turns.hold_back(
 ) {
   proved require does_not_fit(tree, idle, id) and has_efforts(tree, efforts)
   proved require are_outlooks(own_job, other_jobs, tree, @launching)
+  proved require holds.deepest == own_job.deepest
   proved require @explains(holds, tree, idle, efforts, own_job.deepest)
   proved require holds.are_owned(
     tree,

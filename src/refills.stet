@@ -10,6 +10,15 @@ fn Turns.next_refill(self, tree: Tree, idle: Set<Id>, efforts: Map<Id, Effort>) 
   claim never panics
   claim if result is some(refill) { tree.can_refill(refill.parent, refill.lender) }
   claim if result is some(refill) and refill.lender is some(id) { idle.has(id) }
+  claim every id: Id {
+    if result is none and tree.shortage(id) > 0 and tree.ledger.free > 0 {
+      any other: Id { is_wait(tree, other) }
+    }
+  }
+
+  claim if result is some(refill) and refill.lender is none {
+    is_fair_refill(tree, idle, refill.parent)
+  }
 
   parents = tree.branches.keys().filter(id => tree.shortage(id) > 0)
   if parents.is_empty() { return none }
@@ -26,7 +35,17 @@ fn Turns.next_refill(self, tree: Tree, idle: Set<Id>, efforts: Map<Id, Effort>) 
   load = @workload(tree, efforts)
   parent = try parents.min_by(id => @standing_of_job(tree.branches[id].job(), load))
   standing = @standing_of_job(tree.branches[parent].job(), load)
-  for (id, verdict) in review.verdicts {
+  prove standing.0 == share(tree, job_of(tree, parent))
+  prove every id in parents { share(tree, job_of(tree, id)) >= standing.0 }
+  prove every id: Id {
+    if tree.shortage(id) > 0 { parents.has(id) }
+  }
+
+  for at, (id, verdict) in review.verdicts {
+    invariant at == 0
+      or review.verdicts[0].1 is not :go
+      or @rank(tree, efforts, review.verdicts[0].0) >= standing.0
+
     if verdict is not :go and not review.holds.saves_for(id) { continue }
     its_standing = (@counted_share(tree, id, efforts, load), @last_turn(tree.branches[id]))
     if its_standing < standing or @saved_for == id { return none }
@@ -35,6 +54,13 @@ fn Turns.next_refill(self, tree: Tree, idle: Set<Id>, efforts: Map<Id, Effort>) 
     if verdict is :go and tree.loans_for(id, idle) < tree.branches[id].request.size { break }
   }
 
+  prove every id: Id { @rank(tree, efforts, id) <= share(tree, job_of(tree, id)) } by {
+    unfold @rank(tree, efforts, id)
+  }
+
+  prove review.verdicts.is_empty()
+    or review.verdicts[0].1 is not :go
+    or @rank(tree, efforts, review.verdicts[0].0) >= standing.0
   Refill { parent, lender: none }
 }
 

@@ -20,7 +20,7 @@ const max_listed = 4
 
 pub fn numbers(ids: [Id]) -> Text { first_few(ids, id => "#{id}") }
 
-fn first_few(ids: [Id], name: fn(Id) -> Text) -> Text {
+inline fn first_few(ids: [Id], name: fn(Id) -> Text) -> Text {
   listed = ids.first_items(max_listed).map(name).join(", ")
   if ids.size > max_listed { "{listed} and {ids.size - max_listed} more" } else { listed }
 }
@@ -72,7 +72,8 @@ pub fn stop_report(
     } else {
       held = if branch.phase is :running { branch.request.size } else { 0 }
       report.add("holds {slots(held)}, has done {seconds(work[id])} of work, ")
-      report.add(describe_block(tree, id, peers.get(id) else []))
+      stuck_peers = (peers.get(id) else []).filter(peer => found.stuck.has(peer))
+      report.add(describe_block(tree, id, stuck_peers))
     }
   }
 
@@ -80,6 +81,9 @@ pub fn stop_report(
 }
 
 fn describe_block(tree: Tree, id: Id, peers: [Id]) -> Text {
+  proved require every peer in peers { tree.branches.has(peer) }
+  claim never panics
+
   if peers.is_empty() { return "and is blocked on:" }
   on_pipe = "waits on a pipe for {first_few(peers, peer => title(tree.branches[peer]))}"
   has_children = tree.branches.any((_, branch) => branch.parent() == id)

@@ -73,6 +73,20 @@ proof fn any_rest_will_do(tree: Tree, stuck: Set<Id>, holder: Id, rest: Set<Id>)
   }
 }
 
+// A stage is only stuck along with the branch that has its whole pipeline.
+proof fn whole_is_stuck(tree: Tree, tied: Set<Id>, ids: Set<Id>, id: Id) {
+  require is_stuck(tree, tied, ids) and ids.has(id) and tree.branches.has(id)
+  claim whole_around(tree.branches[id], tied) is some(whole)
+    and ids.has(whole)
+    and not tied.has(whole)
+    and tree.branches[id].is_within(whole)
+  decreases id
+
+  if tied.has(id) and tree.branches[id].parent() is some(parent) {
+    whole_is_stuck(tree, tied, ids, parent)
+  }
+}
+
 // What's stuck has a request in it, which is short of slots that some holder has.
 proof fn holders_are_enough(
   tree: Tree,
@@ -82,7 +96,7 @@ proof fn holders_are_enough(
   holders: [Id],
 ) {
   require is_deadlock(tree, tied, blocked, stuck)
-  require every id: Id { holders.has(id) == is_holder(tree, stuck, id) }
+  require every id: Id { holders.has(id) == is_candidate(tree, tied, stuck, id) }
   claim would_end(tree, tied, stuck, holders)
 
   prove every ids: Set<Id> {
@@ -90,14 +104,15 @@ proof fn holders_are_enough(
       any id in ids { would_be_stopped(tree, id, holders) }
     }
   } by {
-    first = ids.keys()[0]
+    whole_is_stuck(tree, tied, ids, ids.keys()[0])
+    first = whole_around(tree.branches[ids.keys()[0]], tied) else 0
     prove is_suspect(tree, tied, blocked, first) and has_wait_within(tree, first)
     wait = tree.branches.keys()
         .first_where(id => tree.branches[id].wants_slots() and tree.branches[id].is_within(first))
       else 0
     prove ids.has(wait) and tree.branches[wait].phase is :waiting
     if ids.keys().first_where(id => is_in_the_way(tree, stuck, id, wait)) is some(other) {
-      below_a_holder(tree, stuck, holders, other, wait)
+      below_a_holder(tree, tied, stuck, holders, other, wait)
     } else {
       holdings.all_is_left(tree, ids, wait)
     }
@@ -111,16 +126,23 @@ spec fn is_in_the_way(tree: Tree, stuck: Set<Id>, id: Id, wait: Id) -> Bool {
 }
 
 // The topmost branch that's in a request's way is a holder.
-proof fn below_a_holder(tree: Tree, stuck: Set<Id>, holders: [Id], id: Id, wait: Id) {
+proof fn below_a_holder(
+  tree: Tree,
+  tied: Set<Id>,
+  stuck: Set<Id>,
+  holders: [Id],
+  id: Id,
+  wait: Id,
+) {
   require stuck.has(wait) and tree.branches.get(wait)?.phase == :waiting
-  require is_in_the_way(tree, stuck, id, wait)
-  require every other: Id { holders.has(other) == is_holder(tree, stuck, other) }
+  require is_in_the_way(tree, stuck, id, wait) and is_stuck(tree, tied, stuck)
+  require every other: Id { holders.has(other) == is_candidate(tree, tied, stuck, other) }
   claim would_be_stopped(tree, id, holders)
   decreases id
 
   if tree.branches[id].ancestors.first_where(above => is_in_the_way(tree, stuck, above, wait))
       is some(above) {
-    below_a_holder(tree, stuck, holders, above, wait)
+    below_a_holder(tree, tied, stuck, holders, above, wait)
   } else {
     prove every rest: Set<Id> {
       if is_rest(tree, stuck, [id], rest) { rest.has(wait) and gains_room(tree, stuck, rest, wait) }
@@ -129,6 +151,7 @@ proof fn below_a_holder(tree: Tree, stuck: Set<Id>, holders: [Id], id: Id, wait:
     }
 
     prove is_holder(tree, stuck, id)
+    whole_is_stuck(tree, tied, stuck, id)
   }
 }
 

@@ -19,6 +19,19 @@ spec fn is_fair(tree: Tree, idle: Set<Id>, efforts: Map<Id, Effort>, id: Id) -> 
   }
 }
 
+// Computing beside its descendants doesn't get a job a free slot ahead of one with a smaller share,
+// whether that's short too or has a request waiting. That takes a request that doesn't fit.
+spec fn is_fair_refill(tree: Tree, idle: Set<Id>, parent: Id) -> Bool {
+  every other: Id {
+    if share(tree, job_of(tree, other)) < share(tree, job_of(tree, parent)) {
+      tree.shortage(other) == 0
+        and if is_wait(tree, other) {
+          any first: Id { does_not_fit(tree, idle, first) }
+        }
+    }
+  }
+}
+
 // Slots are saved up for a request that's worth it, unless it may itself have to wait for one that
 // isn't.
 spec fn Turns.is_saved_for(
