@@ -1,33 +1,28 @@
 # Notes
 
 ## Open questions
-- **Should a loan be recalled?** It isn't. A script that launches a child, sleeps until that has its
-  slot, and then computes, is counted once for both. A chain of eight ran on one slot, while the other
-  three of the machine's were shown as free. The broker could suspend such a parent, charge it for the
-  slot, or lend only when the kernel shows a wait, which would leave event loops unable to lend.
-- **Should wide solvers get more than their share?** Shares are compared at each grant, as was settled,
-  but that can cost more than was thought. On 8 slots, a job that ran one 3 s solver of 7 after another
-  averaged 6.4, against 1.5 for one with short narrow solvers. Counting use over time would even it out.
-- **Must a job be unable to cheat on purpose?** One that kills its own client, and sheds both marks
-  before the next look, frees its slots and can start new top jobs. Ruling that out takes a control
-  group for each job.
-- **May a job be stopped although an `alarm` would have ended its wait?** It is, since the kernel doesn't
-  show one that has no handler, as in `perl -e 'alarm 60; exec @ARGV' slots run …`. With `timeout` it's
-  spared. The only sure way is to stop just the jobs that use `--caller-waits`.
-- **Should more kinds of hang be broken?** These aren't, since they look like slow jobs: a deadlock that
-  involves an event loop with no `--caller-waits`, such as Python's `capture_output`, and a running
-  command that waits for a sibling with no slots, as in `slots run -n 3 a | slots run -n 3 b` on 4.
+- **Does a pipe to a log make an ensemble a stage?** It does, since `tee log` can't be told from `wc -l`.
+  So if ensembles that were each started as `slots run ensemble | tee log &` deadlock, in any way, their
+  whole sweep is stopped, where one ensemble used to be. With `> log`, just one is.
+- **What if the branch that has the whole pipeline may wake by itself?** Then it can't be stopped, and
+  nor can a stage, so the hang lasts until it blocks. That's for ever if it polls for the pipeline's end.
+  The other choices are to stop a quiet job, or to let the next stage take cut-off input.
+- **Do saved slots outrank a short parent's turn?** They do. Once a free slot has been saved for a wide
+  request, that goes ahead of every parent that's short, even its own or one with a smaller share. If
+  none has been saved yet, the parent's turn decides.
 
 ## Rules that must always hold
-1. Never more slots are handed out than exist, even after the broker restarts.
+1. Never more slots are handed out than exist, even after the broker restarts. None stays free while a
+   parent is short, unless it's saved for a wide request.
 2. A branch's slots stay counted while any process that it started is running, even if its parent is
    dead, and they come back once none is.
 3. Slots are lent only downward, by a parent that is waiting, and it gets them back.
 4. A job can't get a bigger share by spawning more descendants, whether they run or only wait, and
-   also while someone's wide request waits.
-5. A slow or quiet job is never stopped as deadlocked.
+   also while someone's wide request waits. Nor can it take slots from one that holds fewer by computing
+   beside them.
+5. A slow or quiet job is never stopped as deadlocked, nor is a pipeline that could still go on.
 6. A deadlock is broken by stopping the branch with the least work to lose, and every forced stop
-   names the waits that justified it.
+   names the waits that justified it. One stage of a pipeline is never stopped alone.
 7. A wide request isn't starved by a stream of narrow ones, or of ensembles. That is, once its job
    only waits, is quiet or holds the fewest slots, it's granted when the ensembles that README.md lets
    it wait for have ended, and then the solvers that were running, however many more requests arrive.
@@ -44,12 +39,14 @@
   solvers of its own running, on free slots or on loans, until it runs out of them.
 - A job that runs one solver at a time only waits between them, so each goes ahead of a computing job's
   wide request, however few slots that job holds.
-- Shares are compared as each grant is made, and not over time. So a job with wide solvers can average
-  several times the slots of one with narrow ones.
 - Slots are a count. Nothing pins a command to processors, or stops it from using more than it asked
-  for. A loan isn't recalled if the parent starts computing again.
+  for.
+- A parent is short once it has been too busy to lend at every look for 1 s, counted afresh after a
+  restart. It first borrows its idle ancestors' slots, at once, unless a request is saving those up.
+  Each slot that it's given counts as its job's turn, and a job's oldest such parent goes first.
 - A parent lends once it's waiting for a child, or has used under a fifth of a processor for 0.2 s,
-  counting the commands that it ran without `slots`. One that spins while it waits never lends.
+  counting the commands that it ran without `slots`. One that spins while it waits never lends, unless
+  it has a request with `--caller-polls`. That covers its whole branch, and all its other requests.
 - Slots are never lent sideways, so ensembles of one job can deadlock each other. An ensemble avoids
   that by asking for as many slots as its widest solver.
 - Within a job, requests are served depth first, and then in order of arrival. But in a job that only
@@ -93,8 +90,17 @@
 - Work that another service starts for a job, as through `at` or `ssh`, isn't part of the job.
 - A parent counts as blocked after 0.5 s in the same waits. One that has a POSIX timer, or a handler just
   for SIGALRM, may have set a time limit, so it doesn't. Nor does one that waits on a pipe, if its client
-  is dead or the pipe's other end can't be seen.
-- A victim is chosen from the branches whose end would leave more room for a request outside them.
+  is dead or the pipe's other end can't be seen. A pipe only counts between branches if they inherited it.
+- A stage that's blocked on a pipe counts as an ensemble that only waits. The requests that it's waiting
+  for are among those that its job is stuck on, and aren't held back as new ensembles are.
+- A stage that waits on a pipe is only deadlocked once the branch that has the whole pipeline is blocked,
+  and all below that is blocked or waiting. Until then it's like a slow job, and nobody is stopped for it.
+- A branch is also a stage if it was started with one end of an unnamed pipe whose other end is elsewhere
+  in its job. It isn't if its caller has that pipe too, as in `x=$(slots run …)` or `{ …; } | tee log`,
+  unless it's writing to another `slots run`. If such a stage is deadlocked on its own requests, and the
+  branch around it may wake, then after 5 s another branch is stopped if that would end the deadlock.
+- A victim is chosen from the branches whose end would leave more room for a request outside them,
+  with the nearest branch that has its whole pipeline in the place of each stage.
   It's only stopped if those with less work couldn't take its place, even all together. One with less
   work is spared if the deadlock ends without it. Of two with equal work, the younger is stopped.
 - Work doesn't include that of a finished process whose parent ignores SIGCHLD, since the kernel drops

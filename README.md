@@ -42,6 +42,17 @@ Each needs the broker's folder, from `SLOTS_DIR` or `--dir`. Put it on a local d
 as long as jobs are running. `start` and `run` exit with their command's code, or with 75 if it was
 stopped to break a deadlock, 125 if the request failed, and 126 or 127 if it couldn't be run.
 
+`start` and `run` can also say what their caller does meanwhile, where the kernel doesn't show it. On a
+top job these do nothing, and using both is a usage error, with exit code 2.
+
+- **`--caller-polls`** is needed if the caller keeps checking for the command's end, and uses over a
+  fifth of a processor to do so, as with a status script every 0.1 s. That looks just like computing, so
+  the caller would never lend, and could hang. While such a request is waiting or running, its parent
+  counts as quiet: it lends, is never short, and is never stopped as deadlocked.
+- **`--caller-waits`** is needed if the caller is an event loop or a thread pool that does nothing but
+  wait for the command, as with Python's `capture_output`. Without it such a parent is never stopped,
+  and a deadlock that involves it stays in the tree as "idle, but may wake by itself".
+
 ## How it decides
 
 - **Fairness.** The job that holds the fewest slots goes first, and ties take turns. All that a job
@@ -63,26 +74,43 @@ stopped to break a deadlock, 125 if the request failed, and 126 or 127 if it cou
   there are slots, and then as waiting, for one grant. A job that's computing always counts as working.
 - **Lending.** While a parent isn't computing, its descendants can use its slots. A request that fits
   wholly in such loans is granted at once, unless one ahead of it is waiting to borrow the same slots.
+- **Parents that compute again.** After about a second of that, a parent is *short* of the slots that it
+  has lent, and those count toward its job's share. It's given free slots in their place, one at a time,
+  in its job's turn and ahead of its job's waiting requests. Slots that are saved for a wide request stay
+  saved. Meanwhile the tree says "running, and short of 1 slot", and its numbers count only the slots
+  that are really held. When the parent waits again, it lends as before.
 - **Dead branches.** A branch's slots come back when its last process has gone. Orphans count, even
   if their client was killed. A dead parent's unlent slots come back while its children run on.
 - **Restarts.** The broker can be killed at any time. Jobs keep running, nested requests wait for the
   next broker, and that one starts from the slots that are still held.
 - **Deadlocks.** A branch only counts as blocked if the kernel shows all its threads waiting for a
-  child, or on a pipe that nothing outside it has open. If blocked branches could never get what they
-  wait for, the one with the least work is stopped. The waits that justify it go to that branch's
-  standard error, the broker's, and stops.log in the broker's folder.
-
-The kernel doesn't show what an event loop or a thread pool is waiting for, so such a parent is never
-stopped, and a deadlock that involves it stays in the tree as "idle, but may wake by itself". If it
-does nothing but wait for its command, have it say so with `slots run --caller-waits`.
+  child, or on a pipe whose other end is only with itself and its descendants, or with waiting requests
+  and blocked branches of its job. A named pipe never counts. If blocked branches could never get what
+  they wait for, the one with the least work is stopped. The waits that justify it, for slots and on
+  pipes, go to that branch's standard error, the broker's, and stops.log in the broker's folder.
+- **Pipelines.** One stage is never stopped alone, since the next would take cut-off input for the whole.
+  The victim is a branch that has the whole pipeline. One that can never fit, such as
+  `slots run -n 3 a | slots run -n 3 b` on 4 slots, is stopped even if nothing else is waiting.
 
 The protocol is one line of JSON each way, and is in src/protocol.stet. NOTES.md has the finer rules.
+
+## Limits
+
+- Nothing is suspended or stopped because a parent is short. So a job with no turn coming can still
+  overload the machine, by computing beside its descendants.
+- Shares are compared at each grant, and not over time. So a job with wide solvers can average several
+  times the slots of one with narrow ones.
+- A job can cheat on purpose. One that kills its own client and sheds its marks frees its slots, and can
+  start new top jobs.
+- A bare `alarm` doesn't spare a job from being stopped, since the kernel doesn't show it. `timeout` does.
+- A deadlock that involves an event loop isn't broken without `--caller-waits`. Nor is a pipeline's, for
+  as long as the branch that has the whole pipeline may wake by itself.
 
 ## What's proved, and what's only tested
 
 The proofs start from what the broker has *found* in /proc: which processes belong to which branch,
-how much work each has done, and whether it's computing, quiet, waiting or blocked. Finding those is
-only tested.
+how much work each has done, whether it's computing, quiet, waiting or blocked, who has each pipe,
+and which branches are stages. Finding those is only tested, and so is the effect of `--caller-polls`.
 
 **Slots and loans**
 - The free slots and the held slots always add up to the number that exist. Just the running branches
@@ -96,6 +124,9 @@ only tested.
 - No request is left waiting after a round if its idle ancestors could lend it all that it needs, not
   counting those from which a request that doesn't fit could borrow. That only a request *ahead* of it
   can keep it from those, and does, is only tested.
+- A parent that's short gets one slot at a time, which is free or is an idle ancestor's. If one is left
+  short after a round, either no slot is free or a wide request doesn't fit. That the free slots are then
+  really being saved for it, and that saved slots stay saved, is only tested.
 - Recovery never ends the grant of a branch in which a process was found, or may have been missed. It
   always ends that of any other whose client was found to be gone.
 
@@ -110,24 +141,33 @@ only tested.
   One is only passed over if it doesn't fit, or if another that ranks no later doesn't.
 - So whatever a computing job has running or waiting, it's never granted ahead of a job that holds fewer
   slots, unless some other job has a request that doesn't fit.
-- Suppose that some branches are running with no request waiting below them, and that a wide request
-  would fit once those had ended, apart from any that the broker has noted as still launching solvers.
+- In both of those, what a job holds includes what it's short of. A parent that's short never gets a free
+  slot while one in a job with a smaller share is short too. Nor does it while such a job has a request
+  waiting, unless some request doesn't fit. That it goes ahead of its own job's requests, and of jobs
+  with larger shares, is only tested.
+- Suppose that some branches are running with no request waiting below them, and aren't blocked on a
+  pipe. Suppose too that a wide request would fit once those had ended, apart from any that the broker
+  has noted as still launching solvers.
   Then no request that ranks after it gets a free slot. That leaves out a wide request that may be held
   back itself, for one that ranks no later and needs more than those to end. Noting who is launching,
   and whose ensembles have stood in the way, is only tested.
 - If any request is left waiting after a round, some request doesn't fit.
 
 **Deadlocks**
-- A deadlock is found just when some blocked branches have nothing below them but each other and
-  waiting requests, none of which could fit however the slots were lent.
-- The victim, and every branch below it, is either waiting for slots or was found blocked. A branch is
-  only found blocked after two looks have shown the same sleeping threads.
+- A deadlock is only found when some blocked branches have nothing below them but each other and
+  waiting requests, none of which could fit however the slots were lent. The search finds every such set
+  that has the parent of each stage in it. That the broker acts on each is only tested.
+- The victim, and every branch below it, is either waiting for slots or was found blocked. A parent is
+  only found blocked on its descendants after two looks have shown the same sleeping threads. For a wait
+  on another branch's pipe that's only tested, but each branch at its other end is waiting or blocked.
+- The victim is never a stage.
 - The victim is one of a set whose stop would end the deadlock, and has the least work in that set.
   None of the set could be spared by stopping branches with less work instead. All this is among the
-  branches whose end would leave more room for a request outside them.
+  branches whose end would leave more room for a request outside them, with the nearest branch that isn't
+  a stage in the place of each that is.
 - Only such a victim is ever stopped, and that marks just it and what's below it. Each stop has a report
   that names every stuck branch and every request below one, and those are a deadlock by themselves.
-  The report's numbers, and its delivery, are only tested.
+  The report's numbers, what it says of pipes, and its delivery, are only tested.
 - Only processes that were found in a stopped branch are picked to be signaled. That a deadlock which
   is found does get a stop, and that all its victim's processes are signaled, is only tested.
 
@@ -146,7 +186,8 @@ Only tested, besides the above:
   ensembles. So is saving slots up when it needs those of a parent that has requests of its own waiting.
   NOTES.md has the cases in which it can go on waiting.
 - That deadlocks are found exactly when the jobs would hang, which is tried on every tree of up to six
-  small requests. So is that saving slots up never hangs parents that are quiet or that spin.
+  small requests, with and without pipes. So is that saving slots up never hangs a pipeline, or parents
+  that are quiet or that spin.
 - Whole rounds, against drawn clients that call in any order, forge marks and die.
 - The whole program, by the scripts in test/. They use real processes, and one counts the slots that
   are really in use while the broker and its clients are killed at random.

@@ -37,6 +37,15 @@ test "a restart keeps every grant and loan" {
   expect loaded.last_id == 3
 }
 
+test "records from before --caller-polls still open" {
+  tree = save_job()
+  spawn_job()
+  saved = io.read_text("broker/state-first.json")
+  expect saved.contains(`,"caller_polls":false`)
+  io.save("broker/state-first.json", saved.replace(`,"caller_polls":false`, ""))
+  expect boot("first").load(4).ledger.accounts == tree.ledger.accounts
+}
+
 test "a restart frees the slots of what has died meanwhile, but not an orphan's" {
   _ = save_job()
   spawn(Fake { pid: 120, limit_mark: keeper_of(2) })
