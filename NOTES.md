@@ -1,33 +1,36 @@
 # Notes
 
 ## Open questions
-- **Does a pipe to a log make an ensemble a stage?** It does, since `tee log` can't be told from `wc -l`.
-  So if ensembles that were each started as `slots run ensemble | tee log &` deadlock, in any way, their
-  whole sweep is stopped, where one ensemble used to be. With `> log`, just one is.
-- **What if the branch that has the whole pipeline may wake by itself?** Then it can't be stopped, and
-  nor can a stage, so the hang lasts until it blocks. That's for ever if it polls for the pipeline's end.
-  The other choices are to stop a quiet job, or to let the next stage take cut-off input.
-- **Do saved slots outrank a short parent's turn?** They do. Once a free slot has been saved for a wide
-  request, that goes ahead of every parent that's short, even its own or one with a smaller share. If
-  none has been saved yet, the parent's turn decides.
+- **What does a paused branch need in order to go on?** The slots that it and the branches below it held,
+  less those of any that have died since. That leaves out what a parent was short of, and the requests
+  that were waiting below it. So one that was paused for a deadlock may resume, and be paused again.
+- **What if a process can't be suspended,** as under sudo or on a hung disk? After 5 s the whole pause is
+  called off, and that branch and those above it aren't chosen for a minute. A deadlock may then cost a stop.
+- **Should a pausable branch be stopped when pauses alone can't end a deadlock?** It is if it has the least
+  work, as the ticket's "as now" says, even where stopping another and pausing it would have done.
 
 ## Rules that must always hold
 1. Never more slots are handed out than exist, even after the broker restarts. None stays free while a
    parent is short, unless it's saved for a wide request.
 2. A branch's slots stay counted while any process that it started is running, even if its parent is
-   dead, and they come back once none is.
+   dead, and they come back once none is. A paused branch's go to nobody until all its processes have
+   really been suspended, and it's only resumed once it has slots again.
 3. Slots are lent only downward, by a parent that is waiting, and it gets them back.
 4. A job can't get a bigger share by spawning more descendants, whether they run or only wait, and
    also while someone's wide request waits. Nor can it take slots from one that holds fewer by computing
    beside them.
-5. A slow or quiet job is never stopped as deadlocked, nor is a pipeline that could still go on.
-6. A deadlock is broken by stopping the branch with the least work to lose, and every forced stop
-   names the waits that justified it. One stage of a pipeline is never stopped alone.
+5. A slow or quiet job is never stopped as deadlocked, nor is a pipeline that could still go on. Nor is
+   a job just because it's paused, or is waiting for a branch that is.
+6. A deadlock is broken by pausing branches if that would end it, and otherwise by stopping the branch
+   with the least work to lose. Every forced stop names the waits that justified it. One stage of a
+   pipeline is never stopped or paused alone.
 7. A wide request isn't starved by a stream of narrow ones, or of ensembles. That is, once its job
    only waits, is quiet or holds the fewest slots, it's granted when the ensembles that README.md lets
    it wait for have ended, and then the solvers that were running, however many more requests arrive.
 8. A waiting parent's slots don't stand idle while a request below it could run on them, unless
    they're being saved for another that could.
+9. Only pausable work is ever paused, and none is left suspended for good, whenever the broker, its
+   client or its parent is killed.
 
 ## Other rules
 - `slots start` asks the broker, and then runs the job itself, so that the job has its user's terminal,
@@ -44,6 +47,8 @@
 - A parent is short once it has been too busy to lend at every look for 1 s, counted afresh after a
   restart. It first borrows its idle ancestors' slots, at once, unless a request is saving those up.
   Each slot that it's given counts as its job's turn, and a job's oldest such parent goes first.
+- Once a free slot has been saved for a wide request, that goes ahead of every parent that's short, even
+  its own or one with a smaller share. If none has been saved yet, the parent's turn decides.
 - A parent lends once it's waiting for a child, or has used under a fifth of a processor for 0.2 s,
   counting the commands that it ran without `slots`. One that spins while it waits never lends, unless
   it has a request with `--caller-polls`. That covers its whole branch, and all its other requests.
@@ -106,7 +111,26 @@
 - Work doesn't include that of a finished process whose parent ignores SIGCHLD, since the kernel drops
   it, nor that of a finished orphan whose client was dead.
 - A victim's processes get SIGTERM, and SIGKILL 3 s later. Its slots are held until they're gone.
+- Clients aren't suspended, so a caller never sees its command as stopped. Resuming continues every
+  process of the branch, even one that someone else had suspended.
+- Branches are paused for one request at a time, and give up their slots together. Until then the tree
+  says "being paused for #7". If the request is granted or withdrawn meanwhile, the pause is called off.
+- The solver that a pause has to leave running is a branch with nothing running or paused below it, that
+  isn't idle with a request waiting, blocked on a pipe or being stopped.
+- A request counts as held back for a wide one if that would keep it from a free slot, whatever narrow
+  requests are waiting ahead of both.
+- A branch that's paused below another paused one counts by itself, and resumes by itself, after that one.
+  Requests below a paused branch count as waiting, and their 2 s begin again when it resumes.
+- Pauses only count as ending a deadlock if one of its requests would then fit, with the parents of the
+  deadlocked branches still holding their slots. Such a parent can be chosen too, if it's blocked, along
+  with whatever it has running.
+- A branch that was paused for a deadlock only has others paused to end another if nothing else would do,
+  and just once while the same requests are stuck. So two can't take turns for ever.
+- While the request that it was paused for has to wait for ensembles, a branch is held back for up to a
+  minute, or until nothing else is running. It may then resume, and the deadlock is looked at afresh.
+- A paused branch below a victim isn't resumed to take its SIGTERM, and so ends by SIGKILL.
 - When connections run short, a caller that has sent no whole line in 2 s is cut off.
 - With no broker, `start` fails, but a nested or already waiting request waits for one indefinitely.
-- The broker won't start with fewer slots than running jobs hold, with damaged records, or in a
-  folder that another broker is using or that other users can change. It exits if it can't save.
+- The broker won't start with fewer slots than running jobs hold, or than are needed by a paused branch, a
+  request below it or the one that it was paused for. Nor will it with damaged records, or in a folder
+  that another broker is using or that other users can change. It exits if it can't save.
