@@ -13,6 +13,7 @@ pub data Request {
   label: Text,
   caller_waits: Bool = false,  // The keeper's parent promises to do nothing until the keeper exits.
   caller_polls: Bool = false,  // It promises that whatever time it uses is spent checking on that.
+  pausable: Bool = false,      // This branch, or any below it, may be paused.
 }
 
 // An ended branch has given up its slots, and stays only for its keeper or its children.
@@ -144,6 +145,12 @@ pub fn Tree.new(capacity: Count) -> Tree { Tree { ledger: Ledger.new(capacity) }
 // Only such a branch can have processes, and so children.
 pub fn Tree.has_been_granted(self, id: Id) -> Bool {
   @branches.get(id) is some(branch) and branch.phase is not :waiting
+}
+
+pub fn Tree.is_pausable(self, id: Id) -> Bool {
+  @branches.get(id) is some(branch)
+    and (branch.request.pausable
+      or branch.ancestors.any(above => @branches[above].request.pausable))
 }
 
 // Adds a waiting request. Under a branch that's being stopped, it's stopped too.

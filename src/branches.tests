@@ -89,3 +89,12 @@ test "the machine can't shrink below a request that's waiting" {
   _ = ask(edit tree, none, 3)
   expect not tree.resize(2) and tree.resize(3)
 }
+
+test "--pausable covers a branch and all below it, and nothing above or beside it" {
+  var tree = Tree.new(4)
+  job = hold(edit tree, none, 1)
+  ensemble = hold(edit tree, job, 1, pausable: true)
+  solver = hold(edit tree, ensemble, 1)
+  _ = hold(edit tree, job, 1)
+  expect tree.branches.keys().filter(id => tree.is_pausable(id)) == [ensemble, solver]
+}

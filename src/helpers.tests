@@ -14,13 +14,13 @@ pub fn all_are(tree: Tree, effort: Effort) -> Map<Id, Effort> {
   Map.of(tree.branches.keys(), id => (id, effort))
 }
 
-pub fn ask(edit tree: Tree, parent: Id?, size: Count) -> Id {
-  tree.admit(parent, Request { keeper: keeper_of(tree.last_id + 1), size, label: "sim" })
+pub fn ask(edit tree: Tree, parent: Id?, size: Count, pausable: Bool = false) -> Id {
+  tree.admit(parent, Request { keeper: keeper_of(tree.last_id + 1), size, label: "sim", pausable })
 }
 
 // Adds a running branch, whose ancestors are all willing to lend.
-pub fn hold(edit tree: Tree, parent: Id?, size: Count) -> Id {
-  id = ask(edit tree, parent, size)
+pub fn hold(edit tree: Tree, parent: Id?, size: Count, pausable: Bool = false) -> Id {
+  id = ask(edit tree, parent, size, pausable)
   if not tree.grant(id, all_ids(tree)) { panic("there's no room for branch {id}") }
   id
 }

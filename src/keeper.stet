@@ -30,20 +30,20 @@ pub data Task {
   is_job: Bool,
   caller_waits: Bool,
   caller_polls: Bool,
+  pausable: Bool,
 }
 
 // The command line for another copy of this program, which this one will only wait for.
 fn Task.relayed(self, folder: Path) -> List<Text> {
-  options: List<Text> = [
+  var options: List<Text> = [
     "--dir={folder.display()}",
     if @is_job { "start" } else { "run" },
     "--slots={@size}",
     "--name={@label}",
     if @caller_polls { "--caller-polls" } else { "--caller-waits" },
-    "--",
-    @program,
   ]
-  options + @arguments
+  if @pausable { options.push("--pausable") }
+  options + ["--", @program] + @arguments
 }
 
 pub fn run(folder: Path, task: Task) -> u8 {
@@ -63,6 +63,7 @@ pub fn run(folder: Path, task: Task) -> u8 {
     label: task.label,
     caller_waits: task.caller_waits,
     caller_polls: task.caller_polls,
+    pausable: task.pausable,
   }
 
   message: Message = if task.is_job { :start(request) } else { :run(request) }

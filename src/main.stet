@@ -33,6 +33,7 @@ data Ask {
   name: Text?,         // what to call it in the tree (default: its command line)
   caller_waits: Bool,  // promise that the calling process does nothing else until this ends
   caller_polls: Bool,  // promise that it only checks on this until then, however busy it looks
+  pausable: Bool,      // let this, or any branch below it, be paused to make room for others
 } where not (caller_waits and caller_polls), "--caller-waits and --caller-polls can't go together"
 
 Slots is cli.Cli { dir as "--dir FOLDER", command as "COMMAND" }
@@ -53,6 +54,7 @@ fn Ask.task(self, program: Str, args: cli.Rest, is_job: Bool) -> keeper.Task {
     is_job,
     caller_waits: @caller_waits,
     caller_polls: @caller_polls,
+    pausable: @pausable,
   }
 }
 

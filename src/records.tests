@@ -46,6 +46,16 @@ test "records from before --caller-polls still open" {
   expect boot("first").load(4).ledger.accounts == tree.ledger.accounts
 }
 
+test "records from before --pausable still open, and nothing in them is pausable" {
+  tree = save_job()
+  spawn_job()
+  saved = io.read_text("broker/state-first.json")
+  expect saved.contains(`,"pausable":false`)
+  io.save("broker/state-first.json", saved.replace(`,"pausable":false`, ""))
+  loaded = boot("first").load(4)
+  expect loaded.ledger.accounts == tree.ledger.accounts and not loaded.is_pausable(2)
+}
+
 test "a restart frees the slots of what has died meanwhile, but not an orphan's" {
   _ = save_job()
   spawn(Fake { pid: 120, limit_mark: keeper_of(2) })
