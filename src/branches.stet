@@ -1,7 +1,7 @@
 // The tree of requests. A *branch* is one request for slots, with all the processes that its
 // command starts. Its *keeper* is the client process that asked, and a branch with no parent is a
 // *job*.
-part proofs/branches
+part pauses, proofs/branches
 
 import json { Json }
 import ./identity { Identity }
@@ -16,8 +16,9 @@ pub data Request {
   pausable: Bool = false,      // This branch, or any below it, may be paused.
 }
 
-// An ended branch has given up its slots, and stays only for its keeper or its children.
-pub type Phase = waiting | running | ended
+// An ended branch has given up its slots, and stays only for its keeper or its children. A
+// paused one has given them up for a while, as pauses.stet says.
+pub type Phase = waiting | running | paused | ended
 
 pub data Branch {
   id: Id,
@@ -28,13 +29,17 @@ pub data Branch {
   // Until its command has been seen, a branch with no processes may be about to start one.
   has_started: Bool = false,
   stopped_with: Id? = none,  // the victim of a deadlock, if that's this branch or an ancestor
+  pausing: Pausing = Pausing {},
 }
 
 pub fn Branch.parent(self) -> Id? { @ancestors.first() }
 pub fn Branch.job(self) -> Id { @ancestors.last() else @id }
 pub fn Branch.depth(self) -> Size { @ancestors.size }
-pub fn Branch.wants_slots(self) -> Bool { @phase is :waiting and @stopped_with is none }
-pub fn Branch.is_wide(self) -> Bool { @request.size > 1 }
+pub fn Branch.size(self) -> Count { @pausing.need else @request.size }
+pub fn Branch.lacks_slots(self) -> Bool { @phase is :waiting | :paused }
+pub fn Branch.is_in_line(self) -> Bool { @lacks_slots() and not @pausing.is_dormant }
+pub fn Branch.wants_slots(self) -> Bool { @is_in_line() and @stopped_with is none }
+pub fn Branch.is_wide(self) -> Bool { @size() > 1 }
 pub fn Branch.is_within(self, id: Id) -> Bool { @id == id or @ancestors.has(id) }
 
 // The ids from the job down to this branch. Sorting by this lists a tree depth first.
@@ -94,16 +99,14 @@ pub spec fn is_forest(branches: Map<Id, Branch>, last_id: Int) -> Bool {
 }
 
 // Each running branch has an account of the size that it asked for, and nothing else has one. Each
-// waiting request could be granted some day.
+// waiting request, and each paused branch, could be granted some day.
 pub spec fn is_booked(branches: Map<Id, Branch>, ledger: Ledger) -> Bool {
   (every id, account in ledger.accounts {
-    branches.get(id) is some(branch)
-      and branch.phase is :running
-      and branch.request.size == account.size
+    branches.get(id) is some(branch) and branch.phase is :running and branch.size() == account.size
   })
     and every id, branch in branches {
       (if branch.phase is :running { ledger.accounts.has(id) })
-        and (if branch.phase is :waiting { branch.request.size <= ledger.capacity })
+        and (if branch.lacks_slots() { branch.size() <= ledger.capacity })
     }
 }
 
@@ -137,7 +140,7 @@ pub proof fn loans_come_back(tree: Tree, parent: Branch) {
     branch.phase is not :running or not branch.ancestors.has(parent.id)
   }
 
-  claim tree.ledger.kept(parent.id) == parent.request.size
+  claim tree.ledger.kept(parent.id) == parent.size()
 }
 
 pub fn Tree.new(capacity: Count) -> Tree { Tree { ledger: Ledger.new(capacity) } }
@@ -153,7 +156,8 @@ pub fn Tree.is_pausable(self, id: Id) -> Bool {
       or branch.ancestors.any(above => @branches[above].request.pausable))
 }
 
-// Adds a waiting request. Under a branch that's being stopped, it's stopped too.
+// Adds a waiting request. Under a branch that's being stopped, it's stopped too, and under one
+// that's paused, it's dormant.
 pub fn Tree.admit(edit self, parent: Id?, take request: Request, earlier_ticks: Size = 0) -> Id {
   require request.size <= @ledger.capacity and not @by_keeper.has(request.keeper)
   require if parent is some(id) { @has_been_granted(id) }
@@ -164,10 +168,19 @@ pub fn Tree.admit(edit self, parent: Id?, take request: Request, earlier_ticks: 
   claim @by_keeper.get((old request).keeper) == result
 
   stopped_with = if parent is some(id) { @branches[id].stopped_with } else { none }
+  pausing = Pausing { is_dormant: parent is some(id) and @branches[id].is_in_pause() }
   ancestors = ancestors_under(@branches, parent)
   @last_id += 1
   @by_keeper[request.keeper] = @last_id
-  @branches[@last_id] = Branch { id: @last_id, ancestors, request, earlier_ticks, stopped_with }
+  @branches[@last_id] = Branch {
+    id: @last_id,
+    ancestors,
+    request,
+    earlier_ticks,
+    stopped_with,
+    pausing,
+  }
+
   proof loans_carry_over(old @branches, @branches, @ledger)
   @last_id
 }
@@ -192,7 +205,7 @@ pub fn Tree.loans_for(self, id: Id, idle: Set<Id>) -> Size {
   require @branches.has(id)
   claim never panics
   claim result + @ledger.free <= @ledger.capacity
-  claim shortfall(self, id, idle) == max(@branches[id].request.size - result, 0)
+  claim shortfall(self, id, idle) == max(@branches[id].size() - result, 0)
 
   lenders = @branches[id].lenders(idle)
   proof some_accounts_fit(@branches, @ledger, lenders)
@@ -203,7 +216,7 @@ pub fn Tree.loans_for(self, id: Id, idle: Set<Id>) -> Size {
 pub spec fn shortfall(tree: Tree, id: Id, idle: Set<Id>) -> Int {
   branch = tree.branches.get(id) else return 0
   lenders = branch.ancestors.filter(each => idle.has(each))
-  max(branch.request.size - lenders.sum(each => tree.ledger.kept(each)), 0)
+  max(branch.size() - lenders.sum(each => tree.ledger.kept(each)), 0)
 }
 
 pub spec fn fits(tree: Tree, id: Id, idle: Set<Id>) -> Bool {
@@ -211,13 +224,13 @@ pub spec fn fits(tree: Tree, id: Id, idle: Set<Id>) -> Bool {
 }
 
 pub spec fn Tree.waiting_count(self) -> Int {
-  @branches.values().count(branch => branch.phase is :waiting)
+  @branches.values().count(branch => branch.lacks_slots())
 }
 
 // Gives a waiting branch its slots, or returns false if there aren't enough. `idle` has the
 // branches that aren't using their own.
 pub fn Tree.grant(edit self, id: Id, idle: Set<Id>) -> Bool {
-  require @branches.has(id) and @branches[id].phase is :waiting
+  require @branches.has(id) and @branches[id].lacks_slots()
   claim never panics
   claim result == fits(old self, id, idle)
   claim if result {
@@ -225,8 +238,8 @@ pub fn Tree.grant(edit self, id: Id, idle: Set<Id>) -> Bool {
   }
 
   claim if result { @waiting_count() < (old self).waiting_count() }
-  claim if @branches[id].request.size <= old @ledger.free { result }
-  claim if result { @ledger.kept(id) == @branches[id].request.size }
+  claim if @branches[id].size() <= old @ledger.free { result }
+  claim if result { @ledger.kept(id) == @branches[id].size() }
 
   // A loan only ever comes from an idle ancestor.
   claim every other: Id {
@@ -238,7 +251,7 @@ pub fn Tree.grant(edit self, id: Id, idle: Set<Id>) -> Bool {
   proof ancestors_differ(self, id)
   proof filter_has_no_repeats(@branches[id].ancestors, each => idle.has(each))
   edit branch = @branches[id]
-  if not @ledger.grant(id, branch.request.size, branch.lenders(idle)) { return false }
+  if not @ledger.grant(id, branch.size(), branch.lenders(idle)) { return false }
   branch.phase = :running
   proof grant_keeps_loans(old @branches, @last_id, old @ledger, @ledger, id)
   proof loans_carry_over(old @branches, @branches, @ledger)
@@ -484,7 +497,7 @@ pub fn Tree.stop(edit self, victim: Id, report: Str) {
 
 // Changes how many slots exist, or returns false if more than that are held or being waited for.
 pub fn Tree.resize(edit self, capacity: Count) -> Bool {
-  @branches.all((_, branch) => branch.phase is not :waiting or branch.request.size <= capacity)
+  @branches.all((_, branch) => not branch.lacks_slots() or branch.size() <= capacity)
     and @ledger.resize(capacity)
 }
 

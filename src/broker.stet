@@ -170,6 +170,7 @@ fn Broker.recover(edit self, traced: Census, calls: [Call]) {
   }
 
   @tree.recover(presence)
+  @tree.recover_paused(presence)
 }
 
 fn Broker.draw(self, traced: Census) -> Text {
@@ -242,7 +243,7 @@ pub fn Broker.reply_to(self, ticket: Ticket) -> Reply? {
     :grant_of(id) => {
       branch = @tree.branches.get(id) else return :refused("this request was withdrawn")
       @stop_notice(branch) else match branch.phase {
-        :waiting => none
+        :waiting | :paused => none
         :running => :granted
         :ended => :refused("this request has ended")
       }

@@ -228,7 +228,7 @@ fn shows_progress(
   }
 
   if tied.has(id) and not (branch.parent() is some(parent) and suspects.has(parent)) { return true }
-  branch.phase is :waiting and holdings.room(branch.ancestors) >= branch.request.size
+  branch.phase is :waiting and holdings.room(branch.ancestors) >= branch.size()
 }
 
 // What's left of `stuck` after stopping `victims` and everything below them.

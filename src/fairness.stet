@@ -263,7 +263,7 @@ pub fn Turns.review(self, tree: Tree, idle: Set<Id>, efforts: Map<Id, Effort>) -
     overdue.retain(other => other != id)
     wait = tree.branches[id]
     loans = tree.loans_for(id, idle)
-    size = wait.request.size
+    size = wait.size()
     verdict: Verdict = if size > loans + tree.ledger.free {
       @hold_back(edit holds, edit own_job, edit other_jobs, tree, idle, efforts, id, overdue)
       :short(loans + tree.ledger.free)
@@ -295,7 +295,7 @@ fn unless_behind(rival: Id?) -> Verdict {
 fn fits_now(tree: Tree, id: Id, idle: Set<Id>) -> Bool {
   proved require tree.branches.has(id)
 
-  tree.branches[id].request.size <= tree.loans_for(id, idle) + tree.ledger.free
+  tree.branches[id].size() <= tree.loans_for(id, idle) + tree.ledger.free
 }
 
 fn waits_in(tree: Tree) -> List<Id> {

@@ -1,6 +1,6 @@
 // Short ways to build a tree in a test.
 import ./activity { Effort }
-import ./branches { Presence, Request, Tree }
+import ./branches { Pause, Presence, Request, Tree }
 import ./identity { Identity }
 import ./ledger { Count, Id }
 
@@ -31,8 +31,17 @@ pub fn finish(edit tree: Tree, id: Id) {
   for other, branch in tree.branches {
     if other == id or branch.phase is :ended { continue }
     presence.with_keeper.add(other)
-    if branch.phase is :running { presence.with_processes.add(other) }
+    if branch.phase is :running or branch.pausing.released is not none {
+      presence.with_processes.add(other)
+    }
   }
 
   tree.recover(presence)
+  tree.recover_paused(presence)
+}
+
+// Pauses some branches for a request, as if their processes were suspended at once.
+pub fn pause(edit tree: Tree, tops: [Id], request: Id, is_for_deadlock: Bool = false) {
+  tree.begin_pause(tops, Pause { request, is_for_deadlock })
+  tree.release()
 }

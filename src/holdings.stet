@@ -20,7 +20,7 @@ pub spec fn least_kept(tree: Tree, staying: Set<Id>, id: Id) -> Int {
 
   branch = tree.branches.get(id) else return 0
   if branch.phase is not :running or not staying.has(id) { return 0 }
-  max(branch.request.size - least_below(tree, staying, id, id + 1), 0)
+  max(branch.size() - least_below(tree, staying, id, id + 1), 0)
 }
 
 // What the descendants of `top` would keep, counting those from `first` on.
@@ -116,7 +116,7 @@ pub fn Holdings.of(tree: Tree, staying: Set<Id>) -> Holdings {
     branch = tree.branches[id]
     var total = kept_below.get(id) else 0
     if branch.phase is :running and staying.has(id) {
-      own = max(branch.request.size - total, 0)
+      own = max(branch.size() - total, 0)
       prove own == least_kept(tree, staying, id) by { keeps_the_rest(tree, staying, id) }
       prove ids[at..].sum(each => least_kept(tree, staying, each)) <= tree.ledger.capacity
       kept[id] = own

@@ -178,10 +178,9 @@ fn Holds.rival_for_loans(self, tree: Tree, id: Id, idle: Set<Id>) -> Id? {
 
   wait = tree.branches[id]
   lenders = wait.lenders(idle)
-  var missing: Size = wait.request.size, rival: Id? = none
+  var missing: Size = wait.size(), rival: Id? = none
   for at, lender in lenders {
-    invariant missing
-      <= max(wait.request.size - lenders[..at].sum(each => spare(tree, idle, each)), 0)
+    invariant missing <= max(wait.size() - lenders[..at].sum(each => spare(tree, idle, each)), 0)
     invariant if rival is some(owner) {
       any _, held in @on_lenders { held.owner == owner }
     }

@@ -52,7 +52,7 @@ fn Turns.note_stalled(edit self, tree: Tree, idle: Set<Id>, load: Workload) {
   stalled = waits_in(tree).filter(id => {
     wait = tree.branches[id]
     is_needed = tree.awaited.has(id) or not load.has_running_sibling(wait)
-    is_needed and later.room(wait.lenders(idle)) >= wait.request.size
+    is_needed and later.room(wait.lenders(idle)) >= wait.size()
   })
 
   @stalled_since = Map.of(stalled, id => (id, @stalled_since.get(id) else @count))

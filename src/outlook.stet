@@ -20,7 +20,7 @@ fn reach_within_job(
 
   wait = tree.branches[id]
   lenders = wait.lenders(idle)
-  depth = own_job.depth_to_hold_back(tree, holdings => holdings.room(lenders) >= wait.request.size)
+  depth = own_job.depth_to_hold_back(tree, holdings => holdings.room(lenders) >= wait.size())
     else panic("no request is larger than the machine")
   if other_jobs.older_leave_room(tree, wait) { return depth }
   if own_job.jobs_in_the_way(tree, depth).has(wait.job()) { depth } else { none }
@@ -51,7 +51,7 @@ fn reach_across_jobs(
   willing = wait.ancestors.filter(each => efforts[each] is not :computing)
   proof branches.ancestors_differ(tree, id)
   proof branches.filter_has_no_repeats(wait.ancestors, each => efforts.get(each) != :computing)
-  needed = wait.request.size + own_job.in_the_way(tree, wait.job(), willing)
+  needed = wait.size() + own_job.in_the_way(tree, wait.job(), willing)
   spec has_room =
     (old other_jobs).is_within(old own_job) and (old own_job).leaves_room(tree, efforts, id)
   prove willing == wait.ancestors.filter(each => efforts.get(each) != :computing)
@@ -142,10 +142,10 @@ fn Outlook.older_leave_room(edit self, tree: Tree, wait: Branch) -> Bool {
 
   @look(tree, @deepest)
   holdings = @by_depth[@deepest]
-  if holdings.left_for(wait.job()) >= wait.request.size { return true }
+  if holdings.left_for(wait.job()) >= wait.size() { return true }
   rest =
     holdings.kept.keys().filter(id => id > wait.id or tree.branches.get(id)?.job() == wait.job())
-  holdings.room(rest) >= wait.request.size
+  holdings.room(rest) >= wait.size()
 }
 
 // The jobs that would keep fewer slots once their parents at `depth` and below had ended.

@@ -51,7 +51,7 @@ fn Turns.next_refill(self, tree: Tree, idle: Set<Id>, efforts: Map<Id, Effort>) 
     if its_standing < standing or @saved_for == id { return none }
 
     // This one is about to take a free slot, so that isn't being saved from the parent either.
-    if verdict is :go and tree.loans_for(id, idle) < tree.branches[id].request.size { break }
+    if verdict is :go and tree.loans_for(id, idle) < tree.branches[id].size() { break }
   }
 
   prove every id: Id { @rank(tree, efforts, id) <= share(tree, job_of(tree, id)) } by {

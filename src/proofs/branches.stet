@@ -24,7 +24,7 @@ proof fn ending_stays_booked(
   require is_booked(earlier, owing) and ledger.capacity == owing.capacity
   require every other: Id { other == id or branches.get(other) == earlier.get(other) }
   require every other: Id { other == id or ledger.granted(other) == owing.granted(other) }
-  require earlier.has(id) and branches.has(id) and branches[id].request == earlier[id].request
+  require earlier.has(id) and branches.has(id) and branches[id].size() == earlier[id].size()
   require if branches[id].phase == earlier[id].phase {
     ledger.granted(id) == owing.granted(id)
   } else {

@@ -7,8 +7,7 @@ spec fn is_stuck_within(tree: Tree, tied: Set<Id>, ids: Set<Id>, suspects: Set<I
 spec fn can_move(tree: Tree, tied: Set<Id>, suspects: Set<Id>, id: Id) -> Bool {
   tree.branches.get(id) is some(branch)
     and if suspects.has(id) {
-      (branch.phase is :waiting
-          and room_left(tree, suspects, branch.ancestors) >= branch.request.size)
+      (branch.phase is :waiting and room_left(tree, suspects, branch.ancestors) >= branch.size())
         or (tied.has(id) and not (branch.parent() is some(parent) and suspects.has(parent)))
     } else {
       any ancestor in branch.ancestors { suspects.has(ancestor) }

@@ -40,7 +40,7 @@ spec fn Outlook.leaves_room(self, tree: Tree, efforts: Map<Id, Effort>, id: Id) 
   wait = tree.branches.get(id) else return false
   willing = wait.ancestors.filter(each => efforts.get(each) != :computing)
   every staying: Set<Id> {
-    if @stays_at(tree, @deepest, staying) { wait.request.size <= room_left(tree, staying, willing) }
+    if @stays_at(tree, @deepest, staying) { wait.size() <= room_left(tree, staying, willing) }
   }
 }
 
@@ -95,7 +95,7 @@ proof fn others_leave_room(
   require any parents: Set<Id> {
     own_job.stays_at(tree, own_job.deepest, parents)
       and needed
-        == wait.request.size
+        == wait.size()
           + left_by_others(tree, parents, wait.job())
           - room_left(tree, parents, willing)
   }
@@ -104,7 +104,7 @@ proof fn others_leave_room(
 
   prove every parents: Set<Id> {
     if own_job.stays_at(tree, own_job.deepest, parents) {
-      wait.request.size <= room_left(tree, parents, willing)
+      wait.size() <= room_left(tree, parents, willing)
         and left_by_others(tree, parents, wait.job()) <= left_by_others(tree, staying, wait.job())
     }
   } by {

@@ -30,8 +30,7 @@ proof fn keeps_the_rest(tree: Tree, staying: Set<Id>, id: Id) {
   claim least_kept(tree, staying, id)
     == if tree.branches[id].phase is :running and staying.has(id) {
       max(
-        tree.branches[id].request.size
-          - total_below(tree, id, each => least_kept(tree, staying, each)),
+        tree.branches[id].size() - total_below(tree, id, each => least_kept(tree, staying, each)),
         0,
       )
     } else {
@@ -46,7 +45,7 @@ spec fn covers(tree: Tree, staying: Set<Id>, held: fn(Id) -> Int) -> Bool {
   every id, branch in tree.branches {
     held(id) >= 0
       and if branch.phase is :running and staying.has(id) {
-        branch.request.size <= held(id) + total_below(tree, id, held)
+        branch.size() <= held(id) + total_below(tree, id, held)
       }
   }
 }
@@ -152,7 +151,7 @@ proof fn least_covers(tree: Tree, staying: Set<Id>) {
 
   prove every id, branch in tree.branches {
     if branch.phase is :running and staying.has(id) {
-      branch.request.size
+      branch.size()
         <= least_kept(tree, staying, id)
           + total_below(tree, id, each => least_kept(tree, staying, each))
     }
@@ -196,7 +195,7 @@ pub proof fn top_makes_room(tree: Tree, staying: Set<Id>, rest: Set<Id>, top: Id
   ids = tree.branches.keys()
   prove every id, branch in tree.branches {
     if branch.phase is :running and rest.has(id) {
-      branch.request.size
+      branch.size()
         <= held_without(tree, staying, top, wait, id)
           + total_below(tree, id, each => held_without(tree, staying, top, wait, each))
     }

@@ -84,7 +84,7 @@ spec fn would_fit_later(tree: Tree, efforts: Map<Id, Effort>, launching: Set<Id>
   willing = wait.ancestors.filter(each => efforts.get(each) != :computing)
   every parents: Set<Id> {
     if every each: Id { parents.has(each) == is_ensemble(tree, launching, each) } {
-      wait.request.size <= room_left(tree, parents, willing)
+      wait.size() <= room_left(tree, parents, willing)
     }
   }
 }
@@ -99,7 +99,7 @@ spec fn fits_in_spare_loans(tree: Tree, idle: Set<Id>, id: Id) -> Bool {
   opaque
   wait = tree.branches.get(id) else return false
   lenders = wait.ancestors.filter(each => idle.has(each))
-  wait.request.size <= lenders.sum(each => spare(tree, idle, each))
+  wait.size() <= lenders.sum(each => spare(tree, idle, each))
 }
 
 spec fn spare(tree: Tree, idle: Set<Id>, lender: Id) -> Int {
