@@ -501,7 +501,15 @@ pub fn Tree.resize(edit self, capacity: Count) -> Bool {
     and @ledger.resize(capacity)
 }
 
-// What a restart needs. Waiting requests are left out, since their keepers ask again.
+// Most waiting requests aren't saved, since their keepers ask again. But a pause names the request
+// that it's for, and the keeper of one below it may be suspended before it can ask.
+pub fn Branch.is_saved(self) -> Bool {
+  @phase is not :waiting or @pausing.is_favored or @pausing.is_dormant
+}
+
+spec fn Tree.saves(self, id: Id) -> Bool { @branches.get(id) is some(branch) and branch.is_saved() }
+
+// What a restart needs.
 pub data Saved { capacity: Count, last_id: Size, branches: List<SavedBranch>, stops: List<Stop> }
 
 pub data SavedBranch {
@@ -511,7 +519,9 @@ pub data SavedBranch {
   earlier_ticks: Size = 0,
   has_started: Bool,
   stopped_with: Id?,
-  kept: Size?,  // none once it has ended
+  kept: Size?,           // none unless it's running
+  phase: Phase? = none,  // Records from before there were pauses only show this by `kept`.
+  pausing: Pausing = Pausing {},
 }
 
 pub Saved is Json { is_saved = true }
@@ -519,8 +529,8 @@ pub Saved is Json { is_saved = true }
 pub fn Tree.saved(self) -> Saved {
   claim is_record_of(result, self)
 
-  granted = @branches.keys().filter(id => @has_been_granted(id))
-  branches = granted.map(id => {
+  ids = @branches.keys().filter(id => @branches[id].is_saved())
+  branches = ids.map(id => {
     branch = @branches[id]
     SavedBranch {
       id,
@@ -530,6 +540,8 @@ pub fn Tree.saved(self) -> Saved {
       has_started: branch.has_started,
       stopped_with: branch.stopped_with,
       kept: @ledger.accounts.get(id)?.kept,
+      phase: branch.phase,
+      pausing: branch.pausing,
     }
   })
 
@@ -549,16 +561,25 @@ pub fn Tree.restore(saved: Saved) -> Tree? {
     invariant is_indexed(branches, by_keeper) and ledger.capacity == saved.capacity
     invariant 0 <= last_id <= saved.last_id
     invariant last_id == if at == 0 { 0 } else { saved.branches[at - 1].id }
-    invariant every _, branch in branches { branch.phase is not :waiting }
     invariant every original: Tree {
       if is_record_of(saved, original) { has_grants_up_to(branches, ledger, original, last_id) }
     }
 
-    SavedBranch { id, parent, request, earlier_ticks, has_started, stopped_with, kept } =
-      each_branch
+    SavedBranch {
+      id,
+      parent,
+      request,
+      earlier_ticks,
+      has_started,
+      stopped_with,
+      kept,
+      pausing,
+      ..,
+    } = each_branch
+
     prove every original: Tree {
       if is_record_of(saved, original) {
-        (every other in last_id + 1..id { not original.has_been_granted(other) })
+        (every other in last_id + 1..id { not original.saves(other) })
           and original.ledger.kept(id) <= ledger.free
       }
     } by {
@@ -566,15 +587,13 @@ pub fn Tree.restore(saved: Saved) -> Tree? {
     }
 
     if not (last_id < id <= saved.last_id) or by_keeper.has(request.keeper) { return none }
-    if parent is some(above) and not branches.has(above) { return none }
-    if kept is some(count) {
-      if count > request.size { return none }
-      if not ledger.reopen(id, Account { size: request.size, kept: count }) { return none }
+    if parent is some(above) and (branches.get(above)?.phase else :waiting) is :waiting {
+      return none
     }
 
-    phase: Phase = if kept is none { :ended } else { :running }
+    phase: Phase = each_branch.phase else if kept is none { :ended } else { :running }
     ancestors = ancestors_under(branches, parent)
-    branches[id] = Branch {
+    branch = Branch {
       id,
       ancestors,
       request,
@@ -582,8 +601,17 @@ pub fn Tree.restore(saved: Saved) -> Tree? {
       phase,
       has_started,
       stopped_with,
+      pausing,
     }
 
+    if (phase is :running) == (kept is none) { return none }
+    if branch.lacks_slots() and branch.size() > saved.capacity { return none }
+    if kept is some(count) {
+      if count > branch.size() { return none }
+      if not ledger.reopen(id, Account { size: branch.size(), kept: count }) { return none }
+    }
+
+    branches[id] = branch
     by_keeper[request.keeper] = id
     last_id = id
   }
@@ -602,7 +630,8 @@ pub fn Tree.restore(saved: Saved) -> Tree? {
   Tree { branches, by_keeper, ledger, last_id: saved.last_id, stops: saved.stops }
 }
 
-// Whether two trees have the same grants, loans and stops. Only the second has waiting requests.
+// Whether two trees have the same grants, loans, pauses and stops. Only the second has the waiting
+// requests that aren't saved.
 pub spec fn has_same_grants(tree: Tree, original: Tree) -> Bool {
   has_grants_up_to(tree.branches, tree.ledger, original, original.last_id)
     and tree.ledger.capacity == original.ledger.capacity
@@ -618,7 +647,7 @@ spec fn has_grants_up_to(
   last_id: Int,
 ) -> Bool {
   every id: Id {
-    if id <= last_id and original.has_been_granted(id) {
+    if id <= last_id and original.saves(id) {
       branches.get(id) == original.branches.get(id)
         and ledger.accounts.get(id) == original.ledger.accounts.get(id)
     } else {

@@ -174,13 +174,30 @@ pub fn Tree.note_continued(edit self, ids: [Id]) {
   }
 }
 
+// Whether the marks that were read from a file could have been saved between two rounds.
+pub fn Tree.has_sound_pauses(self) -> Bool {
+  @branches.all((_, branch) => {
+    Pausing { own, is_dormant, released, need, .. } = branch.pausing
+    is_paused = branch.phase is :paused
+    is_dormant == @is_below_pause(branch)
+      and (released else 0) <= branch.request.size
+      and is_paused == (released is not none or need is not none)
+      and (need is not none) == (is_paused and own is not none)
+      and (not is_paused or branch.is_in_pause())
+  })
+}
+
+fn Tree.is_below_pause(self, branch: Branch) -> Bool {
+  branch.parent() is some(parent) and @branches[parent].is_in_pause()
+}
+
 // Brings up to date the marks that follow from which branches have pauses.
 fn Tree.refresh_marks(edit self) {
   served = Set.of(@branches.filter_map((_, branch) => branch.pausing.own?.request))
   for id in @branches.keys() {
     branch = @branches[id]
     was = branch.pausing
-    is_dormant = branch.parent() is some(parent) and @branches[parent].is_in_pause()
+    is_dormant = @is_below_pause(branch)
     now = Pausing {
       ..was,
       is_dormant,

@@ -138,6 +138,7 @@ test "whatever is paused, and whatever dies meanwhile, all the rest can resume" 
   for step in [:request(0, 1, true), :request(0, 2, true), :request(1, 1, false)] + steps {
     before = copy tree.branches
     take_step(edit tree, step)
+    expect Tree.restore(tree.saved()) is some(restored) and restored.has_sound_pauses()
     for id, branch in tree.branches {
       is_below_pause = branch.ancestors.any(above => tree.branches[above].pausing.own is not none)
       expect branch.pausing.is_dormant == is_below_pause

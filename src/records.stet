@@ -52,11 +52,17 @@ fn damaged(file: Path) -> error.Error {
 pub fn Records.load(self, capacity: Count) -> Tree {
   contents = io.read(@file) catch io.Error { reason: :missing, .. } { return Tree.new(capacity) }
   var tree = restore(contents) else fail damaged(@file)
+  if not tree.has_sound_pauses() { fail damaged(@file) }
 
-  traced = Census.of(tree, census.survey(tree, @traces))
-  tree.recover(traced.presence())
-  if not tree.resize(capacity) {
+  presence = Census.of(tree, census.survey(tree, @traces)).presence()
+  tree.recover(presence)
+  tree.recover_paused(presence)
+  if tree.ledger.held() > capacity {
     fail error.other("running jobs hold {tree.ledger.held()} slots, so there can't be {capacity}")
+  }
+
+  if not tree.resize(capacity) {
+    fail error.other("paused work needs more than {capacity} slots")
   }
 
   tree
@@ -66,7 +72,7 @@ fn restore(contents: [u8]) -> Tree? {
   Tree.restore(try json.try_decode<Saved>(try contents.utf8()))
 }
 
-// What a broker saves is never refused, and gives the next one every grant, loan and stop.
+// What a broker saves is never refused, and gives the next one every grant, loan, pause and stop.
 pub proof fn restart_keeps_grants(tree: Tree) {
   claim restore(json.encode(tree.saved())) is some(restored) and has_same_grants(restored, tree)
 }

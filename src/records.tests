@@ -1,6 +1,6 @@
 import system { FakeDisk }
 import ./fake_proc { Fake, spawn }
-import ./helpers { ask, hold, keeper_of }
+import ./helpers { ask, hold, keeper_of, pause }
 
 with Fs, Disk, FileInfo, FileControl = FakeDisk.new()
 
@@ -50,8 +50,11 @@ test "records from before --pausable still open, and nothing in them is pausable
   tree = save_job()
   spawn_job()
   saved = io.read_text("broker/state-first.json")
-  expect saved.contains(`,"pausable":false`)
-  io.save("broker/state-first.json", saved.replace(`,"pausable":false`, ""))
+  marks = `,"phase":"running",`
+    + `"pausing":{"is_dormant":false,"is_favored":false,"needs_continuing":false}`
+  older = saved.replace(`,"pausable":false`, "").replace(marks, "")
+  expect not older.contains("paus") and not older.contains("phase")
+  io.save("broker/state-first.json", older)
   loaded = boot("first").load(4)
   expect loaded.ledger.accounts == tree.ledger.accounts and not loaded.is_pausable(2)
 }
@@ -94,4 +97,49 @@ test "damaged traces are refused" {
   _ = save_job()
   io.save("broker/traces-first.json", io.read("broker/traces-first.json")[..20])
   expect boot("first") fails error.Error { .. }
+}
+
+// Saves a job whose child, of three slots, has a request and is paused for another job's.
+fn save_paused_job() -> Tree {
+  var tree = Tree.new(4), records = boot("first")
+  child = hold(edit tree, hold(edit tree, none, 1, pausable: true), 3)
+  _ = ask(edit tree, child, 1)
+  pause(edit tree, [child], ask(edit tree, none, 2))
+  records.save(tree)
+  spawn_job()
+  spawn(Fake { pid: 120, parent: 102, state: "T" })
+  spawn(Fake { pid: 103, parent: 120 })
+  spawn(Fake { pid: 104 })
+  tree
+}
+
+test "a restart keeps a pause, the request that it's for, and those below it" {
+  tree = save_paused_job()
+  loaded = boot("first").load(4)
+  expect loaded.ledger == tree.ledger
+  expect [2, 3, 4].all(id => loaded.branches[id].pausing == tree.branches[id].pausing)
+  expect [2, 3, 4].map(id => loaded.branches[id].phase) == [:paused, :waiting, :waiting]
+}
+
+test "a restart can't have fewer slots than a paused branch needs, while that's alive" {
+  _ = save_paused_job()
+  expect boot("first").load(2) fails error.Error { .. }
+  io.remove_tree("/proc/120")
+  expect boot("first").load(2).paused().is_empty()
+}
+
+test "a damaged pause is refused" {
+  _ = save_paused_job()
+  good = io.read_text("broker/state-first.json")
+  (before, after) = each(
+    (`"need":3`, `"need":5`),
+    (`"released":3`, `"released":4`),
+    (`"phase":"paused"`, `"phase":"ended"`),
+    (`"phase":"paused"`, `"phase":"running"`),
+    (`"phase":"paused"`, `"phase":"waiting"`),
+    (`"is_dormant":true`, `"is_dormant":false`),
+  )
+  expect good.contains(before)
+  io.save("broker/state-first.json", good.replace(before, after))
+  expect boot("first").load(4) fails error.Error { .. }
 }

@@ -364,7 +364,7 @@ proof fn hand_up_to(
   same_terms(branches.keys(), [done], id => if id == done { after(id) } else { 0 })
 }
 
-// Whether `saved` lists just the branches of `tree` that have been granted, in order.
+// Whether `saved` lists just the branches of `tree` that are saved, in order.
 pub spec fn is_record_of(saved: Saved, tree: Tree) -> Bool {
   saved.capacity == tree.ledger.capacity
     and saved.last_id == tree.last_id
@@ -373,16 +373,18 @@ pub spec fn is_record_of(saved: Saved, tree: Tree) -> Bool {
       every i in 0..j { saved.branches[i].id < saved.branches[j].id }
     })
     and (every id, branch in tree.branches {
-      branch.phase is :waiting or saved.branches.any(record => record.id == id)
+      not branch.is_saved() or saved.branches.any(record => record.id == id)
     })
     and every record in saved.branches {
       tree.branches.get(record.id) is some(branch)
-        and branch.phase is not :waiting
+        and branch.is_saved()
         and record.parent == branch.parent()
         and record.request == branch.request
         and record.earlier_ticks == branch.earlier_ticks
         and record.has_started == branch.has_started
         and record.stopped_with == branch.stopped_with
+        and record.phase == branch.phase
+        and record.pausing == branch.pausing
         and record.kept == tree.ledger.accounts.get(record.id)?.kept
     }
 }
@@ -401,7 +403,7 @@ proof fn next_record_fits(
   require 0 <= at < saved.branches.size and ledger.capacity == saved.capacity
   require last_id == if at == 0 { 0 } else { saved.branches[at - 1].id }
   require next == saved.branches[at].id
-  claim every other in last_id + 1..next { not original.has_been_granted(other) }
+  claim every other in last_id + 1..next { not original.saves(other) }
   claim original.ledger.kept(next) <= ledger.free
 
   accounts_add_up(original.branches, ledger)
