@@ -6,6 +6,9 @@
 // Within a job, requests go depth first, so that a branch that has begun can finish before another
 // begins. A request that doesn't fit yet holds back some of those after it, as holds.stet says. A
 // parent that's short takes its job's turn, as refills.stet says.
+//
+// A paused branch waits like a request, ahead of its job's others. A request that others have been
+// paused for comes before everything.
 part holds, obstacles, outlook, refills, rules/fairness, proofs/fairness
 
 import ./activity { Effort, has_efforts }
@@ -37,6 +40,7 @@ pub type Turns {
   stalled_since: Map<Id, Size> = Map(),  // for each request without which an ensemble can't go on
   asked_at: Map<Id, MonotonicTime> = Map(),
   long_waits: Set<Id> = Set(),
+  long_pauses: Set<Id> = Set(),
   saved_for: Id? = none,  // the request for which the last round left slots free
 }
 
@@ -166,9 +170,18 @@ fn Turns.workload(self, tree: Tree, efforts: Map<Id, Effort>) -> Workload {
 // No turns pass while slots are saved up, so a wait is also long once it has lasted this long.
 const long_wait = 5s
 
+// How long a paused branch stands back for a request that has to wait for ensembles. Those may have
+// deadlocked with it since, which only shows once the branch has resumed.
+const long_pause = 1m
+
 pub fn Turns.note_time(edit self, tree: Tree, now: MonotonicTime) {
   @asked_at = Map.of(waits_in(tree), id => (id, @asked_at.get(id) else now))
-  @long_waits = Set.of(@asked_at.keys().filter(id => now - @asked_at[id] >= long_wait))
+  @long_waits = @waits_of(long_wait, now)
+  @long_pauses = @waits_of(long_pause, now).filter(id => tree.branches[id].phase is :paused)
+}
+
+fn Turns.waits_of(self, time: Duration, now: MonotonicTime) -> Set<Id> {
+  Set.of(@asked_at.keys().filter(id => now - @asked_at[id] >= time))
 }
 
 // A job that has just been granted something isn't quiet, so its wait begins again.
@@ -227,7 +240,7 @@ pub fn Turns.review(self, tree: Tree, idle: Set<Id>, efforts: Map<Id, Effort>) -
   spec deepest = own_job.deepest
 
   var verdicts = List<(Id, Verdict)>()
-  var holds = Holds { awaited: tree.awaited, deepest: own_job.deepest }
+  var holds = Holds { awaited: tree.awaited, long_pauses: @long_pauses, deepest: own_job.deepest }
   prove load.has_plain_work == will_free_slots(tree)
   order = @in_order(tree, waits, efforts, load)
   var overdue = order.filter(id => @is_overdue(id, tree.ledger.capacity))
@@ -331,7 +344,8 @@ fn Turns.in_order(
       id,
       share: @counted_share(tree, id, efforts, load),
       last_turn: @last_turn(wait),
-      path: wait.path(),
+      is_new: wait.phase is :waiting,
+      path: if wait.phase is :waiting { wait.path() } else { [id] },
     })
   }
 
@@ -343,7 +357,7 @@ fn Turns.last_turn(self, wait: Branch) -> Size {
   if wait.job() == wait.id { @last_of_new_jobs } else { @last_by_job.get(wait.job()) else 0 }
 }
 
-data Place { id: Id, share: i128, last_turn: Size, path: List<Id> }
+data Place { id: Id, share: i128, last_turn: Size, is_new: Bool, path: List<Id> }
 
 fn sort_places(edit places: List<Place>) {
   claim never panics
@@ -352,7 +366,7 @@ fn sort_places(edit places: List<Place>) {
     every i in 0..j { places[i].share <= places[j].share }
   }
 
-  places.sort_by(place => (place.share, place.last_turn, place.path[..]))
+  places.sort_by(place => (place.share, place.last_turn, place.is_new, place.path[..]))
 }
 
 fn Turns.counted_share(self, tree: Tree, id: Id, efforts: Map<Id, Effort>, load: Workload) -> i128 {
@@ -361,8 +375,9 @@ fn Turns.counted_share(self, tree: Tree, id: Id, efforts: Map<Id, Effort>, load:
   claim result == @rank(tree, efforts, id)
 
   wait = tree.branches[id]
+  if wait.pausing.is_favored { return -1 }
   job = load.jobs[wait.job()]
-  is_stuck_on = tree.awaited.has(id) or not load.is_additional(wait)
+  is_stuck_on = wait.phase is :paused or tree.awaited.has(id) or not load.is_additional(wait)
   goes_first = @only_waits(wait.job(), job.effort, tree.ledger.capacity) and is_stuck_on
   if goes_first { 0 } else { job.share }
 }

@@ -18,7 +18,8 @@ type Holds {
   on_all_jobs: Reservation? = none,
   right_of_way: RightOfWay? = none,
   awaited: Set<Id> = Set(),  // by the stages of pipelines
-  deepest: Size = 0,         // A reservation this deep saves up the slots of the running solvers.
+  long_pauses: Set<Id> = Set(),
+  deepest: Size = 0,  // A reservation this deep saves up the slots of the running solvers.
 }
 
 // The rest of a pipeline is never a new ensemble, since what has begun can't end without it.
@@ -26,7 +27,11 @@ fn Holds.depth_of(self, wait: Branch) -> Size {
   if @awaited.has(wait.id) { @deepest } else { wait.depth() }
 }
 
-fn Holds.covers(self, held: Reservation, wait: Branch) -> Bool { @depth_of(wait) <= held.depth }
+// A paused branch doesn't take its slots back from the request that they were freed for.
+fn Holds.covers(self, held: Reservation, wait: Branch) -> Bool {
+  @depth_of(wait) <= held.depth
+    or (wait.is_paused_for(held.owner) and not @long_pauses.has(wait.id))
+}
 
 // Adds what a request that doesn't fit holds back.
 fn Turns.hold_back(

@@ -31,10 +31,17 @@ fn Turns.note_obstacles(edit self, tree: Tree, idle: Set<Id>, efforts: Map<Id, E
 fn Turns.note_launches(edit self, tree: Tree, oldest_wide: Id?) {
   claim never panics
 
-  @launching.retain(id => oldest_wide is not none and tree.branches.has(id))
+  // One that's being paused is about to give up its slots, as a solver would.
+  @launching.retain(
+    id => oldest_wide is not none
+      and tree.branches.get(id) is some(parent)
+      and not parent.is_in_pause()
+  )
   oldest = oldest_wide else return
   for id, branch in tree.branches {
-    if id > oldest and branch.phase is :running { @launching.extend(branch.ancestors) }
+    if id > oldest and branch.phase is :running and not branch.is_in_pause() {
+      @launching.extend(branch.ancestors)
+    }
   }
 }
 

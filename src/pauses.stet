@@ -19,6 +19,7 @@ pub data Pausing {
 }
 
 pub fn Branch.is_in_pause(self) -> Bool { @pausing.own is not none or @pausing.is_dormant }
+pub fn Branch.is_paused_for(self, request: Id) -> Bool { @pausing.own?.request == request }
 pub fn Branch.is_suspending(self) -> Bool { @pausing.own is not none and @pausing.need is none }
 
 // The branches whose pauses have begun, but that still have their slots.

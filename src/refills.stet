@@ -23,6 +23,12 @@ fn Turns.next_refill(self, tree: Tree, idle: Set<Id>, efforts: Map<Id, Effort>) 
   parents = tree.branches.keys().filter(id => tree.shortage(id) > 0)
   if parents.is_empty() { return none }
   review = @review(tree, idle, efforts)
+  if review.verdicts.any(
+    ((id, verdict)) => verdict is :go and tree.branches[id].pausing.is_favored
+  ) {
+    return none
+  }
+
   for parent in parents {
     lender = tree.branches[parent].ancestors.first_where(id => {
       idle.has(id) and tree.can_spare(id) and not review.holds.on_lenders.has(id)

@@ -14,9 +14,10 @@ proof fn ranks_are_fair(turns: Turns, tree: Tree, idle: Set<Id>, efforts: Map<Id
 
   prove every other: Id {
     turns.rank(tree, efforts, other) <= share(tree, job_of(tree, other))
-      and if makes_effort(tree, efforts, job_of(tree, other), :computing) {
-        turns.rank(tree, efforts, other) == share(tree, job_of(tree, other))
-      }
+      and if makes_effort(tree, efforts, job_of(tree, other), :computing)
+          and not is_favored(tree, other) {
+            turns.rank(tree, efforts, other) == share(tree, job_of(tree, other))
+          }
   }
 }
 

@@ -2,17 +2,19 @@
 part of fairness
 
 // Nothing that a computing job has, or has asked for, gets it ahead of a job that holds fewer
-// slots. That takes some other job's request that doesn't fit.
+// slots. That takes some other job's request that doesn't fit, or a pause for one of its own.
 spec fn is_fair(tree: Tree, idle: Set<Id>, efforts: Map<Id, Effort>, id: Id) -> Bool {
   opaque
   job = job_of(tree, id)
   every other: Id {
     if makes_effort(tree, efforts, job, :computing)
+        and not is_favored(tree, id)
         and is_wait(tree, other)
         and share(tree, job_of(tree, other)) < share(tree, job) {
       any first: Id {
         does_not_fit(tree, idle, first)
           and (share(tree, job_of(tree, first)) < share(tree, job)
+            or is_favored(tree, first)
             or not makes_effort(tree, efforts, job_of(tree, first), :computing))
       }
     }
@@ -33,7 +35,7 @@ spec fn is_fair_refill(tree: Tree, idle: Set<Id>, parent: Id) -> Bool {
 }
 
 // Slots are saved up for a request that's worth it, unless it may itself have to wait for one that
-// isn't.
+// isn't, or for the one that it was paused for.
 spec fn Turns.is_saved_for(
   self,
   tree: Tree,
@@ -42,7 +44,8 @@ spec fn Turns.is_saved_for(
   id: Id,
 ) -> Bool {
   @is_worth_saving_for(tree, idle, efforts, id) and not any first: Id {
-    @may_bar(tree, idle, efforts, first, job_of(tree, id))
+    (@may_bar(tree, idle, efforts, first, job_of(tree, id))
+        or (does_not_fit(tree, idle, first) and tree.branches[id].is_paused_for(first)))
       and @rank(tree, efforts, first) <= @rank(tree, efforts, id)
   }
 }
@@ -121,9 +124,15 @@ spec fn Turns.rank(self, tree: Tree, efforts: Map<Id, Effort>, id: Id) -> Int {
   is_at_work = makes_effort(tree, efforts, job, :computing)
     or (makes_effort(tree, efforts, job, :quiet) and not has_waited)
   is_additional = tree.branches.get(id) is some(wait)
+    and wait.phase is not :paused
     and is_beside_a_wait(tree, wait)
     and not tree.awaited.has(id)
+  if is_favored(tree, id) { return -1 }
   if is_at_work or is_additional { share(tree, job) } else { 0 }
+}
+
+spec fn is_favored(tree: Tree, id: Id) -> Bool {
+  tree.branches.get(id) is some(wait) and wait.pausing.is_favored
 }
 
 spec fn job_of(tree: Tree, id: Id) -> Id { tree.branches.get(id)?.job() else id }
