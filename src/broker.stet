@@ -90,15 +90,15 @@ fn Broker.observe(edit self, traced: Census) -> Stages? {
 
   // Following pipes is slow, so it's only sure to be done when a stop depends on it. The second
   // look catches a branch that was woken meanwhile.
-  known = Stages { all: @observer.pipelines.stages }
-  if deadlock.find(@tree, activity.blocked(@activities), known, traced.work(@tree)) is none {
-    return none
-  }
+  known = Stages { all: @observer.pipelines.stages }.with_dormant(@tree)
+  if deadlock.find(@tree, @blocked(), known, traced.work(@tree)) is none { return none }
 
   @observer.follow_pipes(@tree, traced)
   @activities = @observer.observe(@tree, traced)
   @observer.stages(@tree, traced)
 }
+
+fn Broker.blocked(self) -> Set<Id> { activity.blocked(@activities).union(@tree.dormant()) }
 
 fn Broker.break_deadlocks(edit self, traced: Census, stages: Stages) -> List<Text> {
   // Only a deadlock's victim is stopped, and the report that's kept with it names every cause.
@@ -111,15 +111,17 @@ fn Broker.break_deadlocks(edit self, traced: Census, stages: Stages) -> List<Tex
   }
 
   claim before deadlock.find(_, blocked, _, _) {
-    every id: Id { blocked.has(id) == ((old @activities).get(id) == :blocked) }
+    every id: Id {
+      blocked.has(id) == ((old @activities).get(id) == :blocked or (old @tree).dormant().has(id))
+    }
   }
 
   claim if (old @observer).has_seen(old @tree) { @observer.has_seen(@tree) }
 
-  blocked = activity.blocked(@activities)
+  blocked = @blocked()
   work = traced.work(@tree)
   var reports = List<Text>()
-  while deadlock.find(@tree, blocked, stages, work) is some(found) {
+  while deadlock.find(@tree, blocked, stages.with_dormant(@tree), work) is some(found) {
     report = "{Clock.now()}: {wording.stop_report(@tree, found, work, stages.all, @observer.pipelines.peers)}"
     @tree.stop(found.victim, report)
     @turns.note_stop(@tree.branches[found.victim].job())

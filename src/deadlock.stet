@@ -6,6 +6,9 @@
 //
 // A *stage* is a branch that has only part of a pipeline, and the branch that has the whole
 // pipeline is stopped in its place. So a stage is *tied* to its parent: it's only stuck if that is.
+//
+// A paused branch is a request like any other. Those below it can't go on without it, nor be
+// stopped alone, so they're given here as blocked stages.
 part rules/deadlock, proofs/deadlock
 
 import ./branches { Branch, Tree, is_below }
@@ -17,6 +20,13 @@ pub data Stages {
   // These are untied if no deadlock is found otherwise, since stopping some other branch may free
   // them. They're waiting only on their own descendants, and their parents may never block.
   loose: Set<Id> = Set(),
+}
+
+pub fn Stages.with_dormant(self, tree: Tree) -> Stages {
+  claim every id in @all { result.all.has(id) }
+
+  dormant = tree.dormant()
+  Stages { all: @all.union(dormant), loose: @loose.difference(dormant) }
 }
 
 pub data Deadlock {
@@ -52,7 +62,7 @@ pub fn find(tree: Tree, blocked: Set<Id>, stages: Stages, work: Map<Id, Duration
   claim if result is some(found) {
     every id, branch in tree.branches {
       if id == found.victim or branch.ancestors.has(found.victim) {
-        branch.phase is :waiting or blocked.has(id)
+        branch.is_in_line() or blocked.has(id)
       }
     }
   }
@@ -228,7 +238,7 @@ fn shows_progress(
   }
 
   if tied.has(id) and not (branch.parent() is some(parent) and suspects.has(parent)) { return true }
-  branch.phase is :waiting and holdings.room(branch.ancestors) >= branch.size()
+  branch.is_in_line() and holdings.room(branch.ancestors) >= branch.size()
 }
 
 // What's left of `stuck` after stopping `victims` and everything below them.
@@ -306,7 +316,7 @@ fn makes_room(tree: Tree, stuck: Set<Id>, now: Holdings, holder: Id) -> Bool {
 
   rest.any(id => {
     branch = tree.branches[id]
-    branch.phase is :waiting and later.room(branch.ancestors) > now.room(branch.ancestors)
+    branch.is_in_line() and later.room(branch.ancestors) > now.room(branch.ancestors)
   })
 }
 

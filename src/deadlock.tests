@@ -1,6 +1,6 @@
 import ./activity { Effort }
 import ./fairness { Turns }
-import ./helpers { all_are, all_ids, ask, finish, hold }
+import ./helpers { all_are, all_ids, ask, finish, hold, pause }
 import ./ledger { Count }
 import ./pipelines { Peers, Pipelines }
 
@@ -8,7 +8,8 @@ import ./pipelines { Peers, Pipelines }
 fn victim(tree: Tree, blocked: Set<Id>, seconds: [(Id, Int)] = [], stages: [Id] = []) -> Id? {
   var work = Map.of(tree.branches.keys(), id => (id, 0s))
   for (id, count) in seconds { work[id] = 1s * count }
-  find(tree, blocked, Stages { all: Set.of(stages) }, work)?.victim
+  tied = Stages { all: Set.of(stages) }.with_dormant(tree)
+  find(tree, blocked.union(tree.dormant()), tied, work)?.victim
 }
 
 // Adds a branch that holds some slots and waits for more.
@@ -101,6 +102,25 @@ test "of two that would each make up what's missing, the one with less work is s
   }
 
   expect victim(tree, all_ids(tree), seconds) is none
+}
+
+test "waiting for a paused branch is only a deadlock if that could never resume" {
+  var tree = Tree.new(4)
+  parent = hold(edit tree, none, 1, pausable: true)
+  ensemble = hold(edit tree, parent, 1)
+  _ = hold(edit tree, ensemble, 3)
+  _ = ask(edit tree, ensemble, 4)
+  newcomer = ask(edit tree, none, 2)
+  pause(edit tree, [ensemble], newcomer)
+  expect tree.grant(newcomer, Set())
+  expect victim(tree, Set.of([parent])) is none
+
+  request = ask(edit tree, newcomer, 3)
+  expect victim(tree, Set.of([parent, newcomer])) is none
+  finish(edit tree, request)
+  _ = ask(edit tree, newcomer, 4)
+  expect victim(tree, Set.of([parent, newcomer]), [(parent, 9)]) == newcomer
+  expect victim(tree, Set.of([parent, newcomer]), [(newcomer, 9)]) == parent
 }
 
 // Adds a branch with a pipeline whose first stage is running. Returns that branch and the stage.

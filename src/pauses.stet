@@ -32,6 +32,14 @@ pub fn Tree.paused(self) -> List<Id> {
   @branches.filter_map((id, branch) => if branch.pausing.need is none { none } else { id })
 }
 
+pub fn Tree.dormant(self) -> Set<Id> {
+  claim every id: Id {
+    result.has(id) == (@branches.get(id) is some(branch) and branch.pausing.is_dormant)
+  }
+
+  Set.of(@branches.keys().filter(id => @branches[id].pausing.is_dormant))
+}
+
 pub fn Tree.can_pause(self, id: Id) -> Bool {
   @is_pausable(id)
     and @has_been_granted(id)

@@ -16,14 +16,14 @@ pub fn Pipelines.of(tree: Tree, blocked: Set<Id>, take asleep: Peers) -> Pipelin
   // A branch is never taken for blocked while one that could end its wait may still be going.
   claim every id, peers in result.peers {
     blocked.has(id) or every peer in peers {
-      tree.branches[peer].phase is :waiting or blocked.has(peer) or result.peers.has(peer)
+      tree.branches[peer].lacks_slots() or blocked.has(peer) or result.peers.has(peer)
     }
   }
 
   loop {
     still = asleep.filter(
       (id, peers) => blocked.has(id) or peers.all(peer => {
-        tree.branches[peer].phase is :waiting or blocked.has(peer) or asleep.has(peer)
+        tree.branches[peer].lacks_slots() or blocked.has(peer) or asleep.has(peer)
       })
     )
 

@@ -67,7 +67,10 @@ pub fn stop_report(
     if branch.phase is :waiting and depth == 0 { continue }
 
     report.add("\n  {"  ".repeat(depth)}{title(branch)} ")
-    if branch.phase is :waiting {
+    if branch.pausing.is_dormant {
+      report.add("waits for the branch above it to resume")
+    } else if branch.lacks_slots() {
+      if branch.phase is :paused { report.add("is paused, and ") }
       report.add(describe_wait(tree, holdings, id))
     } else {
       held = if branch.phase is :running { branch.request.size } else { 0 }
@@ -96,7 +99,7 @@ fn describe_wait(tree: Tree, holdings: Holdings, id: Id) -> Text {
     holdings.kept.keys().filter(each => holdings.kept[each] > 0 and not wait.ancestors.has(each))
   capacity = tree.ledger.capacity
   held = capacity - holdings.room(wait.ancestors)
-  "waits for {slots(wait.request.size)}, but {held} of the {capacity} are with {numbers(blockers.sorted())}"
+  "waits for {slots(wait.size())}, but {held} of the {capacity} are with {numbers(blockers.sorted())}"
 }
 
 // What a stopped branch's keeper is told. The victim's gets the whole report, and each below it

@@ -1,4 +1,4 @@
-import ./helpers { all_ids, ask, hold }
+import ./helpers { all_ids, ask, hold, pause }
 
 test "a stop's report names each wait, and who has the slots that it needs" {
   var tree = Tree.new(5)
@@ -41,6 +41,28 @@ test "a stop's report names each branch that waits on a pipe, and for whom" {
       #1 sim (pid 101) holds 1 slot, has done 8.00s of work, waits on a pipe for #3 sim (pid 103), and is blocked on:
         #2 sim (pid 102) holds 3 slots, has done 7.00s of work, and waits on a pipe for #1 sim (pid 101)
         #3 sim (pid 103) waits for 3 slots, but 3 of the 4 are with #2
+    """
+}
+
+test "a stop's report names a paused branch that can't resume" {
+  var tree = Tree.new(4)
+  job = hold(edit tree, none, 1, pausable: true)
+  ensemble = hold(edit tree, job, 1)
+  _ = hold(edit tree, ensemble, 3)
+  other = ask(edit tree, none, 2)
+  pause(edit tree, [ensemble], other)
+  expect tree.grant(other, Set())
+  _ = ask(edit tree, other, 4)
+  work = Map.of(tree.branches.keys(), id => (id, 1s * (9 - id)))
+  found = deadlock.find(tree, all_ids(tree), deadlock.Stages {}.with_dormant(tree), work)
+    else panic("they wait for each other")
+  expect stop_report(tree, found, work, Set(), Map()) == """
+    stopped #4 sim (pid 104) to break a deadlock. It had the least work to lose.
+      #1 sim (pid 101) holds 1 slot, has done 8.00s of work, and is blocked on:
+        #2 sim (pid 102) is paused, and waits for 3 slots, but 2 of the 4 are with #4
+          #3 sim (pid 103) waits for the branch above it to resume
+      #4 sim (pid 104) holds 2 slots, has done 5.00s of work, and is blocked on:
+        #5 sim (pid 105) waits for 4 slots, but 1 of the 4 are with #1
     """
 }
 

@@ -7,7 +7,7 @@ spec fn is_stuck_within(tree: Tree, tied: Set<Id>, ids: Set<Id>, suspects: Set<I
 spec fn can_move(tree: Tree, tied: Set<Id>, suspects: Set<Id>, id: Id) -> Bool {
   tree.branches.get(id) is some(branch)
     and if suspects.has(id) {
-      (branch.phase is :waiting and room_left(tree, suspects, branch.ancestors) >= branch.size())
+      (branch.is_in_line() and room_left(tree, suspects, branch.ancestors) >= branch.size())
         or (tied.has(id) and not (branch.parent() is some(parent) and suspects.has(parent)))
     } else {
       any ancestor in branch.ancestors { suspects.has(ancestor) }
@@ -45,7 +45,7 @@ spec fn is_rest(tree: Tree, stuck: Set<Id>, victims: [Id], rest: Set<Id>) -> Boo
 
 spec fn gains_room(tree: Tree, stuck: Set<Id>, rest: Set<Id>, id: Id) -> Bool {
   tree.branches.get(id) is some(branch)
-    and branch.phase is :waiting
+    and branch.is_in_line()
     and room_left(tree, rest, branch.ancestors) > room_left(tree, stuck, branch.ancestors)
 }
 
@@ -109,7 +109,7 @@ proof fn holders_are_enough(
     wait = tree.branches.keys()
         .first_where(id => tree.branches[id].wants_slots() and tree.branches[id].is_within(first))
       else 0
-    prove ids.has(wait) and tree.branches[wait].phase is :waiting
+    prove ids.has(wait) and tree.branches[wait].is_in_line()
     if ids.keys().first_where(id => is_in_the_way(tree, stuck, id, wait)) is some(other) {
       below_a_holder(tree, tied, stuck, holders, other, wait)
     } else {
@@ -133,7 +133,7 @@ proof fn below_a_holder(
   id: Id,
   wait: Id,
 ) {
-  require stuck.has(wait) and tree.branches.get(wait)?.phase == :waiting
+  require stuck.has(wait) and tree.branches.get(wait) is some(request) and request.is_in_line()
   require is_in_the_way(tree, stuck, id, wait) and is_stuck(tree, tied, stuck)
   require every other: Id { holders.has(other) == is_candidate(tree, tied, stuck, other) }
   claim would_be_stopped(tree, id, holders)

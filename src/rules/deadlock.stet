@@ -7,7 +7,7 @@ pub spec fn is_stuck(tree: Tree, tied: Set<Id>, ids: Set<Id>) -> Bool {
   opaque
   (every id in ids { tree.branches.has(id) }) and every id, branch in tree.branches {
     if ids.has(id) {
-      (branch.phase is not :waiting or room_left(tree, ids, branch.ancestors) < branch.size())
+      (not branch.is_in_line() or room_left(tree, ids, branch.ancestors) < branch.size())
         and (not tied.has(id) or (branch.parent() is some(parent) and ids.has(parent)))
     } else {
       every ancestor in branch.ancestors { not ids.has(ancestor) }
