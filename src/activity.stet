@@ -95,6 +95,7 @@ pub fn Observer.observe(edit self, tree: Tree, census: Census) -> Map<Id, Activi
   promises = Promises {
     committed: Set.of(all.filter_map(branch => committed_caller(census, branch))),
     pollers: Set.of(all.filter_map(polling_caller)),
+    in_pause: Set.of(all.filter(each => each.is_in_pause()).map(each => each.id)),
   }
 
   // A nested branch may be a stage that's waiting for one of its job's requests.
@@ -111,8 +112,12 @@ pub fn Observer.observe(edit self, tree: Tree, census: Census) -> Map<Id, Activi
   activities
 }
 
-// The processes that have said that they only wait, and the branches that have said that they poll.
-data Promises { committed: Set<Int>, pollers: Set<Id> }
+// What's known without looking.
+data Promises {
+  committed: Set<Int>,  // the processes that have said that they only wait
+  pollers: Set<Id>,     // the branches that have said that they poll
+  in_pause: Set<Id>,    // These may only look idle, so they neither lend nor count as blocked.
+}
 
 // `sights` has the branches that have just been looked at.
 fn Observer.watch_parents(
@@ -150,6 +155,7 @@ fn Observer.watch_parents(
     watch.note_effort(effort_seen(activities[id], is_waiting), now)
     if sight is :polling { watch.effort = :quiet }
     watch.note_work(activities[id], now)
+    if promises.in_pause.has(id) { watch.work = none }
   }
 
   activities
@@ -334,6 +340,7 @@ fn Watch.update(edit self, sight: Sight, now: MonotonicTime) -> Activity {
 }
 
 fn look(census: Census, id: Id, promises: Promises) -> Sight {
+  if promises.in_pause.has(id) { return :running }
   if promises.pollers.has(id) { return :polling }
 
   var sleepers = List<Sleeper>(), may_wake = census.in_doubt.has(id)

@@ -10,6 +10,7 @@ import ./identity { Identity }
 import ./ledger { Id }
 import ./procfs
 import ./protocol { Message, Reply }
+import ./suspension { Suspender }
 import ./view
 import ./wording
 
@@ -34,6 +35,7 @@ pub type Broker {
   pub readonly traces: Traces,  // as of the last round
   turns: Turns = Turns.new(),
   observer: Observer = Observer.new(),
+  suspender: Suspender = Suspender.new(),
   activities: Map<Id, Activity> = Map(),
   drawing: Text = "",  // the tree, as of the last round in which someone asked for it
   terminated_at: Map<Id, MonotonicTime> = Map(),
@@ -48,6 +50,7 @@ pub fn Broker.run_round(edit self, calls: [Call]) -> Outcome {
   claim never uses Tree.grant except [Turns.grant_due]
   claim never uses Tree.refill except [Turns.grant_due]
   claim never uses Tree.stop except [Broker.break_deadlocks]
+  claim never uses Tree.release except [Suspender.advance]
 
   snapshot = census.survey(@tree, @traces)
   before = Census.of(@tree, snapshot)
@@ -69,6 +72,7 @@ pub fn Broker.run_round(edit self, calls: [Call]) -> Outcome {
   // branch, which therefore isn't taken for blocked in the moment before it wakes.
   traced = Census.of(@tree, snapshot)
   @traces = traced.traces(@tree)
+  @suspender.advance(edit @tree, traced)
   stages = @observe(traced)
   idle = activity.idle(@activities)
   @tree.settle_loans(idle)
@@ -78,15 +82,26 @@ pub fn Broker.run_round(edit self, calls: [Call]) -> Outcome {
   pipelines = @observer.pipelines
   @tree.note_pipelines(pipelines.blocked_stages(), pipelines.awaited(@tree))
   _ = @turns.grant_due(edit @tree, idle, @observer.efforts())
+  @tree.resume()
   if calls.any(call => call.message is :tree) { @drawing = @draw(traced) }
-  Outcome { tickets, reports, signals: @due_signals(traced) }
+  Outcome {
+    tickets,
+    reports,
+    signals: @due_signals(traced) + @suspender.due_signals(@tree, traced),
+  }
 }
+
+// How soon the next round is needed, if pauses put a limit on that.
+pub fn Broker.look_within(self) -> Duration? { @suspender.look_within(@tree) }
 
 // If there may be a deadlock, this returns the branches that mustn't be stopped alone.
 fn Broker.observe(edit self, traced: Census) -> Stages? {
   claim if succeeds { @observer.has_seen(@tree) }
 
   @activities = @observer.observe(@tree, traced)
+
+  // The slots are about to move, and that may be to end this very deadlock.
+  if not @tree.suspending().is_empty() { return none }
 
   // Following pipes is slow, so it's only sure to be done when a stop depends on it. The second
   // look catches a branch that was woken meanwhile.
@@ -157,8 +172,7 @@ fn Broker.due_signals(edit self, traced: Census) -> List<(Identity, unix.SignalK
 // Whether a process was found in a branch that has been stopped.
 spec fn is_stopped(tree: Tree, traced: Census, process: Identity) -> Bool {
   any id, branch in tree.branches {
-    branch.stopped_with is not none
-      and any member in traced.members_of(id) { member.identity == process }
+    branch.stopped_with is not none and traced.has_member(id, process)
   }
 }
 

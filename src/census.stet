@@ -136,6 +136,10 @@ pub fn Census.has_children(self, pid: Int) -> Bool { @parents.has(pid) }
 
 pub fn Census.members_of(self, id: Id) -> [ProcessStat] { @members.get(id) else [] }
 
+pub spec fn Census.has_member(self, id: Id, process: Identity) -> Bool {
+  any member in @members_of(id) { member.identity == process }
+}
+
 pub fn Census.traces(self, tree: Tree) -> Traces {
   var found = Map<Identity, Identity>()
   for id, processes in @members {

@@ -79,10 +79,12 @@ pub fn serve(folder: Path, capacity: Count) {
     began = Clock.monotonic()
     daemon.run_round(calls)
 
-    // On a crowded machine, looking mustn't take more than a tenth of a processor.
+    // On a crowded machine, looking mustn't take more than a tenth of a processor, unless it's to
+    // keep paused work suspended.
     cost = Clock.monotonic() - began
     pause =
       max(if calls.is_empty() { min(pause * 2, longest_pause) } else { shortest_pause }, cost * 10)
+    if daemon.broker.look_within() is some(limit) { pause = min(pause, limit) }
   }
 }
 
@@ -190,6 +192,8 @@ fn Daemon.run_round(edit self, calls: [(Key, Call)]) {
   @records.save_traces(@broker.traces)
   for report in outcome.reports { @log_stop(report) }
   for (process, signal) in outcome.signals {
+    // A job may have started this broker, and nobody else would continue it.
+    if process.pid == Process.pid() { continue }
     result = ProcessControl.signal_exact(process.pid, process.started, signal)
     if result is :failed(e) and e is not :missing { Log.line("can't signal {process.pid}: {e}") }
   }
