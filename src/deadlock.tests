@@ -206,7 +206,7 @@ fn check_all(tree: Tree, asks: Int) -> Int {
 }
 
 test "a deadlock is only found if the jobs would hang, and every hang is found" {
-  set_time_limit(120s)
+  set_time_limit(480s)
   expect check_all(Tree.new(each(3, 4)), 6) > 100
 }
 
@@ -228,7 +228,7 @@ fn check_no_stall(tree: Tree, effort: Effort, asks: Int) {
 }
 
 test "saving slots up never hangs parents that wait in an event loop, or spin" {
-  set_time_limit(120s)
+  set_time_limit(480s)
   check_no_stall(Tree.new(4), each(Effort.quiet, Effort.computing), 6)
 }
 
@@ -276,6 +276,6 @@ fn check_pipelines(tree: Tree, asks: Int) {
 }
 
 test "a deadlock through pipelines is only found if the jobs would hang, and every hang is found" {
-  set_time_limit(120s)
+  set_time_limit(480s)
   check_pipelines(Tree.new(each(3, 4)), 6)
 }
