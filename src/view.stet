@@ -18,23 +18,33 @@ pub data Scene {
 
 pub fn Scene.text(self) -> Text {
   ledger = @tree.ledger
+  requests = @tree.branches.count((_, branch) => is_request(branch))
+  paused = @tree.paused().count(id => @tree.branches[id].stopped_with is none)
   var text = "{slots(ledger.capacity)}: {ledger.held()} held, {ledger.free} free. "
-    + "{@verdicts.size.with_noun("request", "requests")} waiting.\n"
+    + "{requests.with_noun("request", "requests")} waiting."
+  if paused > 0 {
+    text.add(" {paused.with_noun("branch", "branches")} paused.")
+  }
+
+  text.add("\n")
   if not @tree.branches.is_empty() { text.add("\n{unicode.format_table(@rows(), [])}") }
   if not @tree.stops.is_empty() { text.add("\nThe latest in stops.log:\n") }
   for stop in @tree.stops { text.add("{stop.report.cut('\n').0}\n") }
   text
 }
 
+fn is_request(branch: Branch) -> Bool { branch.phase is :waiting and branch.stopped_with is none }
+
 // A branch, and how many of its siblings wait in just the same way.
 data Line { id: Id, repeats: Size = 0 }
 
 fn Scene.lines(self) -> List<Line> {
-  var lines = List<Line>(), first_alike = Map<(Id?, Int, Verdict), Size>()
+  var lines = List<Line>(), first_alike = Map<(Id?, Int, Verdict?), Size>()
   for id in @tree.branches.keys().sorted_by(id => @tree.branches[id].path()) {
     branch = @tree.branches[id]
-    if @verdicts.get(id) is some(verdict) {
-      at = first_alike.get_or_insert((branch.parent(), branch.request.size, verdict), lines.size)
+    if is_request(branch) {
+      likeness: (Id?, Int, Verdict?) = (branch.parent(), branch.request.size, @verdicts.get(id))
+      at = first_alike.get_or_insert(likeness, lines.size)
       if at < lines.size {
         lines[at].repeats += 1
         continue
@@ -60,12 +70,13 @@ fn Scene.rows(self) -> List<List<Text>> {
   for line in lines {
     branch = @tree.branches[line.id]
     account = @tree.ledger.accounts.get(line.id)
+    nothing = if branch.phase is :paused { "0" } else { "" }
     repeats = if line.repeats > 0 { " and {line.repeats} more" } else { "" }
     rows.push([
       @twigs(branch, last_child) + wording.title(branch) + repeats,
       shares.get(line.id).map(count => "{count}") else "",
-      account.map(held => "{held.kept}") else "",
-      account.map(held => "{held.lent()}") else "",
+      account.map(held => "{held.kept}") else nothing,
+      account.map(held => "{held.lent()}") else nothing,
       if branch.phase is :waiting { "" } else { seconds(work[line.id]) },
       @state(branch),
     ])
@@ -93,6 +104,7 @@ table twig(is_own: Bool, is_last: Bool) -> Str {
 
 fn Scene.state(self, branch: Branch) -> Text {
   if branch.stopped_with is some(victim) { return "stopping, as #{victim} was deadlocked" }
+  if @state_in_pause(branch) is some(state) { return state }
   if @verdicts.get(branch.id) is some(verdict) { return @reason_to_wait(branch, verdict) }
   if branch.phase is :ended { return "ended" }
 
@@ -114,6 +126,27 @@ fn Scene.state(self, branch: Branch) -> Text {
   "{doing}; its client died and left pid {orphans.map(pid => "{pid}").join(", ")}"
 }
 
+fn Scene.state_in_pause(self, branch: Branch) -> Text? {
+  if branch.pausing.own is some(pause) {
+    if branch.is_suspending() { return "being paused for #{pause.request}" }
+    return "paused for #{pause.request}; {@reason_in_pause(branch)}"
+  }
+
+  if not branch.pausing.is_dormant { return none }
+  match branch.phase {
+    :waiting => @reason_in_pause(branch)
+    :running => "being paused"
+    :paused => "paused"
+    :ended => none
+  }
+}
+
+fn Scene.reason_in_pause(self, branch: Branch) -> Text {
+  if @verdicts.get(branch.id) is some(verdict) { return @reason_to_wait(branch, verdict) }
+  above = branch.ancestors.filter(id => @tree.branches[id].pausing.own is not none)
+  "wants {branch.size()}, once {numbers(above)} can go on"
+}
+
 fn Scene.reason_for_block(self, branch: Branch) -> Text {
   peers = @peers.get(branch.id) else []
   if peers.all(peer => @tree.branches[peer].is_within(branch.id)) {
@@ -124,7 +157,7 @@ fn Scene.reason_for_block(self, branch: Branch) -> Text {
 }
 
 fn Scene.reason_to_wait(self, branch: Branch, verdict: Verdict) -> Text {
-  wants = "wants {branch.request.size}"
+  wants = "wants {branch.size()}"
   match verdict {
     :go => wants
     :behind(owner) => "{wants}, but #{owner} is first in line"

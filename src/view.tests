@@ -1,5 +1,5 @@
 import ./fairness { Turns }
-import ./helpers { all_are, ask, hold }
+import ./helpers { all_are, ask, hold, pause }
 import ./identity
 import ./procfs { ProcessStat, Snapshot }
 
@@ -56,6 +56,42 @@ test "the tree shows who holds what, and why the others wait" {
     │ └ #4 sim (pid 104)                                    wants 4, can get 2; held by #3, #8
     └ #5 sim (pid 105) and 2 more                           wants 1, but #4 is first in line
     #8 sim (pid 108)               2    2      0     1.50s  running; its client died and left pid 180
+
+    """
+}
+
+test "the tree shows what's paused, for whom, and why it's waiting" {
+  var tree = Tree.new(4)
+  sweep = hold(edit tree, none, 1, pausable: true)
+  ensemble = hold(edit tree, sweep, 1)
+  _ = hold(edit tree, ensemble, 1)
+  inner = hold(edit tree, ensemble, 1)
+  for _ in 0..2 { _ = ask(edit tree, ensemble, 1) }
+  solvers = List.filled_by(2, _ => hold(edit tree, sweep, 1))
+  newcomer = ask(edit tree, none, 3)
+  pause(edit tree, [inner, ensemble, solvers[1]], newcomer)
+  tree.settle_loans(Set.of([sweep]))
+  expect tree.grant(newcomer, Set())
+
+  keepers = tree.branches.keys().map(id => process(100 + id, 1))
+  traced = Census.of(tree, Snapshot { processes: Map.of_pairs(keepers) })
+  activities = Map.of_pairs([(sweep, Activity.blocked)])
+  verdicts = Map.of_pairs(
+    Turns.new().review(tree, activity.idle(activities), all_are(tree, :waiting)).verdicts
+  )
+  peers: Peers = Map()
+  expect Scene { tree, census: traced, activities, peers, verdicts }.text() == """
+    4 slots: 4 held, 0 free. 2 requests waiting. 3 branches paused.
+
+    BRANCH                           JOB  HOLDS  LENT  WORK    STATE
+    #1 sim (pid 101)                 1    0      1     10.50s  blocked on its children
+    ├ #2 sim (pid 102)                    0      0     6.00s   paused for #9; wants 1, can get 0; held by #7, #9
+    │ ├ #3 sim (pid 103)                  0      0     0.00s   paused
+    │ ├ #4 sim (pid 104)                  0      0     0.00s   paused for #9; wants 1, once #2 can go on
+    │ └ #5 sim (pid 105) and 1 more                            wants 1, once #2 can go on
+    ├ #7 sim (pid 107)                    1      0     0.00s   running
+    └ #8 sim (pid 108)                    0      0     0.00s   paused for #9; wants 1, can get 0; held by #7, #9
+    #9 sim (pid 109)                 3    3      0     0.00s   running
 
     """
 }
