@@ -118,7 +118,8 @@
 - The solver that a pause has to leave running is a branch with nothing running or paused below it, that
   isn't idle with a request waiting, blocked on a pipe or being stopped.
 - A request counts as held back for a wide one if that would keep it from a free slot, whatever narrow
-  requests are waiting ahead of both.
+  requests are waiting ahead of both. Nor is anything paused for it in the 2 s after a branch that's ahead
+  of it in its own job was paused for a fair share.
 - A branch that's paused below another paused one counts by itself, and resumes by itself, after that one.
   Requests below a paused branch count as waiting, and their 2 s begin again when it resumes.
 - Pauses only count as ending a deadlock if one of its requests would then fit, with the parents of the

@@ -82,6 +82,8 @@ pub type Observer {
   // Following pipes is slow, so what was found is used for a while. A stop never rests on that.
   holders: Holders = Holders.new(),
   holders_expire_at: MonotonicTime? = none,
+  // `holders` has the pipes that branches up to this one were started with.
+  followed_up_to: Id = 0,
   pub readonly pipelines: Pipelines = Pipelines {},  // as of the last look
 }
 
@@ -238,6 +240,33 @@ pub fn Observer.stages(self, tree: Tree, census: Census) -> Stages {
   }
 
   Stages { all, loose: all.difference(tied) }
+}
+
+// Those of `ids` that have all of every pipeline that they're in, and so can be paused alone.
+pub fn Observer.wholes_among(edit self, tree: Tree, census: Census, ids: [Id]) -> List<Id> {
+  claim identical(@watches, old @watches)
+  claim if succeeds {
+    every id in result { ids.has(id) }
+  }
+
+  now = Clock.monotonic()
+  if now >= (@holders_expire_at else now) or ids.any(id => id > @followed_up_to) {
+    @find_holders()
+    @followed_up_to = tree.last_id
+  }
+
+  var stages = copy @pipelines.stages
+  for id in ids {
+    branch = tree.branches[id]
+    for neighbor in @holders.neighbors(branch, tree, census) {
+      stages.extend(pipelines.parts_without(branch, tree.branches[neighbor]))
+
+      // The other end's keeper may be dead, and no longer show what it was started with.
+      stages.extend(pipelines.parts_without(tree.branches[neighbor], branch))
+    }
+  }
+
+  ids.filter(id => not stages.has(id))
 }
 
 fn Watch.pipes(self) -> List<Descriptor> { pipes_of(@sleepers else []) }

@@ -2,12 +2,13 @@
 // so nothing depends on what a client says about itself, or on a message that might not come.
 import unix
 import ./activity { Activity, Observer, has_efforts }
-import ./branches { Branch, Request, Tree }
+import ./branches { Branch, Pause, Request, Tree }
 import ./census { Census, Traces }
 import ./deadlock { Stages }
 import ./fairness { Turns }
 import ./identity { Identity }
 import ./ledger { Id }
+import ./preemption
 import ./procfs
 import ./protocol { Message, Reply }
 import ./suspension { Suspender }
@@ -83,6 +84,7 @@ pub fn Broker.run_round(edit self, calls: [Call]) -> Outcome {
   @tree.note_pipelines(pipelines.blocked_stages(), pipelines.awaited(@tree))
   _ = @turns.grant_due(edit @tree, idle, @observer.efforts())
   @tree.resume()
+  @pause_for_fair_share(traced, idle)
   if calls.any(call => call.message is :tree) { @drawing = @draw(traced) }
   Outcome {
     tickets,
@@ -144,6 +146,20 @@ fn Broker.break_deadlocks(edit self, traced: Census, stages: Stages) -> List<Tex
   }
 
   reports
+}
+
+// Shares are only compared while no other pause is about to change them.
+fn Broker.pause_for_fair_share(edit self, traced: Census, idle: Set<Id>) {
+  proved require has_efforts(@tree, @observer.efforts())
+
+  choices = @suspender.choices(@tree)
+  if choices.is_empty() or not @tree.suspending().is_empty() { return }
+  requests = @turns.due_for_pauses(@tree, idle, @observer.efforts(), Clock.monotonic())
+  if not preemption.is_uneven(@tree, idle, requests, choices) { return }
+
+  wholes = @observer.wholes_among(@tree, traced, choices)
+  plan = preemption.plan(@tree, idle, requests, wholes) else return
+  @tree.begin_pause(plan.tops, Pause { request: plan.request })
 }
 
 // Keepers aren't signaled, since they have to stay above their processes and pass on the report.

@@ -9,7 +9,7 @@
 //
 // A paused branch waits like a request, ahead of its job's others. A request that others have been
 // paused for comes before everything.
-part holds, obstacles, outlook, refills, rules/fairness, proofs/fairness
+part holds, impatience, obstacles, outlook, refills, rules/fairness, proofs/fairness
 
 import ./activity { Effort, has_efforts }
 import ./branches { Branch, Tree, fits, shortfall }

@@ -1,9 +1,10 @@
 // A broker and its jobs, on a fake disk's /proc.
 import io
 import tasks
+import unix
 import ./branches { Request, Tree }
 import ./broker { Broker, Call }
-import ./fake_proc { Fake, spawn }
+import ./fake_proc { Fake, change_state, spawn }
 import ./identity { Identity }
 import ./ledger { Count, Id }
 
@@ -18,6 +19,7 @@ pub type Machine {
   pub readonly broker: Broker,
   manners: Map<Id, Manner> = Map(),
   started: Set<Id> = Set(),
+  suspended: Map<Int, Text> = Map(),  // each with the state that it was in
 }
 
 pub fn keeper_pid(id: Id) -> Int { 100 + 2 * id }
@@ -34,6 +36,7 @@ pub fn Machine.ask(
   size: Count,
   manner: Manner = :computes,
   caller_polls: Bool = false,
+  pausable: Bool = false,
 ) -> Id {
   id = @broker.tree.last_id + 1
   pid = keeper_pid(id)
@@ -44,6 +47,7 @@ pub fn Machine.ask(
     size,
     label: "sim",
     caller_polls,
+    pausable,
   }
 
   @run_round([Call { caller: pid, message: :start(request) }])
@@ -51,8 +55,14 @@ pub fn Machine.ask(
 }
 
 // Makes a request, and waits for it to be granted.
-pub fn Machine.hold(edit self, parent: Id?, size: Count, manner: Manner = :computes) -> Id {
-  id = @ask(parent, size, manner)
+pub fn Machine.hold(
+  edit self,
+  parent: Id?,
+  size: Count,
+  manner: Manner = :computes,
+  pausable: Bool = false,
+) -> Id {
+  id = @ask(parent, size, manner, pausable: pausable)
   if not @is_running(id) { @settle() }
   expect @is_running(id)
   id
@@ -89,16 +99,42 @@ pub fn Machine.settle(edit self) {
 pub fn Machine.victims_after(edit self, time: Duration) -> List<Id> {
   for _ in 0..time.ms() / 500 {
     _ = tasks.sleep(500ms)
-    _ = @broker.run_round([])
+    @deliver(@broker.run_round([]).signals)
     @start_commands()
   }
 
   @broker.tree.stops.map(stop => stop.victim)
 }
 
+// Lets the broker look as often as the daemon would, and expects it to stop nothing.
+pub fn Machine.run_for(edit self, time: Duration) {
+  end = Clock.monotonic() + time
+  while Clock.monotonic() < end {
+    _ = tasks.sleep(min(250ms, @broker.look_within() else forever))
+    @run_round([])
+  }
+}
+
 fn Machine.run_round(edit self, calls: [Call]) {
-  expect @broker.run_round(calls).reports.is_empty()
+  outcome = @broker.run_round(calls)
+  expect outcome.reports.is_empty()
+  @deliver(outcome.signals)
   @start_commands()
+}
+
+// Suspends and continues processes. Ending them is left to the test.
+fn Machine.deliver(edit self, signals: [(Identity, unix.SignalKind)]) {
+  for (process, signal) in signals {
+    if signal is :stop { @suspended[process.pid] = change_state(process.pid, "T") }
+    if signal is :cont and @suspended.swap_remove(process.pid) is some(state) {
+      _ = change_state(process.pid, state)
+    }
+  }
+}
+
+// The branches whose commands are suspended.
+pub fn Machine.suspended_branches(self) -> List<Id> {
+  @broker.tree.branches.keys().filter(id => @suspended.has(command_pid(id)))
 }
 
 fn Machine.start_commands(edit self) {

@@ -62,3 +62,13 @@ pub fn open_end(pid: Int, number: Int, end: End, inode: Int, mount: Int = pipe_m
 
 pub fn open_pipe(pid: Int, mount: Int) { open_end(pid, 3, :reading, 777, mount) }
 pub fn open_other_end(pid: Int) { open_end(pid, 4, :writing, 777) }
+
+// Changes the state of a process that has one thread, and returns what it was.
+pub fn change_state(pid: Int, state: Str) -> Text {
+  stat = io.read_text("/proc/{pid}/stat")
+  (head, some(tail)) = stat.cut_text(") ") else panic("`spawn` wrote it")
+  io.save("/proc/{pid}/stat", "{head}) {state}{tail[1..]}")
+  status: Path = "/proc/{pid}/task/{pid}/status"
+  io.save(status, io.read_text(status).replace("\t{tail[..1]} (x)", "\t{state} (x)"))
+  tail[..1]
+}
