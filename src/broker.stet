@@ -4,7 +4,7 @@ import unix
 import ./activity { Activity, Observer, has_efforts }
 import ./branches { Branch, Pause, Request, Tree }
 import ./census { Census, Traces }
-import ./deadlock { Stages }
+import ./deadlock { Deadlock, Reprieves, Stages }
 import ./fairness { Turns }
 import ./identity { Identity }
 import ./ledger { Id }
@@ -37,6 +37,7 @@ pub type Broker {
   turns: Turns = Turns.new(),
   observer: Observer = Observer.new(),
   suspender: Suspender = Suspender.new(),
+  reprieves: Reprieves = Reprieves.new(),
   activities: Map<Id, Activity> = Map(),
   drawing: Text = "",  // the tree, as of the last round in which someone asked for it
   terminated_at: Map<Id, MonotonicTime> = Map(),
@@ -50,6 +51,7 @@ pub fn Broker.new(take tree: Tree, take traces: Traces = Map()) -> Broker {
 pub fn Broker.run_round(edit self, calls: [Call]) -> Outcome {
   claim never uses Tree.grant except [Turns.grant_due]
   claim never uses Tree.refill except [Turns.grant_due]
+  claim never uses Tree.resume except [Turns.serve]
   claim never uses Tree.stop except [Broker.break_deadlocks]
   claim never uses Tree.release except [Suspender.advance]
 
@@ -82,8 +84,7 @@ pub fn Broker.run_round(edit self, calls: [Call]) -> Outcome {
   @tree.note_computing(@observer.computing())
   pipelines = @observer.pipelines
   @tree.note_pipelines(pipelines.blocked_stages(), pipelines.awaited(@tree))
-  _ = @turns.grant_due(edit @tree, idle, @observer.efforts())
-  @tree.resume()
+  @turns.serve(edit @tree, idle, @observer.efforts())
   @pause_for_fair_share(traced, idle)
   if calls.any(call => call.message is :tree) { @drawing = @draw(traced) }
   Outcome {
@@ -127,6 +128,9 @@ fn Broker.break_deadlocks(edit self, traced: Census, stages: Stages) -> List<Tex
     }
   }
 
+  // And only if pausing branches wouldn't do.
+  claim before Tree.stop(_, _, _) { last Broker.pause_for_deadlock returned false }
+
   claim before deadlock.find(_, blocked, _, _) {
     every id: Id {
       blocked.has(id) == ((old @activities).get(id) == :blocked or (old @tree).dormant().has(id))
@@ -139,6 +143,7 @@ fn Broker.break_deadlocks(edit self, traced: Census, stages: Stages) -> List<Tex
   work = traced.work(@tree)
   var reports = List<Text>()
   while deadlock.find(@tree, blocked, stages.with_dormant(@tree), work) is some(found) {
+    if @pause_for_deadlock(found, stages, work) { break }
     report = "{Clock.now()}: {wording.stop_report(@tree, found, work, stages.all, @observer.pipelines.peers)}"
     @tree.stop(found.victim, report)
     @turns.note_stop(@tree.branches[found.victim].job())
@@ -146,6 +151,27 @@ fn Broker.break_deadlocks(edit self, traced: Census, stages: Stages) -> List<Tex
   }
 
   reports
+}
+
+// Returns false if no pauses would end it.
+fn Broker.pause_for_deadlock(
+  edit self,
+  found: Deadlock,
+  stages: Stages,
+  work: Map<Id, Duration>,
+) -> Bool {
+  proved require every id in found.stuck { @tree.branches.has(id) }
+  claim before Tree.begin_pause(_, tops, _) {
+    every id in tops {
+      (old @activities).get(id) == :blocked and not stages.all.has(id)
+    }
+  }
+
+  choices = @suspender.choices(@tree)
+    .filter(id => @activities.get(id) == :blocked and not stages.all.has(id))
+  plan = @reprieves.plan(@tree, found, choices, work) else return false
+  @tree.begin_pause(plan.tops, Pause { request: plan.request, is_for_deadlock: true })
+  true
 }
 
 // Shares are only compared while no other pause is about to change them.

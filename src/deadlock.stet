@@ -9,9 +9,9 @@
 //
 // A paused branch is a request like any other. Those below it can't go on without it, nor be
 // stopped alone, so they're given here as blocked stages.
-part rules/deadlock, proofs/deadlock
+part reprieves, rules/deadlock, proofs/deadlock
 
-import ./branches { Branch, Tree, is_below }
+import ./branches { Branch, Plan, Tree, is_below }
 import ./holdings { Holdings, room_left }
 import ./ledger { Id, has_no_repeats }
 

@@ -46,6 +46,20 @@ pub type Turns {
 
 pub fn Turns.new() -> Turns { Turns {} }
 
+// Grants what's due, and resumes the paused branches among that. Each may be blocked again at once,
+// so this goes on until no more can resume. A search for a deadlock would count on those ending.
+pub fn Turns.serve(edit self, edit tree: Tree, idle: Set<Id>, efforts: Map<Id, Effort>) {
+  proved require has_efforts(tree, efforts)
+  claim has_efforts(tree, efforts)
+
+  loop {
+    invariant has_efforts(tree, efforts)
+
+    _ = @grant_due(edit tree, idle, efforts)
+    if not tree.resume() { return }
+  }
+}
+
 // Serves every request and every parent that's short whose turn it is, and returns the requests in
 // order.
 pub fn Turns.grant_due(

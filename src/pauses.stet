@@ -8,6 +8,9 @@ part of branches
 // `request` is the one that the slots are freed for.
 pub data Pause { request: Id, is_for_deadlock: Bool = false }
 
+// The branches to pause for a request.
+pub data Plan { request: Id, tops: List<Id> }
+
 // A branch's part in pauses.
 pub data Pausing {
   own: Pause? = none,
@@ -135,14 +138,17 @@ fn Tree.refunds(self) -> Refunds {
   refunds
 }
 
-// Shares out the slots of each paused branch that has been granted them.
-pub fn Tree.resume(edit self) {
-  for top in @paused() {
-    if @branches[top].phase is not :running { continue }
+// Shares out the slots of each paused branch that has been granted them, and returns whether any
+// had.
+pub fn Tree.resume(edit self) -> Bool {
+  tops = @paused().filter(id => @branches[id].phase is :running)
+  for top in tops {
     refunds = @refunds().by_branch.filter((id, _) => @nearest_pause(id) == top)
     @share_out(top, refunds)
     @refresh_marks()
   }
+
+  not tops.is_empty()
 }
 
 fn Tree.nearest_pause(self, id: Id) -> Id? {

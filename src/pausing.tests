@@ -5,7 +5,7 @@ import ./ledger { Id }
 
 fn resume(edit tree: Tree, id: Id) -> Bool {
   is_granted = tree.grant(id, all_ids(tree))
-  tree.resume()
+  _ = tree.resume()
   is_granted
 }
 
@@ -128,7 +128,7 @@ fn take_step(edit tree: Tree, step: Step) {
 fn serve(edit tree: Tree, id: Id, is_lent: Bool) {
   if not tree.branches[id].wants_slots() { return }
   _ = tree.grant(id, if is_lent { all_ids(tree) } else { Set() })
-  tree.resume()
+  _ = tree.resume()
 }
 
 test "whatever is paused, and whatever dies meanwhile, all the rest can resume" (

@@ -1,8 +1,6 @@
 // Chooses the branches of other jobs to pause, so that a request gets its fair share.
-import ./branches { Branch, Tree }
+import ./branches { Branch, Plan, Tree }
 import ./ledger { Id }
-
-pub data Plan { request: Id, tops: List<Id> }
 
 // Returns the plan for the first of `requests` that pauses could make room for. It only chooses
 // from `choices`.

@@ -12,7 +12,7 @@ fn serve(edit tree: Tree, edit turns: Turns, effort: Effort = :waiting) -> List<
   tree.settle_loans(idle)
   turns.note_time(tree, Clock.monotonic())
   granted = turns.grant_due(edit tree, idle, all_are(tree, effort))
-  tree.resume()
+  _ = tree.resume()
   granted
 }
 
@@ -103,4 +103,17 @@ test "a branch stands back for a minute while the request that it's paused for w
   expect serve(edit tree, edit turns) == []
   _ = tasks.sleep(1s)
   expect serve(edit tree, edit turns) == [victim]
+}
+
+test "a paused branch can have others paused for a fair share, unless it's paused for a deadlock" {
+  var tree = Tree.new(2), turns = Turns.new()
+  job = hold(edit tree, none, 1, pausable: true)
+  request = ask(edit tree, none, 2)
+  is_for_deadlock = each(true, false)
+  pause(edit tree, [job], request, is_for_deadlock)
+  expect serve(edit tree, edit turns) == [request]
+
+  _ = tasks.sleep(2s)
+  due = turns.due_for_pauses(tree, Set(), all_are(tree, :waiting), Clock.monotonic())
+  expect due == if is_for_deadlock { [] } else { [job] }
 }

@@ -119,7 +119,7 @@ test "a branch is continued once it has its slots, even if the broker died befor
   finish(edit bench.tree, 3)
   expect bench.signals_after(1s) == []
   expect bench.tree.grant(2, Set.of([1]))
-  bench.tree.resume()
+  _ = bench.tree.resume()
   for _ in 0..2 {
     bench = Bench { tree: Tree.restore(bench.tree.saved()) else panic("it was just saved") }
     expect bench.signals_after(10ms) == [(121, :cont), (120, :cont)]

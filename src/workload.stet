@@ -195,6 +195,8 @@ pub fn Workload.has_running_sibling(self, wait: Branch) -> Bool {
 // Whether holding a request back could stall the machine. If every running branch has a request
 // waiting, it may be that none can finish until one is granted. But granting this one frees nothing
 // while its parent has another branch that may be at work, since the parent has to wait for that.
+// A paused branch is let through even so, since it may be hiding a deadlock.
 pub fn Workload.may_stall_without(self, wait: Branch) -> Bool {
-  not @has_plain_work and not (wait.parent() is some(parent) and @above_work.has(parent))
+  is_futile = wait.phase is :waiting and wait.parent() is some(parent) and @above_work.has(parent)
+  not @has_plain_work and not is_futile
 }
