@@ -3,10 +3,12 @@
 import io
 import system { FakeDisk }
 import tasks
+import unix
 import ./branches { Request, Tree }
 import ./broker { Broker, Call, Outcome }
+import ./census { Traces }
 import ./fake_machine { Manner }
-import ./fake_proc { Fake, spawn }
+import ./fake_proc { Fake, change_state, spawn }
 import ./identity { Identity, Pid }
 
 with Fs, Disk, FileInfo, FileControl = FakeDisk.new()
@@ -29,7 +31,13 @@ type Step =
 
 type Steps = List<Step> where it.size <= 24
 
-type Host { broker: Broker, alive: List<Fake> = [], last_pid: Int = 100 }
+type Host {
+  broker: Broker,
+  is_pausable: Bool = false,  // what each request says
+  alive: List<Fake> = [],
+  suspended: Map<Int, Text> = Map(),  // each with the state that it was in
+  last_pid: Int = 100,
+}
 
 fn identity_of(pid: Int) -> Identity { Identity { pid: Pid(pid), started: pid + 900 } }
 
@@ -56,7 +64,7 @@ fn Host.fork(edit self, parent: Int, manner: Manner, mark: Int? = none) -> Int {
 
 fn Host.launch(edit self, parent: Int, size: Width) -> Int {
   keeper = @fork(parent, :waits)
-  outcome = @run_round([call(keeper, :start(size))])
+  outcome = @run_round([@call(keeper, :start(size))])
   is_granted = @broker.reply_to(outcome.tickets[0]) == :granted
   if is_granted { @fork(keeper, :waits, keeper) } else { keeper }
 }
@@ -64,20 +72,22 @@ fn Host.launch(edit self, parent: Int, size: Width) -> Int {
 fn Host.die(edit self, pid: Int) {
   io.remove_tree("/proc/{pid}")
   @alive.retain(process => process.pid != pid)
+  _ = @suspended.swap_remove(pid)
   for edit orphan in @alive {
     if orphan.parent != pid { continue }
     orphan.parent = 1
     spawn(orphan)
+    if @suspended.has(orphan.pid) { _ = change_state(orphan.pid, "T") }
   }
 }
 
-fn call(caller: Int, say: Say) -> Call {
+fn Host.call(self, caller: Int, say: Say) -> Call {
   keeper = identity_of(caller)
   Call {
     caller,
     message: match say {
-      :start(size) => :start(Request { keeper, size, label: "sim" })
-      :run(size) => :run(Request { keeper, size, label: "sim" })
+      :start(size) => :start(Request { keeper, size, label: "sim", pausable: @is_pausable })
+      :run(size) => :run(Request { keeper, size, label: "sim", pausable: @is_pausable })
       :finish => :finish
       :tree => :tree
     },
@@ -91,13 +101,20 @@ fn Host.run_round(edit self, calls: [Call]) -> Outcome {
 
   // A first stop has a report, and only ever hits processes that are waiting for a child.
   if not was_stopping {
-    for (victim, _) in outcome.signals {
+    for (victim, signal) in outcome.signals {
+      if @is_pausable and signal is :stop | :cont { continue }
       expect not outcome.reports.is_empty()
       expect @alive.any(each => each.pid == victim.pid and each.asleep_in == Manner.waits.asleep_in)
     }
   }
 
+  for (process, signal) in outcome.signals { @deliver(process.pid, signal) }
   outcome
+}
+
+fn Host.deliver(edit self, pid: Int, signal: unix.SignalKind) {
+  if signal is :stop and not @suspended.has(pid) { @suspended[pid] = change_state(pid, "T") }
+  if signal is :cont and @suspended.swap_remove(pid) is some(state) { _ = change_state(pid, state) }
 }
 
 fn Host.take_step(edit self, step: Step) {
@@ -105,13 +122,17 @@ fn Host.take_step(edit self, step: Step) {
     :fork(parent, manner, mark) => _ = @fork(@pid(parent), manner, mark.map(pick => @pid(pick)))
     :launch(parent, size) => _ = @launch(@pid(parent), size)
     :die(pick) => @die(@pid(pick))
-    :call(burst) => _ = @run_round(burst.map(((pick, say)) => call(@pid(pick), say)))
+    :call(burst) => _ = @run_round(burst.map(((pick, say)) => @call(@pid(pick), say)))
     :pause => {
       _ = tasks.sleep(2s)
-      _ = @run_round([call(1, :tree)])
+      _ = @run_round([@call(1, :tree)])
     }
-    :restart =>
-      @broker = Broker.new(Tree.restore(@broker.tree.saved()) else panic("it was just saved"))
+    :restart => {
+      // Only a pause depends on the traces, to find a suspended orphan that has no marks.
+      traces: Traces = if @is_pausable { @broker.traces } else { Map() }
+      @broker =
+        Broker.new(Tree.restore(@broker.tree.saved()) else panic("it was just saved"), traces)
+    }
   }
 }
 
@@ -131,6 +152,38 @@ test "no client can end the broker, get a working process stopped, or keep a slo
   for step in steps + [:pause] { host.take_step(step) }
 
   while not host.alive.is_empty() { host.die(host.pid(0)) }
+  _ = host.run_round([])
+  expect host.broker.tree.ledger.free == capacity and host.broker.tree.branches.is_empty()
+}
+
+test "whoever dies during a pause, at whatever moment, nothing is left suspended" (
+  steps: Steps,
+  rounds_before: Pick,
+  is_nested: Bool,
+) {
+  set_time_limit(120s)
+  var host = Host { broker: Broker.new(Tree.new(capacity)), is_pausable: true }
+  parent = if is_nested { host.launch(1, 1) } else { 1 }
+  commands = List.filled_by(2, _ => host.launch(parent, 1))
+  for command in commands { _ = host.launch(command, capacity) }
+  for _ in 0..rounds_before { host.take_step(:pause) }
+  if rounds_before > 2 { expect not host.suspended.is_empty() }
+  for step in steps + [:pause] { host.take_step(step) }
+
+  // Whatever isn't suspended finishes, and so does whatever is killed.
+  for _ in 0..40 {
+    if host.alive.is_empty() { break }
+    for pid in host.alive.map(process => process.pid) {
+      if not host.suspended.has(pid) { host.die(pid) }
+    }
+
+    _ = tasks.sleep(2s)
+    for (process, signal) in host.run_round([]).signals {
+      if signal is :kill { host.die(process.pid) }
+    }
+  }
+
+  expect host.alive.is_empty()
   _ = host.run_round([])
   expect host.broker.tree.ledger.free == capacity and host.broker.tree.branches.is_empty()
 }
