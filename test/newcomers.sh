@@ -1,6 +1,7 @@
 #!/bin/sh
 # A pausable sweep makes room for other jobs, as far as is fair, and loses nothing by it.
 set -eu
+. "$(dirname "$0")/helpers"
 . "$(dirname "$0")/pause_helpers"
 
 sweep() {

@@ -1,5 +1,4 @@
-# Helpers for the scripts about pauses, besides the usual ones.
-. "$(dirname "$0")/helpers"
+# More helpers, for the scripts about pauses.
 
 # `begin_case NAME [SLOTS]` gives a case a broker and a folder of its own, so its numbers begin at 1.
 begin_case() {

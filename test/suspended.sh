@@ -1,6 +1,7 @@
 #!/bin/sh
 # Paused work stays suspended whatever is killed or continued, and resumes as if nothing had happened.
 set -eu
+. "$(dirname "$0")/helpers"
 . "$(dirname "$0")/pause_helpers"
 
 cat > bin/helped <<'END'
