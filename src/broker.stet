@@ -161,9 +161,9 @@ fn Broker.pause_for_deadlock(
   work: Map<Id, Duration>,
 ) -> Bool {
   proved require every id in found.stuck { @tree.branches.has(id) }
-  claim before Tree.begin_pause(_, tops, _) {
+  claim before Tree.begin_pause(tree, tops, _) {
     every id in tops {
-      (old @activities).get(id) == :blocked and not stages.all.has(id)
+      tree.is_pausable(id) and (old @activities).get(id) == :blocked and not stages.all.has(id)
     }
   }
 
@@ -176,7 +176,20 @@ fn Broker.pause_for_deadlock(
 
 // Shares are only compared while no other pause is about to change them.
 fn Broker.pause_for_fair_share(edit self, traced: Census, idle: Set<Id>) {
-  proved require has_efforts(@tree, @observer.efforts())
+  proved require @observer.has_seen(@tree)
+  claim @observer.has_seen(@tree)
+
+  // It only pauses other jobs' pausable branches, for a request that's due, and never a stage.
+  claim before Tree.begin_pause(tree, tops, pause) {
+    last Turns.due_for_pauses returned requests
+      and last Observer.wholes_among returned wholes
+      and requests.has(pause.request)
+      and every id in tops {
+        wholes.has(id)
+          and tree.is_pausable(id)
+          and tree.branches[id].job() != tree.branches[pause.request].job()
+      }
+  }
 
   choices = @suspender.choices(@tree)
   if choices.is_empty() or not @tree.suspending().is_empty() { return }

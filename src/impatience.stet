@@ -17,6 +17,7 @@ pub fn Turns.due_for_pauses(
   }
 
   waits = waits_in(tree).filter(id => not fits_now(tree, id, idle))
+  prove every id in waits { does_not_fit(tree, idle, id) }
   if not waits.any(id => @has_waited_for_pauses(tree.branches[id], now)) { return [] }
   load = @workload(tree, efforts)
   var (own_job, other_jobs) = @outlooks(tree, efforts, load)
@@ -40,6 +41,7 @@ pub fn Turns.due_for_pauses(
       does_not_fit(tree, idle, other) and @has_waited_for_pauses(tree.branches[other], now)
     }
 
+    prove does_not_fit(tree, idle, id)
     overdue.retain(other => other != id)
     wait = tree.branches[id]
     if not @has_waited_for_pauses(wait, now) {

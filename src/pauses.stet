@@ -53,8 +53,15 @@ pub fn Tree.can_pause(self, id: Id) -> Bool {
 // From now on, no request below these branches is granted.
 pub fn Tree.begin_pause(edit self, tops: [Id], pause: Pause) {
   require @suspending().is_empty() and tops.all(id => @can_pause(id))
+  claim identical(@ledger, old @ledger)
+  claim has_same_lines(@branches, old @branches)
 
-  for id in tops { @mark(id, Pausing { ..@branches[id].pausing, own: pause }) }
+  for id in tops {
+    invariant identical(@ledger, old @ledger) and has_same_lines(@branches, old @branches)
+
+    @mark(id, Pausing { ..@branches[id].pausing, own: pause })
+  }
+
   @mark(pause.request, Pausing { ..@branches[pause.request].pausing, is_favored: true })
   @refresh_marks()
 }
@@ -67,9 +74,19 @@ pub fn Tree.call_off_pauses(edit self) {
 
 // Takes the slots from the branches whose pauses have begun, and from all below them.
 pub fn Tree.release(edit self) {
+  // No other branch loses its grant, or a single slot.
+  claim every id, branch in old @branches {
+    branch.is_in_pause() or keeps_its_slots(old @ledger, @ledger, id)
+  }
+
   tops = @suspending()
   before = copy @ledger
   for id in reverse @branches.keys() {
+    invariant every other, branch in old @branches {
+      @branches.get(other)?.is_in_pause() == branch.is_in_pause()
+        and (branch.is_in_pause() or keeps_its_slots(before, @ledger, other))
+    }
+
     if @branches[id].phase is not :running or not @branches[id].is_in_pause() { continue }
     @close_for_pause(id)
     @mark(id, Pausing { ..@branches[id].pausing, released: before.kept(id) })
@@ -78,9 +95,17 @@ pub fn Tree.release(edit self) {
   @refresh_needs(tops)
 }
 
+spec fn keeps_its_slots(before: Ledger, after: Ledger, id: Id) -> Bool {
+  after.granted(id) == before.granted(id) and after.kept(id) >= before.kept(id)
+}
+
 fn Tree.close_for_pause(edit self, id: Id) {
   require @branches.has(id) and @branches[id].phase is :running
   require @branches[id].size() <= @ledger.capacity
+  claim every other: Id { other == id or keeps_its_slots(old @ledger, @ledger, other) }
+  claim every other: Id {
+    @branches.get(other)?.pausing == (old @branches).get(other)?.pausing
+  }
 
   @ledger.close(id, @branches[id].ancestors)
   proof repaying_keeps_loans(@branches, @last_id, old @ledger, @ledger, id)
@@ -101,8 +126,12 @@ pub fn Tree.recover_paused(edit self, presence: Presence) {
 
 // One of `tops` that has ended still waits in line, for the sake of those below it.
 fn Tree.refresh_needs(edit self, tops: [Id]) {
+  claim identical(@ledger, old @ledger)
+
   totals = @refunds().by_top
   for id in tops {
+    invariant identical(@ledger, old @ledger)
+
     if Count.of(totals[id]) is some(need) {
       @amend(id, :paused, Pausing { ..@branches[id].pausing, need })
     } else {
@@ -141,8 +170,13 @@ fn Tree.refunds(self) -> Refunds {
 // Shares out the slots of each paused branch that has been granted them, and returns whether any
 // had.
 pub fn Tree.resume(edit self) -> Bool {
+  claim @ledger.free == old @ledger.free
+  claim has_same_lines(@branches, old @branches)
+
   tops = @paused().filter(id => @branches[id].phase is :running)
   for top in tops {
+    invariant @ledger.free == old @ledger.free and has_same_lines(@branches, old @branches)
+
     refunds = @refunds().by_branch.filter((id, _) => @nearest_pause(id) == top)
     @share_out(top, refunds)
     @refresh_marks()
@@ -157,6 +191,8 @@ fn Tree.nearest_pause(self, id: Id) -> Id? {
 
 fn Tree.share_out(edit self, top: Id, refunds: Map<Id, Size>) {
   require @branches.has(top) and @branches[top].phase is :running
+  claim @ledger.free == old @ledger.free
+  claim has_same_lines(@branches, old @branches)
 
   var branches = copy @branches, ledger = copy @ledger
   ledger.close(top, [])
@@ -164,7 +200,7 @@ fn Tree.share_out(edit self, top: Id, refunds: Map<Id, Size>) {
   branches[top].pausing = Pausing { needs_continuing: true }
   for id, kept in refunds {
     invariant is_forest(branches, @last_id) and is_booked(branches, ledger)
-    invariant is_indexed(branches, @by_keeper)
+    invariant is_indexed(branches, @by_keeper) and has_same_lines(branches, @branches)
 
     if not ledger.reopen(id, Account { size: branches[id].size(), kept }) {
       panic("the grant covers every refund")
@@ -208,8 +244,13 @@ fn Tree.is_below_pause(self, branch: Branch) -> Bool {
 
 // Brings up to date the marks that follow from which branches have pauses.
 fn Tree.refresh_marks(edit self) {
+  claim identical(@ledger, old @ledger)
+  claim has_same_lines(@branches, old @branches)
+
   served = Set.of(@branches.filter_map((_, branch) => branch.pausing.own?.request))
   for id in @branches.keys() {
+    invariant identical(@ledger, old @ledger) and has_same_lines(@branches, old @branches)
+
     branch = @branches[id]
     was = branch.pausing
     is_dormant = @is_below_pause(branch)
@@ -234,6 +275,13 @@ fn Tree.amend(edit self, id: Id, phase: Phase, pausing: Pausing) {
   require if phase is :running { pausing.need == @branches[id].pausing.need }
   require if phase is :waiting | :paused {
     (pausing.need else @branches[id].request.size) <= @ledger.capacity
+  }
+
+  claim identical(@ledger, old @ledger)
+  claim has_same_lines(@branches, old @branches)
+  claim every other: Id {
+    @branches.get(other)?.pausing
+      == if other == id { pausing } else { (old @branches).get(other)?.pausing }
   }
 
   @branches[id].phase = phase

@@ -112,6 +112,11 @@ pub fn Suspender.due_signals(
   tree: Tree,
   census: Census,
 ) -> List<(Identity, unix.SignalKind)> {
+  claim every (process, signal) in result {
+    (signal is :stop and is_in_a_pause(tree, census, process))
+      or (signal is :cont and may_go_on(tree, census, process))
+  }
+
   now = Clock.monotonic()
   if @attempt is none and not tree.suspending().is_empty() { @attempt = Attempt { began_at: now } }
   is_early = @attempt is some(attempt) and now - attempt.began_at < time_for_parents
@@ -123,20 +128,27 @@ pub fn Suspender.due_signals(
     + continues.map(process => (process, unix.SignalKind.cont))
 }
 
+spec fn is_in_a_pause(tree: Tree, census: Census, process: Identity) -> Bool {
+  any id, branch in tree.branches { branch.is_in_pause() and census.has_member(id, process) }
+}
+
+spec fn may_go_on(tree: Tree, census: Census, process: Identity) -> Bool {
+  any id, branch in tree.branches {
+    branch.request.keeper == process
+      or (not branch.is_in_pause() and census.has_member(id, process))
+  }
+}
+
 // Parents stop first and are continued last.
 fn age(process: Identity) -> (Int, Int) { (process.started, process.pid) }
 
 // A victim of a deadlock is left to end, for as long as it has its slots.
 fn to_suspend(tree: Tree, census: Census, is_early: Bool) -> List<Identity> {
-  claim every process in result {
-    any id, branch in tree.branches { branch.is_in_pause() and census.has_member(id, process) }
-  }
+  claim every process in result { is_in_a_pause(tree, census, process) }
 
   var found = List<Identity>()
   for id, branch in tree.branches {
-    invariant every process in found {
-      any other, each in tree.branches { each.is_in_pause() and census.has_member(other, process) }
-    }
+    invariant every process in found { is_in_a_pause(tree, census, process) }
 
     if not branch.is_in_pause() { continue }
     if branch.phase is :running and branch.stopped_with is not none { continue }
@@ -157,12 +169,7 @@ fn is_due_to_continue(branch: Branch) -> Bool {
 
 // A nested keeper was an ordinary process until it asked, and may have been suspended as one.
 fn to_continue(tree: Tree, census: Census) -> List<Identity> {
-  claim every process in result {
-    any id, branch in tree.branches {
-      branch.request.keeper == process
-        or (not branch.is_in_pause() and census.has_member(id, process))
-    }
-  }
+  claim every process in result { may_go_on(tree, census, process) }
 
   var found = List<Identity>()
   for id, branch in tree.branches {

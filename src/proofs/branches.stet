@@ -438,3 +438,8 @@ proof fn all_records_are_read(
 
   loans_carry_over(original.branches, branches, ledger)
 }
+
+// Whether each branch was there before, with the same ancestors.
+pub spec fn has_same_lines(branches: Map<Id, Branch>, before: Map<Id, Branch>) -> Bool {
+  every id, branch in branches { before.get(id)?.ancestors == branch.ancestors }
+}
