@@ -151,6 +151,10 @@ pub fn Tree.has_been_granted(self, id: Id) -> Bool {
 }
 
 pub fn Tree.is_pausable(self, id: Id) -> Bool {
+  claim result
+    == (@branches.get(id) is some(branch)
+      and any top, above in @branches { above.request.pausable and branch.is_within(top) })
+
   @branches.get(id) is some(branch)
     and (branch.request.pausable
       or branch.ancestors.any(above => @branches[above].request.pausable))
