@@ -113,6 +113,8 @@
 - A victim's processes get SIGTERM, and SIGKILL 3 s later. Its slots are held until they're gone.
 - Clients aren't suspended, so a caller never sees its command as stopped. Resuming continues every
   process of the branch, even one that someone else had suspended.
+- A branch that has inherited the reading end of a pipeline isn't paused alone if the writer is pausable,
+  even where its caller has that pipe too.
 - Branches are paused for one request at a time, and give up their slots together. Until then the tree
   says "being paused for #7". If the request is granted or withdrawn meanwhile, the pause is called off.
 - The solver that a pause has to leave running is a branch with nothing running or paused below it, that

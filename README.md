@@ -34,8 +34,8 @@ and WORK is the processor time of a branch and everything below it.
 | Command | What it does |
 |-|-|
 | `slots serve [-n N]` | Runs the broker with N slots, by default one for each processor. |
-| `slots start [-n N] [--name NAME] COMMAND…` | Runs a top job on N slots, by default 1. Inside a job, it's the same as `run`. |
-| `slots run [-n N] [--name NAME] COMMAND…` | Runs a command inside a job. It finds N in `$SLOTS_COUNT`. |
+| `slots start [-n N] [--name NAME] [--pausable] COMMAND…` | Runs a top job on N slots, by default 1. Inside a job, it's the same as `run`. |
+| `slots run [-n N] [--name NAME] [--pausable] COMMAND…` | Runs a command inside a job. It finds N in `$SLOTS_COUNT`. |
 | `slots tree [--watch]` | Shows who holds what, and why others wait. |
 
 Each needs the broker's folder, from `SLOTS_DIR` or `--dir`. Put it on a local disk, and keep it for
@@ -53,11 +53,60 @@ top job these do nothing, and using both is a usage error, with exit code 2.
   wait for the command, as with Python's `capture_output`. Without it such a parent is never stopped,
   and a deadlock that involves it stays in the tree as "idle, but may wake by itself".
 
+## Pausing
+
+`--pausable` says that a branch, or any below it, may be paused. Newcomers then needn't wait for its
+solvers to end, and most deadlocks throw no work away. Its caller notices only the delay.
+
+    slots start --pausable --name sweep sh -c '
+      for n in 1 2 3 4 5; do slots run --name "solver $n" demo/solver 20 & sleep 0.1; done; wait' &
+    sleep 1
+    slots start sleep 2 &          # starts after 2 s, and solver 4 resumes when it ends
+    sleep 3
+    slots tree
+
+    4 slots: 4 held, 0 free. 1 request waiting. 1 branch paused.
+
+    BRANCH                     JOB  HOLDS  LENT  WORK    STATE
+    #1 sweep (pid 10421)       3    0      1     14.32s  blocked on its children
+    ├ #2 solver 1 (pid 10425)       1      0     3.95s   running
+    ├ #3 solver 2 (pid 10432)       1      0     3.87s   running
+    ├ #4 solver 3 (pid 10439)       1      0     3.75s   running
+    ├ #5 solver 4 (pid 10446)       0      0     2.75s   paused for #7; wants 1, can get 0; held by #2, #3, #4, #7
+    └ #6 solver 5 (pid 10453)                            wants 1, can get 0; held by #2, #3, #4, #7
+    #7 sleep 2 (pid 10456)     1    1      0     0.00s   running
+
+A pause suspends all the processes of a branch, and of those below it. Once they've all stopped, the slots
+that were borrowed go back to their lenders, and the rest go first to the request that the pause was for.
+A stage of a pipeline is only paused along with a branch that has the whole pipeline.
+
+- **For a fair share.** Once a request has waited for 2 s, other jobs' branches are paused for it, unless
+  it's held back for a wide one. Each pause has to lower its job's share, leave that no smaller than the
+  asking job's will be, and leave its job another solver running. A share is all that a job holds or is
+  short of. The highest-numbered such branch of the job with the largest share goes first, and so on
+  until the request fits. If it never would, nothing is paused.
+- **For a deadlock.** If pausing blocked branches would end one, those with the least work are paused,
+  whatever the shares, and nothing is stopped or written to stops.log.
+- **Resuming.** A paused branch waits like a request, ahead of its job's others, for the slots that it and
+  the branches below it held. It can have others paused for a fair share, unless it was itself paused for
+  a deadlock. No request below it is granted meanwhile. If anyone else continues its processes, they're
+  suspended again within a second. All this lasts through a restart.
+
+What it costs:
+- Paused work keeps its memory and its licenses.
+- Its clocks run on, so a time limit or a connection may expire while it's paused.
+- Signals other than SIGKILL wait until it resumes. That includes Ctrl-C.
+- It stays paused while no broker is running.
+- If a job's process group is orphaned while part of it is paused, as when its top client is killed or the
+  shell that started it exits, Linux sends SIGHUP to the whole group. Start it under `setsid` to avoid that.
+- Pauses are made for one request at a time. Each took about 0.1 s on a machine with 64 solvers, and
+  0.25 s with 256.
+
 ## How it decides
 
 - **Fairness.** The job that holds the fewest slots goes first, and ties take turns. All that a job
   holds counts, however many requests it has waiting, and however wide or deep they are. Running work
-  is never interrupted to even the shares out.
+  is never interrupted to even the shares out, unless it's pausable.
 - **Wide requests.** When a wide request's turn comes and it waits only for running solvers, slots are
   saved up for it. While it has to wait for ensembles to end, the slots go by the usual rule, except
   that new jobs are held back, and *once a job's ensembles have stood in its way, that job gets no free
@@ -86,8 +135,9 @@ top job these do nothing, and using both is a usage error, with exit code 2.
 - **Deadlocks.** A branch only counts as blocked if the kernel shows all its threads waiting for a
   child, or on a pipe whose other end is only with itself and its descendants, or with waiting requests
   and blocked branches of its job. A named pipe never counts. If blocked branches could never get what
-  they wait for, the one with the least work is stopped. The waits that justify it, for slots and on
-  pipes, go to that branch's standard error, the broker's, and stops.log in the broker's folder.
+  they wait for, and pausing wouldn't help, the one with the least work is stopped. The waits that justify
+  it, for slots and on pipes, go to that branch's standard error, the broker's, and stops.log in the
+  broker's folder.
 - **Pipelines.** One stage is never stopped alone, since the next would take cut-off input for the whole.
   The victim is a branch that has the whole pipeline. One that can never fit, such as
   `slots run -n 3 a | slots run -n 3 b` on 4 slots, is stopped even if nothing else is waiting.
@@ -103,14 +153,21 @@ The protocol is one line of JSON each way, and is in src/protocol.stet. NOTES.md
 - A job can cheat on purpose. One that kills its own client and sheds its marks frees its slots, and can
   start new top jobs.
 - A bare `alarm` doesn't spare a job from being stopped, since the kernel doesn't show it. `timeout` does.
-- A deadlock that involves an event loop isn't broken without `--caller-waits`. Nor is a pipeline's, for
-  as long as the branch that has the whole pipeline may wake by itself.
+- A deadlock that involves an event loop isn't broken without `--caller-waits`.
+- Nor is a pipeline's, for as long as the branch that has the whole pipeline may wake by itself. If that
+  polls for the pipeline's end, the hang lasts for ever.
+- A pipe to a log makes an ensemble a stage, since `tee log` can't be told from `wc -l`. So one that's
+  started as `slots run ensemble | tee log &` is never paused alone, and if it deadlocks its whole sweep is
+  stopped. **Write `> log` in place of `| tee log` for ensembles.**
+- Work with a process that the broker can't suspend, as under sudo, isn't paused.
 
 ## What's proved, and what's only tested
 
 The proofs start from what the broker has *found* in /proc: which processes belong to which branch,
 how much work each has done, whether it's computing, quiet, waiting or blocked, who has each pipe,
 and which branches are stages. Finding those is only tested, and so is the effect of `--caller-polls`.
+
+A paused branch counts here as a request, for all that it needs, and the requests below it don't count.
 
 **Slots and loans**
 - The free slots and the held slots always add up to the number that exist. Just the running branches
@@ -131,16 +188,17 @@ and which branches are stages. Finding those is only tested, and so is the effec
   always ends that of any other whose client was found to be gone.
 
 **Restarts**
-- What the broker saves reads back with every grant, loan and stop. Opening that file again, setting
+- What the broker saves reads back with every grant, loan, pause and stop. Opening that file again, setting
   it against /proc, and remembering whose each process is, are only tested.
 - The broker sends no signal, and no reply but a refusal, until a save has succeeded for every round so
   far. That each goes to the right process is only tested.
 
 **Fairness,** one grant at a time
-- Requests are taken in order of the slots that their jobs count as holding, as "How it decides" says.
-  One is only passed over if it doesn't fit, or if another that ranks no later doesn't.
+- Requests are taken in order of the slots that their jobs count as holding, as "How it decides" says,
+  after any that others were paused for. One is only passed over if it doesn't fit, or if another that
+  ranks no later doesn't.
 - So whatever a computing job has running or waiting, it's never granted ahead of a job that holds fewer
-  slots, unless some other job has a request that doesn't fit.
+  slots, unless some other job has a request that doesn't fit, or others were paused for one of its own.
 - In both of those, what a job holds includes what it's short of. A parent that's short never gets a free
   slot while one in a job with a smaller share is short too. Nor does it while such a job has a request
   waiting, unless some request doesn't fit. That it goes ahead of its own job's requests, and of jobs
@@ -149,17 +207,18 @@ and which branches are stages. Finding those is only tested, and so is the effec
   pipe. Suppose too that a wide request would fit once those had ended, apart from any that the broker
   has noted as still launching solvers.
   Then no request that ranks after it gets a free slot. That leaves out a wide request that may be held
-  back itself, for one that ranks no later and needs more than those to end. Noting who is launching,
-  and whose ensembles have stood in the way, is only tested.
+  back itself, for one that ranks no later and needs more than those to end, or that it was paused for.
+  Noting who is launching, and whose ensembles have stood in the way, is only tested.
 - If any request is left waiting after a round, some request doesn't fit.
 
 **Deadlocks**
 - A deadlock is only found when some blocked branches have nothing below them but each other and
   waiting requests, none of which could fit however the slots were lent. The search finds every such set
   that has the parent of each stage in it. That the broker acts on each is only tested.
-- The victim, and every branch below it, is either waiting for slots or was found blocked. A parent is
-  only found blocked on its descendants after two looks have shown the same sleeping threads. For a wait
-  on another branch's pipe that's only tested, but each branch at its other end is waiting or blocked.
+- The victim, and every branch below it, is waiting for slots, was found blocked, or is below a paused
+  branch. A parent is only found blocked on its descendants after two looks have shown the same sleeping
+  threads. For a wait on another branch's pipe that's only tested, but each branch at its other end is
+  waiting, paused or blocked.
 - The victim is never a stage.
 - The victim is one of a set whose stop would end the deadlock, and has the least work in that set.
   None of the set could be spared by stopping branches with less work instead. All this is among the
@@ -171,11 +230,24 @@ and which branches are stages. Finding those is only tested, and so is the effec
 - Only processes that were found in a stopped branch are picked to be signaled. That a deadlock which
   is found does get a stop, and that all its victim's processes are signaled, is only tested.
 
+**Pauses**
+- Only pausable branches are chosen, and none that was found to be a stage. For a fair share they're other
+  jobs', and the request is one that didn't fit. For a deadlock they were found blocked. Which of those are
+  chosen, for which request and when, is only tested.
+- A pause only releases slots after two looks in a row have shown the same threads, all found suspended.
+  It takes none from a branch that isn't marked as being in a pause.
+- Only processes that were found in a marked branch are picked to be suspended. Only clients, and
+  processes that were found in an unmarked branch, are picked to be continued. That just the chosen branches
+  and those below them are marked, until they have slots again, is only tested. So is that every process
+  gets its signal.
+- That the slots which are shared out on resuming are just those that were granted is checked on every call.
+- A branch is only stopped after a search for pauses has found none. That the search misses none is only tested.
+
 **Crashes**
 - The scheduler and the search for a deadlock always end, and don't panic while memory and a count of
   2^56 grants last. Nor does recovering slots, settling loans, or marking and reporting a stop.
-- The rest of the broker, such as tracing processes and drawing the tree, has guards that are checked
-  at run time. One that failed would end the broker, and the jobs would wait for the next.
+- The rest of the broker, such as tracing processes, pausing, resuming and drawing the tree, has guards that
+  are checked at run time. One that failed would end the broker, and the jobs would wait for the next.
 
 Only tested, besides the above:
 - Shares over time, by playing drawn jobs with extra requests of every width for hundreds of rounds. So
@@ -188,7 +260,12 @@ Only tested, besides the above:
 - That deadlocks are found exactly when the jobs would hang, which is tried on every tree of up to six
   small requests, with and without pipes. So is that saving slots up never hangs a pipeline, or parents
   that are quiet or that spin.
-- Whole rounds, against drawn clients that call in any order, forge marks and die.
+- The choice of pauses for a fair share, against the rule as it works out on the real ledger, for drawn jobs.
+- That pauses never go round in circles, and that no job is stopped if all are pausable, on drawn trees
+  without pipes.
+- Whole rounds, against drawn clients that call in any order, forge marks and die. So is that none of
+  those is left suspended.
 - The whole program, by the scripts in test/. They use real processes, and one counts the slots that
   are really in use while the broker and its clients are killed at random.
-  slow/churn.sh, which is run by hand, tries it on a machine whose processes never hold still.
+  slow/churn.sh, which is run by hand, tries it on a machine whose processes never hold still, and
+  slow/deadlocks.sh on 64 pausable ensembles that each want the whole machine.
