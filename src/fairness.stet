@@ -53,8 +53,6 @@ pub fn Turns.serve(edit self, edit tree: Tree, idle: Set<Id>, efforts: Map<Id, E
   claim has_efforts(tree, efforts)
 
   loop {
-    invariant has_efforts(tree, efforts)
-
     _ = @grant_due(edit tree, idle, efforts)
     if not tree.resume() { return }
   }

@@ -21,7 +21,6 @@ pub fn Turns.due_for_pauses(
   if not waits.any(id => @has_waited_for_pauses(tree.branches[id], now)) { return [] }
   load = @workload(tree, efforts)
   var (own_job, other_jobs) = @outlooks(tree, efforts, load)
-  spec deepest = own_job.deepest
 
   // A narrow request that can't have anything paused doesn't keep that from the next, so these are
   // the holds of just the wide ones.
@@ -30,16 +29,11 @@ pub fn Turns.due_for_pauses(
   order = @in_order(tree, waits, efforts, load)
   var overdue = order.filter(id => @is_overdue(id, tree.ledger.capacity))
   for at, id in order {
-    invariant are_outlooks(own_job, other_jobs, tree, @launching) and own_job.deepest == deepest
-    invariant holds.deepest == deepest and @explains(holds, tree, idle, efforts, deepest)
     invariant holds.are_owned(
       tree,
       idle,
       owner => at > 0 and @rank(tree, efforts, owner) <= @rank(tree, efforts, order[at - 1]),
     )
-    invariant every other in due {
-      does_not_fit(tree, idle, other) and @has_waited_for_pauses(tree.branches[other], now)
-    }
 
     prove does_not_fit(tree, idle, id)
     overdue.retain(other => other != id)

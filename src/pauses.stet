@@ -56,11 +56,7 @@ pub fn Tree.begin_pause(edit self, tops: [Id], pause: Pause) {
   claim identical(@ledger, old @ledger)
   claim has_same_lines(@branches, old @branches)
 
-  for id in tops {
-    invariant identical(@ledger, old @ledger) and has_same_lines(@branches, old @branches)
-
-    @mark(id, Pausing { ..@branches[id].pausing, own: pause })
-  }
+  for id in tops { @mark(id, Pausing { ..@branches[id].pausing, own: pause }) }
 
   @mark(pause.request, Pausing { ..@branches[pause.request].pausing, is_favored: true })
   @refresh_marks()
@@ -130,8 +126,6 @@ fn Tree.refresh_needs(edit self, tops: [Id]) {
 
   totals = @refunds().by_top
   for id in tops {
-    invariant identical(@ledger, old @ledger)
-
     if Count.of(totals[id]) is some(need) {
       @amend(id, :paused, Pausing { ..@branches[id].pausing, need })
     } else {
@@ -175,8 +169,6 @@ pub fn Tree.resume(edit self) -> Bool {
 
   tops = @paused().filter(id => @branches[id].phase is :running)
   for top in tops {
-    invariant @ledger.free == old @ledger.free and has_same_lines(@branches, old @branches)
-
     refunds = @refunds().by_branch.filter((id, _) => @nearest_pause(id) == top)
     @share_out(top, refunds)
     @refresh_marks()

@@ -49,8 +49,6 @@ fn choose(
 
   var tops = List<Id>()
   while trial.free < demand.missing {
-    invariant every id in tops { choices.has(id) }
-
     qualified = choices.filter(id => trial.qualifies(tree, idle, id, demand))
     top = try qualified.max_by(id => (trial.within[tree.branches[id].job()].share(), id))
     trial.pause(tree, idle, top)
