@@ -1,0 +1,90 @@
+# More helpers, for the scripts that type into an interactive shell. These need pause_helpers.
+
+if ! { script --version && ps --version && env --default-signal true; } > /dev/null 2>&1; then
+  echo "this needs script, ps and env --default-signal" > "$SKIP_FILE"
+  exit 0
+fi
+
+# `sweep [OPTION...] COMMAND` is like `launch COMMAND s1 s2 s3 s4 s5`. It gives the options to each
+# request, and writes each exit code to NAME.code.
+cat > bin/sweep <<'END_OF_SWEEP'
+#!/bin/sh
+for name in ${NAMES:-s1 s2 s3 s4 s5}; do
+  (slots run --name $name "$@" $name; echo $? > $name.code) &
+  until [ ! -e running ] || [ -e $name.pid ] || slots tree | grep -q " $name (pid"; do sleep 0.05; done
+done
+wait
+END_OF_SWEEP
+
+# An ensemble that waits for one solver.
+cat > bin/ensemble <<'END_OF_ENSEMBLE'
+#!/bin/sh
+echo $$ > $1-ensemble.pid
+slots run work $1
+exit
+END_OF_ENSEMBLE
+chmod +x bin/sweep bin/ensemble
+
+# `open_shell [WRAPPER...]` starts bash on a terminal of its own. `&` has SIGINT ignored, which the
+# shell's jobs mustn't inherit.
+open_shell() {
+  mkfifo keys
+  exec 9<> keys
+  HISTFILE= SHELL=/bin/sh TERM=dumb "$@" env --default-signal \
+    script -qf -c 'exec bash --norc -i' screen < keys > /dev/null 2>&1 9>&- &
+  note_shell
+  session=$(cat shell)
+}
+
+# If a script fails, this ends the shell and all that it started.
+abandon() {
+  clean_up
+  if [ -n "${session:-}" ]; then kill -KILL $(ps -o pid= -s $session) 2> /dev/null || true; fi
+}
+trap abandon EXIT
+
+enter() { printf '%s\n' "$1" >&9; }
+ctrl_c() { printf '\003' >&9; }
+ctrl_z() { printf '\032' >&9; }
+
+# Waits for a prompt, and takes the shell that gave it for the one that's to be left.
+note_shell() {
+  rm -f shell
+  enter 'echo $$ > shell'
+  eventually test -s shell
+}
+
+is_gone() { ! grep -qs '^State:.[^Z]' "/proc/$1/status"; }
+
+exit_shell() {
+  enter exit
+  eventually is_gone "$(cat shell)"
+}
+
+close_terminal() {
+  kill -KILL $(ps -o ppid= -p $session)
+  eventually is_gone $session
+}
+
+has_headline() { test "$(slots tree | head -n 1)" = "$1"; }
+
+# Starts a job outside the shell, once the sweep has filled the machine.
+start_newcomer() {
+  for name in s1 s2 s3 s4; do eventually has_started $name; done
+  start_job work new
+  eventually has_started new
+}
+
+expect_success() {
+  for name; do
+    eventually test -s "$name.code"
+    test "$(cat "$name.code")" = 0 || fail "$name exited with $(cat "$name.code")"
+  done
+}
+
+# Nothing that the shell started may outlast its jobs.
+is_session_empty() { ! ps -o stat= -s $session | grep -qv '^Z'; }
+expect_nothing_left() {
+  eventually is_session_empty
+  session=
+}
