@@ -1,0 +1,74 @@
+#!/bin/sh
+# Paused work outlives the shell that started it, stays paused, and resumes in its turn.
+set -eu
+. "$(dirname "$0")/helpers"
+. "$(dirname "$0")/pause_helpers"
+. "$(dirname "$0")/shell_helpers"
+
+# `begin_sweep CASE LINE` types the line, and has the fourth solver paused.
+begin_sweep() {
+  begin_case "$1"
+  open_shell
+  enter "$2"
+  eventually has_started s4
+  eventually is_waiting 1
+  start_newcomer
+  expect_suspended s4
+}
+
+finish_sweep() {
+  sleep 2
+  expect_going s1 s2 s3
+  expect_suspended s4
+  has_headline '4 slots: 4 held, 0 free. 1 request waiting. 1 branch paused.' || fail "$(slots tree)"
+  release new
+  eventually is_going s4
+  stays_waiting s5
+  release s1 s2 s3 s4 s5
+  expect_success s1 s2 s3 s4 s5
+  expect_nothing_left
+  test ! -s log || fail "the log says $(cat log)"
+  end_case
+}
+
+begin_sweep disowned 'slots start --pausable sweep work > log 2>&1 & disown'
+exit_shell
+finish_sweep
+
+begin_sweep not_disowned 'slots start --pausable sweep work > log 2>&1 &'
+exit_shell
+finish_sweep
+
+begin_sweep closed 'slots start --pausable sweep work > log 2>&1 & disown'
+close_terminal
+finish_sweep
+
+begin_sweep each_solver 'slots start sweep --pausable work > log 2>&1 & disown'
+exit_shell
+finish_sweep
+
+begin_sweep no_broker 'slots start --pausable sweep work > log 2>&1 & disown'
+kill_broker
+exit_shell
+sleep 1
+expect_suspended s4
+start_broker 4
+eventually is_waiting 1
+: > log  # The fifth request has said that it's waiting for the broker.
+finish_sweep
+
+begin_case ensembles
+open_shell
+enter 'NAMES="s1 s2 s3 s4" slots start --pausable sweep ensemble > log 2>&1 & disown'
+start_newcomer
+exit_shell
+sleep 2
+expect_going s1 s2 s3
+expect_suspended s4-ensemble s4
+release new
+eventually is_going s4-ensemble
+eventually is_going s4
+release s1 s2 s3 s4
+expect_success s1 s2 s3 s4
+expect_nothing_left
+end_case
