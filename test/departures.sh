@@ -1,0 +1,87 @@
+#!/bin/sh
+# However a job was started, and however its shell is left, its work doesn't notice: what was running
+# runs on, what was paused doesn't run for an instant, and all of it succeeds in the end.
+set -eu
+. "$(dirname "$0")/helpers"
+. "$(dirname "$0")/pause_helpers"
+. "$(dirname "$0")/shell_helpers"
+
+export NAMES='s1 s2'
+
+# The job, for each place where --pausable can be.
+job_for() {
+  case $1 in
+    job) echo 'slots start --pausable sweep work' ;;
+    ensembles) echo 'slots start sweep --pausable ensemble' ;;
+    solvers) echo 'slots start sweep --pausable work' ;;
+    terminal) echo 'slots start sweep work' ;;  # The shell is itself in a pausable job.
+  esac
+}
+
+# Each of these gives the job's process group another shape.
+launches='alone immune piped scripted timed abandoned second'
+line_for() {
+  case $1 in
+    alone) echo "$2" ;;
+    immune) echo "nohup $2" ;;
+    piped) echo "true | $2 | cat" ;;
+    scripted) echo "($2; echo \$? > script.code)" ;;
+    timed) echo "timeout 100 sh -c 'timeout 100 $2; exit'" ;;
+    abandoned) echo "($2 &) | cat" ;;
+    second) echo "(slots start --pausable true; $2 & slots start --pausable true; wait)" ;;
+  esac
+}
+
+kill_shell() {
+  kill -KILL $session
+  eventually is_gone $session
+}
+
+switches_of() { grep ctxt_switches "/proc/$(cat "$1.pid")/status"; }
+
+# depart PLACE LAUNCH DEPARTURE BROKER
+depart() {
+  echo "$*"
+  begin_case "$1-$2" 2
+  if [ $1 = terminal ]; then open_shell slots start --pausable; else open_shell; fi
+  enter "$(line_for $2 "$(job_for $1)") > log 2>&1 & disown"
+  eventually has_started s2
+  start_job work new
+  eventually has_started new
+  expect_suspended s2
+  before=$(switches_of s2)
+
+  if [ $4 = absent ]; then kill_broker; fi
+  $3
+  sleep 0.8
+  expect_going s1
+  expect_suspended s2
+  test "$(switches_of s2)" = "$before" || fail "$*: s2 ran while it was paused"
+  if [ $4 = absent ]; then start_broker 2; fi
+
+  release new s1 s2
+  expect_success s1 s2
+  if [ $2 = scripted ]; then expect_success script; fi
+  expect_nothing_left
+  eventually has_headline '2 slots: 0 held, 2 free. 0 requests waiting.'
+  end_case
+}
+
+# Each place meets each launch, each departure and each state of the broker.
+lanes= turn=0
+for place in job ensembles solvers terminal; do
+  turn=$((turn + 1))
+  (
+    trap abandon EXIT
+    for launch in $launches; do
+      turn=$((turn + 1))
+      departure=$(echo exit_shell close_terminal kill_shell | cut -d ' ' -f $((turn % 3 + 1)))
+      depart $place $launch $departure "$(echo present absent | cut -d ' ' -f $((turn % 2 + 1)))"
+    done
+  ) &
+  lanes="$lanes $!"
+done
+
+broker= status=0
+for lane in $lanes; do wait $lane || status=1; done
+exit $status
