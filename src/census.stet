@@ -8,12 +8,14 @@ pub type Census {
   // The branches that may have a process that was missed.
   pub readonly in_doubt: Set<Id>,
   pub readonly keepers: Map<Id, ProcessStat> = Map(),
-  // A branch's own processes. They don't include its keeper, or anything of a nested branch's.
+  // A branch's own processes. They don't include its keeper, an anchor, or anything of a nested
+  // branch's.
   members: Map<Id, List<ProcessStat>> = Map(),
   // The branch of each process that has been traced, or none if it's outside every job.
   owners: Map<Int, Id?> = Map(),
   requests: Map<Int, Id> = Map(),  // by their keepers, for the branches that are still waiting
   parents: Set<Int> = Set(),
+  anchors: Set<Int>,  // all their processes
 }
 
 // The keeper that each process was traced to.
@@ -65,7 +67,7 @@ fn earliest_lost_keeper(tree: Tree) -> Ticks? {
 }
 
 pub fn Census.of(tree: Tree, snapshot: Snapshot) -> Census {
-  var census = Census { in_doubt: branches_in_doubt(tree, snapshot) }
+  var census = Census { in_doubt: branches_in_doubt(tree, snapshot), anchors: snapshot.anchors }
   for pid, _ in snapshot.processes {
     for link in reverse census.untraced_line(snapshot, pid) {
       marks = snapshot.marks.get(link.identity.pid) else []
@@ -117,7 +119,8 @@ fn Census.trace(edit self, tree: Tree, process: ProcessStat, keeps: Id?, marked:
   }
 
   @owners[pid] = owner
-  if owner is some(id) { @members.get_or_insert(id, []).push(process) }
+  if @anchors.has(process.parent) { @anchors.add(pid) }
+  if owner is some(id) and not @anchors.has(pid) { @members.get_or_insert(id, []).push(process) }
 }
 
 pub fn Census.branch_of(self, pid: Int) -> Id? { try @owners.get(pid) }

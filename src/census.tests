@@ -1,6 +1,6 @@
 import io
 import system { FakeDisk }
-import ./fake_proc { Fake, spawn }
+import ./fake_proc { Fake, spawn, spawn_anchor }
 import ./helpers { ask, hold, keeper_of }
 
 with Fs, Disk, FileInfo, FileControl = FakeDisk.new()
@@ -72,4 +72,20 @@ test "a loop of parents is traced to nobody" {
   spawn(Fake { pid: 5, parent: 6 })
   spawn(Fake { pid: 6, parent: 5 })
   expect take_census(tree).branch_of(5) is none
+}
+
+test "an anchor isn't among a branch's processes, wherever it is" {
+  tree = nested_job()
+  if each(false, true) { io.remove_tree("/proc/102") }
+  spawn_anchor(130, parent: each(1, 101, 110, 120), limit_mark: keeper_of(1))
+  census = take_census(tree)
+  expect pids(census, 1) == [110] and pids(census, 2) == [120]
+}
+
+test "any other timeout is" {
+  tree = nested_job()
+  spawn(Fake { pid: 130, parent: 120, name: "timeout" })
+  io.save("/proc/130/cmdline", "timeout\0" + "0\0solver\0")
+  spawn(Fake { pid: 131, parent: 130 })
+  expect pids(take_census(tree), 2) == [120, 130, 131]
 }

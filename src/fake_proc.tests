@@ -5,6 +5,8 @@ import ./identity { Identity }
 pub data Fake {
   pid: Int,
   parent: Int = 1,
+  group: Int = 1,
+  session: Int = 1,
   name: Text = "sim",
   state: Text = "S",
   is_exiting: Bool = false,
@@ -20,9 +22,9 @@ pub data Fake {
 
 // As in `helpers.keeper_of`, a process starts 900 ticks after its pid.
 pub fn spawn(process: Fake) {
-  Fake { pid, parent, name, state, threads, ticks, caught_signals, .. } = process
+  Fake { pid, parent, group, session, name, state, threads, ticks, caught_signals, .. } = process
   flags = if process.is_exiting { 4 } else { 0 }
-  stat = "{pid} ({name}) {state} {parent} 1 1 0 -1 {flags} 0 0 0 0 {ticks} 0 "
+  stat = "{pid} ({name}) {state} {parent} {group} {session} 0 -1 {flags} 0 0 0 0 {ticks} 0 "
     + "{process.reaped_ticks} 0 20 0 {threads} 0 "
     + "{pid + 900} 0 0 18446744073709551615 0 0 0 0 0 0 0 0 {caught_signals} 0 0 0 17\n"
   limit = process.limit_mark.map(keeper => "{keeper.mark()}") else "unlimited"
@@ -34,6 +36,14 @@ pub fn spawn(process: Fake) {
   io.save("/proc/{pid}/environ", "HOME=/\0{variable}")
   io.save("/proc/{pid}/mountinfo", "{disk_mount} 1 8:1 / / rw - ext4 /dev/sda1 rw\n")
   add_thread(process, pid)
+}
+
+// Starts an anchor that's tied to `group`. It's the process `pid`, its pin and then its watcher.
+pub fn spawn_anchor(pid: Int, parent: Int, group: Int = 1, limit_mark: Identity? = none) {
+  spawn(Fake { pid, parent, group: pid, name: "timeout", limit_mark })
+  io.save("/proc/{pid}/cmdline", "timeout\0" + "0\0slots\0--slots-anchor\0" + "1\0")
+  spawn(Fake { pid: pid + 1, parent: pid, group, limit_mark })
+  spawn(Fake { pid: pid + 2, parent: pid, group: pid, limit_mark })
 }
 
 // The thread is in a system call on descriptor 3.

@@ -169,9 +169,10 @@ fn reap_orphans() {
   while Exec.reap() is :exited(_, _) | :killed(_, _) {}
 }
 
+// This leaves out anchors, which only end after the job has.
 fn adopted() -> List<Int> {
   match Exec.adopted() {
-    :ok(pids) => pids
+    :ok(pids) => pids.filter(pid => not (procfs.stat(pid) is some(child) and child.is_anchor()))
     :failed(e) => fail error.other("can't list this process's children: {e}")
   }
 }

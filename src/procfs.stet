@@ -6,6 +6,8 @@ import ./identity { Identity, Pid, Ticks }
 pub data ProcessStat {
   identity: Identity,
   parent: Int,  // 0 if it has none
+  group: Int,
+  session: Int,
   name: Text,
   state: u8,         // the letter that ps shows, for its main thread
   is_exiting: Bool,  // A large process can take seconds to exit, and is a parent until it has.
@@ -43,6 +45,8 @@ fn parse_stat(line: [u8]) -> ProcessStat? {
       started: try Ticks.of(try field(words, 22)),
     },
     parent: try field(words, 4),
+    group: try field(words, 5),
+    session: try field(words, 6),
     name: name.utf8_lossy(),
     state: try (try words.first()).first(),
     is_exiting: ((try field(words, 9)) & exiting_flag) != 0,
@@ -113,10 +117,20 @@ pub fn marks_of(pid: Int) -> List<Identity> {
   copies.filter_map(mark => mark)
 }
 
+// An anchor, as in anchor.stet, is a `timeout` that has this argument, and its children.
+pub const anchor_argument = "--slots-anchor"
+
+pub fn ProcessStat.is_anchor(self) -> Bool {
+  @name == "timeout"
+    and read_entry("/proc/{@identity.pid}/cmdline") is some(arguments)
+    and arguments.contains("\0{anchor_argument}\0")
+}
+
 pub data Snapshot {
   processes: Map<Int, ProcessStat> = Map(),
   zombies: Map<Int, ProcessStat> = Map(),
   marks: Map<Int, List<Identity>> = Map(),
+  anchors: Set<Int> = Set(),
   // False if processes came and went so fast that one may have been missed.
   is_complete: Bool = false,
   // If so, these are known to have no child that was.
@@ -171,6 +185,7 @@ fn Snapshot.add(edit self, pid: Int, marks_since: Ticks?) -> Bool {
     process = stat(pid) else return false  // A mark may be missing because it has just exited.
   }
 
+  if process.is_anchor() { @anchors.add(pid) }
   if process.is_alive() { @processes[pid] = process } else { @zombies[pid] = process }
   not process.is_exiting
 }

@@ -9,6 +9,8 @@ test "a real line of stat is parsed, whatever the process calls itself" {
   expect parse_stat(line) == ProcessStat {
     identity: Identity { pid: 2522, started: 47830 },
     parent: 2520,
+    group: 2512,
+    session: 1529,
     name: "a) R 7 (b",
     state: 'S',
     is_exiting: false,

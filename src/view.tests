@@ -10,6 +10,8 @@ fn process(pid: identity.Pid, parent: Int) -> (Int, ProcessStat) {
       identity: identity.Identity { pid, started: pid + 900 },
       parent,
       name: "sim",
+      group: 1,
+      session: 1,
       state: 'S',
       is_exiting: false,
       threads: 1,
