@@ -25,6 +25,9 @@ begin_batch() {
   expect_suspended s4
 }
 
+# If a signal to the group catches a script in vfork, it waits there for a child that has stopped.
+is_stopped() { is_suspended $1 || ps -o stat= --ppid "$(cat $1.pid)" | grep -q '^T'; }
+
 leave() {
   note_shell
   exit_shell
@@ -51,7 +54,7 @@ done
 
 begin_batch stopped 'slots start --pausable batch'
 ctrl_z
-for name in s1 s2 s3 s4; do eventually is_suspended $name; done
+for name in s1 s2 s3 s4; do eventually is_stopped $name; done
 enter bg
 for name in s1 s2 s3; do eventually is_going $name; done
 sleep 1
@@ -73,7 +76,7 @@ end_case new
 for stop in 'kill -TSTP %1' 'kill -STOP %1' 'kill -TTIN %1'; do
   begin_batch "left after $stop" 'slots start --pausable batch &'
   enter "$stop"
-  eventually is_suspended s1
+  eventually is_stopped s1
   enter disown
   exit_shell
   expect_ended
