@@ -39,11 +39,17 @@ pub fn spawn(process: Fake) {
 }
 
 // Starts an anchor that's tied to `group`. It's the process `pid`, its pin and then its watcher.
-pub fn spawn_anchor(pid: Int, parent: Int, group: Int = 1, limit_mark: Identity? = none) {
-  spawn(Fake { pid, parent, group: pid, name: "timeout", limit_mark })
+pub fn spawn_anchor(
+  pid: Int,
+  parent: Int,
+  group: Int = 1,
+  session: Int = 1,
+  limit_mark: Identity? = none,
+) {
+  spawn(Fake { pid, parent, group: pid, session, name: "timeout", limit_mark })
   io.save("/proc/{pid}/cmdline", "timeout\0" + "0\0slots\0--slots-anchor\0" + "1\0")
-  spawn(Fake { pid: pid + 1, parent: pid, group, limit_mark })
-  spawn(Fake { pid: pid + 2, parent: pid, group: pid, limit_mark })
+  spawn(Fake { pid: pid + 1, parent: pid, group, session, limit_mark })
+  spawn(Fake { pid: pid + 2, parent: pid, group: pid, session, limit_mark })
 }
 
 // The thread is in a system call on descriptor 3.

@@ -7,6 +7,7 @@ import sockets
 import system
 import tasks
 import unix
+import ./anchor
 import ./branches { Request }
 import ./client
 import ./identity { Identity }
@@ -56,6 +57,9 @@ pub fn run(folder: Path, task: Task) -> u8 {
     arguments = task.relayed(folder)
     return supervise("/proc/self/exe", arguments, shared_start, waits_for_orphans: false)
   }
+
+  // This comes before the request, since a branch may be paused as soon as it's granted.
+  if task.pausable { anchor.secure(folder, me) }
 
   request = Request {
     keeper: me.identity,

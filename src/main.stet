@@ -3,6 +3,7 @@ import error
 import io
 import settings
 import unix
+import ./anchor
 import ./daemon
 import ./keeper
 import ./ledger { Count }
@@ -73,6 +74,11 @@ fn perform(options: Slots) -> u8 {
 }
 
 fn main() -> u8 {
+  if anchor.orders() is some(orders) {
+    anchor.watch(orders)
+    return 0
+  }
+
   options = cli.read<Slots>("slots") catch e { return cli.report(e) }
   perform(options) catch e { io.report(keeper.own_failure, "slots: {e}") }
 }

@@ -1,4 +1,5 @@
 // Reads the machine's processes from /proc.
+import file_details
 import io
 import unix
 import ./identity { Identity, Pid, Ticks }
@@ -91,6 +92,13 @@ pub fn stat(pid: Int) -> ProcessStat? {
 // Whether this very process is there, and still has all its children.
 pub fn is_present(process: Identity) -> Bool {
   stat(process.pid) is some(found) and found.identity == process and not found.is_exiting
+}
+
+// The path of the file that a process is running. It changes if that file is replaced.
+pub fn program_of(pid: Int) -> List<u8>? {
+  file_details.link_target("/proc/{pid}/exe") catch e {
+    if is_absent(e) { none } else { fail e }
+  }
 }
 
 fn mark_in_limits(limits: [u8]) -> Identity? {
