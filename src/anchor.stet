@@ -18,6 +18,7 @@ import tasks
 import unix
 import ./identity { Identity }
 import ./procfs { ProcessStat }
+import ./records
 
 // Has an anchor hold this keeper's group, unless one does already or there's no need.
 pub fn secure(folder: Path, me: ProcessStat) {
@@ -37,6 +38,14 @@ pub fn secure(folder: Path, me: ProcessStat) {
     :failed(:busy) => {}
     :failed(e) => fail file.error(e)
   }
+}
+
+// Whether a keeper is below a pausable branch, and yet out of reach of that one's anchor, as in a
+// terminal that the job has opened. Records that can't be read keep the broker from starting.
+pub fn is_exposed(folder: Path, me: ProcessStat, marks: [Identity]) -> Bool {
+  if marks.is_empty() or me.group == me.session or keeper_above(me) is not none { return false }
+  tree = (records.last_saved(folder) catch _ { none }) else return false
+  marks.any(mark => tree.by_keeper.get(mark) is some(id) and tree.is_pausable(id))
 }
 
 // The keeper for whose lifetime an anchor is needed, which is the outermost in the session. Any

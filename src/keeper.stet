@@ -59,7 +59,8 @@ pub fn run(folder: Path, task: Task) -> u8 {
   }
 
   // This comes before the request, since a branch may be paused as soon as it's granted.
-  if task.pausable { anchor.secure(folder, me) }
+  marks = procfs.marks_of(me.identity.pid)
+  if task.pausable or anchor.is_exposed(folder, me, marks) { anchor.secure(folder, me) }
 
   request = Request {
     keeper: me.identity,
@@ -71,8 +72,7 @@ pub fn run(folder: Path, task: Task) -> u8 {
   }
 
   message: Message = if task.is_job { :start(request) } else { :run(request) }
-  is_nested = not procfs.marks_of(me.identity.pid).is_empty()
-  match client.call_patiently(folder, message, expects_broker: is_nested) {
+  match client.call_patiently(folder, message, expects_broker: not marks.is_empty()) {
     :granted => {}
     :refused(reason) => return io.report(own_failure, "slots: {system.unquoted_line(reason)}")
     :stopped(report) => return report_stop(report)
