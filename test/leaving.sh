@@ -43,6 +43,15 @@ begin_sweep closed 'slots start --pausable sweep work > log 2>&1 & disown'
 close_terminal
 finish_sweep
 
+begin_sweep immune 'nohup slots start --pausable sweep work < /dev/null > log 2>&1 &'
+close_terminal
+finish_sweep
+
+# Here the kernel continues the whole job, and the broker has to suspend the solver again.
+begin_sweep foreground 'nohup slots start --pausable sweep work < /dev/null > log 2>&1'
+close_terminal
+finish_sweep
+
 begin_sweep each_solver 'slots start sweep --pausable work > log 2>&1 & disown'
 exit_shell
 finish_sweep
