@@ -1,13 +1,7 @@
 # Notes
 
 ## Open questions
-- **What does a paused branch need in order to go on?** The slots that it and the branches below it held,
-  less those of any that have died since. That leaves out what a parent was short of, and the requests
-  that were waiting below it. So one that was paused for a deadlock may resume, and be paused again.
-- **What if a process can't be suspended,** as under sudo or on a hung disk? After 5 s the whole pause is
-  called off, and that branch and those above it aren't chosen for a minute. A deadlock may then cost a stop.
-- **Should a pausable branch be stopped when pauses alone can't end a deadlock?** It is if it has the least
-  work, as the ticket's "as now" says, even where stopping another and pausing it would have done.
+None.
 
 ## Rules that must always hold
 1. Never more slots are handed out than exist, even after the broker restarts. None stays free while a
@@ -31,6 +25,8 @@
    they're being saved for another that could.
 9. Only pausable work is ever paused, and none is left suspended for good, whenever the broker, its
    client or its parent is killed.
+10. Leaving a shell never ends work that would have gone on without a pause, at any depth, and whether
+    or not a broker is running.
 
 ## Other rules
 - `slots start` asks the broker, and then runs the job itself, so that the job has its user's terminal,
@@ -122,6 +118,16 @@
 - A request counts as held back for a wide one if that would keep it from a free slot, whatever narrow
   requests are waiting ahead of both. Nor is anything paused for it in the 2 s after a branch that's ahead
   of it in its own job was paused for a fair share.
+- A paused branch needs the slots that it and the branches below it held, less those of any that have
+  died since. That leaves out what a parent was short of, and the requests that were waiting below it. So
+  one that was paused for a deadlock may resume, and be paused again.
+- If a process can't be suspended in 5 s, as under sudo or on a hung disk, the whole pause is called off,
+  and that branch and those above it aren't chosen for a minute. A deadlock may then cost a stop.
+- When pauses alone can't end a deadlock, a pausable branch is stopped if it has the least work, even
+  where stopping another and pausing it would have done.
+- An anchor holds no slot, counts as nobody's work, is never paused or stopped, and isn't waited for. A
+  job has one for each session in which it has pausable work, from that work's first request on. It has
+  none if it leads its session, as under `setsid`.
 - A branch that's paused below another paused one counts by itself, and resumes by itself, after that one.
   Requests below a paused branch count as waiting, and their 2 s begin again when it resumes.
 - Pauses only count as ending a deadlock if one of its requests would then fit, with the parents of the

@@ -97,10 +97,30 @@ What it costs:
 - Its clocks run on, so a time limit or a connection may expire while it's paused.
 - Signals other than SIGKILL wait until it resumes. That includes Ctrl-C.
 - It stays paused while no broker is running.
-- If a job's process group is orphaned while part of it is paused, as when its top client is killed or the
-  shell that started it exits, Linux sends SIGHUP to the whole group. Start it under `setsid` to avoid that.
 - Pauses are made for one request at a time. Each took about 0.1 s on a machine with 64 solvers, and
   0.25 s with 256.
+
+### Leaving the shell
+
+A job that would outlive its shell also does so with work paused, whether or not a broker is running. That
+work stays paused, and resumes in its turn. Ctrl-C, Ctrl-Z, `bg`, `fg`, `kill %1` and reading from the
+terminal work as for any job.
+
+- **Closing the terminal without `disown` or `nohup` ends the whole job,** as it does any other. Paused
+  work gets its SIGHUP when it resumes. A job that's left stopped, as by Ctrl-Z, is hung up as usual too.
+- **SIGKILL to a top client** spares its paused work if the shell started that client directly. If a script
+  did, and the shell is left afterward with work paused, Linux may send SIGHUP to all that the script started.
+- `bg` and `fg` continue paused work too, and so does closing the terminal on a foreground job under
+  `nohup`. It's suspended again within a second, or when a broker is next running.
+
+Linux hangs up a process group that loses its shell while a member is suspended. So a job with pausable
+work has an *anchor*: three idle processes that prevent that, and end with the job. `ps` shows the first as
+`timeout 0 … --slots-anchor …`, and killing it takes the protection away. It needs /bin/sh and coreutils'
+`timeout`, without which a pausable request fails with 125.
+
+An anchor takes about 10 ms to start, and reads all of /proc once when its shell has gone. So 1000 pausable
+*top* jobs, started at once by a script whose shell had gone, took 21 s where others took 4 s. The solvers
+of one job share an anchor, and 1000 of those take no longer than others.
 
 ## How it decides
 
@@ -151,7 +171,7 @@ The protocol is one line of JSON each way, and is in src/protocol.stet. NOTES.md
 - Shares are compared at each grant, and not over time. So a job with wide solvers can average several
   times the slots of one with narrow ones.
 - A job can cheat on purpose. One that kills its own client and sheds its marks frees its slots, and can
-  start new top jobs.
+  start new top jobs. A process that poses as an anchor isn't counted or paused.
 - A bare `alarm` doesn't spare a job from being stopped, since the kernel doesn't show it. `timeout` does.
 - A deadlock that involves an event loop isn't broken without `--caller-waits`.
 - Nor is a pipeline's, for as long as the branch that has the whole pipeline may wake by itself. If that
@@ -265,6 +285,8 @@ Only tested, besides the above:
   without pipes.
 - Whole rounds, against drawn clients that call in any order, forge marks and die. So is that none of
   those is left suspended.
+- That leaving a shell costs paused work nothing, and that job control works as usual, by typing into a real
+  bash on a terminal. That's tried with `--pausable` at each depth, and seven ways to launch the job.
 - The whole program, by the scripts in test/. They use real processes, and one counts the slots that
   are really in use while the broker and its clients are killed at random.
   slow/churn.sh, which is run by hand, tries it on a machine whose processes never hold still, and
