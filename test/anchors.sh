@@ -83,6 +83,13 @@ sleep 1
 exit_shell
 resume_second
 
+# The top client was the group's only other tie.
+begin_case killed_top 2
+pause_second 'slots start --pausable sweep work'
+kill -KILL $(ps -o pgid= -p "$(cat s1.pid)")
+exit_shell
+resume_second
+
 # It survives the signals that the job does.
 begin_case signals 2
 echo 'trap "" HUP INT QUIT TERM USR1 ALRM; exec sweep work' > stubborn
