@@ -1,7 +1,10 @@
 # Notes
 
 ## Open questions
-None.
+- Should branches that wait for each other count as deadlocked if one of their requests has `--max-wait`?
+  The ticket says that it takes its turn as usual, but its caller will wake by itself, so rule 5 forbids a
+  stop. For now they're paused as usual if that would help, and are otherwise left until it gives up. So
+  their slots can stand idle for the whole limit, and for ever if they keep asking again.
 
 ## Rules that must always hold
 1. Never more slots are handed out than exist, even after the broker restarts. None stays free while a
@@ -14,7 +17,8 @@ None.
    also while someone's wide request waits. Nor can it take slots from one that holds fewer by computing
    beside them.
 5. A slow or quiet job is never stopped as deadlocked, nor is a pipeline that could still go on. Nor is
-   a job just because it's paused, or is waiting for a branch that is.
+   a job just because it's paused, or is waiting for a branch that is. Nor is one that will wake when
+   its request gives up.
 6. A deadlock is broken by pausing branches if that would end it, and otherwise by stopping the branch
    with the least work to lose. Every forced stop names the waits that justified it. One stage of a
    pipeline is never stopped or paused alone.
@@ -27,6 +31,9 @@ None.
    client or its parent is killed.
 10. Leaving a shell never ends work that would have gone on without a pause, at any depth, and whether
     or not a broker is running.
+11. A request either runs its command or gives up, never both, and one that gave up is left holding no slot.
+12. Only a request with its own `--max-wait` gives up, and only while it's waiting to start. It does so no
+    earlier than that long after its client started, and at most a second later, with or without a broker.
 
 ## Other rules
 - `slots start` asks the broker, and then runs the job itself, so that the job has its user's terminal,
@@ -139,7 +146,14 @@ None.
   minute, or until nothing else is running. It may then resume, and the deadlock is looked at afresh.
 - A paused branch below a victim isn't resumed to take its SIGTERM, and so ends by SIGKILL.
 - When connections run short, a caller that has sent no whole line in 2 s is cut off.
-- With no broker, `start` fails, but a nested or already waiting request waits for one indefinitely.
+- With no broker, `start` fails, but a nested or already waiting request waits for one, indefinitely or
+  until its `--max-wait` is up. It says so on standard error, in a line before any that says it gave up.
+- When its time is up, a client asks once more, and gives up if there's no answer in 0.5 s. If a stalled
+  broker had just granted it, the slots come back as any dead client's do.
+- A client that's suspended, as by Ctrl-Z, only exits once it's continued. Its request is withdrawn on time,
+  and the tree says "gave up waiting". If it was granted in time, it runs its command however late that is.
+- A request below a paused branch gives up on time. That wakes nobody, so it spares nobody from a stop.
+- `--max-wait` isn't affected by setting the date, and doesn't count time for which the machine is asleep.
 - The broker won't start with fewer slots than running jobs hold, or than are needed by a paused branch, a
   request below it or the one that it was paused for. Nor will it with damaged records, or in a folder
   that another broker is using or that other users can change. It exits if it can't save.
