@@ -4,6 +4,7 @@
 part pauses, proofs/branches
 
 import json { Json }
+import ./deadline { Instant }
 import ./identity { Identity }
 import ./ledger { Account, Count, Id, Ledger, has_no_repeats, repays_in_order }
 
@@ -14,6 +15,7 @@ pub data Request {
   caller_waits: Bool = false,  // The keeper's parent promises to do nothing until the keeper exits.
   caller_polls: Bool = false,  // It promises that whatever time it uses is spent checking on that.
   pausable: Bool = false,      // This branch, or any below it, may be paused.
+  deadline: Instant? = none,   // It gives up if it hasn't been granted by then.
 }
 
 // An ended branch has given up its slots, and stays only for its keeper or its children. A
@@ -30,6 +32,9 @@ pub data Branch {
   has_started: Bool = false,
   stopped_with: Id? = none,  // the victim of a deadlock, if that's this branch or an ancestor
   pausing: Pausing = Pausing {},
+  // It was still waiting at its deadline, and stays only until its keeper has exited. If it were
+  // forgotten, a pause would suspend that keeper as an ordinary process.
+  has_given_up: Bool = false,
 }
 
 pub fn Branch.parent(self) -> Id? { @ancestors.first() }
@@ -38,9 +43,18 @@ pub fn Branch.depth(self) -> Size { @ancestors.size }
 pub fn Branch.size(self) -> Count { @pausing.need else @request.size }
 pub fn Branch.lacks_slots(self) -> Bool { @phase is :waiting | :paused }
 pub fn Branch.is_in_line(self) -> Bool { @lacks_slots() and not @pausing.is_dormant }
-pub fn Branch.wants_slots(self) -> Bool { @is_in_line() and @stopped_with is none }
+
+pub fn Branch.wants_slots(self) -> Bool {
+  @is_in_line() and @stopped_with is none and not @has_given_up
+}
+
 pub fn Branch.is_wide(self) -> Bool { @size() > 1 }
 pub fn Branch.is_within(self, id: Id) -> Bool { @id == id or @ancestors.has(id) }
+
+// A deadline only counts until the request is first granted, and so not for a paused branch.
+pub fn Branch.deadline(self) -> Instant? {
+  if @phase is :waiting { @request.deadline } else { none }
+}
 
 // The ids from the job down to this branch. Sorting by this lists a tree depth first.
 pub fn Branch.path(self) -> List<Id> { @ancestors.reversed() + [@id] }
@@ -499,6 +513,23 @@ pub fn Tree.stop(edit self, victim: Id, report: Str) {
   @stops.push(Stop { victim, report })
 }
 
+// Withdraws the requests whose time is up.
+pub fn Tree.withdraw_late(edit self, now: Instant) {
+  claim never panics
+  claim identical(@ledger, old @ledger) and @branches.keys() == (old @branches).keys()
+  claim every id, branch in @branches {
+    before = (old @branches)[id]
+    is_late = before.phase is :waiting and before.request.deadline is some(time) and time <= now
+    branch == Branch { ..before, has_given_up: before.has_given_up or is_late }
+  }
+
+  for id in @branches.keys() {
+    if @branches[id].deadline() is some(time) and time <= now { @branches[id].has_given_up = true }
+  }
+
+  proof loans_carry_over(old @branches, @branches, @ledger)
+}
+
 // Changes how many slots exist, or returns false if more than that are held or being waited for.
 pub fn Tree.resize(edit self, capacity: Count) -> Bool {
   @branches.all((_, branch) => not branch.lacks_slots() or branch.size() <= capacity)
@@ -526,6 +557,7 @@ pub data SavedBranch {
   kept: Size?,           // none unless it's running
   phase: Phase? = none,  // Records from before there were pauses only show this by `kept`.
   pausing: Pausing = Pausing {},
+  has_given_up: Bool = false,
 }
 
 pub Saved is Json { is_saved = true }
@@ -546,6 +578,7 @@ pub fn Tree.saved(self) -> Saved {
       kept: @ledger.accounts.get(id)?.kept,
       phase: branch.phase,
       pausing: branch.pausing,
+      has_given_up: branch.has_given_up,
     }
   })
 
@@ -578,6 +611,7 @@ pub fn Tree.restore(saved: Saved) -> Tree? {
       stopped_with,
       kept,
       pausing,
+      has_given_up,
       ..,
     } = each_branch
 
@@ -606,6 +640,7 @@ pub fn Tree.restore(saved: Saved) -> Tree? {
       has_started,
       stopped_with,
       pausing,
+      has_given_up,
     }
 
     if (phase is :running) == (kept is none) { return none }

@@ -4,6 +4,7 @@ import unix
 import ./activity { Activity, Observer, has_efforts }
 import ./branches { Branch, Pause, Request, Tree }
 import ./census { Census, Traces }
+import ./deadline
 import ./deadlock { Deadlock, Reprieves, Stages }
 import ./fairness { Turns }
 import ./identity { Identity }
@@ -80,6 +81,9 @@ pub fn Broker.run_round(edit self, calls: [Call]) -> Outcome {
   idle = activity.idle(@activities)
   @tree.settle_loans(idle)
   reports: List<Text> = if stages is some(found) { @break_deadlocks(traced, found) } else { [] }
+
+  // Looking may have been slow, so the deadlines are checked just before the grants.
+  @tree.withdraw_late(deadline.now())
   @turns.note_time(@tree, Clock.monotonic())
   @tree.note_computing(@observer.computing())
   pipelines = @observer.pipelines
@@ -308,12 +312,18 @@ pub fn Broker.reply_to(self, ticket: Ticket) -> Reply? {
       == (@tree.ledger.accounts.has(id) and @tree.branches[id].stopped_with is none)
   }
 
+  // It's only told to give up if its request has been withdrawn, and has no slots.
+  claim if ticket is :grant_of(id) and result == :gave_up {
+    @tree.branches[id].has_given_up and not @tree.ledger.accounts.has(id)
+  }
+
   match ticket {
     :ready(reply) => reply
     :drawing => :tree(@drawing)
     :grant_of(id) => {
       branch = @tree.branches.get(id) else return :refused("this request was withdrawn")
       @stop_notice(branch) else match branch.phase {
+        :waiting if branch.has_given_up => :gave_up
         :waiting | :paused => none
         :running => :granted
         :ended => :refused("this request has ended")

@@ -71,6 +71,7 @@ pub fn Turns.grant_due(
   claim terminates
   claim has_efforts(tree, efforts)
   claim before Tree.grant(now, id, _) { is_fair(now, idle, efforts, id) }
+  claim before Tree.grant(now, id, _) { not now.branches[id].has_given_up }
   claim before Tree.refill(now, id, lender) {
     if lender is some(other) { idle.has(other) } else { is_fair_refill(now, idle, id) }
   }

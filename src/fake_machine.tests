@@ -4,6 +4,7 @@ import tasks
 import unix
 import ./branches { Request, Tree }
 import ./broker { Broker, Call }
+import ./deadline
 import ./fake_proc { Fake, change_state, spawn }
 import ./identity { Identity }
 import ./ledger { Count, Id }
@@ -37,6 +38,7 @@ pub fn Machine.ask(
   manner: Manner = :computes,
   caller_polls: Bool = false,
   pausable: Bool = false,
+  max_wait: Duration? = none,
 ) -> Id {
   id = @broker.tree.last_id + 1
   pid = keeper_pid(id)
@@ -48,6 +50,7 @@ pub fn Machine.ask(
     label: "sim",
     caller_polls,
     pausable,
+    deadline: max_wait.map(time => deadline.now() + time.micros()),
   }
 
   @run_round([Call { caller: pid, message: :start(request) }])
@@ -155,6 +158,8 @@ pub fn Machine.behave(edit self, id: Id, manner: Manner) {
 }
 
 pub fn Machine.is_running(self, id: Id) -> Bool { @broker.tree.ledger.accounts.has(id) }
+
+pub fn Machine.has_given_up(self, id: Id) -> Bool { @broker.reply_to(:grant_of(id)) == :gave_up }
 
 pub fn Machine.held_by(self, job: Id) -> Int {
   tree = @broker.tree

@@ -76,7 +76,7 @@ pub fn run(folder: Path, task: Task) -> u8 {
     :granted => {}
     :refused(reason) => return io.report(own_failure, "slots: {system.unquoted_line(reason)}")
     :stopped(report) => return report_stop(report)
-    :finished | :tree(_) => fail error.other("the broker's reply makes no sense")
+    :gave_up | :finished | :tree(_) => fail error.other("the broker's reply makes no sense")
   }
 
   code = supervise(

@@ -8,7 +8,7 @@ import ./branches { Request }
 
 pub type Message =
   | start(Request)  // Like `run`, but from outside every job it starts a new one.
-  | run(Request)    // The reply comes once the slots are granted.
+  | run(Request)    // The reply comes once the slots are granted, or at the deadline.
   | finish          // The keeper's command has ended, along with all that it started.
   | tree
 
@@ -16,6 +16,7 @@ pub type Reply =
   | granted
   | refused(Text)
   | stopped(Text)  // The branch was stopped to break a deadlock, and this says why.
+  | gave_up        // The request's deadline has passed, and it will never be granted.
   | finished
   | tree(Text)
 

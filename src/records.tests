@@ -59,6 +59,15 @@ test "records from before --pausable still open, and nothing in them is pausable
   expect loaded.ledger.accounts == tree.ledger.accounts and not loaded.is_pausable(2)
 }
 
+test "records from before --max-wait still open" {
+  tree = save_job()
+  spawn_job()
+  older = io.read_text("broker/state-first.json").replace(`,"has_given_up":false`, "")
+  expect not older.contains("given_up") and not older.contains("deadline")
+  io.save("broker/state-first.json", older)
+  expect boot("first").load(4).ledger.accounts == tree.ledger.accounts
+}
+
 test "a restart frees the slots of what has died meanwhile, but not an orphan's" {
   _ = save_job()
   spawn(Fake { pid: 120, limit_mark: keeper_of(2) })

@@ -33,7 +33,9 @@ pub fn Scene.text(self) -> Text {
   text
 }
 
-fn is_request(branch: Branch) -> Bool { branch.phase is :waiting and branch.stopped_with is none }
+fn is_request(branch: Branch) -> Bool {
+  branch.phase is :waiting and branch.stopped_with is none and not branch.has_given_up
+}
 
 // A branch, and how many of its siblings wait in just the same way.
 data Line { id: Id, repeats: Size = 0 }
@@ -104,6 +106,7 @@ table twig(is_own: Bool, is_last: Bool) -> Str {
 
 fn Scene.state(self, branch: Branch) -> Text {
   if branch.stopped_with is some(victim) { return "stopping, as #{victim} was deadlocked" }
+  if branch.has_given_up { return "gave up waiting" }
   if @state_in_pause(branch) is some(state) { return state }
   if @verdicts.get(branch.id) is some(verdict) { return @reason_to_wait(branch, verdict) }
   if branch.phase is :ended { return "ended" }

@@ -32,7 +32,8 @@ fn fetch(folder: Path) -> Text {
   match client.call(folder, :tree) {
     :tree(text) => text
     :refused(reason) => fail error.other("the broker refused: {reason}")
-    :granted | :stopped(_) | :finished => fail error.other("the broker's reply makes no sense")
+    :granted | :stopped(_) | :gave_up | :finished =>
+      fail error.other("the broker's reply makes no sense")
   }
 }
 

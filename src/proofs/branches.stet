@@ -385,6 +385,7 @@ pub spec fn is_record_of(saved: Saved, tree: Tree) -> Bool {
         and record.stopped_with == branch.stopped_with
         and record.phase == branch.phase
         and record.pausing == branch.pausing
+        and record.has_given_up == branch.has_given_up
         and record.kept == tree.ledger.accounts.get(record.id)?.kept
     }
 }

@@ -1,0 +1,118 @@
+// Requests that only wait for so long, from the broker's side.
+import sim
+import system { FakeDisk }
+import tasks
+import ./fake_machine { Machine }
+import ./ledger { Id }
+
+with Fs, Disk, FileInfo, FileControl = FakeDisk.new()
+
+test "a request is granted until its deadline, and never from then on" {
+  sim.set_max_delay(0ms)
+  var machine = Machine.new(4)
+  long = machine.hold(none, 3)
+  request = machine.ask(none, 2, max_wait: 1s)
+  time = each(0s, 999ms, 1s, 1001ms, 24h)
+  _ = tasks.sleep(time)
+  machine.end(long)
+  for _ in 0..2 {
+    expect machine.is_running(request) == (time < 1s)
+    expect machine.has_given_up(request) == (time >= 1s)
+    machine.run_for(2s)
+  }
+}
+
+test "a request that arrives late gives up, though there's room" {
+  var machine = Machine.new(4)
+  request = machine.ask(none, 1, max_wait: 0s)
+  expect machine.has_given_up(request) and machine.broker.tree.ledger.free == 4
+}
+
+test "the slots that were saved for it go to others, even before its client has exited" {
+  sim.set_max_delay(0ms)
+  var machine = Machine.new(4)
+  _ = machine.hold(none, 3)
+  wide = machine.ask(none, 4, max_wait: 3s)
+  narrow = machine.ask(none, 1)
+  machine.run_for(2750ms)
+  expect not machine.is_running(narrow)
+  machine.run_for(250ms)
+  expect machine.has_given_up(wide) and machine.is_running(narrow)
+
+  drawing = machine.drawing()
+  expect drawing.starts_with("4 slots: 4 held, 0 free. 0 requests waiting.\n")
+  expect drawing.contains("  gave up waiting\n")
+  machine.end(wide)
+  expect not machine.broker.tree.branches.has(wide)
+}
+
+test "a request below one with a limit has none" {
+  var machine = Machine.new(4)
+  long = machine.hold(none, 3)
+  request = machine.ask(machine.ask(none, 1, :waits, max_wait: 1s), 2)
+  machine.run_for(3s)
+  machine.end(long)
+  expect machine.is_running(request)
+}
+
+// Fills four slots with pausable solvers, each of which had a limit.
+fn sweep(edit machine: Machine) -> List<Id> {
+  job = machine.hold(none, 1, :waits, pausable: true)
+  solvers = List.filled_by(4, _ => machine.ask(job, 1, max_wait: 1s))
+  machine.settle()
+  solvers
+}
+
+test "nothing is paused for a request that has given up" {
+  var machine = Machine.new(4)
+  _ = sweep(edit machine)
+  request = machine.ask(none, 1, max_wait: each(1s, 2s))
+  for _ in 0..16 {
+    machine.run_for(250ms)
+    expect machine.suspended_branches() == []
+  }
+
+  expect machine.has_given_up(request)
+}
+
+test "a paused solver resumes, however long ago its limit ran out" {
+  var machine = Machine.new(4)
+  solvers = sweep(edit machine)
+  newcomer = machine.ask(none, 1, max_wait: 5s)
+  machine.run_for(3s)
+  if each(true, false) { machine.restart() }
+  machine.run_for(5s)
+  expect machine.is_running(newcomer) and machine.suspended_branches() == [solvers[3]]
+  machine.end(newcomer)
+  expect machine.suspended_branches() == [] and solvers.all(id => machine.is_running(id))
+}
+
+test "a pause is called off if its request gives up, even after a restart" {
+  sim.set_max_delay(0ms)
+  var machine = Machine.new(4)
+  solvers = sweep(edit machine)
+  newcomer = machine.ask(none, 1, max_wait: 2005ms)
+  machine.run_for(2s)
+  expect machine.suspended_branches() == [solvers[3]]
+  if each(true, false) { machine.restart() }
+  machine.run_for(1s)
+  expect machine.has_given_up(newcomer) and machine.suspended_branches() == []
+  expect solvers.all(id => machine.is_running(id))
+}
+
+test "a request below a paused branch gives up on time, and isn't granted when that resumes" {
+  var machine = Machine.new(4)
+  solvers = sweep(edit machine)
+  request = machine.ask(solvers[3], 1, max_wait: 5s)
+  newcomer = machine.ask(none, 1)
+  machine.run_for(3s)
+  if each(true, false) { machine.restart() }
+  expect machine.suspended_branches() == [solvers[3]] and not machine.has_given_up(request)
+  machine.run_for(2s)
+  if each(true, false) { machine.restart() }
+  expect machine.has_given_up(request)
+
+  for id in [newcomer, solvers[0], solvers[1]] { machine.end(id) }
+  machine.run_for(1s)
+  expect machine.suspended_branches() == [] and not machine.is_running(request)
+}
