@@ -4,7 +4,7 @@ import unix
 import ./activity { Activity, Observer, has_efforts }
 import ./branches { Branch, Pause, Request, Tree }
 import ./census { Census, Traces }
-import ./deadline
+import ./deadline { Instant }
 import ./deadlock { Deadlock, Reprieves, Stages }
 import ./fairness { Turns }
 import ./identity { Identity }
@@ -83,14 +83,15 @@ pub fn Broker.run_round(edit self, calls: [Call]) -> Outcome {
   reports: List<Text> = if stages is some(found) { @break_deadlocks(traced, found) } else { [] }
 
   // Looking may have been slow, so the deadlines are checked just before the grants.
-  @tree.withdraw_late(deadline.now())
+  now = deadline.now()
+  @tree.withdraw_late(now)
   @turns.note_time(@tree, Clock.monotonic())
   @tree.note_computing(@observer.computing())
   pipelines = @observer.pipelines
   @tree.note_pipelines(pipelines.blocked_stages(), pipelines.awaited(@tree))
   @turns.serve(edit @tree, idle, @observer.efforts())
   @pause_for_fair_share(traced, idle)
-  if calls.any(call => call.message is :tree) { @drawing = @draw(traced) }
+  if calls.any(call => call.message is :tree) { @drawing = @draw(traced, now) }
   Outcome {
     tickets,
     reports,
@@ -248,7 +249,7 @@ fn Broker.recover(edit self, traced: Census, calls: [Call]) {
   @tree.recover_paused(presence)
 }
 
-fn Broker.draw(self, traced: Census) -> Text {
+fn Broker.draw(self, traced: Census, now: Instant) -> Text {
   proved require has_efforts(@tree, @observer.efforts())
 
   verdicts =
@@ -259,6 +260,7 @@ fn Broker.draw(self, traced: Census) -> Text {
     activities: @activities,
     peers: @observer.pipelines.peers,
     verdicts,
+    now,
   }.text()
 }
 

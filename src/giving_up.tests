@@ -83,6 +83,7 @@ test "a paused solver resumes, however long ago its limit ran out" {
   if each(true, false) { machine.restart() }
   machine.run_for(5s)
   expect machine.is_running(newcomer) and machine.suspended_branches() == [solvers[3]]
+  expect not machine.drawing().contains("gives up")
   machine.end(newcomer)
   expect machine.suspended_branches() == [] and solvers.all(id => machine.is_running(id))
 }
@@ -108,6 +109,7 @@ test "a request below a paused branch gives up on time, and isn't granted when t
   machine.run_for(3s)
   if each(true, false) { machine.restart() }
   expect machine.suspended_branches() == [solvers[3]] and not machine.has_given_up(request)
+  expect machine.drawing().contains("wants 1, once #5 can go on; gives up in 2 s\n")
   machine.run_for(2s)
   if each(true, false) { machine.restart() }
   expect machine.has_given_up(request)

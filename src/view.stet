@@ -3,6 +3,7 @@ import unicode
 import ./activity { Activity }
 import ./branches { Branch, Tree }
 import ./census { Census }
+import ./deadline { Instant }
 import ./fairness { Verdict }
 import ./ledger { Id }
 import ./pipelines { Peers }
@@ -14,6 +15,7 @@ pub data Scene {
   activities: read Map<Id, Activity>,
   peers: read Peers,
   verdicts: Map<Id, Verdict>,
+  now: Instant,
 }
 
 pub fn Scene.text(self) -> Text {
@@ -37,15 +39,24 @@ fn is_request(branch: Branch) -> Bool {
   branch.phase is :waiting and branch.stopped_with is none and not branch.has_given_up
 }
 
+// The whole seconds until a request gives up, rounded up.
+fn Scene.seconds_left(self, branch: Branch) -> Int? {
+  if not is_request(branch) { return none }
+  ((try branch.deadline()) - @now).ceil_div(1s.micros())
+}
+
 // A branch, and how many of its siblings wait in just the same way.
 data Line { id: Id, repeats: Size = 0 }
 
+type Likeness = (Id?, Int, Verdict?, Int?)
+
 fn Scene.lines(self) -> List<Line> {
-  var lines = List<Line>(), first_alike = Map<(Id?, Int, Verdict?), Size>()
+  var lines = List<Line>(), first_alike = Map<Likeness, Size>()
   for id in @tree.branches.keys().sorted_by(id => @tree.branches[id].path()) {
     branch = @tree.branches[id]
     if is_request(branch) {
-      likeness: (Id?, Int, Verdict?) = (branch.parent(), branch.request.size, @verdicts.get(id))
+      likeness: Likeness =
+        (branch.parent(), branch.request.size, @verdicts.get(id), @seconds_left(branch))
       at = first_alike.get_or_insert(likeness, lines.size)
       if at < lines.size {
         lines[at].repeats += 1
@@ -74,13 +85,14 @@ fn Scene.rows(self) -> List<List<Text>> {
     account = @tree.ledger.accounts.get(line.id)
     nothing = if branch.phase is :paused { "0" } else { "" }
     repeats = if line.repeats > 0 { " and {line.repeats} more" } else { "" }
+    time_left = @seconds_left(branch).map(left => "; gives up in {left} s") else ""
     rows.push([
       @twigs(branch, last_child) + wording.title(branch) + repeats,
       shares.get(line.id).map(count => "{count}") else "",
       account.map(held => "{held.kept}") else nothing,
       account.map(held => "{held.lent()}") else nothing,
       if branch.phase is :waiting { "" } else { seconds(work[line.id]) },
-      @state(branch),
+      @state(branch) + time_left,
     ])
   }
 

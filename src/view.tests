@@ -1,5 +1,6 @@
+import ./branches { Request }
 import ./fairness { Turns }
-import ./helpers { all_are, ask, hold, pause }
+import ./helpers { all_are, ask, hold, keeper_of, pause }
 import ./identity
 import ./procfs { ProcessStat, Snapshot }
 
@@ -48,7 +49,7 @@ test "the tree shows who holds what, and why the others wait" {
     Turns.new().review(tree, activity.idle(activities), all_are(tree, :waiting)).verdicts
   )
   peers: Peers = Map()
-  expect Scene { tree, census: traced, activities, peers, verdicts }.text() == """
+  expect Scene { tree, census: traced, activities, peers, verdicts, now: 0 }.text() == """
     5 slots: 4 held, 1 free. 4 requests waiting.
 
     BRANCH                         JOB  HOLDS  LENT  WORK   STATE
@@ -82,7 +83,7 @@ test "the tree shows what's paused, for whom, and why it's waiting" {
     Turns.new().review(tree, activity.idle(activities), all_are(tree, :waiting)).verdicts
   )
   peers: Peers = Map()
-  expect Scene { tree, census: traced, activities, peers, verdicts }.text() == """
+  expect Scene { tree, census: traced, activities, peers, verdicts, now: 0 }.text() == """
     4 slots: 4 held, 0 free. 2 requests waiting. 3 branches paused.
 
     BRANCH                           JOB  HOLDS  LENT  WORK    STATE
@@ -94,6 +95,40 @@ test "the tree shows what's paused, for whom, and why it's waiting" {
     ├ #7 sim (pid 107)                    1      0     0.00s   running
     └ #8 sim (pid 108)                    0      0     0.00s   paused for #9; wants 1, can get 0; held by #7, #9
     #9 sim (pid 109)                 3    3      0     0.00s   running
+
+    """
+}
+
+test "a request's state ends with its time left, and it only shares a line with those that match" {
+  var tree = Tree.new(1)
+  job = tree.admit(none, Request {
+    keeper: keeper_of(1),
+    size: 1,
+    label: "sim",
+    deadline: 9_000_000,
+  })
+
+  expect tree.grant(job, Set())
+  _ = ask(edit tree, job, 1)
+  for left in [1us, 1s, 1s + 1us, 11500ms, 24h] {
+    keeper = keeper_of(tree.last_id + 1)
+    _ = tree.admit(job, Request { keeper, size: 1, label: "sim", deadline: (5s + left).micros() })
+  }
+
+  traced = Census.of(tree, Snapshot { processes: Map.of_pairs([process(101, 1)]) })
+  activities = Map.of_pairs([(job, Activity.working)])
+  verdicts = Map.of_pairs(Turns.new().review(tree, Set(), all_are(tree, :computing)).verdicts)
+  peers: Peers = Map()
+  expect Scene { tree, census: traced, activities, peers, verdicts, now: 5s.micros() }.text() == """
+    1 slot: 1 held, 0 free. 6 requests waiting.
+
+    BRANCH                         JOB  HOLDS  LENT  WORK   STATE
+    #1 sim (pid 101)               1    1      0     0.00s  running, so not lending
+    ├ #2 sim (pid 102)                                      wants 1, can get 0; held by #1
+    ├ #3 sim (pid 103) and 1 more                           wants 1, can get 0; held by #1; gives up in 1 s
+    ├ #5 sim (pid 105)                                      wants 1, can get 0; held by #1; gives up in 2 s
+    ├ #6 sim (pid 106)                                      wants 1, can get 0; held by #1; gives up in 12 s
+    └ #7 sim (pid 107)                                      wants 1, can get 0; held by #1; gives up in 86400 s
 
     """
 }
