@@ -513,6 +513,25 @@ pub fn Tree.stop(edit self, victim: Id, report: Str) {
   @stops.push(Stop { victim, report })
 }
 
+// The branches that may wake when a request below them gives up. One that's below a paused branch
+// wakes nobody.
+pub fn Tree.above_timed_waits(self) -> Set<Id> {
+  claim every id: Id { result.has(id) == @has_timed_wait_below(id) }
+
+  waits = @branches.keys()
+    .filter(id => @branches[id].wants_slots() and @branches[id].deadline() is not none)
+  Set.of(waits.flat_map(id => @branches[id].ancestors))
+}
+
+pub spec fn Tree.has_timed_wait_below(self, id: Id) -> Bool {
+  any _, wait in @branches {
+    wait.phase is :waiting
+      and wait.wants_slots()
+      and wait.request.deadline is not none
+      and wait.ancestors.has(id)
+  }
+}
+
 // Withdraws the requests whose time is up.
 pub fn Tree.withdraw_late(edit self, now: Instant) {
   claim never panics

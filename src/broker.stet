@@ -114,7 +114,7 @@ fn Broker.observe(edit self, traced: Census) -> Stages? {
   // Following pipes is slow, so it's only sure to be done when a stop depends on it. The second
   // look catches a branch that was woken meanwhile.
   known = Stages { all: @observer.pipelines.stages }.with_dormant(@tree)
-  if deadlock.find(@tree, @blocked(), known, traced.work(@tree)) is none { return none }
+  if deadlock.find(@tree, @blocked_for_good(), known, traced.work(@tree)) is none { return none }
 
   @observer.follow_pipes(@tree, traced)
   @activities = @observer.observe(@tree, traced)
@@ -122,6 +122,9 @@ fn Broker.observe(edit self, traced: Census) -> Stages? {
 }
 
 fn Broker.blocked(self) -> Set<Id> { activity.blocked(@activities).union(@tree.dormant()) }
+
+// A wait that has a time limit isn't a deadlock.
+fn Broker.blocked_for_good(self) -> Set<Id> { @blocked().difference(@tree.above_timed_waits()) }
 
 fn Broker.break_deadlocks(edit self, traced: Census, stages: Stages) -> List<Text> {
   // Only a deadlock's victim is stopped, and the report that's kept with it names every cause.
@@ -138,13 +141,25 @@ fn Broker.break_deadlocks(edit self, traced: Census, stages: Stages) -> List<Tex
 
   claim before deadlock.find(_, blocked, _, _) {
     every id: Id {
-      blocked.has(id) == ((old @activities).get(id) == :blocked or (old @tree).dormant().has(id))
+      blocked.has(id)
+        == (((old @activities).get(id) == :blocked or (old @tree).dormant().has(id))
+          and not (old @tree).has_timed_wait_below(id))
+    }
+  }
+
+  // No running branch is stopped, by itself or with an ancestor, if it would wake when a request
+  // gave up.
+  claim before Tree.stop(tree, victim, _) {
+    every id, branch in tree.branches {
+      if branch.is_within(victim) and branch.phase is :running {
+        not (old @tree).has_timed_wait_below(id)
+      }
     }
   }
 
   claim if (old @observer).has_seen(old @tree) { @observer.has_seen(@tree) }
 
-  blocked = @blocked()
+  blocked = @blocked_for_good()
   work = traced.work(@tree)
   var reports = List<Text>()
   while deadlock.find(@tree, blocked, stages.with_dormant(@tree), work) is some(found) {

@@ -118,3 +118,45 @@ test "a request below a paused branch gives up on time, and isn't granted when t
   machine.run_for(1s)
   expect machine.suspended_branches() == [] and not machine.is_running(request)
 }
+
+test "nothing is stopped for waits that will end when one gives up" {
+  var machine = Machine.new(4)
+  jobs = List.filled_by(2, _ => machine.hold(none, 2, :waits))
+  var caller = jobs[each(0, 1)]
+  other = machine.ask(jobs.first_where(id => id != caller), 4)
+  for _ in 0..each(0..3) { caller = machine.hold(caller, 1, :waits) }
+  if each(true, false) { _ = machine.ask(caller, 3) }
+  request = machine.ask(caller, 4, max_wait: 10s)
+  expect machine.victims_after(12s) == [] and machine.has_given_up(request)
+
+  // It's a deadlock if the caller wakes, and then waits with no limit.
+  machine.behave(caller, :computes)
+  machine.end(request)
+  machine.behave(caller, :waits)
+  _ = machine.ask(caller, 4)
+  expect machine.victims_after(2s).size == 1 and not machine.has_given_up(other)
+}
+
+test "a deadlock is still broken while a request with a limit is queued behind it" {
+  var machine = Machine.new(5)
+  bystander = machine.hold(none, 1, :waits)
+  jobs = List.filled_by(2, _ => machine.ask(none, 2, :waits, max_wait: 24h))
+  _ = machine.ask(if each(true, false) { bystander } else { none }, 4, max_wait: 24h)
+  for job in jobs { _ = machine.ask(job, 4) }
+  expect machine.victims_after(2s) == [jobs[1]]
+}
+
+test "a limit below a paused branch doesn't keep a deadlock from being broken" {
+  var machine = Machine.new(6)
+  parents = List.filled_by(2, _ => machine.hold(none, 1, :waits))
+  first = machine.hold(parents[0], 4, :waits, pausable: true)
+  _ = machine.ask(first, 6)
+  second = machine.ask(parents[1], 4, :waits)
+  machine.run_for(2s)
+  expect machine.suspended_branches() == [first] and machine.is_running(second)
+
+  // Its caller is suspended, so nothing would come of its giving up.
+  _ = machine.ask(first, 1, max_wait: 24h)
+  _ = machine.ask(second, 6)
+  expect machine.victims_after(3s).size == 1
+}

@@ -48,9 +48,15 @@ fn processes_of(id: Id, parent: Id) -> Processes {
 // The last stage's request, and the processes of the others.
 data Laid { request: Id, stages: List<Processes> }
 
-fn Pipeline.lay(self, edit machine: Machine, parent: Id, mount: Int = pipe_mount) -> Laid {
+fn Pipeline.lay(
+  self,
+  edit machine: Machine,
+  parent: Id,
+  mount: Int = pipe_mount,
+  max_wait: Duration? = none,
+) -> Laid {
   stages = @begin(edit machine, parent)
-  @complete(edit machine, parent, stages, mount)
+  @complete(edit machine, parent, stages, mount, max_wait)
 }
 
 fn Pipeline.begin(self, edit machine: Machine, parent: Id) -> List<Processes> {
@@ -63,8 +69,9 @@ fn Pipeline.complete(
   parent: Id,
   stages: List<Processes>,
   mount: Int = pipe_mount,
+  max_wait: Duration? = none,
 ) -> Laid {
-  request = machine.ask(parent, @last)
+  request = machine.ask(parent, @last, max_wait: max_wait)
   for processes in stages { spawn(Fake { ..user(processes), asleep_in: @wait() }) }
   for at, processes in stages {
     for process in processes { open_end(process.pid, 3, @near(), inode(parent, at), mount) }
@@ -107,6 +114,7 @@ type Hope =
   | other_job(Pick)
   | slow_stage(Pick, is_quiet: Bool)
   | quiet_parent
+  | time_limit  // The last stage will give up.
 
 test "a pipeline is stopped just when it can never go on, and then as a whole" (
   pipeline: Pipeline,
@@ -118,8 +126,8 @@ test "a pipeline is stopped just when it can never go on, and then as a whole" (
   neighbor = machine.hold(none, 1)
   job = machine.hold(none, 1, :waits)
   parent = if is_nested { machine.hold(job, 1, :waits) } else { job }
-  laid =
-    pipeline.lay(edit machine, parent, if hope == :named_pipes { disk_mount } else { pipe_mount })
+  mount = if hope == :named_pipes { disk_mount } else { pipe_mount }
+  laid = pipeline.lay(edit machine, parent, mount, if hope == :time_limit { 1m } else { none })
   count = laid.stages.size
   match hope {
     some(:stranger(pick)) => {
@@ -134,7 +142,7 @@ test "a pipeline is stopped just when it can never go on, and then as a whole" (
       spawn(Fake { ..process, state: manner.state, asleep_in: manner.asleep_in })
     }
     some(:quiet_parent) => machine.behave(parent, :dozes)
-    some(:named_pipes) | none => {}
+    some(:named_pipes | :time_limit) | none => {}
   }
 
   if not has_neighbor and hope is not some(:other_job(_)) { machine.end(neighbor) }
