@@ -2,7 +2,7 @@
 // so nothing depends on what a client says about itself, or on a message that might not come.
 import unix
 import ./activity { Activity, Observer, has_efforts }
-import ./branches { Branch, Pause, Request, Tree }
+import ./branches { Branch, Pause, Plan, Request, Tree }
 import ./census { Census, Traces }
 import ./deadline { Instant }
 import ./deadlock { Deadlock, Reprieves, Stages }
@@ -81,6 +81,7 @@ pub fn Broker.run_round(edit self, calls: [Call]) -> Outcome {
   idle = activity.idle(@activities)
   @tree.settle_loans(idle)
   reports: List<Text> = if stages is some(found) { @break_deadlocks(traced, found) } else { [] }
+  if stages is some(found) { @pause_for_standoff(traced, found) }
 
   // Looking may have been slow, so the deadlines are checked just before the grants.
   now = deadline.now()
@@ -114,7 +115,11 @@ fn Broker.observe(edit self, traced: Census) -> Stages? {
   // Following pipes is slow, so it's only sure to be done when a stop depends on it. The second
   // look catches a branch that was woken meanwhile.
   known = Stages { all: @observer.pipelines.stages }.with_dormant(@tree)
-  if deadlock.find(@tree, @blocked_for_good(), known, traced.work(@tree)) is none { return none }
+  work = traced.work(@tree)
+  if deadlock.find(@tree, @blocked_for_good(), known, work) is none
+      and @plan_for_standoff(known, work) is none {
+    return none
+  }
 
   @observer.follow_pipes(@tree, traced)
   @activities = @observer.observe(@tree, traced)
@@ -187,11 +192,40 @@ fn Broker.pause_for_deadlock(
     }
   }
 
-  choices = @suspender.choices(@tree)
-    .filter(id => @activities.get(id) == :blocked and not stages.all.has(id))
-  plan = @reprieves.plan(@tree, found, choices, work) else return false
+  plan = @reprieves.plan(@tree, found, @blocked_choices(stages), work) else return false
   @tree.begin_pause(plan.tops, Pause { request: plan.request, is_for_deadlock: true })
   true
+}
+
+fn Broker.blocked_choices(self, stages: Stages) -> List<Id> {
+  @suspender.choices(@tree).filter(id => @activities.get(id) == :blocked and not stages.all.has(id))
+}
+
+// A *standoff* would be a deadlock, but that a request in it will give up. It's no reason for a
+// stop. But a pause loses no work, and gets a request its slots just as if it had no limit.
+fn Broker.pause_for_standoff(edit self, traced: Census, stages: Stages) {
+  claim if (old @observer).has_seen(old @tree) { @observer.has_seen(@tree) }
+  claim before Tree.begin_pause(tree, tops, _) {
+    every id in tops {
+      tree.is_pausable(id) and (old @activities).get(id) == :blocked and not stages.all.has(id)
+    }
+  }
+
+  if not @tree.suspending().is_empty() { return }
+  plan = @plan_for_standoff(stages, traced.work(@tree)) else return
+  @tree.begin_pause(plan.tops, Pause { request: plan.request, is_for_deadlock: true })
+}
+
+// Branches don't take turns at being paused, as they may in a deadlock. That could leave the one
+// that would have given up suspended, and so end in a stop.
+fn Broker.plan_for_standoff(self, stages: Stages, work: Map<Id, Duration>) -> Plan? {
+  proved require every id, _ in @tree.branches { work.has(id) }
+
+  if @tree.above_timed_waits().is_empty() { return none }
+  choices = @blocked_choices(stages)
+  if choices.is_empty() { return none }
+  found = try deadlock.find(@tree, @blocked(), stages.with_dormant(@tree), work)
+  deadlock.fresh_plan(@tree, found, choices, work)
 }
 
 // Shares are only compared while no other pause is about to change them.

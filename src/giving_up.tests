@@ -160,3 +160,36 @@ test "a limit below a paused branch doesn't keep a deadlock from being broken" {
   _ = machine.ask(second, 6)
   expect machine.victims_after(3s).size == 1
 }
+
+test "pausable ensembles make way for each other's requests as if those had no limits" {
+  var machine = Machine.new(4)
+  job = machine.hold(none, 1, :waits, pausable: true)
+  ensembles = List.filled_by(2, _ => machine.hold(job, 2, :waits))
+  first = machine.ask(ensembles[0], 4, max_wait: if each(true, false) { 1m } else { none })
+  second = machine.ask(ensembles[1], 4, max_wait: 1m)
+  machine.run_for(1500ms)
+  expect machine.is_running(first) and machine.suspended_branches() == [ensembles[1]]
+  machine.end(ensembles[0])
+  machine.run_for(1s)
+  expect machine.is_running(second) and machine.suspended_branches() == []
+}
+
+test "if pausing wouldn't help, they're neither paused nor stopped" {
+  var machine = Machine.new(6)
+  jobs = List.filled_by(3, at => machine.hold(none, 2, :waits, pausable: at == 0))
+  requests = jobs.map(job => machine.ask(job, 5, max_wait: 5s))
+  machine.run_for(6s)
+  expect machine.suspended_branches() == [] and requests.all(id => machine.has_given_up(id))
+}
+
+test "branches that could only take turns aren't driven to a stop while one is going to give up" {
+  var machine = Machine.new(6)
+  parents = List.filled_by(2, _ => machine.hold(none, 1, :waits))
+  first = machine.hold(parents[0], 4, :waits, pausable: true)
+  request = machine.ask(first, 6, max_wait: 20s)
+  second = machine.ask(parents[1], 4, :waits, pausable: true)
+  machine.run_for(2s)
+  _ = machine.ask(second, 6)
+  machine.run_for(20s)
+  expect machine.has_given_up(request) and machine.suspended_branches() == [second]
+}

@@ -23,23 +23,38 @@ pub fn Reprieves.plan(
   }
 
   if choices.is_empty() { return none }
-  causes = tree.branches.values().filter(each => {
-    each.lacks_slots() and each.parent() is some(parent) and found.stuck.has(parent)
-  })
-
-  in_line = causes.filter(each => each.wants_slots())
-  fresh = in_line.filter(each => each.pausing.own?.is_for_deadlock != true).map(each => each.id)
-  if cheapest_pauses(tree, found, choices, fresh, work) is some(plan) { return plan }
+  if fresh_plan(tree, found, choices, work) is some(plan) { return plan }
 
   // One that was paused for a deadlock is still blocked when it resumes. If that has been tried and
   // has got nothing granted, two such branches would only take turns for ever.
+  causes = waits_within(tree, found)
   amid = causes.filter(each => each.phase is :waiting).map(each => each.id)
   @tried_amid.retain((id, _) => tree.branches.has(id))
-  blocked =
-    in_line.map(each => each.id).filter(id => not fresh.has(id) and @tried_amid.get(id) != amid)
+  blocked = causes
+    .filter(each => each.wants_slots() and not is_fresh(each) and @tried_amid.get(each.id) != amid)
+    .map(each => each.id)
   plan = try cheapest_pauses(tree, found, choices, blocked, work)
   @tried_amid[plan.request] = amid
   plan
+}
+
+// This makes no pauses for a branch that was itself paused for a deadlock.
+pub fn fresh_plan(tree: Tree, found: Deadlock, choices: [Id], work: Map<Id, Duration>) -> Plan? {
+  proved require every id in found.stuck { tree.branches.has(id) }
+  claim if result is some(plan) {
+    every id in plan.tops { choices.has(id) }
+  }
+
+  fresh = waits_within(tree, found).filter(each => each.wants_slots() and is_fresh(each))
+  cheapest_pauses(tree, found, choices, fresh.map(each => each.id), work)
+}
+
+fn is_fresh(wait: Branch) -> Bool { wait.pausing.own?.is_for_deadlock != true }
+
+fn waits_within(tree: Tree, found: Deadlock) -> List<Branch> {
+  tree.branches.values().filter(each => {
+    each.lacks_slots() and each.parent() is some(parent) and found.stuck.has(parent)
+  })
 }
 
 // Starts with every choice, and spares each that isn't needed, from the dearest down.
