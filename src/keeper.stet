@@ -10,6 +10,7 @@ import unix
 import ./anchor
 import ./branches { Request }
 import ./client
+import ./deadline { Seconds }
 import ./identity { Identity }
 import ./ledger { Count }
 import ./procfs
@@ -23,6 +24,9 @@ pub const own_failure: u8 = 125
 // The exit code of a branch that was stopped, which sysexits.h calls a temporary failure.
 const deadlocked: u8 = 75
 
+// The exit code of a request that gave up, which sysexits.h calls an unavailable service.
+const unavailable: u8 = 69
+
 pub data Task {
   program: Text,
   arguments: List<Text>,
@@ -32,6 +36,7 @@ pub data Task {
   caller_waits: Bool,
   caller_polls: Bool,
   pausable: Bool,
+  max_wait: Seconds?,
 }
 
 // The command line for another copy of this program, which this one will only wait for.
@@ -44,10 +49,21 @@ fn Task.relayed(self, folder: Path) -> List<Text> {
     if @caller_polls { "--caller-polls" } else { "--caller-waits" },
   ]
   if @pausable { options.push("--pausable") }
+  if @max_wait is some(seconds) { options.push("--max-wait={seconds}") }
   options + ["--", @program] + @arguments
 }
 
 pub fn run(folder: Path, task: Task) -> u8 {
+  // The command is only run on a grant, and never by a keeper that gives up.
+  claim before supervise(_, _, _, waits_for_orphans) {
+    not waits_for_orphans or last client.call_patiently returned :granted
+  }
+
+  claim before report_giving_up(_, _) { supervise never called }
+  claim before supervise(_, _, _, _) { report_giving_up never called }
+
+  // The process's own start won't do, since it may have been a shell for hours before an `exec`.
+  gives_up_at = task.max_wait.map(seconds => deadline.after(seconds))
   me = procfs.stat(Process.pid()) else fail error.other("/proc can't be read")
   if Exec.adopt_orphans() is :failed(e) { fail error.other("can't adopt orphans: {e}") }
 
@@ -69,13 +85,15 @@ pub fn run(folder: Path, task: Task) -> u8 {
     caller_waits: task.caller_waits,
     caller_polls: task.caller_polls,
     pausable: task.pausable,
+    deadline: gives_up_at,
   }
 
   message: Message = if task.is_job { :start(request) } else { :run(request) }
-  match client.call_patiently(folder, message, expects_broker: not marks.is_empty()) {
+  match client.call_patiently(folder, message, gives_up_at, expects_broker: not marks.is_empty()) {
     :granted => {}
     :refused(reason) => return io.report(own_failure, "slots: {system.unquoted_line(reason)}")
     :stopped(report) => return report_stop(report)
+    :gave_up if task.max_wait is some(seconds) => return report_giving_up(task.size, seconds)
     :gave_up | :finished | :tree(_) => fail error.other("the broker's reply makes no sense")
   }
 
@@ -98,6 +116,11 @@ fn say_farewell(folder: Path, keeper: Identity) -> Text? {
   }
 
   if reply is :stopped(report) { report } else { none }
+}
+
+fn report_giving_up(size: Count, seconds: Seconds) -> u8 {
+  io.print_error("slots: gave up waiting for {wording.slots(size)} after {seconds} s")
+  unavailable
 }
 
 fn report_stop(report: Str) -> u8 {

@@ -5,6 +5,7 @@ import settings
 import unix
 import ./anchor
 import ./daemon
+import ./deadline { Seconds }
 import ./keeper
 import ./ledger { Count }
 import ./viewer
@@ -35,12 +36,16 @@ data Ask {
   caller_waits: Bool,  // promise that the calling process does nothing else until this ends
   caller_polls: Bool,  // promise that it only checks on this until then, however busy it looks
   pausable: Bool,      // let this, or any branch below it, be paused to make room for others
+  max_wait: Seconds?,  // give up, and exit with 69, if the slots haven't come by then
 } where not (caller_waits and caller_polls), "--caller-waits and --caller-polls can't go together"
 
 Slots is cli.Cli { dir as "--dir FOLDER", command as "COMMAND" }
 Show is cli.Cli { watch as "-w --watch" }
 Serve is cli.Cli { slots as "-n --slots N" }
-Ask is cli.Cli { slots as "-n --slots N", name as "--name NAME" }
+
+Ask is cli.Cli {
+  slots as "-n --slots N", name as "--name NAME", max_wait as "--max-wait SECONDS"
+}
 
 const max_label_bytes = 60
 
@@ -56,6 +61,7 @@ fn Ask.task(self, program: Str, args: cli.Rest, is_job: Bool) -> keeper.Task {
     caller_waits: @caller_waits,
     caller_polls: @caller_polls,
     pausable: @pausable,
+    max_wait: @max_wait,
   }
 }
 
