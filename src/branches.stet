@@ -538,15 +538,26 @@ pub fn Tree.withdraw_late(edit self, now: Instant) {
   claim identical(@ledger, old @ledger) and @branches.keys() == (old @branches).keys()
   claim every id, branch in @branches {
     before = (old @branches)[id]
-    is_late = before.phase is :waiting and before.request.deadline is some(time) and time <= now
-    branch == Branch { ..before, has_given_up: before.has_given_up or is_late }
+    branch == Branch { ..before, has_given_up: before.has_given_up or before.is_late(now) }
   }
 
-  for id in @branches.keys() {
+  ids = @branches.keys()
+  for at, id in ids {
+    invariant @branches.keys() == ids
+    invariant every other, branch in @branches {
+      before = (old @branches)[other]
+      is_marked = ids[..at].has(other) and before.is_late(now)
+      branch == Branch { ..before, has_given_up: before.has_given_up or is_marked }
+    }
+
     if @branches[id].deadline() is some(time) and time <= now { @branches[id].has_given_up = true }
   }
 
   proof loans_carry_over(old @branches, @branches, @ledger)
+}
+
+spec fn Branch.is_late(self, now: Instant) -> Bool {
+  @phase is :waiting and @request.deadline is some(time) and time <= now
 }
 
 // Changes how many slots exist, or returns false if more than that are held or being waited for.
