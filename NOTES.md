@@ -4,7 +4,8 @@
 - Should branches that wait for each other count as deadlocked if one of their requests has `--max-wait`?
   The ticket says that it takes its turn as usual, but its caller will wake by itself, so rule 5 forbids a
   stop. For now they're paused as usual if that would help, and are otherwise left until it gives up. So
-  their slots can stand idle for the whole limit, and for ever if they keep asking again.
+  their slots can stand idle for the whole limit, and for ever if they keep asking again. And work that's
+  let in by such a pause can run into a real deadlock, and a stop, as it would have without the limit.
 
 ## Rules that must always hold
 1. Never more slots are handed out than exist, even after the broker restarts. None stays free while a
@@ -153,6 +154,8 @@
 - A client that's suspended, as by Ctrl-Z, only exits once it's continued. Its request is withdrawn on time,
   and the tree says "gave up waiting". If it was granted in time, it runs its command however late that is.
 - A request below a paused branch gives up on time. That wakes nobody, so it spares nobody from a stop.
+- While branches wait for each other and one's request has `--max-wait`, none is paused for a branch that
+  was itself paused to end such a wait or a deadlock.
 - `--max-wait` isn't affected by setting the date, and doesn't count time for which the machine is asleep.
 - The broker won't start with fewer slots than running jobs hold, or than are needed by a paused branch, a
   request below it or the one that it was paused for. Nor will it with damaged records, or in a folder

@@ -34,13 +34,14 @@ and WORK is the processor time of a branch and everything below it.
 | Command | What it does |
 |-|-|
 | `slots serve [-n N]` | Runs the broker with N slots, by default one for each processor. |
-| `slots start [-n N] [--name NAME] [--pausable] COMMAND…` | Runs a top job on N slots, by default 1. Inside a job, it's the same as `run`. |
-| `slots run [-n N] [--name NAME] [--pausable] COMMAND…` | Runs a command inside a job. It finds N in `$SLOTS_COUNT`. |
+| `slots start [-n N] [--name NAME] [--pausable] [--max-wait SECONDS] COMMAND…` | Runs a top job on N slots, by default 1. Inside a job, it's the same as `run`. |
+| `slots run [-n N] [--name NAME] [--pausable] [--max-wait SECONDS] COMMAND…` | Runs a command inside a job. It finds N in `$SLOTS_COUNT`. |
 | `slots tree [--watch]` | Shows who holds what, and why others wait. |
 
 Each needs the broker's folder, from `SLOTS_DIR` or `--dir`. Put it on a local disk, and keep it for
-as long as jobs are running. `start` and `run` exit with their command's code, or with 75 if it was
-stopped to break a deadlock, 125 if the request failed, and 126 or 127 if it couldn't be run.
+as long as jobs are running. `start` and `run` exit with their command's code, or with 69 if the
+request gave up waiting, 75 if it was stopped to break a deadlock, 125 if the request failed, and 126 or
+127 if it couldn't be run.
 
 `start` and `run` can also say what their caller does meanwhile, where the kernel doesn't show it. On a
 top job these do nothing, and using both is a usage error, with exit code 2.
@@ -52,6 +53,28 @@ top job these do nothing, and using both is a usage error, with exit code 2.
 - **`--caller-waits`** is needed if the caller is an event loop or a thread pool that does nothing but
   wait for the command, as with Python's `capture_output`. Without it such a parent is never stopped,
   and a deadlock that involves it stays in the tree as "idle, but may wake by itself".
+
+## Giving up
+
+`--max-wait SECONDS` limits how long a request waits to start. SECONDS is a whole number from 1 to 86400,
+and anything else is a usage error.
+
+    slots run -n 4 --max-wait 60 solver || slots run -n 2 solver
+
+A request that hasn't been granted by then gives up, at most a second later. It's withdrawn, its command is
+never run, and slots that were being saved for it go to others. The client exits with 69, and writes
+"slots: gave up waiting for 4 slots after 60 s" to standard error. `||` also catches a solver that ran and
+failed, so test for 69 if that matters.
+
+- Until then it takes its turn as usual. Its state in the tree ends with the time left, as in
+  "; gives up in 12 s".
+- The time counts from when the client started, and runs on through a restart or with no broker. A request
+  that would fail at once still does, with 125.
+- Requests below it don't inherit the limit. Once its command has started, the limit has no more effect,
+  even if the branch is paused.
+- **A wait with a limit isn't a deadlock,** since its caller will wake by itself. Branches that are waiting
+  for each other's slots are still paused if that gets one of their requests granted. Otherwise they all
+  wait until it gives up, and nothing is stopped.
 
 ## Pausing
 
@@ -173,6 +196,8 @@ The protocol is one line of JSON each way, and is in src/protocol.stet. NOTES.md
 - A job can cheat on purpose. One that kills its own client and sheds its marks frees its slots, and can
   start new top jobs. A process that poses as an anchor isn't counted or paused.
 - A bare `alarm` doesn't spare a job from being stopped, since the kernel doesn't show it. `timeout` does.
+- Jobs that wait for each other's slots with `--max-wait` keep those idle until one gives up. If they just
+  ask again in a loop, that can go on for ever.
 - A deadlock that involves an event loop isn't broken without `--caller-waits`.
 - Nor is a pipeline's, for as long as the branch that has the whole pipeline may wake by itself. If that
   polls for the pipeline's end, the hang lasts for ever.
@@ -188,6 +213,7 @@ how much work each has done, whether it's computing, quiet, waiting or blocked, 
 and which branches are stages. Finding those is only tested, and so is the effect of `--caller-polls`.
 
 A paused branch counts here as a request, for all that it needs, and the requests below it don't count.
+Nor does a request that has given up.
 
 **Slots and loans**
 - The free slots and the held slots always add up to the number that exist. Just the running branches
@@ -213,6 +239,16 @@ A paused branch counts here as a request, for all that it needs, and the request
 - The broker sends no signal, and no reply but a refusal, until a save has succeeded for every round so
   far. That each goes to the right process is only tested.
 
+**Giving up**
+- When the broker checks the deadlines, it withdraws just the requests that are still waiting to start and
+  whose own time is up. It never grants one that's marked as withdrawn, and only tells a client to give up
+  if its request is so marked and has no slots.
+- A client only runs its command once it has been told that it's granted, and never both runs it and
+  reports giving up.
+- No running branch is stopped while a request with a limit is waiting its turn below it.
+- When a client gives up, with or without a broker, is only tested. So is that the mark stays, and that
+  slots come back if they were granted to a client that had stopped listening.
+
 **Fairness,** one grant at a time
 - Requests are taken in order of the slots that their jobs count as holding, as "How it decides" says,
   after any that others were paused for. One is only passed over if it doesn't fit, or if another that
@@ -234,7 +270,8 @@ A paused branch counts here as a request, for all that it needs, and the request
 **Deadlocks**
 - A deadlock is only found when some blocked branches have nothing below them but each other and
   waiting requests, none of which could fit however the slots were lent. The search finds every such set
-  that has the parent of each stage in it. That the broker acts on each is only tested.
+  that has the parent of each stage in it. For a stop, a branch doesn't count as blocked while a request with
+  a limit is waiting its turn below it. That the broker acts on each is only tested.
 - The victim, and every branch below it, is waiting for slots, was found blocked, or is below a paused
   branch. A parent is only found blocked on its descendants after two looks have shown the same sleeping
   threads. For a wait on another branch's pipe that's only tested, but each branch at its other end is
@@ -252,8 +289,8 @@ A paused branch counts here as a request, for all that it needs, and the request
 
 **Pauses**
 - Only pausable branches are chosen, and none that was found to be a stage. For a fair share they're other
-  jobs', and the request is one that didn't fit. For a deadlock they were found blocked. Which of those are
-  chosen, for which request and when, is only tested.
+  jobs', and the request is one that didn't fit. For a deadlock, or waits that would be one but for a
+  limit, they were found blocked. Which of those are chosen, for which request and when, is only tested.
 - A pause only releases slots after two looks in a row have shown the same threads, all found suspended.
   It takes none from a branch that isn't marked as being in a pause.
 - Only processes that were found in a marked branch are picked to be suspended. Only clients, and
