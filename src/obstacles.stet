@@ -17,8 +17,6 @@ fn Turns.note_obstacles(edit self, tree: Tree, idle: Set<Id>, efforts: Map<Id, E
 
   var (own_job, other_jobs) = @outlooks(tree, efforts, @workload(tree, efforts))
   for id in wide {
-    invariant own_job.is_for(tree) and other_jobs.is_for(tree)
-
     depth = reach_across_jobs(edit own_job, edit other_jobs, tree, id, efforts) else continue
     if depth == 0 or depth == other_jobs.deepest { continue }
     edit obstacles = @obstacles.get_or_insert(id, Map())

@@ -170,7 +170,6 @@ proof fn grant_keeps_loans(
     account.size - account.kept <= kept_below(branches, after, top)
   } by {
     if branches[id].ancestors.has(top) {
-      slots_around(branches, before, top)
       slots_around(branches, after, top)
       prove kept_outside(branches, after, top) <= kept_outside(branches, before, top)
     } else {

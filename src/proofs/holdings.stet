@@ -108,7 +108,6 @@ proof fn none_leaves_more(tree: Tree, staying: Set<Id>, held: fn(Id) -> Int, wai
     <= room_left(tree, staying, lenders)
 
   others = ids.filter(id => not lenders.has(id))
-  prove is_whole(tree, others)
   none_keeps_less(tree, staying, held, others, 0)
   branches.ancestors_differ(tree, wait)
   split_off(tree, lenders, others, held)
