@@ -209,33 +209,38 @@ The protocol is one line of JSON each way, and is in src/protocol.stet. NOTES.md
 ## What's proved, and what's only tested
 
 The proofs start from what the broker has *found* in /proc: which processes belong to which branch,
-how much work each has done, whether it's computing, quiet, waiting or blocked, who has each pipe,
-and which branches are stages. Finding those is only tested, and so is the effect of `--caller-polls`.
+how much work each has done, whether it's computing, quiet, waiting, blocked or suspended, who has each
+pipe, and which branches are stages. Finding those is only tested, and so is the effect of `--caller-polls`.
+REVIEWS.md has cases in which a stage is missed, and in which a finished job is taken to be running.
 
-A paused branch counts here as a request, for all that it needs, and the requests below it don't count.
-Nor does a request that has given up.
+The broker works in *rounds*: it looks at /proc, recovers slots, checks for deadlocks and deadlines, and makes
+the grants that are due. The rules below are about those steps. That each round takes them all is only tested.
+
+Below, a paused branch counts as one waiting request, for all the slots that it needs. Requests below it don't
+count as waiting, and nor does one that has given up.
 
 **Slots and loans**
-- The free slots and the held slots always add up to the number that exist. Just the running branches
-  hold any, and a client never has two branches.
-- A request is refused, or waits on its own client's branch. It's answered as granted just when that
-  branch has its slots and hasn't been stopped.
+- The free slots and the held slots always add up to the number that exist. Slots that a parent is short of
+  aren't in that count. Just the running branches hold any, and a client never has two branches.
+- A client is told that it's granted just when its own branch has its slots and hasn't been stopped.
+  Which requests are refused is only tested.
 - A grant gives a branch all the slots that it asked for, and takes none from another branch, unless
   that's an ancestor that was found idle.
 - Whatever a branch has lent is with its own descendants, and it has all of it back once nothing is
   running below it. When loans are settled, an idle parent keeps just the slots that they aren't using.
-- No request is left waiting after a round if its idle ancestors could lend it all that it needs, not
-  counting those from which a request that doesn't fit could borrow. That only a request *ahead* of it
-  can keep it from those, and does, is only tested.
+- No request is left waiting after a round if its idle ancestors could lend it all that it needs. The
+  exception is where a request that doesn't fit yet could borrow from the same ancestors. That the loan
+  is then saved just if that request is ahead of it is only tested.
 - A parent that's short gets one slot at a time, which is free or is an idle ancestor's. If one is left
   short after a round, either no slot is free or a wide request doesn't fit. That the free slots are then
   really being saved for it, and that saved slots stay saved, is only tested.
-- Recovery never ends the grant of a branch in which a process was found, or may have been missed. It
-  always ends that of any other whose client was found to be gone.
+- Recovery never ends the grant of a running branch in which a process was found, or may have been missed.
+  It always ends that of any other whose client was found to be gone. What becomes of a paused branch that
+  dies is only tested.
 
 **Restarts**
-- What the broker saves reads back with every grant, loan, pause and stop. Opening that file again, setting
-  it against /proc, and remembering whose each process is, are only tested.
+- What the broker saves reads back with every grant, loan, pause and stop, but not the queue. Opening
+  that file again, setting it against /proc, and remembering whose each process is, are only tested.
 - The broker sends no signal, and no reply but a refusal, until a save has succeeded for every round so
   far. That each goes to the right process is only tested.
 
@@ -259,50 +264,52 @@ Nor does a request that has given up.
   slot while one in a job with a smaller share is short too. Nor does it while such a job has a request
   waiting, unless some request doesn't fit. That it goes ahead of its own job's requests, and of jobs
   with larger shares, is only tested.
-- Suppose that some branches are running with no request waiting below them, and aren't blocked on a
-  pipe. Suppose too that a wide request would fit once those had ended, apart from any that the broker
-  has noted as still launching solvers.
-  Then no request that ranks after it gets a free slot. That leaves out a wide request that may be held
-  back itself, for one that ranks no later and needs more than those to end, or that it was paused for.
-  Noting who is launching, and whose ensembles have stood in the way, is only tested.
+- Slots are saved up for a wide request that would fit once the running solvers had ended: no request that
+  ranks after it gets a free slot. A solver here is a branch that has no request waiting below it, isn't blocked
+  on a pipe, and isn't still launching others. The exception is a wide request that may be held back itself,
+  for one that's waiting for ensembles or that it was paused for. Noting who is launching, and whose
+  ensembles have stood in the way, is only tested.
 - If any request is left waiting after a round, some request doesn't fit.
 
 **Deadlocks**
 - A deadlock is only found when some blocked branches have nothing below them but each other and
   waiting requests, none of which could fit however the slots were lent. The search finds every such set
   that has the parent of each stage in it. For a stop, a branch doesn't count as blocked while a request with
-  a limit is waiting its turn below it. That the broker acts on each is only tested.
+  a limit is waiting its turn below it. That each deadlock is then broken is only tested.
 - The victim, and every branch below it, is waiting for slots, was found blocked, or is below a paused
   branch. A parent is only found blocked on its descendants after two looks have shown the same sleeping
   threads. For a wait on another branch's pipe that's only tested, but each branch at its other end is
   waiting, paused or blocked.
-- The victim is never a stage.
-- The victim is one of a set whose stop would end the deadlock, and has the least work in that set.
-  None of the set could be spared by stopping branches with less work instead. All this is among the
-  branches whose end would leave more room for a request outside them, with the nearest branch that isn't
-  a stage in the place of each that is.
+- The victim is never a branch that was found to be a stage.
+- The candidates for a stop are the branches whose end would leave more room for a request outside them,
+  with the branch that has its whole pipeline in the place of each stage. No candidate is stopped if stopping
+  those with less work would end the deadlock. If several have to go, the one with the least work goes first.
 - Only such a victim is ever stopped, and that marks just it and what's below it. Each stop has a report
   that names every stuck branch and every request below one, and those are a deadlock by themselves.
   The report's numbers, what it says of pipes, and its delivery, are only tested.
-- Only processes that were found in a stopped branch are picked to be signaled. That a deadlock which
-  is found does get a stop, and that all its victim's processes are signaled, is only tested.
+- Only processes that were found in a stopped branch are picked for SIGTERM or SIGKILL. That all of them
+  get it is only tested.
 
 **Pauses**
 - Only pausable branches are chosen, and none that was found to be a stage. For a fair share they're other
   jobs', and the request is one that didn't fit. For a deadlock, or waits that would be one but for a
   limit, they were found blocked. Which of those are chosen, for which request and when, is only tested.
-- A pause only releases slots after two looks in a row have shown the same threads, all found suspended.
-  It takes none from a branch that isn't marked as being in a pause.
+- A pause only releases slots after two looks in a row have found the same threads suspended, and it takes
+  none from a branch that isn't marked as being in a pause. That the looks cover all the paused work is
+  only tested.
 - Only processes that were found in a marked branch are picked to be suspended. Only clients, and
   processes that were found in an unmarked branch, are picked to be continued. That just the chosen branches
   and those below them are marked, until they have slots again, is only tested. So is that every process
   gets its signal.
 - That the slots which are shared out on resuming are just those that were granted is checked on every call.
 - A branch is only stopped after a search for pauses has found none. That the search misses none is only tested.
+- Nothing proves that paused work resumes in the end. REVIEWS.md has a case with a lock in which it doesn't.
 
 **Crashes**
-- The scheduler and the search for a deadlock always end, and don't panic while memory and a count of
-  2^56 grants last. Nor does recovering slots, settling loans, or marking and reporting a stop.
+- Each pass over the waiting requests, and each search for a deadlock, ends. A round may repeat those, and
+  that it ends is only tested.
+- Neither panics while memory and a count of 2^56 grants last. Nor does recovering a running branch's slots,
+  settling loans, or marking and reporting a stop.
 - The rest of the broker, such as tracing processes, pausing, resuming and drawing the tree, has guards that
   are checked at run time. One that failed would end the broker, and the jobs would wait for the next.
 
