@@ -1,11 +1,7 @@
 # Notes
 
 ## Open questions
-- Should branches that wait for each other count as deadlocked if one of their requests has `--max-wait`?
-  The ticket says that it takes its turn as usual, but its caller will wake by itself, so rule 5 forbids a
-  stop. For now they're paused as usual if that would help, and are otherwise left until it gives up. So
-  their slots can stand idle for the whole limit, and for ever if they keep asking again. And work that's
-  let in by such a pause can run into a real deadlock, and a stop, as it would have without the limit.
+None.
 
 ## Rules that must always hold
 1. Never more slots are handed out than exist, even after the broker restarts. None stays free while a
@@ -88,9 +84,9 @@
 - `start` and `run` return only when everything that their command started has ended.
 - A command has to be a program, or a script with a `#!` line. It gets no variables that begin `STET_`.
 - A client passes on to its command each signal that would end it, such as SIGTERM or SIGUSR1, so one
-  that's sent to their process group may arrive twice. It ignores SIGINT and SIGQUIT while the command
-  runs, since a terminal sends those to both. If it's killed, so is the command's first process, and
-  the others hold the slots as orphans.
+  that's sent to their process group may arrive once more for each level of nesting. It ignores SIGINT and
+  SIGQUIT while the command runs, since a terminal sends those to both. If it's killed, so is the command's
+  first process, and the others hold the slots as orphans.
 - A command gets `SLOTS_DIR`, `SLOTS_COUNT` and `SLOTS_BRANCH`. Unless it has a real limit on file
   size, it gets a soft one of over two exabytes, which names its branch as `SLOTS_BRANCH` does. An
   orphan is only lost if its client is killed, it has shed both, and no broker ever saw it.
@@ -154,8 +150,9 @@
 - A client that's suspended, as by Ctrl-Z, only exits once it's continued. Its request is withdrawn on time,
   and the tree says "gave up waiting". If it was granted in time, it runs its command however late that is.
 - A request below a paused branch gives up on time. That wakes nobody, so it spares nobody from a stop.
-- While branches wait for each other and one's request has `--max-wait`, none is paused for a branch that
-  was itself paused to end such a wait or a deadlock.
+- Branches that wait for each other aren't deadlocked while one's request has `--max-wait`. None is then
+  paused for a branch that was itself paused to end such a wait or a deadlock. Work that a pause lets in
+  can still run into a real deadlock, and a stop, as it would have without the limit.
 - `--max-wait` isn't affected by setting the date, and doesn't count time for which the machine is asleep.
 - The broker won't start with fewer slots than running jobs hold, or than are needed by a paused branch, a
   request below it or the one that it was paused for. Nor will it with damaged records, or in a folder
