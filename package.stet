@@ -8,3 +8,4 @@ limits src/main.stet
   may connect to $--dir, $SLOTS_DIR
   may run anything
   only src/keeper may use exec.any_program
+  only src/home, src/records, src/anchor may use files except files.read
