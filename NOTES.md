@@ -31,6 +31,7 @@ None.
 11. A request either runs its command or gives up, never both, and one that gave up is left holding no slot.
 12. Only a request with its own `--max-wait` gives up, and only while it's waiting to start. It does so no
     earlier than that long after its client started, and at most a second later, with or without a broker.
+13. The broker never deletes or changes a file that it didn't write.
 
 ## Other rules
 - `slots start` asks the broker, and then runs the job itself, so that the job has its user's terminal,
@@ -157,3 +158,6 @@ None.
 - The broker won't start with fewer slots than running jobs hold, or than are needed by a paused branch, a
   request below it or the one that it was paused for. Nor will it with damaged records, or in a folder
   that another broker is using or that other users can change. It exits if it can't save.
+- A file counts as the broker's by what's in it. So an exact copy of a record, under another boot's name, is
+  cleared away, and any stale socket named `socket` is replaced. An old record that a power cut left
+  incomplete is kept. An empty `stops.log` isn't added to, so remove or rename the log to begin a new one.

@@ -43,6 +43,11 @@ as long as jobs are running. `start` and `run` exit with their command's code, o
 request gave up waiting, 75 if it was stopped to break a deadlock, 125 if the request failed, and 126 or
 127 if it couldn't be run.
 
+The folder can have your own files too. The broker writes `socket`, `stops.log`, and the records
+`state-BOOT.json` and `traces-BOOT.json`, where BOOT is the UUID that Linux gives each boot. It clears away an
+earlier boot's record only if both the name and the contents are a record's. If a file of yours has a name
+that it needs, it refuses to start, or for `stops.log` reports stops only on standard error.
+
 `start` and `run` can also say what their caller does meanwhile, where the kernel doesn't show it. On a
 top job these do nothing, and using both is a usage error, with exit code 2.
 

@@ -33,7 +33,6 @@ data Caller { pid: Int, accepted_at: MonotonicTime, received: List<u8> = [] }
 type Daemon {
   broker: Broker,
   records: Records,
-  stop_log: Path,
   connections: Conns<Key>,
   max_waiting: Size,
   last_key: Key = 0,
@@ -64,7 +63,6 @@ pub fn serve(folder: Path, capacity: Count) {
   var daemon = Daemon {
     broker: Broker.new(file.load(capacity), file.traces),
     records: file,
-    stop_log: "{folder}/stops.log",
     connections: Conns<Key>.new(limits),
     max_waiting: max_connections / 2,
   }
@@ -217,7 +215,7 @@ fn Daemon.run_round(edit self, calls: [(Key, Call)]) {
 
 fn Daemon.log_stop(self, report: Str) {
   io.print_error(report)
-  io.append_lines(@stop_log, "{report}\n") catch e { Log.line("can't log the stop: {e}") }
+  @records.log_stop(report) catch e { Log.line("can't log the stop: {e}") }
 }
 
 fn Daemon.reply(edit self, key: Key, reply: Reply) {

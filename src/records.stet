@@ -1,7 +1,11 @@
-// Keeps the granted slots in a file, and their processes in another, for the next broker.
+// Keeps the granted slots in a file, and their processes in another, for the next broker. It also
+// keeps the log of stops. The folder may have the user's files too, under any names.
 import error
+import file_details
 import io
 import json { Json }
+import time
+import uuid
 import ./branches { Saved, Tree, has_same_grants }
 import ./census { Census, Traces }
 import ./identity { Identity }
@@ -12,6 +16,7 @@ pub type Records {
   written: Text = "",
   traces_file: Path,
   pub readonly traces: Traces,  // what's in that file, which may include processes that have ended
+  stop_log: Path,
 }
 
 data Trace { process: Identity, keeper: Identity }
@@ -23,12 +28,46 @@ SavedTraces is Json { is_saved = true }
 pub fn Records.open(folder: Path) -> Records {
   boot = boot_id()
   for name in io.list_names(folder) {
-    ("state" | "traces", some(rest)) = name.cut('-') else continue
-    if rest.ends_with(".json") and rest != "{boot}.json" { io.remove("{folder}/{name}") }
+    (kind, some(rest)) = name.cut('-') else continue
+    its_boot = rest.strip_suffix(".json") else continue
+    file: Path = "{folder}/{name}"
+    if its_boot == boot or uuid.parse(its_boot) is none { continue }
+
+    // One that can't be read isn't known to be the broker's.
+    if (is_record(file, kind) catch _ { false }) { io.remove(file) }
   }
 
   traces_file: Path = "{folder}/traces-{boot}.json"
-  Records { file: state_file(folder), traces_file, traces: read_traces(traces_file) }
+  Records {
+    file: state_file(folder),
+    traces_file,
+    traces: read_traces(traces_file),
+    stop_log: "{folder}/stops.log",
+  }
+}
+
+// Whether a file has just what a broker saves.
+fn is_record(file: Path, kind: Str) -> Bool {
+  match kind {
+    "state" => has_json<Saved>(file, `{"capacity":`)
+    "traces" => has_json<SavedTraces>(file, `{"traces":[{"process":`)
+    else => false
+  }
+}
+
+// The `opening` saves reading all of a huge file that's something else.
+fn has_json<T: Json + Owned>(file: Path, opening: Str) -> Bool {
+  if not first_bytes(file).starts_with(opening) { return false }
+  contents = io.read(file)
+  _ = json.decode_strict<T>(contents) catch _ { return false }
+  true
+}
+
+// A broker only writes plain files, so this has nothing for a link, a folder or a pipe.
+fn first_bytes(file: Path) -> List<u8> {
+  details = file_details.metadata(file, false) else return []
+  if details.kind is not :file { return [] }
+  io.open(file).read_exact(0, min(details.size, 64)) else []
 }
 
 fn boot_id() -> Text { io.read_text("/proc/sys/kernel/random/boot_id").trim() }
@@ -39,18 +78,27 @@ fn state_file(folder: Path) -> Path { "{folder}/state-{boot_id()}.json" }
 pub fn last_saved(folder: Path) -> Tree? { restore(io.read(state_file(folder))) }
 
 fn read_traces(file: Path) -> Traces {
-  contents = io.read(file) catch io.Error { reason: :missing, .. } { return Map() }
+  contents = read_record(file, "traces") else return Map()
   saved = json.decode<SavedTraces>(contents) catch _ { fail damaged(file) }
   Map.of(saved.traces, each => (each.process, each.keeper))
 }
 
+// Returns none if the file is missing. It fails if it's something else, which a save would replace.
+fn read_record(file: Path, kind: Str) -> List<u8>? {
+  if not io.exists(file) { return none }
+  if not is_record(file, kind) { fail damaged(file) }
+  io.read(file)
+}
+
 fn damaged(file: Path) -> error.Error {
-  error.other("{file.display()} is damaged. Remove it once every job has ended")
+  error.other(
+    "{file.display()} is damaged, or isn't the broker's. Remove it once every job has ended"
+  )
 }
 
 // Returns the branches that are still alive. Fails rather than guess at what they hold.
 pub fn Records.load(self, capacity: Count) -> Tree {
-  contents = io.read(@file) catch io.Error { reason: :missing, .. } { return Tree.new(capacity) }
+  contents = read_record(@file, "state") else return Tree.new(capacity)
   var tree = restore(contents) else fail damaged(@file)
   if not tree.has_sound_pauses() { fail damaged(@file) }
 
@@ -94,4 +142,16 @@ pub fn Records.save_traces(edit self, traces: Traces) {
   saved = SavedTraces { traces: traces.map((process, keeper) => Trace { process, keeper }) }
   io.save(@traces_file, json.encode(saved), durable: false)
   @traces = traces
+}
+
+// Fails rather than add to a file that doesn't begin with a stop.
+pub fn Records.log_stop(self, report: Str) {
+  if io.exists(@stop_log) {
+    (stamp, rest) = first_bytes(@stop_log).cut_bytes(": stopped #")
+    if rest is none or time.parse(stamp) is none {
+      fail error.other("{@stop_log.display()} isn't the broker's")
+    }
+  }
+
+  io.append_lines(@stop_log, "{report}\n")
 }

@@ -194,7 +194,8 @@ fn Theirs.put(self, path: Path) -> Text? {
       return none
     }
     :link => {
-      file_details.make_symlink("state-{first}.json", path)
+      io.save("broker/state.json", record(true))
+      file_details.make_symlink("state.json", path)
       return none
     }
   }
@@ -212,6 +213,11 @@ fn serve_again() {
   var records = boot(second)
   records.save(records.load(4))
   records.save_traces(Map.of_pairs([(keeper_of(7), keeper_of(6))]))
+  records.log_stop(report()) catch _ {}
+}
+
+fn report() -> Text {
+  "{Clock.now()}: stopped #1 sim (pid 101) to break a deadlock."
 }
 
 test "whatever a user keeps in the folder stays as it is, and the broker's old records go" (
@@ -237,4 +243,10 @@ test "whatever a user keeps in the folder stays as it is, and the broker's old r
   }
 
   expect not io.exists(first_state()) and not io.exists(first_traces())
+}
+
+test "the log of stops goes on from one broker to the next" {
+  line = report()
+  for name in [first, first, second] { boot(name).log_stop(line) }
+  expect io.read_text("broker/stops.log") == "{line}\n".repeat(3)
 }
