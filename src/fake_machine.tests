@@ -71,6 +71,17 @@ pub fn Machine.hold(
   id
 }
 
+// Has it be that a nested branch's client had a child, and so handed the request to a copy of
+// itself. Returns the first copy, which is the keeper's parent.
+pub fn Machine.relay(self, id: Id) -> Fake {
+  parent = @broker.tree.branches[id].parent() else panic("it's nested")
+  relay = Fake { pid: 3000 + id, parent: command_pid(parent) }
+  spawn(relay)
+  spawn(Fake { pid: keeper_pid(id), parent: relay.pid })
+  io.save("/proc/{keeper_pid(id)}/cmdline", "/proc/self/exe\0run\0")
+  relay
+}
+
 // Starts a job on each free slot.
 pub fn Machine.fill_up(edit self) -> List<Id> {
   @settle()

@@ -1,7 +1,7 @@
 // Pauses for a fair share, from what the kernel shows to who is suspended.
 import system { FakeDisk }
 import ./fake_machine { Machine, command_pid, keeper_pid }
-import ./fake_proc { open_end }
+import ./fake_proc { End, Fake, open_end, spawn }
 import ./ledger { Count, Id }
 
 with Fs, Disk, FileInfo, FileControl = FakeDisk.new()
@@ -116,9 +116,28 @@ test "a stage is only paused along with a branch that has its whole pipeline" {
   stages = launch(edit machine, parent, [1, 1])
   for pid in [keeper_pid(stages[0]), command_pid(stages[0])] { open_end(pid, 1, :writing, 1) }
   for pid in [keeper_pid(stages[1]), command_pid(stages[1])] { open_end(pid, 0, :reading, 1) }
+  if each(false, true) { open_end(machine.relay(stages[0]).pid, 1, :writing, 1) }
+  if each(false, true) { open_end(machine.relay(stages[1]).pid, 0, :reading, 1) }
 
   newcomer = machine.ask(none, 1)
   machine.run_for(3s)
   expect machine.is_running(newcomer)
   expect machine.suspended_branches() == if has_ensemble { [parent] + stages } else { [job + 1] }
+}
+
+test "a solver that's piped to a plain command is only paused alone if its caller has the pipe" {
+  var machine = Machine.new(2)
+  job = machine.hold(none, 1, :waits, pausable: true)
+  [other, stage] = launch(edit machine, job, [1, 1]) else panic("there are two")
+  (near, far) = each((End.writing, End.reading), (End.reading, End.writing))
+  spawn(Fake { pid: 1000, parent: command_pid(job) })
+  open_end(1000, 3, far, 1)
+  for pid in [keeper_pid(stage), command_pid(stage)] { open_end(pid, 4, near, 1) }
+  if each(false, true) { open_end(machine.relay(stage).pid, 4, near, 1) }
+  is_shared = each(false, true)
+  if is_shared { open_end(command_pid(job), 4, near, 1) }
+
+  _ = machine.ask(none, 1)
+  machine.run_for(3s)
+  expect machine.suspended_branches() == if is_shared { [stage] } else { [other] }
 }

@@ -283,6 +283,7 @@ test "a deadlocked branch is stopped alone just when it isn't a stage of a pipel
   (near, far) = each((End.writing, End.reading), (End.reading, End.writing))
   (is_shared, is_named) = each((false, false), (true, false), (false, true))
   may_wake = each(true, false)
+  is_relayed = each(false, true)
   var machine = Machine.new(5)
   dear = machine.hold(none, 2, :waits)
   spawn(Fake { pid: command_pid(dear), parent: keeper_pid(dear), ticks: 500 })
@@ -305,6 +306,7 @@ test "a deadlocked branch is stopped alone just when it isn't a stage of a pipel
   mount = if is_named { disk_mount } else { pipe_mount }
   for process in others { open_end(process.pid, 3, far, 1, mount) }
   for process in processes_of(hoarder, job) { open_end(process.pid, 4, near, 1, mount) }
+  if is_relayed { open_end(machine.relay(hoarder).pid, 4, near, 1, mount) }
   if is_shared { open_end(command_pid(job), 4, near, 1, mount) }
   for id in [dear, hoarder] { _ = machine.ask(id, 4) }
 
