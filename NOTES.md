@@ -105,6 +105,7 @@ None.
   in its job. It isn't if its caller has that pipe too, as in `x=$(slots run …)` or `{ …; } | tee log`,
   unless it's writing to another `slots run`. If such a stage is deadlocked on its own requests, and the
   branch around it may wake, then after 5 s another branch is stopped if that would end the deadlock.
+- A process substitution on `slots run` itself is such a pipe. That includes `2> >(tee err >&2)` by itself.
 - A victim is chosen from the branches whose end would leave more room for a request outside them,
   with the nearest branch that has its whole pipeline in the place of each stage.
   It's only stopped if those with less work couldn't take its place, even all together. One with less

@@ -71,7 +71,7 @@ pub fn run(folder: Path, task: Task) -> u8 {
   // new branch. So a fresh copy of this program, which has no children, does the keeping.
   if not adopted().is_empty() {
     arguments = task.relayed(folder)
-    return supervise("/proc/self/exe", arguments, shared_start, waits_for_orphans: false)
+    return supervise(procfs.relayed_program, arguments, shared_start, waits_for_orphans: false)
   }
 
   // This comes before the request, since a branch may be paused as soon as it's granted.

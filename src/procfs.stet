@@ -134,6 +134,15 @@ pub fn ProcessStat.is_anchor(self) -> Bool {
     and arguments.contains("\0{anchor_argument}\0")
 }
 
+// A client that has children hands its request to a copy of itself, which it runs by this name.
+pub const relayed_program = "/proc/self/exe"
+
+// The process that ran a keeper's command line, and is waiting to hear how it ends.
+pub fn ProcessStat.caller(self) -> Int? {
+  arguments = read_entry("/proc/{@identity.pid}/cmdline") else []
+  if arguments.starts_with("{relayed_program}\0") { stat(@parent)?.parent } else { @parent }
+}
+
 pub data Snapshot {
   processes: Map<Int, ProcessStat> = Map(),
   zombies: Map<Int, ProcessStat> = Map(),
