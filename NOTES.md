@@ -32,6 +32,7 @@ None.
 12. Only a request with its own `--max-wait` gives up, and only while it's waiting to start. It does so no
     earlier than that long after its client started, and at most a second later, with or without a broker.
 13. The broker never deletes or changes a file that it didn't write.
+14. No stage of a stopped pipeline takes cut-off input for the whole, however busy the machine is.
 
 ## Other rules
 - `slots start` asks the broker, and then runs the job itself, so that the job has its user's terminal,
@@ -112,8 +113,13 @@ None.
   work is spared if the deadlock ends without it. Of two with equal work, the younger is stopped.
 - Work doesn't include that of a finished process whose parent ignores SIGCHLD, since the kernel drops
   it, nor that of a finished orphan whose client was dead.
-- A victim's processes get SIGTERM, and SIGKILL 3 s later. Its slots are held until they're gone.
-- Clients aren't suspended, so a caller never sees its command as stopped. Resuming continues every
+- A victim's processes get SIGTERM, and SIGKILL 3 s after the latest of those. Its slots are held until
+  they're gone.
+- One that can write to an unnamed pipe is kept suspended, and gets no SIGTERM, while another of the victim's
+  can read that pipe. That reader doesn't count if it's the writer's ancestor, or has the writing end too.
+  Stages that feed each other in a ring, and those that feed them, only get SIGKILL. If the broker is killed
+  meanwhile, they stay suspended until the next one ends them.
+- Clients aren't suspended by a pause, so a caller never sees its command as stopped. Resuming continues every
   process of the branch, even one that someone else had suspended.
 - A branch that has inherited the reading end of a pipeline isn't paused alone if the writer is pausable,
   even where its caller has that pipe too.

@@ -188,7 +188,9 @@ of one job share an anchor, and 1000 of those take no longer than others.
   broker's folder.
 - **Pipelines.** One stage is never stopped alone, since the next would take cut-off input for the whole.
   The victim is a branch that has the whole pipeline. One that can never fit, such as
-  `slots run -n 3 a | slots run -n 3 b` on 4 slots, is stopped even if nothing else is waiting.
+  `slots run -n 3 a | slots run -n 3 b` on 4 slots, is stopped even if nothing else is waiting. The stages
+  are suspended, and then ended from the last one back, so that none sees the end of its input. Each gets
+  SIGTERM when those after it have gone, and has 3 s to clean up.
 
 The protocol is one line of JSON each way, and is in src/protocol.stet. NOTES.md has the finer rules.
 
@@ -208,7 +210,19 @@ The protocol is one line of JSON each way, and is in src/protocol.stet. NOTES.md
   polls for the pipeline's end, the hang lasts for ever.
 - A pipe to a log makes an ensemble a stage, since `tee log` can't be told from `wc -l`. So one that's
   started as `slots run ensemble | tee log &` is never paused alone, and if it deadlocks its whole sweep is
-  stopped. **Write `> log` in place of `| tee log` for ensembles.**
+  stopped. So does `2> >(tee log)`. **Write `> log` in place of `| tee log` for ensembles.**
+- **Where the caller has the pipe too, a command isn't a stage,** and may be stopped or paused alone. After a
+  stop its reader takes cut-off input for the whole. That's so for `wc -l < <(slots run …)`,
+  `wc -l <(slots run …)` and `x=$(slots run …)`, and for `timeout 100 slots run … | wc -l`, or the same with
+  /usr/bin/time, a shell function or `{ …; }`. So it is for a named pipe, and for a pipe that leaves the job, as
+  in `slots start … | wc -l`. Write such a pipeline, inside a job, in one of these ways:
+
+      slots run /usr/bin/time ensemble | wc -l             # `slots run` comes first, right at the pipe
+      timeout 100 slots run ensemble > out && wc -l < out  # the result waits for the exit code
+
+  `set -o pipefail` lets a script hear of the stop, but only after the result is written, and not for `<(…)`.
+- A stopped stage's own handler for SIGTERM can still write what it has so far. So can a script that outlives
+  its SIGTERM, and goes on without checking how its commands ended.
 - Work with a process that the broker can't suspend, as under sudo, isn't paused.
 
 ## What's proved, and what's only tested

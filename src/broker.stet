@@ -12,6 +12,7 @@ import ./ledger { Id }
 import ./preemption
 import ./procfs
 import ./protocol { Message, Reply }
+import ./stopping { Stopper }
 import ./suspension { Suspender }
 import ./view
 import ./wording
@@ -29,19 +30,16 @@ pub data Outcome {
   signals: List<(Identity, unix.SignalKind)>,
 }
 
-// How long a stopped branch has to clean up, between SIGTERM and SIGKILL.
-const grace = 3s
-
 pub type Broker {
   pub readonly tree: Tree,
   pub readonly traces: Traces,  // as of the last round
   turns: Turns = Turns.new(),
   observer: Observer = Observer.new(),
   suspender: Suspender = Suspender.new(),
+  stopper: Stopper = Stopper.new(),
   reprieves: Reprieves = Reprieves.new(),
   activities: Map<Id, Activity> = Map(),
   drawing: Text = "",  // the tree, as of the last round in which someone asked for it
-  terminated_at: Map<Id, MonotonicTime> = Map(),
 }
 
 pub fn Broker.new(take tree: Tree, take traces: Traces = Map()) -> Broker {
@@ -96,12 +94,14 @@ pub fn Broker.run_round(edit self, calls: [Call]) -> Outcome {
   Outcome {
     tickets,
     reports,
-    signals: @due_signals(traced) + @suspender.due_signals(@tree, traced),
+    signals: @stopper.due_signals(@tree, traced) + @suspender.due_signals(@tree, traced),
   }
 }
 
-// How soon the next round is needed, if pauses put a limit on that.
-pub fn Broker.look_within(self) -> Duration? { @suspender.look_within(@tree) }
+// How soon the next round is needed, if stops or pauses put a limit on that.
+pub fn Broker.look_within(self) -> Duration? {
+  @stopper.look_within() else @suspender.look_within(@tree)
+}
 
 // If there may be a deadlock, this returns the branches that mustn't be stopped alone.
 fn Broker.observe(edit self, traced: Census) -> Stages? {
@@ -253,36 +253,6 @@ fn Broker.pause_for_fair_share(edit self, traced: Census, idle: Set<Id>) {
   wholes = @observer.wholes_among(@tree, traced, choices)
   plan = preemption.plan(@tree, idle, requests, wholes) else return
   @tree.begin_pause(plan.tops, Pause { request: plan.request })
-}
-
-// Keepers aren't signaled, since they have to stay above their processes and pass on the report.
-fn Broker.due_signals(edit self, traced: Census) -> List<(Identity, unix.SignalKind)> {
-  claim every (process, _) in result { is_stopped(@tree, traced, process) }
-
-  @terminated_at.retain((id, _) => @tree.branches.has(id))
-  var signals = List<(Identity, unix.SignalKind)>()
-  now = Clock.monotonic()
-  for id, branch in @tree.branches {
-    invariant every (process, _) in signals { is_stopped(@tree, traced, process) }
-
-    if branch.stopped_with is none { continue }
-    is_new = not @terminated_at.has(id)
-    if not is_new and now - @terminated_at[id] < grace { continue }
-    if is_new { @terminated_at[id] = now }
-    for process in traced.members_of(id) {
-      signals.push((process.identity, if is_new { :term } else { :kill }))
-    }
-  }
-
-  // Parents go first, so that a script doesn't run on to its next line when its child dies.
-  signals.sorted_by(((process, _)) => (process.started, process.pid))
-}
-
-// Whether a process was found in a branch that has been stopped.
-spec fn is_stopped(tree: Tree, traced: Census, process: Identity) -> Bool {
-  any id, branch in tree.branches {
-    branch.stopped_with is not none and traced.has_member(id, process)
-  }
 }
 
 // A keeper that says it has finished counts as gone. Its slots still wait for its processes.

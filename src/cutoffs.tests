@@ -6,7 +6,7 @@ import unix
 import ./branches { Tree }
 import ./broker { Broker }
 import ./fake_proc { Fake, change_state, open_end, spawn }
-import ./helpers { ask, hold, keeper_of }
+import ./helpers { ask, hold, keeper_of, pause }
 import ./ledger { Id }
 
 with Fs, Disk, FileInfo, FileControl = FakeDisk.new()
@@ -178,4 +178,28 @@ test "a stopped pipeline ends, and no stage ever sees the end of its input" (
 
   // In a ring, no stage could go first.
   if extras.all(((from, to)) => from < to) { expect kernel.cut_short == [] }
+}
+
+test "a paused stage is killed without being continued, and only then does its feeder end" {
+  var tree = Tree.new(2)
+  job = hold(edit tree, none, 1, pausable: true)
+  stage = hold(edit tree, job, 2)
+  pause(edit tree, [stage], ask(edit tree, none, 2))
+  tree.stop(job, "stopped")
+  spawn(Fake { pid: 101 })
+  spawn(Fake { pid: 102, parent: 101 })
+  for (pid, parent) in [(110, 101), (120, 102)] { spawn(Fake { pid, parent, state: "T" }) }
+  open_end(110, 1, :writing, 7)
+  open_end(120, 0, :reading, 7)
+
+  var broker = Broker.new(tree)
+  expect broker.signals_after(0s) == [(120, :term)]
+  expect broker.signals_after(3s) == [(120, :kill)]
+  io.remove_tree("/proc/120")
+  expect broker.signals_after(10ms) == [(110, :term), (110, :cont)]
+}
+
+fn Broker.signals_after(edit self, time: Duration) -> List<(Int, unix.SignalKind)> {
+  _ = tasks.sleep(time)
+  @run_round([]).signals.map(((process, signal)) => (Int(process.pid), signal))
 }

@@ -1,8 +1,9 @@
-// Tells who could end a wait on a pipe.
+// Tells who could end a wait on a pipe, and whose end would cut off another's input.
 import ./branches { Branch, Tree }
 import ./census { Census }
+import ./identity { Identity }
 import ./ledger { Id }
-import ./procfs { Descriptor, OpenFile }
+import ./procfs { Descriptor, OpenFile, ProcessStat }
 
 // The pipe that a thread is waiting on, unless it's a named one, which anyone could open.
 pub fn unnamed_pipe(pid: Int, thread: Int) -> Descriptor? {
@@ -86,6 +87,44 @@ pub fn Holders.neighbors(self, branch: Branch, tree: Tree, census: Census) -> Li
   }
 
   neighbors
+}
+
+// The `members` and `keepers` that can write to a pipe which one of those members can read.
+//
+// A reader doesn't count if it can write to the pipe itself, since it would never see the end. Nor
+// does a writer's own ancestor, as in `x=$(…)`, which hears how the writer ended.
+pub fn feeders(members: [ProcessStat], keepers: [ProcessStat]) -> Set<Identity> {
+  all = members + keepers
+  ends = Map.of(all, each => (each.identity, descriptors_of(each.identity.pid)))
+  var readers = Map<OpenFile, List<Int>>()
+  for member in members {
+    own = ends[member.identity]
+    written = Set.of(own.filter(end => end.can_write()).map(end => end.file))
+    for end in own {
+      if not written.has(end.file) {
+        readers.get_or_insert(end.file, []).push(member.identity.pid)
+      }
+    }
+  }
+
+  parents = Map.of(all, each => (Int(each.identity.pid), each.parent))
+  Set.of(ends.keys().filter(writer => ends[writer].any(end => {
+    end.can_write()
+      and (readers.get(end.file) else []).any(reader => not is_above(reader, writer.pid, parents))
+      and procfs.is_unnamed(writer.pid, end.file)
+  })))
+}
+
+fn is_above(ancestor: Int, pid: Int, parents: Map<Int, Int>) -> Bool {
+  var next = pid
+
+  // A pid that was reused during the snapshot could make a loop.
+  for _ in 0..parents.size {
+    next = parents.get(next) else break
+    if next == ancestor { return true }
+  }
+
+  false
 }
 
 fn descriptors_of(pid: Int) -> List<Descriptor> {

@@ -21,6 +21,9 @@ pub data ProcessStat {
 // A process whose main thread has exited looks like a zombie, but its other threads run on.
 pub fn ProcessStat.is_alive(self) -> Bool { @state is not 'Z' | 'X' or @threads > 1 }
 
+// A process that's being traced has its own letter for this.
+pub fn ProcessStat.is_suspended(self) -> Bool { @state is 'T' | 't' }
+
 pub fn ProcessStat.catches(self, signal: unix.SignalKind) -> Bool {
   ((@caught_signals >> (signal.number - 1)) & 1) == 1
 }

@@ -163,8 +163,9 @@ fn to_suspend(tree: Tree, census: Census, is_early: Bool) -> List<Identity> {
   found
 }
 
+// A victim's processes are continued as they're ended, in stopping.stet.
 fn is_due_to_continue(branch: Branch) -> Bool {
-  branch.pausing.needs_continuing and not branch.is_in_pause()
+  branch.pausing.needs_continuing and not branch.is_in_pause() and branch.stopped_with is none
 }
 
 // A nested keeper was an ordinary process until it asked, and may have been suspended as one.

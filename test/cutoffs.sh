@@ -48,3 +48,12 @@ END
 cuts_nothing_off : "(sleep 0.5; sh tidy a slots run -n 2 seq 1000000) | sh tidy b cat |
   slots run -n 3 sh tidy c ./last"
 test "$(echo ./*.cleaned)" = "./a.cleaned ./b.cleaned ./c.cleaned" || fail "a stage didn't clean up"
+
+# A shell only runs its trap once `$(…)` has ended. This one then cleans up with a pipeline.
+cat > caller <<'END'
+trap '(sleep 0.5; echo 1) | cat > caller.cleaned; exit 1' TERM
+x=$( (sleep 0.5; slots run -n 2 seq 1000000) | slots run -n 3 ./last; true)
+touch done
+END
+cuts_nothing_off : 'bash caller'
+test "$(cat caller.cleaned)" = 1 || fail "the caller didn't clean up"

@@ -1,0 +1,187 @@
+// Ends the processes of the branches that have been stopped.
+//
+// A stage mustn't see the end of its input, and may outlive its SIGTERM. So a victim's pipelines
+// are suspended, and then ended from the last stage back. A process that's still *feeding* another
+// stays suspended, which keeps its end of the pipe open.
+import unix
+import ./branches { Tree }
+import ./census { Census }
+import ./identity { Identity }
+import ./ledger { Id }
+import ./pipes
+import ./procfs { ProcessStat }
+
+// How long a process has to clean up, between SIGTERM and SIGKILL.
+const grace = 3s
+
+// For this long after each step, the broker looks often for the chance to take the next.
+const time_to_react = 400ms
+const quick_look = 10ms
+
+// How far the stop of one victim has got.
+data Progress {
+  since: MonotonicTime,  // the latest SIGTERM, or else the first look
+  // after the first SIGTERM, the processes that have yet to get one
+  unwarned: Set<Identity>? = none,
+  is_holding: Bool = false,  // Some processes are being kept suspended.
+}
+
+pub type Stopper { by_victim: Map<Id, Progress> = Map() }
+
+pub fn Stopper.new() -> Stopper { Stopper {} }
+
+// Keepers are never ended, since they have to stay above their processes and pass on the report.
+pub fn Stopper.due_signals(
+  edit self,
+  tree: Tree,
+  census: Census,
+) -> List<(Identity, unix.SignalKind)> {
+  claim if succeeds {
+    every (process, signal) in result {
+      is_stopped(tree, census, process)
+        or (signal is :stop | :cont and is_below_victim(tree, process))
+    }
+  }
+
+  victims = Set.of(tree.branches.filter_map((_, branch) => branch.stopped_with))
+  @by_victim.retain((id, _) => victims.has(id))
+  var signals = List<(Identity, unix.SignalKind)>()
+  now = Clock.monotonic()
+  for id in victims {
+    invariant every (process, signal) in signals {
+      is_stopped(tree, census, process)
+        or (signal is :stop | :cont and is_below_victim(tree, process))
+    }
+
+    edit progress = @by_victim.get_or_insert(id, Progress { since: now })
+    signals.append(progress.advance(Victim.of(tree, census, id), now))
+  }
+
+  signals
+}
+
+// Whether a process was found in a branch that has been stopped.
+spec fn is_stopped(tree: Tree, census: Census, process: Identity) -> Bool {
+  any id, branch in tree.branches {
+    branch.stopped_with is not none and census.has_member(id, process)
+  }
+}
+
+// Whether it's the keeper of a branch that was stopped along with an ancestor.
+spec fn is_below_victim(tree: Tree, process: Identity) -> Bool {
+  any id, branch in tree.branches {
+    branch.request.keeper == process and branch.stopped_with is some(victim) and victim != id
+  }
+}
+
+// The longest that the broker may go without looking, if stops put a limit on that.
+pub fn Stopper.look_within(self) -> Duration? {
+  now = Clock.monotonic()
+  is_busy = @by_victim.any((_, each) => each.is_holding and now - each.since < time_to_react)
+  if is_busy { quick_look } else { none }
+}
+
+// What one look showed of a victim, and of all that's below it.
+data Victim {
+  members: List<Identity>,
+  keepers: List<Identity>,  // of the branches below it
+  feeders: Set<Identity>,
+  suspended: Set<Identity>,
+  paused: Set<Identity>,  // These have no slots, and so are never continued.
+}
+
+fn Victim.of(tree: Tree, census: Census, victim: Id) -> Victim {
+  claim if succeeds {
+    every process in result.members { is_stopped(tree, census, process) }
+  }
+
+  claim if succeeds {
+    every process in result.keepers { is_below_victim(tree, process) }
+  }
+
+  var members = List<ProcessStat>(), keepers = List<ProcessStat>(), paused = Set<Identity>()
+  for id, branch in tree.branches {
+    invariant every process in members { is_stopped(tree, census, process.identity) }
+    invariant every process in keepers { is_below_victim(tree, process.identity) }
+
+    if branch.stopped_with != victim { continue }
+    for process in census.members_of(id) {
+      members.push(process)
+      if branch.phase is :paused { paused.add(process.identity) }
+    }
+
+    if id != victim
+        and census.keepers.get(id) is some(keeper)
+        and keeper.identity == branch.request.keeper {
+      keepers.push(keeper)
+    }
+  }
+
+  Victim {
+    members: members.map(each => each.identity),
+    keepers: keepers.map(each => each.identity),
+    feeders: pipes.feeders(members, keepers),
+    suspended: Set.of(
+      (members + keepers).filter(each => each.is_suspended()).map(each => each.identity)
+    ),
+    paused,
+  }
+}
+
+fn Progress.advance(
+  edit self,
+  victim: Victim,
+  now: MonotonicTime,
+) -> List<(Identity, unix.SignalKind)> {
+  claim every (process, signal) in result {
+    victim.members.has(process) or (signal is :stop | :cont and victim.keepers.has(process))
+  }
+
+  // No process is asked to end while it's feeding another.
+  claim every (process, signal) in result { not (signal is :term and victim.feeders.has(process)) }
+
+  // What a process starts after its SIGTERM is part of its cleaning up, and is left to run.
+  unwarned = victim.members.filter(each => @unwarned?.has(each) else true)
+  held = (unwarned + victim.keepers).filter(each => victim.feeders.has(each))
+  is_overdue = now - @since >= grace
+  @is_holding = not held.is_empty()
+
+  // Everything is seen to be suspended first. Otherwise a feeder could die of SIGPIPE, or a shell
+  // could go on because its child had stopped.
+  if @unwarned is none and @is_holding and not is_overdue {
+    stops = send(:stop, victim.going(victim.members + held))
+    if not stops.is_empty() { return stops }
+  }
+
+  kept = Set.of(held)
+  due = unwarned.filter(each => not victim.feeders.has(each))
+  free = victim.members.filter(each => not kept.has(each))
+  var signals = send(:stop, victim.going(held))
+  if not due.is_empty() {
+    @since = now
+    signals.append(send(:term, due))
+  } else if is_overdue {
+    if not victim.feeders.is_empty() { signals.append(send(:stop, victim.going(free))) }
+
+    // If each is feeding another, as in a ring, none can go first.
+    signals.append(send(:kill, if free.is_empty() { victim.members } else { free }))
+  }
+
+  sleepers = (victim.members + victim.keepers).filter(each => {
+    victim.suspended.has(each) and not kept.has(each) and not victim.paused.has(each)
+  })
+
+  @unwarned = kept
+  signals + send(:cont, sleepers)
+}
+
+fn Victim.going(self, processes: [Identity]) -> List<Identity> {
+  processes.filter(each => not @suspended.has(each))
+}
+
+// Parents go first, so that a script doesn't run on to its next line when its child dies.
+fn send(signal: unix.SignalKind, processes: [Identity]) -> List<(Identity, unix.SignalKind)> {
+  claim every (process, sent) in result { processes.has(process) and sent == signal }
+
+  processes.sorted_by(each => (each.started, each.pid)).map(each => (each, signal))
+}
