@@ -20,7 +20,8 @@ pub type Machine {
   pub readonly broker: Broker,
   manners: Map<Id, Manner> = Map(),
   started: Set<Id> = Set(),
-  suspended: Map<Int, Text> = Map(),  // each with the state that it was in
+  pub readonly suspended: Map<Int, Text> = Map(),  // each with the state that it was in
+  pub readonly signaled: Set<Int> = Set(),
 }
 
 pub fn keeper_pid(id: Id) -> Int { 100 + 2 * id }
@@ -139,6 +140,7 @@ fn Machine.run_round(edit self, calls: [Call]) {
 // Suspends and continues processes. Ending them is left to the test.
 fn Machine.deliver(edit self, signals: [(Identity, unix.SignalKind)]) {
   for (process, signal) in signals {
+    @signaled.add(process.pid)
     if signal is :stop { @suspended[process.pid] = change_state(process.pid, "T") }
     if signal is :cont and @suspended.swap_remove(process.pid) is some(state) {
       _ = change_state(process.pid, state)

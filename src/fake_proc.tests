@@ -16,6 +16,7 @@ pub data Fake {
   asleep_in: Text = "do_wait",
   switches: Int = 0,
   caught_signals: Int = 0,
+  tracer: Int = 0,
   limit_mark: Identity? = none,
   variable_mark: Identity? = none,
 }
@@ -56,7 +57,7 @@ pub fn spawn_anchor(
 pub fn add_thread(process: Fake, thread: Int) {
   folder: Path = "/proc/{process.pid}/task/{thread}"
   status = "Name:\tsim\nState:\t{process.state} (x)\nvoluntary_ctxt_switches:\t{process.switches}\n"
-    + "nonvoluntary_ctxt_switches:\t1\n"
+    + "nonvoluntary_ctxt_switches:\t1\nTracerPid:\t{process.tracer}\n"
   io.make_folders(folder)
   io.save("{folder}/status", status)
   io.save("{folder}/wchan", process.asleep_in)

@@ -1,0 +1,74 @@
+// Work that a pause would harm, from what the kernel shows to who is suspended.
+import system { FakeDisk }
+import ./fake_machine { Machine, command_pid, keeper_pid }
+import ./fake_proc { Fake, spawn }
+import ./ledger { Id }
+
+with Fs, Disk, FileInfo, FileControl = FakeDisk.new()
+
+type Hazard =
+  | debugger  // The branch's command is tracing its child.
+  | attached  // So is something outside the job.
+
+const solver = 1000
+
+fn Hazard.arise(self, id: Id) {
+  match self {
+    :debugger => spawn(Fake { pid: solver, parent: command_pid(id), tracer: command_pid(id) })
+    :attached => {
+      spawn(Fake { pid: 5000 })
+      spawn(Fake { pid: solver, parent: command_pid(id), tracer: 5000 })
+    }
+  }
+}
+
+// Why a pause is needed.
+type Need = fair_share | deadlock | standoff
+
+// `first` is the branch that would usually be paused for the request, and `second` is the next
+// best. The process `solver` is a child of the command of `inner`, which is `first` or is below it.
+data Setting { first: Id, second: Id, inner: Id, request: Id }
+
+fn Need.arise(self, edit machine: Machine, is_nested: Bool) -> Setting {
+  job = machine.hold(none, 1, :waits, pausable: true)
+  count = if self is :fair_share { 2 } else { 3 }
+  branches = List.filled_by(count, _ => machine.hold(job, 1, :waits))
+  first = branches[count - 1]
+  inner = if is_nested { machine.hold(first, 1, :waits) } else { first }
+  spawn(Fake { pid: solver, parent: command_pid(inner) })
+  if self is :fair_share {
+    _ = machine.fill_up()
+    return Setting { first, second: branches[0], inner, request: machine.ask(none, 1) }
+  }
+
+  request = machine.ask(branches[0], 2, max_wait: if self is :standoff { 1m } else { none })
+  for id in [branches[1], inner] { _ = machine.ask(id, 2) }
+  Setting { first, second: branches[1], inner, request }
+}
+
+test "whenever work turns out to be delicate, it's left alone, and other work is paused" {
+  set_time_limit(120s)
+  var machine = Machine.new(3)
+  setting = each(Need.all).arise(edit machine, is_nested: each(false, true))
+  hazard = each(Hazard.all)
+
+  // It may be that a pause has just begun, and has suspended the parent.
+  if each(false, true) {
+    while machine.suspended.is_empty() { machine.run_for(1ms) }
+    expect machine.broker.tree.suspending() == [setting.first]
+  }
+
+  hazard.arise(setting.inner)
+  machine.run_for(3s)
+  expect machine.is_running(setting.request) and machine.suspended_branches() == [setting.second]
+  expect not machine.signaled.has(solver)
+}
+
+test "a solver under strace is paused as usual" {
+  var machine = Machine.new(3)
+  setting = Need.fair_share.arise(edit machine, is_nested: false)
+  spawn(Fake { pid: command_pid(setting.first), parent: keeper_pid(setting.first), name: "strace" })
+  Hazard.debugger.arise(setting.first)
+  machine.run_for(3s)
+  expect machine.is_running(setting.request) and machine.suspended_branches() == [setting.first]
+}
