@@ -33,6 +33,7 @@ None.
     earlier than that long after its client started, and at most a second later, with or without a broker.
 13. The broker never deletes or changes a file that it didn't write.
 14. No stage of a stopped pipeline takes cut-off input for the whole, however busy the machine is.
+15. Paused work finishes as it would have without the pause, only later, but for the limits in README.md.
 
 ## Other rules
 - `slots start` asks the broker, and then runs the job itself, so that the job has its user's terminal,

@@ -128,6 +128,15 @@ What it costs:
 - Pauses are made for one request at a time. Each took about 0.1 s on a machine with 64 solvers, and
   0.25 s with 256.
 
+### Work that isn't paused
+
+A branch is left running while it, or any branch below it, has one of these. Other work is paused in its
+place by the usual rules. If there's none, a newcomer waits, and a deadlock costs a stop, as without `--pausable`.
+
+- **A process that's being traced,** as by gdb, unless the tracer is named `strace`.
+
+If one turns up while a branch is being paused, that pause is called off.
+
 ### Leaving the shell
 
 A job that would outlive its shell also does so with work paused, whether or not a broker is running. That

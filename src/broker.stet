@@ -6,6 +6,7 @@ import ./branches { Branch, Pause, Plan, Request, Tree }
 import ./census { Census, Traces }
 import ./deadline { Instant }
 import ./deadlock { Deadlock, Reprieves, Stages }
+import ./delicate
 import ./fairness { Turns }
 import ./identity { Identity }
 import ./ledger { Id }
@@ -117,7 +118,7 @@ fn Broker.observe(edit self, traced: Census) -> Stages? {
   known = Stages { all: @observer.pipelines.stages }.with_dormant(@tree)
   work = traced.work(@tree)
   if deadlock.find(@tree, @blocked_for_good(), known, work) is none
-      and @plan_for_standoff(known, work) is none {
+      and @plan_for_standoff(traced, known, work) is none {
     return none
   }
 
@@ -168,7 +169,7 @@ fn Broker.break_deadlocks(edit self, traced: Census, stages: Stages) -> List<Tex
   work = traced.work(@tree)
   var reports = List<Text>()
   while deadlock.find(@tree, blocked, stages.with_dormant(@tree), work) is some(found) {
-    if @pause_for_deadlock(found, stages, work) { break }
+    if @pause_for_deadlock(traced, found, stages, work) { break }
     report = "{Clock.now()}: {wording.stop_report(@tree, found, work, stages.all, @observer.pipelines.peers)}"
     @tree.stop(found.victim, report)
     @turns.note_stop(@tree.branches[found.victim].job())
@@ -181,6 +182,7 @@ fn Broker.break_deadlocks(edit self, traced: Census, stages: Stages) -> List<Tex
 // Returns false if no pauses would end it.
 fn Broker.pause_for_deadlock(
   edit self,
+  traced: Census,
   found: Deadlock,
   stages: Stages,
   work: Map<Id, Duration>,
@@ -192,7 +194,8 @@ fn Broker.pause_for_deadlock(
     }
   }
 
-  plan = @reprieves.plan(@tree, found, @blocked_choices(stages), work) else return false
+  choices = delicate.sturdy_among(@tree, traced, @blocked_choices(stages))
+  plan = @reprieves.plan(@tree, found, choices, work) else return false
   @tree.begin_pause(plan.tops, Pause { request: plan.request, is_for_deadlock: true })
   true
 }
@@ -212,20 +215,25 @@ fn Broker.pause_for_standoff(edit self, traced: Census, stages: Stages) {
   }
 
   if not @tree.suspending().is_empty() { return }
-  plan = @plan_for_standoff(stages, traced.work(@tree)) else return
+  plan = @plan_for_standoff(traced, stages, traced.work(@tree)) else return
   @tree.begin_pause(plan.tops, Pause { request: plan.request, is_for_deadlock: true })
 }
 
 // Branches don't take turns at being paused, as they may in a deadlock. That could leave the one
 // that would have given up suspended, and so end in a stop.
-fn Broker.plan_for_standoff(self, stages: Stages, work: Map<Id, Duration>) -> Plan? {
+fn Broker.plan_for_standoff(
+  self,
+  traced: Census,
+  stages: Stages,
+  work: Map<Id, Duration>,
+) -> Plan? {
   proved require every id, _ in @tree.branches { work.has(id) }
 
   if @tree.above_timed_waits().is_empty() { return none }
   choices = @blocked_choices(stages)
   if choices.is_empty() { return none }
   found = try deadlock.find(@tree, @blocked(), stages.with_dormant(@tree), work)
-  deadlock.fresh_plan(@tree, found, choices, work)
+  deadlock.fresh_plan(@tree, found, delicate.sturdy_among(@tree, traced, choices), work)
 }
 
 // Shares are only compared while no other pause is about to change them.
@@ -251,7 +259,8 @@ fn Broker.pause_for_fair_share(edit self, traced: Census, idle: Set<Id>) {
   if not preemption.is_uneven(@tree, idle, requests, choices) { return }
 
   wholes = @observer.wholes_among(@tree, traced, choices)
-  plan = preemption.plan(@tree, idle, requests, wholes) else return
+  plan =
+    preemption.plan(@tree, idle, requests, delicate.sturdy_among(@tree, traced, wholes)) else return
   @tree.begin_pause(plan.tops, Pause { request: plan.request })
 }
 

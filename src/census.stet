@@ -139,6 +139,13 @@ pub fn Census.has_children(self, pid: Int) -> Bool { @parents.has(pid) }
 
 pub fn Census.members_of(self, id: Id) -> [ProcessStat] { @members.get(id) else [] }
 
+// A branch's keeper, if it's alive, and then its members.
+pub fn Census.processes_of(self, id: Id) -> List<ProcessStat> {
+  var processes = copy @members_of(id)
+  if @keepers.get(id) is some(keeper) { processes.insert(0, keeper) }
+  processes
+}
+
 pub spec fn Census.has_member(self, id: Id, process: Identity) -> Bool {
   any member in @members_of(id) { member.identity == process }
 }

@@ -253,6 +253,12 @@ pub fn thread_state(pid: Int, thread: Int) -> ThreadState? {
   }
 }
 
+// The process that's tracing this one, as a debugger does.
+pub fn tracer_of(pid: Int) -> Int? {
+  tracer = try labeled_number(try read_entry("/proc/{pid}/task/{pid}/status"), "TracerPid")
+  if tracer == 0 { none } else { tracer }
+}
+
 // The first argument of the system call that a thread is asleep in.
 pub fn first_argument(pid: Int, thread: Int) -> Int? {
   call = try read_entry("/proc/{pid}/task/{thread}/syscall")

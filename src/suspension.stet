@@ -4,6 +4,7 @@
 import unix
 import ./branches { Branch, Tree }
 import ./census { Census }
+import ./delicate
 import ./identity { Identity }
 import ./ledger { Id }
 import ./procfs { ProcessStat }
@@ -31,6 +32,7 @@ pub type Suspender {
   attempt: Attempt? = none,
   continued: List<Id> = [],  // in the last round
   failed_at: Map<Id, MonotonicTime> = Map(),
+  untouched: Set<Identity> = Set(),  // These are left out of a pause that has just been called off.
 }
 
 pub fn Suspender.new() -> Suspender { Suspender {} }
@@ -52,12 +54,26 @@ pub fn Suspender.advance(edit self, edit tree: Tree, census: Census) {
       and earlier.halted == halted
   }
 
+  // Between those looks, none of the branches was found to be delicate.
+  claim before Tree.release(paused) {
+    last delicate.sturdy_among returned sturdy and sturdy == paused.suspending()
+  }
+
   now = Clock.monotonic()
   tree.note_continued(@continued)
+  @untouched = Set()
   @failed_at.retain((_, time) => now - time < time_to_retry)
   attempt = @attempt.take() else Attempt { began_at: now }
   tops = tree.suspending()
   pause = tree.branches[tops.first() else return].pausing.own else panic("it's in a pause")
+
+  // Work goes on until it's suspended, and so may have become delicate since it was chosen.
+  if delicate.sturdy_among(tree, census, tops) != tops {
+    @untouched = delicate.debugged_within(tree, census, tops)
+    tree.call_off_pauses()
+    return
+  }
+
   if not (tree.branches.get(pause.request) is some(request) and request.wants_slots()) {
     tree.call_off_pauses()
     return
@@ -123,7 +139,8 @@ pub fn Suspender.due_signals(
   stops = to_suspend(tree, census, is_early).sorted_by(age)
 
   @continued = tree.branches.keys().filter(id => is_due_to_continue(tree.branches[id]))
-  continues = to_continue(tree, census).sorted_by(age).reversed()
+  continues =
+    to_continue(tree, census).filter(each => not @untouched.has(each)).sorted_by(age).reversed()
   stops.map(process => (process, unix.SignalKind.stop))
     + continues.map(process => (process, unix.SignalKind.cont))
 }
