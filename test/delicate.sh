@@ -35,3 +35,4 @@ has() { command -v "$1" > /dev/null; }
 
 if has gdb; then pauses first gdb $second gdb -q -batch -ex run --args sh "$SCRATCH/bin/solve"; fi
 if has strace; then pauses second strace $second strace -f -o /dev/null solve; fi
+if has script; then pauses first script $second script -qec solve log; fi
