@@ -1,7 +1,7 @@
 // Work that a pause would harm, from what the kernel shows to who is suspended.
 import system { FakeDisk }
 import ./fake_machine { Machine, command_pid, keeper_pid }
-import ./fake_proc { Fake, spawn }
+import ./fake_proc { Fake, open_special, spawn }
 import ./ledger { Id }
 
 with Fs, Disk, FileInfo, FileControl = FakeDisk.new()
@@ -9,8 +9,13 @@ with Fs, Disk, FileInfo, FileControl = FakeDisk.new()
 type Hazard =
   | debugger  // The branch's command is tracing its child.
   | attached  // So is something outside the job.
+  | script    // The command has a terminal for its child, and will hear that it was stopped.
 
 const solver = 1000
+
+const terminal = "tty-index:\t0"
+const child_signals = "sigmask:\t0000000008016206"
+const other_signals = "sigmask:\t0000000008006206"
 
 fn Hazard.arise(self, id: Id) {
   match self {
@@ -18,6 +23,10 @@ fn Hazard.arise(self, id: Id) {
     :attached => {
       spawn(Fake { pid: 5000 })
       spawn(Fake { pid: solver, parent: command_pid(id), tracer: 5000 })
+    }
+    :script => {
+      open_special(command_pid(id), 3, terminal)
+      open_special(command_pid(id), 5, child_signals)
     }
   }
 }
@@ -61,7 +70,8 @@ test "whenever work turns out to be delicate, it's left alone, and other work is
   hazard.arise(setting.inner)
   machine.run_for(3s)
   expect machine.is_running(setting.request) and machine.suspended_branches() == [setting.second]
-  expect not machine.signaled.has(solver)
+  expect not machine.signaled.has((solver, :stop))
+  if hazard is :debugger | :attached { expect not machine.signaled.has((solver, :cont)) }
 }
 
 test "a solver under strace is paused as usual" {
@@ -69,6 +79,15 @@ test "a solver under strace is paused as usual" {
   setting = Need.fair_share.arise(edit machine, is_nested: false)
   spawn(Fake { pid: command_pid(setting.first), parent: keeper_pid(setting.first), name: "strace" })
   Hazard.debugger.arise(setting.first)
+  machine.run_for(3s)
+  expect machine.is_running(setting.request) and machine.suspended_branches() == [setting.first]
+}
+
+test "a solver that only has a terminal, or only reads its signals, is paused as usual" {
+  var machine = Machine.new(3)
+  setting = Need.fair_share.arise(edit machine, is_nested: false)
+  open_special(command_pid(setting.first), 3, each(terminal, child_signals))
+  open_special(command_pid(setting.first), 5, other_signals)
   machine.run_for(3s)
   expect machine.is_running(setting.request) and machine.suspended_branches() == [setting.first]
 }

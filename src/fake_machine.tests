@@ -21,7 +21,7 @@ pub type Machine {
   manners: Map<Id, Manner> = Map(),
   started: Set<Id> = Set(),
   pub readonly suspended: Map<Int, Text> = Map(),  // each with the state that it was in
-  pub readonly signaled: Set<Int> = Set(),
+  pub readonly signaled: List<(Int, unix.SignalKind)> = [],
 }
 
 pub fn keeper_pid(id: Id) -> Int { 100 + 2 * id }
@@ -140,7 +140,7 @@ fn Machine.run_round(edit self, calls: [Call]) {
 // Suspends and continues processes. Ending them is left to the test.
 fn Machine.deliver(edit self, signals: [(Identity, unix.SignalKind)]) {
   for (process, signal) in signals {
-    @signaled.add(process.pid)
+    @signaled.push((process.pid, signal))
     if signal is :stop { @suspended[process.pid] = change_state(process.pid, "T") }
     if signal is :cont and @suspended.swap_remove(process.pid) is some(state) {
       _ = change_state(process.pid, state)

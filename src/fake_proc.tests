@@ -77,6 +77,12 @@ pub fn open_end(pid: Int, number: Int, end: End, inode: Int, mount: Int = pipe_m
   io.save("/proc/{pid}/fdinfo/{number}", info)
 }
 
+// Opens a file for which the kernel shows these further lines.
+pub fn open_special(pid: Int, number: Int, lines: Str) {
+  info = "pos:\t0\nflags:\t02\nmnt_id:\t{disk_mount}\nino:\t85\n{lines}\n"
+  io.save("/proc/{pid}/fdinfo/{number}", info)
+}
+
 pub fn open_pipe(pid: Int, mount: Int) { open_end(pid, 3, :reading, 777, mount) }
 pub fn open_other_end(pid: Int) { open_end(pid, 4, :writing, 777) }
 
