@@ -124,6 +124,7 @@ What it costs:
 - Paused work keeps its memory and its licenses.
 - Its clocks run on, so a time limit or a connection may expire while it's paused.
 - Signals other than SIGKILL wait until it resumes. That includes Ctrl-C.
+- A program can tell, if it handles SIGCONT or asks to hear when its children are suspended.
 - It stays paused while no broker is running.
 - Pauses are made for one request at a time. Each took about 0.1 s on a machine with 64 solvers, and
   0.25 s with 256.
@@ -134,6 +135,7 @@ A branch is left running while it, or any branch below it, has one of these. Oth
 place by the usual rules. If there's none, a newcomer waits, and a deadlock costs a stop, as without `--pausable`.
 
 - **A process that's being traced,** as by gdb, unless the tracer is named `strace`.
+- **`script`,** or any other process that both runs a pseudo-terminal and reads SIGCHLD from a signalfd.
 
 If one turns up while a branch is being paused, that pause is called off.
 

@@ -14,7 +14,7 @@ type Hazard =
 const solver = 1000
 
 const terminal = "tty-index:\t0"
-const child_signals = "sigmask:\t0000000008016206"
+const child_signals = "sigmask:\tfffffffe08016206"
 const other_signals = "sigmask:\t0000000008006206"
 
 fn Hazard.arise(self, id: Id) {

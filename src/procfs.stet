@@ -25,7 +25,11 @@ pub fn ProcessStat.is_alive(self) -> Bool { @state is not 'Z' | 'X' or @threads 
 pub fn ProcessStat.is_suspended(self) -> Bool { @state is 'T' | 't' }
 
 pub fn ProcessStat.catches(self, signal: unix.SignalKind) -> Bool {
-  ((@caught_signals >> (signal.number - 1)) & 1) == 1
+  has_signal(@caught_signals, signal)
+}
+
+fn has_signal(mask: u64, signal: unix.SignalKind) -> Bool {
+  ((mask >> (signal.number - 1)) & 1) == 1
 }
 
 pub data Unreadable { pid: Int }
@@ -293,6 +297,26 @@ pub fn descriptor(pid: Int, number: Int) -> Descriptor? {
     },
     access: Int(flags & access_bits),
   }
+}
+
+// What a process has open, as far as that bears on pausing it.
+pub data Belongings {
+  has_terminal: Bool = false,   // the master side of a pseudo-terminal
+  reads_sigchld: Bool = false,  // through a signalfd
+}
+
+pub fn belongings(pid: Int) -> Belongings {
+  var found = Belongings {}
+  for number in numbers_in("/proc/{pid}/fdinfo") else [] {
+    info = read_entry("/proc/{pid}/fdinfo/{number}") else continue
+    if labeled(info, "tty-index") is not none { found.has_terminal = true }
+
+    // The whole mask may not fit in an Int.
+    low_signals = labeled(info, "sigmask")?.last_items(8).parse_digits(16) else 0
+    if has_signal(u64(low_signals), :chld) { found.reads_sigchld = true }
+  }
+
+  found
 }
 
 // Whether the process has called timer_create. The kernel doesn't show a call of alarm.
