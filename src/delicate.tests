@@ -10,6 +10,28 @@ type Hazard =
   | debugger  // The branch's command is tracing its child.
   | attached  // So is something outside the job.
   | script    // The command has a terminal for its child, and will hear that it was stopped.
+  | lock(Holder, kind: Text)
+
+// The caller is between the client and its parent.
+type Holder = solver | command | client | caller
+
+fn hazards() -> List<Hazard> {
+  locks = Holder.all.map(holder => Hazard.lock(holder, "FLOCK  ADVISORY  WRITE"))
+  others = ["FLOCK  ADVISORY  READ", "POSIX  ADVISORY  WRITE", "OFDLCK ADVISORY  WRITE"]
+  [:debugger, :attached, :script] + locks + others.map(kind => Hazard.lock(:solver, kind))
+}
+
+fn take_lock(pid: Int, kind: Str = "FLOCK  ADVISORY  WRITE", inode: Int = 85) {
+  open_special(pid, inode, "lock:\t1: {kind} 77 fe:00:{inode} 0 EOF")
+}
+
+// Puts a process between a nested branch's client and its parent's command, and returns it.
+fn wrap_client(machine: Machine, id: Id) -> Int {
+  parent = machine.broker.tree.branches[id].parent() else panic("it's nested")
+  spawn(Fake { pid: 2000 + id, parent: command_pid(parent) })
+  spawn(Fake { pid: keeper_pid(id), parent: 2000 + id })
+  2000 + id
+}
 
 const solver = 1000
 
@@ -17,7 +39,7 @@ const terminal = "tty-index:\t0"
 const child_signals = "sigmask:\tfffffffe08016206"
 const other_signals = "sigmask:\t0000000008006206"
 
-fn Hazard.arise(self, id: Id) {
+fn Hazard.arise(self, machine: Machine, id: Id) {
   match self {
     :debugger => spawn(Fake { pid: solver, parent: command_pid(id), tracer: command_pid(id) })
     :attached => {
@@ -27,6 +49,16 @@ fn Hazard.arise(self, id: Id) {
     :script => {
       open_special(command_pid(id), 3, terminal)
       open_special(command_pid(id), 5, child_signals)
+    }
+    :lock(holder, kind) => {
+      pid = match holder {
+        :solver => solver
+        :command => command_pid(id)
+        :client => keeper_pid(id)
+        :caller => wrap_client(machine, id)
+      }
+
+      take_lock(pid, kind)
     }
   }
 }
@@ -59,7 +91,7 @@ test "whenever work turns out to be delicate, it's left alone, and other work is
   set_time_limit(120s)
   var machine = Machine.new(3)
   setting = each(Need.all).arise(edit machine, is_nested: each(false, true))
-  hazard = each(Hazard.all)
+  hazard = hazards()[each(0..hazards().size)]
 
   // It may be that a pause has just begun, and has suspended the parent.
   if each(false, true) {
@@ -67,7 +99,7 @@ test "whenever work turns out to be delicate, it's left alone, and other work is
     expect machine.broker.tree.suspending() == [setting.first]
   }
 
-  hazard.arise(setting.inner)
+  hazard.arise(machine, setting.inner)
   machine.run_for(3s)
   expect machine.is_running(setting.request) and machine.suspended_branches() == [setting.second]
   expect not machine.signaled.has((solver, :stop))
@@ -78,7 +110,7 @@ test "a solver under strace is paused as usual" {
   var machine = Machine.new(3)
   setting = Need.fair_share.arise(edit machine, is_nested: false)
   spawn(Fake { pid: command_pid(setting.first), parent: keeper_pid(setting.first), name: "strace" })
-  Hazard.debugger.arise(setting.first)
+  Hazard.debugger.arise(machine, setting.first)
   machine.run_for(3s)
   expect machine.is_running(setting.request) and machine.suspended_branches() == [setting.first]
 }
@@ -90,4 +122,55 @@ test "a solver that only has a terminal, or only reads its signals, is paused as
   open_special(command_pid(setting.first), 5, other_signals)
   machine.run_for(3s)
   expect machine.is_running(setting.request) and machine.suspended_branches() == [setting.first]
+}
+
+test "a lock that's taken at the last moment calls the pause off" {
+  var machine = Machine.new(3)
+  setting = Need.fair_share.arise(edit machine, is_nested: false)
+  while not machine.suspended.has(solver) { machine.run_for(1ms) }
+  if each(false, true) { machine.run_for(1ms) }
+  expect machine.is_running(setting.first)
+  take_lock(solver)
+  machine.run_for(3s)
+  expect machine.suspended_branches() == [setting.second] and not machine.suspended.has(solver)
+}
+
+test "a lock around a whole job spares no solver, but one of its own still does" {
+  var machine = Machine.new(3)
+  setting = Need.fair_share.arise(edit machine, is_nested: false)
+  job = machine.broker.tree.branches[setting.first].job()
+  top = each(keeper_pid(job), command_pid(job))
+  take_lock(top)
+  if each(false, true) {
+    for id in [setting.first, setting.second] {
+      for pid in [keeper_pid(id), command_pid(id)] { take_lock(pid) }
+    }
+  }
+
+  has_own = each(false, true)
+  if has_own { take_lock(solver, inode: 86) }
+  machine.run_for(3s)
+  expect machine.suspended_branches() == if has_own { [setting.second] } else { [setting.first] }
+}
+
+test "an ensemble's lock spares its solvers, if its job has other work that could want it" {
+  var machine = Machine.new(3)
+  job = machine.hold(none, 1, :waits, pausable: true)
+  other = machine.hold(job, 1)
+  ensemble = machine.hold(job, 1, :waits)
+  for _ in 0..2 { _ = machine.hold(ensemble, 1) }
+  take_lock(command_pid(ensemble))
+  _ = machine.ask(none, 1)
+  machine.run_for(3s)
+  expect machine.suspended_branches() == [other]
+}
+
+test "a whole job is only paused for a deadlock if its lock was taken outside it" {
+  var machine = Machine.new(2)
+  jobs = [false, true].map(pausable => machine.hold(none, 1, :waits, pausable))
+  is_outside = each(false, true)
+  take_lock(command_pid(jobs[1]))
+  if is_outside { take_lock(keeper_pid(jobs[1])) }
+  for id in jobs { _ = machine.ask(id, 2) }
+  expect machine.victims_after(2s) == if is_outside { [] } else { [jobs[1]] }
 }
