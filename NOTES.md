@@ -136,6 +136,9 @@ None.
   one that was paused for a deadlock may resume, and be paused again.
 - If a process can't be suspended in 5 s, as under sudo or on a hung disk, the whole pause is called off,
   and that branch and those above it aren't chosen for a minute. A deadlock may then cost a stop.
+- A lock spares a branch for as long as it's held, whether or not anyone is waiting for it. One that was taken
+  inside a job, around all of it, still spares the branch that took it. One that all of the top processes of a
+  job have inherited is around the whole job, even once its taker has gone.
 - When pauses alone can't end a deadlock, a pausable branch is stopped if it has the least work, even
   where stopping another and pausing it would have done.
 - An anchor holds no slot, counts as nobody's work, is never paused or stopped, and isn't waited for. A

@@ -136,8 +136,22 @@ place by the usual rules. If there's none, a newcomer waits, and a deadlock cost
 
 - **A process that's being traced,** as by gdb, unless the tracer is named `strace`.
 - **`script`,** or any other process that both runs a pseudo-terminal and reads SIGCHLD from a signalfd.
+- **A lock on a file,** shared or exclusive, by `flock`, `fcntl` or `lockf`, or a lease. That includes the locks
+  that libraries such as HDF5 and SQLite take. It also counts if one of the branch's callers in its job has it, as
+  in `flock data slots run solver`. Only waiting for a lock doesn't count.
 
 If one turns up while a branch is being paused, that pause is called off.
+
+**A lock around a whole job doesn't keep what's under it from being paused.** That's a lock that was taken
+outside the job, as in `flock nightly slots start --pausable sweep`. It's also one whose holder has all the
+job's other processes above it or below it, as in `slots start --pausable flock nightly sweep`.
+
+These aren't covered. If work waits for one while it has slots that the paused work needs, both can hang:
+- a lock around a whole job, or one that a caller takes after its command was paused
+- a lock that's only a file's or a folder's being there, as with `mkdir`, `lockfile` or git's index.lock
+- semaphores, mutexes in shared memory, and tokens in a pipe, such as make's
+- a lock that a server keeps, such as a database's or a license
+- a file lock that /proc doesn't show the broker, as in a process under sudo
 
 ### Leaving the shell
 

@@ -3,7 +3,7 @@ import ./branches { Tree }
 import ./census { Census }
 import ./identity { Identity }
 import ./ledger { Id }
-import ./procfs { Belongings, ProcessStat }
+import ./procfs { Belongings, Lock, ProcessStat }
 
 // Those of `ids` that aren't delicate, and have nothing below them that is.
 pub fn sturdy_among(tree: Tree, census: Census, ids: [Id]) -> List<Id> {
@@ -11,24 +11,100 @@ pub fn sturdy_among(tree: Tree, census: Census, ids: [Id]) -> List<Id> {
     every id in result { ids.has(id) }
   }
 
+  if ids.is_empty() { return [] }
   wanted = Set.of(ids)
-  var unfit = Set<Id>()
+  var survey = Survey.of(tree, census), unfit = Set<Id>()
   for id, branch in tree.branches {
     tops = branch.path().filter(top => wanted.has(top))
-    if not tops.is_empty() and census.processes_of(id).any(would_notice) { unfit.extend(tops) }
+    if tops.is_empty() { continue }
+    processes = census.processes_of(id)
+    if processes.any(each => is_debugged(each) or is_like_script(survey.belongings(each))) {
+      unfit.extend(tops)
+    }
+
+    // Whoever waits for a lock may have the slots that its holder needs to resume. A caller that
+    // has one will keep it for as long as its command is paused.
+    for process in processes + survey.callers_of(census.keepers.get(id)) {
+      for lock in survey.belongings(process).locks {
+        match survey.outer_locks(branch.job(), census).get(lock) {
+          none => unfit.extend(tops)
+          some(:taken_in(owner)) => unfit.extend(tree.branches[owner].path())
+          some(:inherited) => {}
+        }
+      }
+    }
   }
 
   ids.filter(id => not unfit.has(id))
+}
+
+// Where a lock that's around a whole job came from. It's no reason to spare anything below that.
+type Origin = inherited | taken_in(Id)
+
+// The jobs' processes. The rest is slow to find, and so is filled in as it's needed.
+type Survey {
+  by_pid: Map<Int, ProcessStat> = Map(),
+  by_job: Map<Id, List<ProcessStat>> = Map(),
+  opened: Map<Int, Belongings> = Map(),
+  outer: Map<Id, Map<Lock, Origin>> = Map(),
+}
+
+fn Survey.of(tree: Tree, census: Census) -> Survey {
+  var survey = Survey {}
+  for id, branch in tree.branches {
+    for process in census.processes_of(id) {
+      survey.by_pid[process.identity.pid] = process
+      survey.by_job.get_or_insert(branch.job(), []).push(process)
+    }
+  }
+
+  survey
+}
+
+fn Survey.belongings(edit self, process: ProcessStat) -> Belongings {
+  pid = process.identity.pid
+  @opened.get_or_insert_by(pid, () => procfs.belongings(pid))
+}
+
+// A keeper's ancestors within its job.
+fn Survey.callers_of(self, keeper: ProcessStat?) -> List<ProcessStat> {
+  var callers = List<ProcessStat>(), next = keeper?.parent else return []
+
+  // A pid that was reused during the snapshot could make a loop.
+  while callers.size < @by_pid.size and @by_pid.get(next) is some(caller) {
+    callers.push(caller)
+    next = caller.parent
+  }
+
+  callers
+}
+
+// The locks that are around a whole job. It goes down from the job's top for as long as there's
+// just one line of descent, and takes those that a whole generation has.
+fn Survey.outer_locks(edit self, job: Id, census: Census) -> Map<Lock, Origin> {
+  if @outer.get(job) is some(known) { return known }
+  families = @by_job[job].group_by(each => if @by_pid.has(each.parent) { each.parent } else { 0 })
+  var locks = Map<Lock, Origin>(), parent = 0
+  while families.get(parent) is some(generation) {
+    origin: Origin = census.branch_of(parent).map(id => Origin.taken_in(id)) else :inherited
+    for lock in @belongings(generation[0]).locks {
+      if not locks.has(lock) and generation.all(each => @belongings(each).locks.has(lock)) {
+        locks[lock] = origin
+      }
+    }
+
+    [only] = generation else break
+    parent = only.identity.pid
+  }
+
+  @outer[job] = locks
+  locks
 }
 
 // The processes within `tops` that even SIGCONT would harm.
 pub fn debugged_within(tree: Tree, census: Census, tops: [Id]) -> Set<Identity> {
   ids = tree.branches.keys().filter(id => tops.any(top => tree.branches[id].is_within(top)))
   Set.of(ids.flat_map(id => census.processes_of(id)).filter(is_debugged).map(each => each.identity))
-}
-
-fn would_notice(process: ProcessStat) -> Bool {
-  is_debugged(process) or is_like_script(procfs.belongings(process.identity.pid))
 }
 
 // Once it's continued, `script` reads that its child was stopped, and stops itself to match.

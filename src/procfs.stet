@@ -299,8 +299,13 @@ pub fn descriptor(pid: Int, number: Int) -> Descriptor? {
   }
 }
 
+// A file lock, by its kind, owner, file and range. It reads the same in each process that shares
+// it.
+pub type Lock = Text
+
 // What a process has open, as far as that bears on pausing it.
 pub data Belongings {
+  locks: List<Lock> = [],
   has_terminal: Bool = false,   // the master side of a pseudo-terminal
   reads_sigchld: Bool = false,  // through a signalfd
 }
@@ -309,6 +314,7 @@ pub fn belongings(pid: Int) -> Belongings {
   var found = Belongings {}
   for number in numbers_in("/proc/{pid}/fdinfo") else [] {
     info = read_entry("/proc/{pid}/fdinfo/{number}") else continue
+    found.locks.append(info.split('\n').filter_map(lock_in))
     if labeled(info, "tty-index") is not none { found.has_terminal = true }
 
     // The whole mask may not fit in an Int.
@@ -317,6 +323,12 @@ pub fn belongings(pid: Int) -> Belongings {
   }
 
   found
+}
+
+// The line looks like "lock:  1: FLOCK  ADVISORY  WRITE 2529 fe:00:9977879 0 EOF".
+fn lock_in(line: [u8]) -> Lock? {
+  (_, lock) = (try line.strip_prefix("lock:")).cut(':')
+  (try lock).utf8_lossy()
 }
 
 // Whether the process has called timer_create. The kernel doesn't show a call of alarm.
