@@ -194,10 +194,17 @@ fn Broker.pause_for_deadlock(
     }
   }
 
+  claim before Tree.begin_pause(_, tops, _) { are_sturdy(tops) }
+
   choices = delicate.sturdy_among(@tree, traced, @blocked_choices(stages))
   plan = @reprieves.plan(@tree, found, choices, work) else return false
   @tree.begin_pause(plan.tops, Pause { request: plan.request, is_for_deadlock: true })
   true
+}
+
+// Whether the latest look found that a pause wouldn't harm any of these.
+spec fn are_sturdy(tops: [Id]) -> Bool {
+  last delicate.sturdy_among returned sturdy and every id in tops { sturdy.has(id) }
 }
 
 fn Broker.blocked_choices(self, stages: Stages) -> List<Id> {
@@ -213,6 +220,8 @@ fn Broker.pause_for_standoff(edit self, traced: Census, stages: Stages) {
       tree.is_pausable(id) and (old @activities).get(id) == :blocked and not stages.all.has(id)
     }
   }
+
+  claim before Tree.begin_pause(_, tops, _) { are_sturdy(tops) }
 
   if not @tree.suspending().is_empty() { return }
   plan = @plan_for_standoff(traced, stages, traced.work(@tree)) else return
@@ -252,6 +261,8 @@ fn Broker.pause_for_fair_share(edit self, traced: Census, idle: Set<Id>) {
           and tree.branches[id].job() != tree.branches[pause.request].job()
       }
   }
+
+  claim before Tree.begin_pause(_, tops, _) { are_sturdy(tops) }
 
   choices = @suspender.choices(@tree)
   if choices.is_empty() or not @tree.suspending().is_empty() { return }
