@@ -1,7 +1,10 @@
 # Notes
 
 ## Open questions
-None.
+- Should every job have an anchor? Rule 14 needs a stopped pipeline's stages to be suspended, usually for some
+  hundredths of a second. If the shell of a job with no anchor is left just then, Linux hangs up the rest of
+  that job, against rule 10. An anchor for each job would close that gap, but costs three processes and 10 ms,
+  and needs coreutils' `timeout`. For now only pausable jobs have one, and README.md gives the limit.
 
 ## Rules that must always hold
 1. Never more slots are handed out than exist, even after the broker restarts. None stays free while a
@@ -16,9 +19,9 @@ None.
 5. A slow or quiet job is never stopped as deadlocked, nor is a pipeline that could still go on. Nor is
    a job just because it's paused, or is waiting for a branch that is. Nor is one that will wake when
    its request gives up.
-6. A deadlock is broken by pausing branches if that would end it, and otherwise by stopping the branch
-   with the least work to lose. Every forced stop names the waits that justified it. One stage of a
-   pipeline is never stopped or paused alone.
+6. A deadlock is broken by pausing branches if that would end it and wouldn't harm them, and otherwise by
+   stopping the branch with the least work to lose. Every forced stop names the waits that justified it.
+   One stage of a pipeline is never stopped or paused alone.
 7. A wide request isn't starved by a stream of narrow ones, or of ensembles. That is, once its job
    only waits, is quiet or holds the fewest slots, it's granted when the ensembles that README.md lets
    it wait for have ended, and then the solvers that were running, however many more requests arrive.

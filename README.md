@@ -139,6 +139,7 @@ place by the usual rules. If there's none, a newcomer waits, and a deadlock cost
 - **A lock on a file,** shared or exclusive, by `flock`, `fcntl` or `lockf`, or a lease. That includes the locks
   that libraries such as HDF5 and SQLite take. It also counts if one of the branch's callers in its job has it, as
   in `flock data slots run solver`. Only waiting for a lock doesn't count.
+- **A process that the broker can't suspend,** as under sudo.
 
 If one turns up while a branch is being paused, that pause is called off.
 
@@ -248,14 +249,16 @@ The protocol is one line of JSON each way, and is in src/protocol.stet. NOTES.md
   `set -o pipefail` lets a script hear of the stop, but only after the result is written, and not for `<(…)`.
 - A stopped stage's own handler for SIGTERM can still write what it has so far. So can a script that outlives
   its SIGTERM, and goes on without checking how its commands ended.
-- Work with a process that the broker can't suspend, as under sudo, isn't paused.
+- While a stopped pipeline's stages are suspended, leaving the shell makes Linux hang up their whole job, unless
+  it's pausable or under `nohup`. That lasts a moment, or up to 3 s for each stage that outlives its SIGTERM, or
+  until the next broker if this one is killed meanwhile.
 
 ## What's proved, and what's only tested
 
 The proofs start from what the broker has *found* in /proc: which processes belong to which branch,
 how much work each has done, whether it's computing, quiet, waiting, blocked or suspended, who has each
-pipe, and which branches are stages. Finding those is only tested, and so is the effect of `--caller-polls`.
-REVIEWS.md has cases in which a stage is missed, and in which a finished job is taken to be running.
+pipe, which branches are stages, and which have work that isn't paused. Finding those is only tested, and so is
+the effect of `--caller-polls`. REVIEWS.md has cases in which a finished job is taken to be running.
 
 The broker works in *rounds*: it looks at /proc, recovers slots, checks for deadlocks and deadlines, and makes
 the grants that are due. The rules below are about those steps. That each round takes them all is only tested.
@@ -331,23 +334,26 @@ count as waiting, and nor does one that has given up.
 - Only such a victim is ever stopped, and that marks just it and what's below it. Each stop has a report
   that names every stuck branch and every request below one, and those are a deadlock by themselves.
   The report's numbers, what it says of pipes, and its delivery, are only tested.
-- Only processes that were found in a stopped branch are picked for SIGTERM or SIGKILL. That all of them
-  get it is only tested.
+- Only processes that were found in a stopped branch are picked for SIGTERM or SIGKILL. A stop suspends and
+  continues only those, and the clients below its victim. That all of them end is only tested.
+- No process is picked for SIGTERM while it's found to be feeding another through a pipe. That no stage then
+  sees the end of its input is only tested, on drawn pipelines with the worst timing between signals.
 
 **Pauses**
 - Only pausable branches are chosen, and none that was found to be a stage. For a fair share they're other
   jobs', and the request is one that didn't fit. For a deadlock, or waits that would be one but for a
   limit, they were found blocked. Which of those are chosen, for which request and when, is only tested.
+- No branch is chosen that was found to have work that isn't paused, as listed above. Its slots are only
+  released if none was found at the last look either.
 - A pause only releases slots after two looks in a row have found the same threads suspended, and it takes
   none from a branch that isn't marked as being in a pause. That the looks cover all the paused work is
   only tested.
-- Only processes that were found in a marked branch are picked to be suspended. Only clients, and
-  processes that were found in an unmarked branch, are picked to be continued. That just the chosen branches
-  and those below them are marked, until they have slots again, is only tested. So is that every process
-  gets its signal.
+- A pause only suspends processes that were found in a marked branch. It only continues clients, and
+  processes that were found in an unmarked branch. That just the chosen branches and those below them are
+  marked, until they have slots again, is only tested. So is that every process gets its signal.
 - That the slots which are shared out on resuming are just those that were granted is checked on every call.
 - A branch is only stopped after a search for pauses has found none. That the search misses none is only tested.
-- Nothing proves that paused work resumes in the end. REVIEWS.md has a case with a lock in which it doesn't.
+- Nothing proves that paused work resumes in the end. With a lock that isn't covered, it may not.
 
 **Crashes**
 - Each pass over the waiting requests, and each search for a deadlock, ends. A round may repeat those, and
@@ -358,6 +364,7 @@ count as waiting, and nor does one that has given up.
   are checked at run time. One that failed would end the broker, and the jobs would wait for the next.
 
 Only tested, besides the above:
+- That the broker leaves your files alone, on drawn names and contents.
 - Shares over time, by playing drawn jobs with extra requests of every width for hundreds of rounds. So
   are how ties take turns, when a quiet job's turn comes, and the order within a job.
 - That slots go by the usual rule, and none stand idle, while a wide request waits for ensembles. That's
@@ -377,5 +384,6 @@ Only tested, besides the above:
   bash on a terminal. That's tried with `--pausable` at each depth, and seven ways to launch the job.
 - The whole program, by the scripts in test/. They use real processes, and one counts the slots that
   are really in use while the broker and its clients are killed at random.
-  slow/churn.sh, which is run by hand, tries it on a machine whose processes never hold still, and
-  slow/deadlocks.sh on 64 pausable ensembles that each want the whole machine.
+  slow/churn.sh, which is run by hand, tries it on a machine whose processes never hold still,
+  slow/deadlocks.sh on 64 pausable ensembles that each want the whole machine, and slow/cutoffs.sh on
+  stopped pipelines while every processor is busy.
