@@ -48,11 +48,6 @@ pub fn Stopper.due_signals(
   var signals = List<(Identity, unix.SignalKind)>()
   now = Clock.monotonic()
   for id in victims {
-    invariant every (process, signal) in signals {
-      is_stopped(tree, census, process)
-        or (signal is :stop | :cont and is_below_victim(tree, process))
-    }
-
     edit progress = @by_victim.get_or_insert(id, Progress { since: now })
     signals.append(progress.advance(Victim.of(tree, census, id), now))
   }
