@@ -154,12 +154,7 @@ fn Kernel.could_end(self, pid: Int, has_replied: Bool) -> Bool {
     and process.writes.any(inode => not @alive.any((_, other) => other.reads.has(inode)))
 }
 
-test "a stopped pipeline ends, and no stage ever sees the end of its input" (
-  stages: Stages,
-  more_pipes: Pipes,
-  restart_at: Round,
-) {
-  set_time_limit(120s)
+fn play_out(stages: Stages, more_pipes: Pipes, restart_at: Round) {
   extras = more_pipes.filter(((from, to)) => from != to and max(from, to) < stages.size)
   var pipes = List.filled_by(stages.size - 1, at => (at, at + 1))
   for (from, to) in extras { pipes.push((from, to)) }
@@ -180,6 +175,22 @@ test "a stopped pipeline ends, and no stage ever sees the end of its input" (
   if extras.all(((from, to)) => from < to) { expect kernel.cut_short == [] }
 }
 
+test "a stopped pipeline ends, and no stage ever sees the end of its input" (
+  stages: Stages,
+  more_pipes: Pipes,
+  restart_at: Round,
+) {
+  set_time_limit(120s)
+  play_out(stages, more_pipes, restart_at)
+}
+
+test "nor does either reader of a tee that's slow to be suspended" {
+  tee = Stage { launch: each(:plain, :running), temper: :dies, is_slow: true }
+  stubborn = Stage { launch: :plain, temper: :ignores, is_slow: false }
+  other = Stage { launch: each(Launch.all), temper: each(Temper.all), is_slow: false }
+  play_out([tee, stubborn, other], [(0, 2)], restart_at: 20)
+}
+
 test "a paused stage is killed without being continued, and only then does its feeder end" {
   var tree = Tree.new(2)
   job = hold(edit tree, none, 1, pausable: true)
@@ -193,7 +204,10 @@ test "a paused stage is killed without being continued, and only then does its f
   open_end(120, 0, :reading, 7)
 
   var broker = Broker.new(tree)
-  expect broker.signals_after(0s) == [(120, :term)]
+  expect broker.signals_after(0s) == [(102, :stop)]
+  _ = change_state(102, "T")
+  expect broker.signals_after(10ms) == [(120, :term), (102, :cont)]
+  _ = change_state(102, "S")
   expect broker.signals_after(3s) == [(120, :kill)]
   io.remove_tree("/proc/120")
   expect broker.signals_after(10ms) == [(110, :term), (110, :cont)]

@@ -144,7 +144,7 @@ fn Progress.advance(
   // Everything is seen to be suspended first. Otherwise a feeder could die of SIGPIPE, or a shell
   // could go on because its child had stopped.
   if @unwarned is none and @is_holding and not is_overdue {
-    stops = send(:stop, victim.going(victim.members + held))
+    stops = send(:stop, victim.going(victim.members + victim.keepers))
     if not stops.is_empty() { return stops }
   }
 
