@@ -1,4 +1,5 @@
 // Pauses for a fair share, from what the kernel shows to who is suspended.
+import sim
 import system { FakeDisk }
 import ./fake_machine { Machine, command_pid, keeper_pid }
 import ./fake_proc { End, Fake, open_end, spawn }
@@ -20,6 +21,7 @@ fn sweep(edit machine: Machine, pausable: Bool = true) -> List<Id> {
 }
 
 test "a newcomer starts after 2 s, and the solver that made room resumes ahead of the next" {
+  sim.set_max_delay(0ms)
   var machine = Machine.new(4)
   solvers = sweep(edit machine)
   newcomer = machine.ask(none, 1)

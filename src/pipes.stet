@@ -70,20 +70,20 @@ pub fn Holders.peers(self, pipes: [Descriptor], id: Id, tree: Tree, census: Cens
 pub fn Holders.neighbors(self, branch: Branch, tree: Tree, census: Census) -> List<Id> {
   keeper = census.keepers.get(branch.id) else return []
   pid = keeper.identity.pid
-  caller = keeper.caller()
   ends = descriptors_of(pid)
   var neighbors = List<Id>()
   for end in ends {
     // With both ends, it's a pool of tokens such as make's, or else a socket or a terminal.
     if ends.any(other => other.faces(end)) { continue }
     holders = @by_file.get(end.file) else continue
-    is_shared = holders.any(each => each.pid == caller)
     others = holders
       .filter(each => each.end.faces(end))
       .filter_map(each => census.branch_or_request_of(each.pid))
       .filter(id => tree.branches[id].job() == branch.job())
-      .filter(id => not is_shared or (end.can_write() and not branch.is_within(id)))
-    if not others.is_empty() and procfs.is_unnamed(pid, end.file) { neighbors.append(others) }
+    if others.is_empty() or not procfs.is_unnamed(pid, end.file) { continue }
+    caller = keeper.caller()
+    is_shared = holders.any(each => each.pid == caller)
+    neighbors.append(others.filter(id => not is_shared or (end.can_write() and not branch.is_within(id))))
   }
 
   neighbors
