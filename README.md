@@ -343,8 +343,8 @@ count as waiting, and nor does one that has given up.
 - Only pausable branches are chosen, and none that was found to be a stage. For a fair share they're other
   jobs', and the request is one that didn't fit. For a deadlock, or waits that would be one but for a
   limit, they were found blocked. Which of those are chosen, for which request and when, is only tested.
-- No branch is chosen that was found to have work that isn't paused, as listed above. Its slots are only
-  released if none was found at the last look either.
+- No branch is chosen that was found to be spared by a tracer, `script` or a lock. Its slots are only released
+  if the last look found none of those either.
 - A pause only releases slots after two looks in a row have found the same threads suspended, and it takes
   none from a branch that isn't marked as being in a pause. That the looks cover all the paused work is
   only tested.

@@ -83,7 +83,9 @@ pub fn Holders.neighbors(self, branch: Branch, tree: Tree, census: Census) -> Li
     if others.is_empty() or not procfs.is_unnamed(pid, end.file) { continue }
     caller = keeper.caller()
     is_shared = holders.any(each => each.pid == caller)
-    neighbors.append(others.filter(id => not is_shared or (end.can_write() and not branch.is_within(id))))
+    neighbors.append(
+      others.filter(id => not is_shared or (end.can_write() and not branch.is_within(id)))
+    )
   }
 
   neighbors
