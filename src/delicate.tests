@@ -1,16 +1,21 @@
 // Work that a pause would harm, from what the kernel shows to who is suspended.
 import system { FakeDisk }
 import ./fake_machine { Machine, command_pid, keeper_pid }
-import ./fake_proc { Fake, open_special, spawn }
+import ./fake_proc { Fake, open_slave, open_special, spawn }
 import ./ledger { Id }
 
 with Fs, Disk, FileInfo, FileControl = FakeDisk.new()
 
 type Hazard =
-  | debugger  // The branch's command is tracing its child.
-  | attached  // So is something outside the job.
-  | script    // The command has a terminal for its child, and will hear that it was stopped.
+  | debugger       // The branch's command is tracing its child.
+  | attached       // So is something outside the job.
+  | script(Child)  // The command has a terminal for its child, and will hear that it was stopped.
   | lock(Holder, kind: Text)
+
+// How far the child of `script` has got.
+type Child =
+  | forked      // It has the terminal open, and has yet to begin its session.
+  | redirected  // It's controlled by the terminal, and no longer has that open.
 
 // The caller is between the client and its parent.
 type Holder = solver | command | client | caller
@@ -18,7 +23,9 @@ type Holder = solver | command | client | caller
 fn hazards() -> List<Hazard> {
   locks = Holder.all.map(holder => Hazard.lock(holder, "FLOCK  ADVISORY  WRITE"))
   others = ["FLOCK  ADVISORY  READ", "POSIX  ADVISORY  WRITE", "OFDLCK ADVISORY  WRITE"]
-  [:debugger, :attached, :script] + locks + others.map(kind => Hazard.lock(:solver, kind))
+  [:debugger, :attached, :script(:forked), :script(:redirected)]
+    + locks
+    + others.map(kind => Hazard.lock(:solver, kind))
 }
 
 fn take_lock(pid: Int, kind: Str = "FLOCK  ADVISORY  WRITE", inode: Int = 85) {
@@ -35,9 +42,24 @@ fn wrap_client(machine: Machine, id: Id) -> Int {
 
 const solver = 1000
 
-const terminal = "tty-index:\t0"
+// The master side of /dev/pts/300, and that one's device number.
+const terminal = "tty-index:\t300"
+const terminal_device = 1083436
+
 const child_signals = "sigmask:\tfffffffe08016206"
 const other_signals = "sigmask:\t0000000008006206"
+
+// Has the parent open a terminal, and run the solver on it.
+fn Child.start(self, parent: Int) {
+  open_special(parent, 3, terminal)
+  match self {
+    :forked => {
+      open_special(solver, 3, terminal)
+      open_slave(solver, 4, "/dev/pts/300")
+    }
+    :redirected => spawn(Fake { pid: solver, parent, session: solver, terminal: terminal_device })
+  }
+}
 
 fn Hazard.arise(self, machine: Machine, id: Id) {
   match self {
@@ -46,8 +68,8 @@ fn Hazard.arise(self, machine: Machine, id: Id) {
       spawn(Fake { pid: 5000 })
       spawn(Fake { pid: solver, parent: command_pid(id), tracer: 5000 })
     }
-    :script => {
-      open_special(command_pid(id), 3, terminal)
+    :script(child) => {
+      child.start(parent: command_pid(id))
       open_special(command_pid(id), 5, child_signals)
     }
     :lock(holder, kind) => {
@@ -115,13 +137,67 @@ test "a solver under strace is paused as usual" {
   expect machine.is_running(setting.request) and machine.suspended_branches() == [setting.first]
 }
 
-test "a solver that only has a terminal, or only reads its signals, is paused as usual" {
+test "a solver that only runs a terminal, or only reads its signals, is paused as usual" {
   var machine = Machine.new(3)
   setting = Need.fair_share.arise(edit machine, is_nested: false)
-  open_special(command_pid(setting.first), 3, each(terminal, child_signals))
-  open_special(command_pid(setting.first), 5, other_signals)
+  command = command_pid(setting.first)
+  if each(false, true) {
+    each(Child.all).start(parent: command)
+  } else {
+    open_special(command, 3, child_signals)
+  }
+
+  open_special(command, 5, other_signals)
   machine.run_for(3s)
   expect machine.is_running(setting.request) and machine.suspended_branches() == [setting.first]
+}
+
+// What's handed down along with a terminal's master side.
+type Heirloom = nothing | slave | control
+
+test "a terminal that's only inherited spares nothing, wherever it came from" {
+  set_time_limit(120s)
+  var machine = Machine.new(3)
+  setting = each(Need.all).arise(edit machine, is_nested: false)
+  job = machine.broker.tree.branches[setting.first].job()
+  clients = [keeper_pid(job), keeper_pid(setting.first)]
+  line = [1, clients[0], command_pid(job), clients[1], command_pid(setting.first), solver]
+  first_heir = each(1..line.size)
+  heirloom = each(Heirloom.all)
+  for at in first_heir..line.size {
+    pid = line[at]
+    if heirloom is :control {
+      spawn(Fake { pid, parent: line[at - 1], terminal: terminal_device })
+    }
+
+    if heirloom is not :nothing { open_slave(pid, 8, "/dev/pts/300") }
+    open_special(pid, 7, terminal)
+
+    // A command that was the first to have both sides has opened the terminal itself.
+    is_opener = at == first_heir and heirloom is not :nothing and not clients.has(pid)
+    if not is_opener { open_special(pid, 5, child_signals) }
+  }
+
+  machine.run_for(3s)
+  expect machine.is_running(setting.request) and machine.suspended_branches() == [setting.first]
+}
+
+test "script is spared though it has inherited a terminal, even the one that it runs" {
+  var machine = Machine.new(3)
+  setting = Need.fair_share.arise(edit machine, is_nested: false)
+  (inherited, child) = each(
+    ("tty-index:\t1", Child.forked),
+    ("tty-index:\t1", Child.redirected),
+    (terminal, Child.redirected),
+  )
+  for id in machine.broker.tree.ledger.accounts.keys() {
+    for pid in [keeper_pid(id), command_pid(id)] { open_special(pid, 7, inherited) }
+    open_special(keeper_pid(id), 5, child_signals)
+  }
+
+  Hazard.script(child).arise(machine, setting.first)
+  machine.run_for(3s)
+  expect machine.is_running(setting.request) and machine.suspended_branches() == [setting.second]
 }
 
 test "a lock that's taken at the last moment calls the pause off" {

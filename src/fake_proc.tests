@@ -1,4 +1,5 @@
 // Writes processes into a fake disk's /proc.
+import file_details
 import io
 import ./identity { Identity }
 
@@ -7,6 +8,7 @@ pub data Fake {
   parent: Int = 1,
   group: Int = 1,
   session: Int = 1,
+  terminal: Int = 0,  // the device number of its controlling terminal
   name: Text = "sim",
   state: Text = "S",
   is_exiting: Bool = false,
@@ -25,8 +27,8 @@ pub data Fake {
 pub fn spawn(process: Fake) {
   Fake { pid, parent, group, session, name, state, threads, ticks, caught_signals, .. } = process
   flags = if process.is_exiting { 4 } else { 0 }
-  stat = "{pid} ({name}) {state} {parent} {group} {session} 0 -1 {flags} 0 0 0 0 {ticks} 0 "
-    + "{process.reaped_ticks} 0 20 0 {threads} 0 "
+  stat = "{pid} ({name}) {state} {parent} {group} {session} {process.terminal} -1 {flags} "
+    + "0 0 0 0 {ticks} 0 {process.reaped_ticks} 0 20 0 {threads} 0 "
     + "{pid + 900} 0 0 18446744073709551615 0 0 0 0 0 0 0 0 {caught_signals} 0 0 0 17\n"
   limit = process.limit_mark.map(keeper => "{keeper.mark()}") else "unlimited"
   variable = process.variable_mark.map(keeper => "SLOTS_BRANCH={keeper.mark()}\0") else ""
@@ -81,6 +83,13 @@ pub fn open_end(pid: Int, number: Int, end: End, inode: Int, mount: Int = pipe_m
 pub fn open_special(pid: Int, number: Int, lines: Str) {
   info = "pos:\t0\nflags:\t02\nmnt_id:\t{disk_mount}\nino:\t85\n{lines}\n"
   io.save("/proc/{pid}/fdinfo/{number}", info)
+}
+
+// Opens the side of a pseudo-terminal that its commands use.
+pub fn open_slave(pid: Int, number: Int, device: Path) {
+  open_special(pid, number, "")
+  io.make_folders("/proc/{pid}/fd")
+  file_details.make_symlink(device, "/proc/{pid}/fd/{number}")
 }
 
 pub fn open_pipe(pid: Int, mount: Int) { open_end(pid, 3, :reading, 777, mount) }
