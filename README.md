@@ -135,7 +135,10 @@ A branch is left running while it, or any branch below it, has one of these. Oth
 place by the usual rules. If there's none, a newcomer waits, and a deadlock costs a stop, as without `--pausable`.
 
 - **A process that's being traced,** as by gdb, unless the tracer is named `strace`.
-- **`script`,** or any other process that both runs a pseudo-terminal and reads SIGCHLD from a signalfd.
+- **`script`,** or any other process that both runs a pseudo-terminal and reads SIGCHLD from a signalfd. It runs
+  one if it has the master side, and a child of its has begun a session on that terminal. It also does if a child has
+  the other side open, and none of its own callers in the job has the master. Just inheriting a terminal doesn't
+  count, and a client never does.
 - **A lock on a file,** shared or exclusive, by `flock`, `fcntl` or `lockf`, or a lease. That includes the locks
   that libraries such as HDF5 and SQLite take. It also counts if one of the branch's callers in its job has it, as
   in `flock data slots run solver`. Only waiting for a lock doesn't count.

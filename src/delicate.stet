@@ -3,7 +3,7 @@ import ./branches { Tree }
 import ./census { Census }
 import ./identity { Identity }
 import ./ledger { Id }
-import ./procfs { Belongings, Lock, ProcessStat }
+import ./procfs { Belongings, Lock, ProcessStat, Pty }
 
 // Those of `ids` that aren't delicate, and have nothing below them that is.
 pub fn sturdy_among(tree: Tree, census: Census, ids: [Id]) -> List<Id> {
@@ -18,7 +18,8 @@ pub fn sturdy_among(tree: Tree, census: Census, ids: [Id]) -> List<Id> {
     tops = branch.path().filter(top => wanted.has(top))
     if tops.is_empty() { continue }
     processes = census.processes_of(id)
-    if processes.any(each => is_debugged(each) or is_like_script(survey.belongings(each))) {
+    if processes.any(is_debugged)
+        or census.members_of(id).any(each => survey.is_like_script(each)) {
       unfit.extend(tops)
     }
 
@@ -66,9 +67,9 @@ fn Survey.belongings(edit self, process: ProcessStat) -> Belongings {
   @opened.get_or_insert_by(pid, () => procfs.belongings(pid))
 }
 
-// A keeper's ancestors within its job.
-fn Survey.callers_of(self, keeper: ProcessStat?) -> List<ProcessStat> {
-  var callers = List<ProcessStat>(), next = keeper?.parent else return []
+// A process's ancestors within its job.
+fn Survey.callers_of(self, process: ProcessStat?) -> List<ProcessStat> {
+  var callers = List<ProcessStat>(), next = process?.parent else return []
 
   // A pid that was reused during the snapshot could make a loop.
   while callers.size < @by_pid.size and @by_pid.get(next) is some(caller) {
@@ -109,7 +110,24 @@ pub fn debugged_within(tree: Tree, census: Census, tops: [Id]) -> Set<Identity> 
 
 // Once it's continued, `script` reads that its child was stopped, and stops itself to match.
 // Continuing it again wouldn't do, since that old news can hide the news of its child's exit.
-fn is_like_script(open: Belongings) -> Bool { open.has_terminal and open.reads_sigchld }
+fn Survey.is_like_script(edit self, process: ProcessStat) -> Bool {
+  Belongings { masters, reads_sigchld, .. } = copy @belongings(process)
+  reads_sigchld and masters.any(pty => @runs_terminal(process, pty))
+}
+
+// Whether a process that has a terminal's master side has put a child on that terminal. One that
+// has only inherited it may have handed on both sides, but then its caller has them too.
+fn Survey.runs_terminal(edit self, process: ProcessStat, pty: Pty) -> Bool {
+  is_inherited = @callers_of(process).any(caller => @belongings(caller).masters.has(pty))
+  children = @by_pid.values().filter(each => each.parent == process.identity.pid)
+  children.map(child => child.identity.pid).any(pid => {
+    // A new child has the terminal open until it's controlled by it, so this order can't miss both.
+    (not is_inherited and procfs.has_slave(pid, pty))
+      or (procfs.stat(pid) is some(child)
+        and child.session != process.session
+        and child.is_controlled_by(pty))
+  })
+}
 
 // A tracer hears of every signal, and `gdb -batch` ends the run at the first. strace passes them
 // on.

@@ -55,7 +55,7 @@ fn Child.start(self, parent: Int) {
   match self {
     :forked => {
       open_special(solver, 3, terminal)
-      open_slave(solver, 4, "/dev/pts/300")
+      open_slave(solver, 4, 300)
     }
     :redirected => spawn(Fake { pid: solver, parent, session: solver, terminal: terminal_device })
   }
@@ -170,7 +170,7 @@ test "a terminal that's only inherited spares nothing, wherever it came from" {
       spawn(Fake { pid, parent: line[at - 1], terminal: terminal_device })
     }
 
-    if heirloom is not :nothing { open_slave(pid, 8, "/dev/pts/300") }
+    if heirloom is not :nothing { open_slave(pid, 8, 300) }
     open_special(pid, 7, terminal)
 
     // A command that was the first to have both sides has opened the terminal itself.

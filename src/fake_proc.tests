@@ -1,5 +1,4 @@
 // Writes processes into a fake disk's /proc.
-import file_details
 import io
 import ./identity { Identity }
 
@@ -37,7 +36,7 @@ pub fn spawn(process: Fake) {
   io.save("/proc/{pid}/stat", stat)
   io.save("/proc/{pid}/limits", "Limit  Soft  Hard\nMax file size  {limit}  unlimited  bytes\n")
   io.save("/proc/{pid}/environ", "HOME=/\0{variable}")
-  io.save("/proc/{pid}/mountinfo", "{disk_mount} 1 8:1 / / rw - ext4 /dev/sda1 rw\n")
+  io.save("/proc/{pid}/mountinfo", mounts)
   add_thread(process, pid)
 }
 
@@ -68,6 +67,10 @@ pub fn add_thread(process: Fake, thread: Int) {
 
 pub const disk_mount = 28
 pub const pipe_mount = 15
+const terminal_mount = 31
+
+const mounts = "{disk_mount} 1 8:1 / / rw - ext4 /dev/sda1 rw\n"
+  + "{terminal_mount} {disk_mount} 0:25 / /dev/pts rw - devpts devpts rw\n"
 
 pub table End | flags: Str {
   reading     | "00"
@@ -86,10 +89,8 @@ pub fn open_special(pid: Int, number: Int, lines: Str) {
 }
 
 // Opens the side of a pseudo-terminal that its commands use.
-pub fn open_slave(pid: Int, number: Int, device: Path) {
-  open_special(pid, number, "")
-  io.make_folders("/proc/{pid}/fd")
-  file_details.make_symlink(device, "/proc/{pid}/fd/{number}")
+pub fn open_slave(pid: Int, number: Int, index: Int) {
+  open_end(pid, number, :reading, inode: index + 3, mount: terminal_mount)
 }
 
 pub fn open_pipe(pid: Int, mount: Int) { open_end(pid, 3, :reading, 777, mount) }

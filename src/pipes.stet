@@ -28,7 +28,7 @@ pub fn Holders.new() -> Holders { Holders {} }
 pub fn Holders.find() -> Holders {
   var holders = Holders {}
   for pid in procfs.numbers_in("/proc") else [] {
-    for end in descriptors_of(pid) {
+    for end in procfs.descriptors_of(pid) {
       holders.by_file.get_or_insert(end.file, []).push(Holder { pid, end })
     }
   }
@@ -70,7 +70,7 @@ pub fn Holders.peers(self, pipes: [Descriptor], id: Id, tree: Tree, census: Cens
 pub fn Holders.neighbors(self, branch: Branch, tree: Tree, census: Census) -> List<Id> {
   keeper = census.keepers.get(branch.id) else return []
   pid = keeper.identity.pid
-  ends = descriptors_of(pid)
+  ends = procfs.descriptors_of(pid)
   var neighbors = List<Id>()
   for end in ends {
     // With both ends, it's a pool of tokens such as make's, or else a socket or a terminal.
@@ -97,7 +97,7 @@ pub fn Holders.neighbors(self, branch: Branch, tree: Tree, census: Census) -> Li
 // does a writer's own ancestor, as in `x=$(…)`, which hears how the writer ended.
 pub fn feeders(members: [ProcessStat], keepers: [ProcessStat]) -> Set<Identity> {
   all = members + keepers
-  ends = Map.of(all, each => (each.identity, descriptors_of(each.identity.pid)))
+  ends = Map.of(all, each => (each.identity, procfs.descriptors_of(each.identity.pid)))
   var readers = Map<OpenFile, List<Int>>()
   for member in members {
     own = ends[member.identity]
@@ -127,9 +127,4 @@ fn is_above(ancestor: Int, pid: Int, parents: Map<Int, Int>) -> Bool {
   }
 
   false
-}
-
-fn descriptors_of(pid: Int) -> List<Descriptor> {
-  numbers = procfs.numbers_in("/proc/{pid}/fdinfo") else return []
-  numbers.filter_map(number => procfs.descriptor(pid, number))
 }

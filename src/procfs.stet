@@ -9,6 +9,7 @@ pub data ProcessStat {
   parent: Int,  // 0 if it has none
   group: Int,
   session: Int,
+  terminal: Int,  // the device number of its controlling terminal, or 0
   name: Text,
   state: u8,         // the letter that ps shows, for its main thread
   is_exiting: Bool,  // A large process can take seconds to exit, and is a parent until it has.
@@ -55,6 +56,7 @@ fn parse_stat(line: [u8]) -> ProcessStat? {
     parent: try field(words, 4),
     group: try field(words, 5),
     session: try field(words, 6),
+    terminal: try field(words, 7),
     name: name.utf8_lossy(),
     state: try (try words.first()).first(),
     is_exiting: ((try field(words, 9)) & exiting_flag) != 0,
@@ -299,14 +301,39 @@ pub fn descriptor(pid: Int, number: Int) -> Descriptor? {
   }
 }
 
+pub fn descriptors_of(pid: Int) -> List<Descriptor> {
+  numbers = numbers_in("/proc/{pid}/fdinfo") else return []
+  numbers.filter_map(number => descriptor(pid, number))
+}
+
 // A file lock, by its kind, owner, file and range. It reads the same in each process that shares
 // it.
 pub type Lock = Text
 
+// A pseudo-terminal, by its N in /dev/pts/N.
+pub type Pty = Int where 0 <= it < 1 << 20
+
+const pty_major = 136
+const first_pty_inode = 3
+
+pub fn ProcessStat.is_controlled_by(self, pty: Pty) -> Bool {
+  @terminal == (pty_major << 8) | (pty & 0xff) | ((pty >> 8) << 20)
+}
+
+// Whether a process has the side of a pseudo-terminal that its commands use.
+pub fn has_slave(pid: Int, pty: Pty) -> Bool {
+  mounts = read_entry("/proc/{pid}/mountinfo") else return false
+  pty_mounts = mounts.split('\n').filter(line => line.contains(" - devpts "))
+  descriptors_of(pid).any(each => {
+    each.file.inode == first_pty_inode + pty
+      and pty_mounts.any(line => line.starts_with("{each.file.mount} "))
+  })
+}
+
 // What a process has open, as far as that bears on pausing it.
 pub data Belongings {
   locks: List<Lock> = [],
-  has_terminal: Bool = false,   // the master side of a pseudo-terminal
+  masters: List<Pty> = [],
   reads_sigchld: Bool = false,  // through a signalfd
 }
 
@@ -315,7 +342,7 @@ pub fn belongings(pid: Int) -> Belongings {
   for number in numbers_in("/proc/{pid}/fdinfo") else [] {
     info = read_entry("/proc/{pid}/fdinfo/{number}") else continue
     found.locks.append(info.split('\n').filter_map(lock_in))
-    if labeled(info, "tty-index") is not none { found.has_terminal = true }
+    if master_in(info) is some(pty) { found.masters.push(pty) }
 
     // The whole mask may not fit in an Int.
     low_signals = labeled(info, "sigmask")?.last_items(8).parse_digits(16) else 0
@@ -324,6 +351,8 @@ pub fn belongings(pid: Int) -> Belongings {
 
   found
 }
+
+fn master_in(info: [u8]) -> Pty? { Pty.of(try labeled_number(info, "tty-index")) }
 
 // The line looks like "lock:  1: FLOCK  ADVISORY  WRITE 2529 fe:00:9977879 0 EOF".
 fn lock_in(line: [u8]) -> Lock? {

@@ -11,6 +11,7 @@ test "a real line of stat is parsed, whatever the process calls itself" {
     parent: 2520,
     group: 2512,
     session: 1529,
+    terminal: 0,
     name: "a) R 7 (b",
     state: 'S',
     is_exiting: false,

@@ -13,6 +13,7 @@ fn process(pid: identity.Pid, parent: Int) -> (Int, ProcessStat) {
       name: "sim",
       group: 1,
       session: 1,
+      terminal: 0,
       state: 'S',
       is_exiting: false,
       threads: 1,

@@ -52,3 +52,24 @@ if command -v script > /dev/null; then
   pauses s1
   test -e result
 fi
+
+# `listener own|inherited COMMAND...` reads SIGCHLD as script does, and may open a terminal for the
+# command, which stays in its session as script's child does at first.
+if command -v python3 > /dev/null; then
+  cat > "$SCRATCH/bin/listener" <<'END'
+#!/usr/bin/env python3
+import ctypes, os, signal, subprocess, sys
+mask = (ctypes.c_uint64 * 16)(1 << (signal.SIGCHLD - 1))
+assert ctypes.CDLL(None).signalfd(-1, mask, os.O_CLOEXEC) >= 0
+terminal = os.openpty()[1] if sys.argv[1] == "own" else None
+sys.exit(subprocess.call(sys.argv[2:], stdin=terminal, close_fds=False))
+END
+  chmod +x "$SCRATCH/bin/listener"
+  for kind in own inherited; do
+    begin_case $kind 2
+    start slots start --pausable sh -c "
+      slots run work s1 & until [ -e s1.pid ]; do sleep 0.05; done
+      slots run sh -c 'listener $kind work s2 7<> /dev/ptmx; exit' && wait"
+    if [ $kind = own ]; then pauses s1; else pauses s2; fi
+  done
+fi
