@@ -1,0 +1,16 @@
+#!/bin/sh
+# A job that isn't pausable can be left by its shell while one of its pipelines is being stopped.
+set -eu
+. "$(dirname "$0")/helpers"
+. "$(dirname "$0")/pause_helpers"
+. "$(dirname "$0")/shell_helpers"
+. "$(dirname "$0")/stop_helpers"
+
+for state in present absent; do
+  begin_case $state
+  open_shell
+  enter 'slots start beside stuck > log 2>&1 & disown'
+  leave_during_stop exit_shell $state
+  finish_other
+  expect_no_result
+done
