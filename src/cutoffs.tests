@@ -35,6 +35,7 @@ data Process {
   writes: List<Int> = [],
   is_told_to_stop: Bool = false,
   is_suspended: Bool = false,
+  has_heard: Bool = false,  // It's a waiting client that has been sent the news of the stop.
   rounds_left: Int? = none,
 }
 
@@ -88,10 +89,16 @@ fn Kernel.run_round(edit self) {
   _ = tasks.sleep(500ms)
   for (process, signal) in @broker.run_round([]).signals {
     @deliver(process.pid, signal)
-    @run_all(has_replied: false)
+    @run_all()
   }
 
-  @run_all(has_replied: true)
+  for pid in @alive.keys() {
+    if @alive[pid].keeps is some(id) and @broker.reply_to(:grant_of(id)) is some(:stopped(_)) {
+      @alive[pid].has_heard = true
+    }
+  }
+
+  @run_all()
   for pid in @alive.keys() {
     edit process = @alive[pid]
     if process.is_told_to_stop and not process.is_suspended { process.suspend(pid) }
@@ -131,22 +138,22 @@ fn Kernel.end(edit self, pid: Int) {
 }
 
 // Ends each process that could end now, and then has each that could read do so.
-fn Kernel.run_all(edit self, has_replied: Bool) {
-  while @alive.keys().first_where(pid => @could_end(pid, has_replied)) is some(pid) { @end(pid) }
+fn Kernel.run_all(edit self) {
+  while @alive.keys().first_where(pid => @could_end(pid)) is some(pid) { @end(pid) }
   for _, process in @alive {
     if process.keeps is not none or process.is_told_to_stop { continue }
     for inode in process.reads { expect @alive.any((_, other) => other.writes.has(inode)) }
   }
 }
 
-fn Kernel.could_end(self, pid: Int, has_replied: Bool) -> Bool {
+fn Kernel.could_end(self, pid: Int) -> Bool {
   process = @alive[pid]
   if process.is_suspended { return false }
   if process.rounds_left is some(left) and left <= 0 { return true }
   if process.keeps is some(id) {
     if process.is_told_to_stop { return false }
     if process.stage.launch is :running { return not @alive.has(command_of(id)) }
-    return has_replied and @broker.reply_to(:grant_of(id)) is some(:stopped(_))
+    return process.has_heard
   }
 
   // One that was waiting to write gets SIGPIPE, even on its way to being suspended.
@@ -182,6 +189,21 @@ test "a stopped pipeline ends, and no stage ever sees the end of its input" (
 ) {
   set_time_limit(120s)
   play_out(stages, more_pipes, restart_at)
+}
+
+// That's what Linux does to a foreground job under nohup when its terminal is closed.
+test "nor does any in a plain pipeline whose whole job is continued" (stages: Stages, at: Round) {
+  set_time_limit(120s)
+  var kernel = Kernel.new(stages, List.filled_by(stages.size - 1, from => (from, from + 1)))
+  for round in 0..50 {
+    if kernel.alive.is_empty() { break }
+    kernel.run_round()
+    if round != at { continue }
+    for pid in kernel.alive.keys() { kernel.deliver(pid, :cont) }
+    kernel.run_all()
+  }
+
+  expect kernel.alive.is_empty() and kernel.cut_short == []
 }
 
 test "nor does either reader of a tee that's slow to be suspended" {

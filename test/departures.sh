@@ -18,25 +18,6 @@ job_for() {
   esac
 }
 
-# Each of these gives the job's process group another shape.
-launches='alone immune piped scripted timed abandoned second'
-line_for() {
-  case $1 in
-    alone) echo "$2" ;;
-    immune) echo "nohup $2" ;;
-    piped) echo "true | $2 | cat" ;;
-    scripted) echo "($2; echo \$? > script.code)" ;;
-    timed) echo "timeout 100 sh -c 'timeout 100 $2; exit'" ;;
-    abandoned) echo "($2 &) | cat" ;;
-    second) echo "(slots start --pausable true; $2 & slots start --pausable true; wait)" ;;
-  esac
-}
-
-kill_shell() {
-  kill -KILL $session
-  eventually is_gone $session
-}
-
 switches_of() { grep ctxt_switches "/proc/$(cat "$1.pid")/status"; }
 
 # depart PLACE LAUNCH DEPARTURE BROKER

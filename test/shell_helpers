@@ -66,6 +66,25 @@ close_terminal() {
   eventually is_gone $session
 }
 
+kill_shell() {
+  kill -KILL $session
+  eventually is_gone $session
+}
+
+# `line_for LAUNCH JOB` is what's typed. Each launch gives the job's process group another shape.
+launches='alone immune piped scripted timed abandoned second'
+line_for() {
+  case $1 in
+    alone) echo "$2" ;;
+    immune) echo "nohup $2" ;;
+    piped) echo "true | $2 | cat" ;;
+    scripted) echo "($2; echo \$? > script.code)" ;;
+    timed) echo "timeout 100 sh -c 'timeout 100 $2; exit'" ;;
+    abandoned) echo "($2 &) | cat" ;;
+    second) echo "(slots start --pausable true; $2 & slots start --pausable true; wait)" ;;
+  esac
+}
+
 has_headline() { test "$(slots tree | head -n 1)" = "$1"; }
 
 # Starts a job outside the shell, once the sweep has filled the machine.
