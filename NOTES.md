@@ -122,7 +122,8 @@
 - One that can write to an unnamed pipe is kept suspended, and gets no SIGTERM, while another of the victim's
   can read that pipe. That reader doesn't count if it's the writer's ancestor, or has the writing end too.
   Stages that feed each other in a ring, and those that feed them, only get SIGKILL. If the broker is killed
-  meanwhile, they stay suspended until the next one ends them.
+  meanwhile, they stay suspended until the next one ends them. A waiting client that's kept suspended isn't
+  told of the stop, so it goes on waiting if anyone else continues it.
 - Clients aren't suspended by a pause, so a caller never sees its command as stopped. Resuming continues every
   process of the branch, even one that someone else had suspended.
 - A branch that has inherited the reading end of a pipeline isn't paused alone if the writer is pausable,

@@ -363,6 +363,7 @@ pub fn Broker.reply_to(self, ticket: Ticket) -> Reply? {
     :drawing => :tree(@drawing)
     :grant_of(id) => {
       branch = @tree.branches.get(id) else return :refused("this request was withdrawn")
+      if @stopper.withholds_news(branch) { return none }
       @stop_notice(branch) else match branch.phase {
         :waiting if branch.has_given_up => :gave_up
         :waiting | :paused => none

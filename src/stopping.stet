@@ -4,7 +4,7 @@
 // are suspended, and then ended from the last stage back. A process that's still *feeding* another
 // stays suspended, which keeps its end of the pipe open.
 import unix
-import ./branches { Tree }
+import ./branches { Branch, Tree }
 import ./census { Census }
 import ./identity { Identity }
 import ./ledger { Id }
@@ -23,7 +23,7 @@ data Progress {
   since: MonotonicTime,  // the latest SIGTERM, or else the first look
   // after the first SIGTERM, the processes that have yet to get one
   unwarned: Set<Identity>? = none,
-  is_holding: Bool = false,  // Some processes are being kept suspended.
+  held: List<Identity> = [],  // These are being kept suspended.
 }
 
 pub type Stopper { by_victim: Map<Id, Progress> = Map() }
@@ -69,10 +69,18 @@ spec fn is_below_victim(tree: Tree, process: Identity) -> Bool {
   }
 }
 
+// Whether it's too soon for a client to hear that it was stopped, and exit. Suspending it isn't
+// enough, since Linux may continue a job that has lost its terminal.
+pub fn Stopper.withholds_news(self, branch: Branch) -> Bool {
+  progress = @by_victim.get(branch.stopped_with else return false) else return false
+  progress.held.has(branch.request.keeper)
+}
+
 // The longest that the broker may go without looking, if stops put a limit on that.
 pub fn Stopper.look_within(self) -> Duration? {
   now = Clock.monotonic()
-  is_busy = @by_victim.any((_, each) => each.is_holding and now - each.since < time_to_react)
+  is_busy =
+    @by_victim.any((_, each) => not each.held.is_empty() and now - each.since < time_to_react)
   if is_busy { quick_look } else { none }
 }
 
@@ -137,21 +145,20 @@ fn Progress.advance(
 
   // What a process starts after its SIGTERM is part of its cleaning up, and is left to run.
   unwarned = victim.members.filter(each => @unwarned?.has(each) else true)
-  held = (unwarned + victim.keepers).filter(each => victim.feeders.has(each))
+  @held = (unwarned + victim.keepers).filter(each => victim.feeders.has(each))
   is_overdue = now - @since >= grace
-  @is_holding = not held.is_empty()
 
   // Everything is seen to be suspended first. Otherwise a feeder could die of SIGPIPE, or a shell
   // could go on because its child had stopped.
-  if @unwarned is none and @is_holding and not is_overdue {
+  if @unwarned is none and not @held.is_empty() and not is_overdue {
     stops = send(:stop, victim.going(victim.members + victim.keepers))
     if not stops.is_empty() { return stops }
   }
 
-  kept = Set.of(held)
+  kept = Set.of(@held)
   due = unwarned.filter(each => not victim.feeders.has(each))
   free = victim.members.filter(each => not kept.has(each))
-  var signals = send(:stop, victim.going(held))
+  var signals = send(:stop, victim.going(@held))
   if not due.is_empty() {
     @since = now
     signals.append(send(:term, due))
