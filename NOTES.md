@@ -1,10 +1,7 @@
 # Notes
 
 ## Open questions
-- Should every job have an anchor? Rule 14 needs a stopped pipeline's stages to be suspended, usually for some
-  hundredths of a second. If the shell of a job with no anchor is left just then, Linux hangs up the rest of
-  that job, against rule 10. An anchor for each job would close that gap, but costs three processes and 10 ms,
-  and needs coreutils' `timeout`. For now only pausable jobs have one, and README.md gives the limit.
+None.
 
 ## Rules that must always hold
 1. Never more slots are handed out than exist, even after the broker restarts. None stays free while a
@@ -29,14 +26,17 @@
    they're being saved for another that could.
 9. Only pausable work is ever paused, and none is left suspended for good, whenever the broker, its
    client or its parent is killed.
-10. Leaving a shell never ends work that would have gone on without a pause, at any depth, and whether
-    or not a broker is running.
+10. Leaving a shell never ends work that would have gone on had the broker suspended nothing, in any job,
+    at any depth, and whether or not a broker is running. README.md lists the cases that go unprotected.
 11. A request either runs its command or gives up, never both, and one that gave up is left holding no slot.
 12. Only a request with its own `--max-wait` gives up, and only while it's waiting to start. It does so no
     earlier than that long after its client started, and at most a second later, with or without a broker.
 13. The broker never deletes or changes a file that it didn't write.
-14. No stage of a stopped pipeline takes cut-off input for the whole, however busy the machine is.
+14. No stage of a stopped pipeline takes cut-off input for the whole, however busy the machine is, and even if
+    its shell is left, outside those same cases.
 15. Paused work finishes as it would have without the pause, only later, but for the limits in README.md.
+16. Pausable work is only spared from a pause for a reason that README.md lists.
+17. A job with no pausable work never fails or hangs on account of an anchor.
 
 ## Other rules
 - `slots start` asks the broker, and then runs the job itself, so that the job has its user's terminal,
@@ -148,6 +148,9 @@
 - An anchor holds no slot, counts as nobody's work, is never paused or stopped, and isn't waited for. A
   job has one for each session in which it has pausable work, from that work's first request on. It has
   none if it leads its session, as under `setsid`.
+- Any other job gets its anchor when a stop first finds one of the victim's processes feeding another. The broker
+  asks the job's client by SIGWINCH, and the stop waits for the answer, or for 5 s if none comes. The stop is
+  already in stops.log by then.
 - A branch that's paused below another paused one counts by itself, and resumes by itself, after that one.
   Requests below a paused branch count as waiting, and their 2 s begin again when it resumes.
 - Pauses only count as ending a deadlock if one of its requests would then fit, with the parents of the

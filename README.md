@@ -157,23 +157,34 @@ These aren't covered. If work waits for one while it has slots that the paused w
 - a lock that a server keeps, such as a database's or a license
 - a file lock that /proc doesn't show the broker, as in a process under sudo
 
-### Leaving the shell
+## Leaving the shell
 
 A job that would outlive its shell also does so with work paused, whether or not a broker is running. That
-work stays paused, and resumes in its turn. Ctrl-C, Ctrl-Z, `bg`, `fg`, `kill %1` and reading from the
-terminal work as for any job.
+work stays paused, and resumes in its turn. Any job, pausable or not, also outlives its shell while one of its
+pipelines is being stopped, and no stage sees the end of its input. Ctrl-C, Ctrl-Z, `bg`, `fg`, `kill %1` and
+reading from the terminal work as for any job.
 
 - **Closing the terminal without `disown` or `nohup` ends the whole job,** as it does any other. Paused
   work gets its SIGHUP when it resumes. A job that's left stopped, as by Ctrl-Z, is hung up as usual too.
 - **SIGKILL to a top client** spares its paused work if the shell started that client directly. If a script
   did, and the shell is left afterward with work paused, Linux may send SIGHUP to all that the script started.
 - `bg` and `fg` continue paused work too, and so does closing the terminal on a foreground job under
-  `nohup`. It's suspended again within a second, or when a broker is next running.
+  `nohup`. It's suspended again within a second, or when a broker is next running. The same goes for a stopped
+  pipeline. There a stage with two readers, such as `tee`, can then die of one's having gone, and cut off the other.
 
 Linux hangs up a process group that loses its shell while a member is suspended. So a job with pausable
 work has an *anchor*: three idle processes that prevent that, and end with the job. `ps` shows the first as
 `timeout 0 … --slots-anchor …`, and killing it takes the protection away. It needs /bin/sh and coreutils'
 `timeout`, without which a pausable request fails with 125.
+
+Any other job only gets an anchor if a stop is about to suspend one of its pipelines, so it costs nothing until
+then, and the job never fails for want of one. **Such a job goes unprotected** if:
+- /bin/sh or coreutils' `timeout` is missing, or the loader prints a warning
+- one of its anchor's processes is killed
+- its client doesn't answer the broker in 5 s, as one from an earlier release won't
+- its top client has been killed, where a pausable job would be unprotected too
+
+Leaving its shell during the stop may then hang up the job, and let a stage take cut-off input for the whole.
 
 An anchor takes about 10 ms to start, and reads all of /proc once when its shell has gone. So 1000 pausable
 *top* jobs, started at once by a script whose shell had gone, took 21 s where others took 4 s. The solvers
@@ -252,9 +263,6 @@ The protocol is one line of JSON each way, and is in src/protocol.stet. NOTES.md
   `set -o pipefail` lets a script hear of the stop, but only after the result is written, and not for `<(…)`.
 - A stopped stage's own handler for SIGTERM can still write what it has so far. So can a script that outlives
   its SIGTERM, and goes on without checking how its commands ended.
-- While a stopped pipeline's stages are suspended, leaving the shell makes Linux hang up their whole job, unless
-  it's pausable or under `nohup`. That lasts a moment, or up to 3 s for each stage that outlives its SIGTERM, or
-  until the next broker if this one is killed meanwhile.
 
 ## What's proved, and what's only tested
 

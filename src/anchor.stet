@@ -1,4 +1,4 @@
-// Keeps paused work alive when its shell is left.
+// Keeps suspended work alive when its shell is left.
 //
 // A process group is *tied* to its session by each member whose parent is in another of the
 // session's groups. When an exit takes the last tie, and a member is suspended, Linux sends the
@@ -8,6 +8,8 @@
 // a parent that isn't. Once the other ties have gone, its *watcher* has the pin move out. The job
 // itself stays in the group that its shell made, where the terminal and `kill %1` reach it without
 // help.
+//
+// Any other job only gets one when it's needed for a stop, as stopping.stet says.
 import error
 import exec { any_argument }
 import io
@@ -19,6 +21,9 @@ import unix
 import ./identity { Identity }
 import ./procfs { ProcessStat }
 import ./records
+
+// The broker's signal for an owner to start its anchor. An earlier release ignores this one.
+pub const summons = unix.SignalKind.winch
 
 // Has an anchor hold this keeper's group, unless one does already or there's no need.
 pub fn secure(folder: Path, me: ProcessStat) {
@@ -47,6 +52,8 @@ pub fn is_exposed(folder: Path, me: ProcessStat, marks: [Identity]) -> Bool {
   tree = (records.last_saved(folder) catch _ { none }) else return false
   marks.any(mark => tree.by_keeper.get(mark) is some(id) and tree.is_pausable(id))
 }
+
+pub fn is_owner(keeper: ProcessStat) -> Bool { owner_for(keeper) == keeper.identity }
 
 // The keeper for whose lifetime an anchor is needed, which is the outermost in the session. Any
 // other group that's below that one stays tied, since it adopts the orphans. A session's first

@@ -67,6 +67,7 @@ pub fn Broker.run_round(edit self, calls: [Call]) -> Outcome {
       :start(request) => @receive(caller, request, before, may_be_job: true)
       :run(request) => @receive(caller, request, before, may_be_job: false)
       :finish => :ready(farewells[at])
+      :anchored => :ready(:noted)
       :tree => :drawing
     })
   }
@@ -92,10 +93,11 @@ pub fn Broker.run_round(edit self, calls: [Call]) -> Outcome {
   @turns.serve(edit @tree, idle, @observer.efforts())
   @pause_for_fair_share(traced, idle)
   if calls.any(call => call.message is :tree) { @drawing = @draw(traced, now) }
+  anchored = calls.filter(call => call.message is :anchored).map(call => call.caller)
   Outcome {
     tickets,
     reports,
-    signals: @stopper.due_signals(@tree, traced) + @suspender.due_signals(@tree, traced),
+    signals: @stopper.due_signals(@tree, traced, anchored) + @suspender.due_signals(@tree, traced),
   }
 }
 

@@ -54,6 +54,31 @@ fn Task.relayed(self, folder: Path) -> List<Text> {
 }
 
 pub fn run(folder: Path, task: Task) -> u8 {
+  sockets.receive_signals([anchor.summons], signals => {
+    tasks.cancel_when(
+      () => keep(folder, task),
+      () => {
+        while signals.next() is not none {
+          answer_summons(folder) catch _ {}
+        }
+      },
+    )
+  })
+}
+
+// The job goes on whether or not this works. Resizing a terminal sends the same signal.
+fn answer_summons(folder: Path) {
+  me = procfs.stat(Process.pid()) else return
+  if not anchor.is_owner(me) { return }
+  tree = records.last_saved(folder) else return
+  if tree.branches.all((_, branch) => branch.stopped_with is none) { return }
+
+  // An anchor that's left half started could hang up the group itself.
+  as_cleanup(() => anchor.secure(folder, me)) catch _ {}
+  _ = client.call(folder, :anchored)
+}
+
+fn keep(folder: Path, task: Task) -> u8 {
   // The command is only run on a grant, and never by a keeper that gives up.
   claim before supervise(_, _, _, waits_for_orphans) {
     not waits_for_orphans or last client.call_patiently returned :granted
@@ -94,7 +119,8 @@ pub fn run(folder: Path, task: Task) -> u8 {
     :refused(reason) => return io.report(own_failure, "slots: {system.unquoted_line(reason)}")
     :stopped(report) => return report_stop(report)
     :gave_up if task.max_wait is some(seconds) => return report_giving_up(task.size, seconds)
-    :gave_up | :finished | :tree(_) => fail error.other("the broker's reply makes no sense")
+    :gave_up | :finished | :noted | :tree(_) =>
+      fail error.other("the broker's reply makes no sense")
   }
 
   code = supervise(

@@ -10,6 +10,7 @@ pub type Message =
   | start(Request)  // Like `run`, but from outside every job it starts a new one.
   | run(Request)    // The reply comes once the slots are granted, or at the deadline.
   | finish          // The keeper's command has ended, along with all that it started.
+  | anchored        // The keeper was summoned, and has started its anchor or has failed to.
   | tree
 
 pub type Reply =
@@ -18,6 +19,7 @@ pub type Reply =
   | stopped(Text)  // The branch was stopped to break a deadlock, and this says why.
   | gave_up        // The request's deadline has passed, and it will never be granted.
   | finished
+  | noted
   | tree(Text)
 
 pub Message is Json

@@ -32,7 +32,7 @@ fn fetch(folder: Path) -> Text {
   match client.call(folder, :tree) {
     :tree(text) => text
     :refused(reason) => fail error.other("the broker refused: {reason}")
-    :granted | :stopped(_) | :gave_up | :finished =>
+    :granted | :stopped(_) | :gave_up | :finished | :noted =>
       fail error.other("the broker's reply makes no sense")
   }
 }
