@@ -174,7 +174,7 @@ reading from the terminal work as for any job.
 
 Linux hangs up a process group that loses its shell while a member is suspended. So a job with pausable
 work has an *anchor*: three idle processes that prevent that, and end with the job. `ps` shows the first as
-`timeout 0 … --slots-anchor …`, and killing it takes the protection away. It needs /bin/sh and coreutils'
+`timeout 0 … --slots-anchor …`, and killing it only takes the protection away. It needs /bin/sh and coreutils'
 `timeout`, without which a pausable request fails with 125.
 
 Any other job only gets an anchor if a stop is about to suspend one of its pipelines, so it costs nothing until

@@ -166,24 +166,36 @@ const between_looks = 250ms
 pub fn watch(orders: Orders) {
   Orders { owner, pin } = orders
   group = procfs.stat(pin)?.group else fail error.other("its pin has gone")
-  if group == Process.identity().process_group { fail error.other("it needs coreutils' timeout") }
+  own_group = Process.identity().process_group
+  if group == own_group { fail error.other("it needs coreutils' timeout") }
+
+  // Without this process, the rest would be taken for the job's work, and the owner would wait.
+  head = procfs.stat(own_group)?.identity else fail error.other("its timeout has gone")
   io.print_error(ready)
 
   var tie: Int = owner.pid
-  while not has_ended(owner, between_looks) { tie = find_tie(group, tie) else break }
+  while not has_either_ended(owner, head, between_looks) { tie = find_tie(group, tie) else break }
 
   // After this the group is orphaned for good, but the lock still saves other keepers from looking.
   if pull_pin(orders, group) {
-    while not has_ended(owner, forever) {}
+    while not has_either_ended(owner, head, forever) {}
   }
 }
 
-fn has_ended(process: Identity, time: Duration) -> Bool {
-  match tasks.limit_waits(time, () => ProcessControl.wait_for_exit(process.pid, process.started)) {
-    :exited => true
-    :failed(_) => {
+fn has_either_ended(one: Identity, other: Identity, time: Duration) -> Bool {
+  results = tasks.limit_waits(
+    time,
+    () => tasks.race(
+      () => ProcessControl.wait_for_exit(one.pid, one.started),
+      () => ProcessControl.wait_for_exit(other.pid, other.started),
+    ),
+  )
+
+  match results {
+    (:exited, _) | (_, :exited) => true
+    (:failed(_), _) | (_, :failed(_)) => {
       _ = tasks.sleep(between_looks)
-      not procfs.is_present(process)
+      not procfs.is_present(one) or not procfs.is_present(other)
     }
     else => false
   }
