@@ -179,7 +179,8 @@ work has an *anchor*: three idle processes that prevent that, and end with the j
 
 Any other job only gets an anchor if a stop is about to suspend one of its pipelines, so it costs nothing until
 then, and the job never fails for want of one. **Such a job goes unprotected** if:
-- /bin/sh or coreutils' `timeout` is missing, or the loader prints a warning
+- /bin/sh or coreutils' `timeout` is missing, or the loader's trouble keeps them from running. A mere warning
+  from the loader doesn't, though it fails a pausable request with 125.
 - one of its anchor's processes is killed
 - its client doesn't answer the broker in 5 s, as one from an earlier release won't
 - its top client has been killed, where a pausable job would be unprotected too

@@ -98,9 +98,11 @@ const script = """
 
 const ready = "ready"
 
+// It fails at any complaint, such as the loader's, but only once the anchor is running or has gone.
+// Until then the broker could take that for the job's work, and signal it.
 fn start(owner: Identity, lock: io.File) {
   (reports, child) = launch(owner, lock)
-  var lines = streams.LineReader.new(system.no_limit)
+  var lines = streams.LineReader.new(system.no_limit), complaint: Text? = none
   loop {
     has_line = tasks.limit_waits(100ms, () => reports.next_line(edit lines)) catch e {
       if e.cause is not :timed_out { fail e }
@@ -110,10 +112,12 @@ fn start(owner: Identity, lock: io.File) {
       continue
     }
 
-    if not has_line { fail cannot_start("it has exited") }
-    if lines.line() == ready { return }
-    fail cannot_start(lines.line().utf8_lossy())
+    if not has_line { fail cannot_start(complaint else "it has exited") }
+    if lines.line() == ready { break }
+    if complaint is none { complaint = lines.line().utf8_lossy() }
   }
+
+  if complaint is some(reason) { fail cannot_start(reason) }
 }
 
 // Returns the anchor's standard error, and its first process.

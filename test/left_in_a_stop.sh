@@ -14,3 +14,10 @@ for state in present absent; do
   finish_other
   expect_no_result
 done
+
+# Here the anchor starts amid the loader's warnings, and below the victim.
+begin_case warned
+open_shell
+enter 'LD_PRELOAD=libmissing.so slots start stuck > log 2>&1 & disown'
+leave_during_stop exit_shell present
+expect_no_result
