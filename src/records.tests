@@ -232,7 +232,10 @@ test "whatever a user keeps in the folder stays as it is, and the broker's old r
     is_record = theirs is :backup(is_state)
       and name.starts_with(if is_state { "state" } else { "traces" })
       and record_names.has(name)
-    if not is_record and not kept.has(name) { kept[name] = theirs.put("broker/{name}") }
+    has_nothing_to_lose = name == "stops.log" and theirs == :text("")
+    if not is_record and not has_nothing_to_lose and not kept.has(name) {
+      kept[name] = theirs.put("broker/{name}")
+    }
   }
 
   serve_again() catch _ { expect kept.keys().any(name => name.contains(second)) }
@@ -249,4 +252,38 @@ test "the log of stops goes on from one broker to the next" {
   line = report()
   for name in [first, first, second] { boot(name).log_stop(line) }
   expect io.read_text("broker/stops.log") == "{line}\n".repeat(3)
+}
+
+type LogEvent = stop | emptied | removed | overwritten(Text) | linked_to_empty_file
+
+test "each stop is logged, whatever has become of the log, unless that's now the user's" (
+  events: List<LogEvent>,
+) {
+  records = boot(first)
+  log: Path = "broker/stops.log"
+  var expected = "", is_theirs = false
+  for event in events {
+    if event is not :stop {
+      io.remove(log)
+      expected = if event is :overwritten(text) { text } else { "" }
+      is_theirs = expected != "" or event is :linked_to_empty_file
+    }
+
+    match event {
+      :stop if is_theirs => expect records.log_stop(report()) fails error.Error { .. }
+      :stop => {
+        line = report()
+        records.log_stop(line)
+        expected.add("{line}\n")
+      }
+      :emptied | :overwritten(_) => io.save(log, expected)
+      :removed => continue
+      :linked_to_empty_file => {
+        io.save("broker/empty", "")
+        file_details.make_symlink("empty", log)
+      }
+    }
+
+    expect io.read_text(log) == expected
+  }
 }
