@@ -31,7 +31,7 @@ None.
 11. A request either runs its command or gives up, never both, and one that gave up is left holding no slot.
 12. Only a request with its own `--max-wait` gives up, and only while it's waiting to start. It does so no
     earlier than that long after its client started, and at most a second later, with or without a broker.
-13. The broker never deletes or changes a file that it didn't write.
+13. The broker never deletes or changes a file that it didn't write, except to add to an empty stops.log.
 14. No stage of a stopped pipeline takes cut-off input for the whole, however busy the machine is, and even if
     its shell is left, outside those same cases.
 15. Paused work finishes as it would have without the pause, only later, but for the limits in README.md.
@@ -178,4 +178,4 @@ None.
   that another broker is using or that other users can change. It exits if it can't save.
 - A file counts as the broker's by what's in it. So an exact copy of a record, under another boot's name, is
   cleared away, and any stale socket named `socket` is replaced. An old record that a power cut left
-  incomplete is kept. An empty `stops.log` isn't added to, so remove or rename the log to begin a new one.
+  incomplete is kept.

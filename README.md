@@ -46,7 +46,8 @@ request gave up waiting, 75 if it was stopped to break a deadlock, 125 if the re
 The folder can have your own files too. The broker writes `socket`, `stops.log`, and the records
 `state-BOOT.json` and `traces-BOOT.json`, where BOOT is the UUID that Linux gives each boot. It clears away an
 earlier boot's record only if both the name and the contents are a record's. If a file of yours has a name
-that it needs, it refuses to start, or for `stops.log` reports stops only on standard error.
+that it needs, it refuses to start, or for `stops.log` reports stops only on standard error. An empty plain
+file named `stops.log` counts as the broker's, so you can empty the log, rename it or remove it at any time.
 
 `start` and `run` can also say what their caller does meanwhile, where the kernel doesn't show it. On a
 top job these do nothing, and using both is a usage error, with exit code 2.

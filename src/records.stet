@@ -144,14 +144,22 @@ pub fn Records.save_traces(edit self, traces: Traces) {
   @traces = traces
 }
 
-// Fails rather than add to a file that doesn't begin with a stop.
+// Fails rather than add to a file that's the user's.
 pub fn Records.log_stop(self, report: Str) {
-  if io.exists(@stop_log) {
-    (stamp, rest) = first_bytes(@stop_log).cut_bytes(": stopped #")
-    if rest is none or time.parse(stamp) is none {
-      fail error.other("{@stop_log.display()} isn't the broker's")
-    }
+  if io.exists(@stop_log) and not begins_with_stop(@stop_log) and not is_empty_file(@stop_log) {
+    fail error.other("{@stop_log.display()} isn't the broker's")
   }
 
   io.append_lines(@stop_log, "{report}\n")
+}
+
+fn begins_with_stop(file: Path) -> Bool {
+  (stamp, rest) = first_bytes(file).cut_bytes(": stopped #")
+  rest is not none and time.parse(stamp) is not none
+}
+
+fn is_empty_file(file: Path) -> Bool {
+  file_details.metadata(file, false) is some(details)
+    and details.kind is :file
+    and details.size == 0
 }
