@@ -183,7 +183,7 @@ then, and the job never fails for want of one. **Such a job goes unprotected** i
 - /bin/sh or coreutils' `timeout` is missing, or the loader's trouble keeps them from running. A mere warning
   from the loader doesn't, though it fails a pausable request with 125.
 - one of its anchor's processes is killed
-- its client doesn't answer the broker in 5 s, as one from an earlier release won't
+- its client is suspended, or doesn't answer the broker in 5 s, as one from an earlier release won't
 - its top client has been killed, where a pausable job would be unprotected too
 
 Leaving its shell during the stop may then hang up the job, and let a stage take cut-off input for the whole.
@@ -349,6 +349,8 @@ count as waiting, and nor does one that has given up.
   The report's numbers, what it says of pipes, and its delivery, are only tested.
 - Only processes that were found in a stopped branch are picked for SIGTERM or SIGKILL. A stop suspends and
   continues only those, and the clients below its victim. That all of them end is only tested.
+- A stop suspends nothing while it's still waiting for a client to start an anchor. Which clients it asks, and
+  how long it waits for them, are only tested.
 - No process is picked for SIGTERM while it's found to be feeding another through a pipe. That no stage then
   sees the end of its input is only tested, on drawn pipelines with the worst timing between signals.
 
@@ -377,7 +379,8 @@ count as waiting, and nor does one that has given up.
   are checked at run time. One that failed would end the broker, and the jobs would wait for the next.
 
 Only tested, besides the above:
-- That the broker leaves your files alone, on drawn names and contents.
+- That the broker leaves your files alone, on drawn names and contents, and goes on with an emptied log.
+- That an inherited terminal spares no work from a pause, at each level of a job.
 - Shares over time, by playing drawn jobs with extra requests of every width for hundreds of rounds. So
   are how ties take turns, when a quiet job's turn comes, and the order within a job.
 - That slots go by the usual rule, and none stand idle, while a wide request waits for ensembles. That's
@@ -395,6 +398,7 @@ Only tested, besides the above:
   those is left suspended.
 - That leaving a shell costs paused work nothing, and that job control works as usual, by typing into a real
   bash on a terminal. That's tried with `--pausable` at each depth, and seven ways to launch the job.
+  So is leaving it during a stop, in jobs that aren't pausable, and that those finish when an anchor is broken.
 - The whole program, by the scripts in test/. They use real processes, and one counts the slots that
   are really in use while the broker and its clients are killed at random.
   slow/churn.sh, which is run by hand, tries it on a machine whose processes never hold still,

@@ -1,5 +1,5 @@
 #!/bin/sh
-# Only a pausable job has an anchor, which is never in its way, and goes when it does.
+# Short of a stop, only a pausable job has an anchor, which is never in its way, and goes when it does.
 set -eu
 . "$(dirname "$0")/helpers"
 . "$(dirname "$0")/pause_helpers"
