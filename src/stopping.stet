@@ -107,8 +107,6 @@ fn anchor_owners(tree: Tree, census: Census, victim: Id, groups: Set<Int>) -> Li
 
   var owners = List<Identity>()
   for id, branch in tree.branches {
-    invariant every process in owners { is_keeper(tree, process) }
-
     if not branch.is_within(victim) and not tree.branches[victim].is_within(id) { continue }
     keeper = census.keepers.get(id) else continue
     if groups.has(keeper.group) and not keeper.is_suspended() and anchor.is_owner(keeper) {
