@@ -184,7 +184,7 @@ then, and the job never fails for want of one. **Such a job goes unprotected** i
   from the loader doesn't, though it fails a pausable request with 125.
 - one of its anchor's processes is killed
 - its client is suspended, or doesn't answer the broker in 5 s, as one from an earlier release won't
-- its top client has been killed, where a pausable job would be unprotected too
+- its top client gets SIGKILL, unless the shell started that directly and the pipeline is in its process group
 
 Leaving its shell during the stop may then hang up the job, and let a stage take cut-off input for the whole.
 

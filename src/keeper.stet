@@ -53,10 +53,11 @@ fn Task.relayed(self, folder: Path) -> List<Text> {
   options + ["--", @program] + @arguments
 }
 
-pub fn run(folder: Path, task: Task) -> u8 {
+// Runs a task, and meanwhile answers any summons.
+pub fn keep(folder: Path, task: Task) -> u8 {
   sockets.receive_signals([anchor.summons], signals => {
     tasks.cancel_when(
-      () => keep(folder, task),
+      () => run(folder, task),
       () => {
         while signals.next() is not none {
           answer_summons(folder) catch _ {}
@@ -78,7 +79,7 @@ fn answer_summons(folder: Path) {
   _ = client.call(folder, :anchored)
 }
 
-fn keep(folder: Path, task: Task) -> u8 {
+fn run(folder: Path, task: Task) -> u8 {
   // The command is only run on a grant, and never by a keeper that gives up.
   claim before supervise(_, _, _, waits_for_orphans) {
     not waits_for_orphans or last client.call_patiently returned :granted

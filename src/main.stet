@@ -71,8 +71,8 @@ fn perform(options: Slots) -> u8 {
     else fail error.other("name the broker's folder with --dir or SLOTS_DIR")
   match options.command {
     :serve(serve) => daemon.serve(folder, serve.slots else Process.cpu_count())
-    :start(program, args, ask) => return keeper.run(folder, ask.task(program, args, is_job: true))
-    :run(program, args, ask) => return keeper.run(folder, ask.task(program, args, is_job: false))
+    :start(program, args, ask) => return keeper.keep(folder, ask.task(program, args, is_job: true))
+    :run(program, args, ask) => return keeper.keep(folder, ask.task(program, args, is_job: false))
     :tree(show) => if show.watch { viewer.watch(folder) } else { viewer.print(folder) }
   }
 
