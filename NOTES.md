@@ -4,8 +4,10 @@
 None.
 
 ## Rules that must always hold
-1. Never more slots are handed out than exist, even after the broker restarts. None stays free while a
-   parent is short, unless it's saved for a wide request.
+The only exceptions are the known ones under "Limits" in README.md.
+
+1. Never more slots are handed out than exist, even after the broker restarts, so long as its state file is
+   kept. None stays free while a parent is short, unless it's saved for a wide request.
 2. A branch's slots stay counted while any process that it started is running, even if its parent is
    dead, and they come back once none is. A paused branch's go to nobody until all its processes have
    really been suspended, and it's only resumed once it has slots again.
@@ -66,7 +68,8 @@ None.
 - A parent that was waiting still counts as waiting for 0.1 s after it's seen awake, and a quiet one
   as quiet until it has computed for 1 s. A quiet job's count of others' grants starts again when the
   job is granted anything, when it stops being quiet, and when the broker restarts.
-- Jobs that haven't started share one turn, and start in order of arrival.
+- Jobs that haven't started share one turn, and start in order of arrival. After a restart, a request's arrival
+  is when it asks again.
 - Slots aren't saved up for a request if nothing is running that could free the rest. If every running
   branch has a request waiting, and all that fit are held back, one is granted, unless its parent has
   another branch that's computing or quiet.
@@ -89,7 +92,8 @@ None.
   client that says at the same moment that it has finished.
 - `start` and `run` return only when everything that their command started has ended.
 - A command has to be a program, or a script with a `#!` line. It gets no variables that begin `STET_`.
-- A client passes on to its command each signal that would end it, such as SIGTERM or SIGUSR1, so one
+- A client passes on to its command the signals that would end it, such as SIGTERM or SIGUSR1, apart from
+  SIGABRT and those for faults. So one
   that's sent to their process group may arrive once more for each level of nesting. It ignores SIGINT and
   SIGQUIT while the command runs, since a terminal sends those to both. If it's killed, so is the command's
   first process, and the others hold the slots as orphans.
@@ -98,7 +102,8 @@ None.
   orphan is only lost if its client is killed, it has shed both, and no broker ever saw it.
 - If the machine's processes come and go too fast to be listed, a branch whose client is dead keeps its
   slots until they slow down. So does every branch, if the kernel has no /proc/PID/task/TID/children.
-- Work that another service starts for a job, as through `at` or `ssh`, isn't part of the job.
+- Work that another service starts for a job, as through `at` or `ssh`, isn't part of the job, unless it has
+  the job's variables and some client is killed.
 - A parent counts as blocked after 0.5 s in the same waits. One that has a POSIX timer, or a handler just
   for SIGALRM, may have set a time limit, so it doesn't. Nor does one that waits on a pipe, if its client
   is dead or the pipe's other end can't be seen. A pipe only counts between branches if they inherited it.

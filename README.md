@@ -41,7 +41,7 @@ and WORK is the processor time of a branch and everything below it.
 Each needs the broker's folder, from `SLOTS_DIR` or `--dir`. Put it on a local disk, and keep it for
 as long as jobs are running. `start` and `run` exit with their command's code, or with 69 if the
 request gave up waiting, 75 if it was stopped to break a deadlock, 125 if the request failed, and 126 or
-127 if it couldn't be run.
+127 if it couldn't be run. "Limits" has a rare case in which a stopped one exits with 143.
 
 The folder can have your own files too. The broker writes `socket`, `stops.log`, and the records
 `state-BOOT.json` and `traces-BOOT.json`, where BOOT is the UUID that Linux gives each boot. It clears away an
@@ -58,7 +58,8 @@ top job these do nothing, and using both is a usage error, with exit code 2.
   counts as quiet: it lends, is never short, and is never stopped as deadlocked.
 - **`--caller-waits`** is needed if the caller is an event loop or a thread pool that does nothing but
   wait for the command, as with Python's `capture_output`. Without it such a parent is never stopped,
-  and a deadlock that involves it stays in the tree as "idle, but may wake by itself".
+  and a deadlock that involves it stays in the tree as "idle, but may wake by itself". It speaks only for the
+  client's own parent process, so there mustn't be a shell between them.
 
 ## Giving up
 
@@ -167,11 +168,12 @@ reading from the terminal work as for any job.
 
 - **Closing the terminal without `disown` or `nohup` ends the whole job,** as it does any other. Paused
   work gets its SIGHUP when it resumes. A job that's left stopped, as by Ctrl-Z, is hung up as usual too.
-- **SIGKILL to a top client** spares its paused work if the shell started that client directly. If a script
-  did, and the shell is left afterward with work paused, Linux may send SIGHUP to all that the script started.
+- **SIGKILL to a top client** spares its paused work if the shell started that client directly, unless that work
+  is under `timeout`. If a script started it, and the shell is left afterward with work paused, Linux may send
+  SIGHUP to all that the script started.
 - `bg` and `fg` continue paused work too, and so does closing the terminal on a foreground job under
   `nohup`. It's suspended again within a second, or when a broker is next running. The same goes for a stopped
-  pipeline. There a stage with two readers, such as `tee`, can then die of one's having gone, and cut off the other.
+  pipeline, where it can make `tee` cut off a reader.
 
 Linux hangs up a process group that loses its shell while a member is suspended. So a job with pausable
 work has an *anchor*: three idle processes that prevent that, and end with the job. `ps` shows the first as
@@ -221,7 +223,8 @@ of one job share an anchor, and 1000 of those take no longer than others.
 - **Dead branches.** A branch's slots come back when its last process has gone. Orphans count, even
   if their client was killed. A dead parent's unlent slots come back while its children run on.
 - **Restarts.** The broker can be killed at any time. Jobs keep running, nested requests wait for the
-  next broker, and that one starts from the slots that are still held.
+  next broker, and that one reads from the state file which slots are still held. It doesn't keep the order of
+  the queue.
 - **Deadlocks.** A branch only counts as blocked if the kernel shows all its threads waiting for a
   child, or on a pipe whose other end is only with itself and its descendants, or with waiting requests
   and blocked branches of its job. A named pipe never counts. If blocked branches could never get what
@@ -232,24 +235,44 @@ of one job share an anchor, and 1000 of those take no longer than others.
   The victim is a branch that has the whole pipeline. One that can never fit, such as
   `slots run -n 3 a | slots run -n 3 b` on 4 slots, is stopped even if nothing else is waiting. The stages
   are suspended, and then ended from the last one back, so that none sees the end of its input. Each gets
-  SIGTERM when those after it have gone, and has 3 s to clean up.
+  SIGTERM when those after it have gone, and has 3 s to clean up, in which it can't write to them.
 
 The protocol is one line of JSON each way, and is in src/protocol.stet. NOTES.md has the finer rules.
 
 ## Limits
 
+These are the known cases in which the program does less than the rest of this page and NOTES.md would lead you
+to expect. The lists under "Work that isn't paused" and "Leaving the shell" count among them.
+
+**Slots and shares**
+- If the state file is deleted, as by a cleaner of /tmp, the next broker takes every slot for free. It then
+  hands out slots that running jobs still hold.
+- A restart shuffles the queue, since waiting requests are served in the order in which they ask again.
+- A sweep that's stopped by Ctrl-Z goes on taking slots. Its waiting requests are granted, and the tree calls
+  them "running", though they can't start.
+- Outside work that has a job's variables, as under `at`, can join that job once another job's client is killed.
+  The job then keeps its slots until that work ends.
 - Nothing is suspended or stopped because a parent is short. So a job with no turn coming can still
   overload the machine, by computing beside its descendants.
 - Shares are compared at each grant, and not over time. So a job with wide solvers can average several
   times the slots of one with narrow ones.
 - A job can cheat on purpose. One that kills its own client and sheds its marks frees its slots, and can
   start new top jobs. A process that poses as an anchor isn't counted or paused.
-- A bare `alarm` doesn't spare a job from being stopped, since the kernel doesn't show it. `timeout` does.
+
+**Hangs that aren't broken**
+- A pipeline of two top jobs can hang, as `slots start -n 3 a | slots start -n 3 b` does on 4 slots.
+- A deadlock that involves an event loop isn't broken without `--caller-waits`. That option does nothing through
+  a shell, as with Python's `shell=True`, unless the shell runs `exec slots …`.
+- A pipeline's deadlock isn't broken for as long as the branch that has the whole pipeline may wake by itself. If
+  that polls for the pipeline's end, the hang lasts for ever.
 - Jobs that wait for each other's slots with `--max-wait` keep those idle until one gives up. If they just
   ask again in a loop, that can go on for ever.
-- A deadlock that involves an event loop isn't broken without `--caller-waits`.
-- Nor is a pipeline's, for as long as the branch that has the whole pipeline may wake by itself. If that
-  polls for the pipeline's end, the hang lasts for ever.
+
+**Stops**
+- A bare `alarm` doesn't spare a job from being stopped, since the kernel doesn't show it. `timeout` does, but only
+  from inside the blocked branch. One that's outside it, as in `timeout 4 slots run ensemble`, doesn't prevent a stop.
+- If the broker is killed just after a stop, the victim's client can exit with 143 in place of 75, and print no
+  report. That was seen in 4 of 150 tries that killed it within about 10 ms.
 - A pipe to a log makes an ensemble a stage, since `tee log` can't be told from `wc -l`. So one that's
   started as `slots run ensemble | tee log &` is never paused alone, and if it deadlocks its whole sweep is
   stopped. So does `2> >(tee log)`. **Write `> log` in place of `| tee log` for ensembles.**
@@ -265,13 +288,23 @@ The protocol is one line of JSON each way, and is in src/protocol.stet. NOTES.md
   `set -o pipefail` lets a script hear of the stop, but only after the result is written, and not for `<(…)`.
 - A stopped stage's own handler for SIGTERM can still write what it has so far. So can a script that outlives
   its SIGTERM, and goes on without checking how its commands ended.
+- That handler can also die by writing to its pipe, since the stages after it have already gone.
+- If a stopped pipeline is continued, as by `fg`, a stage with two readers, such as `tee`, can die because one has
+  gone, and so cut off the other.
+
+**Signals and pausable jobs**
+- A client doesn't pass on SIGABRT, or the signals for faults, such as SIGSEGV. It dies of them, and its command is
+  killed outright.
+- An ignored SIGPIPE isn't inherited by the command.
+- SIGKILL to a top client ends a paused solver that's under `timeout`.
+- A warning from the loader, as for a missing `LD_PRELOAD`, fails a pausable request with 125.
 
 ## What's proved, and what's only tested
 
 The proofs start from what the broker has *found* in /proc: which processes belong to which branch,
 how much work each has done, whether it's computing, quiet, waiting, blocked or suspended, who has each
 pipe, which branches are stages, and which have work that isn't paused. Finding those is only tested, and so is
-the effect of `--caller-polls`. REVIEWS.md has cases in which a finished job is taken to be running.
+the effect of `--caller-polls`. "Limits" has a case in which a finished job is taken to be running.
 
 The broker works in *rounds*: it looks at /proc, recovers slots, checks for deadlocks and deadlines, and makes
 the grants that are due. The rules below are about those steps. That each round takes them all is only tested.
