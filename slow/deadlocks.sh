@@ -3,7 +3,6 @@
 # It takes too long for test/. Run it as slow/churn.sh says.
 set -eu
 . "$(dirname "$0")/../test/helpers"
-. "$(dirname "$0")/../test/pause_helpers"
 begin_case ensembles 64
 
 exec 8> gate

@@ -1,8 +1,6 @@
 #!/bin/sh
 # Short of a stop, only a pausable job has an anchor, which is never in its way, and goes when it does.
 set -eu
-. "$(dirname "$0")/helpers"
-. "$(dirname "$0")/pause_helpers"
 . "$(dirname "$0")/shell_helpers"
 
 anchors() { ps -o args= -s $session | grep -c '^timeout 0 .* --slots-anchor' || true; }

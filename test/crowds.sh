@@ -2,7 +2,6 @@
 # Many branches are paused at once, and no more slots are used than exist while the broker is killed.
 set -eu
 . "$(dirname "$0")/helpers"
-. "$(dirname "$0")/pause_helpers"
 
 count_of() { cat "$1" 2> /dev/null | wc -l; }
 has_lines() { test "$(count_of "$1")" = "$2"; }

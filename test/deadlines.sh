@@ -1,8 +1,6 @@
 #!/bin/sh
 # Giving up amid stalls, pauses, waits for one another, and a crowd that's granted at the last moment.
 set -eu
-. "$(dirname "$0")/helpers"
-. "$(dirname "$0")/pause_helpers"
 . "$(dirname "$0")/wait_helpers"
 
 # The broker finds the call, and room for it, only after the client has given up.

@@ -2,7 +2,6 @@
 # Work that a pause would harm is left running, and other work is paused in its place.
 set -eu
 . "$(dirname "$0")/helpers"
-. "$(dirname "$0")/pause_helpers"
 
 # `pauses NAME CASE COMMAND...`: a job runs the work `first`, and then the command, which has to run
 # `solve` as the branch `second`. The named one is paused for a newcomer, and then all three finish.

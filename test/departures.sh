@@ -2,8 +2,6 @@
 # However a job was started, and however its shell is left, its work doesn't notice: what was running
 # runs on, what was paused doesn't run for an instant, and all of it succeeds in the end.
 set -eu
-. "$(dirname "$0")/helpers"
-. "$(dirname "$0")/pause_helpers"
 . "$(dirname "$0")/shell_helpers"
 
 export NAMES='s1 s2'

@@ -1,4 +1,6 @@
 # Helpers for the scripts here, which run the built program, $PROGRAM, in an empty folder.
+#
+# A script loads just one file of helpers. That's this one, or another that adds to it and loads it.
 mkdir bin
 ln -s "$PROGRAM" bin/slots
 export PATH="$PWD/bin:$PATH" SLOTS_DIR="$PWD/broker" SCRATCH="$PWD"
@@ -14,7 +16,31 @@ chmod +x bin/work
 touch running
 release() { for name; do touch "$name.released"; done; }
 has_started() { test -e "$1.pid"; }
-is_waiting() { slots tree | grep -q " $1 requests* waiting"; }
+
+# `launch COMMAND NAME...` asks for `COMMAND NAME` for each name in turn, and waits for them all.
+cat > bin/launch <<'END'
+#!/bin/sh
+command=$1
+shift
+for name; do
+  slots run --name $name $command $name &
+  pids="$pids $!"
+  until [ ! -e running ] || [ -e $name.pid ] || slots tree | grep -q " $name (pid\| more  *wants"; do
+    sleep 0.05
+  done
+done
+for pid in $pids; do wait $pid || exit; done
+END
+chmod +x bin/launch
+
+# These go by what the kernel shows for the process in NAME.pid.
+is_suspended() { sed 's/.*) //' "/proc/$(cat "$1.pid")/stat" | grep -q '^T'; }
+is_going() { has_started "$1" && ! is_suspended "$1"; }
+expect_going() { for name; do is_going "$name" || fail "$name isn't running: $(slots tree)"; done; }
+expect_suspended() { for name; do is_suspended "$name" || fail "$name isn't suspended"; done; }
+
+tree_has() { slots tree | grep -q "$1"; }
+is_waiting() { tree_has " $1 requests* waiting"; }
 
 fail() {
   echo "FAILED: $*"
@@ -57,9 +83,18 @@ kill_broker() {
   wait $broker 2> /dev/null || true
 }
 
+continue_all() {
+  for file in ./*.pid; do
+    if [ -e "$file" ]; then kill -CONT "$(cat "$file")" 2> /dev/null || true; fi
+  done
+}
+
+# Suspended work can't notice that a script has failed, so it's continued.
 clean_up() {
+  ending=$?
   rm -f running
   kill $broker $(cat leftovers 2> /dev/null) 2> /dev/null || true
+  if [ $ending != 0 ]; then continue_all; fi
 }
 trap clean_up EXIT
 
@@ -67,4 +102,27 @@ trap clean_up EXIT
 in_background() {
   "$@" &
   echo $! >> leftovers
+}
+
+# `begin_case NAME [SLOTS]` gives a case a broker and a folder of its own, so its numbers begin at 1.
+begin_case() {
+  mkdir "$SCRATCH/$1"
+  cd "$SCRATCH/$1"
+  export SLOTS_DIR="$PWD/broker"
+  touch running
+  jobs=
+  start_broker "${2:-4}"
+}
+
+start_job() {
+  in_background slots start "$@"
+  jobs="$jobs $!"
+}
+
+# end_case NAME...: releases that work, and checks that every job succeeds and none was stopped.
+end_case() {
+  release "$@"
+  for job in $jobs; do exits_with 0 wait "$job"; done
+  test ! -e broker/stops.log || fail "something was stopped"
+  kill_broker
 }

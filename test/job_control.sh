@@ -1,8 +1,6 @@
 #!/bin/sh
 # A shell and its terminal control a pausable job just as they do any other.
 set -eu
-. "$(dirname "$0")/helpers"
-. "$(dirname "$0")/pause_helpers"
 . "$(dirname "$0")/shell_helpers"
 
 cat > bin/batch <<'END_OF_BATCH'

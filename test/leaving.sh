@@ -1,8 +1,6 @@
 #!/bin/sh
 # Paused work outlives the shell that started it, stays paused, and resumes in its turn.
 set -eu
-. "$(dirname "$0")/helpers"
-. "$(dirname "$0")/pause_helpers"
 . "$(dirname "$0")/shell_helpers"
 
 # `begin_sweep CASE LINE` types the line, and has the fourth solver paused.

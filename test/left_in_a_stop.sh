@@ -1,9 +1,6 @@
 #!/bin/sh
 # A job that isn't pausable can be left by its shell while one of its pipelines is being stopped.
 set -eu
-. "$(dirname "$0")/helpers"
-. "$(dirname "$0")/pause_helpers"
-. "$(dirname "$0")/shell_helpers"
 . "$(dirname "$0")/stop_helpers"
 
 for state in present absent; do

@@ -2,7 +2,6 @@
 # Work that has a file lock isn't paused, unless the lock is around its whole job.
 set -eu
 . "$(dirname "$0")/helpers"
-. "$(dirname "$0")/pause_helpers"
 
 # `fcntl_lock FILE COMMAND...` is like flock.
 cat > bin/fcntl_lock <<'END'

@@ -1,8 +1,6 @@
 #!/bin/sh
 # A request with --max-wait gives up on time, and is like any other until then and once it has begun.
 set -eu
-. "$(dirname "$0")/helpers"
-. "$(dirname "$0")/pause_helpers"
 . "$(dirname "$0")/wait_helpers"
 
 beside_long_job gives_up

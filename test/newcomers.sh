@@ -2,7 +2,6 @@
 # A pausable sweep makes room for other jobs, as far as is fair, and loses nothing by it.
 set -eu
 . "$(dirname "$0")/helpers"
-. "$(dirname "$0")/pause_helpers"
 
 sweep() {
   start_job "$@" launch work s1 s2 s3 s4 s5

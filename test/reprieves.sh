@@ -2,7 +2,6 @@
 # A deadlock costs nothing if pausing would end it, and otherwise costs a stop as usual.
 set -eu
 . "$(dirname "$0")/helpers"
-. "$(dirname "$0")/pause_helpers"
 
 # `hoard TICKS WIDTH NAME` uses that much processor time, waits at the gate, and then runs a solver.
 cat > bin/hoard <<'END'

@@ -1,4 +1,5 @@
-# More helpers, for the scripts that type into an interactive shell. These need pause_helpers.
+# More helpers, for the scripts that type into an interactive shell.
+. "$(dirname "$0")/helpers"
 
 if ! { script --version && ps --version && env --default-signal true; } > /dev/null 2>&1; then
   echo "this needs script, ps and env --default-signal" > "$SKIP_FILE"

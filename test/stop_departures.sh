@@ -2,9 +2,6 @@
 # However a job was started, and however its shell is left during a stop, the stopped pipeline writes
 # no result, and the rest of the job goes on. None of these jobs is pausable.
 set -eu
-. "$(dirname "$0")/helpers"
-. "$(dirname "$0")/pause_helpers"
-. "$(dirname "$0")/shell_helpers"
 . "$(dirname "$0")/stop_helpers"
 
 # Here the first stage has no client, and all the clients below the victim are in another session.

@@ -1,4 +1,5 @@
-# More helpers, for the scripts that leave a shell during a stop. These need shell_helpers.
+# More helpers, for the scripts that leave a shell during a stop.
+. "$(dirname "$0")/shell_helpers"
 
 # `stuck` is a pipeline that can never fit on 4 slots, and whose last stage outlives its SIGTERM.
 cat > bin/stuck <<'END'

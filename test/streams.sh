@@ -23,15 +23,15 @@ stream() {
     wait"
 }
 
-is_going() { test -n "$(ls "$1")"; }
+has_solvers() { test -n "$(ls "$1")"; }
 
 start_broker 8
 stream plain 10 'solve plain'
 plain=$!
 stream padded 10 'slots run -n 8 true & solve padded; kill $!'
 padded=$!
-eventually is_going plain
-eventually is_going padded
+eventually has_solvers plain
+eventually has_solvers padded
 sleep 3
 for _ in $(seq 50); do slots tree; sleep 0.1; done > samples
 release plain padded
@@ -46,7 +46,7 @@ test "$(average padded)" -le 44 && test "$(average plain)" -ge 36 \
 kill_broker
 start_broker 4
 stream narrow 6 'solve narrow'
-eventually is_going narrow
+eventually has_solvers narrow
 exits_with 0 timeout 20 slots start slots run -n 3 true
 exits_with 0 timeout 20 slots start sh -c 'slots run -n 3 true; exit $?'
 
@@ -54,7 +54,7 @@ exits_with 0 timeout 20 slots start sh -c 'slots run -n 3 true; exit $?'
 exits_with 0 timeout 20 slots start -n 2 sh -c '
   (slots run -n 3 true; touch served) &
   until [ -e served ]; do sleep 0.05; done'
-eventually is_going narrow
+eventually has_solvers narrow
 release narrow
 wait $!
 test ! -e broker/stops.log

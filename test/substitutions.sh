@@ -2,7 +2,6 @@
 # A command with a process substitution is a stage of a pipeline like any other.
 set -eu
 . "$(dirname "$0")/helpers"
-. "$(dirname "$0")/pause_helpers"
 
 cat > bin/ens <<'END'
 #!/bin/sh

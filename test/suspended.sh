@@ -2,7 +2,6 @@
 # Paused work stays suspended whatever is killed or continued, and resumes as if nothing had happened.
 set -eu
 . "$(dirname "$0")/helpers"
-. "$(dirname "$0")/pause_helpers"
 
 cat > bin/helped <<'END'
 #!/bin/sh

@@ -2,7 +2,6 @@
 # A job that has only inherited the master side of a terminal is paused like any other.
 set -eu
 . "$(dirname "$0")/helpers"
-. "$(dirname "$0")/pause_helpers"
 
 # `with_terminal COMMAND...` stands in for a launcher that leaks an earlier terminal.
 cat > bin/with_terminal <<'END'

@@ -1,9 +1,6 @@
 #!/bin/sh
 # A job with no pausable work neither fails nor hangs, whatever goes wrong with an anchor.
 set -eu
-. "$(dirname "$0")/helpers"
-. "$(dirname "$0")/pause_helpers"
-. "$(dirname "$0")/shell_helpers"
 . "$(dirname "$0")/stop_helpers"
 
 # The job's anchor, once it's running, and then that one's children.

@@ -1,4 +1,5 @@
-# More helpers, for the scripts about --max-wait. These go after pause_helpers.
+# More helpers, for the scripts about --max-wait.
+. "$(dirname "$0")/helpers"
 
 # `timed NAME COMMAND...` leaves the command's standard error in NAME.err, and then its exit code
 # and the milliseconds that it took in NAME.end.
