@@ -5,15 +5,13 @@ set -eu
 . "$(dirname "$0")/../test/helpers"
 begin_case ensembles 64
 
-exec 8> gate
-flock 8
+close_gate
 start_job --pausable sh -c '
   for i in $(seq 64); do
     slots run sh -c "echo >> holding; flock -s gate true; slots run -n 64 true && echo >> survived" &
   done
   wait'
-all_hold() { test -e holding && test "$(wc -l < holding)" = 64; }
-eventually all_hold
-flock -u 8
+eventually has_lines holding 64
+open_gate
 end_case
 test "$(wc -l < survived)" = 64

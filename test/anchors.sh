@@ -14,7 +14,7 @@ leave() {
 
 begin_case none
 open_shell
-enter 'slots start sweep work &'
+enter 'slots start sweep s1,s2,s3,s4,s5 work &'
 eventually has_started s4
 has_anchors 0
 release s1 s2 s3 s4 s5
@@ -56,7 +56,7 @@ end_case
 # `pause_second LINE` types the line, whose sweep has two solvers, and has the second paused.
 pause_second() {
   open_shell
-  enter "NAMES='s1 s2' $1 > log 2>&1 & disown"
+  enter "$1 > log 2>&1 & disown"
   eventually has_started s2
   start_job work new
   eventually has_started new
@@ -75,7 +75,7 @@ resume_second() {
 # The client that started the anchor is killed, and so is the paused solver's.
 begin_case killed_clients 2
 echo 'echo $PPID >> clients; work $1 & wait' > parent
-pause_second 'slots start sweep --pausable sh parent'
+pause_second 'slots start sweep s1,s2 --pausable sh parent'
 kill -KILL $(cat clients)
 sleep 1
 exit_shell
@@ -83,14 +83,14 @@ resume_second
 
 # The top client was the group's only other tie.
 begin_case killed_top 2
-pause_second 'slots start --pausable sweep work'
+pause_second 'slots start --pausable sweep s1,s2 work'
 kill -KILL $(ps -o pgid= -p "$(cat s1.pid)")
 exit_shell
 resume_second
 
 # It survives the signals that the job does.
 begin_case signals 2
-echo 'trap "" HUP INT QUIT TERM USR1 ALRM; exec sweep work' > stubborn
+echo 'trap "" HUP INT QUIT TERM USR1 ALRM; exec sweep s1,s2 work' > stubborn
 pause_second 'slots start --pausable sh stubborn'
 group=$(ps -o pgid= -p "$(cat s1.pid)" | tr -d ' ')
 for signal in HUP INT QUIT TERM USR1 ALRM; do kill -$signal -$group; done

@@ -11,18 +11,18 @@ cat > bin/solver <<'END'
 setsid env -i /bin/sh -c "echo $SLOTS_COUNT >> usage; sleep 0.$1; echo -$SLOTS_COUNT >> usage" &
 wait
 END
-cat > bin/sweep <<'END'
+cat > bin/endless <<'END'
 #!/bin/sh
 while [ -e running ] && [ ! -e enough ]; do
   for width in 1 2 1 3; do slots run -n $width --name solver solver $width & done
   wait
 done
 END
-chmod +x bin/solver bin/sweep
+chmod +x bin/solver bin/endless
 
 jobs=
 for _ in 1 2 3; do
-  in_background slots start sweep 2> /dev/null
+  in_background slots start endless 2> /dev/null
   jobs="$jobs $!"
 done
 
@@ -35,8 +35,7 @@ for round in $(seq 40); do
   sleep 0.2
   kill_a_client
   if [ $((round % 4)) = 0 ]; then
-    kill_broker
-    start_broker 6
+    restart_broker
   fi
 done
 

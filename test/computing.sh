@@ -3,8 +3,6 @@
 set -eu
 . "$(dirname "$0")/helpers"
 
-sed 's/sleep 0.05/:/' bin/work > bin/spin
-
 # `parent NAME` starts a solver and idles. Once released, it computes, and then only waits.
 cat > bin/parent <<'END'
 #!/bin/sh
@@ -13,19 +11,18 @@ work $1-idle
 nice spin $1-busy
 wait
 END
-chmod +x bin/spin bin/parent
+chmod +x bin/parent
 
-shows() { slots tree | grep -q "$1"; }
 shorts() { test "$(slots tree | grep -c 'running, and short of 1 slot$')" = "$1"; }
-holds() { shows "^#[0-9]* $1 (pid [0-9]*)  *$2 "; }
+holds() { tree_has "^#[0-9]* $1 (pid [0-9]*)  *$2 "; }
 
 start_broker 4
 in_background slots start parent a
 job=$!
 eventually has_started a-solver
-eventually shows '1 held, 3 free'
+eventually tree_has '1 held, 3 free'
 release a-idle
-eventually shows '2 held, 2 free'
+eventually tree_has '2 held, 2 free'
 in_background slots start -n 3 work wide
 stays_waiting wide
 release a-busy wide
@@ -43,13 +40,12 @@ job=$!
 eventually has_started b-solver
 release b-idle
 eventually shorts 1
-shows '2 held, 0 free'
-kill_broker
-start_broker 2
+tree_has '2 held, 0 free'
+restart_broker
 eventually shorts 1
 release other
 eventually shorts 0
-shows '2 held, 0 free'
+tree_has '2 held, 0 free'
 release b-busy b-solver
 exits_with 0 wait $job
 

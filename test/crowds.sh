@@ -3,21 +3,17 @@
 set -eu
 . "$(dirname "$0")/helpers"
 
-count_of() { cat "$1" 2> /dev/null | wc -l; }
-has_lines() { test "$(count_of "$1")" = "$2"; }
-
 # A sweep of a thousand solvers gives up half of 64 slots, one at a time, and then finishes.
 begin_case halves 64
-exec 8> gate
-flock 8
-echo 'for i in $(seq $2); do slots run sh -c "echo >> $1; flock -s gate true" & done; wait' > sweep
-start_job --pausable sh sweep first 1000
+close_gate
+echo 'for i in $(seq $2); do slots run sh -c "echo >> $1; flock -s gate true" & done; wait' > many
+start_job --pausable sh many first 1000
 eventually has_lines first 64
-start_job sh sweep second 40
+start_job sh many second 40
 eventually has_lines second 32
 sleep 1
 tree_has '^64 slots: 64 held, 0 free.* 32 branches paused\.$'
-flock -u 8
+open_gate
 end_case
 has_lines first 1000 && has_lines second 40
 
@@ -47,8 +43,7 @@ start_job --pausable sh -c '
 for round in 1 2 3 4 5 6; do
   for _ in 1 2 3; do
     sleep "0.$(shuf -i 1-9 -n 1)"
-    kill_broker
-    start_broker 6
+    restart_broker
   done
   slots start -n $((1 + round % 2)) solver 0.1
 done

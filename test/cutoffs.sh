@@ -18,19 +18,12 @@ cuts_nothing_off() {
   test ! -s count && test ! -e done || fail "after $1, the last stage of $2 wrote a result"
 }
 
-restart() {
-  sleep 0.5
-  kill_broker
-  sleep 0.5
-  start_broker 3
-}
-
 first='(sleep 0.5; slots run -n 2 seq 1000000)'
 for _ in 1 2 3; do cuts_nothing_off : "$first | cat | slots run -n 3 ./last"; done
 
 # A stage that outlives its SIGTERM is in the place of one that's slow to get it.
 cuts_nothing_off 'trap "" TERM' "$first | cat | slots run -n 3 ./last"
-cuts_nothing_off 'trap "" TERM' "$first | slots run -n 3 ./last" restart
+cuts_nothing_off 'trap "" TERM' "$first | slots run -n 3 ./last" 'after 0.5 restart_broker 0.5'
 cuts_nothing_off 'trap "" TERM' "trap 'kill \$(jobs -p)' EXIT
   (sleep 0.5; exec slots run -n 2 seq 1000000) | slots run -n 3 ./last & wait"
 

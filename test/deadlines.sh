@@ -11,7 +11,7 @@ timed request slots start --max-wait 1 touch ran
 kill -CONT $broker
 ends_with request 69 1000 2000
 said request 'slots: gave up waiting for 1 slot after 1 s'
-tree_begins '4 slots: 3 held, 1 free. 0 requests waiting.'
+expect has_headline '4 slots: 3 held, 1 free. 0 requests waiting.'
 never_ran
 end_case long
 
@@ -27,7 +27,7 @@ done
 eventually tree_has 'late.ran .* gave up waiting$'
 release long
 sleep 5
-tree_begins '4 slots: 2 held, 2 free. 0 requests waiting.'
+expect has_headline '4 slots: 2 held, 2 free. 0 requests waiting.'
 continue_all
 ends_with late 69 5000 30000
 ends_with early 0 5000 30000
@@ -58,7 +58,7 @@ start_job work newcomer
 release gate
 eventually has_started newcomer
 expect_suspended caller
-tree_has ' can go on; gives up in [0-9] s$' || fail "the tree is $(slots tree)"
+expect tree_has ' can go on; gives up in [0-9] s$'
 eventually test -s caller.err
 said caller 'slots: gave up waiting for 2 slots after 5 s'
 expect_suspended caller
@@ -92,13 +92,12 @@ start_job sh -c '
 eventually test -e 1.code
 for _ in 1 2 3; do
   sleep "0.$(shuf -i 4-9 -n 1)"
-  kill_broker
-  start_broker 4
+  restart_broker
 done
 for job in $jobs; do wait "$job"; done
 for i in $(seq 150); do
   echo "$(cat $i.code) $(cat $i.ran 2> /dev/null | wc -l)"
 done | sort -u > outcomes
 test "$(echo $(cat outcomes))" = '0 1 69 0' || fail "the codes and runs were $(cat outcomes)"
-tree_begins '4 slots: 0 held, 4 free. 0 requests waiting.'
+expect has_headline '4 slots: 0 held, 4 free. 0 requests waiting.'
 test ! -e broker/stops.log

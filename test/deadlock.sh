@@ -13,8 +13,6 @@ hoard() {
   eventually has_started "$1"
 }
 
-stop_count() { grep -c 'stopped #' broker.log || true; }
-
 # loses COMMAND: checks that a job that waits in this way is stopped for an older or a younger one.
 round=0
 loses() {
@@ -28,7 +26,8 @@ loses() {
   exits_with 75 wait $cheap
   exits_with 0 wait $dear
   test "$(grep -c 'waits for 3 slots, but 2 of the 4 are with #' cheap$round.err)" = 2
-  test "$(stop_count)" = $round
+  expect has_stops $round
+  test "$(grep -c 'stopped #' broker.log)" = $round || fail "a stop wasn't on the broker's standard error"
 }
 
 loses 'slots run -n 3 true'
@@ -62,7 +61,7 @@ is_spared() {
   hoard other$round 0 'slots run -n 3 true; true'
   release quiet$round other$round
   sleep 2
-  test "$(stop_count)" = "$before" || fail "a job was stopped during: $1"
+  has_stops $before || fail "a job was stopped during: $1"
   $2
   exits_with 0 wait $quiet
   exits_with 0 wait $!

@@ -4,15 +4,13 @@
 set -eu
 . "$(dirname "$0")/shell_helpers"
 
-export NAMES='s1 s2'
-
 # The job, for each place where --pausable can be.
 job_for() {
   case $1 in
-    job) echo 'slots start --pausable sweep work' ;;
-    ensembles) echo 'slots start sweep --pausable ensemble' ;;
-    solvers) echo 'slots start sweep --pausable work' ;;
-    terminal) echo 'slots start sweep work' ;;  # The shell is itself in a pausable job.
+    job) echo 'slots start --pausable sweep s1,s2 work' ;;
+    ensembles) echo 'slots start sweep s1,s2 --pausable ensemble' ;;
+    solvers) echo 'slots start sweep s1,s2 --pausable work' ;;
+    terminal) echo 'slots start sweep s1,s2 work' ;;  # The shell is itself in a pausable job.
   esac
 }
 
@@ -46,21 +44,5 @@ depart() {
   end_case
 }
 
-# Each place meets each launch, each departure and each state of the broker.
-lanes= turn=0
-for place in job ensembles solvers terminal; do
-  turn=$((turn + 1))
-  (
-    trap abandon EXIT
-    for launch in $launches; do
-      turn=$((turn + 1))
-      departure=$(echo exit_shell close_terminal kill_shell | cut -d ' ' -f $((turn % 3 + 1)))
-      depart $place $launch $departure "$(echo present absent | cut -d ' ' -f $((turn % 2 + 1)))"
-    done
-  ) &
-  lanes="$lanes $!"
-done
-
-broker= status=0
-for lane in $lanes; do wait $lane || status=1; done
-exit $status
+try_every_way job ensembles solvers terminal
+finish_lanes

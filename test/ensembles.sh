@@ -17,7 +17,7 @@ END
 printf '#!/bin/sh\nsleep 0.$((300 + $$ * 37 %% 200))\n' > bin/solve
 chmod +x bin/keep bin/solve
 
-wide_waits() { slots tree | grep -q 'wide (pid .* wants 6'; }
+wide_waits() { tree_has 'wide (pid .* wants 6'; }
 
 # `both_hold TENTHS` checks what A and B hold on average, while the wide request waits.
 both_hold() {
@@ -58,8 +58,7 @@ a=$!
 
 contest slots start slots run --name wide -n 6 true
 both_hold 28
-kill_broker
-start_broker 8
+restart_broker
 both_hold 28
 wide_follows_b
 

@@ -3,8 +3,6 @@
 set -eu
 . "$(dirname "$0")/helpers"
 
-# Like `work`, but it computes.
-sed 's/sleep 0.05/:/' bin/work > bin/spin
 printf '#!/bin/sh\nexec nice spin "$@"\n' > bin/compute
 
 # `padded KIND SIZE NAME` is a solver that keeps a request waiting, once the machine is full.
@@ -15,7 +13,7 @@ slots run -n "$2" true &
 $1 "$3"
 kill $!
 END
-chmod +x bin/*
+chmod +x bin/compute bin/padded
 
 # `contest KIND SIZE [COMMAND]`: A holds 1 of 6 slots and B holds 5, and both want another. After
 # the command, one of B's solvers ends.
@@ -32,6 +30,7 @@ contest() {
   eventually is_waiting 7
   sleep 0.8
   ${3:-true}
+  eventually is_waiting 7
 
   release b3
   eventually has_started a2
@@ -42,14 +41,8 @@ contest() {
   rm ./*.pid ./*.released
 }
 
-restart() {
-  kill_broker
-  start_broker 6
-  eventually is_waiting 7
-}
-
 start_broker 6
 for size in 6 2 3 4 5; do contest compute $size; done
 contest work 6
-contest compute 6 restart
+contest compute 6 restart_broker
 test ! -e broker/stops.log

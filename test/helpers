@@ -4,49 +4,19 @@
 mkdir bin
 ln -s "$PROGRAM" bin/slots
 export PATH="$PWD/bin:$PATH" SLOTS_DIR="$PWD/broker" SCRATCH="$PWD"
-
-# `work NAME` stands in for a quiet simulation. It writes its pid to NAME.pid, and runs until
-# `release NAME`. In case a script fails, it also ends when the script does.
-cat > bin/work <<'END'
-#!/bin/sh
-echo $$ > "$1.tmp"; mv "$1.tmp" "$1.pid"
-while [ -e running ] && [ ! -e "$1.released" ]; do sleep 0.05; done
-END
-chmod +x bin/work
 touch running
-release() { for name; do touch "$name.released"; done; }
-has_started() { test -e "$1.pid"; }
 
-# `launch COMMAND NAME...` asks for `COMMAND NAME` for each name in turn, and waits for them all.
-cat > bin/launch <<'END'
-#!/bin/sh
-command=$1
-shift
-for name; do
-  slots run --name $name $command $name &
-  pids="$pids $!"
-  until [ ! -e running ] || [ -e $name.pid ] || slots tree | grep -q " $name (pid\| more  *wants"; do
-    sleep 0.05
-  done
-done
-for pid in $pids; do wait $pid || exit; done
-END
-chmod +x bin/launch
-
-# These go by what the kernel shows for the process in NAME.pid.
-is_suspended() { sed 's/.*) //' "/proc/$(cat "$1.pid")/stat" | grep -q '^T'; }
-is_going() { has_started "$1" && ! is_suspended "$1"; }
-expect_going() { for name; do is_going "$name" || fail "$name isn't running: $(slots tree)"; done; }
-expect_suspended() { for name; do is_suspended "$name" || fail "$name isn't suspended"; done; }
-
-tree_has() { slots tree | grep -q "$1"; }
-is_waiting() { tree_has " $1 requests* waiting"; }
+# ---- Checks
 
 fail() {
   echo "FAILED: $*"
   cat broker.log
+  timeout 5 slots tree || true
   exit 1
 }
+
+# expect TEST...
+expect() { "$@" || fail "not true: $*"; }
 
 # eventually TEST...: waits up to thirty seconds for the test to pass.
 eventually() {
@@ -57,12 +27,6 @@ eventually() {
   fail "still not true: $*"
 }
 
-# stays_waiting NAME: checks that the work isn't started in several of the broker's rounds.
-stays_waiting() {
-  sleep 0.8
-  if has_started "$1"; then fail "$1 was started too soon"; fi
-}
-
 # exits_with CODE COMMAND...
 exits_with() {
   expected=$1 status=0
@@ -71,9 +35,77 @@ exits_with() {
   test $status = "$expected" || fail "$* exited with $status, and not $expected"
 }
 
+has_lines() { test "$(cat "$1" 2> /dev/null | wc -l)" = "$2"; }
+
+# ---- Work
+
+# `work NAME` stands in for a quiet simulation. It writes its pid to NAME.pid, and runs until
+# `release NAME`. In case a script fails, it also ends when the script does.
+cat > bin/work <<'END'
+#!/bin/sh
+echo $$ > "$1.tmp"; mv "$1.tmp" "$1.pid"
+while [ -e running ] && [ ! -e "$1.released" ]; do sleep 0.05; done
+END
+
+# `spin NAME` is the same, but it computes.
+sed 's/sleep 0.05/:/' bin/work > bin/spin
+
+# `sweep NAME,NAME... [OPTION...] COMMAND...` asks for `COMMAND NAME` with those options, for each name
+# in turn. It writes each exit code to NAME.code, and waits for them all unless one fails.
+cat > bin/sweep <<'END'
+#!/bin/sh
+names=$(echo $1 | tr , ' ')
+shift
+for name in $names; do
+  (slots run --name $name "$@" $name; code=$?; echo $code > $name.code; exit $code) &
+  pids="$pids $!"
+  until [ ! -e running ] || [ -e $name.pid ] || slots tree | grep -q " $name (pid\| more  *wants"; do
+    sleep 0.05
+  done
+done
+for pid in $pids; do wait $pid || exit; done
+END
+chmod +x bin/work bin/spin bin/sweep
+
+release() { for name; do touch "$name.released"; done; }
+has_started() { test -e "$1.pid"; }
+
+# stays_waiting NAME: checks that the work isn't started in several of the broker's rounds.
+stays_waiting() {
+  sleep 0.8
+  if has_started "$1"; then fail "$1 was started too soon"; fi
+}
+
+# These go by what the kernel shows for the process in NAME.pid.
+is_suspended() { sed 's/.*) //' "/proc/$(cat "$1.pid")/stat" | grep -q '^T'; }
+is_going() { has_started "$1" && ! is_suspended "$1"; }
+expect_going() { for name; do expect is_going "$name"; done; }
+expect_suspended() { for name; do expect is_suspended "$name"; done; }
+
+continue_all() {
+  for file in ./*.pid; do
+    if [ -e "$file" ]; then kill -CONT "$(cat "$file")" 2> /dev/null || true; fi
+  done
+}
+
+# While the gate is closed, `flock -s gate true` waits.
+close_gate() {
+  exec 8> gate
+  flock 8
+}
+
+# open_gate [NAME...]: opens it once that work has started.
+open_gate() {
+  for name; do eventually has_started "$name"; done
+  flock -u 8
+}
+
+# ---- The broker
+
 start_broker() {
+  capacity=$1
   : > broker.log
-  slots serve --slots "$1" 2>> broker.log &
+  slots serve --slots "$capacity" 2>> broker.log &
   broker=$!
   eventually grep -q sharing broker.log
 }
@@ -83,10 +115,32 @@ kill_broker() {
   wait $broker 2> /dev/null || true
 }
 
-continue_all() {
-  for file in ./*.pid; do
-    if [ -e "$file" ]; then kill -CONT "$(cat "$file")" 2> /dev/null || true; fi
-  done
+# restart_broker [SECONDS]: kills it, and that much later starts another with as many slots.
+restart_broker() {
+  kill_broker
+  sleep "${1:-0}"
+  start_broker $capacity
+}
+
+tree_has() { slots tree | grep -q "$1"; }
+has_headline() { test "$(slots tree | head -n 1)" = "$1"; }
+is_waiting() { tree_has " $1 requests* waiting"; }
+stop_count() { cat broker/stops.log 2> /dev/null | grep -c 'stopped #' || true; }
+has_stops() { test "$(stop_count)" = "$1"; }
+
+# ---- Running things
+
+# after SECONDS COMMAND...
+after() {
+  sleep "$1"
+  shift
+  "$@"
+}
+
+# in_background COMMAND...: sets $! as `&` does, and has the command stopped if the script fails.
+in_background() {
+  "$@" &
+  echo $! >> leftovers
 }
 
 # Suspended work can't notice that a script has failed, so it's continued.
@@ -98,11 +152,7 @@ clean_up() {
 }
 trap clean_up EXIT
 
-# in_background COMMAND...: sets $! as `&` does, and has the command stopped if the script fails.
-in_background() {
-  "$@" &
-  echo $! >> leftovers
-}
+# ---- Cases
 
 # `begin_case NAME [SLOTS]` gives a case a broker and a folder of its own, so its numbers begin at 1.
 begin_case() {

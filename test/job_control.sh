@@ -12,17 +12,6 @@ done | xargs -P5 -n1 slots run "$@" work
 END_OF_BATCH
 chmod +x bin/batch
 
-# `begin_batch CASE LINE` types the line, and has the fourth solver paused.
-begin_batch() {
-  begin_case "$1"
-  open_shell
-  enter "$2"
-  eventually has_started s4
-  eventually is_waiting 1
-  start_newcomer
-  expect_suspended s4
-}
-
 # If a signal to the group catches a script in vfork, it waits there for a child that has stopped.
 is_stopped() { is_suspended $1 || ps -o stat= --ppid "$(cat $1.pid)" | grep -q '^T'; }
 
@@ -38,19 +27,19 @@ expect_ended() {
   eventually has_headline '4 slots: 1 held, 3 free. 0 requests waiting.'
 }
 
-begin_batch interrupted 'slots start --pausable batch'
+begin_paused_job interrupted 'slots start --pausable batch'
 ctrl_c
 expect_ended
 leave
 
 for signal in TERM KILL; do
-  begin_batch $signal 'slots start --pausable batch &'
+  begin_paused_job $signal 'slots start --pausable batch &'
   enter "kill -$signal %1"
   expect_ended
   leave
 done
 
-begin_batch stopped 'slots start --pausable batch'
+begin_paused_job stopped 'slots start --pausable batch'
 ctrl_z
 for name in s1 s2 s3 s4; do eventually is_stopped $name; done
 enter bg
@@ -64,7 +53,7 @@ enter 'wait %1; echo $? > batch.code'
 expect_success batch
 leave
 
-begin_batch hung_up 'slots start --pausable batch &'
+begin_paused_job hung_up 'slots start --pausable batch &'
 close_terminal
 expect_ended
 expect_nothing_left
@@ -72,7 +61,7 @@ end_case new
 
 # Nobody could continue a job that's stopped when its shell goes, so the kernel ends it.
 for stop in 'kill -TSTP %1' 'kill -STOP %1' 'kill -TTIN %1'; do
-  begin_batch "left after $stop" 'slots start --pausable batch &'
+  begin_paused_job "left after $stop" 'slots start --pausable batch &'
   enter "$stop"
   eventually is_stopped s1
   enter disown

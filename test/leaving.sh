@@ -3,22 +3,11 @@
 set -eu
 . "$(dirname "$0")/shell_helpers"
 
-# `begin_sweep CASE LINE` types the line, and has the fourth solver paused.
-begin_sweep() {
-  begin_case "$1"
-  open_shell
-  enter "$2"
-  eventually has_started s4
-  eventually is_waiting 1
-  start_newcomer
-  expect_suspended s4
-}
-
 finish_sweep() {
   sleep 2
   expect_going s1 s2 s3
   expect_suspended s4
-  has_headline '4 slots: 4 held, 0 free. 1 request waiting. 1 branch paused.' || fail "$(slots tree)"
+  expect has_headline '4 slots: 4 held, 0 free. 1 request waiting. 1 branch paused.'
   release new
   eventually is_going s4
   stays_waiting s5
@@ -29,32 +18,32 @@ finish_sweep() {
   end_case
 }
 
-begin_sweep disowned 'slots start --pausable sweep work > log 2>&1 & disown'
+begin_paused_job disowned 'slots start --pausable sweep s1,s2,s3,s4,s5 work > log 2>&1 & disown'
 exit_shell
 finish_sweep
 
-begin_sweep not_disowned 'slots start --pausable sweep work > log 2>&1 &'
+begin_paused_job not_disowned 'slots start --pausable sweep s1,s2,s3,s4,s5 work > log 2>&1 &'
 exit_shell
 finish_sweep
 
-begin_sweep closed 'slots start --pausable sweep work > log 2>&1 & disown'
+begin_paused_job closed 'slots start --pausable sweep s1,s2,s3,s4,s5 work > log 2>&1 & disown'
 close_terminal
 finish_sweep
 
-begin_sweep immune 'nohup slots start --pausable sweep work < /dev/null > log 2>&1 &'
+begin_paused_job immune 'nohup slots start --pausable sweep s1,s2,s3,s4,s5 work < /dev/null > log 2>&1 &'
 close_terminal
 finish_sweep
 
 # Here the kernel continues the whole job, and the broker has to suspend the solver again.
-begin_sweep foreground 'nohup slots start --pausable sweep work < /dev/null > log 2>&1'
+begin_paused_job foreground 'nohup slots start --pausable sweep s1,s2,s3,s4,s5 work < /dev/null > log 2>&1'
 close_terminal
 finish_sweep
 
-begin_sweep each_solver 'slots start sweep --pausable work > log 2>&1 & disown'
+begin_paused_job each_solver 'slots start sweep s1,s2,s3,s4,s5 --pausable work > log 2>&1 & disown'
 exit_shell
 finish_sweep
 
-begin_sweep no_broker 'slots start --pausable sweep work > log 2>&1 & disown'
+begin_paused_job no_broker 'slots start --pausable sweep s1,s2,s3,s4,s5 work > log 2>&1 & disown'
 kill_broker
 exit_shell
 sleep 1
@@ -66,7 +55,7 @@ finish_sweep
 
 begin_case ensembles
 open_shell
-enter 'NAMES="s1 s2 s3 s4" slots start --pausable sweep ensemble > log 2>&1 & disown'
+enter 'slots start --pausable sweep s1,s2,s3,s4 ensemble > log 2>&1 & disown'
 start_newcomer
 exit_shell
 sleep 2

@@ -52,5 +52,5 @@ pauses_solver() {
   end_case s1 s2
 }
 
-pauses_solver outside flock nightly slots start --pausable launch work s1 s2
-pauses_solver inside slots start --pausable sh -c 'flock nightly launch work s1 s2; true'
+pauses_solver outside flock nightly slots start --pausable sweep s1,s2 work
+pauses_solver inside slots start --pausable sh -c 'flock nightly sweep s1,s2 work; true'

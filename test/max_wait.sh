@@ -7,7 +7,7 @@ beside_long_job gives_up
 timed request slots start -n 2 --max-wait 1 touch ran
 ends_with request 69 1000 2000
 said request 'slots: gave up waiting for 2 slots after 1 s'
-tree_begins '4 slots: 3 held, 1 free. 0 requests waiting.'
+expect has_headline '4 slots: 3 held, 1 free. 0 requests waiting.'
 release long
 slots start -n 4 true
 never_ran
@@ -33,7 +33,7 @@ in_background timed wide slots start -n 4 --max-wait 3 true
 sleep 0.5
 in_background timed narrow slots start touch ran
 sleep 1
-tree_has ' wants 4, can get 1; held by #1; gives up in 2 s$' || fail "the tree is $(slots tree)"
+expect tree_has ' wants 4, can get 1; held by #1; gives up in 2 s$'
 test ! -e ran
 ends_with wide 69 3000 4000
 ends_with narrow 0 2000 $((took + 500))
@@ -76,7 +76,7 @@ eventually has_started s4
 timed hasty slots start --max-wait 1 true
 ends_with hasty 69 1000 2000
 said hasty 'slots: gave up waiting for 1 slot after 1 s'
-tree_begins '4 slots: 4 held, 0 free. 0 requests waiting.'
+expect has_headline '4 slots: 4 held, 0 free. 0 requests waiting.'
 expect_going s1 s2 s3 s4
 in_background timed patient slots start --max-wait 5 sh -c 'touch began; sleep 3'
 eventually test -e began

@@ -3,8 +3,8 @@
 set -eu
 . "$(dirname "$0")/helpers"
 
-sweep() {
-  start_job "$@" launch work s1 s2 s3 s4 s5
+start_sweep() {
+  start_job "$@" sweep s1,s2,s3,s4,s5 work
   eventually has_started s4
   eventually is_waiting 1
 }
@@ -30,28 +30,28 @@ waits_in_vain() {
 }
 
 begin_case newcomer
-sweep --pausable
+start_sweep --pausable
 starts_in_time new
 expect_suspended s4
 expect_going s1 s2 s3
 tree_has ' s4 (pid [0-9]*)  *0  *0  *[0-9.]*s  *paused for #7; wants 1, can get 0; held by '
-test "$(slots tree | head -n 1)" = '4 slots: 4 held, 0 free. 1 request waiting. 1 branch paused.'
+expect has_headline '4 slots: 4 held, 0 free. 1 request waiting. 1 branch paused.'
 release new
 eventually is_going s4
 stays_waiting s5
 end_case s1 s2 s3 s4 s5
 
 begin_case not_pausable
-sweep
+start_sweep
 waits_in_vain new
 release s1
 eventually has_started new
 end_case s2 s3 s4 s5 new
 
 begin_case two_sweeps
-sweep --pausable
+start_sweep --pausable
 asked=$(now)
-start_job launch work t1 t2 t3 t4
+start_job sweep t1,t2,t3,t4 work
 eventually has_started t2
 test $(($(now) - asked)) -le 8000
 sleep 2.2
@@ -65,7 +65,7 @@ tree_has ' 3 branches paused\.$'
 end_case s1 s2 s3 s4 s5 t1 t2 t3 t4 third fourth
 
 begin_case wide
-sweep --pausable
+start_sweep --pausable
 starts_in_time two -n 2
 expect_suspended s3 s4
 release two
@@ -82,8 +82,8 @@ expect_going only
 end_case only new
 
 begin_case ensembles
-echo 'echo $$ > $1.pid; work $1-gate; launch work $1a $1b' > ensemble
-start_job --pausable launch 'sh ensemble' e1 e2 e3 e4
+echo 'echo $$ > $1.pid; work $1-gate; sweep $1a,$1b work' > ensemble
+start_job --pausable sweep e1,e2,e3,e4 sh ensemble
 eventually has_started e4
 release e1-gate e2-gate e3-gate e4-gate
 for name in e1a e2a e3a e4a; do eventually has_started $name; done

@@ -4,11 +4,10 @@ set -eu
 . "$(dirname "$0")/helpers"
 start_broker 4
 
-stop_count() { cat broker/stops.log 2> /dev/null | grep -c 'stopped #' || true; }
 stops=0
 expect_stops() {
   stops=$((stops + $1))
-  test "$(stop_count)" = $stops || fail "there were $(stop_count) stops, and not $stops"
+  has_stops $stops || fail "there were $(stop_count) stops, and not $stops"
 }
 
 # `ensemble NAME TICKS PIPELINE` uses that much processor time, and waits to be released.
@@ -21,10 +20,9 @@ flock -s gate true
 eval "$3"
 END
 
-# `sweep PIPELINE [COMMAND]`: four ensembles begin the pipeline together, and then the command runs.
-sweep() {
-  exec 8> gate
-  flock 8
+# `race PIPELINE [COMMAND]`: four ensembles begin the pipeline together, and then the command runs.
+race() {
+  close_gate
   in_background timeout 60 slots start sh -c '
     for ticks in 10 50 90 130; do
       (slots run sh ensemble e$ticks $ticks "$0" > e$ticks.out 2> e$ticks.err
@@ -32,8 +30,7 @@ sweep() {
     done
     wait' "$1"
   job=$!
-  for ticks in 10 50 90 130; do eventually has_started e$ticks; done
-  flock -u 8
+  open_gate e10 e50 e90 e130
   ${2:-true}
   exits_with 0 wait $job
   expect_stops 1
@@ -42,15 +39,9 @@ sweep() {
   rm ./*.pid
 }
 
-restart() {
-  sleep 0.2
-  kill_broker
-  start_broker 4
-}
-
-sweep 'slots run seq 1000000 | slots run wc -l'
-sweep 'slots run seq 1000000 | tee log | slots run wc -l'
-sweep 'slots run seq 1000000 | slots run wc -l' restart
+race 'slots run seq 1000000 | slots run wc -l'
+race 'slots run seq 1000000 | tee log | slots run wc -l'
+race 'slots run seq 1000000 | slots run wc -l' 'after 0.2 restart_broker'
 
 # `never_fits PIPELINE FIRST SECOND`: the first stage is granted, and the second never can be.
 never_fits() {

@@ -16,20 +16,10 @@ exit
 END
 chmod +x bin/hoard
 
-close_gate() {
-  exec 8> gate
-  flock 8
-}
-
-open_gate() {
-  for name; do eventually has_started "$name"; done
-  flock -u 8
-}
-
 begin_case ensembles
 close_gate
 release e1-solver e2-solver e3-solver e4-solver
-start_job --pausable launch 'hoard 0 4' e1 e2 e3 e4
+start_job --pausable sweep e1,e2,e3,e4 hoard 0 4
 open_gate e1 e2 e3 e4
 end_case
 test "$(uniq order | sort | xargs)" = 'e1 e2 e3 e4' || fail "the solvers ran as $(xargs < order)"
@@ -52,7 +42,7 @@ start_job -n 2 hoard 30 5 middling
 in_background slots start -n 2 hoard 0 5 cheap 2> cheap.err
 open_gate dear middling cheap
 exits_with 75 wait $!
-test "$(grep -c 'stopped #' broker/stops.log)" = 1
+expect has_stops 1
 rm broker/stops.log
 end_case
 test "$(uniq order | xargs)" = 'middling dear'
@@ -67,7 +57,7 @@ kill_broker
 begin_case pipelines
 close_gate
 echo 'touch $1.pid; flock -s gate true; slots run seq 1000000 | slots run wc -l >> counts' > ensemble
-start_job --pausable launch 'sh ensemble' e1 e2 e3 e4
+start_job --pausable sweep e1,e2,e3,e4 sh ensemble
 open_gate e1 e2 e3 e4
 end_case
 test "$(grep -cx 1000000 counts)" = 4

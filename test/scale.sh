@@ -12,16 +12,14 @@ slots start sh descend 100
 test -e bottom
 
 # Each of 64 ensembles holds one slot and then wants them all, so just one can survive.
-exec 8> gate
-flock 8
+close_gate
 in_background slots start sh -c '
   for i in $(seq 64); do
     slots run sh -c "echo >> holding; flock -s gate true; slots run -n 64 true && echo >> survived" &
   done
   wait' 2> /dev/null
-all_hold() { test -e holding && test "$(wc -l < holding)" = 64; }
-eventually all_hold
-flock -u 8
+eventually has_lines holding 64
+open_gate
 wait $!
 test "$(wc -l < survived)" = 1
-test "$(grep -c 'stopped #' broker/stops.log)" = 63
+expect has_stops 63

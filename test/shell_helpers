@@ -6,17 +6,6 @@ if ! { script --version && ps --version && env --default-signal true; } > /dev/n
   exit 0
 fi
 
-# `sweep [OPTION...] COMMAND` is like `launch COMMAND s1 s2 s3 s4 s5`. It gives the options to each
-# request, and writes each exit code to NAME.code.
-cat > bin/sweep <<'END_OF_SWEEP'
-#!/bin/sh
-for name in ${NAMES:-s1 s2 s3 s4 s5}; do
-  (slots run --name $name "$@" $name; echo $? > $name.code) &
-  until [ ! -e running ] || [ -e $name.pid ] || slots tree | grep -q " $name (pid"; do sleep 0.05; done
-done
-wait
-END_OF_SWEEP
-
 # An ensemble that waits for one solver.
 cat > bin/ensemble <<'END_OF_ENSEMBLE'
 #!/bin/sh
@@ -24,7 +13,7 @@ echo $$ > $1-ensemble.pid
 slots run work $1
 exit
 END_OF_ENSEMBLE
-chmod +x bin/sweep bin/ensemble
+chmod +x bin/ensemble
 
 # `open_shell [WRAPPER...]` starts bash on a terminal of its own. `&` has SIGINT ignored, which the
 # shell's jobs mustn't inherit.
@@ -86,13 +75,53 @@ line_for() {
   esac
 }
 
-has_headline() { test "$(slots tree | head -n 1)" = "$1"; }
+# `in_lane COMMAND...` runs a command beside the others, and `finish_lanes` ends the script with them.
+lanes=
+in_lane() {
+  (trap abandon EXIT; "$@") &
+  lanes="$lanes $!"
+}
+
+finish_lanes() {
+  broker= status=0
+  for lane in $lanes; do wait $lane || status=1; done
+  exit $status
+}
+
+# `try_every_way PLACE...` calls the script's `depart PLACE LAUNCH DEPARTURE BROKER`, in a lane for each
+# place. Each place meets each launch, each departure and each state of the broker.
+try_every_way() {
+  turn=0
+  for place; do
+    turn=$((turn + 1))
+    in_lane try_each_launch $place
+  done
+}
+
+try_each_launch() {
+  for launch in $launches; do
+    turn=$((turn + 1))
+    departure=$(echo exit_shell close_terminal kill_shell | cut -d ' ' -f $((turn % 3 + 1)))
+    depart $1 $launch $departure "$(echo present absent | cut -d ' ' -f $((turn % 2 + 1)))"
+  done
+}
 
 # Starts a job outside the shell, once the sweep has filled the machine.
 start_newcomer() {
   for name in s1 s2 s3 s4; do eventually has_started $name; done
   start_job work new
   eventually has_started new
+}
+
+# `begin_paused_job CASE LINE` types the line, whose job has five solvers, and has the fourth paused.
+begin_paused_job() {
+  begin_case "$1"
+  open_shell
+  enter "$2"
+  eventually has_started s4
+  eventually is_waiting 1
+  start_newcomer
+  expect_suspended s4
 }
 
 expect_success() {

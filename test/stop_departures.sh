@@ -34,32 +34,16 @@ depart() {
 
 # Here the kernel continues the whole job, whether or not it has an anchor.
 continued() {
-  begin_case continued-$1
-  open_shell
-  enter 'nohup slots start beside stuck < /dev/null > log 2>&1'
-  leave_during_stop close_terminal $1
-  finish_other
-  expect_no_result
+  for state in present absent; do
+    begin_case continued-$state
+    open_shell
+    enter 'nohup slots start beside stuck < /dev/null > log 2>&1'
+    leave_during_stop close_terminal $state
+    finish_other
+    expect_no_result
+  done
 }
 
-# Each place meets each launch, each departure and each state of the broker.
-lanes= turn=0
-for place in branch job afar terminal; do
-  turn=$((turn + 1))
-  (
-    trap abandon EXIT
-    for launch in $launches; do
-      turn=$((turn + 1))
-      departure=$(echo exit_shell close_terminal kill_shell | cut -d ' ' -f $((turn % 3 + 1)))
-      depart $place $launch $departure "$(echo present absent | cut -d ' ' -f $((turn % 2 + 1)))"
-    done
-  ) &
-  lanes="$lanes $!"
-done
-
-(trap abandon EXIT; continued present; continued absent) &
-lanes="$lanes $!"
-
-broker= status=0
-for lane in $lanes; do wait $lane || status=1; done
-exit $status
+try_every_way branch job afar terminal
+in_lane continued
+finish_lanes

@@ -23,7 +23,7 @@ cause_a_stop
 : > broker/stops.log
 : > broker.log
 cause_a_stop
-test "$(grep -c 'stopped #' broker/stops.log)" = 1 || fail "the second stop wasn't logged"
+has_stops 1 || fail "the second stop wasn't logged"
 cmp broker.log broker/stops.log
 
 echo 'my notes' > broker/stops.log

@@ -23,15 +23,14 @@ stays_paused() {
 }
 
 begin_case kills
-in_background setsid slots start --pausable launch helped s1 s2 s3 s4 s5 2> /dev/null
+in_background setsid slots start --pausable sweep s1,s2,s3,s4,s5 helped 2> /dev/null
 sweep=$!
 eventually has_started s4-helper
 eventually is_waiting 1
 start_job work new
 eventually has_started new
 before=$(ticks_of s4-helper)
-kill_broker
-start_broker 4
+restart_broker
 stays_paused
 test "$(ticks_of s4-helper)" = "$before"
 kill -CONT -$sweep

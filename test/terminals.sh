@@ -25,11 +25,11 @@ pauses() {
 }
 
 begin_case outside 2
-start with_terminal slots start --pausable launch work s1 s2
+start with_terminal slots start --pausable sweep s1,s2 work
 pauses s2
 
 begin_case inside 2
-start slots start --pausable with_terminal launch work s1 s2
+start slots start --pausable with_terminal sweep s1,s2 work
 pauses s2
 
 # A deadlock costs no work.

@@ -22,7 +22,6 @@ ends_with() {
 }
 
 said() { test "$(cat "$1.err")" = "$2" || fail "$1 said: $(cat "$1.err")"; }
-tree_begins() { test "$(slots tree | head -n 1)" = "$1" || fail "the tree is $(slots tree)"; }
 never_ran() { test ! -e ran || fail "a request gave up, and yet its command was run"; }
 
 # Begins a case in which a top job holds 3 of the 4 slots, until `release long`.
