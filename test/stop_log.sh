@@ -1,5 +1,5 @@
 #!/bin/sh
-# The broker goes on writing stops.log once it has been emptied, but not once it has a user's text.
+# The broker goes on writing stops.log once it's emptied or renamed, but not once it has a user's text.
 set -eu
 . "$(dirname "$0")/helpers"
 start_broker 2
@@ -25,6 +25,14 @@ cause_a_stop
 cause_a_stop
 has_stops 1 || fail "the second stop wasn't logged"
 cmp broker.log broker/stops.log
+
+mv broker/stops.log broker/stops.1
+cp broker/stops.1 renamed
+: > broker.log
+cause_a_stop
+expect has_stops 1
+cmp broker.log broker/stops.log
+cmp renamed broker/stops.1
 
 echo 'my notes' > broker/stops.log
 cause_a_stop
