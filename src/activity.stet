@@ -97,7 +97,6 @@ pub fn Observer.observe(edit self, tree: Tree, census: Census) -> Map<Id, Activi
   promises = Promises {
     committed: Set.of(all.filter_map(branch => committed_caller(census, branch))),
     pollers: Set.of(all.filter_map(polling_caller)),
-    in_pause: Set.of(all.filter(each => each.is_in_pause()).map(each => each.id)),
   }
 
   // A nested branch may be a stage that's waiting for one of its job's requests.
@@ -105,7 +104,7 @@ pub fn Observer.observe(edit self, tree: Tree, census: Census) -> Map<Id, Activi
   nested =
     all.filter(each => each.phase is not :waiting and each.depth() > 0 and asking.has(each.job()))
   now = Clock.monotonic()
-  sights = Map.of(nested, each => (each.id, look(census, each.id, promises)))
+  sights = Map.of(nested, each => (each.id, look(census, each, promises)))
 
   var activities = @watch_parents(tree, census, promises, sights, now)
   @note_sleeps(sights, now)
@@ -114,11 +113,10 @@ pub fn Observer.observe(edit self, tree: Tree, census: Census) -> Map<Id, Activi
   activities
 }
 
-// What's known without looking.
+// What callers have said of themselves, where the kernel wouldn't show it.
 data Promises {
   committed: Set<Int>,  // the processes that have said that they only wait
   pollers: Set<Id>,     // the branches that have said that they poll
-  in_pause: Set<Id>,    // These may only look idle, so they neither lend nor count as blocked.
 }
 
 // `sights` has the branches that have just been looked at.
@@ -151,13 +149,13 @@ fn Observer.watch_parents(
     })
 
     watch.meter.update(reading, now)
-    sight = sights.get(id) else look(census, id, promises)
+    sight = sights.get(id) else look(census, tree.branches[id], promises)
     is_waiting = sight is :waiting_on_descendants(sleepers) and watch.sleepers == sleepers
     activities[id] = watch.update(sight, now)
     watch.note_effort(effort_seen(activities[id], is_waiting), now)
     if sight is :polling { watch.effort = :quiet }
     watch.note_work(activities[id], now)
-    if promises.in_pause.has(id) { watch.work = none }
+    if sight is :in_pause { watch.work = none }
   }
 
   activities
@@ -339,9 +337,10 @@ fn read_meter(census: Census, id: Id, children: [Id]) -> Reading {
 
 // What a branch's threads were doing at one look.
 type Sight =
-  | running
+  | running  // One of them is, or has ended during the look.
   | napping
-  | polling  // It has said so, and isn't looked at.
+  | polling   // It has said so, and isn't looked at.
+  | in_pause  // It may only look idle, so it neither lends nor counts as blocked.
   | waiting_on_descendants(List<Sleeper>)
   | waiting_on_others(List<Sleeper>)  // Some are on inherited pipes.
 
@@ -352,7 +351,7 @@ fn Watch.update(edit self, sight: Sight, now: MonotonicTime) -> Activity {
     == (sight is :waiting_on_descendants(sleepers)
       and old @sleepers == sleepers
       and now - old @asleep_since >= patience)
-  claim if sight is :running { result is :working }
+  claim if sight is :running | :in_pause { result is :working }
   claim if sight is :polling { result is :resting }
 
   if sight is :waiting_on_descendants(sleepers) and @sleepers == sleepers {
@@ -361,15 +360,16 @@ fn Watch.update(edit self, sight: Sight, now: MonotonicTime) -> Activity {
 
   @sleepers = if sight is :waiting_on_descendants(sleepers) { sleepers } else { none }
   @asleep_since = now
-  if sight is :polling or (sight is not :running and @meter.is_frugal) {
+  if sight is :polling or (sight is not :running | :in_pause and @meter.is_frugal) {
     :resting
   } else {
     :working
   }
 }
 
-fn look(census: Census, id: Id, promises: Promises) -> Sight {
-  if promises.in_pause.has(id) { return :running }
+fn look(census: Census, branch: Branch, promises: Promises) -> Sight {
+  id = branch.id
+  if branch.is_in_pause() { return :in_pause }
   if promises.pollers.has(id) { return :polling }
 
   var sleepers = List<Sleeper>(), may_wake = census.in_doubt.has(id)
