@@ -2,13 +2,12 @@
 //
 // Silence proves nothing. A branch is only *blocked* if every one of its threads is asleep in a
 // wait that nothing but its own descendants can end, or the rest of a pipeline that can't go on.
+// Whether that can go on is for pipelines.stet to say.
 import ./branches { Branch, Tree }
 import ./census { Census }
-import ./deadlock { Stages }
 import ./ledger { Id }
 import ./meter { Meter, Reading }
-import ./pipelines { Peers, Pipelines }
-import ./pipes { Holders }
+import ./pipes { PipeIndex }
 import ./procfs { Descriptor, ProcessStat }
 
 pub type Activity =
@@ -76,21 +75,20 @@ type Watch {
   work: Stretch? = none,  // if it was working at the last look
 }
 
-pub type Observer {
-  watches: Map<Id, Watch> = Map(),
-  sleeps: Map<Id, Sleep> = Map(),
-  // Following pipes is slow, so what was found is used for a while. A stop never rests on that.
-  holders: Holders = Holders.new(),
-  holders_expire_at: MonotonicTime? = none,
-  // `holders` has the pipes that branches up to this one were started with.
-  followed_up_to: Id = 0,
-  pub readonly pipelines: Pipelines = Pipelines {},  // as of the last look
-}
+pub type Observer { watches: Map<Id, Watch> = Map(), sleeps: Map<Id, Sleep> = Map() }
 
 pub fn Observer.new() -> Observer { Observer {} }
 
-// Returns the activity of each branch that has children, or is blocked on a pipe.
-pub fn Observer.observe(edit self, tree: Tree, census: Census) -> Map<Id, Activity> {
+// The pipes that each branch is asleep on.
+pub type PipeWaits = Map<Id, List<Descriptor>>
+
+pub data Observation {
+  activities: Map<Id, Activity>,  // of each branch that has children
+  on_descendants: PipeWaits,      // for those of them that are blocked
+  on_others: PipeWaits,           // for each branch that has long been asleep on an inherited pipe
+}
+
+pub fn Observer.observe(edit self, tree: Tree, census: Census) -> Observation {
   claim if succeeds { @has_seen(tree) }
 
   all = tree.branches.values()
@@ -106,11 +104,14 @@ pub fn Observer.observe(edit self, tree: Tree, census: Census) -> Map<Id, Activi
   now = Clock.monotonic()
   sights = Map.of(nested, each => (each.id, look(census, each, promises)))
 
-  var activities = @watch_parents(tree, census, promises, sights, now)
+  activities = @watch_parents(tree, census, promises, sights, now)
   @note_sleeps(sights, now)
-  @pipelines = @find_pipelines(tree, census, blocked(activities), now)
-  for id, _ in @pipelines.peers { activities[id] = :blocked }
-  activities
+  sleepers = @sleeps.keys().filter(id => now - @sleeps[id].since >= patience)
+  Observation {
+    activities,
+    on_descendants: Map.of(blocked(activities).keys(), id => (id, @watches[id].pipes())),
+    on_others: Map.of(sleepers, id => (id, pipes_of(@sleeps[id].sleepers))),
+  }
 }
 
 // What callers have said of themselves, where the kernel wouldn't show it.
@@ -177,94 +178,20 @@ fn Observer.note_sleeps(edit self, sights: Map<Id, Sight>, now: MonotonicTime) {
   @sleeps = sleeps
 }
 
-fn Observer.find_pipelines(
-  edit self,
-  tree: Tree,
-  census: Census,
-  blocked_parents: Set<Id>,
-  now: MonotonicTime,
-) -> Pipelines {
-  claim identical(@watches, old @watches)
-
-  var waits = Map<Id, List<Descriptor>>()
-  for id, sleep in @sleeps {
-    if now - sleep.since >= patience { waits[id] = pipes_of(sleep.sleepers) }
-  }
-
-  if not waits.is_empty() and now >= (@holders_expire_at else now) { @find_holders() }
-  for id in blocked_parents { waits[id] = @watches[id].pipes() }
-
-  var asleep: Peers = Map()
-  for id, pipes in waits {
-    if @holders.peers(pipes, id, tree, census) is some(peers) { asleep[id] = peers }
-  }
-
-  Pipelines.of(tree, blocked_parents, asleep)
-}
-
-// Doing this again mustn't take more than a twentieth of a processor.
-fn Observer.find_holders(edit self) {
-  began = Clock.monotonic()
-  @holders = Holders.find()
-  @holders_expire_at = began + max(1s, (Clock.monotonic() - began) * 20)
-}
-
-// Finds who has each pipe now. A branch may have handed an end of its own pipe to a service outside
-// it, and each that did begins its patience again.
-pub fn Observer.follow_pipes(edit self, tree: Tree, census: Census) {
-  @find_holders()
+// A parent may have handed an end of its own pipe to a service outside it. Each that did begins its
+// patience again.
+pub fn Observer.doubt_open_pipes(edit self, tree: Tree, census: Census, index: PipeIndex) {
   for id in @watches.keys() {
-    if not @watches[id].pipes().all(pipe => @holders.are_within(pipe, id, tree, census)) {
+    if not @watches[id].pipes().all(pipe => index.is_within(pipe, id, tree, census)) {
       @watches[id].sleepers = none
     }
   }
 }
 
-// How long the rest of a pipeline has to become blocked too, before a stage that's waiting only on
-// its own descendants is taken to be stuck without it.
-const time_to_drain = 5s
-
-// The branches that mustn't be stopped alone. The pipes have to have just been followed.
-pub fn Observer.stages(self, tree: Tree, census: Census) -> Stages {
-  var all = copy @pipelines.stages, tied = copy @pipelines.stages
+// How long each parent has been in the same waits.
+pub fn Observer.times_asleep(self) -> Map<Id, Duration> {
   now = Clock.monotonic()
-  for id, watch in @watches {
-    branch = tree.branches[id]
-    for neighbor in @holders.neighbors(branch, tree, census) {
-      parts = pipelines.parts_without(branch, tree.branches[neighbor])
-      all.extend(parts)
-      if now - watch.asleep_since < time_to_drain { tied.extend(parts) }
-    }
-  }
-
-  Stages { all, loose: all.difference(tied) }
-}
-
-// Those of `ids` that have all of every pipeline that they're in, and so can be paused alone.
-pub fn Observer.wholes_among(edit self, tree: Tree, census: Census, ids: [Id]) -> List<Id> {
-  claim identical(@watches, old @watches)
-  claim if succeeds {
-    every id in result { ids.has(id) }
-  }
-
-  now = Clock.monotonic()
-  if now >= (@holders_expire_at else now) or ids.any(id => id > @followed_up_to) {
-    @find_holders()
-    @followed_up_to = tree.last_id
-  }
-
-  var stages = copy @pipelines.stages
-  for id in ids {
-    branch = tree.branches[id]
-    for neighbor in @holders.neighbors(branch, tree, census) {
-      stages.extend(pipelines.parts_without(branch, tree.branches[neighbor]))
-
-      // The other end's keeper may be dead, and no longer show what it was started with.
-      stages.extend(pipelines.parts_without(tree.branches[neighbor], branch))
-    }
-  }
-
-  ids.filter(id => not stages.has(id))
+  Map.of(@watches.keys(), id => (id, now - @watches[id].asleep_since))
 }
 
 fn Watch.pipes(self) -> List<Descriptor> { pipes_of(@sleepers else []) }

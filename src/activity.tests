@@ -21,7 +21,7 @@ fn watch_job<E>(change: fn(Int) fails E, caller_waits: Bool = false) -> List<Act
   for round, pause in [0s, 10ms, 1s, 1h] {
     _ = tasks.sleep(pause)
     change(round)
-    seen.push(observer.observe(tree, Census.of(tree, census.survey(tree)))[job])
+    seen.push(observer.observe(tree, Census.of(tree, census.survey(tree))).activities[job])
   }
 
   seen
@@ -199,7 +199,7 @@ test "a dozing parent goes on lending while it collects the time of its finished
   for id in solvers { spawn(Fake { pid: 100 + id, parent: 110 }) }
   for finished, id in solvers {
     spawn(Fake { ..asleep, reaped_ticks: 500 * finished })
-    seen = observer.observe(tree, Census.of(tree, census.survey(tree)))[job]
+    seen = observer.observe(tree, Census.of(tree, census.survey(tree))).activities[job]
     if finished > 0 { expect seen is :resting }
     io.remove_tree("/proc/{100 + id}")
     _ = tasks.sleep(250ms)

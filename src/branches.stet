@@ -7,6 +7,7 @@ import json { Json }
 import ./deadline { Instant }
 import ./identity { Identity }
 import ./ledger { Account, Count, Id, Ledger, has_no_repeats, repays_in_order }
+import ./stages { Stages }
 
 pub data Request {
   keeper: Identity,
@@ -87,9 +88,10 @@ pub type Tree {
   pub readonly last_id: Size = 0,
   pub readonly stops: List<Stop> = [],
   // The rest is what the last look showed, and isn't saved.
-  pub readonly computing: Set<Id> = Set(),       // the parents that have been for some time
-  pub readonly blocked_stages: Set<Id> = Set(),  // They're waiting on the rest of their pipelines.
-  pub readonly awaited: Set<Id> = Set(),         // the requests that those can't go on without
+  pub readonly computing: Set<Id> = Set(),  // the parents that have been for some time
+  pub readonly stages: Stages = Stages {},
+  // the requests that the blocked stages can't go on without
+  pub readonly awaited: Set<Id> = Set(),
 }
   claim is_forest(@branches, @last_id)
   claim is_booked(@branches, @ledger)
@@ -210,8 +212,8 @@ fn ancestors_under(branches: Map<Id, Branch>, parent: Id?) -> List<Id> {
 
 pub fn Tree.note_computing(edit self, take parents: Set<Id>) { @computing = parents }
 
-pub fn Tree.note_pipelines(edit self, take blocked_stages: Set<Id>, take awaited: Set<Id>) {
-  @blocked_stages = blocked_stages
+pub fn Tree.note_pipelines(edit self, take stages: Stages, take awaited: Set<Id>) {
+  @stages = stages
   @awaited = awaited
 }
 

@@ -5,14 +5,17 @@ import ./activity { Activity, Observer, has_efforts }
 import ./branches { Branch, Pause, Plan, Request, Tree }
 import ./census { Census, Traces }
 import ./deadline { Instant }
-import ./deadlock { Deadlock, Reprieves, Stages }
+import ./deadlock { Deadlock, Reprieves }
 import ./delicate
 import ./fairness { Turns }
 import ./identity { Identity }
 import ./ledger { Id }
+import ./pipelines { Pipelines }
+import ./pipes { PipeIndex }
 import ./preemption
 import ./procfs
 import ./protocol { Message, Reply }
+import ./stages { Stages }
 import ./stopping { Stopper }
 import ./suspension { Suspender }
 import ./view
@@ -36,10 +39,13 @@ pub type Broker {
   pub readonly traces: Traces,  // as of the last round
   turns: Turns = Turns.new(),
   observer: Observer = Observer.new(),
+  pipe_index: PipeIndex = PipeIndex.new(),
   suspender: Suspender = Suspender.new(),
   stopper: Stopper = Stopper.new(),
   reprieves: Reprieves = Reprieves.new(),
+  // of each branch that has children, or is blocked on a pipe
   activities: Map<Id, Activity> = Map(),
+  pipelines: Pipelines = Pipelines {},
   drawing: Text = "",  // the tree, as of the last round in which someone asked for it
 }
 
@@ -88,8 +94,7 @@ pub fn Broker.run_round(edit self, calls: [Call]) -> Outcome {
   @tree.withdraw_late(now)
   @turns.note_time(@tree, Clock.monotonic())
   @tree.note_computing(@observer.computing())
-  pipelines = @observer.pipelines
-  @tree.note_pipelines(pipelines.blocked_stages(), pipelines.awaited(@tree))
+  @tree.note_pipelines(@pipelines.stages, @pipelines.awaited(@tree))
   @turns.serve(edit @tree, idle, @observer.efforts())
   @pause_for_fair_share(traced, idle)
   if calls.any(call => call.message is :tree) { @drawing = @draw(traced, now) }
@@ -110,23 +115,33 @@ pub fn Broker.look_within(self) -> Duration? {
 fn Broker.observe(edit self, traced: Census) -> Stages? {
   claim if succeeds { @observer.has_seen(@tree) }
 
-  @activities = @observer.observe(@tree, traced)
+  @look(traced)
 
   // The slots are about to move, and that may be to end this very deadlock.
   if not @tree.suspending().is_empty() { return none }
 
   // Following pipes is slow, so it's only sure to be done when a stop depends on it. The second
   // look catches a branch that was woken meanwhile.
-  known = Stages { all: @observer.pipelines.stages }.with_dormant(@tree)
+  known = @pipelines.stages.with_dormant(@tree)
   work = traced.work(@tree)
   if deadlock.find(@tree, @blocked_for_good(), known, work) is none
       and @plan_for_standoff(traced, known, work) is none {
     return none
   }
 
-  @observer.follow_pipes(@tree, traced)
-  @activities = @observer.observe(@tree, traced)
-  @observer.stages(@tree, traced)
+  @pipe_index.refresh()
+  @observer.doubt_open_pipes(@tree, traced, @pipe_index)
+  @look(traced)
+  @pipelines.stages_for_stop(@tree, traced, @pipe_index, @observer.times_asleep())
+}
+
+fn Broker.look(edit self, traced: Census) {
+  claim if succeeds { @observer.has_seen(@tree) }
+
+  seen = @observer.observe(@tree, traced)
+  @pipelines = Pipelines.find(@tree, traced, seen, edit @pipe_index)
+  @activities = seen.activities
+  for id, _ in @pipelines.peers { @activities[id] = :blocked }
 }
 
 fn Broker.blocked(self) -> Set<Id> { activity.blocked(@activities).union(@tree.dormant()) }
@@ -172,7 +187,8 @@ fn Broker.break_deadlocks(edit self, traced: Census, stages: Stages) -> List<Tex
   var reports = List<Text>()
   while deadlock.find(@tree, blocked, stages.with_dormant(@tree), work) is some(found) {
     if @pause_for_deadlock(traced, found, stages, work) { break }
-    report = "{Clock.now()}: {wording.stop_report(@tree, found, work, stages.all, @observer.pipelines.peers)}"
+    report =
+      "{Clock.now()}: {wording.stop_report(@tree, found, work, stages.all, @pipelines.peers)}"
     @tree.stop(found.victim, report)
     @turns.note_stop(@tree.branches[found.victim].job())
     reports.push(report)
@@ -255,10 +271,10 @@ fn Broker.pause_for_fair_share(edit self, traced: Census, idle: Set<Id>) {
   // It only pauses other jobs' pausable branches, for a request that's due, and never a stage.
   claim before Tree.begin_pause(tree, tops, pause) {
     last Turns.due_for_pauses returned requests
-      and last Observer.wholes_among returned wholes
+      and last Pipelines.stages_for_pause returned stages
       and requests.has(pause.request)
       and every id in tops {
-        wholes.has(id)
+        not stages.all.has(id)
           and tree.is_pausable(id)
           and tree.branches[id].job() != tree.branches[pause.request].job()
       }
@@ -271,7 +287,8 @@ fn Broker.pause_for_fair_share(edit self, traced: Census, idle: Set<Id>) {
   requests = @turns.due_for_pauses(@tree, idle, @observer.efforts(), Clock.monotonic())
   if not preemption.is_uneven(@tree, idle, requests, choices) { return }
 
-  wholes = @observer.wholes_among(@tree, traced, choices)
+  stages = @pipelines.stages_for_pause(@tree, traced, edit @pipe_index, choices)
+  wholes = choices.filter(id => not stages.all.has(id))
   plan =
     preemption.plan(@tree, idle, requests, delicate.sturdy_among(@tree, traced, wholes)) else return
   @tree.begin_pause(plan.tops, Pause { request: plan.request })
@@ -299,7 +316,7 @@ fn Broker.draw(self, traced: Census, now: Instant) -> Text {
     tree: @tree,
     census: traced,
     activities: @activities,
-    peers: @observer.pipelines.peers,
+    peers: @pipelines.peers,
     verdicts,
     now,
   }.text()

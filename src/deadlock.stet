@@ -4,8 +4,8 @@
 // back, however long that takes, and so is anything that could then be granted. What's left is
 // stuck.
 //
-// A *stage* is a branch that has only part of a pipeline, and the branch that has the whole
-// pipeline is stopped in its place. So a stage is *tied* to its parent: it's only stuck if that is.
+// The branch that has a whole pipeline is stopped in the place of one of its stages. So a stage is
+// *tied* to its parent: it's only stuck if that is. The loose ones are untied for a second search.
 //
 // A paused branch is a request like any other. Those below it can't go on without it, nor be
 // stopped alone, so they're given here as blocked stages.
@@ -14,20 +14,7 @@ part reprieves, rules/deadlock, proofs/deadlock
 import ./branches { Branch, Plan, Tree, is_below }
 import ./holdings { Holdings, room_left }
 import ./ledger { Id, has_no_repeats }
-
-pub data Stages {
-  all: Set<Id> = Set(),
-  // These are untied if no deadlock is found otherwise, since stopping some other branch may free
-  // them. They're waiting only on their own descendants, and their parents may never block.
-  loose: Set<Id> = Set(),
-}
-
-pub fn Stages.with_dormant(self, tree: Tree) -> Stages {
-  claim every id in @all { result.all.has(id) }
-
-  dormant = tree.dormant()
-  Stages { all: @all.union(dormant), loose: @loose.difference(dormant) }
-}
+import ./stages { Stages }
 
 pub data Deadlock {
   stuck: Set<Id>,

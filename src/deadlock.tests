@@ -251,7 +251,7 @@ fn play_pipelines(take tree: Tree, take peers: Peers) -> (Tree, List<Id>) {
     idle = all_ids(tree)
     tree.settle_loans(idle)
     piped = Pipelines.of(tree, parents_in(tree), peers)
-    tree.note_pipelines(piped.blocked_stages(), piped.awaited(tree))
+    tree.note_pipelines(piped.stages, piped.awaited(tree))
     _ = turns.grant_due(edit tree, idle, all_are(tree, :waiting))
     peers.retain((_, next) => tree.branches[next[0]].wants_slots())
     leaf = tree.ledger.accounts.keys()

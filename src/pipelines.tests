@@ -16,11 +16,11 @@ type Stage =
   | run(Pair)
   | wrapped(Pair)  // a `slots run` of a script, whose own `slots run` has the pipes
 
-type Stages = List<Stage> where 1 <= it.size <= 3
+type Chain = List<Stage> where 1 <= it.size <= 3
 
 // Stages that have begun, each waiting on its pipe for the next, and then one that asks for slots.
 // They wait to write if `flows_on`, and otherwise to read.
-data Pipeline { begun: Stages, last: Width, flows_on: Bool }
+data Pipeline { begun: Chain, last: Width, flows_on: Bool }
 
 // A stage's processes, which all have its ends of the pipes. The last is the one that uses them.
 type Processes = List<Fake>
@@ -221,7 +221,7 @@ test "slots aren't saved for a wide request that needs a pipeline to end, while 
 
 type Asker = new_job | other_job | same_job
 
-const shapes: List<Stages> = [[:run(1)], [:run(2)], [:run(2), :plain], [:wrapped(2), :run(1)]]
+const shapes: List<Chain> = [[:run(1)], [:run(2)], [:run(2), :plain], [:wrapped(2), :run(1)]]
 
 test "a pipeline that fits and a wide request never wait for each other" {
   set_time_limit(120s)

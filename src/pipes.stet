@@ -17,38 +17,57 @@ pub fn is_inner(pipe: Descriptor, keeper: Int) -> Bool {
   kept.all(number => procfs.descriptor(keeper, number) is some(each) and each.file != pipe.file)
 }
 
-data Holder { pid: Int, end: Descriptor }
+data Opener { pid: Int, end: Descriptor }
 
-// Who has each file open.
-pub type Holders { by_file: Map<OpenFile, List<Holder>> = Map() }
+// Who has each file open. Finding that is slow, so what was found is used for a while.
+pub type PipeIndex {
+  by_file: Map<OpenFile, List<Opener>> = Map(),
+  expires_at: MonotonicTime? = none,
+  covered_up_to: Id = 0,  // It has the pipes that branches up to this one were started with.
+}
 
-pub fn Holders.new() -> Holders { Holders {} }
+pub fn PipeIndex.new() -> PipeIndex { PipeIndex {} }
 
-// This is slow, since it reads every descriptor on the machine that the kernel will show.
-pub fn Holders.find() -> Holders {
-  var holders = Holders {}
+// Reads every descriptor on the machine that the kernel will show.
+pub fn PipeIndex.refresh(edit self) {
+  began = Clock.monotonic()
+  @by_file = Map()
   for pid in procfs.numbers_in("/proc") else [] {
     for end in procfs.descriptors_of(pid) {
-      holders.by_file.get_or_insert(end.file, []).push(Holder { pid, end })
+      @by_file.get_or_insert(end.file, []).push(Opener { pid, end })
     }
   }
 
-  holders
+  // Doing this again mustn't take more than a twentieth of a processor.
+  @expires_at = began + max(1s, (Clock.monotonic() - began) * 20)
+}
+
+pub fn PipeIndex.is_stale(self) -> Bool {
+  expiry = @expires_at else return true
+  Clock.monotonic() >= expiry
+}
+
+// Refreshes it if it's stale, or may not have the pipes that one of `ids` was started with.
+pub fn PipeIndex.cover(edit self, tree: Tree, ids: [Id]) {
+  if @is_stale() or ids.any(id => id > @covered_up_to) {
+    @refresh()
+    @covered_up_to = tree.last_id
+  }
 }
 
 // Whether a pipe is open only in branch `id` and below it. If its other end is nowhere to be seen,
 // then that's with another user's process, or on its way through a socket.
-pub fn Holders.are_within(self, pipe: Descriptor, id: Id, tree: Tree, census: Census) -> Bool {
-  holders = @by_file.get(pipe.file) else return false
-  holders.any(each => each.end.faces(pipe))
-    and holders.all(
+pub fn PipeIndex.is_within(self, pipe: Descriptor, id: Id, tree: Tree, census: Census) -> Bool {
+  openers = @by_file.get(pipe.file) else return false
+  openers.any(each => each.end.faces(pipe))
+    and openers.all(
       each => census.branch_of(each.pid) is some(owner) and tree.branches[owner].is_within(id)
     )
 }
 
 // The branches, apart from `id`, that have the other ends of its pipes. Returns none if one of
 // those is outside its job, or nowhere to be seen.
-pub fn Holders.peers(self, pipes: [Descriptor], id: Id, tree: Tree, census: Census) -> List<Id>? {
+pub fn PipeIndex.peers(self, pipes: [Descriptor], id: Id, tree: Tree, census: Census) -> List<Id>? {
   var peers = Set<Id>()
   for pipe in pipes {
     others = (try @by_file.get(pipe.file)).filter(each => each.end.faces(pipe))
@@ -67,7 +86,7 @@ pub fn Holders.peers(self, pipes: [Descriptor], id: Id, tree: Tree, census: Cens
 //
 // If its caller has the pipe too, it's only a command within a stage, or the caller is reading its
 // output, and either way the caller hears of a stop. A branch that it's feeding wouldn't.
-pub fn Holders.neighbors(self, branch: Branch, tree: Tree, census: Census) -> List<Id> {
+pub fn PipeIndex.neighbors(self, branch: Branch, tree: Tree, census: Census) -> List<Id> {
   keeper = census.keepers.get(branch.id) else return []
   pid = keeper.identity.pid
   ends = procfs.descriptors_of(pid)
@@ -75,14 +94,14 @@ pub fn Holders.neighbors(self, branch: Branch, tree: Tree, census: Census) -> Li
   for end in ends {
     // With both ends, it's a pool of tokens such as make's, or else a socket or a terminal.
     if ends.any(other => other.faces(end)) { continue }
-    holders = @by_file.get(end.file) else continue
-    others = holders
+    openers = @by_file.get(end.file) else continue
+    others = openers
       .filter(each => each.end.faces(end))
       .filter_map(each => census.branch_or_request_of(each.pid))
       .filter(id => tree.branches[id].job() == branch.job())
     if others.is_empty() or not procfs.is_unnamed(pid, end.file) { continue }
     caller = keeper.caller()
-    is_shared = holders.any(each => each.pid == caller)
+    is_shared = openers.any(each => each.pid == caller)
     neighbors.append(
       others.filter(id => not is_shared or (end.can_write() and not branch.is_within(id)))
     )

@@ -2,11 +2,12 @@
 import system { FakeDisk }
 import ./activity { Effort }
 import ./branches { Tree }
-import ./deadlock { Reprieves, Stages }
+import ./deadlock { Reprieves }
 import ./fairness { Turns }
 import ./fake_machine { Machine, command_pid, keeper_pid }
 import ./fake_proc { Fake, spawn }
 import ./helpers { all_are, all_ids, ask, finish, hold, pause }
+import ./stages { Stages }
 import ./ledger { Count, Id }
 
 with Fs, Disk, FileInfo, FileControl = FakeDisk.new()

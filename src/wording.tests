@@ -1,4 +1,5 @@
 import ./helpers { all_ids, ask, hold, pause }
+import ./stages { Stages }
 
 test "a stop's report names each wait, and who has the slots that it needs" {
   var tree = Tree.new(5)
@@ -10,8 +11,7 @@ test "a stop's report names each wait, and who has the slots that it needs" {
   _ = ask(edit tree, small, 3)
   _ = ask(edit tree, none, 1)
   work = Map.of(tree.branches.keys(), id => (id, 1s * (9 - id)))
-  found = deadlock.find(tree, all_ids(tree), deadlock.Stages {}, work)
-    else panic("they wait for each other")
+  found = deadlock.find(tree, all_ids(tree), Stages {}, work) else panic("they wait for each other")
   expect stop_report(tree, found, work, Set(), Map()) == """
     stopped #2 sim (pid 102) to break a deadlock. It had the least work to lose, apart from #3, whose end wouldn't help.
       #1 sim (pid 101) holds 2 slots, has done 8.00s of work, and is blocked on:
@@ -34,9 +34,8 @@ test "a stop's report names each branch that waits on a pipe, and for whom" {
   peers: pipelines.Peers = Map.of_pairs([(stage, [job]), (job, [request])])
   piped = pipelines.Pipelines.of(tree, Set.of([job]), peers)
   work = Map.of(tree.branches.keys(), id => (id, 1s * (9 - id)))
-  found = deadlock.find(tree, all_ids(tree), deadlock.Stages { all: piped.stages }, work)
-    else panic("it can never fit")
-  expect stop_report(tree, found, work, piped.stages, piped.peers) == """
+  found = deadlock.find(tree, all_ids(tree), piped.stages, work) else panic("it can never fit")
+  expect stop_report(tree, found, work, piped.stages.all, piped.peers) == """
     stopped #1 sim (pid 101) to break a deadlock. It had the least work to lose. A pipeline is only stopped as a whole.
       #1 sim (pid 101) holds 1 slot, has done 8.00s of work, waits on a pipe for #3 sim (pid 103), and is blocked on:
         #2 sim (pid 102) holds 3 slots, has done 7.00s of work, and waits on a pipe for #1 sim (pid 101)
@@ -54,7 +53,7 @@ test "a stop's report names a paused branch that can't resume" {
   expect tree.grant(other, Set())
   _ = ask(edit tree, other, 4)
   work = Map.of(tree.branches.keys(), id => (id, 1s * (9 - id)))
-  found = deadlock.find(tree, all_ids(tree), deadlock.Stages {}.with_dormant(tree), work)
+  found = deadlock.find(tree, all_ids(tree), Stages {}.with_dormant(tree), work)
     else panic("they wait for each other")
   expect stop_report(tree, found, work, Set(), Map()) == """
     stopped #4 sim (pid 104) to break a deadlock. It had the least work to lose.

@@ -40,7 +40,7 @@ pub spec fn share(tree: Tree, job: Id) -> Int {
 }
 
 pub spec fn is_waiting_parent(tree: Tree, id: Id) -> Bool {
-  (tree.blocked_stages.has(id) and tree.branches.has(id))
+  (tree.stages.blocked.has(id) and tree.branches.has(id))
     or any _, wait in tree.branches { wait.wants_slots() and wait.ancestors.has(id) }
 }
 
@@ -57,7 +57,7 @@ pub spec fn will_free_slots(tree: Tree) -> Bool {
 }
 
 pub spec fn effort_of(tree: Tree, efforts: Map<Id, Effort>, id: Id) -> Effort {
-  if tree.blocked_stages.has(id) { return :waiting }
+  if tree.stages.blocked.has(id) { return :waiting }
   if is_waiting_parent(tree, id) { efforts.get(id) else :computing } else { :computing }
 }
 
@@ -101,7 +101,7 @@ pub fn Workload.of(
   running = tree.ledger.accounts.keys()
   prove every id in running { tree.branches.has(id) }
   launchers = Set.of(running.filter_map(id => tree.branches[id].parent()))
-  stages = tree.blocked_stages.filter(id => tree.branches.has(id))
+  stages = tree.stages.blocked.filter(id => tree.branches.has(id))
   var load = Workload { launchers, waiting_parents: stages, held_up: stages }
   for at, id in ids {
     invariant load.jobs.is_empty()
@@ -110,7 +110,7 @@ pub fn Workload.of(
     invariant load.waiting_parents.has_all(load.held_up)
     invariant every top: Id {
       load.waiting_parents.has(top)
-        == ((tree.blocked_stages.has(top) and tree.branches.has(top)) or any other in ids[..at] {
+        == ((tree.stages.blocked.has(top) and tree.branches.has(top)) or any other in ids[..at] {
           tree.branches[other].wants_slots() and tree.branches[other].ancestors.has(top)
         })
     }
@@ -149,7 +149,7 @@ pub fn Workload.of(
           }
     }
 
-    prove if is_waiting_parent(tree, id) { tree.blocked_stages.has(id) or efforts.has(id) }
+    prove if is_waiting_parent(tree, id) { tree.stages.blocked.has(id) or efforts.has(id) }
     load.add(tree, tree.branches[id], efforts)
   }
 
@@ -168,7 +168,7 @@ inline fn Workload.add(edit self, tree: Tree, branch: Branch, efforts: Map<Id, E
   if branch.phase is not :running { return }
   effort: Effort = if is_plain {
     :computing
-  } else if tree.blocked_stages.has(branch.id) {
+  } else if tree.stages.blocked.has(branch.id) {
     :waiting
   } else {
     efforts[branch.id]
