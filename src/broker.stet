@@ -3,7 +3,7 @@
 import unix
 import ./activity { Activity, Observer, has_efforts }
 import ./branches { Branch, Pause, Plan, Request, Tree }
-import ./census { Census, Traces }
+import ./census { Census, Traces, survey }
 import ./deadline { Instant }
 import ./deadlock { Deadlock, Reprieves }
 import ./delicate
@@ -61,33 +61,20 @@ pub fn Broker.run_round(edit self, calls: [Call]) -> Outcome {
   claim never uses Tree.stop except [Broker.break_deadlocks]
   claim never uses Tree.release except [Suspender.advance]
 
-  snapshot = census.survey(@tree, @traces)
-  before = Census.of(@tree, snapshot)
-  farewells = calls.map(call => @farewell(before.branch_kept_by(call.caller)))
-  @recover(before, calls)
-
-  var tickets = List<Ticket>()
-  for at, call in calls {
-    caller = snapshot.processes.get(call.caller)
-    tickets.push(match call.message {
-      :start(request) => @receive(caller, request, before, may_be_job: true)
-      :run(request) => @receive(caller, request, before, may_be_job: false)
-      :finish => :ready(farewells[at])
-      :anchored => :ready(:noted)
-      :tree => :drawing
-    })
-  }
+  snapshot = survey(@tree, @traces)
+  tickets = @take_calls(calls, snapshot)
 
   // This finds the new keepers. One that has just finished is now an ordinary process of its parent
   // branch, which therefore isn't taken for blocked in the moment before it wakes.
-  traced = Census.of(@tree, snapshot)
-  @traces = traced.traces(@tree)
-  @suspender.advance(edit @tree, traced)
-  stages = @observe(traced)
+  census = Census.of(@tree, snapshot)
+  @traces = census.traces(@tree)
+  @suspender.advance(edit @tree, census)
+  @observe(census)
+  may_be_stuck = @has_deadlock_or_standoff(census)
+  if may_be_stuck { @observe_closely(census) }
   idle = activity.idle(@activities)
   @tree.settle_loans(idle)
-  reports: List<Text> = if stages is some(found) { @break_deadlocks(traced, found) } else { [] }
-  if stages is some(found) { @pause_for_standoff(traced, found) }
+  reports: List<Text> = if may_be_stuck { @free_stuck_branches(census) } else { [] }
 
   // Looking may have been slow, so the deadlines are checked just before the grants.
   now = deadline.now()
@@ -96,13 +83,13 @@ pub fn Broker.run_round(edit self, calls: [Call]) -> Outcome {
   @tree.note_computing(@observer.computing())
   @tree.note_pipelines(@pipelines.stages, @pipelines.awaited(@tree))
   @turns.serve(edit @tree, idle, @observer.efforts())
-  @pause_for_fair_share(traced, idle)
-  if calls.any(call => call.message is :tree) { @drawing = @draw(traced, now) }
+  @pause_for_fair_share(census, idle)
+  if calls.any(call => call.message is :tree) { @drawing = @draw(census, now) }
   anchored = calls.filter(call => call.message is :anchored).map(call => call.caller)
   Outcome {
     tickets,
     reports,
-    signals: @stopper.due_signals(@tree, traced, anchored) + @suspender.due_signals(@tree, traced),
+    signals: @stopper.due_signals(@tree, census, anchored) + @suspender.due_signals(@tree, census),
   }
 }
 
@@ -111,37 +98,67 @@ pub fn Broker.look_within(self) -> Duration? {
   @stopper.look_within() else @suspender.look_within(@tree)
 }
 
-// If there may be a deadlock, this returns the branches that mustn't be stopped alone.
-fn Broker.observe(edit self, traced: Census) -> Stages? {
-  claim if succeeds { @observer.has_seen(@tree) }
+// Recovers the slots of dead branches, and then admits the new requests. Returns a ticket for each
+// call.
+fn Broker.take_calls(edit self, calls: [Call], snapshot: procfs.Snapshot) -> List<Ticket> {
+  census = Census.of(@tree, snapshot)
+  farewells = calls.map(call => @farewell(census.branch_kept_by(call.caller)))
+  @recover(census, calls)
 
-  @look(traced)
-
-  // The slots are about to move, and that may be to end this very deadlock.
-  if not @tree.suspending().is_empty() { return none }
-
-  // Following pipes is slow, so it's only sure to be done when a stop depends on it. The second
-  // look catches a branch that was woken meanwhile.
-  known = @pipelines.stages.with_dormant(@tree)
-  work = traced.work(@tree)
-  if deadlock.find(@tree, @blocked_for_good(), known, work) is none
-      and @plan_for_standoff(traced, known, work) is none {
-    return none
+  var tickets = List<Ticket>()
+  for at, call in calls {
+    caller = snapshot.processes.get(call.caller)
+    tickets.push(match call.message {
+      :start(request) => @receive(caller, request, census, may_be_job: true)
+      :run(request) => @receive(caller, request, census, may_be_job: false)
+      :finish => :ready(farewells[at])
+      :anchored => :ready(:noted)
+      :tree => :drawing
+    })
   }
 
-  @pipe_index.refresh()
-  @observer.doubt_open_pipes(@tree, traced, @pipe_index)
-  @look(traced)
-  @pipelines.stages_for_stop(@tree, traced, @pipe_index, @observer.times_asleep())
+  tickets
 }
 
-fn Broker.look(edit self, traced: Census) {
+// Finds what each branch is doing.
+fn Broker.observe(edit self, census: Census) {
   claim if succeeds { @observer.has_seen(@tree) }
 
-  seen = @observer.observe(@tree, traced)
-  @pipelines = Pipelines.find(@tree, traced, seen, edit @pipe_index)
+  seen = @observer.observe(@tree, census)
+  @pipelines = Pipelines.find(@tree, census, seen, edit @pipe_index)
   @activities = seen.activities
   for id, _ in @pipelines.peers { @activities[id] = :blocked }
+}
+
+// Following every pipe is slow, so it's only sure to be done when a stop may depend on it. Looking
+// again catches a branch that was woken meanwhile.
+fn Broker.observe_closely(edit self, census: Census) {
+  claim if succeeds { @observer.has_seen(@tree) }
+
+  @pipe_index.refresh()
+  @observer.doubt_open_pipes(@tree, census, @pipe_index)
+  @observe(census)
+}
+
+// Whether the last look showed a deadlock, or a standoff that pauses would end.
+fn Broker.has_deadlock_or_standoff(self, census: Census) -> Bool {
+  // The slots are about to move, and that may be to end this very deadlock.
+  if not @tree.suspending().is_empty() { return false }
+
+  stages = @pipelines.stages.with_dormant(@tree)
+  work = census.work(@tree)
+  deadlock.find(@tree, @blocked_for_good(), stages, work) is not none
+    or @plan_for_standoff(census, stages, work) is not none
+}
+
+// Returns a report for each stop. The branches must have just been observed closely.
+fn Broker.free_stuck_branches(edit self, census: Census) -> List<Text> {
+  claim if (old @observer).has_seen(old @tree) { @observer.has_seen(@tree) }
+
+  stages = @pipelines.stages_for_stop(@tree, census, @pipe_index, @observer.times_asleep())
+  reports = @break_deadlocks(census, stages)
+  @pause_for_standoff(census, stages)
+  reports
 }
 
 fn Broker.blocked(self) -> Set<Id> { activity.blocked(@activities).union(@tree.dormant()) }
@@ -149,7 +166,7 @@ fn Broker.blocked(self) -> Set<Id> { activity.blocked(@activities).union(@tree.d
 // A wait that has a time limit isn't a deadlock.
 fn Broker.blocked_for_good(self) -> Set<Id> { @blocked().difference(@tree.above_timed_waits()) }
 
-fn Broker.break_deadlocks(edit self, traced: Census, stages: Stages) -> List<Text> {
+fn Broker.break_deadlocks(edit self, census: Census, stages: Stages) -> List<Text> {
   // Only a deadlock's victim is stopped, and the report that's kept with it names every cause.
   claim before Tree.stop(tree, victim, report) {
     last deadlock.find returned some(found) and victim == found.victim and every id in found.stuck {
@@ -183,10 +200,10 @@ fn Broker.break_deadlocks(edit self, traced: Census, stages: Stages) -> List<Tex
   claim if (old @observer).has_seen(old @tree) { @observer.has_seen(@tree) }
 
   blocked = @blocked_for_good()
-  work = traced.work(@tree)
+  work = census.work(@tree)
   var reports = List<Text>()
   while deadlock.find(@tree, blocked, stages.with_dormant(@tree), work) is some(found) {
-    if @pause_for_deadlock(traced, found, stages, work) { break }
+    if @pause_for_deadlock(census, found, stages, work) { break }
     report =
       "{Clock.now()}: {wording.stop_report(@tree, found, work, stages.all, @pipelines.peers)}"
     @tree.stop(found.victim, report)
@@ -197,10 +214,25 @@ fn Broker.break_deadlocks(edit self, traced: Census, stages: Stages) -> List<Tex
   reports
 }
 
+// Those of `choices` that a pause would only delay. Every pause is planned from these. It reads
+// /proc, so it's left until a pause looks likely.
+fn Broker.safe_to_pause(self, census: Census, choices: [Id], stages: Stages) -> List<Id> {
+  delicate.sturdy_among(@tree, census, choices.filter(id => not stages.all.has(id)))
+}
+
+// Whether the latest look found that a pause wouldn't harm any of these.
+spec fn are_sturdy(tops: [Id]) -> Bool {
+  last delicate.sturdy_among returned sturdy and every id in tops { sturdy.has(id) }
+}
+
+fn Broker.blocked_choices(self) -> List<Id> {
+  @suspender.choices(@tree).filter(id => @activities.get(id) == :blocked)
+}
+
 // Returns false if no pauses would end it.
 fn Broker.pause_for_deadlock(
   edit self,
-  traced: Census,
+  census: Census,
   found: Deadlock,
   stages: Stages,
   work: Map<Id, Duration>,
@@ -214,24 +246,15 @@ fn Broker.pause_for_deadlock(
 
   claim before Tree.begin_pause(_, tops, _) { are_sturdy(tops) }
 
-  choices = delicate.sturdy_among(@tree, traced, @blocked_choices(stages))
+  choices = @safe_to_pause(census, @blocked_choices(), stages)
   plan = @reprieves.plan(@tree, found, choices, work) else return false
   @tree.begin_pause(plan.tops, Pause { request: plan.request, is_for_deadlock: true })
   true
 }
 
-// Whether the latest look found that a pause wouldn't harm any of these.
-spec fn are_sturdy(tops: [Id]) -> Bool {
-  last delicate.sturdy_among returned sturdy and every id in tops { sturdy.has(id) }
-}
-
-fn Broker.blocked_choices(self, stages: Stages) -> List<Id> {
-  @suspender.choices(@tree).filter(id => @activities.get(id) == :blocked and not stages.all.has(id))
-}
-
 // A *standoff* would be a deadlock, but that a request in it will give up. It's no reason for a
 // stop. But a pause loses no work, and gets a request its slots just as if it had no limit.
-fn Broker.pause_for_standoff(edit self, traced: Census, stages: Stages) {
+fn Broker.pause_for_standoff(edit self, census: Census, stages: Stages) {
   claim if (old @observer).has_seen(old @tree) { @observer.has_seen(@tree) }
   claim before Tree.begin_pause(tree, tops, _) {
     every id in tops {
@@ -242,7 +265,7 @@ fn Broker.pause_for_standoff(edit self, traced: Census, stages: Stages) {
   claim before Tree.begin_pause(_, tops, _) { are_sturdy(tops) }
 
   if not @tree.suspending().is_empty() { return }
-  plan = @plan_for_standoff(traced, stages, traced.work(@tree)) else return
+  plan = @plan_for_standoff(census, stages, census.work(@tree)) else return
   @tree.begin_pause(plan.tops, Pause { request: plan.request, is_for_deadlock: true })
 }
 
@@ -250,21 +273,21 @@ fn Broker.pause_for_standoff(edit self, traced: Census, stages: Stages) {
 // that would have given up suspended, and so end in a stop.
 fn Broker.plan_for_standoff(
   self,
-  traced: Census,
+  census: Census,
   stages: Stages,
   work: Map<Id, Duration>,
 ) -> Plan? {
   proved require every id, _ in @tree.branches { work.has(id) }
 
   if @tree.above_timed_waits().is_empty() { return none }
-  choices = @blocked_choices(stages)
-  if choices.is_empty() { return none }
+  choices = @blocked_choices()
+  if choices.all(id => stages.all.has(id)) { return none }
   found = try deadlock.find(@tree, @blocked(), stages.with_dormant(@tree), work)
-  deadlock.fresh_plan(@tree, found, delicate.sturdy_among(@tree, traced, choices), work)
+  deadlock.fresh_plan(@tree, found, @safe_to_pause(census, choices, stages), work)
 }
 
 // Shares are only compared while no other pause is about to change them.
-fn Broker.pause_for_fair_share(edit self, traced: Census, idle: Set<Id>) {
+fn Broker.pause_for_fair_share(edit self, census: Census, idle: Set<Id>) {
   proved require @observer.has_seen(@tree)
   claim @observer.has_seen(@tree)
 
@@ -287,18 +310,16 @@ fn Broker.pause_for_fair_share(edit self, traced: Census, idle: Set<Id>) {
   requests = @turns.due_for_pauses(@tree, idle, @observer.efforts(), Clock.monotonic())
   if not preemption.is_uneven(@tree, idle, requests, choices) { return }
 
-  stages = @pipelines.stages_for_pause(@tree, traced, edit @pipe_index, choices)
-  wholes = choices.filter(id => not stages.all.has(id))
-  plan =
-    preemption.plan(@tree, idle, requests, delicate.sturdy_among(@tree, traced, wholes)) else return
+  stages = @pipelines.stages_for_pause(@tree, census, edit @pipe_index, choices)
+  plan = preemption.plan(@tree, idle, requests, @safe_to_pause(census, choices, stages)) else return
   @tree.begin_pause(plan.tops, Pause { request: plan.request })
 }
 
 // A keeper that says it has finished counts as gone. Its slots still wait for its processes.
-fn Broker.recover(edit self, traced: Census, calls: [Call]) {
-  var presence = traced.presence()
+fn Broker.recover(edit self, census: Census, calls: [Call]) {
+  var presence = census.presence()
   for call in calls {
-    if call.message is :finish and traced.branch_kept_by(call.caller) is some(id) {
+    if call.message is :finish and census.branch_kept_by(call.caller) is some(id) {
       _ = presence.with_keeper.swap_remove(id)
     }
   }
@@ -307,14 +328,14 @@ fn Broker.recover(edit self, traced: Census, calls: [Call]) {
   @tree.recover_paused(presence)
 }
 
-fn Broker.draw(self, traced: Census, now: Instant) -> Text {
+fn Broker.draw(self, census: Census, now: Instant) -> Text {
   proved require has_efforts(@tree, @observer.efforts())
 
   verdicts =
     Map.of_pairs(@turns.review(@tree, activity.idle(@activities), @observer.efforts()).verdicts)
   view.Scene {
     tree: @tree,
-    census: traced,
+    census: census,
     activities: @activities,
     peers: @pipelines.peers,
     verdicts,
@@ -326,7 +347,7 @@ fn Broker.receive(
   edit self,
   caller: procfs.ProcessStat?,
   request: Request,
-  traced: Census,
+  census: Census,
   may_be_job: Bool,
 ) -> Ticket {
   // A request is either refused, or waits on its own keeper's branch.
@@ -344,7 +365,7 @@ fn Broker.receive(
 
   if @tree.by_keeper.get(request.keeper) is some(id) { return :grant_of(id) }
 
-  parent = traced.branch_of(process.identity.pid)
+  parent = census.branch_of(process.identity.pid)
   if parent is none and not may_be_job {
     return refusal("this process isn't part of a job. Begin one with `slots start`")
   }

@@ -2,7 +2,7 @@ import io
 import system { FakeDisk }
 import tasks
 import ./branches { Pause }
-import ./census
+import ./census { survey }
 import ./fake_proc { Fake, add_thread, spawn }
 import ./helpers { ask, finish, hold, keeper_of }
 
@@ -34,11 +34,11 @@ fn Bench.new() -> Bench {
 
 fn Bench.signals_after(edit self, time: Duration) -> List<(Int, unix.SignalKind)> {
   _ = tasks.sleep(time)
-  traced = Census.of(@tree, census.survey(@tree))
-  @tree.recover(traced.presence())
-  @tree.recover_paused(traced.presence())
-  @suspender.advance(edit @tree, traced)
-  @suspender.due_signals(@tree, traced).map(((process, signal)) => (Int(process.pid), signal))
+  census = Census.of(@tree, survey(@tree))
+  @tree.recover(census.presence())
+  @tree.recover_paused(census.presence())
+  @suspender.advance(edit @tree, census)
+  @suspender.due_signals(@tree, census).map(((process, signal)) => (Int(process.pid), signal))
 }
 
 fn halt(process: Fake) { spawn(Fake { ..process, state: "T" }) }

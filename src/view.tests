@@ -44,13 +44,13 @@ test "the tree shows who holds what, and why the others wait" {
   }
 
   snapshot.marks[180] = [helpers.keeper_of(8)]
-  traced = Census.of(tree, snapshot)
+  census = Census.of(tree, snapshot)
   activities = Map.of_pairs([(sweep, Activity.resting), (ensemble, Activity.blocked)])
   verdicts = Map.of_pairs(
     Turns.new().review(tree, activity.idle(activities), all_are(tree, :waiting)).verdicts
   )
   peers: Peers = Map()
-  expect Scene { tree, census: traced, activities, peers, verdicts, now: 0 }.text() == """
+  expect Scene { tree, census, activities, peers, verdicts, now: 0 }.text() == """
     5 slots: 4 held, 1 free. 4 requests waiting.
 
     BRANCH                         JOB  HOLDS  LENT  WORK   STATE
@@ -78,13 +78,13 @@ test "the tree shows what's paused, for whom, and why it's waiting" {
   expect tree.grant(newcomer, Set())
 
   keepers = tree.branches.keys().map(id => process(100 + id, 1))
-  traced = Census.of(tree, Snapshot { processes: Map.of_pairs(keepers) })
+  census = Census.of(tree, Snapshot { processes: Map.of_pairs(keepers) })
   activities = Map.of_pairs([(sweep, Activity.blocked)])
   verdicts = Map.of_pairs(
     Turns.new().review(tree, activity.idle(activities), all_are(tree, :waiting)).verdicts
   )
   peers: Peers = Map()
-  expect Scene { tree, census: traced, activities, peers, verdicts, now: 0 }.text() == """
+  expect Scene { tree, census, activities, peers, verdicts, now: 0 }.text() == """
     4 slots: 4 held, 0 free. 2 requests waiting. 3 branches paused.
 
     BRANCH                           JOB  HOLDS  LENT  WORK    STATE
@@ -116,11 +116,11 @@ test "a request's state ends with its time left, and it only shares a line with 
     _ = tree.admit(job, Request { keeper, size: 1, label: "sim", deadline: (5s + left).micros() })
   }
 
-  traced = Census.of(tree, Snapshot { processes: Map.of_pairs([process(101, 1)]) })
+  census = Census.of(tree, Snapshot { processes: Map.of_pairs([process(101, 1)]) })
   activities = Map.of_pairs([(job, Activity.working)])
   verdicts = Map.of_pairs(Turns.new().review(tree, Set(), all_are(tree, :computing)).verdicts)
   peers: Peers = Map()
-  expect Scene { tree, census: traced, activities, peers, verdicts, now: 5s.micros() }.text() == """
+  expect Scene { tree, census, activities, peers, verdicts, now: 5s.micros() }.text() == """
     1 slot: 1 held, 0 free. 6 requests waiting.
 
     BRANCH                         JOB  HOLDS  LENT  WORK   STATE
