@@ -71,7 +71,7 @@ fn keeper_above(below: ProcessStat) -> ProcessStat? {
   for mark in procfs.marks_of(below.identity.pid) {
     keeper = procfs.stat(mark.pid) else continue
     if keeper.identity == mark
-        and (mark.started, mark.pid) < (below.identity.started, below.identity.pid)
+        and mark.birth() < below.identity.birth()
         and keeper.session == below.session
         and procfs.program_of(mark.pid) == procfs.program_of(below.identity.pid) {
       return keeper

@@ -1,6 +1,5 @@
 // The broker's state, and one round of its work. Every decision starts from a fresh look at /proc,
 // so nothing depends on what a client says about itself, or on a message that might not come.
-import unix
 import ./activity { Activity, Observer, has_efforts }
 import ./branches { Branch, Pause, Plan, Request, Tree }
 import ./census { Census, Traces, survey }
@@ -8,13 +7,13 @@ import ./deadline { Instant }
 import ./deadlock { Deadlock, Reprieves }
 import ./delicate
 import ./fairness { Turns }
-import ./identity { Identity }
 import ./ledger { Id }
 import ./pipelines { Pipelines }
 import ./pipes { PipeIndex }
 import ./preemption
 import ./procfs
 import ./protocol { Message, Reply }
+import ./signaling { Signal }
 import ./stages { Stages }
 import ./stopping { Stopper }
 import ./suspension { Suspender }
@@ -31,7 +30,7 @@ pub type Ticket = ready(Reply) | grant_of(Id) | drawing
 pub data Outcome {
   tickets: List<Ticket>,  // one for each call
   reports: List<Text>,    // one for each new stop
-  signals: List<(Identity, unix.SignalKind)>,
+  signals: List<Signal>,
 }
 
 pub type Broker {

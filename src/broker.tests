@@ -1,6 +1,7 @@
 import io
 import system { FakeDisk }
 import tasks
+import unix
 import ./fake_proc { Fake, open_other_end, open_pipe, pipe_mount, spawn }
 import ./identity { Identity, Pid }
 import ./ledger { Count }

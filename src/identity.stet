@@ -9,6 +9,9 @@ pub type Ticks = Int where 0 <= it < 1 << 37
 
 pub data Identity { pid: Pid, started: Ticks }
 
+// Sorting by this puts the oldest first, and so a parent before its children.
+pub fn Identity.birth(self) -> (Int, Int) { (@started, @pid) }
+
 // A keeper stamps its command with a *mark*, which is its own identity as one number. Every
 // descendant inherits the mark, so an orphan still shows whose it is once its ancestry is gone.
 //

@@ -5,7 +5,6 @@
 // stays suspended, which keeps its end of the pipe open.
 //
 // Leaving a shell would hang that up, so the job's client is first *summoned* to start an anchor.
-import unix
 import ./anchor
 import ./branches { Branch, Tree }
 import ./census { Census }
@@ -13,6 +12,7 @@ import ./identity { Identity }
 import ./ledger { Id }
 import ./pipes
 import ./procfs { ProcessStat }
+import ./signaling { Signal, quick_look, send }
 
 // How long a process has to clean up, between SIGTERM and SIGKILL.
 const grace = 3s
@@ -22,7 +22,6 @@ const time_to_anchor = 5s
 
 // For this long after each step, the broker looks often for the chance to take the next.
 const time_to_react = 400ms
-const quick_look = 10ms
 
 // How far the stop of one victim has got.
 data Progress {
@@ -41,12 +40,7 @@ pub fn Stopper.new() -> Stopper { Stopper {} }
 
 // Keepers are never ended, since they have to stay above their processes and pass on the report.
 // `anchored` has the pids of those that have just answered a summons.
-pub fn Stopper.due_signals(
-  edit self,
-  tree: Tree,
-  census: Census,
-  anchored: [Int],
-) -> List<(Identity, unix.SignalKind)> {
+pub fn Stopper.due_signals(edit self, tree: Tree, census: Census, anchored: [Int]) -> List<Signal> {
   claim if succeeds {
     every (process, signal) in result {
       is_stopped(tree, census, process)
@@ -62,7 +56,7 @@ pub fn Stopper.due_signals(
 
   victims = Set.of(tree.branches.filter_map((_, branch) => branch.stopped_with))
   @by_victim.retain((id, _) => victims.has(id))
-  var signals = List<(Identity, unix.SignalKind)>()
+  var signals = List<Signal>()
   now = Clock.monotonic()
   for id in victims {
     edit progress = @by_victim.get_or_insert(id, Progress { since: now })
@@ -188,11 +182,7 @@ fn Victim.of(tree: Tree, census: Census, victim: Id) -> Victim {
   }
 }
 
-fn Progress.advance(
-  edit self,
-  victim: Victim,
-  now: MonotonicTime,
-) -> List<(Identity, unix.SignalKind)> {
+fn Progress.advance(edit self, victim: Victim, now: MonotonicTime) -> List<Signal> {
   claim every (process, signal) in result {
     victim.members.has(process) or (signal is :stop | :cont and victim.keepers.has(process))
   }
@@ -239,11 +229,4 @@ fn Progress.advance(
 
 fn Victim.going(self, processes: [Identity]) -> List<Identity> {
   processes.filter(each => not @suspended.has(each))
-}
-
-// Parents go first, so that a script doesn't run on to its next line when its child dies.
-fn send(signal: unix.SignalKind, processes: [Identity]) -> List<(Identity, unix.SignalKind)> {
-  claim every (process, sent) in result { processes.has(process) and sent == signal }
-
-  processes.sorted_by(each => (each.started, each.pid)).map(each => (each, signal))
 }

@@ -2,6 +2,7 @@
 import io
 import system { FakeDisk }
 import tasks
+import unix
 import ./broker { Broker, Call }
 import ./fake_proc { Fake, change_state, open_end, spawn }
 import ./helpers { ask, hold, keeper_of }

@@ -1,13 +1,13 @@
 // Suspends the processes of the branches that are in a pause, and continues them after it.
 //
 // Keepers are left running, so that a caller never sees its command as stopped.
-import unix
 import ./branches { Branch, Tree }
 import ./census { Census }
 import ./delicate
 import ./identity { Identity }
 import ./ledger { Id }
 import ./procfs { ProcessStat }
+import ./signaling { Signal, quick_look, send }
 
 // A shell with job control would give up on a child that it saw stopped. So for this long, a
 // process is only signaled once its parent has stopped. A parent that's in vfork never does.
@@ -17,9 +17,7 @@ const time_for_parents = 200ms
 const time_to_suspend = 5s
 const time_to_retry = 1m
 
-// How soon the broker has to look again while processes are about to stop, and while any have to
-// stay stopped.
-const quick_look = 10ms
+// How soon the broker has to look again while any processes have to stay stopped.
 const watchful_look = 500ms
 
 // A thread that has run since an earlier look has a higher count of context switches.
@@ -123,11 +121,7 @@ fn is_halted(pid: Int, thread: Int, letter: u8) -> Bool {
   ["kernel_clone", "do_fork", "vfork"].any(name => function.contains(name))
 }
 
-pub fn Suspender.due_signals(
-  edit self,
-  tree: Tree,
-  census: Census,
-) -> List<(Identity, unix.SignalKind)> {
+pub fn Suspender.due_signals(edit self, tree: Tree, census: Census) -> List<Signal> {
   claim every (process, signal) in result {
     (signal is :stop and is_in_a_pause(tree, census, process))
       or (signal is :cont and may_go_on(tree, census, process))
@@ -136,13 +130,13 @@ pub fn Suspender.due_signals(
   now = Clock.monotonic()
   if @attempt is none and not tree.suspending().is_empty() { @attempt = Attempt { began_at: now } }
   is_early = @attempt is some(attempt) and now - attempt.began_at < time_for_parents
-  stops = to_suspend(tree, census, is_early).sorted_by(age)
+  stops = to_suspend(tree, census, is_early)
 
   @continued = tree.branches.keys().filter(id => is_due_to_continue(tree.branches[id]))
-  continues =
-    to_continue(tree, census).filter(each => not @untouched.has(each)).sorted_by(age).reversed()
-  stops.map(process => (process, unix.SignalKind.stop))
-    + continues.map(process => (process, unix.SignalKind.cont))
+  continues = to_continue(tree, census).filter(each => not @untouched.has(each))
+
+  // Parents stop first and are continued last.
+  send(:stop, stops) + send(:cont, continues).reversed()
 }
 
 spec fn is_in_a_pause(tree: Tree, census: Census, process: Identity) -> Bool {
@@ -155,9 +149,6 @@ spec fn may_go_on(tree: Tree, census: Census, process: Identity) -> Bool {
       or (not branch.is_in_pause() and census.has_member(id, process))
   }
 }
-
-// Parents stop first and are continued last.
-fn age(process: Identity) -> (Int, Int) { (process.started, process.pid) }
 
 // A victim of a deadlock is left to end, for as long as it has its slots.
 fn to_suspend(tree: Tree, census: Census, is_early: Bool) -> List<Identity> {

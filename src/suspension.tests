@@ -1,6 +1,7 @@
 import io
 import system { FakeDisk }
 import tasks
+import unix
 import ./branches { Pause }
 import ./census { survey }
 import ./fake_proc { Fake, add_thread, spawn }
