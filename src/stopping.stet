@@ -3,8 +3,7 @@
 // A stage mustn't see the end of its input, and may outlive its SIGTERM. So a victim's pipelines
 // are suspended, and then ended from the last stage back. A process that's still *feeding* another
 // stays suspended, which keeps its end of the pipe open.
-//
-// Leaving a shell would hang that up, so the job's client is first *summoned* to start an anchor.
+import unix
 import ./anchor
 import ./branches { Branch, Tree }
 import ./census { Census }
@@ -13,25 +12,29 @@ import ./ledger { Id }
 import ./pipes
 import ./procfs { ProcessStat }
 import ./signaling { Signal, quick_look, send }
+import ./summons { Summons, is_keeper }
 
 // How long a process has to clean up, between SIGTERM and SIGKILL.
 const grace = 3s
 
-// A client from an earlier release never answers a summons.
-const time_to_anchor = 5s
-
 // For this long after each step, the broker looks often for the chance to take the next.
 const time_to_react = 400ms
 
+// A stop takes these in order, except that it goes back to warning whenever a feeder's last reader
+// has gone. A step with a time gives way to the next once `grace` has passed since then.
+type Step =
+  | summoning                  // The job gets an anchor, if anything will have to be suspended.
+  | suspending(MonotonicTime)  // All that's in the victim is suspended, if it has a pipeline.
+  | warning(MonotonicTime)     // Whatever isn't feeding another has had SIGTERM, and may clean up.
+  | killing
+
 // How far the stop of one victim has got.
 data Progress {
-  // the latest SIGTERM, or else the first look that had no anchor to wait for
-  since: MonotonicTime,
-  summoned_at: MonotonicTime? = none,
-  awaited: List<Identity> = [],  // the keepers that have yet to answer that summons
-  // after the first SIGTERM, the processes that have yet to get one
-  unwarned: Set<Identity>? = none,
-  held: List<Identity> = [],  // These are being kept suspended.
+  step: Step = :summoning,
+  // It's only sent once there's a pipeline, so one that's begun while cleaning up holds up a later
+  // step.
+  summons: Summons = :unsent,
+  held: Set<Identity> = Set(),  // the feeders that are being kept suspended, with no SIGTERM yet
 }
 
 pub type Stopper { by_victim: Map<Id, Progress> = Map() }
@@ -42,16 +45,12 @@ pub fn Stopper.new() -> Stopper { Stopper {} }
 // `anchored` has the pids of those that have just answered a summons.
 pub fn Stopper.due_signals(edit self, tree: Tree, census: Census, anchored: [Int]) -> List<Signal> {
   claim if succeeds {
-    every (process, signal) in result {
-      is_stopped(tree, census, process)
-        or (signal is :stop | :cont and is_below_victim(tree, process))
-        or (signal == anchor.summons and is_keeper(tree, process))
-    }
+    every (process, signal) in result { may_send(tree, census, process, signal) }
   }
 
   // Nothing is suspended until the summons has gone out, and nobody's answer is awaited.
-  claim before Progress.advance(progress, victim, _) {
-    victim.feeders.is_empty() or (progress.summoned_at is not none and progress.awaited.is_empty())
+  claim before Progress.take_step(progress, victim, _) {
+    victim.feeders.is_empty() or progress.summons is :over
   }
 
   victims = Set.of(tree.branches.filter_map((_, branch) => branch.stopped_with))
@@ -59,20 +58,17 @@ pub fn Stopper.due_signals(edit self, tree: Tree, census: Census, anchored: [Int
   var signals = List<Signal>()
   now = Clock.monotonic()
   for id in victims {
-    edit progress = @by_victim.get_or_insert(id, Progress { since: now })
-    victim = Victim.of(tree, census, id)
-    progress.note_answers(anchored, now)
-    if progress.summoned_at is none and not victim.feeders.is_empty() {
-      owners = anchor_owners(tree, census, id, victim.groups)
-      progress.summoned_at = now
-      progress.awaited = owners
-      signals.append(send(anchor.summons, owners))
-    }
-
-    if progress.awaited.is_empty() { signals.append(progress.advance(victim, now)) }
+    edit progress = @by_victim.get_or_insert(id, Progress {})
+    signals.append(progress.advance(tree, census, id, anchored, now))
   }
 
   signals
+}
+
+spec fn may_send(tree: Tree, census: Census, process: Identity, signal: unix.SignalKind) -> Bool {
+  is_stopped(tree, census, process)
+    or (signal is :stop | :cont and is_below_victim(tree, process))
+    or (signal == anchor.summons and is_keeper(tree, process))
 }
 
 // Whether a process was found in a branch that has been stopped.
@@ -89,47 +85,22 @@ spec fn is_below_victim(tree: Tree, process: Identity) -> Bool {
   }
 }
 
-spec fn is_keeper(tree: Tree, process: Identity) -> Bool {
-  any _, branch in tree.branches { branch.request.keeper == process }
-}
-
-// The keepers that have to anchor `groups` for a victim. One that's suspended couldn't answer.
-fn anchor_owners(tree: Tree, census: Census, victim: Id, groups: Set<Int>) -> List<Identity> {
-  claim if succeeds {
-    every process in result { is_keeper(tree, process) }
-  }
-
-  var owners = List<Identity>()
-  for id, branch in tree.branches {
-    if not branch.is_within(victim) and not tree.branches[victim].is_within(id) { continue }
-    keeper = census.keepers.get(id) else continue
-    if groups.has(keeper.group) and not keeper.is_suspended() and anchor.is_owner(keeper) {
-      owners.push(branch.request.keeper)
-    }
-  }
-
-  owners
-}
-
-fn Progress.note_answers(edit self, anchored: [Int], now: MonotonicTime) {
-  if @awaited.is_empty() { return }
-  if @unwarned is none { @since = now }
-  has_time = @summoned_at is some(time) and now - time < time_to_anchor
-  @awaited.retain(each => has_time and not anchored.has(each.pid) and procfs.is_present(each))
-}
-
 // Whether it's too soon for a client to hear that it was stopped, and exit. Suspending it isn't
 // enough, since Linux may continue a job that has lost its terminal.
 pub fn Stopper.withholds_news(self, branch: Branch) -> Bool {
   progress = @by_victim.get(branch.stopped_with else return false) else return false
-  not progress.awaited.is_empty() or progress.held.has(branch.request.keeper)
+  progress.summons is :awaited(_, _) or progress.held.has(branch.request.keeper)
 }
 
 // The longest that the broker may go without looking, if stops put a limit on that.
 pub fn Stopper.look_within(self) -> Duration? {
   now = Clock.monotonic()
-  is_busy =
-    @by_victim.any((_, each) => not each.held.is_empty() and now - each.since < time_to_react)
+  is_busy = @by_victim.any((_, each) => {
+    not each.held.is_empty()
+      and each.step is :suspending(since) | :warning(since)
+      and now - since < time_to_react
+  })
+
   if is_busy { quick_look } else { none }
 }
 
@@ -182,7 +153,30 @@ fn Victim.of(tree: Tree, census: Census, victim: Id) -> Victim {
   }
 }
 
-fn Progress.advance(edit self, victim: Victim, now: MonotonicTime) -> List<Signal> {
+fn Progress.advance(
+  edit self,
+  tree: Tree,
+  census: Census,
+  id: Id,
+  anchored: [Int],
+  now: MonotonicTime,
+) -> List<Signal> {
+  claim if succeeds {
+    every (process, signal) in result { may_send(tree, census, process, signal) }
+  }
+
+  victim = Victim.of(tree, census, id)
+  @summons.note_answers(anchored, now)
+  summonses: List<Signal> = if @summons is :unsent and not victim.feeders.is_empty() {
+    @summons.issue(tree, census, id, victim.groups, now)
+  } else {
+    []
+  }
+
+  if @summons is :awaited(_, _) { summonses } else { @take_step(victim, now) }
+}
+
+fn Progress.take_step(edit self, victim: Victim, now: MonotonicTime) -> List<Signal> {
   claim every (process, signal) in result {
     victim.members.has(process) or (signal is :stop | :cont and victim.keepers.has(process))
   }
@@ -194,39 +188,60 @@ fn Progress.advance(edit self, victim: Victim, now: MonotonicTime) -> List<Signa
   claim every (_, signal) in result { signal is not :stop or not victim.feeders.is_empty() }
 
   // What a process starts after its SIGTERM is part of its cleaning up, and is left to run.
-  unwarned = victim.members.filter(each => @unwarned?.has(each) else true)
-  @held = (unwarned + victim.keepers).filter(each => victim.feeders.has(each))
-  is_overdue = now - @since >= grace
+  unwarned = victim.members.filter(each => @step is :summoning | :suspending(_) or @held.has(each))
+  @held = Set.of((unwarned + victim.keepers).filter(each => victim.feeders.has(each)))
+  to_warn = unwarned.filter(each => not victim.feeders.has(each))
 
   // Everything is seen to be suspended first. Otherwise a feeder could die of SIGPIPE, or a shell
   // could go on because its child had stopped.
-  if @unwarned is none and not @held.is_empty() and not is_overdue {
-    stops = send(:stop, victim.going(victim.members + victim.keepers))
-    if not stops.is_empty() { return stops }
-  }
+  to_suspend: List<Identity> = if @held.is_empty() { [] } else { victim.going(victim.processes()) }
+  @step =
+    @step.next(has_to_suspend: not to_suspend.is_empty(), has_to_warn: not to_warn.is_empty(), now)
+  if @step is :suspending(_) { return send(:stop, to_suspend) }
 
-  kept = Set.of(@held)
-  due = unwarned.filter(each => not victim.feeders.has(each))
-  free = victim.members.filter(each => not kept.has(each))
-  var signals = send(:stop, victim.going(@held))
-  if not due.is_empty() {
-    @since = now
-    signals.append(send(:term, due))
-  } else if is_overdue {
-    if not victim.feeders.is_empty() { signals.append(send(:stop, victim.going(free))) }
-
-    // If each is feeding another, as in a ring, none can go first.
-    signals.append(send(:kill, if free.is_empty() { victim.members } else { free }))
-  }
-
-  sleepers = (victim.members + victim.keepers).filter(each => {
-    victim.suspended.has(each) and not kept.has(each) and not victim.paused.has(each)
-  })
-
-  @unwarned = kept
-  signals + send(:cont, sleepers)
+  endings = if @step is :killing { victim.kill_all_but(@held) } else { send(:term, to_warn) }
+  send(:stop, victim.going(@held.keys())) + endings + victim.continue_all_but(@held)
 }
+
+fn Step.next(self, has_to_suspend: Bool, has_to_warn: Bool, now: MonotonicTime) -> Step {
+  claim if result is :suspending(_) { has_to_suspend }
+
+  match self {
+    :summoning => if has_to_suspend { :suspending(now) } else { :warning(now) }
+    :suspending(since) if has_to_suspend and now - since < grace => :suspending(since)
+    _ if has_to_warn => :warning(now)
+
+    // If there was nobody to warn, as in a ring, the time spent suspending counts as grace.
+    :suspending(since) | :warning(since) if now - since < grace => :warning(since)
+    else => :killing
+  }
+}
+
+fn Victim.processes(self) -> List<Identity> { @members + @keepers }
 
 fn Victim.going(self, processes: [Identity]) -> List<Identity> {
   processes.filter(each => not @suspended.has(each))
+}
+
+// In a pipeline they're suspended first, so that none of them sees another's end.
+fn Victim.kill_all_but(self, held: Set<Identity>) -> List<Signal> {
+  claim every (process, signal) in result {
+    @members.has(process) and (signal is :kill or (signal is :stop and not @feeders.is_empty()))
+  }
+
+  doomed = @members.filter(each => not held.has(each))
+  stops: List<Signal> = if @feeders.is_empty() { [] } else { send(:stop, @going(doomed)) }
+
+  // If each is feeding another, as in a ring, none can go first.
+  stops + send(:kill, if doomed.is_empty() { @members } else { doomed })
+}
+
+fn Victim.continue_all_but(self, held: Set<Identity>) -> List<Signal> {
+  claim every (process, signal) in result {
+    signal is :cont and (@members.has(process) or @keepers.has(process))
+  }
+
+  send(:cont, @processes().filter(each => {
+    @suspended.has(each) and not held.has(each) and not @paused.has(each)
+  }))
 }
