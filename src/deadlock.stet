@@ -99,32 +99,35 @@ pub fn find(tree: Tree, blocked: Set<Id>, stages: Stages, work: Map<Id, Duration
   if stuck.is_empty() { return none }
 
   // Of two with equal work, the younger has less to lose.
-  holders = candidates_in(tree, stages.all, stuck).sorted_by(id => (work[id], -id))
-  prove every id: Id { holders.has(id) == is_candidate(tree, stages.all, stuck, id) }
-  prove has_no_repeats(holders)
-  prove every j in 0..holders.size {
-    every i in 0..j { loses_less(work, holders[i], holders[j]) }
+  candidates = candidates_in(tree, stages.all, stuck).sorted_by(id => (work[id], -id))
+  prove every id: Id {
+    candidates.has(id) == is_candidate(tree, stages.all, stuck, id)
+  }
+
+  prove has_no_repeats(candidates)
+  prove every j in 0..candidates.size {
+    every i in 0..j { loses_less(work, candidates[i], candidates[j]) }
   }
 
   // It may be that only stopping a loose stage would help.
-  prove if identical(tied, stages.all) { would_end(tree, tied, stuck, holders) } by {
-    holders_are_enough(tree, tied, blocked, stuck, holders)
+  prove if identical(tied, stages.all) { would_end(tree, tied, stuck, candidates) } by {
+    candidates_are_enough(tree, tied, blocked, stuck, candidates)
   }
 
-  if not is_enough(tree, tied, stuck, holders) { return none }
-  needed = cheapest_needed(tree, tied, stuck, holders)
+  if not is_enough(tree, tied, stuck, candidates) { return none }
+  needed = cheapest_needed(tree, tied, stuck, candidates)
   prove every other in needed { not loses_less(work, other, needed[0]) }
   proof cheaper_are_not_enough(
     tree,
     tied,
     stuck,
-    holders,
+    candidates,
     needed,
-    holders.filter(id => loses_less(work, id, needed[0])),
+    candidates.filter(id => loses_less(work, id, needed[0])),
   )
 
   // If this one isn't enough by itself, the next search finds what remains of the deadlock.
-  Deadlock { stuck, tied, candidates: holders, victim: needed[0] }
+  Deadlock { stuck, tied, candidates, victim: needed[0] }
 }
 
 // The waiting requests, their blocked ancestors and the blocked stages.
@@ -246,17 +249,17 @@ fn candidates_in(tree: Tree, stages: Set<Id>, stuck: Set<Id>) -> List<Id> {
   claim every id: Id { result.has(id) == is_candidate(tree, stages, stuck, id) }
   claim has_no_repeats(result)
 
-  holders = holders_in(tree, stuck)
-  prove every id in holders { stuck.has(id) } by { unfold is_holder(tree, stuck, id) }
+  hoarders = hoarders_in(tree, stuck)
+  prove every id in hoarders { stuck.has(id) } by { unfold is_hoarder(tree, stuck, id) }
   var wholes = Set<Id>()
-  for at, holder in holders {
+  for at, hoarder in hoarders {
     invariant every id: Id {
       wholes.has(id)
         == (stuck.has(id)
-          and any other in holders[..at] { whole_around(tree.branches[other], stages) == id })
+          and any other in hoarders[..at] { whole_around(tree.branches[other], stages) == id })
     }
 
-    if whole_around(tree.branches[holder], stages) is some(id) and stuck.has(id) { wholes.add(id) }
+    if whole_around(tree.branches[hoarder], stages) is some(id) and stuck.has(id) { wholes.add(id) }
   }
 
   wholes.keys()
@@ -268,35 +271,35 @@ pub fn whole_around(branch: Branch, stages: Set<Id>) -> Id? {
   branch.ancestors.first_where(id => not stages.has(id))
 }
 
-// The stuck branches whose end would leave more room for a request outside them. That leaves out
-// one whose slots would only go back to a parent that's stuck too.
-fn holders_in(tree: Tree, stuck: Set<Id>) -> List<Id> {
+// A *hoarder* is a stuck branch whose end would leave more room for a request outside it. That
+// leaves out one whose slots would only go back to a parent that's stuck too.
+fn hoarders_in(tree: Tree, stuck: Set<Id>) -> List<Id> {
   proved require every id in stuck { tree.branches.has(id) }
   claim never panics
-  claim every id: Id { result.has(id) == is_holder(tree, stuck, id) }
+  claim every id: Id { result.has(id) == is_hoarder(tree, stuck, id) }
   claim has_no_repeats(result)
 
   now = Holdings.of(tree, stuck)
   prove every id: Id {
-    if is_holder(tree, stuck, id) { stuck.has(id) }
+    if is_hoarder(tree, stuck, id) { stuck.has(id) }
   } by {
-    unfold is_holder(tree, stuck, id)
+    unfold is_hoarder(tree, stuck, id)
   }
 
-  proof branches.filter_has_no_repeats(stuck.keys(), id => is_holder(tree, stuck, id))
+  proof branches.filter_has_no_repeats(stuck.keys(), id => is_hoarder(tree, stuck, id))
   stuck.keys().filter(id => makes_room(tree, stuck, now, id))
 }
 
-fn makes_room(tree: Tree, stuck: Set<Id>, now: Holdings, holder: Id) -> Bool {
-  proved require stuck.has(holder) and now.is_for(tree, stuck)
+fn makes_room(tree: Tree, stuck: Set<Id>, now: Holdings, hoarder: Id) -> Bool {
+  proved require stuck.has(hoarder) and now.is_for(tree, stuck)
   proved require every id in stuck { tree.branches.has(id) }
   claim never panics
-  claim result == is_holder(tree, stuck, holder)
+  claim result == is_hoarder(tree, stuck, hoarder)
 
-  if tree.branches[holder].phase is not :running { return false }
-  rest = without(tree, stuck, [holder])
+  if tree.branches[hoarder].phase is not :running { return false }
+  rest = without(tree, stuck, [hoarder])
   later = Holdings.of(tree, rest)
-  proof any_rest_will_do(tree, stuck, holder, rest)
+  proof any_rest_will_do(tree, stuck, hoarder, rest)
   prove every id in rest { has_no_repeats(tree.branches[id].ancestors) } by {
     branches.ancestors_differ(tree, id)
   }
@@ -307,24 +310,24 @@ fn makes_room(tree: Tree, stuck: Set<Id>, now: Holdings, holder: Id) -> Bool {
   })
 }
 
-// Takes holders from the cheapest up until stopping them all would end the deadlock, and then
+// Takes candidates from the cheapest up until stopping them all would end the deadlock, and then
 // spares each that isn't needed, from the dearest down. Returns the rest, cheapest first.
-fn cheapest_needed(tree: Tree, tied: Set<Id>, stuck: Set<Id>, holders: [Id]) -> List<Id> {
+fn cheapest_needed(tree: Tree, tied: Set<Id>, stuck: Set<Id>, candidates: [Id]) -> List<Id> {
   proved require is_stuck(tree, tied, stuck) and not stuck.is_empty()
-  proved require has_no_repeats(holders) and would_end(tree, tied, stuck, holders)
+  proved require has_no_repeats(candidates) and would_end(tree, tied, stuck, candidates)
   claim never panics
   claim terminates
-  claim is_cheapest_way(tree, tied, stuck, holders, result)
-  claim result.size > 0 and any at, holder in holders {
-    holder == result[0] and every victim in result { holders[at..].has(victim) }
+  claim is_cheapest_way(tree, tied, stuck, candidates, result)
+  claim result.size > 0 and any at, candidate in candidates {
+    candidate == result[0] and every victim in result { candidates[at..].has(victim) }
   }
 
   prove not would_end(tree, tied, stuck, [])
   var end = 1
-  while not is_enough(tree, tied, stuck, holders[..end]) {
+  while not is_enough(tree, tied, stuck, candidates[..end]) {
     // Stopping them all is enough, so this never runs past the last.
-    invariant 1 <= end <= holders.size
-    decreases holders.size - end
+    invariant 1 <= end <= candidates.size
+    decreases candidates.size - end
 
     end += 1
   }
@@ -332,11 +335,11 @@ fn cheapest_needed(tree: Tree, tied: Set<Id>, stuck: Set<Id>, holders: [Id]) -> 
   var needed = List<Id>()
   for at in reverse 0..end {
     // Those that are needed so far are enough, along with the ones that are still to be tried.
-    invariant is_spared_down_to(tree, tied, stuck, holders, needed, at)
+    invariant is_spared_down_to(tree, tied, stuck, candidates, needed, at)
 
-    proof spare_or_keep(tree, tied, stuck, holders, needed, at)
-    if not is_enough(tree, tied, stuck, holders[..at] + needed[..]) {
-      needed.insert(0, holders[at])
+    proof spare_or_keep(tree, tied, stuck, candidates, needed, at)
+    if not is_enough(tree, tied, stuck, candidates[..at] + needed[..]) {
+      needed.insert(0, candidates[at])
     }
   }
 

@@ -4,12 +4,12 @@
 // holds the fewest slots comes first, and a tie goes to the one that was served longest ago. A job
 // that does nothing but wait counts as holding none, for just the requests that it's stuck on.
 // Within a job, requests go depth first, so that a branch that has begun can finish before another
-// begins. A request that doesn't fit yet holds back some of those after it, as holds.stet says. A
-// parent that's short takes its job's turn, as refills.stet says.
+// begins. A request that doesn't fit yet holds back some of those after it, as reservations.stet
+// says. A parent that's short takes its job's turn, as refills.stet says.
 //
 // A paused branch waits like a request, ahead of its job's others. A request that others have been
 // paused for comes before everything.
-part holds, impatience, obstacles, outlook, refills, rules/fairness, proofs/fairness
+part reservations, impatience, obstacles, outlook, refills, rules/fairness, proofs/fairness
 
 import ./activity { Effort, has_efforts }
 import ./branches { Branch, Tree, fits, shortfall }
@@ -21,10 +21,10 @@ import ./workload {
 
 pub type Verdict =
   | go
-  | short(available: Int)
-  | behind(Id)  // It fits, but the slots are being saved for this request.
+  | too_few(available: Int)  // It doesn't fit.
+  | behind(Id)               // It fits, but the slots are being saved for this request.
 
-pub type Review { pub readonly verdicts: List<(Id, Verdict)>, holds: Holds }
+pub type Review { pub readonly verdicts: List<(Id, Verdict)>, reservations: Reservations }
 
 pub type Turns {
   count: Size = 0,
@@ -247,32 +247,40 @@ pub fn Turns.review(self, tree: Tree, idle: Set<Id>, efforts: Map<Id, Effort>) -
   }
 
   waits = waits_in(tree)
-  if waits.is_empty() { return Review { verdicts: [], holds: Holds {} } }
+  if waits.is_empty() {
+    return Review { verdicts: [], reservations: Reservations {} }
+  }
+
   load = @workload(tree, efforts)
   var (own_job, other_jobs) = @outlooks(tree, efforts, load)
   spec deepest = own_job.deepest
 
   var verdicts = List<(Id, Verdict)>()
-  var holds = Holds { awaited: tree.awaited, long_pauses: @long_pauses, deepest: own_job.deepest }
+  var reservations = Reservations {
+    awaited: tree.awaited,
+    long_pauses: @long_pauses,
+    deepest: own_job.deepest,
+  }
+
   prove load.has_plain_work == will_free_slots(tree)
   order = @in_order(tree, waits, efforts, load)
   var overdue = order.filter(id => @is_overdue(id, tree.ledger.capacity))
   for at, id in order {
     invariant are_outlooks(own_job, other_jobs, tree, @launching) and own_job.deepest == deepest
-    invariant holds.deepest == deepest
+    invariant reservations.deepest == deepest
     invariant verdicts.size == at and every i in 0..at { verdicts[i].0 == order[i] }
     invariant every (other, verdict) in verdicts {
       @is_justified(tree, idle, efforts, other, verdict)
     }
 
-    invariant holds.are_owned(
+    invariant reservations.are_owned(
       tree,
       idle,
       owner => at > 0 and @rank(tree, efforts, owner) <= @rank(tree, efforts, order[at - 1]),
     )
-    invariant @explains(holds, tree, idle, efforts, deepest)
+    invariant @explains(reservations, tree, idle, efforts, deepest)
     invariant every i in 0..at {
-      if @is_saved_for(tree, idle, efforts, order[i]) { holds.is_saving(deepest) }
+      if @is_saved_for(tree, idle, efforts, order[i]) { reservations.is_saving(deepest) }
     }
 
     invariant every j in 0..at {
@@ -291,27 +299,27 @@ pub fn Turns.review(self, tree: Tree, idle: Set<Id>, efforts: Map<Id, Effort>) -
     loans = tree.loans_for(id, idle)
     size = wait.size()
     verdict: Verdict = if size > loans + tree.ledger.free {
-      @hold_back(edit holds, edit own_job, edit other_jobs, tree, idle, efforts, id, overdue)
-      :short(loans + tree.ledger.free)
+      @hold_back(edit reservations, edit own_job, edit other_jobs, tree, idle, efforts, id, overdue)
+      :too_few(loans + tree.ledger.free)
     } else if size <= loans {
-      unless_behind(holds.rival_for_loans(tree, id, idle))
+      unless_behind(reservations.rival_for_loans(tree, id, idle))
     } else {
-      unless_behind(holds.rival_for_free_slots(wait))
+      unless_behind(reservations.rival_for_free_slots(wait))
     }
 
     prove @is_justified(tree, idle, efforts, id, verdict)
     verdicts.push((id, verdict))
   }
 
-  // If the holds would stall the machine, the first request that may free some slots is let
+  // If the reservations would stall the machine, the first request that may free some slots is let
   // through.
-  if verdicts.any(((_, verdict)) => verdict is :go) { return Review { verdicts, holds } }
+  if verdicts.any(((_, verdict)) => verdict is :go) { return Review { verdicts, reservations } }
   first = verdicts.find_where(((id, verdict)) => {
     verdict is :behind(_) and load.may_stall_without(tree.branches[id])
   })
 
   if first is some(at) { verdicts[at].1 = :go }
-  Review { verdicts, holds }
+  Review { verdicts, reservations }
 }
 
 fn unless_behind(rival: Id?) -> Verdict {

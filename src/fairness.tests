@@ -63,7 +63,7 @@ test "slots are saved up for a wide request" {
   finish(edit tree, first)
   tree.settle_loans(all_ids(tree))
   solver = ask(edit tree, wide, 3)
-  expect verdicts(tree) == [(solver, :short(2)), (solver - 1, :behind(solver))]
+  expect verdicts(tree) == [(solver, :too_few(2)), (solver - 1, :behind(solver))]
 }
 
 test "a wide request isn't starved by a stream of narrow ones" {
@@ -91,7 +91,7 @@ test "a request that needs the slots of waiting ensembles lets them finish, and 
   third = ask(edit tree, sweep, 1)
   solvers = [ask(edit tree, first, 1), ask(edit tree, second, 1)]
   expect verdicts(tree)
-    == [(wide, :short(2)), (solvers[0], :go), (solvers[1], :go), (third, :behind(wide))]
+    == [(wide, :too_few(2)), (solvers[0], :go), (solvers[1], :go), (third, :behind(wide))]
 }
 
 test "a moment with nothing running doesn't let requests that are held back go ahead" {

@@ -23,13 +23,18 @@ pub fn Turns.due_for_pauses(
   var (own_job, other_jobs) = @outlooks(tree, efforts, load)
 
   // A narrow request that can't have anything paused doesn't keep that from the next, so these are
-  // the holds of just the wide ones.
-  var holds = Holds { awaited: tree.awaited, long_pauses: @long_pauses, deepest: own_job.deepest }
+  // the reservations of just the wide ones.
+  var reservations = Reservations {
+    awaited: tree.awaited,
+    long_pauses: @long_pauses,
+    deepest: own_job.deepest,
+  }
+
   var due = List<Id>(), just_paused = Set<Id>()
   order = @in_order(tree, waits, efforts, load)
   var overdue = order.filter(id => @is_overdue(id, tree.ledger.capacity))
   for at, id in order {
-    invariant holds.are_owned(
+    invariant reservations.are_owned(
       tree,
       idle,
       owner => at > 0 and @rank(tree, efforts, owner) <= @rank(tree, efforts, order[at - 1]),
@@ -41,12 +46,12 @@ pub fn Turns.due_for_pauses(
     if not @has_waited_for_pauses(wait, now) {
       // Its job's other requests mustn't get ahead of it just by being older.
       if wait.pausing.own?.is_for_deadlock == false { just_paused.add(wait.job()) }
-    } else if holds.rival_for_free_slots(wait) is none and not just_paused.has(wait.job()) {
+    } else if reservations.rival_for_free_slots(wait) is none and not just_paused.has(wait.job()) {
       due.push(id)
     }
 
     if wait.is_wide() {
-      @hold_back(edit holds, edit own_job, edit other_jobs, tree, idle, efforts, id, overdue)
+      @hold_back(edit reservations, edit own_job, edit other_jobs, tree, idle, efforts, id, overdue)
     }
   }
 

@@ -31,7 +31,7 @@ fn Turns.next_refill(self, tree: Tree, idle: Set<Id>, efforts: Map<Id, Effort>) 
 
   for parent in parents {
     lender = tree.branches[parent].ancestors.first_where(id => {
-      idle.has(id) and tree.can_spare(id) and not review.holds.on_lenders.has(id)
+      idle.has(id) and tree.can_spare(id) and not review.reservations.on_lenders.has(id)
     })
 
     if lender is some(id) { return Refill { parent, lender: id } }
@@ -52,7 +52,7 @@ fn Turns.next_refill(self, tree: Tree, idle: Set<Id>, efforts: Map<Id, Effort>) 
       or review.verdicts[0].1 is not :go
       or @rank(tree, efforts, review.verdicts[0].0) >= standing.0
 
-    if verdict is not :go and not review.holds.saves_for(id) { continue }
+    if verdict is not :go and not review.reservations.saves_for(id) { continue }
     its_standing = (@counted_share(tree, id, efforts, load), @last_turn(tree.branches[id]))
     if its_standing < standing or @saved_for == id { return none }
 
@@ -83,5 +83,5 @@ fn Turns.note_savings(edit self, tree: Tree, idle: Set<Id>, efforts: Map<Id, Eff
   @saved_for = none
   if tree.ledger.free == 0 { return }
   review = @review(tree, idle, efforts)
-  @saved_for = review.verdicts.first_where(((id, _)) => review.holds.saves_for(id))?.0
+  @saved_for = review.verdicts.first_where(((id, _)) => review.reservations.saves_for(id))?.0
 }

@@ -176,7 +176,8 @@ fn Scene.reason_to_wait(self, branch: Branch, verdict: Verdict) -> Text {
   match verdict {
     :go => wants
     :behind(owner) => "{wants}, but #{owner} is first in line"
-    :short(available) => "{wants}, can get {available}; held by {numbers(@holders_against(branch))}"
+    :too_few(available) =>
+      "{wants}, can get {available}; held by {numbers(@holders_against(branch))}"
   }
 }
 

@@ -50,13 +50,13 @@ spec fn gains_room(tree: Tree, stuck: Set<Id>, rest: Set<Id>, id: Id) -> Bool {
 }
 
 // The order of a set's members doesn't matter.
-proof fn any_rest_will_do(tree: Tree, stuck: Set<Id>, holder: Id, rest: Set<Id>) {
-  require stuck.has(holder) and tree.branches.get(holder)?.phase == :running
-  require is_rest(tree, stuck, [holder], rest)
-  claim is_holder(tree, stuck, holder) == any id in rest { gains_room(tree, stuck, rest, id) }
+proof fn any_rest_will_do(tree: Tree, stuck: Set<Id>, hoarder: Id, rest: Set<Id>) {
+  require stuck.has(hoarder) and tree.branches.get(hoarder)?.phase == :running
+  require is_rest(tree, stuck, [hoarder], rest)
+  claim is_hoarder(tree, stuck, hoarder) == any id in rest { gains_room(tree, stuck, rest, id) }
 
   prove every other: Set<Id> {
-    if is_rest(tree, stuck, [holder], other) {
+    if is_rest(tree, stuck, [hoarder], other) {
       every id in rest {
         if gains_room(tree, stuck, rest, id) {
           other.has(id) and gains_room(tree, stuck, other, id)
@@ -86,21 +86,21 @@ proof fn whole_is_stuck(tree: Tree, tied: Set<Id>, ids: Set<Id>, id: Id) {
   }
 }
 
-// What's stuck has a request in it, which is short of slots that some holder has.
-proof fn holders_are_enough(
+// What's stuck has a request in it, which is short of slots that some hoarder has.
+proof fn candidates_are_enough(
   tree: Tree,
   tied: Set<Id>,
   blocked: Set<Id>,
   stuck: Set<Id>,
-  holders: [Id],
+  candidates: [Id],
 ) {
   require is_deadlock(tree, tied, blocked, stuck)
-  require every id: Id { holders.has(id) == is_candidate(tree, tied, stuck, id) }
-  claim would_end(tree, tied, stuck, holders)
+  require every id: Id { candidates.has(id) == is_candidate(tree, tied, stuck, id) }
+  claim would_end(tree, tied, stuck, candidates)
 
   prove every ids: Set<Id> {
     if is_stuck_within(tree, tied, ids, stuck) and not ids.is_empty() {
-      any id in ids { would_be_stopped(tree, id, holders) }
+      any id in ids { would_be_stopped(tree, id, candidates) }
     }
   } by {
     whole_is_stuck(tree, tied, ids, ids.keys()[0])
@@ -111,7 +111,7 @@ proof fn holders_are_enough(
       else 0
     prove ids.has(wait) and tree.branches[wait].is_in_line()
     if ids.keys().first_where(id => is_in_the_way(tree, stuck, id, wait)) is some(other) {
-      below_a_holder(tree, tied, stuck, holders, other, wait)
+      below_a_hoarder(tree, tied, stuck, candidates, other, wait)
     } else {
       holdings.all_is_left(tree, ids, wait)
     }
@@ -124,24 +124,27 @@ spec fn is_in_the_way(tree: Tree, stuck: Set<Id>, id: Id, wait: Id) -> Bool {
     and not is_below(tree.branches, wait, id)
 }
 
-// The topmost branch that's in a request's way is a holder.
-proof fn below_a_holder(
+// The topmost branch that's in a request's way is a hoarder.
+proof fn below_a_hoarder(
   tree: Tree,
   tied: Set<Id>,
   stuck: Set<Id>,
-  holders: [Id],
+  candidates: [Id],
   id: Id,
   wait: Id,
 ) {
   require stuck.has(wait) and tree.branches.get(wait) is some(request) and request.is_in_line()
   require is_in_the_way(tree, stuck, id, wait) and is_stuck(tree, tied, stuck)
-  require every other: Id { holders.has(other) == is_candidate(tree, tied, stuck, other) }
-  claim would_be_stopped(tree, id, holders)
+  require every other: Id {
+    candidates.has(other) == is_candidate(tree, tied, stuck, other)
+  }
+
+  claim would_be_stopped(tree, id, candidates)
   decreases id
 
   if tree.branches[id].ancestors.first_where(above => is_in_the_way(tree, stuck, above, wait))
       is some(above) {
-    below_a_holder(tree, tied, stuck, holders, above, wait)
+    below_a_hoarder(tree, tied, stuck, candidates, above, wait)
   } else {
     prove every rest: Set<Id> {
       if is_rest(tree, stuck, [id], rest) { rest.has(wait) and gains_room(tree, stuck, rest, wait) }
@@ -149,7 +152,7 @@ proof fn below_a_holder(
       holdings.top_makes_room(tree, stuck, rest, id, wait)
     }
 
-    prove is_holder(tree, stuck, id)
+    prove is_hoarder(tree, stuck, id)
     whole_is_stuck(tree, tied, stuck, id)
   }
 }
@@ -159,23 +162,23 @@ proof fn more_victims_do_too(tree: Tree, tied: Set<Id>, stuck: Set<Id>, fewer: [
   claim if would_end(tree, tied, stuck, fewer) { would_end(tree, tied, stuck, more) }
 }
 
-// Whether `needed` has just the holders from `at` on that can't be spared.
+// Whether `needed` has just the candidates from `at` on that can't be spared.
 spec fn is_spared_down_to(
   tree: Tree,
   tied: Set<Id>,
   stuck: Set<Id>,
-  holders: [Id],
+  candidates: [Id],
   needed: [Id],
   at: Int,
 ) -> Bool {
-  0 <= at <= holders.size
-    and would_end(tree, tied, stuck, holders[..at] + needed)
-    and (needed.size == 0 or any i in at..holders.size {
-      holders[i] == needed[0] and every victim in needed { holders[i..].has(victim) }
+  0 <= at <= candidates.size
+    and would_end(tree, tied, stuck, candidates[..at] + needed)
+    and (needed.size == 0 or any i in at..candidates.size {
+      candidates[i] == needed[0] and every victim in needed { candidates[i..].has(victim) }
     })
-    and every i in at..holders.size {
-      if needed.has(holders[i]) {
-        not would_end(tree, tied, stuck, holders[..i] + needed.filter(id => id != holders[i]))
+    and every i in at..candidates.size {
+      if needed.has(candidates[i]) {
+        not would_end(tree, tied, stuck, candidates[..i] + needed.filter(id => id != candidates[i]))
       }
     }
 }
@@ -184,40 +187,40 @@ proof fn spare_or_keep(
   tree: Tree,
   tied: Set<Id>,
   stuck: Set<Id>,
-  holders: [Id],
+  candidates: [Id],
   needed: [Id],
   at: Int,
 ) {
-  require has_no_repeats(holders)
+  require has_no_repeats(candidates)
     and 0 <= at
-    and is_spared_down_to(tree, tied, stuck, holders, needed, at + 1)
+    and is_spared_down_to(tree, tied, stuck, candidates, needed, at + 1)
 
-  spec kept = [holders[at]] + needed
+  spec kept = [candidates[at]] + needed
   claim is_spared_down_to(
     tree,
     tied,
     stuck,
-    holders,
-    if would_end(tree, tied, stuck, holders[..at] + needed) { needed } else { kept },
+    candidates,
+    if would_end(tree, tied, stuck, candidates[..at] + needed) { needed } else { kept },
     at,
   )
 
-  prove every victim in needed { holders[at + 1..].has(victim) }
-  if not would_end(tree, tied, stuck, holders[..at] + needed) {
-    prove every i in at..holders.size {
-      if kept.has(holders[i]) {
-        not would_end(tree, tied, stuck, holders[..i] + kept.filter(id => id != holders[i]))
+  prove every victim in needed { candidates[at + 1..].has(victim) }
+  if not would_end(tree, tied, stuck, candidates[..at] + needed) {
+    prove every i in at..candidates.size {
+      if kept.has(candidates[i]) {
+        not would_end(tree, tied, stuck, candidates[..i] + kept.filter(id => id != candidates[i]))
       }
     } by {
       more_victims_do_too(
         tree,
         tied,
         stuck,
-        holders[..i] + kept.filter(id => id != holders[i]),
+        candidates[..i] + kept.filter(id => id != candidates[i]),
         if i == at {
-          holders[..at] + needed
+          candidates[..at] + needed
         } else {
-          holders[..i] + needed.filter(id => id != holders[i])
+          candidates[..i] + needed.filter(id => id != candidates[i])
         },
       )
     }
@@ -228,26 +231,26 @@ proof fn cheaper_are_not_enough(
   tree: Tree,
   tied: Set<Id>,
   stuck: Set<Id>,
-  holders: [Id],
+  candidates: [Id],
   victims: [Id],
   cheaper: [Id],
 ) {
-  require is_cheapest_way(tree, tied, stuck, holders, victims) and victims.size > 0
-  require every at, holder in holders {
-    if holder == victims[0] {
-      every id in cheaper { holders[..at].has(id) }
+  require is_cheapest_way(tree, tied, stuck, candidates, victims) and victims.size > 0
+  require every at, candidate in candidates {
+    if candidate == victims[0] {
+      every id in cheaper { candidates[..at].has(id) }
     }
   }
 
   claim not would_end(tree, tied, stuck, cheaper)
 
-  if holders.find(victims[0]) is some(at) {
+  if candidates.find(victims[0]) is some(at) {
     more_victims_do_too(
       tree,
       tied,
       stuck,
       cheaper,
-      holders[..at] + victims.filter(id => id != holders[at]),
+      candidates[..at] + victims.filter(id => id != candidates[at]),
     )
   }
 }

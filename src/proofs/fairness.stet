@@ -113,9 +113,14 @@ proof fn others_leave_room(
   }
 }
 
-// Whether each hold is for a request that doesn't fit and `is_earlier`, and could use what it
-// holds.
-spec fn Holds.are_owned(self, tree: Tree, idle: Set<Id>, is_earlier: fn(Id) -> Bool) -> Bool {
+// Whether each reservation is for a request that doesn't fit and `is_earlier`, and could use what
+// it holds.
+spec fn Reservations.are_owned(
+  self,
+  tree: Tree,
+  idle: Set<Id>,
+  is_earlier: fn(Id) -> Bool,
+) -> Bool {
   (every lender, held in @on_lenders {
     does_not_fit(tree, idle, held.owner)
       and is_earlier(held.owner)
@@ -132,22 +137,22 @@ spec fn Holds.are_owned(self, tree: Tree, idle: Set<Id>, is_earlier: fn(Id) -> B
     }
 }
 
-spec fn Holds.is_saving(self, deepest: Int) -> Bool {
+spec fn Reservations.is_saving(self, deepest: Int) -> Bool {
   @on_all_jobs is some(held) and held.depth >= deepest
 }
 
 // Unless all the free slots are being saved, a job is only kept from them as `may_bar` allows.
 spec fn Turns.explains(
   self,
-  holds: Holds,
+  reservations: Reservations,
   tree: Tree,
   idle: Set<Id>,
   efforts: Map<Id, Effort>,
   deepest: Int,
 ) -> Bool {
-  holds.is_saving(deepest)
-    or ((every job, held in holds.on_jobs { @may_bar(tree, idle, efforts, held.owner, job) })
-      and if holds.on_all_jobs is some(held) {
+  reservations.is_saving(deepest)
+    or ((every job, held in reservations.on_jobs { @may_bar(tree, idle, efforts, held.owner, job) })
+      and if reservations.on_all_jobs is some(held) {
         held.depth == 0 and not @is_worth_saving_for(tree, idle, efforts, held.owner)
       })
 }

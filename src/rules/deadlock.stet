@@ -76,39 +76,39 @@ pub spec fn would_end(tree: Tree, tied: Set<Id>, stuck: Set<Id>, victims: [Id]) 
   }
 }
 
-// Whether stopping `holder` would leave more room for a stuck request outside it.
-pub spec fn is_holder(tree: Tree, stuck: Set<Id>, holder: Id) -> Bool {
+// Whether stopping `hoarder` would leave more room for a stuck request outside it.
+pub spec fn is_hoarder(tree: Tree, stuck: Set<Id>, hoarder: Id) -> Bool {
   opaque
-  stuck.has(holder) and tree.branches.get(holder)?.phase == :running and every rest: Set<Id> {
-    if is_rest(tree, stuck, [holder], rest) {
+  stuck.has(hoarder) and tree.branches.get(hoarder)?.phase == :running and every rest: Set<Id> {
+    if is_rest(tree, stuck, [hoarder], rest) {
       any id in rest { gains_room(tree, stuck, rest, id) }
     }
   }
 }
 
-// Whether `id` is a holder that isn't a stage, or is the nearest branch above one that is.
+// Whether `id` is a hoarder that isn't a stage, or is the nearest branch above one that is.
 pub spec fn is_candidate(tree: Tree, stages: Set<Id>, stuck: Set<Id>, id: Id) -> Bool {
-  stuck.has(id) and any holder in stuck {
-    is_holder(tree, stuck, holder)
-      and tree.branches.get(holder) is some(branch)
+  stuck.has(id) and any hoarder in stuck {
+    is_hoarder(tree, stuck, hoarder)
+      and tree.branches.get(hoarder) is some(branch)
       and whole_around(branch, stages) == id
   }
 }
 
-// Whether `victims` would end the deadlock, and none of them could be spared even if every holder
-// with less work were stopped in its place.
+// Whether `victims` would end the deadlock, and none of them could be spared even if every
+// candidate with less work were stopped in its place.
 pub spec fn is_cheapest_way(
   tree: Tree,
   tied: Set<Id>,
   stuck: Set<Id>,
-  holders: [Id],
+  candidates: [Id],
   victims: [Id],
 ) -> Bool {
   would_end(tree, tied, stuck, victims)
-    and (every victim in victims { holders.has(victim) })
-    and every at, holder in holders {
-      if victims.has(holder) {
-        not would_end(tree, tied, stuck, holders[..at] + victims.filter(id => id != holder))
+    and (every victim in victims { candidates.has(victim) })
+    and every at, candidate in candidates {
+      if victims.has(candidate) {
+        not would_end(tree, tied, stuck, candidates[..at] + victims.filter(id => id != candidate))
       }
     }
 }

@@ -157,7 +157,7 @@ spec fn Turns.is_justified(
     and (verdict is :go or not fits_in_spare_loans(tree, idle, id))
     and match verdict {
       :go => fits(tree, id, idle)
-      :short(_) => not fits(tree, id, idle)
+      :too_few(_) => not fits(tree, id, idle)
       :behind(owner) => fits(tree, id, idle)
         and does_not_fit(tree, idle, owner)
         and @rank(tree, efforts, owner) <= @rank(tree, efforts, id)

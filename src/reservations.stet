@@ -11,8 +11,9 @@ fn wider(current: Reservation?, other: Reservation) -> Reservation {
 // `owner` needs an ensemble to end, and so saves the free slots for that ensemble's request.
 data RightOfWay { owner: Id, stalled: Id }
 
-// The first is on each lender's own slots, and the others are on the free slots.
-type Holds {
+// All that's held back. The first is on each lender's own slots, and the others are on the free
+// slots.
+type Reservations {
   on_lenders: Map<Id, Reservation> = Map(),
   on_jobs: Map<Id, Reservation> = Map(),
   on_all_jobs: Reservation? = none,
@@ -23,12 +24,12 @@ type Holds {
 }
 
 // The rest of a pipeline is never a new ensemble, since what has begun can't end without it.
-fn Holds.depth_of(self, wait: Branch) -> Size {
+fn Reservations.depth_of(self, wait: Branch) -> Size {
   if @awaited.has(wait.id) { @deepest } else { wait.depth() }
 }
 
 // A paused branch doesn't take its slots back from the request that they were freed for.
-fn Holds.covers(self, held: Reservation, wait: Branch) -> Bool {
+fn Reservations.covers(self, held: Reservation, wait: Branch) -> Bool {
   @depth_of(wait) <= held.depth
     or (wait.is_paused_for(held.owner) and not @long_pauses.has(wait.id))
 }
@@ -36,7 +37,7 @@ fn Holds.covers(self, held: Reservation, wait: Branch) -> Bool {
 // Adds what a request that doesn't fit holds back.
 fn Turns.hold_back(
   self,
-  edit holds: Holds,
+  edit reservations: Reservations,
   edit own_job: Outlook,
   edit other_jobs: Outlook,
   tree: Tree,
@@ -47,55 +48,55 @@ fn Turns.hold_back(
 ) {
   proved require does_not_fit(tree, idle, id) and has_efforts(tree, efforts)
   proved require are_outlooks(own_job, other_jobs, tree, @launching)
-  proved require holds.deepest == own_job.deepest
-  proved require @explains(holds, tree, idle, efforts, own_job.deepest)
-  proved require holds.are_owned(
+  proved require reservations.deepest == own_job.deepest
+  proved require @explains(reservations, tree, idle, efforts, own_job.deepest)
+  proved require reservations.are_owned(
     tree,
     idle,
     owner => @rank(tree, efforts, owner) <= @rank(tree, efforts, id),
   )
   claim never panics
-  claim holds.deepest == old holds.deepest
+  claim reservations.deepest == old reservations.deepest
   claim are_outlooks(own_job, other_jobs, tree, @launching)
     and own_job.deepest == old own_job.deepest
-  claim @explains(holds, tree, idle, efforts, own_job.deepest)
-  claim holds.are_owned(
+  claim @explains(reservations, tree, idle, efforts, own_job.deepest)
+  claim reservations.are_owned(
     tree,
     idle,
     owner => @rank(tree, efforts, owner) <= @rank(tree, efforts, id),
   )
-  claim if (old holds).is_saving(own_job.deepest) or @is_saved_for(tree, idle, efforts, id) {
-    holds.is_saving(own_job.deepest)
+  claim if (old reservations).is_saving(own_job.deepest) or @is_saved_for(tree, idle, efforts, id) {
+    reservations.is_saving(own_job.deepest)
   }
 
   wait = tree.branches[id]
   within_job = reach_within_job(edit own_job, edit other_jobs, tree, id, idle)
-  if within_job is some(depth) { holds.reserve_loans(wait, depth) }
+  if within_job is some(depth) { reservations.reserve_loans(wait, depth) }
 
   // It would be held back even if it fitted, so free slots that were saved for it would stand idle.
-  if holds.reservation_against(wait) is not none { return }
+  if reservations.reservation_against(wait) is not none { return }
 
   proof ensembles_leave_room(own_job, tree, efforts, @launching, id)
   across_jobs = reach_across_jobs(edit own_job, edit other_jobs, tree, id, efforts)
   if within_job is some(depth) {
-    holds.reserve_in_job(wait.job(), Reservation { owner: id, depth })
+    reservations.reserve_in_job(wait.job(), Reservation { owner: id, depth })
   }
 
   depth = across_jobs else return
   if depth == other_jobs.deepest {
     // It waits only for running solvers, so every free slot is saved up for it.
-    holds.reserve_in_all_jobs(Reservation { owner: id, depth })
+    reservations.reserve_in_all_jobs(Reservation { owner: id, depth })
     return
   }
 
   obstacles = @obstacles.get(id) else Map()
-  holds.bar_ensembles(id, depth, obstacles)
-  holds.make_way(tree, id, depth, obstacles, overdue)
+  reservations.bar_ensembles(id, depth, obstacles)
+  reservations.make_way(tree, id, depth, obstacles, overdue)
 }
 
-fn Holds.reserve_loans(edit self, wait: Branch, depth: Size) {
+fn Reservations.reserve_loans(edit self, wait: Branch, depth: Size) {
   claim never panics
-  claim identical(self, Holds { ..old self, on_lenders: @on_lenders })
+  claim identical(self, Reservations { ..old self, on_lenders: @on_lenders })
   claim every lender, held in @on_lenders {
     (old @on_lenders).get(lender) == held or (held.owner == wait.id and wait.ancestors.has(lender))
   }
@@ -105,19 +106,19 @@ fn Holds.reserve_loans(edit self, wait: Branch, depth: Size) {
   }
 }
 
-fn Holds.reserve_in_job(edit self, job: Id, reservation: Reservation) {
+fn Reservations.reserve_in_job(edit self, job: Id, reservation: Reservation) {
   @on_jobs[job] = wider(@on_jobs.get(job), reservation)
 }
 
-fn Holds.reserve_in_all_jobs(edit self, reservation: Reservation) {
+fn Reservations.reserve_in_all_jobs(edit self, reservation: Reservation) {
   @on_all_jobs = wider(@on_all_jobs, reservation)
 }
 
 // A request that has to wait for the ensembles at `depth` to end can't use any slots yet. So it
 // holds back just new jobs, and new ensembles of the jobs whose ensembles have been in its way.
-fn Holds.bar_ensembles(edit self, owner: Id, depth: Size, obstacles: Obstacles) {
+fn Reservations.bar_ensembles(edit self, owner: Id, depth: Size, obstacles: Obstacles) {
   claim never panics
-  claim identical(self, Holds { ..old self, on_jobs: @on_jobs, on_all_jobs: @on_all_jobs })
+  claim identical(self, Reservations { ..old self, on_jobs: @on_jobs, on_all_jobs: @on_all_jobs })
   claim @on_all_jobs == (old @on_all_jobs else Reservation { owner, depth: 0 })
   claim every job, held in @on_jobs {
     (old @on_jobs).get(job) == held or (held.owner == owner and obstacles.has(job))
@@ -133,7 +134,7 @@ fn Holds.bar_ensembles(edit self, owner: Id, depth: Size, obstacles: Obstacles) 
 // By the usual rule, an ensemble in the way might never get the free slots that it needs in order
 // to end. So the first of the `overdue` requests that such an ensemble has made takes owner's
 // place.
-fn Holds.make_way(
+fn Reservations.make_way(
   edit self,
   tree: Tree,
   owner: Id,
@@ -142,7 +143,7 @@ fn Holds.make_way(
   overdue: [Id],
 ) {
   claim never panics
-  claim identical(self, Holds { ..old self, right_of_way: @right_of_way })
+  claim identical(self, Reservations { ..old self, right_of_way: @right_of_way })
   claim @right_of_way == old @right_of_way or @right_of_way?.owner == owner
 
   if @right_of_way is not none or depth == 0 { return }
@@ -154,18 +155,18 @@ fn Holds.make_way(
 }
 
 // Whether all the free slots are being saved for a request's sake.
-fn Holds.saves_for(self, id: Id) -> Bool {
+fn Reservations.saves_for(self, id: Id) -> Bool {
   @right_of_way?.owner == id
     or (@on_all_jobs is some(held) and held.owner == id and held.depth >= @deepest)
 }
 
-fn Holds.reservation_against(self, wait: Branch) -> Reservation? {
+fn Reservations.reservation_against(self, wait: Branch) -> Reservation? {
   if @on_jobs.get(wait.job()) is some(held) and @covers(held, wait) { return held }
   if @on_all_jobs is some(held) and @covers(held, wait) { held } else { none }
 }
 
 // The request, if any, that keeps `wait` from the free slots.
-fn Holds.rival_for_free_slots(self, wait: Branch) -> Id? {
+fn Reservations.rival_for_free_slots(self, wait: Branch) -> Id? {
   way = @right_of_way else return @reservation_against(wait)?.owner
   if way.stalled != wait.id { return way.owner }
   if @on_all_jobs is some(held) and @covers(held, wait) { held.owner } else { none }
@@ -173,7 +174,7 @@ fn Holds.rival_for_free_slots(self, wait: Branch) -> Id? {
 
 // The request, if any, that has reserved slots which request `id` would have to borrow. Loans come
 // from the nearest ancestor first, and those that aren't reserved are always the nearest.
-fn Holds.rival_for_loans(self, tree: Tree, id: Id, idle: Set<Id>) -> Id? {
+fn Reservations.rival_for_loans(self, tree: Tree, id: Id, idle: Set<Id>) -> Id? {
   proved require tree.branches.has(id)
   proved require every lender, _ in @on_lenders { is_sought(tree, idle, lender) }
   claim never panics
