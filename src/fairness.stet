@@ -252,35 +252,25 @@ pub fn Turns.review(self, tree: Tree, idle: Set<Id>, efforts: Map<Id, Effort>) -
   }
 
   load = @workload(tree, efforts)
-  var (own_job, other_jobs) = @outlooks(tree, efforts, load)
-  spec deepest = own_job.deepest
-
-  var verdicts = List<(Id, Verdict)>()
-  var reservations = Reservations {
-    awaited: tree.awaited,
-    long_pauses: @long_pauses,
-    deepest: own_job.deepest,
-  }
-
-  prove load.has_plain_work == will_free_slots(tree)
   order = @in_order(tree, waits, efforts, load)
-  var overdue = order.filter(id => @is_overdue(id, tree.ledger.capacity))
+  var walk = @begin_walk(tree, order, efforts, load), verdicts = List<(Id, Verdict)>()
+  spec deepest = walk.own_job.deepest
+  prove load.has_plain_work == will_free_slots(tree)
   for at, id in order {
-    invariant are_outlooks(own_job, other_jobs, tree, @launching) and own_job.deepest == deepest
-    invariant reservations.deepest == deepest
+    invariant walk.is_for(tree, @launching) and walk.own_job.deepest == deepest
     invariant verdicts.size == at and every i in 0..at { verdicts[i].0 == order[i] }
     invariant every (other, verdict) in verdicts {
       @is_justified(tree, idle, efforts, other, verdict)
     }
 
-    invariant reservations.are_owned(
+    invariant walk.reservations.are_owned(
       tree,
       idle,
       owner => at > 0 and @rank(tree, efforts, owner) <= @rank(tree, efforts, order[at - 1]),
     )
-    invariant @explains(reservations, tree, idle, efforts, deepest)
+    invariant @explains(walk.reservations, tree, idle, efforts, deepest)
     invariant every i in 0..at {
-      if @is_saved_for(tree, idle, efforts, order[i]) { reservations.is_saving(deepest) }
+      if @is_saved_for(tree, idle, efforts, order[i]) { walk.reservations.is_saving(deepest) }
     }
 
     invariant every j in 0..at {
@@ -294,17 +284,16 @@ pub fn Turns.review(self, tree: Tree, idle: Set<Id>, efforts: Map<Id, Effort>) -
     proof spare_loans_are_loans(tree, idle, id)
     prove is_wait(tree, id) and tree.branches[id].depth() <= deepest
     prove every other in order[..at] { @rank(tree, efforts, other) <= @rank(tree, efforts, id) }
-    overdue.retain(other => other != id)
     wait = tree.branches[id]
     loans = tree.loans_for(id, idle)
     size = wait.size()
     verdict: Verdict = if size > loans + tree.ledger.free {
-      @hold_back(edit reservations, edit own_job, edit other_jobs, tree, idle, efforts, id, overdue)
+      @hold_back(edit walk, tree, idle, efforts, id, place: at)
       :too_few(loans + tree.ledger.free)
     } else if size <= loans {
-      unless_behind(reservations.rival_for_loans(tree, id, idle))
+      unless_behind(walk.reservations.rival_for_loans(tree, id, idle))
     } else {
-      unless_behind(reservations.rival_for_free_slots(wait))
+      unless_behind(walk.reservations.rival_for_free_slots(wait))
     }
 
     prove @is_justified(tree, idle, efforts, id, verdict)
@@ -313,13 +302,16 @@ pub fn Turns.review(self, tree: Tree, idle: Set<Id>, efforts: Map<Id, Effort>) -
 
   // If the reservations would stall the machine, the first request that may free some slots is let
   // through.
-  if verdicts.any(((_, verdict)) => verdict is :go) { return Review { verdicts, reservations } }
+  if verdicts.any(((_, verdict)) => verdict is :go) {
+    return Review { verdicts, reservations: walk.reservations }
+  }
+
   first = verdicts.find_where(((id, verdict)) => {
     verdict is :behind(_) and load.may_stall_without(tree.branches[id])
   })
 
   if first is some(at) { verdicts[at].1 = :go }
-  Review { verdicts, reservations }
+  Review { verdicts, reservations: walk.reservations }
 }
 
 fn unless_behind(rival: Id?) -> Verdict {

@@ -20,39 +20,27 @@ pub fn Turns.due_for_pauses(
   prove every id in waits { does_not_fit(tree, idle, id) }
   if not waits.any(id => @has_waited_for_pauses(tree.branches[id], now)) { return [] }
   load = @workload(tree, efforts)
-  var (own_job, other_jobs) = @outlooks(tree, efforts, load)
-
-  // A narrow request that can't have anything paused doesn't keep that from the next, so these are
-  // the reservations of just the wide ones.
-  var reservations = Reservations {
-    awaited: tree.awaited,
-    long_pauses: @long_pauses,
-    deepest: own_job.deepest,
-  }
-
-  var due = List<Id>(), just_paused = Set<Id>()
   order = @in_order(tree, waits, efforts, load)
-  var overdue = order.filter(id => @is_overdue(id, tree.ledger.capacity))
+  var walk = @begin_walk(tree, order, efforts, load), due = List<Id>(), just_paused = Set<Id>()
   for at, id in order {
-    invariant reservations.are_owned(
+    invariant walk.reservations.are_owned(
       tree,
       idle,
       owner => at > 0 and @rank(tree, efforts, owner) <= @rank(tree, efforts, order[at - 1]),
     )
 
     prove does_not_fit(tree, idle, id)
-    overdue.retain(other => other != id)
     wait = tree.branches[id]
     if not @has_waited_for_pauses(wait, now) {
       // Its job's other requests mustn't get ahead of it just by being older.
       if wait.pausing.own?.is_for_deadlock == false { just_paused.add(wait.job()) }
-    } else if reservations.rival_for_free_slots(wait) is none and not just_paused.has(wait.job()) {
+    } else if walk.reservations.rival_for_free_slots(wait) is none
+        and not just_paused.has(wait.job()) {
       due.push(id)
     }
 
-    if wait.is_wide() {
-      @hold_back(edit reservations, edit own_job, edit other_jobs, tree, idle, efforts, id, overdue)
-    }
+    // A narrow request that can't have anything paused doesn't keep that from the next.
+    if wait.is_wide() { @hold_back(edit walk, tree, idle, efforts, id, place: at) }
   }
 
   due

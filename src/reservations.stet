@@ -34,64 +34,98 @@ fn Reservations.covers(self, held: Reservation, wait: Branch) -> Bool {
     or (wait.is_paused_for(held.owner) and not @long_pauses.has(wait.id))
 }
 
-// Adds what a request that doesn't fit holds back.
+// A pass over waiting requests in their order, with what those so far have reserved.
+type Walk {
+  reservations: Reservations,
+  own_job: Outlook,
+  other_jobs: Outlook,
+  overdue: List<Overdue>,
+}
+
+// A stalled request whose turn has come, and its place in that order.
+data Overdue { id: Id, place: Size }
+
+fn Turns.begin_walk(
+  self,
+  tree: Tree,
+  order: [Id],
+  efforts: Map<Id, Effort>,
+  load: Workload,
+) -> Walk {
+  proved require load.is_for(tree, efforts)
+  claim never panics
+  claim result.is_for(tree, @launching) and result.reservations.are_empty()
+
+  (own_job, other_jobs) = @outlooks(tree, efforts, load)
+  var overdue = List<Overdue>()
+  for place, id in order {
+    if @is_overdue(id, tree.ledger.capacity) { overdue.push(Overdue { id, place }) }
+  }
+
+  reservations = Reservations {
+    awaited: tree.awaited,
+    long_pauses: @long_pauses,
+    deepest: own_job.deepest,
+  }
+
+  Walk { reservations, own_job, other_jobs, overdue }
+}
+
+// Adds what the request at `place` in the walk holds back, given that it doesn't fit.
 fn Turns.hold_back(
   self,
-  edit reservations: Reservations,
-  edit own_job: Outlook,
-  edit other_jobs: Outlook,
+  edit walk: Walk,
   tree: Tree,
   idle: Set<Id>,
   efforts: Map<Id, Effort>,
   id: Id,
-  overdue: [Id],
+  place: Size,
 ) {
   proved require does_not_fit(tree, idle, id) and has_efforts(tree, efforts)
-  proved require are_outlooks(own_job, other_jobs, tree, @launching)
-  proved require reservations.deepest == own_job.deepest
-  proved require @explains(reservations, tree, idle, efforts, own_job.deepest)
-  proved require reservations.are_owned(
+  proved require walk.is_for(tree, @launching)
+  proved require @explains(walk.reservations, tree, idle, efforts, walk.own_job.deepest)
+  proved require walk.reservations.are_owned(
     tree,
     idle,
     owner => @rank(tree, efforts, owner) <= @rank(tree, efforts, id),
   )
   claim never panics
-  claim reservations.deepest == old reservations.deepest
-  claim are_outlooks(own_job, other_jobs, tree, @launching)
-    and own_job.deepest == old own_job.deepest
-  claim @explains(reservations, tree, idle, efforts, own_job.deepest)
-  claim reservations.are_owned(
+  claim walk.is_for(tree, @launching) and walk.own_job.deepest == old walk.own_job.deepest
+  claim @explains(walk.reservations, tree, idle, efforts, walk.own_job.deepest)
+  claim walk.reservations.are_owned(
     tree,
     idle,
     owner => @rank(tree, efforts, owner) <= @rank(tree, efforts, id),
   )
-  claim if (old reservations).is_saving(own_job.deepest) or @is_saved_for(tree, idle, efforts, id) {
-    reservations.is_saving(own_job.deepest)
+  claim if (old walk.reservations).is_saving(walk.own_job.deepest)
+      or @is_saved_for(tree, idle, efforts, id) {
+    walk.reservations.is_saving(walk.own_job.deepest)
   }
 
   wait = tree.branches[id]
-  within_job = reach_within_job(edit own_job, edit other_jobs, tree, id, idle)
-  if within_job is some(depth) { reservations.reserve_loans(wait, depth) }
+  within_job = reach_within_job(edit walk.own_job, edit walk.other_jobs, tree, id, idle)
+  if within_job is some(depth) { walk.reservations.reserve_loans(wait, depth) }
 
   // It would be held back even if it fitted, so free slots that were saved for it would stand idle.
-  if reservations.reservation_against(wait) is not none { return }
+  if walk.reservations.reservation_against(wait) is not none { return }
 
-  proof ensembles_leave_room(own_job, tree, efforts, @launching, id)
-  across_jobs = reach_across_jobs(edit own_job, edit other_jobs, tree, id, efforts)
+  proof ensembles_leave_room(walk.own_job, tree, efforts, @launching, id)
+  across_jobs = reach_across_jobs(edit walk.own_job, edit walk.other_jobs, tree, id, efforts)
   if within_job is some(depth) {
-    reservations.reserve_in_job(wait.job(), Reservation { owner: id, depth })
+    walk.reservations.reserve_in_job(wait.job(), Reservation { owner: id, depth })
   }
 
   depth = across_jobs else return
-  if depth == other_jobs.deepest {
+  if depth == walk.other_jobs.deepest {
     // It waits only for running solvers, so every free slot is saved up for it.
-    reservations.reserve_in_all_jobs(Reservation { owner: id, depth })
+    walk.reservations.reserve_in_all_jobs(Reservation { owner: id, depth })
     return
   }
 
   obstacles = @obstacles.get(id) else Map()
-  reservations.bar_ensembles(id, depth, obstacles)
-  reservations.make_way(tree, id, depth, obstacles, overdue)
+  later = walk.overdue.filter(each => each.place > place).map(each => each.id)
+  walk.reservations.bar_ensembles(id, depth, obstacles)
+  walk.reservations.make_way(tree, id, depth, obstacles, later)
 }
 
 fn Reservations.reserve_loans(edit self, wait: Branch, depth: Size) {

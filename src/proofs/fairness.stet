@@ -66,6 +66,10 @@ spec fn are_outlooks(
     and own_job.has_all_ensembles(tree, launching)
 }
 
+spec fn Walk.is_for(self, tree: Tree, launching: Set<Id>) -> Bool {
+  are_outlooks(@own_job, @other_jobs, tree, launching) and @reservations.deepest == @own_job.deepest
+}
+
 proof fn ensembles_leave_room(
   outlook: Outlook,
   tree: Tree,
@@ -135,6 +139,10 @@ spec fn Reservations.are_owned(
     and if @right_of_way is some(way) {
       does_not_fit(tree, idle, way.owner) and is_earlier(way.owner)
     }
+}
+
+spec fn Reservations.are_empty(self) -> Bool {
+  @on_lenders.is_empty() and @on_jobs.is_empty() and @on_all_jobs is none and @right_of_way is none
 }
 
 spec fn Reservations.is_saving(self, deepest: Int) -> Bool {
