@@ -24,11 +24,21 @@ data SavedTraces { traces: List<Trace> }
 
 SavedTraces is Json { is_saved = true }
 
+// A record's file is named for its kind and its boot. Its `opening` saves reading all of a huge
+// file that's something else.
+table Kind | opening: Str {
+  state    | `{"capacity":`
+  traces   | `{"traces":[{"process":`
+}
+
+fn Kind.file(self, folder: Path, boot: Str) -> Path { "{folder}/{@name}-{boot}.json" }
+
 // No job outlives a boot. So each boot has its own files, which needn't survive a power cut.
 pub fn Records.open(folder: Path) -> Records {
   boot = boot_id()
   for name in io.list_names(folder) {
-    (kind, some(rest)) = name.cut('-') else continue
+    (prefix, some(rest)) = name.cut('-') else continue
+    kind = Kind.from_name(prefix) else continue
     its_boot = rest.strip_suffix(".json") else continue
     file: Path = "{folder}/{name}"
     if its_boot == boot or uuid.parse(its_boot) is none { continue }
@@ -37,9 +47,9 @@ pub fn Records.open(folder: Path) -> Records {
     if (is_record(file, kind) catch _ { false }) { io.remove(file) }
   }
 
-  traces_file: Path = "{folder}/traces-{boot}.json"
+  traces_file = Kind.traces.file(folder, boot)
   Records {
-    file: state_file(folder),
+    file: Kind.state.file(folder, boot),
     traces_file,
     traces: read_traces(traces_file),
     stop_log: "{folder}/stops.log",
@@ -47,17 +57,14 @@ pub fn Records.open(folder: Path) -> Records {
 }
 
 // Whether a file has just what a broker saves.
-fn is_record(file: Path, kind: Str) -> Bool {
-  match kind {
-    "state" => has_json<Saved>(file, `{"capacity":`)
-    "traces" => has_json<SavedTraces>(file, `{"traces":[{"process":`)
-    else => false
+fn is_record(file: Path, kind: Kind) -> Bool {
+  first_bytes(file).starts_with(kind.opening) and match kind {
+    :state => has_json<Saved>(file)
+    :traces => has_json<SavedTraces>(file)
   }
 }
 
-// The `opening` saves reading all of a huge file that's something else.
-fn has_json<T: Json + Owned>(file: Path, opening: Str) -> Bool {
-  if not first_bytes(file).starts_with(opening) { return false }
+fn has_json<T: Json + Owned>(file: Path) -> Bool {
   contents = io.read(file)
   _ = json.decode_strict<T>(contents) catch _ { return false }
   true
@@ -72,19 +79,17 @@ fn first_bytes(file: Path) -> List<u8> {
 
 fn boot_id() -> Text { io.read_text("/proc/sys/kernel/random/boot_id").trim() }
 
-fn state_file(folder: Path) -> Path { "{folder}/state-{boot_id()}.json" }
-
 // The tree as a broker last saved it, for a client that can't reach one.
-pub fn last_saved(folder: Path) -> Tree? { restore(io.read(state_file(folder))) }
+pub fn last_saved(folder: Path) -> Tree? { restore(io.read(Kind.state.file(folder, boot_id()))) }
 
 fn read_traces(file: Path) -> Traces {
-  contents = read_record(file, "traces") else return Map()
+  contents = read_record(file, :traces) else return Map()
   saved = json.decode<SavedTraces>(contents) catch _ { fail damaged(file) }
   Map.of(saved.traces, each => (each.process, each.keeper))
 }
 
 // Returns none if the file is missing. It fails if it's something else, which a save would replace.
-fn read_record(file: Path, kind: Str) -> List<u8>? {
+fn read_record(file: Path, kind: Kind) -> List<u8>? {
   if not io.exists(file) { return none }
   if not is_record(file, kind) { fail damaged(file) }
   io.read(file)
@@ -98,7 +103,7 @@ fn damaged(file: Path) -> error.Error {
 
 // Returns the branches that are still alive. Fails rather than guess at what they hold.
 pub fn Records.load(self, capacity: Count) -> Tree {
-  contents = read_record(@file, "state") else return Tree.new(capacity)
+  contents = read_record(@file, :state) else return Tree.new(capacity)
   var tree = restore(contents) else fail damaged(@file)
   if not tree.has_sound_pauses() { fail damaged(@file) }
 
