@@ -3,8 +3,9 @@ import sim
 import system { FakeDisk }
 import tasks
 import ./branches { Request }
+import ./fake_pids { keeper_of, keeper_pid }
 import ./fake_proc { Fake, add_thread, disk_mount, open_pipe, pipe_mount, spawn }
-import ./helpers { ask, hold, keeper_of }
+import ./helpers { ask, hold }
 
 with Fs, Disk, FileInfo, FileControl = FakeDisk.new()
 
@@ -196,12 +197,12 @@ test "a dozing parent goes on lending while it collects the time of its finished
   job = hold(edit tree, none, 1)
   solvers = List.filled_by(5, _ => ask(edit tree, job, 1))
   spawn(Fake { pid: 101 })
-  for id in solvers { spawn(Fake { pid: 100 + id, parent: 110 }) }
+  for id in solvers { spawn(Fake { pid: keeper_pid(id), parent: 110 }) }
   for finished, id in solvers {
     spawn(Fake { ..asleep, reaped_ticks: 500 * finished })
     seen = observer.observe(tree, Census.of(tree, census.survey(tree))).activities[job]
     if finished > 0 { expect seen is :resting }
-    io.remove_tree("/proc/{100 + id}")
+    io.remove_tree("/proc/{keeper_pid(id)}")
     _ = tasks.sleep(250ms)
   }
 }

@@ -1,7 +1,7 @@
 import file_details
 import system { FakeDisk }
+import ./fake_pids { keeper_of }
 import ./fake_proc { Fake, spawn, spawn_anchor }
-import ./helpers { keeper_of }
 
 with Fs, Disk, FileInfo, FileControl = FakeDisk.new()
 

@@ -2,14 +2,15 @@ import io
 import system { FakeDisk }
 import tasks
 import unix
+import ./fake_pids { identity_of }
 import ./fake_proc { Fake, open_other_end, open_pipe, pipe_mount, spawn }
-import ./identity { Identity, Pid }
+import ./identity { Pid }
 import ./ledger { Count }
 
 with Fs, Disk, FileInfo, FileControl = FakeDisk.new()
 
 fn request(pid: Pid, size: Count) -> Request {
-  Request { keeper: Identity { pid, started: pid + 900 }, size, label: "sim" }
+  Request { keeper: identity_of(pid), size, label: "sim" }
 }
 
 fn Broker.call(edit self, caller: Int, message: Message) -> Reply? {

@@ -1,7 +1,8 @@
 import io
 import system { FakeDisk }
+import ./fake_pids { keeper_of }
 import ./fake_proc { Fake, spawn, spawn_anchor }
-import ./helpers { ask, hold, keeper_of }
+import ./helpers { ask, hold }
 
 with Fs, Disk, FileInfo, FileControl = FakeDisk.new()
 

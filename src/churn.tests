@@ -4,6 +4,7 @@ import system { FakeDisk }
 import tasks
 import ./branches { Tree }
 import ./broker { Broker, Call }
+import ./fake_pids { keeper_pid }
 import ./fake_proc { Fake, spawn }
 import ./helpers { ask, hold }
 
@@ -80,8 +81,8 @@ test "amid the churn, a deadlock is broken just when no process of it can have b
   family.spawn_keeper(102, listed: "120 ")
   for job in jobs {
     command = 100 + 10 * job
-    spawn(Fake { pid: command, parent: 100 + job })
-    spawn(Fake { pid: 100 + ask(edit tree, job, 2), parent: command })
+    spawn(Fake { pid: command, parent: keeper_pid(job) })
+    spawn(Fake { pid: keeper_pid(ask(edit tree, job, 2)), parent: command })
   }
 
   var broker = Broker.new(tree)

@@ -5,8 +5,9 @@ import tasks
 import unix
 import ./branches { Tree }
 import ./broker { Broker }
+import ./fake_pids { command_pid, keeper_pid }
 import ./fake_proc { Fake, change_state, open_end, spawn }
-import ./helpers { ask, hold, keeper_of, pause }
+import ./helpers { ask, hold, pause }
 import ./ledger { Id }
 
 with Fs, Disk, FileInfo, FileControl = FakeDisk.new()
@@ -45,13 +46,11 @@ type Kernel {
   cut_short: List<Int> = [],  // those that were killed before they could tidy up
 }
 
-fn command_of(id: Id) -> Int { 200 + id }
-
 // A stopped job that has these stages, with a pipe for each pair in `pipes`.
 fn Kernel.new(stages: [Stage], pipes: [(Int, Int)]) -> Kernel {
   var tree = Tree.new(5), alive = Map<Int, Process>()
   job = hold(edit tree, none, 1)
-  top = keeper_of(job).pid
+  top = keeper_pid(job)
   spawn(Fake { pid: top })
   for at, stage in stages {
     inodes = List.filled_by(pipes.size, inode => inode)
@@ -62,16 +61,14 @@ fn Kernel.new(stages: [Stage], pipes: [(Int, Int)]) -> Kernel {
     }
 
     if stage.launch is :plain {
-      start(edit alive, 300 + at, top, process)
+      start(edit alive, 1000 + at, top, process)
       continue
     }
 
     id = if stage.launch is :running { hold(edit tree, job, 1) } else { ask(edit tree, job, 5) }
     keeper = Process { ..process, keeps: id, stage: Stage { ..stage, temper: :dies } }
-    start(edit alive, keeper_of(id).pid, top, keeper)
-    if stage.launch is :running {
-      start(edit alive, command_of(id), keeper_of(id).pid, process)
-    }
+    start(edit alive, keeper_pid(id), top, keeper)
+    if stage.launch is :running { start(edit alive, command_pid(id), keeper_pid(id), process) }
   }
 
   tree.stop(job, "stopped")
@@ -152,7 +149,7 @@ fn Kernel.could_end(self, pid: Int) -> Bool {
   if process.rounds_left is some(left) and left <= 0 { return true }
   if process.keeps is some(id) {
     if process.is_told_to_stop { return false }
-    if process.stage.launch is :running { return not @alive.has(command_of(id)) }
+    if process.stage.launch is :running { return not @alive.has(command_pid(id)) }
     return process.has_heard
   }
 

@@ -1,6 +1,7 @@
 // Work that a pause would harm, from what the kernel shows to who is suspended.
 import system { FakeDisk }
-import ./fake_machine { Machine, command_pid, keeper_pid }
+import ./fake_machine { Machine }
+import ./fake_pids { command_pid, keeper_pid }
 import ./fake_proc { Fake, open_slave, open_special, spawn }
 import ./ledger { Id }
 

@@ -5,6 +5,7 @@ import unix
 import ./branches { Request, Tree }
 import ./broker { Broker, Call }
 import ./deadline
+import ./fake_pids { command_pid, keeper_of, keeper_pid }
 import ./fake_proc { Fake, change_state, spawn }
 import ./identity { Identity }
 import ./ledger { Count, Id }
@@ -23,9 +24,6 @@ pub type Machine {
   pub readonly suspended: Map<Int, Text> = Map(),  // each with the state that it was in
   pub readonly signaled: List<(Int, unix.SignalKind)> = [],
 }
-
-pub fn keeper_pid(id: Id) -> Int { 100 + 2 * id }
-pub fn command_pid(id: Id) -> Int { keeper_pid(id) + 1 }
 
 pub fn Machine.new(capacity: Count) -> Machine {
   Machine { broker: Broker.new(Tree.new(capacity)) }
@@ -46,7 +44,7 @@ pub fn Machine.ask(
   spawn(Fake { pid, parent: parent.map(command_pid) else 1 })
   @manners[id] = manner
   request = Request {
-    keeper: Identity { pid, started: pid + 900 },
+    keeper: keeper_of(id),
     size,
     label: "sim",
     caller_polls,

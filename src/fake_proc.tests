@@ -1,5 +1,6 @@
 // Writes processes into a fake disk's /proc.
 import io
+import ./fake_pids { identity_of }
 import ./identity { Identity }
 
 pub data Fake {
@@ -22,13 +23,12 @@ pub data Fake {
   variable_mark: Identity? = none,
 }
 
-// As in `helpers.keeper_of`, a process starts 900 ticks after its pid.
 pub fn spawn(process: Fake) {
   Fake { pid, parent, group, session, name, state, threads, ticks, caught_signals, .. } = process
   flags = if process.is_exiting { 4 } else { 0 }
   stat = "{pid} ({name}) {state} {parent} {group} {session} {process.terminal} -1 {flags} "
     + "0 0 0 0 {ticks} 0 {process.reaped_ticks} 0 20 0 {threads} 0 "
-    + "{pid + 900} 0 0 18446744073709551615 0 0 0 0 0 0 0 0 {caught_signals} 0 0 0 17\n"
+    + "{identity_of(pid).started} 0 0 18446744073709551615 0 0 0 0 0 0 0 0 {caught_signals} 0 0 0 17\n"
   limit = process.limit_mark.map(keeper => "{keeper.mark()}") else "unlimited"
   variable = process.variable_mark.map(keeper => "SLOTS_BRANCH={keeper.mark()}\0") else ""
 

@@ -1,11 +1,8 @@
 // Short ways to build a tree in a test.
 import ./activity { Effort }
 import ./branches { Pause, Presence, Request, Tree }
-import ./identity { Identity }
+import ./fake_pids { keeper_of }
 import ./ledger { Count, Id }
-
-// The keeper of branch 1 is process 101, and so on.
-pub fn keeper_of(id: Id) -> Identity { Identity { pid: 100 + id, started: 1000 + id } }
 
 pub fn all_ids(tree: Tree) -> Set<Id> { Set.of(tree.branches.keys()) }
 

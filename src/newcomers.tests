@@ -1,7 +1,8 @@
 // Pauses for a fair share, from what the kernel shows to who is suspended.
 import sim
 import system { FakeDisk }
-import ./fake_machine { Machine, command_pid, keeper_pid }
+import ./fake_machine { Machine }
+import ./fake_pids { command_pid, keeper_pid }
 import ./fake_proc { End, Fake, open_end, spawn }
 import ./ledger { Count, Id }
 

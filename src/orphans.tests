@@ -3,8 +3,9 @@ import io
 import system { FakeDisk }
 import ./branches { Tree }
 import ./broker { Broker }
+import ./fake_pids { keeper_of }
 import ./fake_proc { Fake, spawn }
-import ./helpers { hold, keeper_of }
+import ./helpers { hold }
 import ./identity { Identity }
 import ./records { Records }
 

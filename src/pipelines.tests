@@ -1,6 +1,7 @@
 // Pipelines, from what the kernel shows to what the broker stops and grants.
 import system { FakeDisk }
-import ./fake_machine { Machine, Manner, command_pid, keeper_pid }
+import ./fake_machine { Machine, Manner }
+import ./fake_pids { command_pid, keeper_pid }
 import ./fake_proc { End, Fake, disk_mount, open_end, pipe_mount, spawn }
 import ./ledger { Count, Id }
 

@@ -1,6 +1,7 @@
 // Parents whose requests say that they poll, whatever the kernel shows them doing.
 import system { FakeDisk }
-import ./fake_machine { Machine, Manner, command_pid, keeper_pid }
+import ./fake_machine { Machine, Manner }
+import ./fake_pids { command_pid, keeper_pid }
 import ./fake_proc { Fake, open_end, spawn }
 
 with Fs, Disk, FileInfo, FileControl = FakeDisk.new()

@@ -1,7 +1,8 @@
 import file_details
 import system { FakeDisk }
+import ./fake_pids { identity_of, keeper_of }
 import ./fake_proc { Fake, spawn }
-import ./helpers { ask, hold, keeper_of, pause }
+import ./helpers { ask, hold, pause }
 
 with Fs, Disk, FileInfo, FileControl = FakeDisk.new()
 
@@ -26,7 +27,7 @@ fn save_job() -> Tree {
   _ = hold(edit tree, job, 1)
   _ = ask(edit tree, job, 4)
   records.save(tree)
-  records.save_traces(Map.of_pairs([(Identity { pid: 110, started: 1010 }, keeper_of(1))]))
+  records.save_traces(Map.of_pairs([(identity_of(110), keeper_of(1))]))
   tree
 }
 

@@ -4,7 +4,8 @@ import ./activity { Effort }
 import ./branches { Tree }
 import ./deadlock { Reprieves }
 import ./fairness { Turns }
-import ./fake_machine { Machine, command_pid, keeper_pid }
+import ./fake_machine { Machine }
+import ./fake_pids { command_pid, keeper_pid }
 import ./fake_proc { Fake, spawn }
 import ./helpers { all_are, all_ids, ask, finish, hold, pause }
 import ./stages { Stages }

@@ -4,8 +4,9 @@ import system { FakeDisk }
 import tasks
 import unix
 import ./broker { Broker, Call }
+import ./fake_pids { keeper_of }
 import ./fake_proc { Fake, change_state, open_end, spawn }
-import ./helpers { ask, hold, keeper_of }
+import ./helpers { ask, hold }
 
 with Fs, Disk, FileInfo, FileControl = FakeDisk.new()
 

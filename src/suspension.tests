@@ -4,8 +4,9 @@ import tasks
 import unix
 import ./branches { Pause }
 import ./census { survey }
+import ./fake_pids { keeper_pid }
 import ./fake_proc { Fake, add_thread, spawn }
-import ./helpers { ask, finish, hold, keeper_of }
+import ./helpers { ask, finish, hold }
 
 with Fs, Disk, FileInfo, FileControl = FakeDisk.new()
 
@@ -133,6 +134,6 @@ test "a keeper that was suspended just as it asked is continued, even if all abo
   var bench = paused_bench()
   request = ask(edit bench.tree, 2, 1)
   for pid in [102, 120, 121] { io.remove_tree("/proc/{pid}") }
-  halt(Fake { pid: keeper_of(request).pid })
+  halt(Fake { pid: keeper_pid(request) })
   expect bench.signals_after(10ms) == [(104, :cont)]
 }

@@ -8,8 +8,8 @@ import ./branches { Request, Tree }
 import ./broker { Broker, Call, Outcome }
 import ./census { Traces }
 import ./fake_machine { Manner }
+import ./fake_pids { identity_of }
 import ./fake_proc { Fake, change_state, spawn }
-import ./identity { Identity, Pid }
 
 with Fs, Disk, FileInfo, FileControl = FakeDisk.new()
 
@@ -38,8 +38,6 @@ type Host {
   suspended: Map<Int, Text> = Map(),  // each with the state that it was in
   last_pid: Int = 100,
 }
-
-fn identity_of(pid: Int) -> Identity { Identity { pid: Pid(pid), started: pid + 900 } }
 
 // Process 1 stands in if none is alive.
 fn Host.pid(self, pick: Pick) -> Int {

@@ -1,14 +1,14 @@
 import ./branches { Request }
 import ./fairness { Turns }
-import ./helpers { all_are, ask, hold, keeper_of, pause }
-import ./identity
+import ./fake_pids { identity_of, keeper_of, keeper_pid }
+import ./helpers { all_are, ask, hold, pause }
 import ./procfs { ProcessStat, Snapshot }
 
-fn process(pid: identity.Pid, parent: Int) -> (Int, ProcessStat) {
+fn process(pid: Int, parent: Int) -> (Int, ProcessStat) {
   (
     pid,
     ProcessStat {
-      identity: identity.Identity { pid, started: pid + 900 },
+      identity: identity_of(pid),
       parent,
       name: "sim",
       group: 1,
@@ -43,7 +43,7 @@ test "the tree shows who holds what, and why the others wait" {
     ]),
   }
 
-  snapshot.marks[180] = [helpers.keeper_of(8)]
+  snapshot.marks[180] = [keeper_of(8)]
   census = Census.of(tree, snapshot)
   activities = Map.of_pairs([(sweep, Activity.resting), (ensemble, Activity.blocked)])
   verdicts = Map.of_pairs(
@@ -77,7 +77,7 @@ test "the tree shows what's paused, for whom, and why it's waiting" {
   tree.settle_loans(Set.of([sweep]))
   expect tree.grant(newcomer, Set())
 
-  keepers = tree.branches.keys().map(id => process(100 + id, 1))
+  keepers = tree.branches.keys().map(id => process(keeper_pid(id), 1))
   census = Census.of(tree, Snapshot { processes: Map.of_pairs(keepers) })
   activities = Map.of_pairs([(sweep, Activity.blocked)])
   verdicts = Map.of_pairs(
