@@ -1,11 +1,11 @@
 import io
 import system { FakeDisk }
 import tasks
-import unix
 import ./fake_pids { identity_of }
 import ./fake_proc { Fake, open_other_end, open_pipe, pipe_mount, spawn }
 import ./identity { Pid }
 import ./ledger { Count }
+import ./rounds { signals_after }
 
 with Fs, Disk, FileInfo, FileControl = FakeDisk.new()
 
@@ -94,16 +94,11 @@ fn deadlocked_broker() -> Broker {
   broker
 }
 
-fn Broker.signals_after(edit self, pause: Duration) -> List<(Int, unix.SignalKind)> {
-  _ = tasks.sleep(pause)
-  @run_round([]).signals.map(((process, signal)) => (Int(process.pid), signal))
-}
-
 test "a victim is asked to stop, then killed, and holds its slot until it's gone" {
   var broker = deadlocked_broker()
-  expect broker.signals_after(1s) == [(120, :term)]
-  expect broker.signals_after(1s) == []
-  expect broker.signals_after(2s) == [(120, :kill)]
+  expect signals_after(edit broker, 1s) == [(120, :term)]
+  expect signals_after(edit broker, 1s) == []
+  expect signals_after(edit broker, 2s) == [(120, :kill)]
   expect broker.reply_to(:grant_of(3)) is none
     and broker.reply_to(:grant_of(4)) is some(:stopped(_))
 
@@ -118,7 +113,7 @@ test "a job that's reading the answer of a service outside it isn't stopped" {
   open_pipe(120, pipe_mount)
   spawn(Fake { pid: 300 })
   open_other_end(300)
-  for _ in 0..5 { expect broker.signals_after(1s) == [] }
+  for _ in 0..5 { expect signals_after(edit broker, 1s) == [] }
 }
 
 test "a wait on a pipe gets a job stopped just when the other end is in its branch and nowhere else" {
@@ -131,38 +126,38 @@ test "a wait on a pipe gets a job stopped just when the other end is in its bran
   inside = [120, 121].filter(_ => each(true, false))
   outside = [102, 110, 300].filter(_ => each(true, false))
   for pid in inside + outside { open_other_end(pid) }
-  for _ in 0..3 { _ = broker.signals_after(1s) }
+  for _ in 0..3 { _ = signals_after(edit broker, 1s) }
   expect broker.tree.stops.size == if outside.is_empty() and not inside.is_empty() { 1 } else { 0 }
 }
 
 test "a job that has set a timer isn't stopped, whichever signal that sends" {
   var broker = deadlocked_broker()
   io.save("/proc/120/timers", "ID: 0\nsignal: 34/0000000000000000\nnotify: signal/pid.120\n")
-  for _ in 0..5 { expect broker.signals_after(1s) == [] }
+  for _ in 0..5 { expect signals_after(edit broker, 1s) == [] }
 }
 
 test "a solver that has finished counts as work, though its parent hasn't collected it yet" {
   var broker = deadlocked_broker()
   spawn(Fake { pid: 122, parent: 120, state: "Z", is_exiting: true, ticks: 9000 })
-  expect broker.signals_after(1s) == [(110, :term)]
+  expect signals_after(edit broker, 1s) == [(110, :term)]
 }
 
 test "the freed slot goes to the survivor, and not to a job that was queued behind the deadlock" {
   var broker = deadlocked_broker()
   spawn(Fake { pid: 103 })
   _ = broker.call(103, :start(request(103, 1)))
-  _ = broker.signals_after(1s)
+  _ = signals_after(edit broker, 1s)
   for pid in [102, 120, 121] { io.remove_tree("/proc/{pid}") }
-  _ = broker.signals_after(10ms)
+  _ = signals_after(edit broker, 10ms)
   expect broker.reply_to(:grant_of(3)) == :granted and broker.reply_to(:grant_of(5)) is none
 }
 
 test "a stop is carried through after a restart, and covers later requests" {
   var first = deadlocked_broker()
-  _ = first.signals_after(1s)
+  _ = signals_after(edit first, 1s)
   var broker = Broker.new(Tree.restore(first.tree.saved()) else panic("it was just saved"))
   expect broker.call(121, :run(request(121, 2))) is some(:stopped(_))
-  expect broker.signals_after(3s) == [(120, :kill)]
+  expect signals_after(edit broker, 3s) == [(120, :kill)]
 }
 
 test "a process that takes a waiting keeper's mark can't leave a state that a restart refuses" {

@@ -9,6 +9,7 @@ import ./fake_pids { command_pid, keeper_pid }
 import ./fake_proc { Fake, change_state, open_end, spawn }
 import ./helpers { ask, hold, pause }
 import ./ledger { Id }
+import ./rounds { signals_after }
 
 with Fs, Disk, FileInfo, FileControl = FakeDisk.new()
 
@@ -223,16 +224,11 @@ test "a paused stage is killed without being continued, and only then does its f
   open_end(120, 0, :reading, 7)
 
   var broker = Broker.new(tree)
-  expect broker.signals_after(0s) == [(102, :stop)]
+  expect signals_after(edit broker, 0s) == [(102, :stop)]
   _ = change_state(102, "T")
-  expect broker.signals_after(10ms) == [(120, :term), (102, :cont)]
+  expect signals_after(edit broker, 10ms) == [(120, :term), (102, :cont)]
   _ = change_state(102, "S")
-  expect broker.signals_after(3s) == [(120, :kill)]
+  expect signals_after(edit broker, 3s) == [(120, :kill)]
   io.remove_tree("/proc/120")
-  expect broker.signals_after(10ms) == [(110, :term), (110, :cont)]
-}
-
-fn Broker.signals_after(edit self, time: Duration) -> List<(Int, unix.SignalKind)> {
-  _ = tasks.sleep(time)
-  @run_round([]).signals.map(((process, signal)) => (Int(process.pid), signal))
+  expect signals_after(edit broker, 10ms) == [(110, :term), (110, :cont)]
 }

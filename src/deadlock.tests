@@ -1,6 +1,6 @@
 import ./activity { Effort }
 import ./fairness { Turns }
-import ./helpers { all_are, all_ids, ask, finish, hold, pause }
+import ./helpers { all_are, all_ids, ask, finish, hold, parents_in, pause }
 import ./ledger { Count }
 import ./pipelines { Peers, Pipelines }
 
@@ -171,10 +171,6 @@ fn play_out(take tree: Tree, effort: Effort = :waiting) -> Tree {
 
     finish(edit tree, leaf.id)
   }
-}
-
-fn parents_in(tree: Tree) -> Set<Id> {
-  Set.of(tree.branches.values().filter_map(branch => branch.parent()))
 }
 
 // Every tree that one more small request can make.

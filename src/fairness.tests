@@ -1,4 +1,4 @@
-import ./helpers { all_are, all_ids, ask, finish, hold }
+import ./helpers { all_are, all_ids, ask, finish, held_by, hold }
 
 fn serve(edit turns: Turns, edit tree: Tree) -> List<Id> {
   idle = all_ids(tree)
@@ -10,12 +10,6 @@ fn verdicts(tree: Tree) -> List<(Id, Verdict)> {
   var turns = Turns.new()
   turns.note_obstacles(tree, all_ids(tree), all_are(tree, :waiting))
   turns.review(tree, all_ids(tree), all_are(tree, :waiting)).verdicts
-}
-
-fn held_by(tree: Tree, job: Id) -> Int {
-  tree.branches.values()
-    .filter(branch => branch.job() == job)
-    .sum(each => tree.ledger.kept(each.id))
 }
 
 fn ask_many(edit tree: Tree, parent: Id, count: Int) {

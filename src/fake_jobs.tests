@@ -3,7 +3,7 @@
 import ./activity { Effort }
 import ./branches { Presence, Tree }
 import ./fairness { Turns }
-import ./helpers { ask }
+import ./helpers { ask, held_by, parents_in }
 import ./ledger { Count, Id }
 
 // What a branch's command does once it's granted.
@@ -54,7 +54,7 @@ pub fn World.run_round(edit self) -> List<Id> {
 
   if not ended.is_empty() { @end(ended) }
 
-  parents = Set.of(@tree.branches.values().filter_map(branch => branch.parent()))
+  parents = parents_in(@tree)
   efforts = Map.of(parents.keys(), id => (id, @effort(id)))
   idle = parents.filter(id => efforts[id] is not :computing)
   @tree.settle_loans(idle)
@@ -127,9 +127,7 @@ fn World.effort(self, id: Id) -> Effort {
   }
 }
 
-pub fn World.held_by(self, job: Id) -> Int {
-  @tree.branches.values().filter(each => each.job() == job).sum(each => @tree.ledger.kept(each.id))
-}
+pub fn World.held_by(self, job: Id) -> Int { held_by(@tree, job) }
 
 pub fn World.is_asking(self, job: Id) -> Bool {
   @tree.branches.any((_, each) => each.job() == job and each.wants_slots())

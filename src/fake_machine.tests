@@ -7,6 +7,7 @@ import ./broker { Broker, Call }
 import ./deadline
 import ./fake_pids { command_pid, keeper_of, keeper_pid }
 import ./fake_proc { Fake, change_state, spawn }
+import ./helpers { held_by }
 import ./identity { Identity }
 import ./ledger { Count, Id }
 
@@ -172,10 +173,7 @@ pub fn Machine.is_running(self, id: Id) -> Bool { @broker.tree.ledger.accounts.h
 
 pub fn Machine.has_given_up(self, id: Id) -> Bool { @broker.reply_to(:grant_of(id)) == :gave_up }
 
-pub fn Machine.held_by(self, job: Id) -> Int {
-  tree = @broker.tree
-  tree.branches.values().filter(each => each.job() == job).sum(each => tree.ledger.kept(each.id))
-}
+pub fn Machine.held_by(self, job: Id) -> Int { held_by(@broker.tree, job) }
 
 pub fn Machine.drawing(edit self) -> Text {
   @run_round([Call { caller: 1, message: :tree }])

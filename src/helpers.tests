@@ -6,6 +6,14 @@ import ./ledger { Count, Id }
 
 pub fn all_ids(tree: Tree) -> Set<Id> { Set.of(tree.branches.keys()) }
 
+pub fn parents_in(tree: Tree) -> Set<Id> {
+  Set.of(tree.branches.values().filter_map(branch => branch.parent()))
+}
+
+pub fn held_by(tree: Tree, job: Id) -> Int {
+  tree.branches.values().filter(each => each.job() == job).sum(each => tree.ledger.kept(each.id))
+}
+
 // Has every parent make the same effort.
 pub fn all_are(tree: Tree, effort: Effort) -> Map<Id, Effort> {
   Map.of(tree.branches.keys(), id => (id, effort))

@@ -1,9 +1,5 @@
-import ./helpers { all_ids, ask, hold, pause }
+import ./helpers { all_ids, ask, hold, parents_in, pause }
 import ./ledger { Count }
-
-fn parents_in(tree: Tree) -> Set<Id> {
-  Set.of(tree.branches.values().filter_map(branch => branch.parent()))
-}
 
 fn choices_in(tree: Tree) -> List<Id> { tree.branches.keys().filter(id => tree.can_pause(id)) }
 
@@ -54,7 +50,8 @@ test "each choice is from the largest share, and between equals it's the highest
   expect paused_for(tree, 2) == [large[3], small[2]]
 }
 
-// The rest is the ticket's rule, worked out on copies of the tree.
+// The rest is a slow model, which makes each pause on a copy of the tree. Its rule is the one that
+// README.md gives under "For a fair share".
 
 fn share_of(tree: Tree, job: Id) -> Int {
   ids = tree.branches.keys().filter(id => tree.branches[id].job() == job)

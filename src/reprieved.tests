@@ -7,7 +7,7 @@ import ./fairness { Turns }
 import ./fake_machine { Machine }
 import ./fake_pids { command_pid, keeper_pid }
 import ./fake_proc { Fake, spawn }
-import ./helpers { all_are, all_ids, ask, finish, hold, pause }
+import ./helpers { all_are, all_ids, ask, finish, hold, parents_in, pause }
 import ./stages { Stages }
 import ./ledger { Count, Id }
 
@@ -84,10 +84,6 @@ test "a blocked sweep is paused with its running solver, if pausing its ensemble
   request = machine.ask(other, 4)
   machine.run_for(2s)
   expect machine.is_running(request) and machine.suspended_branches() == [sweep, solver, ensemble]
-}
-
-fn parents_in(tree: Tree) -> Set<Id> {
-  Set.of(tree.branches.values().filter_map(branch => branch.parent()))
 }
 
 // Finishes each branch that has no children, and breaks each deadlock, until nothing is left.
