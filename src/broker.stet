@@ -216,6 +216,10 @@ fn Broker.break_deadlocks(edit self, census: Census, stages: Stages) -> List<Tex
 // Those of `choices` that a pause would only delay. Every pause is planned from these. It reads
 // /proc, so it's left until a pause looks likely.
 fn Broker.safe_to_pause(self, census: Census, choices: [Id], stages: Stages) -> List<Id> {
+  claim if succeeds {
+    every id in result { choices.has(id) and not stages.all.has(id) }
+  }
+
   delicate.sturdy_among(@tree, census, choices.filter(id => not stages.all.has(id)))
 }
 
@@ -225,6 +229,8 @@ spec fn are_sturdy(tops: [Id]) -> Bool {
 }
 
 fn Broker.blocked_choices(self) -> List<Id> {
+  claim every id in result { @tree.is_pausable(id) and @activities.get(id) == :blocked }
+
   @suspender.choices(@tree).filter(id => @activities.get(id) == :blocked)
 }
 
