@@ -1,33 +1,50 @@
 # slots
 
-Shares a Linux machine's processor slots among simulations that launch more simulations. Start each
-top job with `slots start`, and wrap each nested command in `slots run`. A broker asks the kernel who
-is calling, traces the caller to its job through /proc, and makes it wait for its turn.
+A parameter sweep launches ensembles, each ensemble launches solvers, and every level thinks that it owns the
+machine. This program makes them share a Linux machine's processors, which it counts as *slots*.
+
+You start each top job with `slots start`, and wrap each command that the job launches in `slots run`. Each of
+those is a *client*, which asks a *broker* for slots, and runs its command once it has them. The broker asks the
+kernel who is calling, and traces the caller to its job through /proc. It shares the slots fairly among the jobs,
+takes them back from work that has died, and breaks deadlocks.
 
 ## Try it
+
+Run this in the project's folder. It starts a broker with four slots, a sweep of five solvers, and then a second
+job. `sleep` stands in for the simulations.
 
     stet build -o tmp/slots
     export PATH="$PWD/tmp:$PATH" SLOTS_DIR="$(mktemp -d)"
 
-    slots serve --slots 4 &        # the broker
+    slots serve --slots 4 &
     sleep 1
-    slots start demo/sweep &       # a job, which calls `slots run` for its ensembles and solvers
+    slots start --name sweep sh -c '
+      for n in 1 2 3 4 5; do slots run --name "solver $n" sleep 5 & sleep 0.2; done; wait' &
+    sleep 2
+    slots start --name newcomer sleep 1 &
     sleep 1
-    slots tree                     # add --watch to keep it on the screen
+    slots tree
 
-`demo/tour` plays the misbehaving jobs in demo/ on a broker of its own: a swarm, a deserter that
-leaves an orphan, a quiet job that only looks deadlocked, and two that really are.
+The last command prints this, with other pids:
 
     4 slots: 4 held, 0 free. 2 requests waiting.
 
-    BRANCH                         JOB  HOLDS  LENT  WORK   STATE
-    #29 sleeper 3 (pid 17100)      2    2      0     0.00s  idle, but may wake by itself
-    └ #31 wide solver (pid 17106)                           wants 3, can get 2; held by #30
-    #30 hoarder 0.5 (pid 17099)    2    2      0     0.99s  blocked on its children
-    └ #32 wide solver (pid 17116)                           wants 3, can get 2; held by #29
+    BRANCH                     JOB  HOLDS  LENT  WORK   STATE
+    #1 sweep (pid 21571)       4    0      1     0.00s  blocked on its children
+    ├ #2 solver 1 (pid 21575)       1      0     0.00s  running
+    ├ #3 solver 2 (pid 21579)       1      0     0.00s  running
+    ├ #4 solver 3 (pid 21583)       1      0     0.00s  running
+    ├ #5 solver 4 (pid 21587)       1      0     0.00s  running
+    └ #6 solver 5 (pid 21591)                           wants 1, can get 0; held by #2, #3, #4, #5
+    #7 newcomer (pid 21594)    0                        wants 1, can get 0; held by #2, #3, #4, #5
 
-A *branch* is one `start` or `run`, with all that its command starts. JOB is what a whole job holds,
-and WORK is the processor time of a branch and everything below it.
+Each line is a *branch*, which is one `start` or `run` with all that its command starts. JOB is what a whole job
+holds, and WORK is the processor time of a branch and everything below it. The sweep is only waiting, so it has lent
+its own slot to a solver. The next slot to come free will go to the newcomer, since that job holds fewer.
+
+Both jobs end within ten seconds, and the broker runs until you kill it. To see more, run `demo/tour`, which plays
+some misbehaving jobs on a broker of its own. They are a swarm, a deserter that leaves an orphan, a quiet job that
+only looks deadlocked, and two that really are.
 
 ## Commands
 
@@ -38,16 +55,80 @@ and WORK is the processor time of a branch and everything below it.
 | `slots run [-n N] [--name NAME] [--pausable] [--max-wait SECONDS] COMMAND…` | Runs a command inside a job. It finds N in `$SLOTS_COUNT`. |
 | `slots tree [--watch]` | Shows who holds what, and why others wait. |
 
-Each needs the broker's folder, from `SLOTS_DIR` or `--dir`. Put it on a local disk, and keep it for
-as long as jobs are running. `start` and `run` exit with their command's code, or with 69 if the
-request gave up waiting, 75 if it was stopped to break a deadlock, 125 if the request failed, and 126 or
-127 if it couldn't be run. "Limits" has a rare case in which a stopped one exits with 143.
+Each needs the broker's folder, from `--dir` or else `SLOTS_DIR`. Put it on a local disk, and keep it for as long
+as jobs are running.
 
-The folder can have your own files too. The broker writes `socket`, `stops.log`, and the records
-`state-BOOT.json` and `traces-BOOT.json`, where BOOT is the UUID that Linux gives each boot. It clears away an
-earlier boot's record only if both the name and the contents are a record's. If a file of yours has a name
-that it needs, it refuses to start, or for `stops.log` reports stops only on standard error. An empty plain
-file named `stops.log` counts as the broker's, so you can empty the log, rename it or remove it at any time.
+`start` and `run` exit with their command's code. They exit with 69 if the request gave up waiting, 75 if it was
+stopped to break a deadlock, 125 if the request failed, and 126 or 127 if the command couldn't be run. "Limits"
+has a rare case in which a stopped one exits with 143.
+
+## What you can rely on
+
+The program is written in Stet, whose compiler proves claims about code. These rules are proved, given what the
+broker has found in /proc:
+- The slots that are held and the slots that are free always add up to the number that exist.
+- A running branch is never taken for dead while one of its processes is found, whatever has become of its parent.
+- A job that's computing isn't granted a request ahead of one that holds fewer slots, however many requests it makes.
+  The exceptions are for requests that don't fit yet, and for pauses.
+- A branch is only stopped if it's part of a deadlock, and the report names the waits that make it one.
+
+Reading /proc is only tested. So are sending the signals, restarting from the saved files, keeping shares even over
+time, and that every request is served in the end. "What's proved, and what's only tested" has the whole list, and
+"Limits" has the cases that are known to go wrong.
+
+## How slots are shared
+
+- **Fairness.** The job that holds the fewest slots goes first, and ties take turns. All that a job
+  holds counts, however many requests it has waiting, and however wide or deep they are. Running work
+  is never interrupted to even the shares out, unless it's pausable.
+- **Wide requests.** A request is *wide* if it's for more than one slot. Here an *ensemble* is a branch that launches
+  others, and a *solver* is one that doesn't. When a wide request's turn comes and it waits only for running
+  solvers, slots are saved up for it. While it has to wait for ensembles to end, the slots go by the usual rule,
+  except that new jobs are held back, and *once a job's ensembles have stood in its way, that job gets no free slot
+  for another request at their level or above.* An ensemble in its way that can't go on at all without free slots
+  gets them in the end, whatever its job holds.
+
+  So once its turn has come, each job can make it wait for one batch of ensembles at each level of
+  nesting: those that the job had begun when they were first in the way. That limits how many it waits
+  for, and not how long they run, and a restarted broker counts afresh. Since any request may turn out
+  to be an ensemble, such a job's plain solvers at that level are held back too.
+- **Jobs that only wait.** If the kernel shows that a job does nothing but wait for its descendants,
+  it counts as holding nothing, for just the requests that it's stuck on. A quiet job, which sleeps or
+  polls, may be working or waiting. It counts as working until the others have had as many grants as
+  there are slots, and then as waiting, for one grant. A job that's computing always counts as working.
+- **Lending.** While a parent isn't computing, its descendants can use its slots. A request that fits
+  wholly in such loans is granted at once, unless one ahead of it is waiting to borrow the same slots.
+- **Parents that compute again.** After about a second of that, a parent is *short* of the slots that it
+  has lent, and those count toward its job's share. It's given free slots in their place, one at a time,
+  in its job's turn and ahead of its job's waiting requests. Slots that are saved for a wide request stay
+  saved. Meanwhile the tree says "running, and short of 1 slot", and its numbers count only the slots
+  that are really held. When the parent waits again, it lends as before.
+- **Dead branches.** A branch's slots come back when its last process has gone. Orphans count, even
+  if their client was killed. A dead parent's unlent slots come back while its children run on.
+- **Restarts.** The broker can be killed at any time. Jobs keep running, nested requests wait for the
+  next broker, and that one reads from the state file which slots are still held. It doesn't keep the order of
+  the queue.
+
+The protocol is one line of JSON each way, and is in src/protocol.stet. NOTES.md has the finer rules.
+
+## Deadlocks
+
+Branches can each hold some slots while they wait for more, so that none of them can ever go on. Being slow or quiet
+is no sign of that. A branch only counts as *blocked* if the kernel shows all its threads waiting for a
+child, or on a pipe whose other end is only with itself and its descendants, or with waiting requests and blocked
+branches of its job. A named pipe never counts.
+
+If blocked branches could never get what they wait for, and pausing wouldn't help, the one with the least work is
+stopped. It's called the *victim*. The waits that justify the stop, for slots and on pipes, go to the victim's
+standard error, the broker's, and stops.log in the broker's folder.
+
+A *stage* is a branch that has only part of a pipeline. One stage is never stopped alone, since the next would take
+cut-off input for the whole, so the victim is a branch that has the whole pipeline. A pipeline that can never fit,
+such as `slots run -n 3 a | slots run -n 3 b` on 4 slots, is stopped even if nothing else is waiting. The stages
+are suspended, and then ended from the last one back, so that none sees the end of its input. Each gets SIGTERM when
+those after it have gone, and has 3 s to clean up, in which it can't write to them.
+
+## Callers that poll or wait
 
 `start` and `run` can also say what their caller does meanwhile, where the kernel doesn't show it. On a
 top job these do nothing, and using both is a usage error, with exit code 2.
@@ -86,7 +167,8 @@ failed, so test for 69 if that matters.
 ## Pausing
 
 `--pausable` says that a branch, or any below it, may be paused. Newcomers then needn't wait for its
-solvers to end, and most deadlocks throw no work away. Its caller notices only the delay.
+solvers to end, and most deadlocks throw no work away. Its caller notices only the delay. This example is for a new
+broker with four slots:
 
     slots start --pausable --name sweep sh -c '
       for n in 1 2 3 4 5; do slots run --name "solver $n" demo/solver 20 & sleep 0.1; done; wait' &
@@ -94,6 +176,8 @@ solvers to end, and most deadlocks throw no work away. Its caller notices only t
     slots start sleep 2 &          # starts after 2 s, and solver 4 resumes when it ends
     sleep 3
     slots tree
+
+It prints this, with other pids and times:
 
     4 slots: 4 held, 0 free. 1 request waiting. 1 branch paused.
 
@@ -108,7 +192,8 @@ solvers to end, and most deadlocks throw no work away. Its caller notices only t
 
 A pause suspends all the processes of a branch, and of those below it. Once they've all stopped, the slots
 that were borrowed go back to their lenders, and the rest go first to the request that the pause was for.
-A stage of a pipeline is only paused along with a branch that has the whole pipeline.
+A stage of a pipeline is only paused along with a branch that has the whole pipeline. "Work that isn't paused" lists
+what else is left running.
 
 - **For a fair share.** Once a request has waited for 2 s, other jobs' branches are paused for it, unless
   it's held back for a wide one. Each pause has to lower its job's share, leave that no smaller than the
@@ -122,7 +207,7 @@ A stage of a pipeline is only paused along with a branch that has the whole pipe
   a deadlock. No request below it is granted meanwhile. If anyone else continues its processes, they're
   suspended again within a second. All this lasts through a restart.
 
-What it costs:
+Pausing has these costs:
 - Paused work keeps its memory and its licenses.
 - Its clocks run on, so a time limit or a connection may expire while it's paused.
 - Signals other than SIGKILL wait until it resumes. That includes Ctrl-C.
@@ -131,10 +216,83 @@ What it costs:
 - Pauses are made for one request at a time. Each took about 0.1 s on a machine with 64 solvers, and
   0.25 s with 256.
 
-### Work that isn't paused
+## The broker's folder
 
-A branch is left running while it, or any branch below it, has one of these. Other work is paused in its
-place by the usual rules. If there's none, a newcomer waits, and a deadlock costs a stop, as without `--pausable`.
+The broker writes `socket`, `stops.log`, and the records `state-BOOT.json` and `traces-BOOT.json`, where BOOT is the
+UUID that Linux gives each boot. Clients make an empty file named `anchors`, which they only lock, to show which jobs
+have the anchors that "Leaving the shell" describes. If there's a file of that name already, they lock that one and
+leave it as it is.
+
+The folder can have your own files too. The broker clears away an earlier boot's record only if both the name and the
+contents are a record's. If a file of yours has a name that it needs, it refuses to start, or for `stops.log` reports
+stops only on standard error. An empty plain file named `stops.log` counts as the broker's, so you can empty the log,
+rename it or remove it at any time.
+
+## Limits
+
+These are the known cases in which the program does less than the rest of this page and NOTES.md would lead you
+to expect. The lists in the next two sections, about locks and about anchors, count among them.
+
+**Slots and shares**
+- If the state file is deleted, as by a cleaner of /tmp, the next broker takes every slot for free. It then
+  hands out slots that running jobs still hold.
+- A restart shuffles the queue, since waiting requests are served in the order in which they ask again.
+- A sweep that's stopped by Ctrl-Z goes on taking slots. Its waiting requests are granted, and the tree calls
+  them "running", though they can't start.
+- Outside work that has a job's variables, as under `at`, can join that job once another job's client is killed.
+  The job then keeps its slots until that work ends.
+- Nothing is suspended or stopped because a parent is short. So a job with no turn coming can still
+  overload the machine, by computing beside its descendants.
+- Shares are compared at each grant, and not over time. So a job with wide solvers can average several
+  times the slots of one with narrow ones.
+- A job can cheat on purpose. One that kills its own client and sheds its marks frees its slots, and can
+  start new top jobs. A process that poses as an anchor isn't counted or paused.
+
+**Hangs that aren't broken**
+- A pipeline of two top jobs can hang, as `slots start -n 3 a | slots start -n 3 b` does on 4 slots.
+- A deadlock that involves an event loop isn't broken without `--caller-waits`. That option does nothing through
+  a shell, as with Python's `shell=True`, unless the shell runs `exec slots …`.
+- A pipeline's deadlock isn't broken for as long as the branch that has the whole pipeline may wake by itself. If
+  that polls for the pipeline's end, the hang lasts for ever.
+- Jobs that wait for each other's slots with `--max-wait` keep those idle until one gives up. If they just
+  ask again in a loop, that can go on for ever.
+
+**Stops**
+- A bare `alarm` doesn't spare a job from being stopped, since the kernel doesn't show it. `timeout` does, but only
+  from inside the blocked branch. One that's outside it, as in `timeout 4 slots run ensemble`, doesn't prevent a stop.
+- If the broker is killed just after a stop, the victim's client can exit with 143 in place of 75, and print no
+  report. That was seen in 4 of 150 tries that killed it within about 10 ms.
+- A pipe to a log makes an ensemble a stage, since `tee log` can't be told from `wc -l`. So one that's
+  started as `slots run ensemble | tee log &` is never paused alone, and if it deadlocks its whole sweep is
+  stopped. So does `2> >(tee log)`. **Write `> log` in place of `| tee log` for ensembles.**
+- **Where the caller has the pipe too, a command isn't a stage,** and may be stopped or paused alone. After a
+  stop its reader takes cut-off input for the whole. That's so for `wc -l < <(slots run …)`,
+  `wc -l <(slots run …)` and `x=$(slots run …)`, and for `timeout 100 slots run … | wc -l`, or the same with
+  /usr/bin/time, a shell function or `{ …; }`. So it is for a named pipe, and for a pipe that leaves the job, as
+  in `slots start … | wc -l`. Write such a pipeline, inside a job, in one of these ways:
+
+      slots run /usr/bin/time ensemble | wc -l             # `slots run` comes first, right at the pipe
+      timeout 100 slots run ensemble > out && wc -l < out  # the result waits for the exit code
+
+  `set -o pipefail` lets a script hear of the stop, but only after the result is written, and not for `<(…)`.
+- A stopped stage's own handler for SIGTERM can still write what it has so far. So can a script that outlives
+  its SIGTERM, and goes on without checking how its commands ended.
+- That handler can also die by writing to its pipe, since the stages after it have already gone.
+- If a stopped pipeline is continued, as by `fg`, a stage with two readers, such as `tee`, can die because one has
+  gone, and so cut off the other.
+
+**Signals and pausable jobs**
+- A client doesn't pass on SIGABRT, or the signals for faults, such as SIGSEGV. It dies of them, and its command is
+  killed outright.
+- An ignored SIGPIPE isn't inherited by the command.
+- SIGKILL to a top client ends a paused solver that's under `timeout`.
+- A warning from the loader, as for a missing `LD_PRELOAD`, fails a pausable request with 125.
+
+## Work that isn't paused
+
+A pause would harm some work, so a branch is left running while it, or any branch below it, has one of these.
+Other work is paused in its place by the usual rules. If there's none, a newcomer waits, and a deadlock costs a
+stop, as without `--pausable`.
 
 - **A process that's being traced,** as by gdb, unless the tracer is named `strace`.
 - **`script`,** or any other process that both runs a pseudo-terminal and reads SIGCHLD from a signalfd. It runs
@@ -194,111 +352,6 @@ An anchor takes about 10 ms to start, and reads all of /proc once when its shell
 *top* jobs, started at once by a script whose shell had gone, took 21 s where others took 4 s. The solvers
 of one job share an anchor, and 1000 of those take no longer than others.
 
-## How it decides
-
-- **Fairness.** The job that holds the fewest slots goes first, and ties take turns. All that a job
-  holds counts, however many requests it has waiting, and however wide or deep they are. Running work
-  is never interrupted to even the shares out, unless it's pausable.
-- **Wide requests.** When a wide request's turn comes and it waits only for running solvers, slots are
-  saved up for it. While it has to wait for ensembles to end, the slots go by the usual rule, except
-  that new jobs are held back, and *once a job's ensembles have stood in its way, that job gets no free
-  slot for another request at their level or above.* An ensemble in its way that can't go on at all
-  without free slots gets them in the end, whatever its job holds.
-
-  So once its turn has come, each job can make it wait for one batch of ensembles at each level of
-  nesting: those that the job had begun when they were first in the way. That limits how many it waits
-  for, and not how long they run, and a restarted broker counts afresh. Since any request may turn out
-  to be an ensemble, such a job's plain solvers at that level are held back too.
-- **Jobs that only wait.** If the kernel shows that a job does nothing but wait for its descendants,
-  it counts as holding nothing, for just the requests that it's stuck on. A quiet job, which sleeps or
-  polls, may be working or waiting. It counts as working until the others have had as many grants as
-  there are slots, and then as waiting, for one grant. A job that's computing always counts as working.
-- **Lending.** While a parent isn't computing, its descendants can use its slots. A request that fits
-  wholly in such loans is granted at once, unless one ahead of it is waiting to borrow the same slots.
-- **Parents that compute again.** After about a second of that, a parent is *short* of the slots that it
-  has lent, and those count toward its job's share. It's given free slots in their place, one at a time,
-  in its job's turn and ahead of its job's waiting requests. Slots that are saved for a wide request stay
-  saved. Meanwhile the tree says "running, and short of 1 slot", and its numbers count only the slots
-  that are really held. When the parent waits again, it lends as before.
-- **Dead branches.** A branch's slots come back when its last process has gone. Orphans count, even
-  if their client was killed. A dead parent's unlent slots come back while its children run on.
-- **Restarts.** The broker can be killed at any time. Jobs keep running, nested requests wait for the
-  next broker, and that one reads from the state file which slots are still held. It doesn't keep the order of
-  the queue.
-- **Deadlocks.** A branch only counts as blocked if the kernel shows all its threads waiting for a
-  child, or on a pipe whose other end is only with itself and its descendants, or with waiting requests
-  and blocked branches of its job. A named pipe never counts. If blocked branches could never get what
-  they wait for, and pausing wouldn't help, the one with the least work is stopped. The waits that justify
-  it, for slots and on pipes, go to that branch's standard error, the broker's, and stops.log in the
-  broker's folder.
-- **Pipelines.** One stage is never stopped alone, since the next would take cut-off input for the whole.
-  The victim is a branch that has the whole pipeline. One that can never fit, such as
-  `slots run -n 3 a | slots run -n 3 b` on 4 slots, is stopped even if nothing else is waiting. The stages
-  are suspended, and then ended from the last one back, so that none sees the end of its input. Each gets
-  SIGTERM when those after it have gone, and has 3 s to clean up, in which it can't write to them.
-
-The protocol is one line of JSON each way, and is in src/protocol.stet. NOTES.md has the finer rules.
-
-## Limits
-
-These are the known cases in which the program does less than the rest of this page and NOTES.md would lead you
-to expect. The lists under "Work that isn't paused" and "Leaving the shell" count among them.
-
-**Slots and shares**
-- If the state file is deleted, as by a cleaner of /tmp, the next broker takes every slot for free. It then
-  hands out slots that running jobs still hold.
-- A restart shuffles the queue, since waiting requests are served in the order in which they ask again.
-- A sweep that's stopped by Ctrl-Z goes on taking slots. Its waiting requests are granted, and the tree calls
-  them "running", though they can't start.
-- Outside work that has a job's variables, as under `at`, can join that job once another job's client is killed.
-  The job then keeps its slots until that work ends.
-- Nothing is suspended or stopped because a parent is short. So a job with no turn coming can still
-  overload the machine, by computing beside its descendants.
-- Shares are compared at each grant, and not over time. So a job with wide solvers can average several
-  times the slots of one with narrow ones.
-- A job can cheat on purpose. One that kills its own client and sheds its marks frees its slots, and can
-  start new top jobs. A process that poses as an anchor isn't counted or paused.
-
-**Hangs that aren't broken**
-- A pipeline of two top jobs can hang, as `slots start -n 3 a | slots start -n 3 b` does on 4 slots.
-- A deadlock that involves an event loop isn't broken without `--caller-waits`. That option does nothing through
-  a shell, as with Python's `shell=True`, unless the shell runs `exec slots …`.
-- A pipeline's deadlock isn't broken for as long as the branch that has the whole pipeline may wake by itself. If
-  that polls for the pipeline's end, the hang lasts for ever.
-- Jobs that wait for each other's slots with `--max-wait` keep those idle until one gives up. If they just
-  ask again in a loop, that can go on for ever.
-
-**Stops**
-- A bare `alarm` doesn't spare a job from being stopped, since the kernel doesn't show it. `timeout` does, but only
-  from inside the blocked branch. One that's outside it, as in `timeout 4 slots run ensemble`, doesn't prevent a stop.
-- If the broker is killed just after a stop, the victim's client can exit with 143 in place of 75, and print no
-  report. That was seen in 4 of 150 tries that killed it within about 10 ms.
-- A pipe to a log makes an ensemble a stage, since `tee log` can't be told from `wc -l`. So one that's
-  started as `slots run ensemble | tee log &` is never paused alone, and if it deadlocks its whole sweep is
-  stopped. So does `2> >(tee log)`. **Write `> log` in place of `| tee log` for ensembles.**
-- **Where the caller has the pipe too, a command isn't a stage,** and may be stopped or paused alone. After a
-  stop its reader takes cut-off input for the whole. That's so for `wc -l < <(slots run …)`,
-  `wc -l <(slots run …)` and `x=$(slots run …)`, and for `timeout 100 slots run … | wc -l`, or the same with
-  /usr/bin/time, a shell function or `{ …; }`. So it is for a named pipe, and for a pipe that leaves the job, as
-  in `slots start … | wc -l`. Write such a pipeline, inside a job, in one of these ways:
-
-      slots run /usr/bin/time ensemble | wc -l             # `slots run` comes first, right at the pipe
-      timeout 100 slots run ensemble > out && wc -l < out  # the result waits for the exit code
-
-  `set -o pipefail` lets a script hear of the stop, but only after the result is written, and not for `<(…)`.
-- A stopped stage's own handler for SIGTERM can still write what it has so far. So can a script that outlives
-  its SIGTERM, and goes on without checking how its commands ended.
-- That handler can also die by writing to its pipe, since the stages after it have already gone.
-- If a stopped pipeline is continued, as by `fg`, a stage with two readers, such as `tee`, can die because one has
-  gone, and so cut off the other.
-
-**Signals and pausable jobs**
-- A client doesn't pass on SIGABRT, or the signals for faults, such as SIGSEGV. It dies of them, and its command is
-  killed outright.
-- An ignored SIGPIPE isn't inherited by the command.
-- SIGKILL to a top client ends a paused solver that's under `timeout`.
-- A warning from the loader, as for a missing `LD_PRELOAD`, fails a pausable request with 125.
-
 ## What's proved, and what's only tested
 
 The proofs start from what the broker has *found* in /proc: which processes belong to which branch,
@@ -348,7 +401,7 @@ count as waiting, and nor does one that has given up.
   slots come back if they were granted to a client that had stopped listening.
 
 **Fairness,** one grant at a time
-- Requests are taken in order of the slots that their jobs count as holding, as "How it decides" says,
+- Requests are taken in order of the slots that their jobs count as holding, as "How slots are shared" says,
   after any that others were paused for. One is only passed over if it doesn't fit, or if another that
   ranks no later doesn't.
 - So whatever a computing job has running or waiting, it's never granted ahead of a job that holds fewer
@@ -411,29 +464,29 @@ count as waiting, and nor does one that has given up.
 - The rest of the broker, such as tracing processes, pausing, resuming and drawing the tree, has guards that
   are checked at run time. One that failed would end the broker, and the jobs would wait for the next.
 
-Only tested, besides the above:
-- That the broker leaves your files alone, on drawn names and contents, and goes on with an emptied log.
-- That an inherited terminal spares no work from a pause, at each level of a job.
-- Shares over time, by playing drawn jobs with extra requests of every width for hundreds of rounds. So
+**These are only tested too**
+- Drawn names and contents test that the broker leaves your files alone, and goes on with an emptied log.
+- An inherited terminal is tried at each level of a job, to see that it spares no work from a pause.
+- Shares over time are tested by playing drawn jobs, with extra requests of every width, for hundreds of rounds. So
   are how ties take turns, when a quiet job's turn comes, and the order within a job.
-- That slots go by the usual rule, and none stand idle, while a wide request waits for ensembles. That's
-  tried on drawn jobs of several depths.
-- That a wide request is granted in the end, by drawn requests against drawn streams of solvers and of
-  ensembles. So is saving slots up when it needs those of a parent that has requests of its own waiting.
-  NOTES.md has the cases in which it can go on waiting.
-- That deadlocks are found exactly when the jobs would hang, which is tried on every tree of up to six
-  small requests, with and without pipes. So is that saving slots up never hangs a pipeline, or parents
-  that are quiet or that spin.
-- The choice of pauses for a fair share, against the rule as it works out on the real ledger, for drawn jobs.
-- That pauses never go round in circles, and that no job is stopped if all are pausable, on drawn trees
-  without pipes.
-- Whole rounds, against drawn clients that call in any order, forge marks and die. So is that none of
-  those is left suspended.
-- That leaving a shell costs paused work nothing, and that job control works as usual, by typing into a real
-  bash on a terminal. That's tried with `--pausable` at each depth, and seven ways to launch the job.
-  So is leaving it during a stop, in jobs that aren't pausable, and that those finish when an anchor is broken.
-- The whole program, by the scripts in test/. They use real processes, and one counts the slots that
-  are really in use while the broker and its clients are killed at random.
-  slow/churn.sh, which is run by hand, tries it on a machine whose processes never hold still,
-  slow/deadlocks.sh on 64 pausable ensembles that each want the whole machine, and slow/cutoffs.sh on
-  stopped pipelines while every processor is busy.
+- Drawn jobs of several depths test that slots go by the usual rule, and none stand idle, while a wide request waits
+  for ensembles.
+- Drawn wide requests are played against drawn streams of solvers and of ensembles, to see that each is granted in
+  the end. That includes one that needs the slots of a parent with requests of its own waiting. NOTES.md has the
+  cases in which it can go on waiting.
+- Every tree of up to six small requests is tried, with and without pipes, to see that deadlocks are found exactly
+  when the jobs would hang. The same trees test that saving slots up never hangs a pipeline, or parents that are
+  quiet or that spin.
+- The choice of pauses for a fair share is compared, for drawn jobs, with a slow model that uses the real ledger.
+- Drawn trees without pipes test that pauses never go round in circles, and that no job is stopped if all are pausable.
+- Whole rounds are played against drawn clients that call in any order, forge marks and die. That also tests that
+  none of those is left suspended.
+- Scripts type into a real bash on a terminal, to see that leaving a shell costs paused work nothing, and that job
+  control works as usual. They try `--pausable` at each depth, and seven ways to launch the job. They also leave the
+  shell during a stop, in jobs that aren't pausable, and check that those finish when an anchor is broken.
+- The scripts in test/ run the whole program on real processes. One counts the slots that are really in use while the
+  broker and its clients are killed at random.
+- The scripts in slow/ are run by hand. churn.sh tries a machine whose processes never hold still, deadlocks.sh has 64
+  pausable ensembles that each want the whole machine, and cutoffs.sh stops pipelines while every processor is busy.
+
+`stet prove` checks the proofs, and `stet test --scripts` runs the tests.
